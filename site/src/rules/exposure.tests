@@ -1,0 +1,34 @@
+const sea_level = 200
+
+fn at(ground: Ground, x: Column, y: section.Row) -> Conditions {
+  conditions_at(ground, sea_level, Spot { x, y })
+}
+
+test "light and surf fade with depth in open water" {
+  ground = Ground.new(_ => 10)
+  expect at(ground, 300, 199) == Conditions { light: 100, surf: 100 }
+  expect at(ground, 300, 167) == Conditions { light: 64, surf: 50 }
+  expect at(ground, 300, 119) == Conditions { light: 25, surf: 0 }
+  expect at(ground, 300, 39) == Conditions { light: 0, surf: 0 }
+}
+
+test "a ledge shades what's under it, and not what's beside it or above it" {
+  var ground = Ground.new(_ => 10)
+  for x in 290..310 { ground.fill(Spot { x, y: 190 }, :skeleton(0, :plate, 0)) }
+  expect at(ground, 300, 167).light == 0
+  expect at(ground, 310, 167).light == 35
+  expect at(ground, 320, 167).light == 64
+  expect at(ground, 300, 199).light == 100
+}
+
+test "a barrier shelters the water behind it, and not the water in front" {
+  ground = Ground.new(x => if x == 400 { sea_level } else { 10 })
+  expect at(ground, 300, 199).surf == 0
+  expect at(ground, 379, 199).surf == 50
+  expect at(ground, 401, 199).surf == 100
+}
+
+test "a sunken barrier lets part of each wave over" {
+  ground = Ground.new(x => if x == 400 { sea_level - 7 } else { 10 })
+  expect at(ground, 300, 199).surf == 25
+}

@@ -1,0 +1,65 @@
+// What each cell of the section holds. A cell can be filled once, and never changes after that.
+import ./kinds { Kind }
+import ./section { Column, Level, Row, Spot, height, width }
+
+// An open cell holds water or air, depending on where the sea stands.
+pub type Cell = open | rock | silt(year: Int) | skeleton(colony: Size, kind: Kind, year: Int)
+
+pub fn Cell.lime(self) -> Size {
+  if self is :skeleton(_, kind, _) { kind.lime } else { 0 }
+}
+
+// Sunlight meets the ground at `tops`, and waves meet it at `fronts`.
+pub type Ground {
+  pub readonly cells: List<Cell>,
+  pub readonly tops: List<Level>,
+  pub readonly fronts: List<Front>,
+} where cells.size == width * height and tops.size == width and fronts.size == height
+  // Nothing solid lies above a column's top, or beyond a row's front.
+  claim every x: Column {
+    every y: Row {
+      @cells[y * width + x] is :open or (y < @tops[x] and x < @fronts[y])
+    }
+  }
+  // Something solid lies just inside each.
+  claim every x: Column {
+    @tops[x] == 0 or @cells[(@tops[x] - 1) * width + x] is not :open
+  }
+  claim every y: Row {
+    @fronts[y] == 0 or @cells[y * width + @fronts[y] - 1] is not :open
+  }
+
+// How far out to sea a row reaches, in columns.
+pub type Front = Int where 0 <= it <= width
+
+// Bare rock, which stands as high in each column as `bedrock` says.
+pub fn Ground.new(bedrock: fn(Column) -> Level) -> Ground {
+  claim result.lime() == 0
+
+  var ground = Ground {
+    cells: List.filled(width * height, Cell.open),
+    tops: List.filled(width, 0),
+    fronts: List.filled(height, 0),
+  }
+
+  for x in 0..width {
+    for y in 0..bedrock(x) { ground.fill(Spot { x, y }, :rock) }
+  }
+
+  ground
+}
+
+pub fn Ground.at(self, spot: Spot) -> Cell { @cells[spot.index()] }
+
+pub fn Ground.is_open(self, spot: Spot) -> Bool { @cells[spot.index()] is :open }
+
+// The lime in all the skeletons, counted cell by cell.
+pub fn Ground.lime(self) -> Int { @cells.sum(cell => cell.lime()) }
+
+// Does nothing if the spot is already filled.
+pub fn Ground.fill(edit self, spot: Spot, cell: Cell) {
+  if cell is :open or not @is_open(spot) { return }
+  @cells[spot.index()] = cell
+  @tops[spot.x] = max(@tops[spot.x], spot.y + 1)
+  @fronts[spot.y] = max(@fronts[spot.y], spot.x + 1)
+}

@@ -1,0 +1,27 @@
+// The three kinds of coral, and what each can tolerate.
+
+pub type Percent = Int where 0 <= it <= 100
+
+// Light is a share of the full sun, and surf a share of the open ocean's waves.
+pub data Conditions { light: Percent, surf: Percent }
+
+// Each range includes both of its ends. `lime` is what one cell of skeleton costs.
+pub table Kind | label: Str  | light: (Int, Int) | surf: (Int, Int) | lime: Size {
+  branching    | "Branching" | (55, 100)         | (35, 100)        | 2
+  domed        | "Domed"     | (36, 100)         | (0, 55)          | 3
+  plate        | "Plate"     | (12, 48)          | (0, 30)          | 1
+}
+
+pub fn Kind.tolerates(self, conditions: Conditions) -> Bool {
+  @light.0 <= conditions.light <= @light.1 and @surf.0 <= conditions.surf <= @surf.1
+}
+
+fn kinds_for(light: Percent, surf: Percent) -> List<Kind> {
+  Kind.all.filter(kind => kind.tolerates(Conditions { light, surf }))
+}
+
+expect kinds_for(90, 90) == [:branching]
+expect kinds_for(90, 10) == [:domed]
+expect kinds_for(12, 30) == [:plate]
+expect kinds_for(12, 31) == []
+expect kinds_for(11, 0) == []
