@@ -43,7 +43,13 @@ pub fn Ground.new(bedrock: fn(Column) -> Level) -> Ground {
   }
 
   for x in 0..width {
-    for y in 0..bedrock(x) { ground.fill(Spot { x, y }, :rock) }
+    invariant ground.lime() == 0
+
+    for y in 0..bedrock(x) {
+      invariant ground.lime() == 0
+
+      ground.fill(Spot { x, y }, :rock)
+    }
   }
 
   ground

@@ -1,0 +1,145 @@
+// The reef and its rules. Other modules can change a Reef only through these methods, so they may
+// ask for anything, and the rules still hold.
+import ./exposure
+import ./ground { Cell, Ground }
+import ./kinds { Conditions, Kind }
+import ./section { Level, Spot }
+
+pub type Fate = stranded | darkened | battered | becalmed | crowded | aged
+
+// All that has grown from one larva. It has no fate for as long as it lives.
+pub data Colony { kind: Kind, origin: Spot, fate: Fate? = none }
+
+pub type Reef {
+  pub readonly ground: Ground,
+  pub readonly sea_level: Level,
+  pub readonly colonies: List<Colony> = [],
+  pub readonly supplied: Int = 0,
+  pub readonly dissolved: Int = 0,
+  pub readonly year: Int = 0,
+}
+  // Lime supplied equals lime dissolved plus lime in skeletons, and none is ever spent on credit.
+  claim @supplied == @dissolved + @ground.lime()
+  claim @dissolved >= 0
+  // Nothing solid ever changes, whether or not it's buried.
+  claim every method {
+    every spot: Spot {
+      (old @ground).is_open(spot) or @ground.at(spot) == (old @ground).at(spot)
+    }
+  }
+  // Settling and growing are the only ways to make skeleton.
+  claim every method except [settle, grow] {
+    every spot: Spot {
+      @ground.at(spot) is not :skeleton(_, _, _) or @ground.at(spot) == (old @ground).at(spot)
+    }
+  }
+  // The dead stay dead.
+  claim every method {
+    every id, colony in old @colonies { colony.fate is none or @colonies.get(id) == colony }
+  }
+
+pub fn Reef.new(bedrock: fn(section.Column) -> Level, sea_level: Level) -> Reef {
+  Reef { ground: Ground.new(bedrock), sea_level }
+}
+
+pub fn Reef.conditions_at(self, spot: Spot) -> Conditions {
+  exposure.conditions_at(@ground, @sea_level, spot)
+}
+
+pub fn Reef.is_water(self, spot: Spot) -> Bool { spot.y < @sea_level and @ground.is_open(spot) }
+
+// This gives the same answer as counting every cell, without the work.
+pub fn Reef.lime_in_skeletons(self) -> Int {
+  claim result == @ground.lime()
+
+  @supplied - @dissolved
+}
+
+pub fn Reef.pass_year(edit self) { @year += 1 }
+
+pub fn Reef.move_sea(edit self, level: Level) { @sea_level = level }
+
+pub fn Reef.supply(edit self, lime: Size) {
+  claim @supplied == old @supplied + lime
+
+  @supplied += lime
+  @dissolved += lime
+}
+
+// Starts a colony in the water at `spot`, holding on to `footing`. Returns its id if it settled.
+pub fn Reef.settle(edit self, kind: Kind, footing: Spot, spot: Spot) -> Size? {
+  spec here = old @conditions_at(spot)
+  spec is_tolerable =
+    kind.light.0 <= here.light <= kind.light.1 and kind.surf.0 <= here.surf <= kind.surf.1
+  spec has_place =
+    old @is_water(spot) and footing.touches(spot) and not old @ground.is_open(footing)
+
+  claim (result is not none) == (is_tolerable and has_place and old @dissolved >= kind.lime)
+  claim if result is some(id) {
+    @ground.at(spot) == :skeleton(id, kind, @year)
+  } else {
+    identical(self, old self)
+  }
+
+  claim every other: Spot {
+    other == spot or @ground.at(other) == (old @ground).at(other)
+  }
+
+  // No coral ever starts life in the air or in the dark.
+  claim result is none or 0 < @sea_level - spot.y <= 30 * section.cells_per_meter
+
+  if not @can_build(kind, footing, spot) or not kind.tolerates(@conditions_at(spot)) { return none }
+  id = @colonies.size
+  @colonies.push(Colony { kind, origin: spot })
+  @ground.fill(spot, :skeleton(id, kind, @year))
+  @dissolved -= kind.lime
+  id
+}
+
+// Has the coral at `from` build into the cell at `to`. Returns whether it did.
+pub fn Reef.grow(edit self, from: Spot, to: Spot) -> Bool {
+  spec is_wet_surface =
+    max(from.y, to.y) < old @sea_level and from.touches(to) and old @ground.is_open(to)
+
+  claim match old @ground.at(from) {
+    :skeleton(id, kind, _) => {
+      is_alive = id < @colonies.size and @colonies[id].fate is none
+      result == (is_alive and is_wet_surface and old @dissolved >= kind.lime)
+        and (not result or @ground.at(to) == :skeleton(id, kind, @year))
+    }
+    else => not result
+  }
+
+  claim result or identical(self, old self)
+  claim every other: Spot { other == to or @ground.at(other) == (old @ground).at(other) }
+  claim @sea_level == old @sea_level and @colonies == old @colonies
+
+  :skeleton(id, kind, _) = @ground.at(from) else return false
+  if not @is_alive(id) or from.y >= @sea_level or not @can_build(kind, from, to) { return false }
+  @ground.fill(to, :skeleton(id, kind, @year))
+  @dissolved -= kind.lime
+  true
+}
+
+fn Reef.can_build(self, kind: Kind, footing: Spot, spot: Spot) -> Bool {
+  @is_water(spot)
+    and footing.touches(spot)
+    and not @ground.is_open(footing)
+    and @dissolved >= kind.lime
+}
+
+pub fn Reef.is_alive(self, id: Size) -> Bool {
+  @colonies.get(id) is some(colony) and colony.fate is none
+}
+
+// Its skeleton stays where it is.
+pub fn Reef.end_colony(edit self, id: Size, fate: Fate) {
+  if @is_alive(id) { @colonies[id].fate = fate }
+}
+
+// Silt is washed off the island, and has no lime in it.
+pub fn Reef.lay_silt(edit self, spot: Spot) -> Bool {
+  if not @is_water(spot) { return false }
+  @ground.fill(spot, :silt(@year))
+  true
+}

@@ -1,0 +1,54 @@
+const floor = Spot { x: 300, y: 9 }
+const first = Spot { x: 300, y: 10 }
+const second = Spot { x: 300, y: 11 }
+
+// A flat sea floor with `depth` cells of water over it.
+fn flat_reef(depth: Int, lime: Size = 100) -> Reef {
+  var reef = Reef.new(_ => 10, 10 + depth)
+  reef.supply(lime)
+  reef
+}
+
+fn settlers(depth: Int) -> List<Kind> {
+  Kind.all.filter(kind => {
+    var reef = flat_reef(depth)
+    reef.settle(kind, floor, first) is not none
+  })
+}
+
+test "each kind settles at its own depth" {
+  expect settlers(0) == []
+  expect settlers(24) == [:branching, :domed]  // The shallows have worn the waves down a little.
+  expect settlers(28) == [:branching]
+  expect settlers(46) == [:domed]
+  expect settlers(90) == [:plate]
+  expect settlers(120) == []
+}
+
+test "building moves lime from the water into skeleton, until it runs out" {
+  var reef = flat_reef(46, lime: 8)
+  expect reef.settle(:domed, floor, first) == 0
+  expect reef.grow(first, second)
+  expect not reef.grow(second, Spot { x: 300, y: 12 })
+  expect (reef.supplied, reef.dissolved, reef.ground.lime()) == (8, 2, 6)
+}
+
+test "coral doesn't grow into the air, across a gap, from rock or once it's dead" {
+  var reef = flat_reef(46)
+  expect reef.settle(:domed, floor, first) == 0
+  reef.move_sea(11)
+  expect not reef.grow(first, second)
+  reef.move_sea(40)
+  expect not reef.grow(first, Spot { x: 300, y: 12 })
+  expect not reef.grow(floor, Spot { x: 301, y: 10 })
+  reef.end_colony(0, :aged)
+  expect not reef.grow(first, second)
+}
+
+test "silt doesn't replace skeleton" {
+  var reef = flat_reef(46)
+  expect reef.settle(:domed, floor, first) == 0
+  expect not reef.lay_silt(first)
+  expect reef.lay_silt(second)
+  expect reef.ground.at(first) == :skeleton(0, :domed, 0)
+}
