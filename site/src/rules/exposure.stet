@@ -25,7 +25,7 @@ pub fn conditions_at(ground: Ground, sea_level: Level, spot: Spot) -> Conditions
 }
 
 // The light at this depth where nothing casts a shadow.
-fn sunlight(depth: Size) -> Percent {
+pub fn sunlight(depth: Size) -> Percent {
   left = max(dark_depth - depth, 0)
   100 * left * left / (dark_depth * dark_depth)
 }

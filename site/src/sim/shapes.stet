@@ -19,12 +19,12 @@ data Tip { spot: Spot, at: Vec2, heading: F32, length: Int = 0, full_length: Int
 // A colony's growing parts. `size` is how far it has spread from its origin. A dome grows from
 // the cells of its `rim`, and the other kinds from their `tips`.
 pub type Shape {
-  id: Size,
-  kind: Kind,
-  origin: Vec2,
+  pub readonly id: Size,
+  pub readonly kind: Kind,
+  pub readonly origin: Vec2,
   lean: F32,
   pub readonly size: Int = 0,
-  full_size: Int,
+  pub readonly full_size: Int,
   pub readonly crown: Spot,
   tips: List<Tip>,
   rim: List<Spot>,

@@ -1,0 +1,99 @@
+// The colonies that are alive: how fast each one builds, and what it dies of.
+import random { Rng }
+import shading { Vec2 }
+import ../rules/exposure
+import ../rules/kinds { Conditions, Kind }
+import ../rules/reef { Fate, Reef }
+import ../rules/section { Spot }
+import ./shapes { Segment, Shape }
+
+// The water takes up no more lime than this. The less it holds, the slower corals build.
+pub const saturation = 3000
+
+const lifespan_years = 420
+
+// A grown colony puts up with this much more than a larva of its kind would.
+const hardiness = 22
+
+// `effort` is how near the colony is to its next cell of growth, from 0 to 1.
+pub data Coral { shape: Shape, age: Int = 0, effort: F32 = 0 }
+
+// `segments` has every branch and plate that has ever grown, oldest first.
+pub type Corals { pub readonly living: List<Coral> = [], pub readonly segments: List<Segment> = [] }
+
+pub fn Corals.new() -> Corals { Corals {} }
+
+// A growing colony stings any larva that lands too close to it.
+pub fn Corals.has_room_at(self, at: Vec2) -> Bool {
+  @living.all(coral => {
+    shape = coral.shape
+    shape.is_finished()
+      or (at - shape.origin).length() > F32(max(shape.size + 2, shape.full_size * 3 / 4))
+  })
+}
+
+pub fn Corals.settle(
+  edit self,
+  edit reef: Reef,
+  kind: Kind,
+  footing: Spot,
+  spot: Spot,
+  edit rng: Rng,
+) -> Bool {
+  id = reef.settle(kind, footing, spot) else return false
+  @living.push(Coral { shape: Shape.new(id, kind, spot, lean_at(reef, spot), edit rng) })
+  true
+}
+
+// The angle that points away from the reef's slope.
+fn lean_at(reef: Reef, spot: Spot) -> F32 {
+  tops = reef.ground.tops
+  rise = tops[min(spot.x + 10, section.width - 1)] - tops[max(spot.x - 10, 0)]
+  F32(30).atan2(F32(-rise.clamp(-40, 40)))
+}
+
+pub fn Corals.pass_year(edit self, edit reef: Reef, edit rng: Rng) {
+  for edit coral in @living {
+    coral.age += 1
+    conditions = reef.conditions_at(coral.shape.crown)
+    if coral.fate(conditions, reef.sea_level) is some(fate) {
+      reef.end_colony(coral.shape.id, fate)
+      continue
+    }
+
+    if coral.shape.is_finished() { continue }
+    coral.effort += pace(coral.shape.kind, conditions) * richness(reef.dissolved)
+    if coral.effort >= 1 {
+      coral.effort = 0
+      coral.shape.extend(edit reef, edit @segments, edit rng)
+    }
+  }
+
+  @living.retain(coral => reef.is_alive(coral.shape.id))
+}
+
+// Cells a year. Light feeds the algae in a coral, and surf brings it food, which is why a reef's
+// edge outgrows the lagoon behind it.
+fn pace(kind: Kind, conditions: Conditions) -> F32 {
+  (light, surf) = (F32(conditions.light) / 100, F32(conditions.surf) / 100)
+  match kind {
+    :branching => 0.05 + light * 0.08 + surf * 0.1
+    :domed => 0.008 + light * 0.008 + surf * 0.11
+    :plate => 0.035 + light * 0.08
+  }
+}
+
+// Building all but stops while there's still enough lime left to finish a layer.
+fn richness(dissolved: Int) -> F32 { shading.smoothstep(200, F32(saturation), F32(dissolved)) }
+
+// What the colony dies of this year, if anything, given the conditions at its crown.
+fn Coral.fate(self, conditions: Conditions, sea_level: Int) -> Fate? {
+  (kind, depth) = (@shape.kind, sea_level - 1 - @shape.crown.y)
+  if depth < 0 { return :stranded }
+  if exposure.sunlight(depth) < kind.light.0 * 2 / 3 { return :darkened }
+  if conditions.light < kind.light.0 / 4 { return :crowded }
+  if conditions.surf > kind.surf.1 + hardiness { return :battered }
+  if conditions.surf < kind.surf.0 - hardiness { return :becalmed }
+  if @age > lifespan_years { return :aged }
+  none
+}
