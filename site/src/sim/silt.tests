@@ -1,0 +1,31 @@
+fn settle_for(edit reef: Reef, edit bed: Seabed, years: Int) {
+  for _ in 0..years {
+    reef.pass_year()
+    bed.pass_year(edit reef)
+  }
+}
+
+test "silt fills in under an overhang, and leaves its top and the open floor clean" {
+  var reef = Reef.new(_ => 2, 100)
+  var bed = Seabed(reef)
+  for x in 280..320 { expect reef.lay_silt(Spot { x, y: 29 }) }
+  settle_for(edit reef, edit bed, 1000)
+  expect bed.levels[300] == 21 and bed.levels[100] == 2
+  expect every x in 0..width {
+    every y in 0..bed.levels[x] { not reef.ground.is_open(Spot { x, y }) }
+  }
+}
+
+test "silt gathers slowly behind a barrier, and not in front of it" {
+  var reef = Reef.new(x => max(2, 40 - (x - 400).abs()), 40)
+  var bed = Seabed(reef)
+  settle_for(edit reef, edit bed, 1000)
+  expect bed.levels[200] == 6 and bed.levels[550] == 2
+}
+
+test "silt stops at the sea's surface" {
+  var reef = Reef.new(_ => 2, 4)
+  var bed = Seabed(reef)
+  settle_for(edit reef, edit bed, 1000)
+  expect bed.levels.max() == 4
+}
