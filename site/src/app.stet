@@ -26,7 +26,7 @@ task find_gpu {
 task play {
   run while @has_gpu == true and @screen is some(canvas)
 
-  world = World()
+  world = World(1)
   var painter = Painter(), camera = Camera()
   loop {
     now = await Window.next_frame()

@@ -1,7 +1,65 @@
 // The whole simulation, which moves a year at a time.
+import random { Rng }
+import shading { Vec2, vec2 }
+import ../rules/kinds { Kind }
 import ../rules/reef { Reef }
+import ../rules/section
+import ./corals { Corals }
 import ./island
+import ./larvae { Larvae }
+import ./shapes
+import ./silt { Seabed }
 
-pub type World { pub readonly reef: Reef }
+// What comes in from outside the section. Without `spawning`, the only larvae are those that
+// someone scatters.
+pub data Ocean { lime_per_year: Size = 30, spawning: Bool = true }
 
-pub fn World.new() -> World { World { reef: Reef.new(island.bedrock, 160) } }
+pub type World {
+  pub readonly reef: Reef,
+  pub readonly bed: Seabed,
+  pub readonly corals: Corals,
+  pub readonly larvae: Larvae,
+  rng: Rng,
+}
+
+pub fn World.new(seed: Int) -> World {
+  reef = Reef.new(island.bedrock, 160)
+  World { bed: Seabed(reef), reef, corals: Corals(), larvae: Larvae(), rng: random.new(seed) }
+}
+
+// Lets go a puff of larvae, of all kinds if `kind` is none.
+pub fn World.scatter(edit self, at: Vec2, kind: Kind?, count: Int) {
+  for _ in 0..count {
+    @larvae.release(kind else any_kind(edit @rng), at, 0.7, edit @rng)
+  }
+}
+
+fn any_kind(edit rng: Rng) -> Kind { Kind.all[rng.below(Kind.all.size)] }
+
+pub fn World.pass_year(edit self, ocean: Ocean) {
+  @reef.pass_year()
+  @reef.supply((corals.saturation - @reef.dissolved).clamp(0, ocean.lime_per_year))
+  if ocean.spawning { @spawn() }
+  @larvae.pass_year(edit @reef, edit @corals, @bed, edit @rng)
+  @corals.pass_year(edit @reef, edit @rng)
+  @bed.pass_year(edit @reef)
+}
+
+// Grown colonies release larvae of their own kind, and a few strays arrive from other reefs.
+fn World.spawn(edit self) {
+  for coral in @corals.living {
+    if coral.shape.size < 4 or not @rng.chance(0.016) { continue }
+    @larvae.release(
+      coral.shape.kind,
+      shapes.center_of(coral.shape.crown) + vec2(0, 1),
+      1.2,
+      edit @rng,
+    )
+  }
+
+  x = @rng.below(section.width)
+  y = min(@reef.ground.tops[x] + 30, @reef.sea_level - 1)
+  if y > @reef.ground.tops[x] and @reef.sea_level - y < 90 and @rng.chance(0.7) {
+    @larvae.release(any_kind(edit @rng), vec2(F32(x), F32(y)), 0.2, edit @rng)
+  }
+}

@@ -1,0 +1,84 @@
+// Larvae, which sink through the water and try each surface that they meet.
+import random { Rng }
+import shading { Vec2, sin, vec2 }
+import ../rules/kinds { Kind }
+import ../rules/reef { Reef }
+import ../rules/section { Spot }
+import ./corals { Corals }
+import ./shapes { spot_under }
+import ./silt { Seabed }
+
+// A real larva drifts for days. These last as many of the world's years, so that they can be seen.
+pub const lifetime = 260
+const most_larvae = 1500
+
+// Skeleton that stands more cells than this above the bed is too frail to settle on.
+const firm_height = 16
+
+// `whim` is a number from 0 to 1 that makes each one swim in its own way.
+pub data Larva { kind: Kind, at: Vec2, velocity: Vec2, whim: F32, age: Int = 0 }
+
+pub type Larvae { pub readonly adrift: List<Larva> = [] }
+
+pub fn Larvae.new() -> Larvae { Larvae {} }
+
+// Does nothing if the water is already full of larvae.
+pub fn Larvae.release(edit self, kind: Kind, at: Vec2, speed: F32, edit rng: Rng) {
+  if @adrift.size >= most_larvae { return }
+  (across, upward) = rng.normal32_pair()
+  @adrift.push(Larva { kind, at, velocity: vec2(across, upward) * speed, whim: F32(rng.float()) })
+}
+
+pub fn Larvae.pass_year(
+  edit self,
+  edit reef: Reef,
+  edit corals: Corals,
+  bed: Seabed,
+  edit rng: Rng,
+) {
+  for edit larva in @adrift {
+    larva.swim(reef.sea_level)
+    (spot, footing) = larva.move(reef) else continue
+    is_free = spot.y <= bed.levels[spot.x] + firm_height and corals.has_room_at(larva.at)
+    if is_free and corals.settle(edit reef, larva.kind, footing, spot, edit rng) {
+      larva.age = lifetime
+    } else {
+      larva.velocity = vec2(F32(rng.normal()) * 0.5, 0.7)
+    }
+  }
+
+  @adrift.retain(larva => larva.age < lifetime)
+}
+
+// One that was let go in the air falls into the sea.
+fn Larva.swim(edit self, sea_level: Int) {
+  @age += 1
+  wander = sin(F32(@age) * (0.03 + @whim * 0.05) + @whim * 40) * 0.22
+  wanted = if @at.y > F32(sea_level) {
+    vec2(0, -3)
+  } else {
+    vec2(wander - 0.1, -0.3 - @whim * 0.25)
+  }
+
+  @velocity = @velocity.mix(wanted, 0.07)
+}
+
+// Moves in short hops, so as not to pass through a thin plate. If something solid stops it, this
+// returns the cell that it's in and the one that it touched. One that's buried, or that leaves the
+// section, is lost.
+fn Larva.move(edit self, reef: Reef) -> (Spot, Spot)? {
+  hops = @velocity.max_abs_component().to_int_clamped(0, 8) + 1
+  for _ in 0..hops {
+    ahead = @at + @velocity / F32(hops)
+    (some(here), some(next)) = (spot_under(@at), spot_under(ahead)) else {
+      @age = lifetime
+      return none
+    }
+
+    if not reef.ground.is_open(here) { @age = lifetime }
+    if not reef.ground.is_open(next) { return (here, next) }
+    @at = ahead
+  }
+
+  none
+}

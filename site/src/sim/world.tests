@@ -1,0 +1,52 @@
+const quiet = Ocean { spawning: false }
+
+fn World.run_for(edit self, years: Int, ocean: Ocean = Ocean {}) {
+  for _ in 0..years { @pass_year(ocean) }
+}
+
+fn mean_depth(world: World, kind: Kind) -> Int {
+  colonies = world.reef.colonies.filter(colony => colony.kind == kind)
+  world.reef.sea_level - colonies.sum(colony => colony.origin.y) / colonies.size
+}
+
+test "without larvae, the flank stays bare" {
+  var world = World(1)
+  world.run_for(300, ocean: quiet)
+  expect world.reef.colonies.is_empty() and world.reef.dissolved == corals.saturation
+}
+
+test "scattered larvae sort themselves by depth" {
+  var world = World(1)
+  world.run_for(100, ocean: quiet)
+  for x in 200..500 by 10 { world.scatter(vec2(F32(x), 170), none, 12) }
+  world.run_for(300, ocean: quiet)
+  expect mean_depth(world, :branching) < mean_depth(world, :domed) < mean_depth(world, :plate)
+  expect world.larvae.adrift.is_empty()
+}
+
+test "larvae that find no place they can tolerate leave nothing behind" {
+  (kind, at) = each(
+    (Kind.branching, vec2(450, 150)),
+    (Kind.plate, vec2(620, 150)),
+    (Kind.domed, vec2(60, 330)),
+    (Kind.domed, vec2(200, 20)),
+    (Kind.domed, vec2(-50, 900)),
+  )
+  var world = World(1)
+  world.scatter(at, kind, 50)
+  world.run_for(300, ocean: quiet)
+  expect world.reef.colonies.is_empty() and world.larvae.adrift.is_empty()
+}
+
+test "with no lime, nothing settles" {
+  var world = World(1)
+  world.run_for(300, ocean: Ocean { lime_per_year: 0 })
+  expect world.reef.colonies.is_empty() and not world.larvae.adrift.is_empty()
+}
+
+test "corals build on their ancestors" {
+  var world = World(1)
+  world.run_for(1500)
+  expect world.reef.colonies.count(colony => colony.origin.y > island.bedrock(colony.origin.x) + 10)
+    > 20
+}
