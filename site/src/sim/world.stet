@@ -7,15 +7,17 @@ import ../rules/section
 import ./corals { Corals }
 import ./island
 import ./larvae { Larvae }
+import ./sea { Sea, Trend }
 import ./shapes
 import ./silt { Seabed }
 
 // What comes in from outside the section. Without `spawning`, the only larvae are those that
 // someone scatters.
-pub data Ocean { lime_per_year: Size = 30, spawning: Bool = true }
+pub data Ocean { trend: Trend = :steady, lime_per_year: Size = 30, spawning: Bool = true }
 
 pub type World {
   pub readonly reef: Reef,
+  pub readonly sea: Sea,
   pub readonly bed: Seabed,
   pub readonly corals: Corals,
   pub readonly larvae: Larvae,
@@ -23,8 +25,14 @@ pub type World {
 }
 
 pub fn World.new(seed: Int) -> World {
-  reef = Reef.new(island.bedrock, 160)
-  World { bed: Seabed(reef), reef, corals: Corals(), larvae: Larvae(), rng: random.new(seed) }
+  sea = Sea()
+  reef = Reef.new(island.bedrock, sea.level())
+  World { bed: Seabed(reef), reef, sea, corals: Corals(), larvae: Larvae(), rng: random.new(seed) }
+}
+
+pub fn World.move_sea(edit self, meters: F64) {
+  @sea.move_to(meters)
+  @reef.move_sea(@sea.level())
 }
 
 // Lets go a puff of larvae, of all kinds if `kind` is none.
@@ -38,6 +46,8 @@ fn any_kind(edit rng: Rng) -> Kind { Kind.all[rng.below(Kind.all.size)] }
 
 pub fn World.pass_year(edit self, ocean: Ocean) {
   @reef.pass_year()
+  @sea.pass_year(ocean.trend)
+  @reef.move_sea(@sea.level())
   @reef.supply((corals.saturation - @reef.dissolved).clamp(0, ocean.lime_per_year))
   if ocean.spawning { @spawn() }
   @larvae.pass_year(edit @reef, edit @corals, @bed, edit @rng)

@@ -1,3 +1,5 @@
+import ../rules/reef { Fate }
+
 const quiet = Ocean { spawning: false }
 
 fn World.run_for(edit self, years: Int, ocean: Ocean = Ocean {}) {
@@ -49,4 +51,15 @@ test "corals build on their ancestors" {
   world.run_for(1500)
   expect world.reef.colonies.count(colony => colony.origin.y > island.bedrock(colony.origin.x) + 10)
     > 20
+}
+
+test "a sudden rise drowns the reef, and a sudden fall strands its top" {
+  (meters, fate) = each((40.0, Fate.darkened), (-15.0, Fate.stranded))
+  var world = World(1)
+  world.run_for(600)
+  shallow =
+    world.corals.living.filter(coral => coral.shape.crown.y > 100).map(coral => coral.shape.id)
+  world.move_sea(meters)
+  world.run_for(1)
+  expect shallow.size > 5 and shallow.all(id => world.reef.colonies[id].fate == fate)
 }

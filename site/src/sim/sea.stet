@@ -1,0 +1,60 @@
+// Where the sea stands, and how it moves by itself. Heights here are in meters above where it
+// began.
+import ../rules/section { Level }
+
+pub const lowest = -15.0
+pub const highest = 42.0
+
+const starting_level = 152
+
+pub table Trend | label: Str {
+  ice_ages      | "Ice ages"
+  rising        | "Rise"
+  steady        | "Hold"
+  falling       | "Fall"
+}
+
+// A reef's edge can just keep up with this many meters a year.
+const gentle_rate = 0.006
+
+// One cycle of the ice ages, as years and heights. The sea rises slowly enough to make a lagoon,
+// and then so fast that the reef drowns. It falls in steps, and leaves a terrace at each.
+const ice_age: List<(Int, F64)> = [
+  (0, 0.0), (800, 1.0), (4000, 19.0), (4400, 19.0), (4750, 40.0), (6200, 41.0),
+  (6400, 33.0), (7900, 33.0), (8100, 25.0), (9300, 25.0), (9600, 10.0), (11_000, 10.0),
+  (11_200, 0.0), (12_400, 0.0),
+]
+
+pub const cycle_years = 12_400
+
+// `cycle_year` counts only the years that were spent in the ice ages.
+pub type Sea { pub readonly meters: F64 = 0.0, cycle_year: Int = 0 }
+
+pub fn Sea.new() -> Sea { Sea {} }
+
+pub fn to_cells(meters: F64) -> F64 { F64(starting_level) + meters * F64(section.cells_per_meter) }
+
+pub fn to_meters(cells: F64) -> F64 { (cells - F64(starting_level)) / F64(section.cells_per_meter) }
+
+pub fn Sea.level(self) -> Level { to_cells(@meters).to_int_clamped(0, section.height) }
+
+pub fn Sea.move_to(edit self, meters: F64) { @meters = meters.clamp(lowest, highest) }
+
+pub fn Sea.pass_year(edit self, trend: Trend) {
+  match trend {
+    :rising => @move_to(@meters + gentle_rate)
+    :falling => @move_to(@meters - gentle_rate)
+    :steady => {}
+    :ice_ages => {
+      // A sea that was dragged elsewhere glides back to the cycle.
+      @cycle_year = (@cycle_year + 1) % cycle_years
+      @move_to(ice_age_height(@cycle_year).clamp(@meters - 0.08, @meters + 0.08))
+    }
+  }
+}
+
+fn ice_age_height(year: Int) -> F64 {
+  next = ice_age.partition_point(stage => stage.0 <= year)
+  ((start, from), (end, to)) = (ice_age[next - 1], ice_age[next])
+  from + (to - from) * F64(year - start) / F64(end - start)
+}
