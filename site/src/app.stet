@@ -5,7 +5,7 @@ import graphics
 import shading { vec2 }
 import ./camera { Camera }
 import ./draw/painter { Painter }
-import ./sim/world { World }
+import ./sim/world { Ocean, World }
 
 var screen: HTMLCanvasElement? = none
 var has_gpu: Bool? = none
@@ -26,13 +26,16 @@ task find_gpu {
 task play {
   run while @has_gpu == true and @screen is some(canvas)
 
-  world = World(1)
-  var painter = Painter(), camera = Camera()
+  var last_frame = await Window.next_frame()
+  var world = World(1), painter = Painter(), camera = Camera()
   loop {
     now = await Window.next_frame()
     graphics.resize_to_display(canvas)
     camera.resize(vec2(F32(canvas.client_width), F32(canvas.client_height)))
-    painter.draw(canvas, world, camera, F32(now / 1000.0))
+    while F64(world.reef.year) < now * 0.04 { world.pass_year(Ocean { trend: :ice_ages }) }
+    painter.update(world, F32((now - last_frame) / 1000.0))
+    last_frame = now
+    painter.draw(canvas, world, camera)
   }
 }
 

@@ -15,3 +15,17 @@ test "the first screen shows sky, sea and bare rock" {
   expect sea.r < 80 and sea.b > 130
   expect rock.r < 90 and rock.b < 90
 }
+
+test "corals appear on the slope" {
+  set_time_limit(3m)
+  tab = open_blank_tab()
+  tab.add_gpu()
+  tab.resize(640, 370)
+  tab.set_frame_rate(4)
+  tab.set_gpu_drawing(false)
+  tab.visit("/")
+  wait(20s)
+  tab.set_gpu_drawing(true)
+  wait(500ms)
+  expect any x in 250..290 { tab.color_at(css("canvas"), F64(x), 225.0).r > 200 }
+}

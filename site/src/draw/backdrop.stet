@@ -8,10 +8,12 @@ import ../sim/world { World }
 import ./rock
 import ./scene { Scene }
 import ./sky
+import ./tiles { Tiles }
 import ./water
 
-// One column of the section. `surf` is at the sea's surface, from 0 to 1.
-pub data Profile { surf: F32 = 0 }
+// One column of the section. `surf` is at the sea's surface, from 0 to 1, and `silt` is how
+// far the bed stands above the rock.
+pub data Profile { surf: F32 = 0, silt: F32 = 0 }
 pub Profile is vector
 
 pub type Backdrop { profiles: Grid<Profile> }
@@ -24,31 +26,47 @@ pub fn Backdrop.update(edit self, world: World) {
   reef = world.reef
   profiles = List.filled_by(section.width, x => Profile {
     surf: F32(exposure.open_sea(reef.ground, reef.sea_level, x)) / 100,
+    silt: silt_thickness(world, x),
   })
 
   @profiles.cells.write(0, profiles)
+}
+
+const bedrock = List.filled_by(section.width, x => island.bedrock(x))
+
+// The bed rises in whole cells, so this averages a few columns to smooth out the steps.
+fn silt_thickness(world: World, x: Int) -> F32 {
+  var sum = 0
+  for offset in -2..=2 {
+    column = (x + offset).clamp(0, section.width - 1)
+    sum += (world.bed.levels[column] - bedrock[column]) * (3 - offset.abs())
+  }
+
+  F32(sum) / 9
 }
 
 pub fn Backdrop.profile(self, x: F32) -> Profile {
   @profiles.sample(vec2(x / F32(section.width), 0.5), (a, b, t) => a + (b - a) * t)
 }
 
-pub fn Backdrop.color_at(self, scene: Scene, at: Vec2) -> Rgb {
+pub fn Backdrop.color_at(self, scene: Scene, tiles: Tiles, at: Vec2) -> Rgb {
   profile = @profile(at.x)
   under_rock = island.rock_height(at.x) - at.y
-  in_rock = scene.coverage(-under_rock)
+  under_bed = under_rock + profile.silt
+  (in_rock, in_ground) = (scene.coverage(-under_rock), scene.coverage(-under_bed))
   in_water = scene.coverage(at.y - water.surface_height(scene, at.x, profile.surf))
 
   // A layer is skipped wherever a nearer one hides it.
-  var color = shading.black
-  if in_rock < 1 and in_water < 1 { color = sky.color_at(scene, at) }
-  if in_rock < 1 and in_water > 0 {
-    color = color.mix(water.color_at(scene, at, profile.surf), in_water)
+  var open = shading.black, ground = shading.black
+  if in_ground < 1 and in_water < 1 { open = sky.color_at(scene, at) }
+  if in_ground < 1 and in_water > 0 {
+    open = open.mix(water.color_at(scene, at, profile.surf), in_water)
   }
 
+  if in_ground > 0 and in_rock < 1 { ground = rock.silt_color(at, under_bed, tiles.year_at(at)) }
   if in_rock > 0 {
-    color = color.mix(scene.submerge(rock.color_at(at, under_rock), at), in_rock)
+    ground = ground.mix(rock.color_at(at, under_rock), in_rock / in_ground)
   }
 
-  color
+  open.mix(scene.submerge(ground, at), in_ground)
 }

@@ -4,27 +4,39 @@ import browser
 import graphics { Frame }
 import shading
 import ../camera { Camera }
+import ../sim/sea
 import ../sim/world { World }
 import ./backdrop { Backdrop }
 import ./scene { Scene }
+import ./skeletons { Skeletons }
+import ./tiles { Tiles }
 
-pub type Painter { backdrop: Backdrop }
+pub type Painter { backdrop: Backdrop, tiles: Tiles, skeletons: Skeletons, time: F64 = 0.0 }
 
-pub fn Painter.new() -> Painter { Painter { backdrop: Backdrop() } }
+pub fn Painter.new() -> Painter {
+  Painter { backdrop: Backdrop(), tiles: Tiles(), skeletons: Skeletons() }
+}
 
-pub fn Painter.draw(edit self, canvas: HTMLCanvasElement, world: World, camera: Camera, time: F32) {
+// Catches up with the world, after `seconds` have passed on the viewer's clock.
+pub fn Painter.update(edit self, world: World, seconds: F32) {
+  @time += seconds
   @backdrop.update(world)
+  @tiles.update(world.reef)
+  @skeletons.update(world, seconds)
+}
 
+pub fn Painter.draw(self, canvas: HTMLCanvasElement, world: World, camera: Camera) {
   frame = Frame.new(canvas)
   shown = camera.for_drawing()
   scene = Scene {
-    time,
-    sea_level: F32(world.reef.sea_level),
+    time: F32(@time),
+    sea_level: F32(sea.to_cells(world.sea.meters)),
     pixel: shown.size.x / F32(frame.width),
   }
 
   frame.render_to_screen(shading.black, (edit pass) => {
     pass.camera = shown
-    pass.fill(pixel => @backdrop.color_at(scene, pixel.position_2d()))
+    pass.fill(pixel => @backdrop.color_at(scene, @tiles, pixel.position_2d()))
+    @skeletons.draw(edit pass, world, scene, @tiles)
   })
 }

@@ -14,3 +14,11 @@ pub fn color_at(at: Vec2, below: F32) -> Rgb {
   (basalt * (seam * (0.55 + exp(below / -90) * 0.7)) + rgb(0.07, 0.055, 0.05) * exp(below / -2.5))
     * grain
 }
+
+// Silt is pale where it lies open, and darkens as it's buried. Each century's layer has its own
+// shade.
+pub fn silt_color(at: Vec2, below: F32, year: F32) -> Rgb {
+  century = noise(vec2(year / 110, 0.5))
+  buried = rgb(0.06, 0.025, 0.06).mix(rgb(0.2, 0.085, 0.09), century)
+  buried.mix(rgb(0.8, 0.64, 0.4), exp(below / -3.5)) * (0.85 + noise(at * 2.2) * 0.3)
+}

@@ -10,10 +10,12 @@ pub type Fate = stranded | darkened | battered | becalmed | crowded | aged
 // All that has grown from one larva. It has no fate for as long as it lives.
 pub data Colony { kind: Kind, origin: Spot, fate: Fate? = none }
 
+// `history` lists the cells that have been filled, in order.
 pub type Reef {
   pub readonly ground: Ground,
   pub readonly sea_level: Level,
   pub readonly colonies: List<Colony> = [],
+  pub readonly history: List<Spot> = [],
   pub readonly supplied: Int = 0,
   pub readonly dissolved: Int = 0,
   pub readonly year: Int = 0,
@@ -93,6 +95,7 @@ pub fn Reef.settle(edit self, kind: Kind, footing: Spot, spot: Spot) -> Size? {
   @colonies.push(Colony { kind, origin: spot })
   @ground.fill(spot, :skeleton(id, kind, @year))
   @dissolved -= kind.lime
+  @history.push(spot)
   id
 }
 
@@ -118,6 +121,7 @@ pub fn Reef.grow(edit self, from: Spot, to: Spot) -> Bool {
   if not @is_alive(id) or from.y >= @sea_level or not @can_build(kind, from, to) { return false }
   @ground.fill(to, :skeleton(id, kind, @year))
   @dissolved -= kind.lime
+  @history.push(to)
   true
 }
 
@@ -141,5 +145,6 @@ pub fn Reef.end_colony(edit self, id: Size, fate: Fate) {
 pub fn Reef.lay_silt(edit self, spot: Spot) -> Bool {
   if not @is_water(spot) { return false }
   @ground.fill(spot, :silt(@year))
+  @history.push(spot)
   true
 }

@@ -18,8 +18,13 @@ const hardiness = 22
 // `effort` is how near the colony is to its next cell of growth, from 0 to 1.
 pub data Coral { shape: Shape, age: Int = 0, effort: F32 = 0 }
 
-// `segments` has every branch and plate that has ever grown, oldest first.
-pub type Corals { pub readonly living: List<Coral> = [], pub readonly segments: List<Segment> = [] }
+// `segments` has every branch and plate that has ever grown, oldest first. `sizes` says how far
+// each colony spread, living or dead, by its id.
+pub type Corals {
+  pub readonly sizes: List<Int> = [],
+  pub readonly living: List<Coral> = [],
+  pub readonly segments: List<Segment> = [],
+}
 
 pub fn Corals.new() -> Corals { Corals {} }
 
@@ -41,6 +46,7 @@ pub fn Corals.settle(
   edit rng: Rng,
 ) -> Bool {
   id = reef.settle(kind, footing, spot) else return false
+  @sizes.push(0)
   @living.push(Coral { shape: Shape.new(id, kind, spot, lean_at(reef, spot), edit rng) })
   true
 }
@@ -66,6 +72,7 @@ pub fn Corals.pass_year(edit self, edit reef: Reef, edit rng: Rng) {
     if coral.effort >= 1 {
       coral.effort = 0
       coral.shape.extend(edit reef, edit @segments, edit rng)
+      @sizes[coral.shape.id] = coral.shape.size
     }
   }
 

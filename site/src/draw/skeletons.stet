@@ -1,0 +1,86 @@
+// Draws every coral that has ever lived.
+import gpu
+import graphics { RenderPass }
+import shading { Rgb, Vec2, mix, random, srgb }
+import ../rules/kinds { Kind }
+import ../sim/shapes { Segment }
+import ../sim/world { World }
+import ./domes
+import ./limbs
+import ./scene { Scene }
+import ./tiles { Tiles }
+
+// How one colony looks. `life` fades from 1 to 0 after it dies.
+pub data Look {
+  id: i32,
+  kind: Kind,
+  origin: Vec2,
+  size: F32,
+  life: F32,
+  color: Rgb,
+  tip_color: Rgb,
+}
+
+// Each kind keeps to its own part of the spectrum, so that its zones show in the cliff.
+table hues(kind: Kind) -> [u32; 4] {
+  :branching => [0xff7a5c, 0xff4f6e, 0xf53d9a, 0xff8fc0]
+  :domed     => [0xf2802a, 0xffb52e, 0xe8d23c, 0x7cc84a]
+  :plate     => [0xb45cf0, 0x8468ff, 0x4f8dff, 0x35d0d8]
+}
+
+fn Look.new(world: World, id: Size) -> Look {
+  colony = world.reef.colonies[id]
+  (choices, pick) = (hues(colony.kind), (random(2 * id) * 3).to_int_clamped(0, 2))
+  color = srgb(choices[pick]).mix(srgb(choices[pick + 1]), random(2 * id + 1))
+  Look {
+    id: i32(id),
+    kind: colony.kind,
+    origin: shapes.center_of(colony.origin),
+    size: F32(world.corals.sizes[id]),
+    life: life_of(world, id),
+    color,
+    tip_color: color.mix(srgb(0xfff8e8), 0.62),
+  }
+}
+
+fn life_of(world: World, id: Size) -> F32 {
+  if world.reef.is_alive(id) { 1 } else { 0 }
+}
+
+// Segments never change, so they go to the GPU in batches, each of which is sent only once.
+const batch_size = 2048
+
+pub type Skeletons { looks: List<Look> = [], batches: List<gpu.Buffer<Segment>> = [] }
+
+pub fn Skeletons.new() -> Skeletons { Skeletons {} }
+
+pub fn Skeletons.update(edit self, world: World, seconds: F32) {
+  easing = min(seconds * 3, 1)
+  for id, edit look in @looks {
+    look.size = mix(look.size, F32(world.corals.sizes[id]), easing)
+    look.life = mix(look.life, life_of(world, id), easing / 2)
+  }
+
+  for id in @looks.size..world.reef.colonies.size { @looks.push(Look(world, id)) }
+  for k in @batches.size..world.corals.segments.size / batch_size {
+    @batches.push(gpu.Buffer.of(world.corals.segments[k * batch_size..(k + 1) * batch_size]))
+  }
+}
+
+pub fn Skeletons.draw(self, edit pass: RenderPass, world: World, scene: Scene, tiles: Tiles) {
+  // Older domes go on top, so that each keeps the outline that its neighbors grew around.
+  pass.draw_quads(
+    gpu.Buffer.of(@looks.filter(look => look.kind == :domed).reversed()),
+    :alpha,
+    look => domes.quad(look),
+    (pixel, look) => domes.color_at(scene, tiles, look, pixel.position_2d()),
+  )
+
+  // All the outlines go down first, or each would cut across the segment before it.
+  looks = gpu.Buffer.of(@looks)
+  newest = gpu.Buffer.of(world.corals.segments[@batches.size * batch_size..])
+  for coat in limbs.Coat.all {
+    for batch in @batches { limbs.draw(edit pass, scene, looks, batch, coat) }
+    limbs.draw(edit pass, scene, looks, newest, coat)
+  }
+}
