@@ -3,6 +3,7 @@ import test_tabs { css, open_blank_tab, wait }
 with test_tabs
 
 test "the first screen shows sky, sea and bare rock" {
+  set_time_limit(3m)
   tab = open_blank_tab()
   tab.add_gpu()
   tab.resize(640, 370)
@@ -27,5 +28,5 @@ test "corals appear on the slope" {
   wait(20s)
   tab.set_gpu_drawing(true)
   wait(500ms)
-  expect any x in 250..290 { tab.color_at(css("canvas"), F64(x), 225.0).r > 200 }
+  expect any x in 280..340 { tab.color_at(css("canvas"), F64(x), 245.0).r > 200 }
 }

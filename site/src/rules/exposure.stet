@@ -5,8 +5,8 @@ import ./kinds { Conditions, Percent }
 import ./section { Column, Level, Spot }
 
 // These are all in cells. No light gets below `dark_depth`, and no surf below `calm_depth`.
-pub const dark_depth = 160
-pub const calm_depth = 64
+pub const dark_depth = 128
+pub const calm_depth = 56
 
 // A wave is carried by this many rows of water, and each loses its part of the wave over
 // `breaking_distance` once it has met something solid.
@@ -19,7 +19,7 @@ const sky_reach = 4
 pub fn conditions_at(ground: Ground, sea_level: Level, spot: Spot) -> Conditions {
   depth = max(sea_level - 1 - spot.y, 0)
   Conditions {
-    light: sunlight(depth) * open_sky(ground, spot) / 100,
+    light: sunlight(depth) * max(open_sky(ground, spot), side_light(ground, spot)) / 100,
     surf: swell(depth) * open_sea(ground, sea_level, spot.x) / 100,
   }
 }
@@ -34,15 +34,28 @@ pub fn sunlight(depth: Size) -> Percent {
 fn swell(depth: Size) -> Percent { 100 * max(calm_depth - depth, 0) / calm_depth }
 
 // The share of the sky that a spot sees. Light slants in too, so a column has to be taller to cast
-// a shadow from farther away.
+// a shadow from farther away. It can't slant in through a roof, however thin that is.
 fn open_sky(ground: Ground, spot: Spot) -> Percent {
+  slant = if ground.tops[spot.x] > spot.y + 1 { 0 } else { 3 }
   var open = 0
   for offset in -sky_reach..=sky_reach {
     top = ground.tops.get(spot.x + offset) else 0
-    if top <= spot.y + 1 + 3 * offset.abs() { open += 1 }
+    if top <= spot.y + 1 + slant * offset.abs() { open += 1 }
   }
 
   100 * open / (2 * sky_reach + 1)
+}
+
+// Open water scatters light sideways, so the face of a cliff is lit even under an overhang.
+fn side_light(ground: Ground, spot: Spot) -> Percent {
+  var open = 0
+  for offset in 0..=sky_reach {
+    front = ground.fronts.get(spot.y + offset) else 0
+    if front > spot.x + 4 + 4 * offset { break }
+    open += 1
+  }
+
+  80 * open / (sky_reach + 1)
 }
 
 // The share of a wave that gets as far as this column.

@@ -7,9 +7,9 @@ pub data Conditions { light: Percent, surf: Percent }
 
 // Each range includes both of its ends. `lime` is what one cell of skeleton costs.
 pub table Kind | label: Str  | light: (Int, Int) | surf: (Int, Int) | lime: Size {
-  branching    | "Branching" | (55, 100)         | (35, 100)        | 2
-  domed        | "Domed"     | (36, 100)         | (0, 55)          | 3
-  plate        | "Plate"     | (12, 48)          | (0, 30)          | 1
+  branching    | "Branching" | (50, 100)         | (35, 100)        | 2
+  domed        | "Domed"     | (32, 100)         | (0, 50)          | 3
+  plate        | "Plate"     | (15, 55)          | (0, 30)          | 1
 }
 
 pub fn Kind.tolerates(self, conditions: Conditions) -> Bool {
@@ -22,6 +22,6 @@ fn kinds_for(light: Percent, surf: Percent) -> List<Kind> {
 
 expect kinds_for(90, 90) == [:branching]
 expect kinds_for(90, 10) == [:domed]
-expect kinds_for(12, 30) == [:plate]
-expect kinds_for(12, 31) == []
-expect kinds_for(11, 0) == []
+expect kinds_for(15, 30) == [:plate]
+expect kinds_for(15, 31) == []
+expect kinds_for(14, 0) == []

@@ -88,7 +88,7 @@ pub fn Reef.settle(edit self, kind: Kind, footing: Spot, spot: Spot) -> Size? {
   }
 
   // No coral ever starts life in the air or in the dark.
-  claim result is none or 0 < @sea_level - spot.y <= 30 * section.cells_per_meter
+  claim result is none or 0 < @sea_level - spot.y <= 20 * section.cells_per_meter
 
   if not @can_build(kind, footing, spot) or not kind.tolerates(@conditions_at(spot)) { return none }
   id = @colonies.size

@@ -20,9 +20,9 @@ test "each kind settles at its own depth" {
   expect settlers(0) == []
   expect settlers(24) == [:branching, :domed]  // The shallows have worn the waves down a little.
   expect settlers(28) == [:branching]
-  expect settlers(46) == [:domed]
-  expect settlers(90) == [:plate]
-  expect settlers(120) == []
+  expect settlers(38) == [:domed]
+  expect settlers(70) == [:plate]
+  expect settlers(80) == []
 }
 
 test "building moves lime from the water into skeleton, until it runs out" {

@@ -10,10 +10,10 @@ import ./shapes { Segment, Shape }
 // The water takes up no more lime than this. The less it holds, the slower corals build.
 pub const saturation = 3000
 
-const lifespan_years = 420
+const lifespan_years = 700
 
 // A grown colony puts up with this much more than a larva of its kind would.
-const hardiness = 22
+const hardiness = 18
 
 // `effort` is how near the colony is to its next cell of growth, from 0 to 1.
 pub data Coral { shape: Shape, age: Int = 0, effort: F32 = 0 }
@@ -84,9 +84,9 @@ pub fn Corals.pass_year(edit self, edit reef: Reef, edit rng: Rng) {
 fn pace(kind: Kind, conditions: Conditions) -> F32 {
   (light, surf) = (F32(conditions.light) / 100, F32(conditions.surf) / 100)
   match kind {
-    :branching => 0.05 + light * 0.08 + surf * 0.1
-    :domed => 0.008 + light * 0.008 + surf * 0.11
-    :plate => 0.035 + light * 0.08
+    :branching => light * 0.06 + surf * 0.1
+    :domed => 0.006 + light * 0.006 + surf * 0.08
+    :plate => 0.03 + light * 0.02 + surf * 0.16
   }
 }
 
@@ -97,7 +97,7 @@ fn richness(dissolved: Int) -> F32 { shading.smoothstep(200, F32(saturation), F3
 fn Coral.fate(self, conditions: Conditions, sea_level: Int) -> Fate? {
   (kind, depth) = (@shape.kind, sea_level - 1 - @shape.crown.y)
   if depth < 0 { return :stranded }
-  if exposure.sunlight(depth) < kind.light.0 * 2 / 3 { return :darkened }
+  if exposure.sunlight(depth) < kind.light.0 * 3 / 4 { return :darkened }
   if conditions.light < kind.light.0 / 4 { return :crowded }
   if conditions.surf > kind.surf.1 + hardiness { return :battered }
   if conditions.surf < kind.surf.0 - hardiness { return :becalmed }

@@ -27,21 +27,21 @@ fn fate_when_sea_moves(kind: Kind, from: Int, to: Int) -> Fate? {
 test "moving the sea strands, drowns, batters or becalms a colony" {
   expect fate_when_sea_moves(:domed, 46, 0) == :stranded
   expect fate_when_sea_moves(:domed, 46, 1) is none
-  expect fate_when_sea_moves(:domed, 46, 100) == :darkened
-  expect fate_when_sea_moves(:plate, 90, 28) == :battered
+  expect fate_when_sea_moves(:domed, 46, 80) == :darkened
+  expect fate_when_sea_moves(:plate, 70, 28) == :battered
   expect fate_when_sea_moves(:branching, 28, 2) == :becalmed
 }
 
 test "a colony that's roofed over dies in the shade" {
   var nursery = Nursery(:domed, 46)
-  for x in 290..310 { expect nursery.reef.lay_silt(Spot { x, y: 30 }) }
+  for x in 290..310 { expect nursery.reef.lay_silt(Spot { x, y: 3 }) }
   nursery.wait(1)
   expect nursery.reef.colonies[0].fate == :crowded
 }
 
 test "a colony that's left alone grows, dies of age and leaves its skeleton" {
   var nursery = Nursery(:domed, 46)
-  nursery.wait(420)
+  nursery.wait(700)
   lime = nursery.reef.ground.lime()
   expect lime > 100 and nursery.corals.living.size == 1
   nursery.wait(1)
@@ -53,7 +53,7 @@ test "a colony waits out a shortage of lime" {
   nursery.wait(100)
   expect nursery.reef.lime_in_skeletons() == 3
   nursery.reef.supply(saturation)
-  nursery.wait(100)
+  nursery.wait(200)
   expect nursery.reef.lime_in_skeletons() > 50
 }
 

@@ -12,9 +12,6 @@ import ./silt { Seabed }
 pub const lifetime = 260
 const most_larvae = 1500
 
-// Skeleton that stands more cells than this above the bed is too frail to settle on.
-const firm_height = 16
-
 // `whim` is a number from 0 to 1 that makes each one swim in its own way.
 pub data Larva { kind: Kind, at: Vec2, velocity: Vec2, whim: F32, age: Int = 0 }
 
@@ -39,11 +36,11 @@ pub fn Larvae.pass_year(
   for edit larva in @adrift {
     larva.swim(reef.sea_level)
     (spot, footing) = larva.move(reef) else continue
-    is_free = spot.y <= bed.levels[spot.x] + firm_height and corals.has_room_at(larva.at)
+    is_free = bed.is_firm_at(spot) and corals.has_room_at(larva.at)
     if is_free and corals.settle(edit reef, larva.kind, footing, spot, edit rng) {
       larva.age = lifetime
     } else {
-      larva.velocity = vec2(F32(rng.normal()) * 0.5, 0.7)
+      larva.velocity = vec2(F32(rng.normal()) * 0.35, 0.6)
     }
   }
 
@@ -57,7 +54,7 @@ fn Larva.swim(edit self, sea_level: Int) {
   wanted = if @at.y > F32(sea_level) {
     vec2(0, -3)
   } else {
-    vec2(wander - 0.1, -0.3 - @whim * 0.25)
+    vec2(wander - 0.18, -0.3 - @whim * 0.25)
   }
 
   @velocity = @velocity.mix(wanted, 0.07)

@@ -3,9 +3,9 @@
 import ../rules/section { Level }
 
 pub const lowest = -15.0
-pub const highest = 42.0
+pub const highest = 45.0
 
-const starting_level = 152
+const starting_level = 140
 
 pub table Trend | label: Str {
   ice_ages      | "Ice ages"
@@ -20,12 +20,15 @@ const gentle_rate = 0.006
 // One cycle of the ice ages, as years and heights. The sea rises slowly enough to make a lagoon,
 // and then so fast that the reef drowns. It falls in steps, and leaves a terrace at each.
 const ice_age: List<(Int, F64)> = [
-  (0, 0.0), (800, 1.0), (4000, 19.0), (4400, 19.0), (4750, 40.0), (6200, 41.0),
-  (6400, 33.0), (7900, 33.0), (8100, 25.0), (9300, 25.0), (9600, 10.0), (11_000, 10.0),
-  (11_200, 0.0), (12_400, 0.0),
+  (0, 0.0), (1000, 1.0), (3900, 18.0), (4400, 18.0),
+  (4730, 44.0), (6000, 44.0),
+  (6150, 35.0), (7400, 35.0),
+  (7550, 24.0), (8800, 24.0),
+  (9000, 12.0), (10_000, 12.0),
+  (10_200, 0.0),
 ]
 
-pub const cycle_years = 12_400
+pub const cycle_years = 10_200
 
 // `cycle_year` counts only the years that were spent in the ice ages.
 pub type Sea { pub readonly meters: F64 = 0.0, cycle_year: Int = 0 }

@@ -42,7 +42,7 @@ pub fn Shape.new(id: Size, kind: Kind, spot: Spot, lean: F32, edit rng: Rng) -> 
   (full_size, headings): (Int, List<F32>) = match kind {
     :branching => (rng.between(11, 20), [lean - 0.8, lean, lean + 0.8])
     :domed => (rng.between(5, 8) + rng.below(3) * rng.below(4), [])
-    :plate => (rng.between(9, 17), [up - 0.9, up + 0.9])
+    :plate => (rng.between(11, 21), [up - 0.9, up + 0.9])
   }
 
   tips =
@@ -103,9 +103,10 @@ fn spread_branch(tip: Tip, lean: F32, edit rng: Rng) -> List<Tip> {
 // A plate flattens out to catch the light, and now and then starts another tier above itself.
 fn spread_plate(tip: Tip, edit rng: Rng) -> List<Tip> {
   side = shading.sign(tip.heading - up)
-  heading = shading.mix(tip.heading, up + side * 1.48, 0.32) + F32(rng.normal()) * 0.03
+  flattening: F32 = if tip.length < 3 { 0.1 } else { 0.7 }
+  heading = shading.mix(tip.heading, up + side * 1.5, flattening) + F32(rng.normal()) * 0.03
   if tip.fork_in != 0 { return [Tip { ..tip, heading }] }
-  fork_in = if rng.chance(0.6) { 3 } else { -1 }
+  fork_in = if rng.chance(0.35) { 4 } else { -1 }
   tier = Tip {
     ..tip,
     heading: up + side * 0.1,

@@ -7,7 +7,7 @@ fn grow_alone(kind: Kind, seed: Int, room: Int = 100) -> Grown {
   depth = match kind {
     :branching => 28
     :domed => 46
-    :plate => 90
+    :plate => 70
   }
 
   origin = Spot { x: 300, y: 2 }

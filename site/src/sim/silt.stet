@@ -5,10 +5,10 @@ import ../rules/reef { Reef }
 import ../rules/section { Column, Level, Spot, width }
 
 // The top of the reef is swept clean to this depth, in cells.
-const swept_depth = 9
+const swept_depth = 7
 
 // The steepest bank that silt can stand in, in rows for each column.
-const steepest = 3
+const steepest = 6
 
 const years_between_layers = 7
 const years_between_lagoon_layers = years_between_layers * 32
@@ -19,6 +19,13 @@ pub fn Seabed.new(reef: Reef) -> Seabed { Seabed { levels: reef.ground.tops } }
 
 // Past either side of the section, this is the nearest column's level.
 pub fn Seabed.level(self, x: Int) -> Level { @levels[x.clamp(0, width - 1)] }
+
+// Skeleton that stands far above the bed, or far out from a bank, is too frail to settle on.
+// The last few columns are kept free, so that no colony is cut off by the section's edge.
+pub fn Seabed.is_firm_at(self, spot: Spot) -> Bool {
+  if spot.x >= width - 24 { return false }
+  spot.y <= max(@level(spot.x - 9), max(@level(spot.x), @level(spot.x + 9))) + 20
+}
 
 pub fn Seabed.pass_year(edit self, edit reef: Reef) {
   if reef.year % years_between_layers != 0 { return }
@@ -40,13 +47,16 @@ fn Seabed.gathers_silt(self, reef: Reef, x: Column) -> Bool {
 
   // This is positive in a hollow, and negative on a mound.
   hollowness = left + right + @level(x - 4) + @level(x + 4) - 4 * level
-  is_among_skeletons = reef.ground.tops[x] - level > swept_depth and hollowness > -7
-  is_below_bank = max(left, right) - level >= steepest and hollowness >= 0
-  is_among_skeletons or is_below_bank or hollowness > 3 or (hollowness > -3 and is_still(reef, x))
+  is_covered = reef.ground.tops[x] - level > swept_depth
+  is_in_deep_cave = is_covered and reef.sea_level - level > exposure.calm_depth
+  is_trapped = is_covered and hollowness > -24 and is_in_thicket(reef, x, level)
+  is_settling = reef.year % years_between_lagoon_layers == 0
+    and hollowness > -3
+    and (is_covered or exposure.open_sea(reef.ground, reef.sea_level, x) < 50)
+  is_trapped or is_settling or hollowness > 12 or is_in_deep_cave
 }
 
-// Whether a layer settles out of calm water here this year.
-fn is_still(reef: Reef, x: Column) -> Bool {
-  reef.year % years_between_lagoon_layers == 0
-    and exposure.open_sea(reef.ground, reef.sea_level, x) < 50
+// Whether there's skeleton close above this level.
+fn is_in_thicket(reef: Reef, x: Column, level: Level) -> Bool {
+  any y in level..min(level + 12, section.height) { not reef.ground.is_open(Spot { x, y }) }
 }

@@ -10,7 +10,7 @@ test "silt fills in under an overhang, and leaves its top and the open floor cle
   var bed = Seabed(reef)
   for x in 280..320 { expect reef.lay_silt(Spot { x, y: 29 }) }
   settle_for(edit reef, edit bed, 1000)
-  expect bed.levels[300] == 21 and bed.levels[100] == 2
+  expect bed.levels[300] == 23 and bed.levels[100] == 2
   expect every x in 0..width {
     every y in 0..bed.levels[x] { not reef.ground.is_open(Spot { x, y }) }
   }

@@ -67,9 +67,19 @@ fn World.spawn(edit self) {
     )
   }
 
-  x = @rng.below(section.width)
-  y = min(@reef.ground.tops[x] + 30, @reef.sea_level - 1)
-  if y > @reef.ground.tops[x] and @reef.sea_level - y < 90 and @rng.chance(0.7) {
-    @larvae.release(any_kind(edit @rng), vec2(F32(x), F32(y)), 0.2, edit @rng)
+  at = @place_for_stray()
+  if F32(@reef.sea_level - 85) < at.y < F32(@reef.sea_level) {
+    @larvae.release(any_kind(edit @rng), at, 0.2, edit @rng)
+  }
+}
+
+// Somewhere just above the ground, or just off its seaward face.
+fn World.place_for_stray(edit self) -> Vec2 {
+  if @rng.chance(0.5) {
+    x = @rng.below(section.width)
+    vec2(F32(x), F32(@reef.ground.tops[x] + 8))
+  } else {
+    y = @rng.below(section.height)
+    vec2(F32(@reef.ground.fronts[y] + 4), F32(y))
   }
 }
