@@ -1,32 +1,52 @@
-import test_tabs { css, open_blank_tab, wait }
+import test_tabs { css, open_tab, wait }
+import ./helpers {
+  color, colors, drag, draw, is_gold, is_pink, is_rock, is_sky, is_violet, is_water, open_reef, tap,
+}
 
 with test_tabs
 
-test "the first screen shows sky, sea and bare rock" {
+test "the first screen shows sky, sea and bare rock, and the sea follows a drag" {
   set_time_limit(3m)
-  tab = open_blank_tab()
-  tab.add_gpu()
-  tab.resize(640, 370)
-  tab.visit("/")
-  wait(50ms)
-  sky = tab.color_at(css("canvas"), 560.0, 170.0)
-  sea = tab.color_at(css("canvas"), 560.0, 250.0)
-  rock = tab.color_at(css("canvas"), 300.0, 280.0)
-  expect sky.r > 150 and sky.b > 200
-  expect sea.r < 80 and sea.b > 130
-  expect rock.r < 90 and rock.b < 90
+  tab = open_reef()
+  draw(tab)
+  expect is_sky(color(tab, 500, 222)) and is_water(color(tab, 500, 238))
+  expect is_water(color(tab, 400, 268)) and is_rock(color(tab, 400, 290))
+
+  drag(tab, (500, 230), (500, 150))
+  draw(tab)
+  expect is_sky(color(tab, 500, 142)) and is_water(color(tab, 500, 158))
+  expect tab.texts(css(".handle")) == ["+20.0 m"]
 }
 
-test "corals appear on the slope" {
+test "the gauge's handle drags the sea, as far as its limit" {
   set_time_limit(3m)
-  tab = open_blank_tab()
-  tab.add_gpu()
-  tab.resize(640, 370)
-  tab.set_frame_rate(4)
-  tab.set_gpu_drawing(false)
-  tab.visit("/")
-  wait(20s)
-  tab.set_gpu_drawing(true)
-  wait(500ms)
-  expect any x in 280..340 { tab.color_at(css("canvas"), F64(x), 245.0).r > 200 }
+  tab = open_reef()
+  drag(tab, (620, 235), (620, 275))
+  expect tab.texts(css(".handle")) == ["−10.0 m"]
+  drag(tab, (620, 270), (620, 5))
+  expect tab.texts(css(".handle")) == ["+45.0 m"]
+}
+
+test "a touch lets go larvae under the pointer" {
+  set_time_limit(3m)
+  tab = open_reef()
+  draw(tab)
+  expect not colors(tab, (550, 295), (568, 313), 2).any(c => c.r > 120)
+  tap(tab, 560, 300)
+  draw(tab)
+  expect colors(tab, (550, 295), (568, 313), 2).any(c => c.r > 120)
+}
+
+test "left alone, the slope grows branching, domed and plate corals, from the top down" {
+  set_time_limit(3m)
+  tab = open_reef()
+  wait(30s)
+  draw(tab)
+  expect colors(tab, (260, 230), (340, 250), 5).count(is_pink) > 8
+  expect colors(tab, (340, 245), (410, 275), 5).count(is_gold) > 4
+  expect colors(tab, (390, 270), (460, 300), 4).count(is_violet) > 4
+}
+
+test "a browser with no GPU is told so" {
+  expect open_tab("/").is_visible("This page needs WebGPU.")
 }

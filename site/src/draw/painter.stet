@@ -9,6 +9,7 @@ import ../sim/world { World }
 import ./backdrop { Backdrop }
 import ./scene { Scene }
 import ./skeletons { Skeletons }
+import ./specks
 import ./tiles { Tiles }
 
 pub type Painter { backdrop: Backdrop, tiles: Tiles, skeletons: Skeletons, time: F64 = 0.0 }
@@ -38,5 +39,6 @@ pub fn Painter.draw(self, canvas: HTMLCanvasElement, world: World, camera: Camer
     pass.camera = shown
     pass.fill(pixel => @backdrop.color_at(scene, @tiles, pixel.position_2d()))
     @skeletons.draw(edit pass, world, scene, @tiles)
+    specks.draw(edit pass, scene, world.larvae.adrift)
   })
 }

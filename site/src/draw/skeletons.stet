@@ -28,6 +28,8 @@ table hues(kind: Kind) -> [u32; 4] {
   :plate     => [0xb45cf0, 0x8468ff, 0x4f8dff, 0x35d0d8]
 }
 
+pub fn color_of(kind: Kind) -> Rgb { srgb(hues(kind)[1]) }
+
 fn Look.new(world: World, id: Size) -> Look {
   colony = world.reef.colonies[id]
   (choices, pick) = (hues(colony.kind), (random(2 * id) * 3).to_int_clamped(0, 2))

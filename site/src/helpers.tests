@@ -1,0 +1,56 @@
+// Steps that the page's tests share. Their window gives the picture one pixel for each cell, so a
+// cell at (x, y) is drawn at (x, 370 - y). The sea begins 230 pixels down.
+import test_tabs { BrowserTab, TestColor, css, open_blank_tab, wait }
+
+// Drawing in software is slow, so nothing is drawn until a test calls `draw`.
+pub fn open_reef() -> BrowserTab {
+  tab = open_blank_tab()
+  tab.add_gpu()
+  tab.resize(640, 1000)
+  tab.set_frame_rate(4)
+  tab.set_gpu_drawing(false)
+  tab.visit("/")
+  wait(500ms)
+  tab
+}
+
+pub fn draw(tab: BrowserTab) {
+  tab.set_gpu_drawing(true)
+  wait(500ms)
+}
+
+pub fn color(tab: BrowserTab, x: Int, y: Int) -> TestColor {
+  tab.color_at(css("canvas"), F64(x), F64(y))
+}
+
+// The colors at every `step` pixels of a rectangle.
+pub fn colors(tab: BrowserTab, from: (Int, Int), to: (Int, Int), step: Int) -> List<TestColor> {
+  var found = List<TestColor>()
+  for x in from.0..to.0 by step {
+    for y in from.1..to.1 by step { found.push(color(tab, x, y)) }
+  }
+
+  found
+}
+
+pub fn point(tab: BrowserTab, x: Int, y: Int) { tab.point_at(css(".stage"), F64(x), F64(y)) }
+
+pub fn drag(tab: BrowserTab, from: (Int, Int), to: (Int, Int)) {
+  point(tab, from.0, from.1)
+  tab.pointer_down()
+  point(tab, to.0, to.1)
+  tab.pointer_up()
+}
+
+pub fn tap(tab: BrowserTab, x: Int, y: Int) { drag(tab, (x, y), (x, y)) }
+
+pub fn is_sky(c: TestColor) -> Bool { c.r > 110 and c.g > 160 and c.b > 200 }
+pub fn is_water(c: TestColor) -> Bool { c.r < 110 and c.b > 100 and c.g > c.r + 40 }
+pub fn is_rock(c: TestColor) -> Bool { 15 < c.r < 100 and c.g < 90 and 25 < c.b < 100 }
+
+pub fn is_pink(c: TestColor) -> Bool {
+  c.r > 170 and c.r > c.g + 60 and c.b > c.g - 25 and c.r > c.b + 30
+}
+
+pub fn is_gold(c: TestColor) -> Bool { c.r > 160 and c.g > c.b + 70 and c.r > c.g }
+pub fn is_violet(c: TestColor) -> Bool { c.b > 170 and c.b > c.g + 70 and c.r > c.g - 20 }

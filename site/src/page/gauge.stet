@@ -1,0 +1,47 @@
+// The scale of heights down the picture's right side, with a handle on the sea's surface.
+import icons { Icon }
+import shading { vec2 }
+import ../sim/sea
+import ./hand
+import ./session
+
+// A height with its sign, as in "+2.5 m".
+pub fn signed(meters: F64, digits: Int) -> Text {
+  size = meters.abs().to_fixed(digits)
+  sign = if size.to_float() == 0.0 { "" } else if meters < 0.0 { "−" } else { "+" }
+  "{sign}{size} m"
+}
+
+expect signed(2.46, 1) == "+2.5 m" and signed(-10.0, 0) == "−10 m" and signed(-0.01, 1) == "0.0 m"
+
+pub view Gauge() {
+  // While the handle is held, this is how far the sea's surface is from the pointer.
+  var grip: F32? = none
+
+  live meters = session.world.sea.meters
+
+  <div class="gauge">
+    for mark in -10..=40 by 10 {
+      y = hand.camera.to_window(vec2(0, F32(sea.to_cells(F64(mark))))).y
+      <span class="mark" aria-hidden="true" style.top="{F64(y)}px">{signed(F64(mark), 0)}</span>
+    }
+    <div
+      class="handle"
+      role="slider"
+      tabindex="0"
+      aria-label="Sea level"
+      aria-orientation="vertical"
+      aria-valuemin={sea.lowest}
+      aria-valuemax={sea.highest}
+      aria-valuenow={@meters.round()}
+      style.top="{F64(hand.sea_y)}px"
+      on.pointerdown={@grip = hand.sea_y - F32(event.client_y)}
+      on.pointermove={if @grip is some(grip) { hand.drag_sea_to(F32(event.client_y) + grip) }}
+      on.pointerup={@grip = none}
+      on.pointercancel={@grip = none}
+    >
+      <Icon name={icons.chevrons_up_down}/>
+      {signed(@meters, 1)}
+    </div>
+  </div>
+}

@@ -1,0 +1,56 @@
+// The canvas, and the task that runs the world and draws it on each frame.
+import browser
+import gpu
+import graphics
+import shading { vec2 }
+import ../draw/painter { Painter }
+import ./hand
+import ./session
+
+var screen: HTMLCanvasElement? = none
+var has_gpu: Bool? = none
+
+// A browser may take its GPU away, as after a long sleep, and then have none for a while.
+task find_gpu {
+  loop {
+    @has_gpu = await gpu.start()
+    if @has_gpu == true {
+      await gpu.lost()
+      @has_gpu = none
+    }
+
+    await sleep(2s)
+  }
+}
+
+task play {
+  run while @has_gpu == true and @screen is some(canvas)
+
+  var painter = Painter(), last_frame = await Window.next_frame()
+  loop {
+    // A hidden tab gets no frames, so the gap is limited.
+    now = await Window.next_frame()
+    seconds = min((now - last_frame) / 1000.0, 0.25)
+    last_frame = now
+    session.pass_time(seconds)
+
+    graphics.resize_to_display(canvas, most_pixels: 3_000_000)
+    hand.resize(vec2(F32(canvas.client_width), F32(canvas.client_height)))
+    painter.update(session.world, F32(seconds))
+    painter.draw(canvas, session.world, hand.camera)
+  }
+}
+
+pub view Picture() {
+  <canvas
+    class="tool-{hand.tool.name}"
+    role="img"
+    aria-label="A cutaway of an island's flank and the reef that grows on it."
+    on.mount={@screen = element}
+    on.pointerdown={hand.press(event)}
+    on.pointermove={hand.move(event)}
+    on.pointerup={hand.lift()}
+    on.pointercancel={hand.lift()}
+  ></canvas>
+  if @has_gpu == false { <p class="alert no-gpu">"This page needs WebGPU."</p> }
+}
