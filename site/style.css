@@ -1,10 +1,11 @@
 @import "stet/look";
-@palette { color: #2fc4cf }
+@palette { color: #2fc4cf; gray: cool }
 
 :root {
   --font-size: 14px;
   --ink: #0b2440;
-  --glass: rgb(9 20 42 / 0.82);
+  --faint: #aab8d0;
+  --glass: rgb(9 17 38 / 0.8);
 }
 
 body { margin: 0; background: #131a30; }
@@ -15,7 +16,39 @@ body { margin: 0; background: #131a30; }
 .tool-move_sea { cursor: ns-resize; }
 .no-gpu { position: absolute; top: 40%; left: 50%; translate: -50%; }
 
-/* A small window has no room for controls on the picture, so they go above and below it. */
+.hint {
+  position: absolute;
+  inset: 0.8rem 0.8rem auto;
+  width: fit-content;
+  margin: 0 auto;
+  padding: 0.45rem 1.1rem;
+  border-radius: 2rem;
+  color: white;
+  background: var(--glass);
+  pointer-events: none;
+}
+
+.panel {
+  position: absolute;
+  inset: auto auto 0.9rem 0.9rem;
+  display: grid;
+  grid-template-columns: minmax(0, 1fr);
+  gap: 0.5rem;
+  width: 26rem;
+  padding: 0.8rem 0.9rem;
+  border-radius: 0.9rem;
+  background: var(--glass);
+}
+.panel .segmented { background: rgb(255 255 255 / 0.07); }
+.panel [aria-pressed="true"] { color: var(--ink); background: #d9f6f5; }
+
+.dot { display: inline-block; flex: none; width: 0.6rem; height: 0.6rem; border-radius: 50%; background: var(--kind); }
+.kind-branching { --kind: #ff4f6e; }
+.kind-domed { --kind: #ffb52e; }
+.kind-plate { --kind: #8468ff; }
+
+/* A small window has no room for controls on the picture, so they go below it. */
 @media (max-width: 1099px), (max-height: 599px) {
-  .stage { width: 100%; height: auto; aspect-ratio: 640 / 370; min-height: 18rem; max-height: 85dvh; }
+  .stage { height: clamp(18rem, 100vw * 370 / 640, 85dvh); }
+  .panel { position: static; width: auto; max-width: 32rem; margin: auto; background: none; }
 }

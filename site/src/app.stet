@@ -1,12 +1,25 @@
-// The page: a picture of the reef, with its controls laid over it.
+// The page: a picture of the reef, with its controls laid over the island's rock.
+import widgets/dialog
+import widgets/tooltips
+import ./page/controls { Controls, Ledger }
 import ./page/gauge { Gauge }
 import ./page/picture { Picture }
+import ./page/session
+import ./page/year_bar { YearBar }
 
 view Page() {
   <main class="dark">
     <div class="stage">
       <Picture/>
       <Gauge/>
+      if session.hint is some(hint) { <p class="hint">{hint}</p> }
     </div>
+    <section class="panel">
+      <YearBar/>
+      <Controls/>
+      <Ledger/>
+    </section>
+    <tooltips.Tooltips/>
+    <dialog.ConfirmDialog/>
   </main>
 }

@@ -25,6 +25,7 @@ task find_gpu {
 
 task play {
   run while @has_gpu == true and @screen is some(canvas)
+  restart on session.restarts
 
   var painter = Painter(), last_frame = await Window.next_frame()
   loop {

@@ -1,5 +1,8 @@
 // The world that the page is showing, and the settings that it runs under.
 import shading { Vec2 }
+import widgets/dialog
+import ../rules/kinds { Kind }
+import ../sim/sea { Trend }
 import ../sim/world { Ocean, World }
 
 pub table Speed | label: Str | years_a_second: F64 {
@@ -8,12 +11,50 @@ pub table Speed | label: Str | years_a_second: F64 {
   fast          | "Fast"     | 180.0
 }
 
-pub var world = World(1)
+pub var world = new_world()
 pub var ocean = Ocean { trend: :ice_ages }
 pub var speed = Speed.normal
 
+// The kind of larva that a touch scatters, or none for all three.
+pub var larva_kind: Kind? = none
+
+// How many times the world has been replaced by a new one.
+pub var restarts = 0
+
 // The part of a year that has passed since the world last moved.
 pub var year_fraction = 0.0
+
+var has_scattered = false
+var has_moved_sea = false
+
+pub live hint: Str? = match (@has_scattered, @has_moved_sea) {
+  (false, _) => "Touch the water above the slope to scatter coral larvae."
+  (true, false) => "Now drag the sea's surface up or down."
+  (true, true) => none
+}
+
+fn new_world() -> World { World(Random.below(1_000_000)) }
+
+pub fn set_speed(chosen: Speed) { @speed = chosen }
+pub fn set_larva_kind(kind: Kind?) { @larva_kind = kind }
+pub fn set_trend(trend: Trend) { @ocean.trend = trend }
+pub fn set_lime_supply(lime: Size) { @ocean.lime_per_year = lime }
+pub fn set_spawning(is_on: Bool) { @ocean.spawning = is_on }
+
+pub action start_over() {
+  skip if running
+
+  detail = "The island's flank will be bare again."
+  if await dialog.confirm(
+    "Start over?",
+    detail: detail,
+    accept: "Clear the reef",
+    is_destructive: true,
+  ) {
+    @world = new_world()
+    @restarts += 1
+  }
+}
 
 pub fn pass_time(seconds: F64) {
   @year_fraction += seconds * @speed.years_a_second
@@ -25,8 +66,12 @@ pub fn pass_time(seconds: F64) {
 
 // The sea stays where it's put.
 pub fn move_sea(meters: F64) {
+  @has_moved_sea = true
   @ocean.trend = :steady
   @world.move_sea(meters)
 }
 
-pub fn scatter(at: Vec2, count: Int) { @world.scatter(at, none, count) }
+pub fn scatter(at: Vec2, count: Int) {
+  @has_scattered = true
+  @world.scatter(at, @larva_kind, count)
+}

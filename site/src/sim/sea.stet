@@ -7,11 +7,11 @@ pub const highest = 45.0
 
 const starting_level = 140
 
-pub table Trend | label: Str {
-  ice_ages      | "Ice ages"
-  rising        | "Rise"
-  steady        | "Hold"
-  falling       | "Fall"
+pub table Trend | label: Str | description: Str {
+  ice_ages      | "Ice ages" | "A slow rise, a sudden flood, and then a fall in steps"
+  rising        | "Rise"     | "Up by 6 mm a year"
+  steady        | "Hold"     | "The sea stays where you put it"
+  falling       | "Fall"     | "Down by 6 mm a year"
 }
 
 // A reef's edge can just keep up with this many meters a year.

@@ -1,0 +1,81 @@
+import test_tabs { BrowserTab, css, wait }
+import ./helpers { drag, open_reef, tap }
+
+with test_tabs
+
+fn number(text: Str) -> Int {
+  text.replace("Year ", "").replace(",", "").to_int() else panic("not a number")
+}
+
+fn year(tab: BrowserTab) -> Int { number(tab.texts(css(".year"))[0]) }
+
+fn ledger(tab: BrowserTab) -> List<Int> { tab.texts(css(".ledger b")).map(text => number(text)) }
+
+fn start_over(tab: BrowserTab) {
+  tab.click("Start over")
+  tab.click("Clear the reef")
+}
+
+test "time pauses, plays and hurries" {
+  set_time_limit(3m)
+  tab = open_reef()
+  for (button, years) in [("Pause", 0), ("Play", 60), ("Fast", 360)] {
+    tab.click(button)
+    before = year(tab)
+    wait(2s)
+    expect year(tab) - before == years
+  }
+}
+
+test "the sea falls when it's told to, and holds once it's dragged" {
+  set_time_limit(3m)
+  tab = open_reef()
+  tab.click("Fall")
+  start_over(tab)
+  wait(10s)
+  expect tab.texts(css(".handle")) == ["−1.8 m"]
+  drag(tab, (500, 237), (500, 190))
+  wait(10s)
+  expect tab.texts(css(".handle")) == ["+10.0 m"]
+    and tab.attribute("Hold", "aria-pressed") == "true"
+}
+
+test "only larvae that suit the spot turn lime into skeleton, and the ledger adds up" {
+  set_time_limit(3m)
+  tab = open_reef()
+  tab.click("Wild larvae")
+  start_over(tab)
+  tab.click("Branching")
+  tap(tab, 430, 270)
+  wait(10s)
+  expect ledger(tab) == [3000, 3000, 0]
+
+  tab.type("Lime supply", "0")
+  tab.click("Plate")
+  tap(tab, 430, 270)
+  wait(10s)
+  [supplied, dissolved, built] = ledger(tab) else panic("the ledger has three figures")
+  expect supplied == 3000 and 0 < built < dissolved and dissolved + built == 3000
+}
+
+test "starting over asks first" {
+  set_time_limit(3m)
+  tab = open_reef()
+  wait(5s)
+  tab.click("Pause")
+  tab.click("Start over")
+  tab.click("Cancel")
+  expect year(tab) >= 150
+  start_over(tab)
+  expect year(tab) == 0 and ledger(tab) == [0, 0, 0]
+}
+
+test "each hint goes once it has been followed" {
+  set_time_limit(3m)
+  tab = open_reef()
+  expect tab.texts(css(".hint")) == ["Touch the water above the slope to scatter coral larvae."]
+  tap(tab, 400, 255)
+  expect tab.texts(css(".hint")) == ["Now drag the sea's surface up or down."]
+  drag(tab, (500, 230), (500, 200))
+  expect tab.count(css(".hint")) == 0
+}

@@ -1,0 +1,85 @@
+// The choices of larvae, sea and lime.
+import ../rules/kinds { Kind }
+import ../sim/sea { Trend }
+import ./session
+
+pub view Controls() {
+  <Choices label="Larvae">
+    <Choice
+      is_chosen={session.larva_kind is none}
+      tip="Scatter all three kinds"
+      on.choose={session.set_larva_kind(none)}
+    >
+      "Mixed"
+    </Choice>
+    for kind in Kind.all {
+      <Choice
+        is_chosen={session.larva_kind == kind}
+        tip={needs(kind)}
+        on.choose={session.set_larva_kind(kind)}
+      >
+        <i class="dot kind-{kind.name}"></i>{kind.label}
+      </Choice>
+    }
+  </Choices>
+  <Choices label="Sea">
+    for trend in Trend.all {
+      <Choice
+        is_chosen={session.ocean.trend == trend}
+        tip={trend.description}
+        on.choose={session.set_trend(trend)}
+      >
+        {trend.label}
+      </Choice>
+    }
+  </Choices>
+  <div class="setting">
+    <span aria-hidden="true">"Lime"</span>
+    <input
+      type="range"
+      aria-label="Lime supply"
+      data-tip="How fast the currents bring dissolved lime"
+      min="0"
+      max="30"
+      value={session.ocean.lime_per_year}
+      on.input={session.set_lime_supply(value)}
+    />
+    <label data-tip="Corals spawn, and larvae drift in from other reefs">
+      <input
+        type="checkbox"
+        role="switch"
+        checked={session.ocean.spawning}
+        on.change={session.set_spawning(checked)}
+      />
+      "Wild larvae"
+    </label>
+  </div>
+}
+
+fn needs(kind: Kind) -> Text {
+  "Settles in {kind.light.0}–{kind.light.1}% light and {kind.surf.0}–{kind.surf.1}% surf"
+}
+
+view Choices(label: Str, children: view()) {
+  <div class="setting">
+    <span aria-hidden="true">{label}</span>
+    <div class="segmented" role="group" aria-label={label}>children()</div>
+  </div>
+}
+
+view Choice(is_chosen: Bool, tip: Str, children: view(), on.choose) {
+  <button class="small" aria-pressed={is_chosen} data-tip={tip} on.click={on.choose()}>
+    children()
+  </button>
+}
+
+// Where all the lime has gone.
+pub view Ledger() {
+  <p class="ledger">
+    <span><b>{session.world.reef.supplied.with_commas()}</b>" lime supplied"</span>
+    "="
+    <span><b>{session.world.reef.dissolved.with_commas()}</b>" dissolved"</span>
+    "+"
+    <span><b>{session.world.reef.lime_in_skeletons().with_commas()}</b>" in skeletons"</span>
+  </p>
+}

@@ -1,0 +1,37 @@
+// The title, the year and how fast the years pass.
+import icons { Icon }
+import ./session { Speed }
+
+pub view YearBar() {
+  <header>
+    <hgroup>
+      <h1>"Reef Under a Rising Sea"</h1>
+      <p class="year">"Year {session.world.reef.year.with_commas()}"</p>
+    </hgroup>
+    <div class="segmented" role="group" aria-label="Speed">
+      for speed in Speed.all {
+        <button
+          class="icon"
+          aria-label={speed.label}
+          data-tip={speed.label}
+          aria-pressed={session.speed == speed}
+          on.click={session.set_speed(speed)}
+        >
+          match speed {
+            :paused => <Icon name={icons.pause}/>
+            :normal => <Icon name={icons.play}/>
+            :fast => <Icon name={icons.fast_forward}/>
+          }
+        </button>
+      }
+    </div>
+    <button
+      class="icon ghost"
+      aria-label="Start over"
+      data-tip="Start over"
+      on.click={session.start_over()}
+    >
+      <Icon name={icons.rotate_ccw}/>
+    </button>
+  </header>
+}
