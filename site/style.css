@@ -14,6 +14,8 @@ body { margin: 0; background: #131a30; }
 .stage canvas { display: block; width: 100%; height: 100%; touch-action: none; }
 .tool-scatter { cursor: crosshair; }
 .tool-move_sea { cursor: ns-resize; }
+.tool-pan { cursor: grab; }
+.help li + li { margin-top: 0.4rem; }
 .no-gpu { position: absolute; top: 40%; left: 50%; translate: -50%; }
 
 .hint {

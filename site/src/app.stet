@@ -3,12 +3,13 @@ import widgets/dialog
 import widgets/tooltips
 import ./page/controls { Controls, Ledger }
 import ./page/gauge { Gauge }
+import ./page/keys { Help }
 import ./page/picture { Picture }
 import ./page/session
 import ./page/year_bar { YearBar }
 
 view Page() {
-  <main class="dark">
+  <main class="dark" on.keydown={keys.press(event)}>
     <div class="stage">
       <Picture/>
       <Gauge/>
@@ -19,6 +20,7 @@ view Page() {
       <Controls/>
       <Ledger/>
     </section>
+    <Help/>
     <tooltips.Tooltips/>
     <dialog.ConfirmDialog/>
   </main>

@@ -50,3 +50,14 @@ test "left alone, the slope grows branching, domed and plate corals, from the to
 test "a browser with no GPU is told so" {
   expect open_tab("/").is_visible("This page needs WebGPU.")
 }
+
+test "the wheel zooms in, and dragging the ground pans" {
+  set_time_limit(3m)
+  tab = open_reef()
+  tab.scroll_by(css("canvas"), 0.0, -300.0)
+  draw(tab)
+  expect is_sky(color(tab, 500, 238))
+  drag(tab, (20, 300), (20, 150))
+  draw(tab)
+  expect is_water(color(tab, 500, 215))
+}

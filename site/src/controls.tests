@@ -79,3 +79,17 @@ test "each hint goes once it has been followed" {
   drag(tab, (500, 230), (500, 200))
   expect tab.count(css(".hint")) == 0
 }
+
+test "the keyboard moves the sea, scatters larvae, pauses and shows the help" {
+  set_time_limit(3m)
+  tab = open_reef()
+  tab.click("Wild larvae")
+  start_over(tab)
+  for key in ["up", "up", "up", "down", "l"] { tab.press(key) }
+  wait(8s)
+  expect tab.texts(css(".handle")) == ["+1.0 m"] and ledger(tab)[2] > 0
+  tab.press("p")
+  expect tab.attribute("Pause", "aria-pressed") == "true"
+  tab.press("?")
+  expect tab.is_visible("Things to try")
+}

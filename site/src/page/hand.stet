@@ -1,19 +1,22 @@
 // What the pointer does to the picture.
 import shading { Vec2, vec2 }
+import extra/gestures { Motion, Pointers }
 import ../camera { Camera }
 import ../sim/sea
+import ../sim/shapes
 import ./session
 
 // A press this many pixels from the sea's surface takes hold of it.
 const sea_grip: F32 = 9
 
-pub type Tool = scatter | move_sea
+pub type Tool = scatter | move_sea | pan
 
 pub var camera = Camera()
 
 // Where the pointer is in the window, while it's over the picture.
 pub var pointer: Vec2? = none
 pub var held: Tool? = none
+var pointers = Pointers.new()
 
 // The tool that's in use, or else the one that a press would pick up.
 pub live tool = @held else tool_at(@pointer else Vec2.zero())
@@ -21,25 +24,45 @@ pub live tool = @held else tool_at(@pointer else Vec2.zero())
 pub live sea_y = @camera.to_window(vec2(0, F32(sea.to_cells(session.world.sea.meters)))).y
 
 fn tool_at(pixel: Vec2) -> Tool {
+  under = shapes.spot_under(@camera.to_section(pixel))
+  if under is some(spot) and spot.y < session.world.bed.levels[spot.x] { return :pan }
   if (pixel.y - @sea_y).abs() < sea_grip { :move_sea } else { :scatter }
 }
 
 fn place_of(event: PointerEvent) -> Vec2 { vec2(F32(event.x), F32(event.y)) }
 
-pub fn resize(window: Vec2) { @camera.resize(window) }
+pub fn resize(window: Vec2) {
+  if window != @camera.window { @camera.resize(window) }
+}
 
 pub fn press(event: PointerEvent) {
+  if event.button != 0 { return }
+  @pointers.press(event)
   @pointer = place_of(event)
-  @held = tool_at(place_of(event))
+  @held = if @pointers.count() > 1 or event.shift { :pan } else { tool_at(place_of(event)) }
   if @held == :scatter { session.scatter(@camera.to_section(place_of(event)), 24) }
 }
 
 pub fn move(event: PointerEvent) {
   @pointer = place_of(event)
+  motion = @pointers.move(event) else return
   if @held == :move_sea { drag_sea_to(F32(event.y)) }
+  if @held == :pan { follow(motion) }
 }
 
-pub fn lift() { @held = none }
+pub fn lift(event: PointerEvent) {
+  @pointers.lift(event)
+  if @pointers.count() == 0 { @held = none }
+}
+
+pub fn turn_wheel(event: PointerEvent) { follow(gestures.wheel(event, always_zooms: true)) }
+
+fn follow(motion: Motion) {
+  @camera.pan_by(vec2(F32(motion.dx), F32(motion.dy)))
+  @camera.zoom_by(F32(motion.scale), vec2(F32(motion.x), F32(motion.y)))
+}
+
+pub fn zoom_by(factor: F32) { @camera.zoom_by(factor, @pointer else (@camera.window / 2)) }
 
 pub fn drag_sea_to(y: F32) {
   session.move_sea(sea.to_meters(@camera.to_section(vec2(0, y)).y))

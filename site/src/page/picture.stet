@@ -50,8 +50,9 @@ pub view Picture() {
     on.mount={@screen = element}
     on.pointerdown={hand.press(event)}
     on.pointermove={hand.move(event)}
-    on.pointerup={hand.lift()}
-    on.pointercancel={hand.lift()}
+    on.pointerup={hand.lift(event)}
+    on.pointercancel={hand.lift(event)}
+    on.wheel.prevent={hand.turn_wheel(event)}
   ></canvas>
   if @has_gpu == false { <p class="alert no-gpu">"This page needs WebGPU."</p> }
 }

@@ -2,6 +2,7 @@
 import shading { Vec2 }
 import widgets/dialog
 import ../rules/kinds { Kind }
+import ../rules/section
 import ../sim/sea { Trend }
 import ../sim/world { Ocean, World }
 
@@ -74,4 +75,12 @@ pub fn move_sea(meters: F64) {
 pub fn scatter(at: Vec2, count: Int) {
   @has_scattered = true
   @world.scatter(at, @larva_kind, count)
+}
+
+pub fn scatter_everywhere() {
+  for x in 0..section.width by 8 {
+    if @world.reef.ground.tops[x] < @world.reef.sea_level {
+      scatter(shading.vec2(F32(x), F32(@world.reef.sea_level)), 3)
+    }
+  }
 }

@@ -1,5 +1,6 @@
 // The title, the year and how fast the years pass.
 import icons { Icon }
+import ./keys
 import ./session { Speed }
 
 pub view YearBar() {
@@ -32,6 +33,14 @@ pub view YearBar() {
       on.click={session.start_over()}
     >
       <Icon name={icons.rotate_ccw}/>
+    </button>
+    <button
+      class="icon ghost"
+      aria-label="Help"
+      data-tip="Things to try"
+      on.click={keys.show_help()}
+    >
+      <Icon name={icons.circle_question_mark}/>
     </button>
   </header>
 }
