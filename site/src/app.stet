@@ -5,6 +5,7 @@ import ./page/controls { Controls, Ledger }
 import ./page/gauge { Gauge }
 import ./page/keys { Help }
 import ./page/picture { Picture }
+import ./page/probe { Probe }
 import ./page/session
 import ./page/year_bar { YearBar }
 
@@ -13,6 +14,7 @@ view Page() {
     <div class="stage">
       <Picture/>
       <Gauge/>
+      <Probe/>
       if session.hint is some(hint) { <p class="hint">{hint}</p> }
     </div>
     <section class="panel">

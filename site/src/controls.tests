@@ -1,5 +1,5 @@
 import test_tabs { BrowserTab, css, wait }
-import ./helpers { drag, open_reef, tap }
+import ./helpers { drag, open_reef, point, tap }
 
 with test_tabs
 
@@ -92,4 +92,13 @@ test "the keyboard moves the sea, scatters larvae, pauses and shows the help" {
   expect tab.attribute("Pause", "aria-pressed") == "true"
   tab.press("?")
   expect tab.is_visible("Things to try")
+}
+
+test "the probe reads the water under the pointer" {
+  set_time_limit(3m)
+  tab = open_reef()
+  point(tab, 560, 290)
+  expect tab.texts(css(".probe *")) == ["15.0 m deep", "Light 29%, surf 0%", "Suits plate larvae"]
+  point(tab, 560, 100)
+  expect tab.count(css(".probe")) == 0
 }

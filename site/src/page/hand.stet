@@ -55,6 +55,11 @@ pub fn lift(event: PointerEvent) {
   if @pointers.count() == 0 { @held = none }
 }
 
+// A finger can't hover, so its last place is kept for the probe.
+pub fn leave(event: PointerEvent) {
+  if not event.touch { @pointer = none }
+}
+
 pub fn turn_wheel(event: PointerEvent) { follow(gestures.wheel(event, always_zooms: true)) }
 
 fn follow(motion: Motion) {

@@ -52,6 +52,7 @@ pub view Picture() {
     on.pointermove={hand.move(event)}
     on.pointerup={hand.lift(event)}
     on.pointercancel={hand.lift(event)}
+    on.pointerleave={hand.leave(event)}
     on.wheel.prevent={hand.turn_wheel(event)}
   ></canvas>
   if @has_gpu == false { <p class="alert no-gpu">"This page needs WebGPU."</p> }
