@@ -45,6 +45,12 @@ test "left alone, the slope grows branching, domed and plate corals, from the to
   expect colors(tab, (260, 230), (340, 250), 5).count(is_pink) > 8
   expect colors(tab, (340, 245), (410, 275), 5).count(is_gold) > 4
   expect colors(tab, (390, 270), (460, 300), 4).count(is_violet) > 4
+
+  // By age, the first corals in the shallows turn purple.
+  expect not colors(tab, (260, 230), (320, 245), 5).any(is_violet)
+  tab.click("Age")
+  draw(tab)
+  expect colors(tab, (260, 230), (320, 245), 5).any(is_violet)
 }
 
 test "a browser with no GPU is told so" {
@@ -60,4 +66,29 @@ test "the wheel zooms in, and dragging the ground pans" {
   drag(tab, (20, 300), (20, 150))
   draw(tab)
   expect is_water(color(tab, 500, 215))
+}
+
+test "the lenses show light, surf and habitat at each depth" {
+  set_time_limit(3m)
+  tab = open_reef()
+  tab.click("Light")
+  draw(tab)
+  expect is_gold(color(tab, 600, 245)) and color(tab, 600, 352).g < 30
+  tab.click("Surf")
+  draw(tab)
+  expect color(tab, 600, 236).r > 210 and color(tab, 600, 290).g < 50
+  tab.click("Habitat")
+  draw(tab)
+  expect is_pink(color(tab, 600, 245)) and is_violet(color(tab, 600, 298))
+  expect is_sky(color(tab, 500, 222)) and is_rock(color(tab, 400, 290))
+}
+
+test "the keyboard zooms in and out, and the gauge keeps up" {
+  set_time_limit(3m)
+  tab = open_reef()
+  before = tab.bounding_box(css(".handle")).y
+  tab.press("=")
+  expect (tab.bounding_box(css(".handle")).y - before).to_fixed(1) == "22.5"
+  tab.press("-")
+  expect tab.bounding_box(css(".handle")).y == before
 }

@@ -49,6 +49,13 @@ pub fn Backdrop.profile(self, x: F32) -> Profile {
   @profiles.sample(vec2(x / F32(section.width), 0.5), (a, b, t) => a + (b - a) * t)
 }
 
+// How much of the pixel at this place lies between the bed and the waves.
+pub fn Backdrop.open_water(self, scene: Scene, at: Vec2) -> F32 {
+  profile = @profile(at.x)
+  under_bed = island.rock_height(at.x) + profile.silt - at.y
+  scene.coverage(max(under_bed, at.y - water.surface_height(scene, at.x, profile.surf)))
+}
+
 pub fn Backdrop.color_at(self, scene: Scene, tiles: Tiles, at: Vec2) -> Rgb {
   profile = @profile(at.x)
   under_rock = island.rock_height(at.x) - at.y

@@ -1,32 +1,40 @@
 // Draws a world. It holds nothing that it can't get from the world again, so losing the GPU loses
 // none of the reef.
 import browser
-import graphics { Frame }
+import graphics { Frame, RenderPass }
 import shading
 import ../camera { Camera }
 import ../sim/sea
 import ../sim/world { World }
 import ./backdrop { Backdrop }
+import ./lenses { Lens, TintMap }
 import ./scene { Scene }
 import ./skeletons { Skeletons }
 import ./specks
 import ./tiles { Tiles }
 
-pub type Painter { backdrop: Backdrop, tiles: Tiles, skeletons: Skeletons, time: F64 = 0.0 }
+pub type Painter {
+  backdrop: Backdrop,
+  tiles: Tiles,
+  skeletons: Skeletons,
+  tints: TintMap,
+  time: F64 = 0.0,
+}
 
 pub fn Painter.new() -> Painter {
-  Painter { backdrop: Backdrop(), tiles: Tiles(), skeletons: Skeletons() }
+  Painter { backdrop: Backdrop(), tiles: Tiles(), skeletons: Skeletons(), tints: TintMap() }
 }
 
 // Catches up with the world, after `seconds` have passed on the viewer's clock.
-pub fn Painter.update(edit self, world: World, seconds: F32) {
+pub fn Painter.update(edit self, world: World, lens: Lens, seconds: F32) {
   @time += seconds
   @backdrop.update(world)
   @tiles.update(world.reef)
+  @tints.update(world.reef, lens, seconds)
   @skeletons.update(world, seconds)
 }
 
-pub fn Painter.draw(self, canvas: HTMLCanvasElement, world: World, camera: Camera) {
+pub fn Painter.draw(self, canvas: HTMLCanvasElement, world: World, lens: Lens, camera: Camera) {
   frame = Frame.new(canvas)
   shown = camera.for_drawing()
   scene = Scene {
@@ -38,7 +46,15 @@ pub fn Painter.draw(self, canvas: HTMLCanvasElement, world: World, camera: Camer
   frame.render_to_screen(shading.black, (edit pass) => {
     pass.camera = shown
     pass.fill(pixel => @backdrop.color_at(scene, @tiles, pixel.position_2d()))
-    @skeletons.draw(edit pass, world, scene, @tiles)
+    if lens.tints_water() { @tint_water(edit pass, scene) }
+    @skeletons.draw(edit pass, world, lens, scene, @tiles)
     specks.draw(edit pass, scene, world.larvae.adrift)
+  })
+}
+
+fn Painter.tint_water(self, edit pass: RenderPass, scene: Scene) {
+  pass.fill_with_alpha(:alpha, pixel => {
+    at = pixel.position_2d()
+    @tints.color_at(at).with_alpha(@backdrop.open_water(scene, at) * 0.96)
   })
 }

@@ -6,6 +6,7 @@ import ../rules/kinds { Kind }
 import ../sim/shapes { Segment }
 import ../sim/world { World }
 import ./domes
+import ./lenses { Lens, age_color }
 import ./limbs
 import ./scene { Scene }
 import ./tiles { Tiles }
@@ -45,12 +46,17 @@ fn Look.new(world: World, id: Size) -> Look {
   }
 }
 
+fn Look.colored_by_age(self, world: World) -> Look {
+  color = age_color(F32(world.reef.colonies[@id].settled) / F32(max(world.reef.year, 1)))
+  Look { ..self, color, tip_color: color }
+}
+
 fn life_of(world: World, id: Size) -> F32 {
   if world.reef.is_alive(id) { 1 } else { 0 }
 }
 
 // Segments never change, so they go to the GPU in batches, each of which is sent only once.
-const batch_size = 2048
+const batch_size = 512
 
 pub type Skeletons { looks: List<Look> = [], batches: List<gpu.Buffer<Segment>> = [] }
 
@@ -69,17 +75,26 @@ pub fn Skeletons.update(edit self, world: World, seconds: F32) {
   }
 }
 
-pub fn Skeletons.draw(self, edit pass: RenderPass, world: World, scene: Scene, tiles: Tiles) {
+pub fn Skeletons.draw(
+  self,
+  edit pass: RenderPass,
+  world: World,
+  lens: Lens,
+  scene: Scene,
+  tiles: Tiles,
+) {
+  shown = if lens == :age { @looks.map(look => look.colored_by_age(world)) } else { @looks }
+
   // Older domes go on top, so that each keeps the outline that its neighbors grew around.
   pass.draw_quads(
-    gpu.Buffer.of(@looks.filter(look => look.kind == :domed).reversed()),
+    gpu.Buffer.of(shown.filter(look => look.kind == :domed).reversed()),
     :alpha,
     look => domes.quad(look),
     (pixel, look) => domes.color_at(scene, tiles, look, pixel.position_2d()),
   )
 
   // All the outlines go down first, or each would cut across the segment before it.
-  looks = gpu.Buffer.of(@looks)
+  looks = gpu.Buffer.of(shown)
   newest = gpu.Buffer.of(world.corals.segments[@batches.size * batch_size..])
   for coat in limbs.Coat.all {
     for batch in @batches { limbs.draw(edit pass, scene, looks, batch, coat) }

@@ -1,4 +1,5 @@
-// The choices of larvae, sea and lime.
+// The choices of larvae, sea, view and lime.
+import ../draw/lenses { Lens }
 import ../rules/kinds { Kind }
 import ../sim/sea { Trend }
 import ./session
@@ -30,6 +31,17 @@ pub view Controls() {
         on.choose={session.set_trend(trend)}
       >
         {trend.label}
+      </Choice>
+    }
+  </Choices>
+  <Choices label="View">
+    for choice in Lens.all {
+      <Choice
+        is_chosen={session.lens == choice}
+        tip={choice.description}
+        on.choose={session.set_lens(choice)}
+      >
+        {choice.label}
       </Choice>
     }
   </Choices>

@@ -11,7 +11,7 @@ const commands: List<Command<Action>> = [
   Command { id: :lower_sea, label: "Lower the sea", keys: "down" },
   Command { id: :scatter, label: "Scatter larvae everywhere", keys: "l" },
   Command { id: :pause, label: "Pause or play", keys: "p" },
-  Command { id: :zoom_in, label: "Zoom in", keys: "plus" },
+  Command { id: :zoom_in, label: "Zoom in", keys: "=" },
   Command { id: :zoom_out, label: "Zoom out", keys: "-" },
   Command { id: :help, label: "Show this help", keys: "?" },
 ]

@@ -37,8 +37,8 @@ task play {
 
     graphics.resize_to_display(canvas, most_pixels: 3_000_000)
     hand.resize(vec2(F32(canvas.client_width), F32(canvas.client_height)))
-    painter.update(session.world, F32(seconds))
-    painter.draw(canvas, session.world, hand.camera)
+    painter.update(session.world, session.lens, F32(seconds))
+    painter.draw(canvas, session.world, session.lens, hand.camera)
   }
 }
 

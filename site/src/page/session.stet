@@ -1,6 +1,7 @@
 // The world that the page is showing, and the settings that it runs under.
 import shading { Vec2 }
 import widgets/dialog
+import ../draw/lenses { Lens }
 import ../rules/kinds { Kind }
 import ../rules/section
 import ../sim/sea { Trend }
@@ -15,6 +16,7 @@ pub table Speed | label: Str | years_a_second: F64 {
 pub var world = new_world()
 pub var ocean = Ocean { trend: :ice_ages }
 pub var speed = Speed.normal
+pub var lens = Lens.natural
 
 // The kind of larva that a touch scatters, or none for all three.
 pub var larva_kind: Kind? = none
@@ -37,6 +39,7 @@ pub live hint: Str? = match (@has_scattered, @has_moved_sea) {
 fn new_world() -> World { World(Random.below(1_000_000)) }
 
 pub fn set_speed(chosen: Speed) { @speed = chosen }
+pub fn set_lens(chosen: Lens) { @lens = chosen }
 pub fn set_larva_kind(kind: Kind?) { @larva_kind = kind }
 pub fn set_trend(trend: Trend) { @ocean.trend = trend }
 pub fn set_lime_supply(lime: Size) { @ocean.lime_per_year = lime }

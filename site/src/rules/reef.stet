@@ -7,8 +7,9 @@ import ./section { Level, Spot }
 
 pub type Fate = stranded | darkened | battered | becalmed | crowded | aged
 
-// All that has grown from one larva. It has no fate for as long as it lives.
-pub data Colony { kind: Kind, origin: Spot, fate: Fate? = none }
+// All that has grown from one larva since the year it `settled`. It has no fate for as long as it
+// lives.
+pub data Colony { kind: Kind, origin: Spot, settled: Int, fate: Fate? = none }
 
 // `history` lists the cells that have been filled, in order.
 pub type Reef {
@@ -92,7 +93,7 @@ pub fn Reef.settle(edit self, kind: Kind, footing: Spot, spot: Spot) -> Size? {
 
   if not @can_build(kind, footing, spot) or not kind.tolerates(@conditions_at(spot)) { return none }
   id = @colonies.size
-  @colonies.push(Colony { kind, origin: spot })
+  @colonies.push(Colony { kind, origin: spot, settled: @year })
   @ground.fill(spot, :skeleton(id, kind, @year))
   @dissolved -= kind.lime
   @history.push(spot)
