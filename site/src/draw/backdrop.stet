@@ -51,9 +51,11 @@ pub fn Backdrop.profile(self, x: F32) -> Profile {
 
 // How much of the pixel at this place lies between the bed and the waves.
 pub fn Backdrop.open_water(self, scene: Scene, at: Vec2) -> F32 {
-  profile = @profile(at.x)
-  under_bed = island.rock_height(at.x) + profile.silt - at.y
-  scene.coverage(max(under_bed, at.y - water.surface_height(scene, at.x, profile.surf)))
+  scene.coverage(max(@under_bed(at), at.y - water.surface_height(scene, at.x, @profile(at.x).surf)))
+}
+
+pub fn Backdrop.under_bed(self, at: Vec2) -> F32 {
+  island.rock_height(at.x) + @profile(at.x).silt - at.y
 }
 
 pub fn Backdrop.color_at(self, scene: Scene, tiles: Tiles, at: Vec2) -> Rgb {

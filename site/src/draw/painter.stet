@@ -8,6 +8,7 @@ import ../sim/sea
 import ../sim/world { World }
 import ./backdrop { Backdrop }
 import ./lenses { Lens, TintMap }
+import ./plants { Plants }
 import ./scene { Scene }
 import ./skeletons { Skeletons }
 import ./specks
@@ -18,11 +19,18 @@ pub type Painter {
   tiles: Tiles,
   skeletons: Skeletons,
   tints: TintMap,
+  plants: Plants,
   time: F64 = 0.0,
 }
 
-pub fn Painter.new() -> Painter {
-  Painter { backdrop: Backdrop(), tiles: Tiles(), skeletons: Skeletons(), tints: TintMap() }
+pub fn Painter.new(world: World) -> Painter {
+  Painter {
+    backdrop: Backdrop(),
+    tiles: Tiles(),
+    skeletons: Skeletons(),
+    tints: TintMap(),
+    plants: Plants(world),
+  }
 }
 
 // Catches up with the world, after `seconds` have passed on the viewer's clock.
@@ -32,6 +40,7 @@ pub fn Painter.update(edit self, world: World, lens: Lens, seconds: F32) {
   @tiles.update(world.reef)
   @tints.update(world.reef, lens, seconds)
   @skeletons.update(world, seconds)
+  @plants.update(world, seconds)
 }
 
 pub fn Painter.draw(self, canvas: HTMLCanvasElement, world: World, lens: Lens, camera: Camera) {
@@ -47,6 +56,7 @@ pub fn Painter.draw(self, canvas: HTMLCanvasElement, world: World, lens: Lens, c
     pass.camera = shown
     pass.fill(pixel => @backdrop.color_at(scene, @tiles, pixel.position_2d()))
     if lens.tints_water() { @tint_water(edit pass, scene) }
+    @plants.draw(edit pass, scene, @backdrop)
     @skeletons.draw(edit pass, world, lens, scene, @tiles)
     specks.draw(edit pass, scene, world.larvae.adrift)
   })

@@ -27,7 +27,7 @@ task play {
   run while @has_gpu == true and @screen is some(canvas)
   restart on session.restarts
 
-  var painter = Painter(), last_frame = await Window.next_frame()
+  var painter = Painter(session.world), last_frame = await Window.next_frame()
   loop {
     // A hidden tab gets no frames, so the gap is limited.
     now = await Window.next_frame()
