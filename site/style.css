@@ -8,7 +8,7 @@
   --glass: rgb(9 17 38 / 0.8);
 }
 
-body { margin: 0; background: #131a30; }
+body, main { margin: 0; background: #131a30; }
 
 .stage { position: relative; height: 100dvh; overflow: clip; user-select: none; }
 .stage canvas { display: block; width: 100%; height: 100%; touch-action: none; }

@@ -1,5 +1,5 @@
 import test_tabs { TestColor, wait }
-import ./helpers { colors, drag, draw, open_reef }
+import ./helpers { color, colors, drag, draw, is_water, open_reef }
 
 with test_tabs
 
@@ -13,4 +13,29 @@ test "plants stand on dry land, and go when it's flooded" {
   drag(tab, (500, 230), (500, 100))
   wait(500ms)
   expect colors(tab, (200, 185), (240, 220), 4).count(is_leaf) == 0
+}
+
+test "a whale swims in from the open sea" {
+  set_time_limit(5m)
+  tab = open_reef()
+  draw(tab)
+  expect color(tab, 595, 292).b < color(tab, 535, 292).b - 25
+  tab.set_gpu_drawing(false)
+  wait(10s)
+  draw(tab)
+  expect color(tab, 535, 285).b < color(tab, 595, 285).b - 25
+}
+
+// While the years are paused, fish are the only bright things that move under the waves.
+test "fish swim over a living reef" {
+  set_time_limit(5m)
+  tab = open_reef()
+  wait(15s)
+  tab.click("Pause")
+  wait(3s)
+  draw(tab)
+  before = colors(tab, (360, 240), (460, 270), 3)
+  wait(1s)
+  after = colors(tab, (360, 240), (460, 270), 3)
+  expect any k in 0..before.size { before[k].r > 190 and is_water(after[k]) }
 }

@@ -7,12 +7,14 @@ import ../camera { Camera }
 import ../sim/sea
 import ../sim/world { World }
 import ./backdrop { Backdrop }
+import ./fish { Shoal }
 import ./lenses { Lens, TintMap }
 import ./plants { Plants }
 import ./scene { Scene }
 import ./skeletons { Skeletons }
 import ./specks
 import ./tiles { Tiles }
+import ./whale
 
 pub type Painter {
   backdrop: Backdrop,
@@ -20,6 +22,7 @@ pub type Painter {
   skeletons: Skeletons,
   tints: TintMap,
   plants: Plants,
+  shoal: Shoal,
   time: F64 = 0.0,
 }
 
@@ -30,6 +33,7 @@ pub fn Painter.new(world: World) -> Painter {
     skeletons: Skeletons(),
     tints: TintMap(),
     plants: Plants(world),
+    shoal: Shoal(),
   }
 }
 
@@ -41,6 +45,7 @@ pub fn Painter.update(edit self, world: World, lens: Lens, seconds: F32) {
   @tints.update(world.reef, lens, seconds)
   @skeletons.update(world, seconds)
   @plants.update(world, seconds)
+  @shoal.update(world, seconds)
 }
 
 pub fn Painter.draw(self, canvas: HTMLCanvasElement, world: World, lens: Lens, camera: Camera) {
@@ -55,6 +60,8 @@ pub fn Painter.draw(self, canvas: HTMLCanvasElement, world: World, lens: Lens, c
   frame.render_to_screen(shading.black, (edit pass) => {
     pass.camera = shown
     pass.fill(pixel => @backdrop.color_at(scene, @tiles, pixel.position_2d()))
+    whale.draw(edit pass, scene, @backdrop)
+    @shoal.draw(edit pass, scene, @backdrop)
     if lens.tints_water() { @tint_water(edit pass, scene) }
     @plants.draw(edit pass, scene, @backdrop)
     @skeletons.draw(edit pass, world, lens, scene, @tiles)
