@@ -4,6 +4,7 @@ import widgets/tooltips
 import ./page/controls { Controls, Ledger }
 import ./page/gauge { Gauge }
 import ./page/keys { Help }
+import ./page/labels { Labels }
 import ./page/picture { Picture }
 import ./page/probe { Probe }
 import ./page/session
@@ -13,6 +14,7 @@ view Page() {
   <main class="dark" on.keydown={keys.press(event)}>
     <div class="stage">
       <Picture/>
+      <Labels/>
       <Gauge/>
       <Probe/>
       if session.hint is some(hint) { <p class="hint">{hint}</p> }

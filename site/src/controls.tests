@@ -102,3 +102,19 @@ test "the probe reads the water under the pointer" {
   point(tab, 560, 100)
   expect tab.count(css(".probe")) == 0
 }
+
+test "a reef is labeled as drowned after a flood, and as a terrace after a fall" {
+  set_time_limit(3m)
+  tab = open_reef()
+  tab.click("Hold")
+  wait(30s)
+  expect tab.count(css(".landform")) == 0
+  drag(tab, (500, 230), (500, 100))
+  wait(2s)
+  expect tab.texts(css(".landform")) == ["Drowned reef"]
+  drag(tab, (500, 100), (500, 260))
+  wait(2s)
+  expect tab.texts(css(".landform")) == ["Terrace"]
+  label = tab.bounding_box(css(".landform"))
+  expect 230.0 < label.x < 350.0 and 205.0 < label.y + label.height < 230.0
+}

@@ -1,0 +1,26 @@
+// The names of the landforms, pinned to the picture.
+import shading { vec2 }
+import ../sim/landforms { Sighting }
+import ./hand
+import ./session
+
+var sightings: List<Sighting> = []
+
+// Labels that moved on every frame would be hard to read.
+task resurvey {
+  restart on session.restarts
+
+  loop {
+    @sightings = landforms.survey(session.world.reef)
+    await sleep(1s)
+  }
+}
+
+pub view Labels() {
+  for i, sighting in @sightings key i {
+    pixel = hand.camera.to_window(vec2(F32(sighting.x), F32(sighting.y)))
+    <span class="landform" style.left="{F64(pixel.x)}px" style.top="{F64(pixel.y)}px">
+      {sighting.landform.label}
+    </span>
+  }
+}
