@@ -2,7 +2,10 @@
 @palette { color: #2fc4cf; gray: cool }
 
 :root {
-  --font-size: 14px;
+  /* The controls grow with the picture, so that the panel stays on the rock. */
+  font-size: clamp(75%, min(2vh, 1.16vw), 150%);
+  --font-size: 0.875rem;
+  --spacing: 0.25rem;
   --ink: #0b2440;
   --faint: #aab8d0;
   --glass: rgb(9 17 38 / 0.8);
@@ -42,6 +45,7 @@ body, main { margin: 0; background: #131a30; }
   background: var(--glass);
 }
 .panel .segmented { background: rgb(255 255 255 / 0.07); }
+.panel button { color: #dbe4f5; }
 .panel [aria-pressed="true"] { color: var(--ink); background: #d9f6f5; }
 
 .dot { display: inline-block; flex: none; width: 0.6rem; height: 0.6rem; border-radius: 50%; background: var(--kind); }
@@ -51,6 +55,7 @@ body, main { margin: 0; background: #131a30; }
 
 /* A small window has no room for controls on the picture, so they go below it. */
 @media (max-width: 1099px), (max-height: 599px) {
+  :root { font-size: 100%; }
   .stage { height: clamp(18rem, 100vw * 370 / 640, 85dvh); }
   .panel { position: static; width: auto; max-width: 32rem; margin: auto; background: none; }
 }

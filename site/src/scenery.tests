@@ -3,6 +3,7 @@ import ./helpers { color, colors, drag, draw, is_water, open_reef }
 
 with test_tabs
 
+fn is_white(c: TestColor) -> Bool { c.r > 200 and c.g > 200 and c.b > 200 }
 fn is_leaf(c: TestColor) -> Bool { c.g > c.b + 50 and c.g > c.r }
 
 test "plants stand on dry land, and go when it's flooded" {
@@ -38,4 +39,13 @@ test "fish swim over a living reef" {
   wait(1s)
   after = colors(tab, (360, 240), (460, 270), 3)
   expect any k in 0..before.size { before[k].r > 190 and is_water(after[k]) }
+}
+
+test "waves foam and throw spray where they break, and not in the open sea" {
+  set_time_limit(5m)
+  tab = open_reef()
+  draw(tab)
+  expect colors(tab, (260, 232), (310, 236), 2).count(is_white) > 5
+  expect colors(tab, (255, 222), (300, 226), 1).any(is_white)
+  expect not colors(tab, (460, 234), (510, 238), 2).any(is_white)
 }

@@ -1,6 +1,6 @@
 // Everything that the corals are drawn over: the sky, the sea and the ground.
 import graphics { Grid }
-import shading { Rgb, Vec2, vec2 }
+import shading { Rgb, Vec2, black, fract, mix, smoothstep, vec2 }
 import ../rules/exposure
 import ../rules/section
 import ../sim/island
@@ -11,9 +11,9 @@ import ./sky
 import ./tiles { Tiles }
 import ./water
 
-// One column of the section. `surf` is at the sea's surface, from 0 to 1, and `silt` is how
-// far the bed stands above the rock.
-pub data Profile { surf: F32 = 0, silt: F32 = 0 }
+// One column of the section. `surf` is at the sea's surface, from 0 to 1. `silt` is how far the bed
+// stands above the rock, and `top` is the height of the highest solid thing.
+pub data Profile { surf: F32 = 0, silt: F32 = 0, top: F32 = 0 }
 pub Profile is vector
 
 pub type Backdrop { profiles: Grid<Profile> }
@@ -27,6 +27,7 @@ pub fn Backdrop.update(edit self, world: World) {
   profiles = List.filled_by(section.width, x => Profile {
     surf: F32(exposure.open_sea(reef.ground, reef.sea_level, x)) / 100,
     silt: silt_thickness(world, x),
+    top: F32(reef.ground.tops[x]),
   })
 
   @profiles.cells.write(0, profiles)
@@ -58,18 +59,37 @@ pub fn Backdrop.under_bed(self, at: Vec2) -> F32 {
   island.rock_height(at.x) + @profile(at.x).silt - at.y
 }
 
+// Water is darker under whatever overhangs it. Jittering the samples blurs the shadow's edge.
+fn Backdrop.daylight(self, at: Vec2) -> F32 {
+  jitter = fract(at.y * 7.3 + at.x * 3.1)
+  var shadow: F32 = 0
+  for k in 0..5 {
+    under_top = @profile(at.x + (F32(k) - 2.5 + jitter) * 2).top - at.y
+    shadow += smoothstep(0, 8, under_top)
+  }
+
+  1 - shadow * 0.08
+}
+
+// Turns a depth that's measured straight down into one that's square to the bank, which keeps a
+// steep edge smooth. Deep inside, the slope far above counts for less.
+fn Backdrop.square_to_bank(self, x: F32, depth: F32) -> F32 {
+  steepness = vec2(1, @profile(x + 0.5).silt - @profile(x - 0.5).silt).length()
+  depth / mix(steepness, min(steepness, 2), smoothstep(4, 30, depth))
+}
+
 pub fn Backdrop.color_at(self, scene: Scene, tiles: Tiles, at: Vec2) -> Rgb {
   profile = @profile(at.x)
   under_rock = island.rock_height(at.x) - at.y
-  under_bed = under_rock + profile.silt
+  under_bed = max(@square_to_bank(at.x, under_rock + profile.silt), under_rock)
   (in_rock, in_ground) = (scene.coverage(-under_rock), scene.coverage(-under_bed))
   in_water = scene.coverage(at.y - water.surface_height(scene, at.x, profile.surf))
 
   // A layer is skipped wherever a nearer one hides it.
-  var open = shading.black, ground = shading.black
+  var open = black, ground = black
   if in_ground < 1 and in_water < 1 { open = sky.color_at(scene, at) }
   if in_ground < 1 and in_water > 0 {
-    open = open.mix(water.color_at(scene, at, profile.surf), in_water)
+    open = open.mix(water.color_at(scene, at, profile.surf) * @daylight(at), in_water)
   }
 
   if in_ground > 0 and in_rock < 1 { ground = rock.silt_color(at, under_bed, tiles.year_at(at)) }

@@ -4,6 +4,7 @@ import ../sim/shapes
 import ./scene { Scene }
 import ./skeletons { Look }
 import ./tiles { Tiles }
+import ./water
 
 pub fn quad(look: Look) -> Quad { Quad.square(look.origin, look.size * 1.1 + 2) }
 
@@ -22,8 +23,9 @@ pub fn color_at(scene: Scene, tiles: Tiles, look: Look, at: Vec2) -> Rgba? {
   skeleton = banded(look, layer, angle) * (0.42 + sunward * 0.5)
   outlined = skeleton * (0.3 + smoothstep(-0.1, -0.8, outside) * 0.7)
   flesh = smoothstep(-2, -0.7, layer - look.size - 0.5)
-  alive = (skeleton * 1.15).mix(look.color.mix(look.tip_color, 0.45 - polyps * 2) * 1.15, flesh)
-  scene.submerge(outlined.mix(alive, look.life), at).with_alpha(coverage)
+  alive = (skeleton * 1.15).mix(look.color.mix(look.tip_color, 0.26 - polyps * 1.5), flesh)
+  scene.submerge(outlined.mix(alive * (1 + water.caustics(scene, at) * 0.4), look.life), at)
+    .with_alpha(coverage)
 }
 
 // Each polyp leaves a tube behind it, and the tubes split as the dome widens.

@@ -4,7 +4,7 @@ import gpu
 import graphics { RenderPass }
 import math { tau }
 import shading { Quad, Rgb, Rgba, Vec2, abs, cos, random, rgb, saturate, sin, smoothstep, vec2 }
-import ../sim/shapes { Shape }
+import ../rules/section { Spot }
 import ../sim/world { World }
 import ./backdrop { Backdrop }
 import ./scene { Scene }
@@ -48,16 +48,18 @@ pub fn Shoal.update(edit self, world: World, seconds: F32) {
 
     // Each school keeps to its own part of the reef.
     home = living[(k * 5 + 4) % @schools.size * living.size / @schools.size]
-    school.visit(home.shape, world.reef.sea_level, seconds)
+    school.visit(home.shape.crown, world, seconds)
   }
 }
 
-fn School.visit(edit self, home: Shape, sea_level: Int, seconds: F32) {
-  above = shapes.center_of(home.crown) + vec2(22, 16)
-  goal = vec2(above.x, min(above.y, F32(sea_level - 13)))
+// If its home is too far to swim to, it fades away and turns up there.
+fn School.visit(edit self, home: Spot, world: World, seconds: F32) {
+  x = home.x + 22
+  goal = vec2(F32(x), F32(min(max(home.y, world.bed.level(x)) + 20, world.reef.sea_level - 13)))
   if @presence == 0 { @center = goal }
-  @center += (goal - @center) * (seconds * 5 / max((goal - @center).length(), 10))
-  @presence = saturate(@presence + seconds * 0.5)
+  distance = (goal - @center).length()
+  @center += (goal - @center) * (seconds * 8 / max(distance, 12))
+  @presence = saturate(@presence + seconds * (if distance < 60 { 0.5 } else { -1 }))
 }
 
 pub fn Shoal.draw(self, edit pass: RenderPass, scene: Scene, backdrop: Backdrop) {

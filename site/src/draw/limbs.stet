@@ -1,10 +1,11 @@
 // Branches and plates, which are drawn a segment at a time.
 import gpu
 import graphics { RenderPass }
-import shading { Quad, Rgb, Rgba, Vec2, mix, noise, saturate, smoothstep, vec2 }
+import shading { Quad, Rgb, Rgba, Vec2, mix, noise, saturate, sin, smoothstep, vec2 }
 import ../sim/shapes { Segment }
 import ./scene { Scene }
 import ./skeletons { Look }
+import ./water
 
 pub type Coat = outline | body
 
@@ -18,7 +19,7 @@ pub fn draw(
   pass.draw_quads(
     segments,
     :alpha,
-    segment => Quad.stroke(segment.from, segment.to, 1.5 + scene.pixel),
+    segment => Quad.stroke(segment.from, segment.to, 3.4 + scene.pixel),
     (pixel, segment) => {
       look = try looks.items().get(segment.colony)
       color_at(scene, look, segment, coat, pixel.position_2d())
@@ -26,20 +27,50 @@ pub fn draw(
   )
 }
 
-fn color_at(scene: Scene, look: Look, segment: Segment, coat: Coat, at: Vec2) -> Rgba {
-  span = segment.to - segment.from
-  along = saturate((at - segment.from).dot(span) / span.length_squared())
-  radius = mix(1.05, if look.kind == :plate { 0.5 } else { 0.62 }, segment.reach)
-  outside = (at - segment.from - span * along).length() - radius
-  if coat == :outline {
-    return scene.submerge(look.color * 0.12, at)
-      .with_alpha(scene.coverage(outside - 0.3) * (1 - look.life * 0.75))
+fn color_at(scene: Scene, look: Look, segment: Segment, coat: Coat, at: Vec2) -> Rgba? {
+  (outside, sunward) = if look.kind == :plate {
+    plate(look, segment, at)
+  } else {
+    branch(segment, at)
   }
 
-  // Shading goes by the distance across the limb alone, so that its joints don't show.
-  side = span.normalize_or_zero().perpendicular()
-  sunward = saturate(0.55 + (at - segment.from).dot(side) / radius * side.dot(vec2(0.35, 0.55)))
-  scene.submerge(surface(look, segment.reach, sunward, at), at).with_alpha(scene.coverage(outside))
+  if outside > 0.3 + scene.pixel { return none }
+  if coat == :outline {
+    strength = scene.coverage(outside - 0.3) * (1 - look.life * 0.75)
+    return scene.submerge(look.color * 0.1, at).with_alpha(strength)
+  }
+
+  color =
+    surface(look, segment.reach, sunward, at) * (1 + water.caustics(scene, at) * look.life * 0.5)
+  scene.submerge(color, at).with_alpha(scene.coverage(outside))
+}
+
+fn from_spine(segment: Segment, at: Vec2) -> Vec2 {
+  span = segment.to - segment.from
+  at - segment.from - span * saturate((at - segment.from).dot(span) / span.length_squared())
+}
+
+// These two return the distance outside the limb, and how much that part faces the sun. Shading
+// goes by the distance across the limb alone, so that its joints don't show.
+fn branch(segment: Segment, at: Vec2) -> (F32, F32) {
+  radius = mix(1.05, 0.62, segment.reach)
+  sunward = 0.55 + toward_sun(segment, at) / radius
+  (from_spine(segment, at).length() - radius, saturate(sunward))
+}
+
+// A plate has a thin, bright top, and a ribbed underside that thickens toward its stalk.
+fn plate(look: Look, segment: Segment, at: Vec2) -> (F32, F32) {
+  belly = mix(2.3, 0, segment.reach)
+  lifted = at + vec2(0, shading.clamp(segment.to.y - at.y, 0, belly))
+  from_stalk = at - look.origin + vec2(0, 5)
+  ribs = sin(from_stalk.x.atan2(from_stalk.y + 0.0001) * 38) * 0.13
+  sunward = mix(0.16 + ribs, 1, smoothstep(-0.45, -0.1, toward_sun(segment, at)))
+  (from_spine(segment, lifted).length() - mix(0.85, 0.6, segment.reach), sunward)
+}
+
+fn toward_sun(segment: Segment, at: Vec2) -> F32 {
+  side = (segment.to - segment.from).normalize_or_zero().perpendicular()
+  (at - segment.from).dot(side) * side.dot(vec2(0.35, 0.55))
 }
 
 fn surface(look: Look, reach: F32, sunward: F32, at: Vec2) -> Rgb {

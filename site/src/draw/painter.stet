@@ -13,6 +13,7 @@ import ./plants { Plants }
 import ./scene { Scene }
 import ./skeletons { Skeletons }
 import ./specks
+import ./spray { Spray }
 import ./tiles { Tiles }
 import ./whale
 
@@ -23,6 +24,7 @@ pub type Painter {
   tints: TintMap,
   plants: Plants,
   shoal: Shoal,
+  spray: Spray,
   time: F64 = 0.0,
 }
 
@@ -34,6 +36,7 @@ pub fn Painter.new(world: World) -> Painter {
     tints: TintMap(),
     plants: Plants(world),
     shoal: Shoal(),
+    spray: Spray(),
   }
 }
 
@@ -66,6 +69,8 @@ pub fn Painter.draw(self, canvas: HTMLCanvasElement, world: World, lens: Lens, c
     @plants.draw(edit pass, scene, @backdrop)
     @skeletons.draw(edit pass, world, lens, scene, @tiles)
     specks.draw(edit pass, scene, world.larvae.adrift)
+    specks.draw_arrivals(edit pass, world.reef)
+    @spray.draw(edit pass, scene, @backdrop)
   })
 }
 

@@ -21,7 +21,8 @@ pub fn water_color(depth: F32) -> Rgb {
 // How a color looks from where it lies. Real water would hide far more, but this is a cutaway.
 pub fn Scene.submerge(self, color: Rgb, at: Vec2) -> Rgb {
   depth = @depth(at)
-  color.mix(water_color(depth), smoothstep(0, 220, depth) * 0.4)
+  color * shading.white.mix(rgb(0.5, 0.72, 1), smoothstep(0, 200, depth))
+    + rgb(0, 0.008, 0.02) * smoothstep(0, 80, depth)
 }
 
 // Noise at three scales, from 0 to 1. Each is turned, which hides the noise's grid.

@@ -2,7 +2,9 @@
 import gpu
 import graphics { RenderPass }
 import shading { Quad, Rgb, Vec2, exp, smoothstep }
+import ../rules/reef { Reef }
 import ../sim/larvae { Larva, lifetime }
+import ../sim/shapes
 import ./scene { Scene }
 import ./skeletons
 
@@ -11,7 +13,7 @@ data Speck { at: Vec2, tail: Vec2, color: Rgb, strength: F32 }
 fn speck_for(larva: Larva) -> Speck {
   Speck {
     at: larva.at,
-    tail: larva.velocity.normalize_or_zero() * -1.2,
+    tail: larva.velocity.normalize_or_zero() * -1.5,
     color: skeletons.color_of(larva.kind),
     strength: smoothstep(F32(lifetime), F32(lifetime - 70), F32(larva.age)),
   }
@@ -23,12 +25,38 @@ pub fn draw(edit pass: RenderPass, scene: Scene, adrift: [Larva]) {
     :alpha,
     speck => Quad.square(speck.at, 2.6),
     (pixel, speck) => {
-      from_head = (pixel.position_2d() - speck.at).length()
-      from_tail = (pixel.position_2d() - speck.at - speck.tail * 0.6).length()
-      body = scene.coverage(min(from_head - 0.7, from_tail - 0.42))
+      offset = pixel.position_2d() - speck.at
+      from_head = offset.length()
+      along = shading.saturate(offset.dot(speck.tail) / 2.2)
+      body = scene.coverage((offset - speck.tail * along).length() - 0.68 + along * 0.52)
       glow = exp(from_head * from_head * -0.6) * 0.55
       speck.color.mix(shading.white, smoothstep(0.5, 0.1, from_head) * 0.8)
         .with_alpha(max(body, glow) * speck.strength)
+    },
+  )
+}
+
+const ring_years = 36
+
+// `spread` runs from 0 to 1 as the ring widens and fades.
+data Ring { at: Vec2, color: Rgb, spread: F32 }
+
+// A new colony is too small to notice, so a ring spreads from each larva that has just settled.
+pub fn draw_arrivals(edit pass: RenderPass, reef: Reef) {
+  first = reef.colonies.partition_point(colony => colony.settled <= reef.year - ring_years)
+  rings = reef.colonies[first..].map(colony => Ring {
+    at: shapes.center_of(colony.origin),
+    color: skeletons.color_of(colony.kind).mix(shading.white, 0.3),
+    spread: F32(reef.year - colony.settled) / F32(ring_years),
+  })
+
+  pass.draw_quads(
+    gpu.Buffer.of(rings),
+    :alpha,
+    ring => Quad.square(ring.at, 1 + ring.spread.sqrt() * 7),
+    (pixel, ring) => {
+      off_ring = ((pixel.uv - 0.5).length() - 0.42).abs()
+      ring.color.with_alpha(smoothstep(0.06, 0, off_ring) * (1 - ring.spread))
     },
   )
 }

@@ -14,14 +14,17 @@ pub fn surface_height(scene: Scene, x: F32, surf: F32) -> F32 {
 }
 
 // Waves break where they're losing their strength.
-pub fn breaking(surf: F32) -> F32 { smoothstep(0.97, 0.7, surf) * smoothstep(0.1, 0.45, surf) }
+pub fn breaking(surf: F32) -> F32 { smoothstep(1, 0.8, surf) * smoothstep(0.1, 0.45, surf) }
 
 pub fn color_at(scene: Scene, at: Vec2, surf: F32) -> Rgb {
   depth = scene.depth(at)
   lagoon = rgb(0.07, 0.26, 0.1) * ((1 - surf) * exp(depth / -45))
-  far_slope = smoothstep(-3, 6, sky.ridge_height(at.x, 0) - at.y) * smoothstep(0, 50, depth)
+  far_slope = smoothstep(-1, 4, sky.ridge_height(at.x, 0) - at.y) * smoothstep(0, 50, depth)
   beams = rgb(0.1, 0.3, 0.28) * (sunbeams(scene, at) * exp(depth / -60))
-  water = water_color(depth) * (1 - far_slope * 0.16) + lagoon + beams
+  water = water_color(depth) * (1 - far_slope * 0.16)
+    + lagoon
+    + beams
+    + rgb(0.1, 0.2, 0.22) * motes(scene, at)
   water.mix(rgb(0.95, 1, 1), foam(scene, at, surf))
 }
 
@@ -29,6 +32,15 @@ fn sunbeams(scene: Scene, at: Vec2) -> F32 {
   across = at.x + scene.depth(at) * 0.28
   noise(vec2(across * 0.05, scene.time * 0.2)).powi(2)
     * noise(vec2(across * 0.17, scene.time * 0.45))
+}
+
+// Flecks of drifting plankton, one or none to each square of a grid.
+fn motes(scene: Scene, at: Vec2) -> F32 {
+  place =
+    (at + vec2(scene.time * 1.2 + sin(at.y * 0.04 + scene.time * 0.5) * 2, scene.time * 0.5)) / 11
+  square = place.map(shading.floor)
+  jitter = vec2(noise(square * 3), noise(square * 5 + 40))
+  smoothstep(0.05, 0.01, (place - square - 0.1 - jitter * 0.8).length()) * noise(square * 7).powi(3)
 }
 
 fn foam(scene: Scene, at: Vec2, surf: F32) -> F32 {
