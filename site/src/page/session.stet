@@ -30,10 +30,14 @@ pub var year_fraction = 0.0
 var has_scattered = false
 var has_moved_sea = false
 
-pub live hint: Str? = match (@has_scattered, @has_moved_sea) {
-  (false, _) => "Touch the water above the slope to scatter coral larvae."
-  (true, false) => "Now drag the sea's surface up or down."
-  (true, true) => none
+pub live hint = hint_for(@world.is_full(), @world.reef.year, @has_scattered, @has_moved_sea)
+
+// Someone who would rather just watch is soon left in peace.
+table hint_for(is_full: Bool, year: Int, scattered: Bool, moved_sea: Bool) -> Text? {
+  true  | _        | _     | _     => "The reef has reached the edge of the cutaway. Start over for a new one."
+  false | 0..=1500 | false | _     => "Touch the water above the slope to scatter coral larvae."
+  false | 0..=3000 | true  | false => "Now drag the sea's surface up or down."
+  _     | _        | _     | _     => none
 }
 
 fn new_world() -> World { World(Random.below(1_000_000)) }

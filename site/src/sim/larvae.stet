@@ -37,7 +37,10 @@ pub fn Larvae.pass_year(
     larva.swim(reef.sea_level)
     (spot, footing) = larva.move(reef) else continue
     is_free = bed.is_firm_at(spot) and corals.has_room_at(larva.at)
-    if is_free and corals.settle(edit reef, larva.kind, footing, spot, edit rng) {
+    has_settled = is_free and corals.settle(edit reef, larva.kind, footing, spot, edit rng)
+
+    // One that's turned away swims off to try again, unless it's buried or on dry land.
+    if has_settled or not reef.is_water(spot) {
       larva.age = lifetime
     } else {
       larva.velocity = vec2(F32(rng.normal()) * 0.35, 0.6)
@@ -61,19 +64,15 @@ fn Larva.swim(edit self, sea_level: Int) {
 }
 
 // Moves in short hops, so as not to pass through a thin plate. If something solid stops it, this
-// returns the cell that it's in and the one that it touched. One that's buried, or that leaves the
-// section, is lost.
+// returns the cell that it's in and the one that it touched.
 fn Larva.move(edit self, reef: Reef) -> (Spot, Spot)? {
   hops = @velocity.max_abs_component().to_int_clamped(0, 8) + 1
   for _ in 0..hops {
     ahead = @at + @velocity / F32(hops)
-    (some(here), some(next)) = (spot_under(@at), spot_under(ahead)) else {
-      @age = lifetime
-      return none
+    if spot_under(ahead) is some(next) and not reef.ground.is_open(next) {
+      return (spot_under(@at) else next, next)
     }
 
-    if not reef.ground.is_open(here) { @age = lifetime }
-    if not reef.ground.is_open(next) { return (here, next) }
     @at = ahead
   }
 

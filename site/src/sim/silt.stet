@@ -10,6 +10,9 @@ const swept_depth = 7
 // The steepest bank that silt can stand in, in rows for each column.
 const steepest = 6
 
+// Nothing settles in this many columns at the seaward edge, so that no colony is cut off by it.
+pub const margin = 24
+
 const years_between_layers = 7
 const years_between_lagoon_layers = years_between_layers * 32
 
@@ -21,9 +24,8 @@ pub fn Seabed.new(reef: Reef) -> Seabed { Seabed { levels: reef.ground.tops } }
 pub fn Seabed.level(self, x: Int) -> Level { @levels[x.clamp(0, width - 1)] }
 
 // Skeleton that stands far above the bed, or far out from a bank, is too frail to settle on.
-// The last few columns are kept free, so that no colony is cut off by the section's edge.
 pub fn Seabed.is_firm_at(self, spot: Spot) -> Bool {
-  if spot.x >= width - 24 { return false }
+  if spot.x >= width - margin { return false }
   spot.y <= max(@level(spot.x - 9), max(@level(spot.x), @level(spot.x + 9))) + 20
 }
 
@@ -45,15 +47,18 @@ fn Seabed.gathers_silt(self, reef: Reef, x: Column) -> Bool {
   (level, left, right) = (@levels[x], @level(x - 1), @level(x + 1))
   if level >= reef.sea_level or level >= min(left, right) + steepest { return false }
 
-  // This is positive in a hollow, and negative on a mound.
+  // This is positive in a hollow, and negative on a mound. A sharp hollow always fills.
   hollowness = left + right + @level(x - 4) + @level(x + 4) - 4 * level
+  if hollowness > 12 { return true }
+
+  // Under cover, silt stays wherever the waves can't reach it, and even heaps up in a thicket.
   is_covered = reef.ground.tops[x] - level > swept_depth
-  is_in_deep_cave = is_covered and reef.sea_level - level > exposure.calm_depth
-  is_trapped = is_covered and hollowness > -24 and is_in_thicket(reef, x, level)
-  is_settling = reef.year % years_between_lagoon_layers == 0
-    and hollowness > -3
-    and (is_covered or exposure.open_sea(reef.ground, reef.sea_level, x) < 50)
-  is_trapped or is_settling or hollowness > 12 or is_in_deep_cave
+  if is_covered and reef.sea_level - level > exposure.calm_depth { return true }
+  if is_covered and hollowness > -24 and is_in_thicket(reef, x, level) { return true }
+
+  // In other calm water, an even layer settles once in a long while.
+  if reef.year % years_between_lagoon_layers != 0 or hollowness <= -3 { return false }
+  is_covered or exposure.open_sea(reef.ground, reef.sea_level, x) < 50
 }
 
 // Whether there's skeleton close above this level.

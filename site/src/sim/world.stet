@@ -38,11 +38,17 @@ pub fn World.move_sea(edit self, meters: F64) {
 // Lets go a puff of larvae, of all kinds if `kind` is none.
 pub fn World.scatter(edit self, at: Vec2, kind: Kind?, count: Int) {
   for _ in 0..count {
-    @larvae.release(kind else any_kind(edit @rng), at, 0.7, edit @rng)
+    (across, upward) = @rng.normal32_pair()
+    @larvae.release(kind else any_kind(edit @rng), at + vec2(across, upward) * 2, 0.6, edit @rng)
   }
 }
 
 fn any_kind(edit rng: Rng) -> Kind { Kind.all[rng.below(Kind.all.size)] }
+
+// Whether the reef has grown as far out to sea as the section allows.
+pub fn World.is_full(self) -> Bool {
+  @reef.ground.tops[section.width - silt.margin] > section.height * 2 / 3
+}
 
 pub fn World.pass_year(edit self, ocean: Ocean) {
   @reef.pass_year()

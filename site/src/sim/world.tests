@@ -6,9 +6,9 @@ fn World.run_for(edit self, years: Int, ocean: Ocean = Ocean {}) {
   for _ in 0..years { @pass_year(ocean) }
 }
 
-fn mean_depth(world: World, kind: Kind) -> Int {
+fn deepest(world: World, kind: Kind) -> Int {
   colonies = world.reef.colonies.filter(colony => colony.kind == kind)
-  world.reef.sea_level - colonies.sum(colony => colony.origin.y) / colonies.size
+  colonies.map(colony => world.reef.sea_level - colony.origin.y).max() else panic("none settled")
 }
 
 test "without larvae, the flank stays bare" {
@@ -22,7 +22,7 @@ test "scattered larvae sort themselves by depth" {
   world.run_for(100, ocean: quiet)
   for x in 200..500 by 10 { world.scatter(vec2(F32(x), 170), none, 12) }
   world.run_for(300, ocean: quiet)
-  expect mean_depth(world, :branching) < mean_depth(world, :domed) < mean_depth(world, :plate)
+  expect deepest(world, :branching) < deepest(world, :domed) < deepest(world, :plate)
   expect world.larvae.adrift.is_empty()
 }
 
@@ -62,4 +62,20 @@ test "a sudden rise drowns the reef, and a sudden fall strands its top" {
   world.move_sea(meters)
   world.run_for(1)
   expect shallow.size > 5 and shallow.all(id => world.reef.colonies[id].fate == fate)
+}
+
+test "larvae that are let go above the section fall in and settle" {
+  var world = World(1)
+  world.scatter(vec2(430, 368), :plate, 20)
+  world.run_for(300, ocean: quiet)
+  expect not world.reef.colonies.is_empty()
+}
+
+test "the section fills up only after several ice ages" {
+  set_time_limit(3m)
+  var world = World(1)
+  world.run_for(sea.cycle_years, ocean: Ocean { trend: :ice_ages })
+  expect not world.is_full()
+  world.run_for(4 * sea.cycle_years, ocean: Ocean { trend: :ice_ages })
+  expect world.is_full()
 }
