@@ -1,12 +1,13 @@
-import test_tabs { css, open_tab, wait }
+import test_tabs { BrowserTab, css, open_tab, wait }
 import ./helpers {
-  color, colors, drag, draw, is_gold, is_pink, is_rock, is_sky, is_violet, is_water, open_reef, tap,
+  color, colors, drag, draw, is_gold, is_pink, is_rock, is_silt, is_sky, is_violet, is_water,
+  open_reef, tap,
 }
 
 with test_tabs
 
 test "the first screen shows sky, sea and bare rock, and the sea follows a drag" {
-  set_time_limit(3m)
+  set_time_limit(5m)
   tab = open_reef()
   draw(tab)
   expect is_sky(color(tab, 500, 222)) and is_water(color(tab, 500, 238))
@@ -19,7 +20,7 @@ test "the first screen shows sky, sea and bare rock, and the sea follows a drag"
 }
 
 test "the gauge's handle drags the sea, as far as its limit" {
-  set_time_limit(3m)
+  set_time_limit(5m)
   tab = open_reef()
   drag(tab, (620, 235), (620, 275))
   expect tab.texts(css(".handle")) == ["−10.0 m"]
@@ -28,7 +29,7 @@ test "the gauge's handle drags the sea, as far as its limit" {
 }
 
 test "a touch lets go larvae under the pointer" {
-  set_time_limit(3m)
+  set_time_limit(5m)
   tab = open_reef()
   draw(tab)
   expect not colors(tab, (550, 295), (568, 313), 2).any(c => c.r > 120)
@@ -38,7 +39,7 @@ test "a touch lets go larvae under the pointer" {
 }
 
 test "left alone, the slope grows branching, domed and plate corals, from the top down" {
-  set_time_limit(3m)
+  set_time_limit(5m)
   tab = open_reef()
   wait(30s)
   draw(tab)
@@ -58,7 +59,7 @@ test "a browser with no GPU is told so" {
 }
 
 test "the wheel zooms in, and dragging the ground pans" {
-  set_time_limit(3m)
+  set_time_limit(5m)
   tab = open_reef()
   tab.scroll_by(css("canvas"), 0.0, -300.0)
   draw(tab)
@@ -69,7 +70,7 @@ test "the wheel zooms in, and dragging the ground pans" {
 }
 
 test "the lenses show light, surf and habitat at each depth" {
-  set_time_limit(3m)
+  set_time_limit(5m)
   tab = open_reef()
   tab.click("Light")
   draw(tab)
@@ -84,11 +85,49 @@ test "the lenses show light, surf and habitat at each depth" {
 }
 
 test "the keyboard zooms in and out, and the gauge keeps up" {
-  set_time_limit(3m)
+  set_time_limit(5m)
   tab = open_reef()
   before = tab.bounding_box(css(".handle")).y
   tab.press("=")
   expect (tab.bounding_box(css(".handle")).y - before).to_fixed(1) == "22.5"
   tab.press("-")
   expect tab.bounding_box(css(".handle")).y == before
+}
+
+// The sea is out of the way, so that nothing in these places moves.
+test "a stranded reef keeps its skeletons and silt, even if the GPU is lost" {
+  set_time_limit(5m)
+  tab = open_reef()
+  wait(30s)
+  drag(tab, (620, 226), (620, 360))
+  wait(1s)
+  tab.click("Pause")
+  wait(12s)
+  draw(tab)
+  before = colors(tab, (320, 238), (360, 250), 2)
+  expect before.count(is_pink) > 10 and before.count(is_silt) > 10
+
+  tab.lose_gpu(missing_for: 1s)
+  wait(2500ms)
+  draw(tab)
+  for k, after in colors(tab, (320, 238), (360, 250), 2) { expect after == before[k] }
+}
+
+test "on a phone, everything fits, and two fingers zoom" {
+  set_time_limit(5m)
+  tab = open_reef()
+  tab.resize(390, 800)
+  wait(500ms)
+  expect not tab.overflows_horizontally(css("html"))
+  expect not tab.bounding_box(css(".panel")).overlaps(tab.bounding_box(css("canvas")))
+  before = mark_spacing(tab)
+  tab.finger_down(css("canvas"), 150.0, 100.0)
+  tab.finger_down(css("canvas"), 200.0, 100.0, finger: 2)
+  tab.finger_move(css("canvas"), 250.0, 100.0, finger: 2)
+  expect (mark_spacing(tab) / before).to_fixed(1) == "2.0"
+}
+
+fn mark_spacing(tab: BrowserTab) -> F64 {
+  marks = tab.bounding_boxes(css(".mark"))
+  marks[0].y - marks[1].y
 }

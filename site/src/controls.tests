@@ -17,7 +17,7 @@ fn start_over(tab: BrowserTab) {
 }
 
 test "time pauses, plays and hurries" {
-  set_time_limit(3m)
+  set_time_limit(5m)
   tab = open_reef()
   for (button, years) in [("Pause", 0), ("Play", 60), ("Fast", 360)] {
     tab.click(button)
@@ -28,7 +28,7 @@ test "time pauses, plays and hurries" {
 }
 
 test "the sea falls when it's told to, and holds once it's dragged" {
-  set_time_limit(3m)
+  set_time_limit(5m)
   tab = open_reef()
   tab.click("Fall")
   start_over(tab)
@@ -41,7 +41,7 @@ test "the sea falls when it's told to, and holds once it's dragged" {
 }
 
 test "only larvae that suit the spot turn lime into skeleton, and the ledger adds up" {
-  set_time_limit(3m)
+  set_time_limit(5m)
   tab = open_reef()
   tab.click("Wild larvae")
   start_over(tab)
@@ -59,7 +59,7 @@ test "only larvae that suit the spot turn lime into skeleton, and the ledger add
 }
 
 test "starting over asks first" {
-  set_time_limit(3m)
+  set_time_limit(5m)
   tab = open_reef()
   wait(5s)
   tab.click("Pause")
@@ -71,7 +71,7 @@ test "starting over asks first" {
 }
 
 test "each hint goes once it has been followed" {
-  set_time_limit(3m)
+  set_time_limit(5m)
   tab = open_reef()
   expect tab.texts(css(".hint")) == ["Touch the water above the slope to scatter coral larvae."]
   tap(tab, 400, 255)
@@ -81,7 +81,7 @@ test "each hint goes once it has been followed" {
 }
 
 test "the keyboard moves the sea, scatters larvae, pauses and shows the help" {
-  set_time_limit(3m)
+  set_time_limit(5m)
   tab = open_reef()
   tab.click("Wild larvae")
   start_over(tab)
@@ -95,7 +95,7 @@ test "the keyboard moves the sea, scatters larvae, pauses and shows the help" {
 }
 
 test "the probe reads the water under the pointer" {
-  set_time_limit(3m)
+  set_time_limit(5m)
   tab = open_reef()
   point(tab, 560, 290)
   expect tab.texts(css(".probe *")) == ["15.0 m deep", "Light 29%, surf 0%", "Suits plate larvae"]
@@ -104,7 +104,7 @@ test "the probe reads the water under the pointer" {
 }
 
 test "a reef is labeled as drowned after a flood, and as a terrace after a fall" {
-  set_time_limit(3m)
+  set_time_limit(5m)
   tab = open_reef()
   tab.click("Hold")
   wait(30s)

@@ -54,3 +54,4 @@ pub fn is_pink(c: TestColor) -> Bool {
 
 pub fn is_gold(c: TestColor) -> Bool { c.r > 160 and c.g > c.b + 70 and c.r > c.g }
 pub fn is_violet(c: TestColor) -> Bool { c.b > 170 and c.b > c.g + 70 and c.r > c.g - 20 }
+pub fn is_silt(c: TestColor) -> Bool { 50 < c.r < 130 and c.g + 15 < c.b < 110 and c.r < c.b + 40 }

@@ -1,0 +1,46 @@
+// The rules are proved of each of Reef's methods. This checks them again from outside, on the
+// whole world, while someone plays with it at random.
+import shading { vec2 }
+import ../rules/kinds { Kind }
+import ../rules/reef { Reef }
+import ../rules/section { Spot }
+import ./sea { Trend }
+import ./world { Ocean, World }
+
+data Turn { meters: i8?, trend: Trend, lime: u8, scatter_at: (i16, i16), kind: Kind? }
+
+// A game is kept short so that many can be played.
+type Game = List<Turn> where it.size <= 4
+
+fn expect_fair_year(before: Reef, after: Reef) {
+  for spot in after.history[before.history.size..] {
+    expect before.ground.is_open(spot) and spot.y < after.sea_level
+    :skeleton(id, _, _) = after.ground.at(spot) else continue
+    expect id >= before.colonies.size or before.is_alive(id)
+    expect spot == after.colonies[id].origin
+      or spot.neighbors().any(other => is_part_of(after, other, id))
+  }
+}
+
+fn is_part_of(reef: Reef, spot: Spot, id: Size) -> Bool {
+  reef.ground.at(spot) is :skeleton(owner, _, _) and owner == id
+}
+
+test "however it's played, the world keeps its rules" (seed: u8, game: Game) {
+  set_time_limit(5m)
+  var world = World(seed)
+  for _ in 0..200 { world.pass_year(Ocean {}) }
+  start = world.reef
+  for turn in game {
+    if turn.meters is some(meters) { world.move_sea(F64(meters) / 2.0) }
+    world.scatter(vec2(F32(turn.scatter_at.0 % 800), F32(turn.scatter_at.1 % 400)), turn.kind, 20)
+    for _ in 0..30 {
+      before = world.reef
+      world.pass_year(Ocean { trend: turn.trend, lime_per_year: turn.lime })
+      expect_fair_year(before, world.reef)
+    }
+  }
+
+  expect world.reef.supplied == world.reef.dissolved + world.reef.ground.lime()
+  expect start.history.all(spot => world.reef.ground.at(spot) == start.ground.at(spot))
+}
