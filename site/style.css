@@ -11,7 +11,7 @@
   --glass: rgb(9 17 38 / 0.8);
 }
 
-body, main { margin: 0; background: #131a30; }
+body, main { min-height: 100dvh; margin: 0; background: #131a30; }
 
 .stage { position: relative; height: 100dvh; overflow: clip; user-select: none; }
 .stage canvas { display: block; width: 100%; height: 100%; touch-action: none; }
@@ -58,4 +58,9 @@ body, main { margin: 0; background: #131a30; }
   :root { font-size: 100%; }
   .stage { height: clamp(18rem, 100vw * 370 / 640, 85dvh); }
   .panel { position: static; width: auto; max-width: 32rem; margin: auto; background: none; }
+}
+
+/* A phone's picture takes all the height that's left, for room to zoom into. */
+@media (max-width: 599px) {
+  .stage { height: max(18rem, 100dvh - 17rem); }
 }

@@ -47,7 +47,7 @@ test "left alone, the slope grows branching, domed and plate corals, from the to
   expect colors(tab, (340, 245), (410, 275), 5).count(is_gold) > 4
   expect colors(tab, (390, 270), (460, 300), 4).count(is_violet) > 4
 
-  // By age, the first corals in the shallows turn purple.
+  // By age, the first corals in the shallows turn blue or violet.
   expect not colors(tab, (260, 230), (320, 245), 5).any(is_violet)
   tab.click("Age")
   draw(tab)

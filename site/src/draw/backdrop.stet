@@ -11,10 +11,13 @@ import ./sky
 import ./tiles { Tiles }
 import ./water
 
-// One column of the section. `surf` is at the sea's surface, from 0 to 1. `silt` is how far the bed
-// stands above the rock, and `top` is the height of the highest solid thing.
-pub data Profile { surf: F32 = 0, silt: F32 = 0, top: F32 = 0 }
+// One column of the section. `surf` is at the sea's surface, and it's `breaking` wherever it loses
+// strength. `silt` is how far the bed stands above the rock, and `top` is the height of the highest
+// solid thing.
+pub data Profile { surf: F32 = 0, breaking: F32 = 0, silt: F32 = 0, top: F32 = 0 }
 pub Profile is vector
+
+fn Profile.waves(self) -> water.Waves { water.Waves { strength: @surf, breaking: @breaking } }
 
 pub type Backdrop { profiles: Grid<Profile> }
 
@@ -24,8 +27,12 @@ pub fn Backdrop.new() -> Backdrop {
 
 pub fn Backdrop.update(edit self, world: World) {
   reef = world.reef
+  surf =
+    List.filled_by(section.width, x => F32(exposure.open_sea(reef.ground, reef.sea_level, x)) / 100)
   profiles = List.filled_by(section.width, x => Profile {
-    surf: F32(exposure.open_sea(reef.ground, reef.sea_level, x)) / 100,
+    surf: surf[x],
+    breaking: smoothstep(0.02, 0.25, (surf.get(x + 12) else 1) - surf[max(x - 8, 0)])
+      * smoothstep(0, 0.4, surf[x]),
     silt: silt_thickness(world, x),
     top: F32(reef.ground.tops[x]),
   })
@@ -52,7 +59,9 @@ pub fn Backdrop.profile(self, x: F32) -> Profile {
 
 // How much of the pixel at this place lies between the bed and the waves.
 pub fn Backdrop.open_water(self, scene: Scene, at: Vec2) -> F32 {
-  scene.coverage(max(@under_bed(at), at.y - water.surface_height(scene, at.x, @profile(at.x).surf)))
+  scene.coverage(
+    max(@under_bed(at), at.y - water.surface_height(scene, at.x, @profile(at.x).waves()))
+  )
 }
 
 pub fn Backdrop.under_bed(self, at: Vec2) -> F32 {
@@ -83,13 +92,13 @@ pub fn Backdrop.color_at(self, scene: Scene, tiles: Tiles, at: Vec2) -> Rgb {
   under_rock = island.rock_height(at.x) - at.y
   under_bed = max(@square_to_bank(at.x, under_rock + profile.silt), under_rock)
   (in_rock, in_ground) = (scene.coverage(-under_rock), scene.coverage(-under_bed))
-  in_water = scene.coverage(at.y - water.surface_height(scene, at.x, profile.surf))
+  in_water = scene.coverage(at.y - water.surface_height(scene, at.x, profile.waves()))
 
   // A layer is skipped wherever a nearer one hides it.
   var open = black, ground = black
   if in_ground < 1 and in_water < 1 { open = sky.color_at(scene, at) }
   if in_ground < 1 and in_water > 0 {
-    open = open.mix(water.color_at(scene, at, profile.surf) * @daylight(at), in_water)
+    open = open.mix(water.color_at(scene, at, profile.waves()) * @daylight(at), in_water)
   }
 
   if in_ground > 0 and in_rock < 1 { ground = rock.silt_color(at, under_bed, tiles.year_at(at)) }

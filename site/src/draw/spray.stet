@@ -23,7 +23,7 @@ pub fn Spray.draw(self, edit pass: RenderPass, scene: Scene, backdrop: Backdrop)
     drop => {
       x = drop.x * F32(section.width)
       is_wet = backdrop.under_bed(vec2(x, scene.sea_level)) < 0
-      force: F32 = if is_wet { water.breaking(backdrop.profile(x).surf) } else { 0 }
+      force: F32 = if is_wet { backdrop.profile(x).breaking } else { 0 }
       flight = fract(water.wave_phase(scene, x) / F32(tau) - 0.2)
       arc = vec2(-flight * (4 + drop.z * 22), flight * (1 - flight) * drop.y * drop.y * 52 + 1)
       Quad.square(

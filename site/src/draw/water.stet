@@ -3,29 +3,29 @@ import shading { Rgb, Vec2, abs, direction, exp, noise, rgb, sin, smoothstep, ve
 import ./scene { Scene, billows, water_color }
 import ./sky
 
+// `strength` is the share of the ocean's waves that gets to a place, and `breaking` is how hard
+// they break there. Both run from 0 to 1.
+pub data Waves { strength: F32, breaking: F32 }
+
 // The angle that the swell has reached in its cycle. It rolls in from the right.
 pub fn wave_phase(scene: Scene, x: F32) -> F32 { x * 0.12 + scene.time * 1.9 }
 
-// `surf` is the share of the ocean's waves that gets this far, from 0 to 1.
-pub fn surface_height(scene: Scene, x: F32, surf: F32) -> F32 {
+pub fn surface_height(scene: Scene, x: F32, waves: Waves) -> F32 {
   swell = exp(sin(wave_phase(scene, x))) - 1.2 + sin(x * 0.047 + scene.time * 1.1) * 0.5
   ripples = sin(x * 0.6 + scene.time * 2.7) * 0.12
-  scene.sea_level + swell * (surf * 1.1 + breaking(surf) * 0.9) + ripples
+  scene.sea_level + swell * (waves.strength * 1.1 + waves.breaking * 0.9) + ripples
 }
 
-// Waves break where they're losing their strength.
-pub fn breaking(surf: F32) -> F32 { smoothstep(1, 0.8, surf) * smoothstep(0.1, 0.45, surf) }
-
-pub fn color_at(scene: Scene, at: Vec2, surf: F32) -> Rgb {
+pub fn color_at(scene: Scene, at: Vec2, waves: Waves) -> Rgb {
   depth = scene.depth(at)
-  lagoon = rgb(0.07, 0.26, 0.1) * ((1 - surf) * exp(depth / -45))
+  lagoon = rgb(0.07, 0.26, 0.1) * ((1 - waves.strength) * exp(depth / -45))
   far_slope = smoothstep(-1, 4, sky.ridge_height(at.x, 0) - at.y) * smoothstep(0, 50, depth)
   beams = rgb(0.1, 0.3, 0.28) * (sunbeams(scene, at) * exp(depth / -60))
   water = water_color(depth) * (1 - far_slope * 0.16)
     + lagoon
     + beams
     + rgb(0.1, 0.2, 0.22) * motes(scene, at)
-  water.mix(rgb(0.95, 1, 1), foam(scene, at, surf))
+  water.mix(rgb(0.95, 1, 1), foam(scene, at, waves))
 }
 
 fn sunbeams(scene: Scene, at: Vec2) -> F32 {
@@ -43,10 +43,10 @@ fn motes(scene: Scene, at: Vec2) -> F32 {
   smoothstep(0.05, 0.01, (place - square - 0.1 - jitter * 0.8).length()) * noise(square * 7).powi(3)
 }
 
-fn foam(scene: Scene, at: Vec2, surf: F32) -> F32 {
-  below = surface_height(scene, at.x, surf) - at.y
+fn foam(scene: Scene, at: Vec2, waves: Waves) -> F32 {
+  below = surface_height(scene, at.x, waves) - at.y
   if below > 14 { return 0 }
-  churned = 0.7 + breaking(surf) * (6.5 + sin(wave_phase(scene, at.x) - 0.7) * 5)
+  churned = 0.7 + waves.breaking * (6.5 + sin(wave_phase(scene, at.x) - 0.7) * 5)
   bubbles = billows(at * 0.55 + vec2(scene.time * 2.4, scene.time * -0.8))
   smoothstep(1, 0.2, below / churned + (bubbles - 0.5) * 1.3) * 0.85
 }

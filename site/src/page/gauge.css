@@ -7,7 +7,9 @@
   gap: 0.4rem;
   font-size: 0.75rem;
   color: white;
-  text-shadow: 0 0 3px var(--ink), 0 0 6px var(--ink);
+  padding-left: 0.4rem;
+  border-radius: 1rem 0 0 1rem;
+  background: rgb(9 40 90 / 0.4);
   pointer-events: none;
 }
 .mark::after { content: ""; width: 0.7rem; border-top: 1px solid; }
@@ -25,4 +27,9 @@
   box-shadow: 0 2px 10px rgb(0 20 50 / 0.35);
   cursor: ns-resize;
   touch-action: none;
+}
+
+@media (max-width: 599px) {
+  .mark { font-size: 0.6rem; }
+  .handle { width: 4.3rem; padding-inline: 0.25rem; font-size: 0.7rem; }
 }
