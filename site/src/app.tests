@@ -94,11 +94,18 @@ test "the keyboard zooms in and out, and the gauge keeps up" {
   expect tab.bounding_box(css(".handle")).y == before
 }
 
+fn shows_living_branches(tab: BrowserTab) -> Bool {
+  colors(tab, (345, 228), (405, 252), 3).any(c => is_pink(c) and c.r > 245)
+}
+
 // The sea is out of the way, so that nothing in these places moves.
-test "a stranded reef keeps its skeletons and silt, even if the GPU is lost" {
+test "a stranded reef dulls, and keeps its skeletons and silt, even if the GPU is lost" {
   set_time_limit(5m)
   tab = open_reef()
   wait(30s)
+  draw(tab)
+  expect shows_living_branches(tab)
+  tab.set_gpu_drawing(false)
   drag(tab, (620, 226), (620, 360))
   wait(1s)
   tab.click("Pause")
@@ -106,6 +113,7 @@ test "a stranded reef keeps its skeletons and silt, even if the GPU is lost" {
   draw(tab)
   before = colors(tab, (320, 238), (360, 250), 2)
   expect before.count(is_pink) > 10 and before.count(is_silt) > 10
+  expect not shows_living_branches(tab)
 
   tab.lose_gpu(missing_for: 1s)
   wait(2500ms)

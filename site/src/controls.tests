@@ -118,3 +118,22 @@ test "a reef is labeled as drowned after a flood, and as a terrace after a fall"
   label = tab.bounding_box(css(".landform"))
   expect 230.0 < label.x < 350.0 and 205.0 < label.y + label.height < 230.0
 }
+
+test "a held pointer goes on scattering while the keyboard moves the sea" {
+  set_time_limit(5m)
+  tab = open_reef()
+  tab.click("Wild larvae")
+  start_over(tab)
+
+  // The first puff falls where it's too dark for anything to settle.
+  point(tab, 620, 340)
+  tab.pointer_down()
+  point(tab, 400, 255)
+  for _ in 0..4 {
+    tab.press("up")
+    wait(1s)
+  }
+
+  [supplied, dissolved, built] = ledger(tab) else panic("the ledger has three figures")
+  expect built > 0 and supplied == dissolved + built and tab.texts(css(".handle")) == ["+2.0 m"]
+}

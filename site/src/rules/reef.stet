@@ -24,6 +24,7 @@ pub type Reef {
   // Lime supplied equals lime dissolved plus lime in skeletons, and none is ever spent on credit.
   claim @supplied == @dissolved + @ground.lime()
   claim @dissolved >= 0
+  claim every method except [supply] { @supplied == old @supplied }
   // Nothing solid ever changes, whether or not it's buried.
   claim every method {
     every spot: Spot {
