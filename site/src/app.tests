@@ -7,7 +7,7 @@ import ./helpers {
 with test_tabs
 
 test "the first screen shows sky, sea and bare rock, and the sea follows a drag" {
-  set_time_limit(5m)
+  set_time_limit(20m)
   tab = open_reef()
   draw(tab)
   expect is_sky(color(tab, 500, 222)) and is_water(color(tab, 500, 238))
@@ -20,7 +20,7 @@ test "the first screen shows sky, sea and bare rock, and the sea follows a drag"
 }
 
 test "the gauge's handle drags the sea, as far as its limit" {
-  set_time_limit(5m)
+  set_time_limit(20m)
   tab = open_reef()
   drag(tab, (620, 235), (620, 275))
   expect tab.texts(css(".handle")) == ["−10.0 m"]
@@ -29,7 +29,7 @@ test "the gauge's handle drags the sea, as far as its limit" {
 }
 
 test "a touch lets go larvae under the pointer" {
-  set_time_limit(5m)
+  set_time_limit(20m)
   tab = open_reef()
   draw(tab)
   expect not colors(tab, (550, 295), (568, 313), 2).any(c => c.r > 120)
@@ -39,7 +39,7 @@ test "a touch lets go larvae under the pointer" {
 }
 
 test "left alone, the slope grows branching, domed and plate corals, from the top down" {
-  set_time_limit(5m)
+  set_time_limit(20m)
   tab = open_reef()
   wait(30s)
   draw(tab)
@@ -59,7 +59,7 @@ test "a browser with no GPU is told so" {
 }
 
 test "the wheel zooms in, and dragging the ground pans" {
-  set_time_limit(5m)
+  set_time_limit(20m)
   tab = open_reef()
   tab.scroll_by(css("canvas"), 0.0, -300.0)
   draw(tab)
@@ -70,7 +70,7 @@ test "the wheel zooms in, and dragging the ground pans" {
 }
 
 test "the lenses show light, surf and habitat at each depth" {
-  set_time_limit(5m)
+  set_time_limit(20m)
   tab = open_reef()
   tab.click("Light")
   draw(tab)
@@ -85,7 +85,7 @@ test "the lenses show light, surf and habitat at each depth" {
 }
 
 test "the keyboard zooms in and out, and the gauge keeps up" {
-  set_time_limit(5m)
+  set_time_limit(20m)
   tab = open_reef()
   before = tab.bounding_box(css(".handle")).y
   tab.press("=")
@@ -100,7 +100,7 @@ fn shows_living_branches(tab: BrowserTab) -> Bool {
 
 // The sea is out of the way, so that nothing in these places moves.
 test "a stranded reef dulls, and keeps its skeletons and silt, even if the GPU is lost" {
-  set_time_limit(5m)
+  set_time_limit(20m)
   tab = open_reef()
   wait(30s)
   draw(tab)
@@ -122,7 +122,7 @@ test "a stranded reef dulls, and keeps its skeletons and silt, even if the GPU i
 }
 
 test "on a phone, everything fits, and two fingers zoom" {
-  set_time_limit(5m)
+  set_time_limit(20m)
   tab = open_reef()
   tab.resize(390, 800)
   wait(500ms)

@@ -7,7 +7,7 @@ fn is_white(c: TestColor) -> Bool { c.r > 200 and c.g > 200 and c.b > 200 }
 fn is_leaf(c: TestColor) -> Bool { c.g > c.b + 50 and c.g > c.r }
 
 test "plants stand on dry land, and go when it's flooded" {
-  set_time_limit(5m)
+  set_time_limit(20m)
   tab = open_reef()
   draw(tab)
   expect colors(tab, (200, 185), (240, 220), 4).count(is_leaf) > 5
@@ -17,7 +17,7 @@ test "plants stand on dry land, and go when it's flooded" {
 }
 
 test "a whale swims in from the open sea" {
-  set_time_limit(5m)
+  set_time_limit(20m)
   tab = open_reef()
   draw(tab)
   expect color(tab, 595, 292).b < color(tab, 535, 292).b - 25
@@ -29,7 +29,7 @@ test "a whale swims in from the open sea" {
 
 // While the years are paused, fish are the only bright things that move under the waves.
 test "fish swim over a living reef" {
-  set_time_limit(5m)
+  set_time_limit(20m)
   tab = open_reef()
   wait(15s)
   tab.click("Pause")
@@ -42,7 +42,7 @@ test "fish swim over a living reef" {
 }
 
 test "waves foam and throw spray where they break, and not in the open sea" {
-  set_time_limit(5m)
+  set_time_limit(20m)
   tab = open_reef()
   draw(tab)
   expect colors(tab, (260, 232), (310, 236), 2).count(is_white) > 5

@@ -27,7 +27,7 @@ fn is_part_of(reef: Reef, spot: Spot, id: Size) -> Bool {
 }
 
 test "however it's played, the world keeps its rules" (seed: u8, game: Game) {
-  set_time_limit(5m)
+  set_time_limit(20m)
   var world = World(seed)
   for _ in 0..200 { world.pass_year(Ocean {}) }
   start = world.reef

@@ -29,3 +29,10 @@ test "silt stops at the sea's surface" {
   settle_for(edit reef, edit bed, 1000)
   expect bed.levels.max() == 4
 }
+
+test "footing is firm near the bed or a bank, and not at the section's edge" {
+  bed = Seabed(Reef.new(x => if x < 300 { 100 } else { 2 }, 200))
+  expect bed.is_firm_at(Spot { x: 400, y: 22 }) and not bed.is_firm_at(Spot { x: 400, y: 23 })
+  expect bed.is_firm_at(Spot { x: 308, y: 90 }) and not bed.is_firm_at(Spot { x: 309, y: 90 })
+  expect not bed.is_firm_at(Spot { x: 620, y: 2 })
+}
