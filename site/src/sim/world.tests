@@ -79,3 +79,35 @@ test "the section fills up only after several ice ages" {
   world.run_for(4 * sea.cycle_years, ocean: Ocean { trend: :ice_ages })
   expect world.is_full()
 }
+
+// A number that changes if any cell was filled at another time or with something else, or if any
+// colony met another fate.
+fn fingerprint(reef: Reef) -> Int {
+  var sum = 0
+  for spot in reef.history {
+    contents = match reef.ground.at(spot) {
+      :skeleton(id, kind, year) => [
+        year,
+        id,
+        Int(kind),
+        reef.colonies[id].fate.map(fate => Int(fate)) else 9,
+      ]
+      :silt(year) => [year, 0, 9, 9]
+      :open | :rock => panic("only silt and skeleton are laid")
+    }
+
+    for number in contents { sum = (sum * 31 + spot.index() + number) % 1_000_000_007 }
+  }
+
+  sum
+}
+
+test "a seed and some actions always build the same reef" {
+  set_time_limit(3m)
+  var world = World(7)
+  world.run_for(1200, ocean: Ocean { trend: :ice_ages })
+  world.move_sea(9.0)
+  world.scatter(vec2(250, 170), none, 40)
+  for trend in Trend.all { world.run_for(400, ocean: Ocean { trend }) }
+  expect fingerprint(world.reef) == 613_504_954
+}
