@@ -1,6 +1,6 @@
 // The card has to agree with the picture, so these read a pixel and then point at it.
-import test_tabs { BrowserTab, css, wait }
-import ./helpers { color, draw, is_pink, is_violet, open_reef, point }
+import test_tabs { BrowserTab, TestColor, css, wait }
+import ./helpers { color, drag, draw, is_gold, is_pink, is_silt, is_violet, open_reef, point }
 
 with test_tabs
 
@@ -22,6 +22,79 @@ test "a branch and a plate that are drawn over silt read as coral" {
   tab = reef_of_year_1455()
   draw(tab)
   expect is_pink(color(tab, 350, 238)) and is_violet(color(tab, 406, 278))
+  tab.set_gpu_drawing(false)
   expect card(tab, 350, 238)[0] == "Branching coral"
   expect card(tab, 406, 278)[0] == "Plate coral"
+}
+
+fn zoom_in_fully(tab: BrowserTab, x: Int, y: Int) {
+  point(tab, x, y)
+  for _ in 0..5 { tab.press("=") }
+}
+
+// Returns none for a color that could be several things, such as an outline or a shadow.
+fn title_for(c: TestColor) -> Text? {
+  if is_pink(c) { return "Branching coral" }
+  if is_gold(c) { return "Domed coral" }
+  if is_violet(c) { "Plate coral" } else { none }
+}
+
+// Points at the middle of every `step`th pixel of a rectangle, and expects the card to name the
+// coral whose color is there. Returns the titles that it checked. Larvae and fish have the corals'
+// colors, so the rectangle has to be clear of them.
+fn sweep(tab: BrowserTab, from: (Int, Int), to: (Int, Int), step: Int) -> List<Text> {
+  draw(tab)
+  var seen = List<(F64, F64, Text)>()
+  for column in from.0..to.0 by step {
+    for row in from.1..to.1 by step {
+      (x, y) = (F64(column) + 0.5, F64(row) + 0.5)
+      if title_for(tab.color_at(css("canvas"), x, y)) is some(title) { seen.push((x, y, title)) }
+    }
+  }
+
+  // Otherwise each move of the pointer would draw a frame.
+  tab.set_gpu_drawing(false)
+  var misread = List<Text>()
+  for (x, y, title) in seen {
+    tab.point_at(css(".stage"), x, y)
+    said = tab.texts(css(".probe b")).join("")
+    if said != title { misread.push("{title} at ({x}, {y}) reads as '{said}'") }
+  }
+
+  expect misread == []
+  seen.map(place => place.2)
+}
+
+test "zoomed out, the card names the coral that's drawn under the pointer" {
+  set_time_limit(20m)
+  checked = sweep(reef_of_year_1455(), (330, 230), (410, 290), 5)
+  expect checked.size > 40 and Set.of(checked).size == 3
+}
+
+test "at full zoom, the card names the coral that's drawn under the pointer" {
+  set_time_limit(20m)
+  tab = reef_of_year_1455()
+  zoom_in_fully(tab, 400, 270)
+  checked = sweep(tab, (90, 100), (460, 365), 23)
+  expect checked.size > 40 and Set.of(checked).size == 3
+}
+
+test "the card names a dry branch that's drawn against the sky" {
+  set_time_limit(20m)
+  tab = reef_of_year_1455()
+  drag(tab, (620, 215), (620, 360))
+  expect tab.texts(css(".handle")) == ["−15.0 m"]
+  zoom_in_fully(tab, 400, 215)
+  expect sweep(tab, (466, 220), (512, 290), 7).size > 15
+}
+
+test "beside the corals, bare silt and open water read as what they are" {
+  set_time_limit(20m)
+  tab = reef_of_year_1455()
+  expect card(tab, 500, 250)
+    == ["8.5 m deep", "Light 55%, surf 41%", "Suits branching and domed larvae"]
+  zoom_in_fully(tab, 400, 255)
+  draw(tab)
+  expect is_silt(color(tab, 75, 230))
+  expect card(tab, 75, 230)[0] == "Silt"
 }
