@@ -10,7 +10,7 @@ The flank of a volcanic island, cut away and seen from the side. Coral larvae se
 
 - **Touch the water** to scatter larvae, of one kind or all three.
 - **Drag the sea** by its surface or its handle. Left alone, it goes through an ice age every six minutes: a slow rise, a sudden flood, and a fall in steps.
-- **Point** at water to see which larvae it suits, or at a skeleton to see when it grew and how it died.
+- **Point** at water to see which larvae it suits, or at a coral to see its kind, how it died and when its nearest part was built. The card goes by what's drawn there, though a coral is drawn thicker than its cells.
 - **Change the view** to see the light, the surf, each kind's habitat or each coral's age.
 - **Scroll or pinch** to zoom, and drag the ground to move around.
 - Pause or hurry the years, ration the lime, or turn off wild larvae so that only yours can settle. Press `?` for the keys and some things to try.

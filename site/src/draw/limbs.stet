@@ -9,6 +9,11 @@ import ./water
 
 pub type Coat = outline | body
 
+// No part of a limb is drawn farther than this from its spine.
+pub const thickest = 3.4
+
+const outline_width = 0.3
+
 pub fn draw(
   edit pass: RenderPass,
   scene: Scene,
@@ -19,7 +24,7 @@ pub fn draw(
   pass.draw_quads(
     segments,
     :alpha,
-    segment => Quad.stroke(segment.from, segment.to, 3.4 + scene.pixel),
+    segment => Quad.stroke(segment.from, segment.to, thickest + scene.pixel),
     (pixel, segment) => {
       look = try looks.items().get(segment.colony)
       color_at(scene, look, segment, coat, pixel.position_2d())
@@ -27,16 +32,17 @@ pub fn draw(
   )
 }
 
-fn color_at(scene: Scene, look: Look, segment: Segment, coat: Coat, at: Vec2) -> Rgba? {
-  (outside, sunward) = if look.kind == :plate {
-    plate(look, segment, at)
-  } else {
-    branch(segment, at)
-  }
+// Whether this coat of a segment is drawn over a place.
+pub fn covers(look: Look, segment: Segment, coat: Coat, at: Vec2) -> Bool {
+  (outside, _) = limb(look, segment, at)
+  outside < if coat == :outline { outline_width } else { 0 }
+}
 
-  if outside > 0.3 + scene.pixel { return none }
+fn color_at(scene: Scene, look: Look, segment: Segment, coat: Coat, at: Vec2) -> Rgba? {
+  (outside, sunward) = limb(look, segment, at)
+  if outside > outline_width + scene.pixel { return none }
   if coat == :outline {
-    strength = scene.coverage(outside - 0.3) * (1 - look.life * 0.75)
+    strength = scene.coverage(outside - outline_width) * (1 - look.life * 0.75)
     return scene.submerge(look.color * 0.1, at).with_alpha(strength)
   }
 
@@ -50,8 +56,12 @@ fn from_spine(segment: Segment, at: Vec2) -> Vec2 {
   at - segment.from - span * saturate((at - segment.from).dot(span) / span.length_squared())
 }
 
-// These two return the distance outside the limb, and how much that part faces the sun. Shading
+// These three return the distance outside the limb, and how much that part faces the sun. Shading
 // goes by the distance across the limb alone, so that its joints don't show.
+fn limb(look: Look, segment: Segment, at: Vec2) -> (F32, F32) {
+  if look.kind == :plate { plate(look, segment, at) } else { branch(segment, at) }
+}
+
 fn branch(segment: Segment, at: Vec2) -> (F32, F32) {
   radius = mix(1.05, 0.62, segment.reach)
   sunward = 0.55 + toward_sun(segment, at) / radius

@@ -101,3 +101,22 @@ pub fn Skeletons.draw(
     limbs.draw(edit pass, scene, looks, newest, coat)
   }
 }
+
+// The colony that the picture shows at a place. This tries the shapes that `draw` lays down, from
+// the last to the first.
+pub fn colony_at(world: World, at: Vec2) -> Size? {
+  // A segment is less than two cells long.
+  near = world.corals.segments.filter(segment => (at - segment.to).length() < limbs.thickest + 2)
+  for coat in reverse limbs.Coat.all {
+    top = near.last_where(segment => limbs.covers(Look(world, segment.colony), segment, coat, at))
+    if top is some(segment) { return Size(segment.colony) }
+  }
+
+  for id, colony in world.reef.colonies {
+    distance = (at - shapes.center_of(colony.origin)).length()
+    if colony.kind != :domed or distance > domes.radius(F32(world.corals.sizes[id])) { continue }
+    if domes.covers(world.reef, Look(world, id), at) { return id }
+  }
+
+  none
+}

@@ -3,7 +3,7 @@ import graphics { Grid }
 import shading { Vec2, floor, vec2 }
 import ../rules/ground { Cell }
 import ../rules/reef { Reef }
-import ../rules/section { width }
+import ../rules/section { Spot, width }
 
 // `year` is when the cell was filled. Each field is negative where it doesn't apply.
 pub data Tile { colony: i32 = -1, year: F32 = -1 }
@@ -30,12 +30,12 @@ fn tile_for(cell: Cell) -> Tile {
 }
 
 // A smooth average of `measure` over the nine cells around a place, which hides their corners.
-inline fn Tiles.blur(self, at: Vec2, measure: pure fn(Tile) -> Vec2) -> Vec2 {
+inline fn blur(at: Vec2, measure: pure fn(Int, Int) -> Vec2) -> Vec2 {
   var sum = Vec2.zero()
   for k in 0..9 {
     center = at.map(floor) + vec2(F32(k % 3), F32(k / 3)) - 0.5
-    tile = @grid.at(center.x.to_int_clamped(0, width), center.y.to_int_clamped(0, section.height))
-    sum += measure(tile) * (spline(at.x - center.x) * spline(at.y - center.y))
+    (x, y) = (center.x.to_int_clamped(0, width - 1), center.y.to_int_clamped(0, section.height - 1))
+    sum += measure(x, y) * (spline(at.x - center.x) * spline(at.y - center.y))
   }
 
   sum
@@ -48,11 +48,22 @@ fn spline(offset: F32) -> F32 {
 
 // How much of the ground around this place a colony built, from 0 to 1.
 pub fn Tiles.share_of(self, colony: i32, at: Vec2) -> F32 {
-  @blur(at, tile => if tile.colony == colony { vec2(1, 0) } else { Vec2.zero() }).x
+  blur(at, (x, y) => @grid.at(x, y).share_of(colony)).x
+}
+
+// The same figure, for code that isn't a shader.
+pub fn share_in(reef: Reef, colony: i32, at: Vec2) -> F32 {
+  blur(at, (x, y) => tile_for(reef.ground.at(Spot { x, y })).share_of(colony)).x
+}
+
+fn Tile.share_of(self, colony: i32) -> Vec2 {
+  if @colony == colony { vec2(1, 0) } else { Vec2.zero() }
 }
 
 pub fn Tiles.year_at(self, at: Vec2) -> F32 {
-  sum = @blur(at, tile => {
+  sum = blur(at, (x, y) => {
+    tile = @grid.at(x, y)
+
     // Silt outweighs the older skeletons in it, so that its layers run straight past them.
     weight: F32 = if tile.year < 0 { 0 } else if tile.colony < 0 { 1 } else { 0.01 }
     vec2(tile.year, 1) * weight

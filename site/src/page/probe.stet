@@ -1,12 +1,12 @@
 // A card beside the pointer that says what's under it.
-import ../sim/shapes
 import ./hand
 import ./reading { reading_at }
 import ./session
+import ./sight
 
 pub view Probe() {
   pixel = hand.pointer else return
-  spot = shapes.spot_under(hand.camera.to_section(pixel)) else return
+  spot = sight.spot_seen_at(session.world, hand.camera.to_section(pixel)) else return
   found = reading_at(session.world.reef, spot) else return
 
   if hand.held is none {

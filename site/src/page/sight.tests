@@ -1,0 +1,50 @@
+import random
+import ../sim/world { Ocean }
+
+fn grown(seed: Int) -> World {
+  var world = World(seed)
+  for _ in 0..1450 { world.pass_year(Ocean { trend: :ice_ages }) }
+  world
+}
+
+fn distance(spot: Spot, at: Vec2) -> F32 { (center_of(spot) - at).length() }
+
+test "a coral reads as its nearest cell, and bare silt and water as the cell that's there" {
+  set_time_limit(5m)
+  world = grown(each(1..=3))
+  ground = world.reef.ground
+  skeleton = world.reef.history.filter(spot => ground.at(spot) is :skeleton(_, _, _))
+  var rng = random.new(1)
+  for _ in 0..600 {
+    (across, upward) = rng.normal32_pair()
+    at = center_of(skeleton[rng.below(skeleton.size)]) + vec2(across, upward) * 3
+    under = spot_under(at) else panic("the reef is far from the edges")
+    seen = spot_seen_at(world, at) else panic("there's always something to see")
+    if skeletons.colony_at(world, at) is some(id) {
+      parts = skeleton.filter(spot => ground.at(spot) is :skeleton(owner, _, _) and owner == id)
+      expect parts.has(seen) and parts.all(part => distance(seen, at) <= distance(part, at))
+    } else if ground.at(under) is :skeleton(_, _, _) {
+      // The corner of a cell can stick out past the limb that's drawn through it.
+      expect ground.at(seen) is not :skeleton(_, _, _) and distance(seen, at) < 3
+    } else {
+      expect seen == under
+    }
+  }
+}
+
+test "a plate's underside is coral, though it hangs two cells below what the plate built" {
+  set_time_limit(5m)
+  world = grown(1)
+  stalks = world.corals.segments.filter(
+    segment => world.reef.colonies[segment.colony].kind == :plate and segment.reach < 0.3
+  )
+  expect stalks.size > 50
+  for stalk in stalks {
+    seen = spot_seen_at(world, stalk.to - vec2(0, 2)) else panic("it's inside the section")
+    expect world.reef.ground.at(seen) is :skeleton(_, _, _)
+  }
+}
+
+test "there's no cell to see outside the section" {
+  expect spot_seen_at(World(1), each(vec2(-1, 100), vec2(640.5, 100), vec2(300, 365))) is none
+}
