@@ -1,3 +1,4 @@
+import ./sea { Trend }
 import ./world { Ocean, World }
 
 fn landforms_in(edit world: World, year: Int) -> List<Landform> {
@@ -23,4 +24,47 @@ test "the ice ages make a lagoon, then a drowned reef, and then terraces" {
   flooded = landforms_in(edit world, 5200)
   expect flooded.has(:drowned_reef) and not flooded.has(:lagoon) and not flooded.has(:terrace)
   expect landforms_in(edit world, 9500).count(landform => landform == :terrace) >= 2
+}
+
+fn run(edit world: World, years: Int, trend: Trend) {
+  for _ in 0..years { world.pass_year(Ocean { trend }) }
+}
+
+fn terraces(world: World) -> List<Sighting> {
+  survey(world.reef).filter(sighting => sighting.landform == :terrace)
+}
+
+fn terraces_near(world: World, meters: F64) -> Int {
+  terraces(world).count(terrace => (sea.to_meters(F64(terrace.y)) - meters).abs() <= 1.0)
+}
+
+test "a sea that falls without a pause leaves no terrace" {
+  set_time_limit(3m)
+  var world = World(each(1..=3))
+  run(edit world, 2400, :falling)
+  expect terraces(world) == []
+}
+
+test "an ice age leaves terraces where the sea paused, and none on the old lagoon's floor" {
+  set_time_limit(5m)
+  var world = World(each(1..=3))
+  run(edit world, 10_200, :ice_ages)
+  lower = [24.0, 18.0, 12.0].map(meters => terraces_near(world, meters))
+  expect terraces_near(world, 44.0) == 1 and terraces_near(world, 35.0) == 1
+  expect lower.all(count => count <= 1)
+  expect terraces(world).size == 2 + lower.sum()
+}
+
+test "three long holds leave a terrace each, and three short ones leave none" {
+  set_time_limit(3m)
+  (years, each_leaves) = each((1000, 1), (250, 0))
+  var world = World(each(1..=3))
+  for meters in [40.0, 30.0, 20.0] {
+    world.move_sea(meters)
+    run(edit world, years, :steady)
+  }
+
+  world.move_sea(10.0)
+  expect terraces(world).size == 3 * each_leaves
+  expect [40.0, 30.0, 20.0].all(meters => terraces_near(world, meters) == each_leaves)
 }
