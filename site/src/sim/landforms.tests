@@ -68,3 +68,55 @@ test "three long holds leave a terrace each, and three short ones leave none" {
   expect terraces(world).size == 3 * each_leaves
   expect [40.0, 30.0, 20.0].all(meters => terraces_near(world, meters) == each_leaves)
 }
+
+// The sea is nudged by some quarters of a meter, or put somewhere new, and then left to a trend.
+type Nudge = Int where -4 <= it <= 4
+type Move = nudge(Nudge) | put(u8)
+data Stretch { move: Move, trend: Trend, length: u8 }
+type Stretches = List<Stretch> where it.size <= 6
+
+// Whether this year is one of 300 in a row in which the sea kept within half a meter. `diary` has
+// the sea's height in each year, from year 1.
+fn was_standing(diary: [F64], year: Int) -> Bool {
+  for first in max(year - 299, 1)..=min(year, diary.size - 299) {
+    var low = diary[year - 1], high = low
+    for meters in diary[first - 1..first + 299] {
+      low = min(low, meters)
+      high = max(high, meters)
+    }
+
+    if high - low < 0.501 { return true }
+  }
+
+  false
+}
+
+test "however the sea moves, each terrace marks a stand of its own" (
+  seed: u8,
+  stretches: Stretches,
+) {
+  set_time_limit(10m)
+  var world = World(seed), diary = List<F64>()
+  for stretch in stretches {
+    world.move_sea(match stretch.move {
+      :nudge(quarters) => world.sea.meters + F64(quarters) / 4.0
+      :put(place) => 40.0 - F64(place) / 5.0
+    })
+
+    for _ in 0..800 - 3 * Int(stretch.length) {
+      world.pass_year(Ocean { trend: stretch.trend })
+      diary.push(world.sea.meters)
+    }
+  }
+
+  world.move_sea(sea.lowest)
+  for terrace in terraces(world) {
+    meters = sea.to_meters(F64(terrace.y))
+    expect terraces_near(world, meters) == 1
+    expect any x in terrace.x - 3..=terrace.x + 3 {
+      world.reef.ground.at(Spot { x, y: terrace.y - 1 }) is :skeleton(_, _, year)
+        and 0.0 <= diary[year - 1] - meters < 1.001
+        and was_standing(diary, year)
+    }
+  }
+}
