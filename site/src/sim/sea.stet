@@ -1,6 +1,7 @@
 // Where the sea stands, and how it moves by itself. Heights here are in meters above where it
 // began.
 import ../rules/section { Level }
+import ./stands { Height }
 
 pub const lowest = -15.0
 pub const highest = 45.0
@@ -40,6 +41,13 @@ pub fn to_cells(meters: F64) -> F64 { F64(starting_level) + meters * F64(section
 pub fn to_meters(cells: F64) -> F64 { (cells - F64(starting_level)) / F64(section.cells_per_meter) }
 
 pub fn Sea.level(self) -> Level { to_cells(@meters).to_int_clamped(0, section.height) }
+
+// Finer than its level, which is in whole cells.
+pub fn Sea.height(self) -> Height {
+  Height(
+    (to_cells(@meters) * F64(stands.cell_height)).round().to_int() else panic("the sea has limits")
+  )
+}
 
 pub fn Sea.move_to(edit self, meters: F64) { @meters = meters.clamp(lowest, highest) }
 

@@ -10,6 +10,7 @@ import ./larvae { Larvae }
 import ./sea { Sea, Trend }
 import ./shapes
 import ./silt { Seabed }
+import ./stands { Stands }
 
 // What comes in from outside the section. Without `spawning`, the only larvae are those that
 // someone scatters.
@@ -18,6 +19,7 @@ pub data Ocean { trend: Trend = :steady, lime_per_year: Size = 30, spawning: Boo
 pub type World {
   pub readonly reef: Reef,
   pub readonly sea: Sea,
+  pub readonly stands: Stands,
   pub readonly bed: Seabed,
   pub readonly corals: Corals,
   pub readonly larvae: Larvae,
@@ -27,7 +29,15 @@ pub type World {
 pub fn World.new(seed: Int) -> World {
   sea = Sea()
   reef = Reef.new(island.bedrock, sea.level())
-  World { bed: Seabed(reef), reef, sea, corals: Corals(), larvae: Larvae(), rng: random.new(seed) }
+  World {
+    bed: Seabed(reef),
+    reef,
+    sea,
+    stands: Stands(),
+    corals: Corals(),
+    larvae: Larvae(),
+    rng: random.new(seed),
+  }
 }
 
 pub fn World.move_sea(edit self, meters: F64) {
@@ -54,6 +64,7 @@ pub fn World.pass_year(edit self, ocean: Ocean) {
   @reef.pass_year()
   @sea.pass_year(ocean.trend)
   @reef.move_sea(@sea.level())
+  @stands.pass_year(@sea.height())
   @reef.supply((corals.saturation - @reef.dissolved).clamp(0, ocean.lime_per_year))
   if ocean.spawning { @spawn() }
   @larvae.pass_year(edit @reef, edit @corals, @bed, edit @rng)

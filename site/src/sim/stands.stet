@@ -1,0 +1,63 @@
+// When the sea stood still. A stand is 300 years or more in which it stays within a band half a
+// meter high, however it got there.
+import ../rules/section
+
+const least_years = 300
+
+// Heights here are in millimeters above the section's floor.
+pub type Height = u32
+pub const cell_height = 1000 / section.cells_per_meter
+const band = 500
+
+// Both lists have an item for each year that has passed, so year 1 is at index 0.
+pub type Stands { heights: List<Height> = [], is_standing: List<Bool> = [] }
+  where heights.size == is_standing.size
+  // A year is in a stand just if it is one of 300 in a row whose heights differ by at most half a
+  // meter.
+  claim every k in 0..@heights.size { @is_standing[k] == is_in_stand(@heights, k) }
+
+spec fn is_in_stand(heights: [Height], k: Int) -> Bool {
+  any first in k - 299..=k { begins_stand(heights, first) }
+}
+
+spec fn begins_stand(heights: [Height], first: Int) -> Bool {
+  0 <= first <= heights.size - 300 and every a in first..first + 300 {
+    every b in first..first + 300 { heights[a] - heights[b] <= 500 }
+  }
+}
+
+pub fn Stands.new() -> Stands { Stands {} }
+
+// A stand's first years count too, once it has lasted long enough.
+pub fn Stands.pass_year(edit self, height: Height) {
+  claim @heights == old @heights + [height]
+
+  @heights.push(height)
+  @is_standing.push(false)
+  first = @heights.size - least_years
+  if first >= 0 and is_within_band(@heights[first..]) { @is_standing[first..].fill(true) }
+
+  // The only stand that this year can add is the one that ends with it.
+  prove begins_stand(@heights, first) == (first >= 0 and is_within_band(@heights[first..]))
+  prove every other: Int {
+    other == first or begins_stand(@heights, other) == begins_stand(old @heights, other)
+  }
+
+  prove every k: Int {
+    is_in_stand(@heights, k)
+      == (is_in_stand(old @heights, k)
+        or (first <= k < @heights.size and begins_stand(@heights, first)))
+  }
+}
+
+fn is_within_band(heights: [Height]) -> Bool {
+  lowest = heights.min() else return true
+  heights.all(height => height - lowest <= band)
+}
+
+// Where the sea was in this year, or none if it wasn't at a stand.
+pub fn Stands.height_in(self, year: Int) -> Height? {
+  claim result == if is_in_stand(@heights, year - 1) { some(@heights[year - 1]) } else { none }
+
+  if 1 <= year <= @heights.size and @is_standing[year - 1] { @heights[year - 1] } else { none }
+}
