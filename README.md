@@ -17,6 +17,12 @@ The flank of a volcanic island, cut away and seen from the side. Coral larvae se
 
 The reef reaches the edge of the picture after two or three ice ages. Nothing is saved. Corals and fish are drawn larger than life, and larvae drift for centuries, so that they can be seen.
 
+## Terraces
+
+- A **stand** is 300 years or more in which the sea stays within a band half a meter high, however it got there. The sea is measured once a year, so moving it away and back while paused doesn't end one.
+- A **terrace** is a flat of dry reef, at least 4.5 m wide and more than 2 m above the sea, whose top was built during a stand, within 1 m of the surface.
+- Terraces within 1 m of the same height share one label, on the widest.
+
 ## The rules
 
 The world is a grid of cells, and only the methods in site/src/rules/reef.stet can change it. These are **proved** of those methods, whatever the rest of the program asks of them:
@@ -25,6 +31,8 @@ The world is a grid of cells, and only the methods in site/src/rules/reef.stet c
 - **A larva settles only where its kind tolerates both the light and the surf.** It also needs open water, something solid to touch and enough lime, and given all those, the reef never refuses it. None settles in the air or more than 20 m down.
 - **Coral grows only at a living surface that's under water:** from a cell of a living colony into an open cell that touches it, with both below the sea. Given the lime, that's never refused either. Nothing but settling and growing makes skeleton, and a dead colony stays dead.
 - **Buried skeleton never changes,** and nor does any other solid cell. On the screen, a colony dulls when it dies, and deep water tints it.
+
+It's also proved that **a "Terrace" is only ever found within 1 m below a stand,** going by the record of the sea's height in each year. Keeping that record, finding the flats, choosing the widest and placing the labels are only tested.
 
 Any open cell below sea level counts as water, even if it's walled in.
 

@@ -119,6 +119,24 @@ test "a reef is labeled as drowned after a flood, and as a terrace after a fall"
   expect 230.0 < label.x < 350.0 and 205.0 < label.y + label.height < 230.0
 }
 
+test "three holds of the sea leave a label at each height" {
+  set_time_limit(5m)
+  tab = open_reef()
+  tab.click("Fast")
+  for (from, to) in [(230, 70), (70, 110), (110, 150)] {
+    drag(tab, (620, from), (620, to))
+    wait(5500ms)
+  }
+
+  drag(tab, (620, 150), (620, 190))
+  wait(2s)
+  expect tab.texts(css(".landform")) == ["Terrace", "Terrace", "Terrace"]
+
+  // Each stands on a stem of about 15 pixels.
+  feet = tab.bounding_boxes(css(".landform")).map(label => label.y + label.height + 15.0).sorted()
+  expect 69.0 < feet[0] < 74.0 and 109.0 < feet[1] < 114.0 and 149.0 < feet[2] < 154.0
+}
+
 test "a held pointer goes on scattering while the keyboard moves the sea" {
   set_time_limit(5m)
   tab = open_reef()

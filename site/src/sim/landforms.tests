@@ -3,18 +3,18 @@ import ./world { Ocean, World }
 
 fn landforms_in(edit world: World, year: Int) -> List<Landform> {
   while world.reef.year < year { world.pass_year(Ocean { trend: :ice_ages }) }
-  survey(world.reef).map(sighting => sighting.landform)
+  survey(world.reef, world.stands).map(sighting => sighting.landform)
 }
 
 test "a bare flank has no landforms, wherever the sea stands" {
   var world = World(1)
   world.move_sea(each(-15.0, 0.0, 45.0))
-  expect survey(world.reef).is_empty()
+  expect survey(world.reef, world.stands).is_empty()
 }
 
 test "a lagoon is found in the middle of the water behind a barrier" {
   reef = Reef.new(x => if x < 100 or 300 <= x < 350 { 100 } else { 60 }, 100)
-  expect survey(reef) == [Sighting { landform: :lagoon, x: 200, y: 60 }]
+  expect survey(reef, Stands()) == [Sighting { landform: :lagoon, x: 200, y: 60 }]
 }
 
 test "the ice ages make a lagoon, then a drowned reef, and then terraces" {
@@ -31,7 +31,7 @@ fn run(edit world: World, years: Int, trend: Trend) {
 }
 
 fn terraces(world: World) -> List<Sighting> {
-  survey(world.reef).filter(sighting => sighting.landform == :terrace)
+  survey(world.reef, world.stands).filter(sighting => sighting.landform == :terrace)
 }
 
 fn terraces_near(world: World, meters: F64) -> Int {
@@ -119,4 +119,56 @@ test "however the sea moves, each terrace marks a stand of its own" (
         and was_standing(diary, year)
     }
   }
+}
+
+// A crust of coral, one cell thick, whose top is at `level`.
+data Crust { from: Column, columns: Int, level: section.Level }
+
+// A wall at the seaward end keeps the water calm enough for domes.
+fn ledge_under(crusts: [Crust], x: Column) -> section.Level {
+  if x == width - 1 { return 200 }
+  crust = crusts.first_where(other => other.from <= x < other.from + other.columns) else return 1
+  crust.level - 1
+}
+
+// Grows each crust on a ledge of its own, during a stand `depth` millimeters above it, and then
+// puts the sea at `sea_level`. Returns where the terraces' labels are.
+fn labels_on(crusts: [Crust], depth: Int = 0, sea_level: section.Level = 0) -> List<(Int, Int)> {
+  var reef = Reef.new(x => ledge_under(crusts, x), 0)
+  var stands = Stands()
+  reef.supply(10_000)
+  for crust in crusts {
+    for _ in 0..300 {
+      reef.pass_year()
+      stands.pass_year(u32(crust.level * 250 + depth))
+    }
+
+    reef.move_sea(crust.level + depth / 250)
+    y = crust.level - 1
+    expect reef.settle(:domed, Spot { x: crust.from, y: y - 1 }, Spot { x: crust.from, y })
+      is not none
+    for x in crust.from + 1..crust.from + crust.columns {
+      expect reef.grow(Spot { x: x - 1, y }, Spot { x, y })
+    }
+  }
+
+  reef.move_sea(sea_level)
+  survey(reef, stands)
+    .filter(found => found.landform == :terrace)
+    .map(found => (Int(found.x), found.y))
+}
+
+test "a terrace was built within 1 m of the surface, is well above the sea now, and is wide enough" {
+  crust = Crust { from: 100, columns: 12, level: 100 }
+  expect labels_on([crust], depth: 1000) == [(106, 100)] and labels_on([crust], depth: 1001) == []
+  expect labels_on([crust], sea_level: 91) == [(106, 100)]
+    and labels_on([crust], sea_level: 92) == []
+  expect labels_on([Crust { ..crust, columns: 11 }]) == []
+}
+
+test "terraces within 1 m of the same height share a label, on the widest" {
+  (left, widest) =
+    (Crust { from: 100, columns: 20, level: 104 }, Crust { from: 200, columns: 40, level: 100 })
+  expect labels_on([left, widest, Crust { from: 300, columns: 30, level: 96 }]) == [(220, 100)]
+  expect labels_on([Crust { ..left, level: 105 }, widest]) == [(220, 100), (110, 105)]
 }
