@@ -74,8 +74,11 @@ test "larvae that are let go above the section fall in and settle" {
 test "the section fills up only after several ice ages" {
   set_time_limit(3m)
   var world = World(1)
-  world.run_for(sea.cycle_years, ocean: Ocean { trend: :ice_ages })
-  expect not world.is_full()
+  for _ in 0..sea.cycle_years {
+    world.pass_year(Ocean { trend: :ice_ages })
+    expect not world.is_full()
+  }
+
   world.run_for(4 * sea.cycle_years, ocean: Ocean { trend: :ice_ages })
   expect world.is_full()
 }
@@ -110,4 +113,64 @@ test "a seed and some actions always build the same reef" {
   world.scatter(vec2(250, 170), none, 40)
   for trend in Trend.all { world.run_for(400, ocean: Ocean { trend }) }
   expect fingerprint(world.reef) == 613_504_954
+}
+
+// Holds the sea until nothing has lived for 2,000 years. Returns whether the world was full when
+// its last colony died.
+fn World.hold_until_dead(edit self) -> Bool {
+  var was_full = false, dead_years = 0
+  while dead_years < 2000 {
+    @run_for(1)
+    dead_years = if @corals.living.is_empty() { dead_years + 1 } else { 0 }
+    if dead_years == 1 { was_full = @is_full() }
+  }
+
+  was_full
+}
+
+// A high sea needs the ice ages to build a base for its reef first.
+test "at any level, a reef is full by the time it dies at the edge, and a higher sea makes room" {
+  set_time_limit(10m)
+  (ice_age_years, meters) = each(
+    (0, -15.0),
+    (0, -10.0),
+    (0, -4.3),
+    (0, 0.0),
+    (0, 10.0),
+    (10_200, 5.0),
+    (19_000, 30.0),
+    (19_000, 40.0),
+    (27_000, -5.0),
+    (27_000, 20.0),
+  )
+  var world = World(each(1..=3))
+  world.run_for(ice_age_years, ocean: Ocean { trend: :ice_ages })
+  world.move_sea(meters)
+  expect world.hold_until_dead() and world.is_full()
+  world.move_sea(sea.highest)
+  expect not world.is_full()
+  world.run_for(500)
+  expect not world.corals.living.is_empty()
+}
+
+test "even a small rise makes room on a full reef's flat, until that's used up too" {
+  set_time_limit(10m)
+  var world = World(each(1..=3))
+  world.run_for(8000)
+  expect world.is_full()
+  world.move_sea(each(0.5, 1.0, 3.0))
+  expect not world.is_full()
+  world.run_for(200)
+  expect not world.is_full() and world.hold_until_dead()
+}
+
+test "a flank that's bare, or whose small reef has drowned, isn't full" {
+  var world = World(1)
+  world.move_sea(each(-15.0, -10.0, 0.0))
+  world.run_for(3000, ocean: quiet)
+  expect not world.is_full()
+  world.run_for(600)
+  world.move_sea(world.sea.meters + 40.0)
+  world.run_for(1)
+  expect world.corals.living.is_empty() and not world.is_full()
 }
