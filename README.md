@@ -15,13 +15,29 @@ The flank of a volcanic island, cut away and seen from the side. Coral larvae se
 - **Scroll or pinch** to zoom, and drag the ground to move around.
 - Pause or hurry the years, ration the lime, or turn off wild larvae so that only yours can settle. Press `?` for the keys and some things to try.
 
-The reef reaches the edge of the picture after two or three ice ages. Nothing is saved. Corals and fish are drawn larger than life, and larvae drift for centuries, so that they can be seen.
+Nothing is saved. Corals and fish are drawn larger than life, and larvae drift for centuries, so that they can be seen.
 
 ## Terraces
 
 - A **stand** is 300 years or more in which the sea stays within a band half a meter high, however it got there. The sea is measured once a year, so moving it away and back while paused doesn't end one.
 - A **terrace** is a flat of dry reef, at least 4.5 m wide and more than 2 m above the sea, whose top was built during a stand, within 1 m of the surface.
 - Terraces within 1 m of the same height share one label, on the widest.
+
+## Running out of room
+
+Nothing settles within 6 m of the cutaway's right edge, or a little farther from it above +21 m, since a reef's bank has to slope down inside the picture. So a reef that gets there dies out for lack of room, and a steady sea isn't to blame. From a bare flank, it runs out at about these times:
+
+| The sea | Year | At Play | At Fast |
+|-|-|-|-|
+| Held at −15 m | 3,000 | 100 seconds | 17 seconds |
+| Held at −10 m | 4,000 | 2 minutes | 20 seconds |
+| Held at 0 m | 7,000 | 4 minutes | 40 seconds |
+| Held at +10 m | 15,000 | 8 minutes | 80 seconds |
+| Ice ages | 19,000, at low water | 11 minutes | 2 minutes |
+
+Held at +20 m or more, it takes tens of thousands of years, and may dwindle on its own steep face first, with no message.
+
+The page says that the reef has run out of room when it has come within a colony's width of that limit in sunlit water, and has less than a colony's width left to settle on. A few stragglers may still find a ledge. The page suggests raising the sea, if it can rise, or starting over, and the message goes once there's room again.
 
 ## The rules
 

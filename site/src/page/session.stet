@@ -30,14 +30,30 @@ pub var year_fraction = 0.0
 var has_scattered = false
 var has_moved_sea = false
 
-pub live hint = hint_for(@world.is_full(), @world.reef.year, @has_scattered, @has_moved_sea)
+pub live hint = if @world.is_full() {
+  some(edge_hint(@world.sea.meters))
+} else {
+  hint_for(@world.reef.year, @has_scattered, @has_moved_sea)
+}
+
+fn edge_hint(sea_meters: F64) -> Text {
+  advice = if sea_meters < sea.highest {
+    "Raise the sea, or start over."
+  } else {
+    "Start over for a new one."
+  }
+
+  "The reef has run out of room at the edge of the cutaway. {advice}"
+}
+
+expect edge_hint(44.5).ends_with("cutaway. Raise the sea, or start over.")
+expect edge_hint(45.0).ends_with("cutaway. Start over for a new one.")
 
 // Someone who would rather just watch is soon left in peace.
-table hint_for(is_full: Bool, year: Int, scattered: Bool, moved_sea: Bool) -> Text? {
-  true  | _        | _     | _     => "The reef has reached the edge of the cutaway. Start over for a new one."
-  false | 0..=1500 | false | _     => "Touch the water above the slope to scatter coral larvae."
-  false | 0..=3000 | true  | false => "Now drag the sea's surface up or down."
-  _     | _        | _     | _     => none
+table hint_for(year: Int, scattered: Bool, moved_sea: Bool) -> Text? {
+  0..=1500 | false | _     => "Touch the water above the slope to scatter coral larvae."
+  0..=3000 | true  | false => "Now drag the sea's surface up or down."
+  _        | _     | _     => none
 }
 
 fn new_world() -> World { World(Random.below(1_000_000)) }

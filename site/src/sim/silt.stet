@@ -11,7 +11,11 @@ const swept_depth = 7
 const steepest = 6
 
 // Nothing settles in this many columns at the seaward edge, so that no colony is cut off by it.
-pub const margin = 24
+const margin = 24
+
+// Footing is firm this far above the bed, and this far out from a bank.
+const firm_height = 20
+const firm_reach = 9
 
 const years_between_layers = 7
 const years_between_lagoon_layers = years_between_layers * 32
@@ -26,7 +30,16 @@ pub fn Seabed.level(self, x: Int) -> Level { @levels[x.clamp(0, width - 1)] }
 // Skeleton that stands far above the bed, or far out from a bank, is too frail to settle on.
 pub fn Seabed.is_firm_at(self, spot: Spot) -> Bool {
   if spot.x >= width - margin { return false }
-  spot.y <= max(@level(spot.x - 9), max(@level(spot.x), @level(spot.x + 9))) + 20
+  spot.y
+    <= max(@level(spot.x - firm_reach), max(@level(spot.x), @level(spot.x + firm_reach)))
+      + firm_height
+}
+
+// Whether the seaward edge keeps this place from ever being firm. A bank has to slope down to the
+// last column, so a high reef stops short of the margin.
+pub fn Seabed.is_too_near_edge(self, x: Int, y: Int) -> Bool {
+  highest_bank = @levels[width - 1] + steepest * (width - 1 - (x - firm_reach))
+  x >= width - margin or y > highest_bank + firm_height
 }
 
 pub fn Seabed.pass_year(edit self, edit reef: Reef) {

@@ -36,3 +36,19 @@ test "footing is firm near the bed or a bank, and not at the section's edge" {
   expect bed.is_firm_at(Spot { x: 308, y: 90 }) and not bed.is_firm_at(Spot { x: 309, y: 90 })
   expect not bed.is_firm_at(Spot { x: 620, y: 2 })
 }
+
+test "a place is too near the edge just if the highest bank that silt can build leaves it frail" {
+  set_time_limit(3m)
+  var reef = Reef.new(_ => 7, section.height)
+  var bed = Seabed(reef)
+  for y in 280..section.height {
+    for x in 0..width { expect reef.lay_silt(Spot { x, y }) }
+  }
+
+  settle_for(edit reef, edit bed, 5000)
+  for x in 0..width {
+    for y in 0..320 {
+      expect bed.is_too_near_edge(x, y) != bed.is_firm_at(Spot { x, y })
+    }
+  }
+}

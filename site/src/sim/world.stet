@@ -7,6 +7,7 @@ import ../rules/section
 import ./corals { Corals }
 import ./island
 import ./larvae { Larvae }
+import ./room
 import ./sea { Sea, Trend }
 import ./shapes
 import ./silt { Seabed }
@@ -55,10 +56,9 @@ pub fn World.scatter(edit self, at: Vec2, kind: Kind?, count: Int) {
 
 fn any_kind(edit rng: Rng) -> Kind { Kind.all[rng.below(Kind.all.size)] }
 
-// Whether the reef has grown as far out to sea as the section allows.
-pub fn World.is_full(self) -> Bool {
-  @reef.ground.tops[section.width - silt.margin] > section.height * 2 / 3
-}
+// Whether the reef has grown as far out to sea as the section allows, and has no room left at the
+// sea's present level.
+pub fn World.is_full(self) -> Bool { room.has_run_out(@reef, @bed, not @corals.living.is_empty()) }
 
 pub fn World.pass_year(edit self, ocean: Ocean) {
   @reef.pass_year()
@@ -94,7 +94,7 @@ fn World.spawn(edit self) {
 fn World.place_for_stray(edit self) -> Vec2 {
   if @rng.chance(0.5) {
     x = @rng.below(section.width)
-    vec2(F32(x), F32(@reef.ground.tops[x] + 8))
+    vec2(F32(x), F32(@reef.ground.tops[x] + room.stray_height))
   } else {
     y = @rng.below(section.height)
     vec2(F32(@reef.ground.fronts[y] + 4), F32(y))

@@ -1,0 +1,52 @@
+// Whether the reef has run out of room at the section's seaward edge, with the sea where it is now.
+import ../rules/kinds { Kind }
+import ../rules/reef { Reef }
+import ../rules/section { Spot, spot_at }
+import ./silt { Seabed }
+
+// Nothing settles deeper than this, in cells.
+const lit_depth = 20 * section.cells_per_meter
+
+// About how many cells one colony spreads over. A dying reef always has a few ledges left that
+// larvae seldom find, so less than this counts as no room.
+const colony_span = 24
+
+// Strays arrive this far above the ground, so none gets into a pool that's shallower.
+pub const stray_height = 8
+
+pub fn has_run_out(reef: Reef, bed: Seabed, is_alive: Bool) -> Bool {
+  is_at_edge(reef, bed) and places_left(reef, bed, is_alive) < colony_span
+}
+
+fn is_at_edge(reef: Reef, bed: Seabed) -> Bool {
+  any y in max(reef.sea_level - lit_depth, 0)..reef.sea_level {
+    bed.is_too_near_edge(reef.ground.fronts[y] + colony_span, y)
+  }
+}
+
+// Counts the places on the reef's face and top where a larva could settle. Those in shallow pools
+// count only while there's a living colony to spawn into them.
+fn places_left(reef: Reef, bed: Seabed, is_alive: Bool) -> Int {
+  var places = 0
+  for y, front in reef.ground.fronts {
+    if spot_at(front, y) is some(spot) and suits_larvae(reef, bed, spot) { places += 1 }
+  }
+
+  for x, top in reef.ground.tops {
+    spot = spot_at(x, top) else continue
+    if suits_larvae(reef, bed, spot) and (is_alive or not is_in_pool(reef, spot)) { places += 1 }
+  }
+
+  places
+}
+
+fn suits_larvae(reef: Reef, bed: Seabed, spot: Spot) -> Bool {
+  if not reef.is_water(spot) or not bed.is_firm_at(spot) { return false }
+  here = reef.conditions_at(spot)
+  Kind.all.any(kind => kind.tolerates(here))
+}
+
+// Whether this water is shallow, and walled off from the open sea.
+fn is_in_pool(reef: Reef, spot: Spot) -> Bool {
+  spot.y + stray_height >= reef.sea_level and spot.x < reef.ground.fronts[reef.sea_level - 1]
+}
