@@ -37,7 +37,7 @@ Nothing settles within 6 m of the cutaway's right edge, or a little farther from
 
 Held at +20 m or more, it takes tens of thousands of years, and may dwindle on its own steep face first, with no message.
 
-The page says that the reef has run out of room when it has come within a colony's width of that limit in sunlit water, and has less than a colony's width left to settle on. A few stragglers may still find a ledge. The page suggests raising the sea, if it can rise, or starting over, and the message goes once there's room again.
+The page says that the reef has run out of room when it has come within a colony's width of that limit in sunlit water, and has less than a colony's width left to settle on. A few stragglers may still find a ledge. The page suggests raising the sea, if it can rise, or starting over, and the message goes once there's room again. In water too near the edge, or beyond it in a wide window, the card says that nothing can settle.
 
 ## The rules
 
@@ -58,6 +58,8 @@ These are **only tested**:
 - Which cells count as touching.
 - What the simulation asks of the reef: how larvae drift and give up on crowded or frail ground, the shapes and speeds of colonies, when they die, and where silt gathers.
 - That the ice ages make a lagoon, a drowned reef and terraces, which is tried on three seeds.
+- When the reef has run out of room, which is tried at ten levels of the sea or ages of reef.
+- That the card names the coral that's drawn, which is checked against pixels, zoomed out and in.
 - The controls, the text and the picture. Tests read pixels for the sky, sea, rock, silt, each kind of coral, larvae, foam, spray, plants, fish, whales and each view. Finer things, such as textures, shadows and the rings around new colonies, were only looked at. It has been run only on Chromium's software GPU.
 
 ## The code
@@ -66,7 +68,7 @@ It's all in site/src. Start with rules/reef.stet, and then sim/world.stet.
 
 - rules/ has the grid, the light and surf, and the proved rules, all in whole numbers.
 - sim/ decides what to ask of the rules each year.
-- draw/ has the shaders, which painter.stet calls from far to near. It only reads the world.
+- draw/ has the shaders, which painter.stet calls from far to near. It only reads the world. The card uses the same shapes to find what's under the pointer.
 - page/ has the controls, and app.stet lays them out.
 
 The page uses Stet's look, icons, dialog, tooltips, shortcuts and gestures. It leaves extra/zoomable, because a drag here has to scatter larvae or move the sea, and the canvas has to be drawn afresh to stay sharp. It leaves toasts, because a hint has to go when it's been followed.

@@ -16,6 +16,8 @@ test "a reef that fills a held sea says so, until the sea is raised" {
   wait(39s)
   expect tab.texts(css(".handle")) == ["−10.0 m"] and tab.texts(css(".year")) == ["Year 7,035"]
   expect tab.texts(css(".hint")) == [raise_or_start_over]
+  point(tab, 637, 290)
+  expect tab.texts(css(".probe span")).last() == "Nothing can settle this near the edge"
 
   before = lime_in_skeletons(tab)
   drag(tab, (620, 270), (620, 190))

@@ -2,12 +2,10 @@
 import ./hand
 import ./reading { reading_at }
 import ./session
-import ./sight
 
 pub view Probe() {
   pixel = hand.pointer else return
-  spot = sight.spot_seen_at(session.world, hand.camera.to_section(pixel)) else return
-  found = reading_at(session.world.reef, spot) else return
+  found = reading_at(session.world, hand.camera.to_section(pixel)) else return
 
   if hand.held is none {
     <div

@@ -1,15 +1,33 @@
-// What there is to say about one spot of the section.
-import ../rules/kinds { Conditions, Kind }
+// What there is to say about one place in the picture.
+import shading { Vec2 }
+import ../rules/kinds { Kind }
 import ../rules/reef { Fate, Reef }
 import ../rules/section { Spot }
+import ../sim/island
+import ../sim/silt { Seabed }
+import ../sim/world { World }
+import ./sight
 
 pub data Reading { title: Text, details: List<Text> }
 
+const too_near_edge = "Nothing can settle this near the edge"
+
 // Returns none for air and bare rock.
-pub fn reading_at(reef: Reef, spot: Spot) -> Reading? {
+pub fn reading_at(world: World, at: Vec2) -> Reading? {
+  spot = sight.spot_seen_at(world, at) else return reading_past_edge(world.reef, at)
+  cell_reading(world.reef, world.bed, spot)
+}
+
+// A wide window shows water beyond the section.
+fn reading_past_edge(reef: Reef, at: Vec2) -> Reading? {
+  depth = reef.sea_level - (try at.y.floor().to_int())
+  if depth <= 0 or at.y < island.rock_height(at.x) { return none }
+  Reading { title: depth_title(depth), details: [too_near_edge] }
+}
+
+fn cell_reading(reef: Reef, bed: Seabed, spot: Spot) -> Reading? {
   match reef.ground.at(spot) {
-    :open if spot.y < reef.sea_level =>
-      water_reading(reef.sea_level - spot.y, reef.conditions_at(spot))
+    :open if spot.y < reef.sea_level => water_reading(reef, bed, spot)
     :open | :rock => none
     :silt(year) => Reading { title: "Silt", details: ["Laid down in year {year.with_commas()}"] }
     :skeleton(colony, kind, year) => Reading {
@@ -22,14 +40,25 @@ pub fn reading_at(reef: Reef, spot: Spot) -> Reading? {
   }
 }
 
-fn water_reading(depth: Int, here: Conditions) -> Reading {
+fn depth_title(depth: Int) -> Text {
   meters = F64(depth) / F64(section.cells_per_meter)
+  "{meters.to_fixed(1)} m deep"
+}
+
+fn water_reading(reef: Reef, bed: Seabed, spot: Spot) -> Reading {
+  here = reef.conditions_at(spot)
   suited = Kind.all.filter(kind => kind.tolerates(here)).map(kind => kind.name).join(" and ")
   Reading {
-    title: "{meters.to_fixed(1)} m deep",
+    title: depth_title(reef.sea_level - spot.y),
     details: [
       "Light {here.light}%, surf {here.surf}%",
-      if suited.is_empty() { "Suits no larvae" } else { "Suits {suited} larvae" },
+      if bed.is_too_near_edge(spot.x, spot.y) {
+        too_near_edge
+      } else if suited.is_empty() {
+        "Suits no larvae"
+      } else {
+        "Suits {suited} larvae"
+      },
     ],
   }
 }

@@ -1,5 +1,5 @@
 fn said(reef: Reef, y: section.Row) -> Text? {
-  reading = try reading_at(reef, Spot { x: 300, y })
+  reading = try cell_reading(reef, Seabed(reef), Spot { x: 300, y })
   "{reading.title}. {reading.details.join(". ")}"
 }
 
@@ -21,4 +21,18 @@ test "skeleton and silt tell their stories" {
   expect reef.lay_silt(Spot { x: 300, y: 3 })
   expect said(reef, 2) == "Plate coral. Built in year 1. Left dry by a falling sea"
   expect said(reef, 3) == "Silt. Laid down in year 2"
+}
+
+fn last_line(x: F32, y: F32) -> Text? {
+  var world = World(1)
+  world.move_sea(45.0)
+  reading = try reading_at(world, shading.vec2(x, y))
+  reading.details.last()
+}
+
+test "water says that nothing can settle near the edge, sooner when it's high, or beyond it" {
+  expect last_line(615, 100) == "Suits no larvae" and last_line(616, 100) == too_near_edge
+  expect last_line(595, 315) == "Suits branching larvae" and last_line(605, 315) == too_near_edge
+  expect last_line(700, 319) == too_near_edge
+  expect last_line(700, 320) is none and last_line(641, 1) is none
 }
