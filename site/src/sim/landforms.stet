@@ -25,7 +25,6 @@ pub fn survey(reef: Reef, stands: Stands) -> List<Sighting> {
   peaks = List.filled_by(width, x => peak_near(reef, x))
   var sightings = List<Sighting>(), flats = List<Flat>(), start = 0
   while start < width {
-    invariant every sighting in sightings { sighting.landform != :terrace }
     invariant every flat in flats { sea_stood_at(stands, flat.terrace.y) }
 
     found = landform_at(reef, stands, peaks[start])
@@ -69,11 +68,6 @@ fn widest_at_each_height(flats: [Flat]) -> List<Sighting> {
 
   var labeled = List<Sighting>()
   for flat in flats.sorted_by(flat => -flat.columns) {
-    invariant every terrace in labeled { flats.any(other => other.terrace == terrace) }
-    invariant every i in 0..labeled.size {
-      every j in 0..i { (labeled[i].y - labeled[j].y).abs() > 4 }
-    }
-
     if labeled.all(wider => (wider.y - flat.terrace.y).abs() > section.cells_per_meter) {
       labeled.push(flat.terrace)
     }

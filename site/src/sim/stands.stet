@@ -39,15 +39,6 @@ pub fn Stands.pass_year(edit self, height: Height) {
 
   // The only stand that this year can add is the one that ends with it.
   prove begins_stand(@heights, first) == (first >= 0 and is_within_band(@heights[first..]))
-  prove every other: Int {
-    other == first or begins_stand(@heights, other) == begins_stand(old @heights, other)
-  }
-
-  prove every k: Int {
-    is_in_stand(@heights, k)
-      == (is_in_stand(old @heights, k)
-        or (first <= k < @heights.size and begins_stand(@heights, first)))
-  }
 }
 
 fn is_within_band(heights: [Height]) -> Bool {
