@@ -58,9 +58,9 @@ These are **only tested**:
 - Which cells count as touching.
 - What the simulation asks of the reef: how larvae drift and give up on crowded or frail ground, the shapes and speeds of colonies, when they die, and where silt gathers.
 - That the ice ages make a lagoon, a drowned reef and terraces, which is tried on three seeds.
-- When the reef has run out of room, which is tried at ten levels of the sea or ages of reef.
+- When the reef has run out of room, which is tried with the sea held from −15 m to +40 m, on bare flanks and old reefs.
 - That the card names the coral that's drawn, which is checked against pixels, zoomed out and in.
-- The controls, the text and the picture. Tests read pixels for the sky, sea, rock, silt, each kind of coral, larvae, foam, spray, plants, fish, whales and each view. Finer things, such as textures, shadows and the rings around new colonies, were only looked at. It has been run only on Chromium's software GPU.
+- The controls, the text and the picture. Tests read pixels for the sky, sea, rock, silt, each kind of coral, larvae, foam, spray, plants, fish, whales and each view. Finer things, such as textures, shadows, the labels' stems and the rings around new colonies, were only looked at. It has been run only on Chromium's software GPU.
 
 ## The code
 
