@@ -1,0 +1,60 @@
+// What becomes of a reef when the sea is held, with wild larvae and the usual lime.
+import ../rules/section { cells_per_meter }
+import ./world { Ocean, World }
+
+fn held_at(meters: F64, ice_age_years: Int, seed: Int) -> World {
+  var world = World(seed)
+  for _ in 0..ice_age_years { world.pass_year(Ocean { trend: :ice_ages }) }
+  world.move_sea(meters)
+  world
+}
+
+// The reef's most seaward point in the top 5 m of water, in cells.
+fn front(world: World) -> Int {
+  reef = world.reef
+  rows = reef.ground.fronts[reef.sea_level - 5 * cells_per_meter..reef.sea_level]
+  rows.max() else panic("there are rows")
+}
+
+// Holds the sea for these years, or until the reef is full. Till then it must never go 500 years
+// with nothing alive, and if it isn't full, it must have gained 2 m in the last 6,000.
+fn expect_to_thrive(edit world: World, years: Int) {
+  var dead_years = 0, earlier_front: Int? = none
+  for year in 0..years {
+    if world.is_full() { break }
+    if year == years - 6000 { earlier_front = front(world) }
+    world.pass_year(Ocean {})
+    dead_years = if world.corals.living.is_empty() { dead_years + 1 } else { 0 }
+    expect dead_years < 500
+  }
+
+  if world.is_full() {
+    expect section.width - front(world) <= 18 * cells_per_meter
+  } else if earlier_front is some(earlier) {
+    expect front(world) - earlier >= 2 * cells_per_meter
+  }
+}
+
+test "an old reef under a high sea lives, and keeps building seaward" {
+  set_time_limit(20m)
+  var world = held_at(each(30.0, 20.0, 40.0, 45.0), each(10_200, 6000), each(1..=10))
+  expect_to_thrive(edit world, 12_000)
+}
+
+test "a new reef under a high sea lives until it reaches the edge" {
+  set_time_limit(10m)
+  var world = held_at(20.0, 0, each(1..=10))
+  expect_to_thrive(edit world, 50_000)
+  expect world.is_full()
+}
+
+test "without larvae, a high sea has no coral and is never full" {
+  set_time_limit(3m)
+  var world = held_at(30.0, 0, each(1..=10))
+  for _ in 0..5000 {
+    world.pass_year(Ocean { spawning: false })
+    expect not world.is_full()
+  }
+
+  expect world.reef.colonies.is_empty() and world.reef.ground.lime() == 0
+}
