@@ -1,5 +1,6 @@
 // What becomes of a reef when the sea is held, with wild larvae and the usual lime.
 import ../rules/section { cells_per_meter }
+import ./sea { Trend }
 import ./world { Ocean, World }
 
 fn held_at(meters: F64, ice_age_years: Int, seed: Int) -> World {
@@ -57,4 +58,36 @@ test "without larvae, a high sea has no coral and is never full" {
   }
 
   expect world.reef.colonies.is_empty() and world.reef.ground.lime() == 0
+}
+
+// The sea is put at one of 256 heights that span its range, nudged by up to 2 m, or left alone.
+type Move = put(u8) | nudge(i8) | leave
+
+fn apply(edit world: World, move: Move) {
+  match move {
+    :put(place) => world.move_sea(45.0 - 60.0 * F64(place) / 255.0)
+    :nudge(amount) => world.move_sea(world.sea.meters + F64(amount) / 64.0)
+    :leave => {}
+  }
+}
+
+type Centuries = Int where 0 <= it <= 120
+data Era { move: Move, trend: Trend, centuries: Centuries }
+type Past = List<Era> where it.size <= 4
+
+test "whatever its past, a reef under a held sea lives until it reaches the edge" (
+  seed: u16,
+  past: Past,
+  last_move: Move,
+) {
+  set_time_limit(20m)
+  var world = World(seed)
+  for era in past {
+    apply(edit world, era.move)
+    for _ in 0..100 * era.centuries { world.pass_year(Ocean { trend: era.trend }) }
+  }
+
+  apply(edit world, last_move)
+  expect_to_thrive(edit world, 100_000)
+  expect world.is_full()
 }
