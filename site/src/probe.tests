@@ -67,7 +67,7 @@ fn sweep(tab: BrowserTab, from: (Int, Int), to: (Int, Int), step: Int) -> List<T
 
 test "zoomed out, the card names the coral that's drawn under the pointer" {
   set_time_limit(20m)
-  checked = sweep(reef_of_year_1455(), (330, 230), (410, 290), 5)
+  checked = sweep(reef_of_year_1455(), (330, 235), (410, 295), 5)
   expect checked.size > 40 and Set.of(checked).size == 3
 }
 
@@ -85,7 +85,7 @@ test "the card names a dry branch that's drawn against the sky" {
   drag(tab, (620, 215), (620, 360))
   expect tab.texts(css(".handle")) == ["−15.0 m"]
   zoom_in_fully(tab, 400, 215)
-  expect sweep(tab, (466, 220), (512, 290), 7).size > 15
+  expect sweep(tab, (459, 220), (505, 290), 7).size > 15
 }
 
 test "beside the corals, bare silt and open water read as what they are" {

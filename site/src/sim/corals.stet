@@ -37,6 +37,12 @@ pub fn Corals.has_room_at(self, at: Vec2) -> Bool {
   })
 }
 
+// Whether building has all but stopped. Colonies live on for centuries after they've finished
+// growing, so this is true well before the reef would die out.
+pub fn Corals.is_stalling(self) -> Bool {
+  @living.count(coral => not coral.shape.is_finished()) <= 1
+}
+
 pub fn Corals.settle(
   edit self,
   edit reef: Reef,

@@ -57,6 +57,16 @@ test "a colony waits out a shortage of lime" {
   expect nursery.reef.lime_in_skeletons() > 50
 }
 
+test "a reef is stalling unless two of its colonies are still growing" {
+  var nursery = Nursery(:domed, 46)
+  expect nursery.corals.is_stalling()
+  (footing, spot) = (Spot { x: 400, y: 1 }, Spot { x: 400, y: 2 })
+  expect nursery.corals.settle(edit nursery.reef, :domed, footing, spot, edit nursery.rng)
+  expect not nursery.corals.is_stalling()
+  nursery.wait(700)
+  expect nursery.corals.living.size == 2 and nursery.corals.is_stalling()
+}
+
 test "a growing colony keeps larvae at a distance" {
   corals = Nursery(:domed, 46).corals
   expect not corals.has_room_at(shading.vec2(302, 2)) and corals.has_room_at(shading.vec2(320, 2))

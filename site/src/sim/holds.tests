@@ -49,6 +49,16 @@ test "a new reef under a high sea lives until it reaches the edge" {
   expect world.is_full()
 }
 
+test "a reef above a tall cliff stands on its own bank, with no long shelf" {
+  set_time_limit(10m)
+  var world = held_at(45.0, 0, each(1..=10))
+  for _ in 0..20_000 {
+    world.pass_year(Ocean {})
+    bank = world.bed.level(front(world) - 8 * cells_per_meter)
+    expect world.reef.sea_level - bank <= 10 * cells_per_meter
+  }
+}
+
 test "without larvae, a high sea has no coral and is never full" {
   set_time_limit(3m)
   var world = held_at(30.0, 0, each(1..=10))

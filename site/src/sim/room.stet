@@ -4,9 +4,6 @@ import ../rules/reef { Reef }
 import ../rules/section { Spot, spot_at }
 import ./silt { Seabed }
 
-// Nothing settles deeper than this, in cells.
-const lit_depth = 20 * section.cells_per_meter
-
 // About how many cells one colony spreads over. A dying reef always has a few ledges left that
 // larvae seldom find, so less than this counts as no room.
 const colony_span = 24
@@ -19,7 +16,7 @@ pub fn has_run_out(reef: Reef, bed: Seabed, is_alive: Bool) -> Bool {
 }
 
 fn is_at_edge(reef: Reef, bed: Seabed) -> Bool {
-  any y in max(reef.sea_level - lit_depth, 0)..reef.sea_level {
+  any y in max(reef.sea_level - silt.lit_depth, 0)..reef.sea_level {
     bed.is_too_near_edge(reef.ground.fronts[y] + colony_span, y)
   }
 }

@@ -17,7 +17,11 @@ const margin = 24
 const firm_height = 20
 const firm_reach = 9
 
+// Nothing settles deeper than this, in cells.
+pub const lit_depth = 20 * section.cells_per_meter
+
 const years_between_layers = 7
+const years_between_slides = years_between_layers * 5
 const years_between_lagoon_layers = years_between_layers * 32
 
 pub type Seabed { pub readonly levels: List<Level> } where levels.size == width
@@ -42,30 +46,60 @@ pub fn Seabed.is_too_near_edge(self, x: Int, y: Int) -> Bool {
   x >= width - margin or y > highest_bank + firm_height
 }
 
-pub fn Seabed.pass_year(edit self, edit reef: Reef) {
+// A reef that `is_stalling` no longer binds its silt, which then slides with every layer. So the
+// bank keeps pace with the reef's need of new footing.
+pub fn Seabed.pass_year(edit self, edit reef: Reef, is_stalling: Bool) {
   if reef.year % years_between_layers != 0 { return }
 
   // The last column gets none, so the bank always ends inside the section.
   rising = List.filled_by(width - 1, x => @gathers_silt(reef, x))
   for x, is_rising in rising {
-    if not is_rising { continue }
+    if is_rising { @raise(edit reef, x) }
+  }
 
-    // The cell may already hold skeleton, and then the bed just rises past it.
-    _ = reef.lay_silt(Spot { x, y: @levels[x] })
-    @levels[x] += 1
+  if is_stalling or reef.year % years_between_slides == 0 { @slide(edit reef) }
+}
+
+fn Seabed.raise(edit self, edit reef: Reef, x: Column) {
+  // The cell may already hold skeleton, and then the bed just rises past it.
+  _ = reef.lay_silt(Spot { x, y: @levels[x] })
+  @levels[x] += 1
+}
+
+fn Seabed.can_rise(self, reef: Reef, x: Column) -> Bool {
+  @levels[x] < reef.sea_level and @levels[x] < min(@level(x - 1), @level(x + 1)) + steepest
+}
+
+// A bank that's as steep as it can be rises only if its foot does, and a tall one's foot lies out
+// beyond any cover. So silt slides down from under the reef's sunlit brink, and coats the whole
+// slope. That brings firm footing out to the face, and ends when the bank has caught up with it.
+fn Seabed.slide(edit self, edit reef: Reef) {
+  sunlit_fronts = reef.ground.fronts[max(reef.sea_level - lit_depth, 0)..reef.sea_level]
+  front = sunlit_fronts.max() else return
+  brink = Column.of(front - 1) else return
+  if not @is_covered(reef, brink) { return }
+
+  var foot: Int = brink
+  while foot + 1 < width - 1 and @level(foot) >= @level(foot + 1) + steepest { foot += 1 }
+  for x in reverse brink + 1..=foot {
+    if @can_rise(reef, x) { @raise(edit reef, x) }
   }
 }
 
+fn Seabed.is_covered(self, reef: Reef, x: Column) -> Bool {
+  reef.ground.tops[x] - @levels[x] > swept_depth
+}
+
 fn Seabed.gathers_silt(self, reef: Reef, x: Column) -> Bool {
+  if not @can_rise(reef, x) { return false }
   (level, left, right) = (@levels[x], @level(x - 1), @level(x + 1))
-  if level >= reef.sea_level or level >= min(left, right) + steepest { return false }
 
   // This is positive in a hollow, and negative on a mound. A sharp hollow always fills.
   hollowness = left + right + @level(x - 4) + @level(x + 4) - 4 * level
   if hollowness > 12 { return true }
 
   // Under cover, silt stays wherever the waves can't reach it, and even heaps up in a thicket.
-  is_covered = reef.ground.tops[x] - level > swept_depth
+  is_covered = @is_covered(reef, x)
   if is_covered and reef.sea_level - level > exposure.calm_depth { return true }
   if is_covered and hollowness > -24 and is_in_thicket(reef, x, level) { return true }
 

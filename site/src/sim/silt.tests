@@ -1,7 +1,7 @@
-fn settle_for(edit reef: Reef, edit bed: Seabed, years: Int) {
+fn settle_for(edit reef: Reef, edit bed: Seabed, years: Int, is_stalling: Bool = false) {
   for _ in 0..years {
     reef.pass_year()
-    bed.pass_year(edit reef)
+    bed.pass_year(edit reef, is_stalling)
   }
 }
 
@@ -28,6 +28,37 @@ test "silt stops at the sea's surface" {
   var bed = Seabed(reef)
   settle_for(edit reef, edit bed, 1000)
   expect bed.levels.max() == 4
+}
+
+// A bank at its steepest, which falls from just under the surface at column 300 to the floor
+// at 350.
+fn tall_bank() -> Reef { Reef.new(x => (302 - 6 * (x - 300)).clamp(2, 302), 310) }
+
+test "a tall bank moves out under an overhang until that's firm, sooner if the reef is stalling" {
+  (is_stalling, years) = each((false, 2500), (true, 500))
+  var reef = tall_bank()
+  var bed = Seabed(reef)
+  for y in 240..=302 {
+    for x in reef.ground.fronts[y]..320 { expect reef.lay_silt(Spot { x, y }) }
+  }
+
+  tip = Spot { x: 320, y: 302 }
+  settle_for(edit reef, edit bed, years / 2, is_stalling: is_stalling)
+  expect not bed.is_firm_at(tip)
+  settle_for(edit reef, edit bed, years / 2, is_stalling: is_stalling)
+  expect bed.is_firm_at(tip)
+
+  // It stops once it has caught up, and is no steeper than it was.
+  settle_for(edit reef, edit bed, 3 * years, is_stalling: is_stalling)
+  expect every x in 310..355 { bed.levels[x] == 231 - 6 * (x - 320) }
+  expect bed.levels[400] == 2
+}
+
+test "a tall bank stays where it is if nothing overhangs it" {
+  var reef = tall_bank()
+  var bed = Seabed(reef)
+  settle_for(edit reef, edit bed, 2000, is_stalling: true)
+  expect every x in 300..345 { bed.levels[x] == 302 - 6 * (x - 300) }
 }
 
 test "footing is firm near the bed or a bank, and not at the section's edge" {

@@ -69,7 +69,7 @@ pub fn World.pass_year(edit self, ocean: Ocean) {
   if ocean.spawning { @spawn() }
   @larvae.pass_year(edit @reef, edit @corals, @bed, edit @rng)
   @corals.pass_year(edit @reef, edit @rng)
-  @bed.pass_year(edit @reef)
+  @bed.pass_year(edit @reef, @corals.is_stalling())
 }
 
 // Grown colonies release larvae of their own kind, and a few strays arrive from other reefs.
