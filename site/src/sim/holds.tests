@@ -101,3 +101,17 @@ test "whatever its past, a reef under a held sea lives until it reaches the edge
   expect_to_thrive(edit world, 100_000)
   expect world.is_full()
 }
+
+// Holds the sea until the reef is full and its last colony has died.
+fn dead_at_edge(meters: F64, seed: Int) -> World {
+  var world = held_at(meters, 0, seed)
+  while not world.is_full() or not world.corals.living.is_empty() { world.pass_year(Ocean {}) }
+  world
+}
+
+test "a dead reef comes back to life when the sea just covers its flat" {
+  set_time_limit(10m)
+  var world = dead_at_edge(-15.0, each(1..=10))
+  world.move_sea(-14.5)
+  expect_to_thrive(edit world, 2000)
+}
