@@ -115,3 +115,15 @@ test "a dead reef comes back to life when the sea just covers its flat" {
   world.move_sea(-14.5)
   expect_to_thrive(edit world, 2000)
 }
+
+test "at any level, a dead reef is either full or comes back, after any small move" (
+  seed: u16,
+  place: u8,
+  amount: i8,
+) {
+  set_time_limit(20m)
+  var world = dead_at_edge(-15.0 + 60.0 * F64(place) / 255.0, seed)
+  apply(edit world, :nudge(amount))
+  expect_to_thrive(edit world, 20_000)
+  expect world.is_full()
+}
