@@ -21,9 +21,9 @@ test "a branch and a plate that are drawn over silt read as coral" {
   set_time_limit(20m)
   tab = reef_of_year_1455()
   draw(tab)
-  expect is_pink(color(tab, 350, 238)) and is_violet(color(tab, 406, 278))
+  expect is_pink(color(tab, 353, 238)) and is_violet(color(tab, 406, 278))
   tab.set_gpu_drawing(false)
-  expect card(tab, 350, 238)[0] == "Branching coral"
+  expect card(tab, 353, 238)[0] == "Branching coral"
   expect card(tab, 406, 278)[0] == "Plate coral"
 }
 

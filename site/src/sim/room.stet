@@ -1,15 +1,15 @@
 // Whether the reef has run out of room at the section's seaward edge, with the sea where it is now.
 import ../rules/kinds { Kind }
 import ../rules/reef { Reef }
-import ../rules/section { Spot, spot_at }
+import ../rules/section { Column, Spot, spot_at }
 import ./silt { Seabed }
 
 // About how many cells one colony spreads over. A dying reef always has a few ledges left that
 // larvae seldom find, so less than this counts as no room.
 const colony_span = 24
 
-// Strays arrive this far above the ground, so none gets into a pool that's shallower.
-pub const stray_height = 8
+// Strays arrive this far above the ground, where the water is deep enough.
+const stray_height = 8
 
 pub fn has_run_out(reef: Reef, bed: Seabed, is_alive: Bool) -> Bool {
   is_at_edge(reef, bed) and places_left(reef, bed, is_alive) < colony_span
@@ -31,7 +31,8 @@ fn places_left(reef: Reef, bed: Seabed, is_alive: Bool) -> Int {
 
   for x, top in reef.ground.tops {
     spot = spot_at(x, top) else continue
-    if suits_larvae(reef, bed, spot) and (is_alive or not is_in_pool(reef, spot)) { places += 1 }
+    is_in_reach = is_alive or stray_row(reef, x) < reef.sea_level
+    if is_in_reach and suits_larvae(reef, bed, spot) { places += 1 }
   }
 
   places
@@ -43,7 +44,10 @@ fn suits_larvae(reef: Reef, bed: Seabed, spot: Spot) -> Bool {
   Kind.all.any(kind => kind.tolerates(here))
 }
 
-// Whether this water is shallow, and walled off from the open sea.
-fn is_in_pool(reef: Reef, spot: Spot) -> Bool {
-  spot.y + stray_height >= reef.sea_level and spot.x < reef.ground.fronts[reef.sea_level - 1]
+// The row in which strays arrive over this column. They wash into any shallows that are open to the
+// sea, but over a shallow pool that's walled off from it, this is out of the water.
+pub fn stray_row(reef: Reef, x: Column) -> Int {
+  (row, surface) = (reef.ground.tops[x] + stray_height, reef.sea_level - 1)
+  is_walled_off = x < reef.ground.fronts[surface]
+  if is_walled_off { row } else { min(row, surface) }
 }

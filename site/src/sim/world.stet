@@ -94,7 +94,7 @@ fn World.spawn(edit self) {
 fn World.place_for_stray(edit self) -> Vec2 {
   if @rng.chance(0.5) {
     x = @rng.below(section.width)
-    vec2(F32(x), F32(@reef.ground.tops[x] + room.stray_height))
+    vec2(F32(x), F32(room.stray_row(@reef, x)))
   } else {
     y = @rng.below(section.height)
     vec2(F32(@reef.ground.fronts[y] + 4), F32(y))
