@@ -127,3 +127,26 @@ test "at any level, a dead reef is either full or comes back, after any small mo
   expect_to_thrive(edit world, 20_000)
   expect world.is_full()
 }
+
+fn expect_to_stay_full(edit world: World) {
+  for _ in 0..3000 {
+    world.pass_year(Ocean {})
+    expect world.is_full()
+  }
+}
+
+test "a full reef stays full until the sea is raised" {
+  set_time_limit(10m)
+  var world = held_at(each(10.0, 30.0), 6000, each(1..=10))
+  expect_to_thrive(edit world, 50_000)
+  expect_to_stay_full(edit world)
+
+  colonies = world.reef.colonies.size
+  world.move_sea(world.sea.meters + 15.0)
+  for _ in 0..500 {
+    expect not world.is_full()
+    world.pass_year(Ocean {})
+  }
+
+  expect world.reef.colonies.size > colonies + 10
+}
