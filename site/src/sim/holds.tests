@@ -36,6 +36,15 @@ fn expect_to_thrive(edit world: World, years: Int) {
   }
 }
 
+// Stragglers may add a little, but a reef that goes on to gain more than 6 m wasn't full.
+fn expect_to_stay_full(edit world: World) {
+  first_front = front(world)
+  for _ in 0..=3000 {
+    expect world.is_full() and front(world) - first_front <= 6 * cells_per_meter
+    world.pass_year(Ocean {})
+  }
+}
+
 test "an old reef under a high sea lives, and keeps building seaward" {
   set_time_limit(20m)
   var world = held_at(each(30.0, 20.0, 40.0, 45.0), each(10_200, 6000), each(1..=10))
@@ -46,7 +55,7 @@ test "a new reef under a high sea lives until it reaches the edge" {
   set_time_limit(10m)
   var world = held_at(20.0, 0, each(1..=10))
   expect_to_thrive(edit world, 50_000)
-  expect world.is_full()
+  expect_to_stay_full(edit world)
 }
 
 test "a reef above a tall cliff stands on its own bank, with no long shelf" {
@@ -99,7 +108,7 @@ test "whatever its past, a reef under a held sea lives until it reaches the edge
 
   apply(edit world, last_move)
   expect_to_thrive(edit world, 100_000)
-  expect world.is_full()
+  expect_to_stay_full(edit world)
 }
 
 // Holds the sea until the reef is full and its last colony has died.
@@ -125,14 +134,7 @@ test "at any level, a dead reef is either full or comes back, after any small mo
   var world = dead_at_edge(-15.0 + 60.0 * F64(place) / 255.0, seed)
   apply(edit world, :nudge(amount))
   expect_to_thrive(edit world, 20_000)
-  expect world.is_full()
-}
-
-fn expect_to_stay_full(edit world: World) {
-  for _ in 0..3000 {
-    world.pass_year(Ocean {})
-    expect world.is_full()
-  }
+  expect_to_stay_full(edit world)
 }
 
 test "a full reef stays full until the sea is raised" {

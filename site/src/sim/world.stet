@@ -26,6 +26,10 @@ pub type World {
   pub readonly larvae: Larvae,
   rng: Rng,
 }
+  // A full reef stays full for as long as the sea stays where it is.
+  claim every method {
+    if old @is_full() and @sea.meters == old @sea.meters { @is_full() }
+  }
 
 pub fn World.new(seed: Int) -> World {
   sea = Sea()
