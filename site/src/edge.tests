@@ -26,6 +26,29 @@ test "a reef that fills a held sea says so, until the sea is raised" {
   expect tab.count(css(".hint")) == 0 and lime_in_skeletons(tab) != before
 }
 
+test "the message stays while the sea does, and starting over clears it" {
+  set_time_limit(10m)
+  tab = open_reef()
+  tab.click("Fast")
+  wait(33250ms)
+  expect tab.texts(css(".year")) == ["Year 6,000"]
+  drag(tab, (620, 54), (620, 190))
+  expect tab.texts(css(".handle")) == ["+10.0 m"]
+  for _ in 0..80 {
+    if tab.count(css(".hint")) == 0 { wait(1s) }
+  }
+
+  // This is every frame for 3,000 years.
+  for _ in 0..68 {
+    expect tab.texts(css(".hint")) == [raise_or_start_over]
+    wait(250ms)
+  }
+
+  tab.click("Start over")
+  tab.click("Clear the reef")
+  expect tab.texts(css(".hint")) == ["Touch the water above the slope to scatter coral larvae."]
+}
+
 test "the card says that nothing can settle in water beside the edge" {
   set_time_limit(5m)
   tab = open_reef()

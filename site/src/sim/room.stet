@@ -38,8 +38,9 @@ fn places_left(reef: Reef, bed: Seabed, is_alive: Bool) -> Int {
   places
 }
 
+// A place that's frail today is still room, so long as the bank can come out to it.
 fn suits_larvae(reef: Reef, bed: Seabed, spot: Spot) -> Bool {
-  if not reef.is_water(spot) or not bed.is_firm_at(spot) { return false }
+  if not reef.is_water(spot) or bed.is_too_near_edge(spot.x, spot.y) { return false }
   here = reef.conditions_at(spot)
   Kind.all.any(kind => kind.tolerates(here))
 }

@@ -3,7 +3,7 @@ import random { Rng }
 import shading { Vec2, vec2 }
 import ../rules/kinds { Kind }
 import ../rules/reef { Reef }
-import ../rules/section
+import ../rules/section { Level }
 import ./corals { Corals }
 import ./island
 import ./larvae { Larvae }
@@ -25,6 +25,7 @@ pub type World {
   pub readonly corals: Corals,
   pub readonly larvae: Larvae,
   rng: Rng,
+  full_at: Level? = none,
 }
   // A full reef stays full for as long as the sea stays where it is.
   claim every method {
@@ -48,6 +49,7 @@ pub fn World.new(seed: Int) -> World {
 pub fn World.move_sea(edit self, meters: F64) {
   @sea.move_to(meters)
   @reef.move_sea(@sea.level())
+  @judge_room()
 }
 
 // Lets go a puff of larvae, of all kinds if `kind` is none.
@@ -60,9 +62,16 @@ pub fn World.scatter(edit self, at: Vec2, kind: Kind?, count: Int) {
 
 fn any_kind(edit rng: Rng) -> Kind { Kind.all[rng.below(Kind.all.size)] }
 
-// Whether the reef has grown as far out to sea as the section allows, and has no room left at the
-// sea's present level.
-pub fn World.is_full(self) -> Bool { room.has_run_out(@reef, @bed, not @corals.living.is_empty()) }
+// Whether the reef has grown as far out to sea as the section allows, and has run out of room since
+// the sea came to its present level.
+pub fn World.is_full(self) -> Bool { @full_at == @sea.level() }
+
+// Ledges come and go on a full reef, so it's judged afresh only when the sea's level changes.
+fn World.judge_room(edit self) {
+  if @is_full() { return }
+  has_run_out = room.has_run_out(@reef, @bed, not @corals.living.is_empty())
+  @full_at = if has_run_out { @sea.level() } else { none }
+}
 
 pub fn World.pass_year(edit self, ocean: Ocean) {
   @reef.pass_year()
@@ -74,6 +83,7 @@ pub fn World.pass_year(edit self, ocean: Ocean) {
   @larvae.pass_year(edit @reef, edit @corals, @bed, edit @rng)
   @corals.pass_year(edit @reef, edit @rng)
   @bed.pass_year(edit @reef, @corals.is_stalling())
+  @judge_room()
 }
 
 // Grown colonies release larvae of their own kind, and a few strays arrive from other reefs.
