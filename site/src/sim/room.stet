@@ -4,6 +4,10 @@ import ../rules/reef { Reef }
 import ../rules/section { Column, Spot, spot_at }
 import ./silt { Seabed }
 
+// The reef's front is its most seaward point down to this depth, in cells. That leaves out a low
+// sea's bare floor, which is sunlit all the way to the edge.
+const front_depth = 5 * section.cells_per_meter
+
 // About how many cells one colony spreads over. A dying reef always has a few ledges left that
 // larvae seldom find, so less than this counts as no room.
 const colony_span = 24
@@ -12,11 +16,16 @@ const colony_span = 24
 const stray_height = 8
 
 pub fn has_run_out(reef: Reef, bed: Seabed, is_alive: Bool) -> Bool {
+  // It never has while its front, in the top 5 m of water, is more than 18 m from the edge.
+  claim not result or any y in max(reef.sea_level - 20, 0)..reef.sea_level {
+    section.width - reef.ground.fronts[y] <= 18 * section.cells_per_meter
+  }
+
   is_at_edge(reef, bed) and places_left(reef, bed, is_alive) < colony_span
 }
 
 fn is_at_edge(reef: Reef, bed: Seabed) -> Bool {
-  any y in max(reef.sea_level - silt.lit_depth, 0)..reef.sea_level {
+  any y in max(reef.sea_level - front_depth, 0)..reef.sea_level {
     bed.is_too_near_edge(reef.ground.fronts[y] + colony_span, y)
   }
 }

@@ -18,7 +18,7 @@ const firm_height = 20
 const firm_reach = 9
 
 // Nothing settles deeper than this, in cells.
-pub const lit_depth = 20 * section.cells_per_meter
+const lit_depth = 20 * section.cells_per_meter
 
 const years_between_layers = 7
 const years_between_slides = years_between_layers * 5
