@@ -19,7 +19,7 @@ test "a lagoon is found in the middle of the water behind a barrier" {
 
 test "the ice ages make a lagoon, then a drowned reef, and then terraces" {
   set_time_limit(3m)
-  var world = World(each(1..=3))
+  var world = World(each(1..=10))
   expect landforms_in(edit world, 4200).has(:lagoon)
   flooded = landforms_in(edit world, 5200)
   expect flooded.has(:drowned_reef) and not flooded.has(:lagoon) and not flooded.has(:terrace)
@@ -47,7 +47,7 @@ test "a sea that falls without a pause leaves no terrace" {
 
 test "an ice age leaves terraces where the sea paused, and none on the old lagoon's floor" {
   set_time_limit(5m)
-  var world = World(each(1..=3))
+  var world = World(each(1..=10))
   run(edit world, 10_200, :ice_ages)
   lower = [24.0, 18.0, 12.0].map(meters => terraces_near(world, meters))
   expect terraces_near(world, 44.0) == 1 and terraces_near(world, 35.0) == 1

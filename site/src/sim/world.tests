@@ -73,7 +73,7 @@ test "larvae that are let go above the section fall in and settle" {
 
 test "the section fills up only after several ice ages" {
   set_time_limit(3m)
-  var world = World(1)
+  var world = World(each(1..=10))
   for _ in 0..sea.cycle_years {
     world.pass_year(Ocean { trend: :ice_ages })
     expect not world.is_full()
