@@ -23,6 +23,12 @@ Nothing is saved. Corals and fish are drawn larger than life, and larvae drift f
 - A **terrace** is a flat of dry reef, at least 4.5 m wide and more than 2 m above the sea, whose top was built during a stand, within 1 m of the surface.
 - Terraces within 1 m of the same height share one label, on the widest.
 
+## A held sea
+
+With wild larvae on and lime at 30, a reef under a held sea keeps living colonies and keeps building seaward until it runs out of room, at any level. It never goes 500 years with nothing alive, unless the edge message shows.
+
+Larvae settle only near the reef's bank of silt, so there's never a long shelf over open water. Silt slides down that bank from under the sunlit face, and does so faster when building stalls. Above a tall cliff, the front gains about 1 or 2 m in a thousand years. Wild larvae also wash into any shallows that are open to the sea.
+
 ## Running out of room
 
 Nothing settles within 6 m of the cutaway's right edge, or a little farther from it above +21 m, since a reef's bank has to slope down inside the picture. So a reef that gets there dies out for lack of room, and a steady sea isn't to blame. From a bare flank, it runs out at about these times:
@@ -32,12 +38,13 @@ Nothing settles within 6 m of the cutaway's right edge, or a little farther from
 | Held at −15 m | 3,000 | 100 seconds | 17 seconds |
 | Held at −10 m | 4,000 | 2 minutes | 20 seconds |
 | Held at 0 m | 7,000 | 4 minutes | 40 seconds |
-| Held at +10 m | 15,000 | 8 minutes | 80 seconds |
+| Held at +10 m | 14,000 | 8 minutes | 75 seconds |
+| Held at +20 m | 24,000 | 13 minutes | 2 minutes |
+| Held at +30 m | 33,000 | 18 minutes | 3 minutes |
+| Held at +45 m | 44,000 | 25 minutes | 4 minutes |
 | Ice ages | 19,000, at low water | 11 minutes | 2 minutes |
 
-Held at +20 m or more, it takes tens of thousands of years, and may dwindle on its own steep face first, with no message.
-
-The page says that the reef has run out of room when it has come within a colony's width of that limit in sunlit water, and has less than a colony's width left to settle on. A few stragglers may still find a ledge. The page suggests raising the sea, if it can rise, or starting over, and the message goes once there's room again. In water too near the edge, or beyond it in a wide window, the card says that nothing can settle.
+The page says that the reef has run out of room when its front, in the top 5 m of water, has come within a colony's width of that limit, and it has less than a colony's width left to settle on. A lagoon that's still filling counts as room, and so does a face that's only waiting for its bank. A few stragglers may still find a ledge. The page suggests raising the sea, if it can rise, or starting over. The message stays for as long as the sea stays where it is. It's judged afresh when the sea moves to another row of cells, which are 25 cm high, and goes if there's room at that level. In water too near the edge, or beyond it in a wide window, the card says that nothing can settle.
 
 ## The rules
 
@@ -50,6 +57,8 @@ The world is a grid of cells, and only the methods in site/src/rules/reef.stet c
 
 It's also proved that **a "Terrace" is only ever found within 1 m below a stand,** going by the record of the sea's height in each year. Keeping that record, finding the flats, choosing the widest and placing the labels are only tested.
 
+Two things are proved of the edge message: **a reef that has run out of room stays so for as long as the sea is still,** and **it's only ever found to have run out with its front within 18 m of the edge.** That it does get found, that a move of the sea clears it, and that the page shows it are only tested.
+
 Any open cell below sea level counts as water, even if it's walled in.
 
 These are **only tested**:
@@ -57,8 +66,8 @@ These are **only tested**:
 - How much light and surf reach a spot, and so all shade and shelter. The proof about settling takes those figures, and the table of tolerances, as given.
 - Which cells count as touching.
 - What the simulation asks of the reef: how larvae drift and give up on crowded or frail ground, the shapes and speeds of colonies, when they die, and where silt gathers.
-- That the ice ages make a lagoon, a drowned reef and terraces, which is tried on three seeds.
-- When the reef has run out of room, which is tried with the sea held from −15 m to +40 m, on bare flanks and old reefs.
+- That the ice ages make a lagoon, a drowned reef and terraces, which is tried on ten seeds.
+- That a reef under a held sea lives until it has run out of room, which is tried from −15 m to +45 m, on bare flanks and on reefs with random pasts. Larvae arrive by chance, so the 500 years are what has been seen, and not a certainty.
 - That the card names the coral that's drawn, which is checked against pixels, zoomed out and in.
 - The controls, the text and the picture. Tests read pixels for the sky, sea, rock, silt, each kind of coral, larvae, foam, spray, plants, fish, whales and each view. Finer things, such as textures, shadows, the labels' stems and the rings around new colonies, were only looked at. It has been run only on Chromium's software GPU.
 
