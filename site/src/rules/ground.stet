@@ -57,7 +57,11 @@ pub fn Ground.new(bedrock: fn(Column) -> Level) -> Ground {
 
 pub fn Ground.at(self, spot: Spot) -> Cell { @cells[spot.index()] }
 
-pub fn Ground.is_open(self, spot: Spot) -> Bool { @cells[spot.index()] is :open }
+pub fn Ground.is_open(self, spot: Spot) -> Bool {
+  claim result == (@at(spot) is :open)
+
+  @cells[spot.index()] is :open
+}
 
 // The lime in all the skeletons, counted cell by cell.
 pub fn Ground.lime(self) -> Int { @cells.sum(cell => cell.lime()) }

@@ -25,3 +25,12 @@ expect kinds_for(90, 10) == [:domed]
 expect kinds_for(15, 30) == [:plate]
 expect kinds_for(15, 31) == []
 expect kinds_for(14, 0) == []
+
+// The proof about settling takes the table as given, so this holds each of its limits in place.
+test "each kind tolerates its own range of light and surf, up to both ends" {
+  (light, surf) = (each(0..=100), each(0, 30, 31, 34, 35, 50, 51, 100))
+  kinds = kinds_for(light, surf)
+  expect kinds.has(:branching) == (light >= 50 and surf >= 35)
+  expect kinds.has(:domed) == (light >= 32 and surf <= 50)
+  expect kinds.has(:plate) == (15 <= light <= 55 and surf <= 30)
+}

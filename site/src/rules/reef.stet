@@ -37,12 +37,22 @@ pub type Reef {
       @ground.at(spot) is not :skeleton(_, _, _) or @ground.at(spot) == (old @ground).at(spot)
     }
   }
+  // Nothing is ever built or laid in the air.
+  claim every method {
+    every spot: Spot {
+      spot.y < @sea_level or @ground.at(spot) == (old @ground).at(spot)
+    }
+  }
+  claim every method except [move_sea] { @sea_level == old @sea_level }
+  claim every method except [pass_year] { @year == old @year }
   // The dead stay dead.
   claim every method {
     every id, colony in old @colonies { colony.fate is none or @colonies.get(id) == colony }
   }
 
 pub fn Reef.new(bedrock: fn(section.Column) -> Level, sea_level: Level) -> Reef {
+  claim result.sea_level == sea_level
+
   Reef { ground: Ground.new(bedrock), sea_level }
 }
 
@@ -50,7 +60,12 @@ pub fn Reef.conditions_at(self, spot: Spot) -> Conditions {
   exposure.conditions_at(@ground, @sea_level, spot)
 }
 
-pub fn Reef.is_water(self, spot: Spot) -> Bool { spot.y < @sea_level and @ground.is_open(spot) }
+pub fn Reef.is_water(self, spot: Spot) -> Bool {
+  // A cell is water just if it's empty, and its top is no higher than the sea.
+  claim result == (@ground.at(spot) is :open and spot.y + 1 <= @sea_level)
+
+  spot.y < @sea_level and @ground.is_open(spot)
+}
 
 // This gives the same answer as counting every cell, without the work.
 pub fn Reef.lime_in_skeletons(self) -> Int {
@@ -59,9 +74,17 @@ pub fn Reef.lime_in_skeletons(self) -> Int {
   @supplied - @dissolved
 }
 
-pub fn Reef.pass_year(edit self) { @year += 1 }
+pub fn Reef.pass_year(edit self) {
+  claim @year == old @year + 1
 
-pub fn Reef.move_sea(edit self, level: Level) { @sea_level = level }
+  @year += 1
+}
+
+pub fn Reef.move_sea(edit self, level: Level) {
+  claim identical(self, Reef { ..old self, sea_level: level })
+
+  @sea_level = level
+}
 
 pub fn Reef.supply(edit self, lime: Size) {
   claim @supplied == old @supplied + lime
@@ -72,7 +95,7 @@ pub fn Reef.supply(edit self, lime: Size) {
 
 // Starts a colony in the water at `spot`, holding on to `footing`. Returns its id if it settled.
 pub fn Reef.settle(edit self, kind: Kind, footing: Spot, spot: Spot) -> Size? {
-  spec here = old @conditions_at(spot)
+  spec here = exposure.conditions_at(old @ground, old @sea_level, spot)
   spec is_tolerable =
     kind.light.0 <= here.light <= kind.light.1 and kind.surf.0 <= here.surf <= kind.surf.1
   spec has_place =
@@ -145,6 +168,12 @@ pub fn Reef.end_colony(edit self, id: Size, fate: Fate) {
 
 // Silt is washed off the island, and has no lime in it.
 pub fn Reef.lay_silt(edit self, spot: Spot) -> Bool {
+  claim result == old @is_water(spot)
+  claim if result { @ground.at(spot) == :silt(@year) } else { identical(self, old self) }
+  claim every other: Spot {
+    other == spot or @ground.at(other) == (old @ground).at(other)
+  }
+
   if not @is_water(spot) { return false }
   @ground.fill(spot, :silt(@year))
   @history.push(spot)

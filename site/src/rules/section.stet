@@ -20,6 +20,11 @@ pub fn Spot.index(self) -> Size { @y * width + @x }
 
 // Cells touch along a side or at a corner.
 pub fn Spot.touches(self, other: Spot) -> Bool {
+  // Their centers are one side or one diagonal apart.
+  spec across = @x - other.x
+  spec upward = @y - other.y
+  claim result == (across * across + upward * upward is 1 | 2)
+
   self != other and -1 <= @x - other.x <= 1 and -1 <= @y - other.y <= 1
 }
 
