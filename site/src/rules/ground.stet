@@ -35,6 +35,7 @@ pub type Front = Int where 0 <= it <= width
 // Bare rock, which stands as high in each column as `bedrock` says.
 pub fn Ground.new(bedrock: fn(Column) -> Level) -> Ground {
   claim result.lime() == 0
+  claim every cell in result.cells { cell is :open | :rock }
 
   var ground = Ground {
     cells: List.filled(width * height, Cell.open),

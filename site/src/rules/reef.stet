@@ -43,6 +43,16 @@ pub type Reef {
       spot.y < @sea_level or @ground.at(spot) == (old @ground).at(spot)
     }
   }
+  // The history lists each cell of silt or skeleton once, and nothing else. It's only added to.
+  claim every spot: Spot {
+    @history.has(spot) == (@ground.at(spot) is not :open | :rock)
+  }
+  claim every later in 0..@history.size {
+    every earlier in 0..later { @history[earlier] != @history[later] }
+  }
+  claim every method {
+    @history.size >= old @history.size and @history[..old @history.size] == old @history
+  }
   claim every method except [move_sea] { @sea_level == old @sea_level }
   claim every method except [pass_year] { @year == old @year }
   // The dead stay dead.

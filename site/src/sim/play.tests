@@ -12,8 +12,22 @@ data Turn { meters: i8?, trend: Trend, lime: u8, scatter_at: (i16, i16), kind: K
 // A game is kept short so that many can be played.
 type Game = List<Turn> where it.size <= 4
 
+// This compares every cell, so it doesn't rely on the reef's history.
+fn changed_spots(before: Reef, after: Reef) -> List<Spot> {
+  var changed = List<Spot>()
+  for index, cell in after.ground.cells {
+    if cell != before.ground.cells[index] {
+      changed.push(Spot { x: index % section.width, y: index / section.width })
+    }
+  }
+
+  changed
+}
+
 fn expect_fair_year(before: Reef, after: Reef) {
-  for spot in after.history[before.history.size..] {
+  changed = changed_spots(before, after)
+  expect after.history[before.history.size..].sorted_by(spot => spot.index()) == changed
+  for spot in changed {
     expect before.ground.is_open(spot) and spot.y < after.sea_level
     :skeleton(id, _, _) = after.ground.at(spot) else continue
     expect id >= before.colonies.size or before.is_alive(id)
