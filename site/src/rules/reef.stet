@@ -55,6 +55,22 @@ pub type Reef {
   }
   claim every method except [move_sea] { @sea_level == old @sea_level }
   claim every method except [pass_year] { @year == old @year }
+  // A colony's record agrees with its first cell, and so does every other cell that it has built.
+  claim every id, colony in @colonies {
+    @ground.at(colony.origin) == :skeleton(id, colony.kind, colony.settled)
+  }
+  claim every spot: Spot {
+    if @ground.at(spot) is :skeleton(id, kind, year) {
+      id < @colonies.size and kind == @colonies[id].kind and @colonies[id].settled <= year <= @year
+    }
+  }
+  // Only settling adds a record, and all that ever changes in one is its fate.
+  claim every method except [settle, end_colony] { @colonies == old @colonies }
+  claim every method {
+    every id, was in old @colonies {
+      @colonies.get(id) is some(now) and now == Colony { ..was, fate: now.fate }
+    }
+  }
   // The dead stay dead.
   claim every method {
     every id, colony in old @colonies { colony.fate is none or @colonies.get(id) == colony }
@@ -114,6 +130,8 @@ pub fn Reef.settle(edit self, kind: Kind, footing: Spot, spot: Spot) -> Size? {
   claim (result is not none) == (is_tolerable and has_place and old @dissolved >= kind.lime)
   claim if result is some(id) {
     @ground.at(spot) == :skeleton(id, kind, @year)
+      and id == old @colonies.size
+      and @colonies == old @colonies + [Colony { kind, origin: spot, settled: @year, fate: none }]
   } else {
     identical(self, old self)
   }
@@ -150,7 +168,6 @@ pub fn Reef.grow(edit self, from: Spot, to: Spot) -> Bool {
 
   claim result or identical(self, old self)
   claim every other: Spot { other == to or @ground.at(other) == (old @ground).at(other) }
-  claim @sea_level == old @sea_level and @colonies == old @colonies
 
   :skeleton(id, kind, _) = @ground.at(from) else return false
   if not @is_alive(id) or from.y >= @sea_level or not @can_build(kind, from, to) { return false }
@@ -168,11 +185,17 @@ fn Reef.can_build(self, kind: Kind, footing: Spot, spot: Spot) -> Bool {
 }
 
 pub fn Reef.is_alive(self, id: Size) -> Bool {
+  claim result == (id < @colonies.size and @colonies[id].fate is none)
+
   @colonies.get(id) is some(colony) and colony.fate is none
 }
 
 // Its skeleton stays where it is.
 pub fn Reef.end_colony(edit self, id: Size, fate: Fate) {
+  claim if old @is_alive(id) { @colonies[id].fate == fate }
+  claim @colonies.size == old @colonies.size
+  claim every other, was in old @colonies { other == id or @colonies[other] == was }
+
   if @is_alive(id) { @colonies[id].fate = fate }
 }
 

@@ -52,3 +52,15 @@ test "silt doesn't replace skeleton" {
   expect reef.lay_silt(second)
   expect reef.ground.at(first) == :skeleton(0, :domed, 0)
 }
+
+test "a colony keeps its kind, origin and year as it grows and dies, and its first fate" {
+  var reef = flat_reef(46)
+  for _ in 0..3 { reef.pass_year() }
+  expect reef.settle(:domed, floor, first) == 0
+  record = Colony { kind: :domed, origin: first, settled: 3 }
+  reef.pass_year()
+  expect reef.grow(first, second) and reef.colonies == [record]
+  reef.end_colony(0, :battered)
+  reef.end_colony(0, :aged)
+  expect reef.colonies == [Colony { ..record, fate: :battered }]
+}
