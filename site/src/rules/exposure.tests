@@ -38,3 +38,14 @@ test "a sunken barrier lets part of each wave over" {
   ground = Ground.new(x => if x == 400 { sea_level - 7 } else { 10 })
   expect at(ground, 300, 199).surf == 25
 }
+
+test "shelter begins in a spot's own column, and ends 7 m down" {
+  (x, y, surf) = each((299, 172, 100), (300, 172, 99), (639, 172, 96), (639, 171, 100))
+  var ground = Ground.new(_ => 10)
+  ground.fill(Spot { x, y }, :rock)
+  expect at(ground, 300, 199).surf == surf
+}
+
+test "the sky is open past both sides of the section" {
+  expect at(Ground.new(_ => 10), each(0, section.width - 1), 199).light == 100
+}

@@ -74,3 +74,8 @@ pub fn Ground.fill(edit self, spot: Spot, cell: Cell) {
   @tops[spot.x] = max(@tops[spot.x], spot.y + 1)
   @fronts[spot.y] = max(@fronts[spot.y], spot.x + 1)
 }
+
+// The type's first claim, for one spot.
+pub proof fn lies_within_outline(ground: Ground, spot: Spot) {
+  claim ground.is_open(spot) or (spot.y < ground.tops[spot.x] and spot.x < ground.fronts[spot.y])
+}
