@@ -9,6 +9,14 @@ pub fn Cell.lime(self) -> Size {
   if self is :skeleton(_, kind, _) { kind.lime } else { 0 }
 }
 
+// When it was laid or built.
+pub spec fn Cell.year(self) -> Int? {
+  match self {
+    :silt(year) | :skeleton(_, _, year) => year
+    :open | :rock => none
+  }
+}
+
 // Sunlight meets the ground at `tops`, and waves meet it at `fronts`.
 pub type Ground {
   pub readonly cells: List<Cell>,
@@ -62,6 +70,15 @@ pub fn Ground.is_open(self, spot: Spot) -> Bool {
   claim result == (@at(spot) is :open)
 
   @cells[spot.index()] is :open
+}
+
+// Whether all that differs from `earlier` is open cells that were filled in this year, below this
+// level.
+pub spec fn Ground.adds_to(self, earlier: Ground, level: Int, year: Int) -> Bool {
+  every spot: Spot {
+    @at(spot) == earlier.at(spot)
+      or (earlier.is_open(spot) and spot.y < level and @at(spot).year() == year)
+  }
 }
 
 // The lime in all the skeletons, counted cell by cell.

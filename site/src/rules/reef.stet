@@ -53,6 +53,7 @@ pub type Reef {
   claim every method {
     @history.size >= old @history.size and @history[..old @history.size] == old @history
   }
+  claim every method except [move_sea, pass_year, supply] { @is_built_on(old self) }
   claim every method except [move_sea] { @sea_level == old @sea_level }
   claim every method except [pass_year] { @year == old @year }
   // A colony's record agrees with its first cell, and so does every other cell that it has built.
@@ -75,6 +76,13 @@ pub type Reef {
   claim every method {
     every id, colony in old @colonies { colony.fate is none or @colonies.get(id) == colony }
   }
+
+// Whether this is `earlier` with nothing done to it but building, under the same sea and in the
+// same year. The simulation's parts claim this, and the world's claims follow from it.
+pub spec fn Reef.is_built_on(self, earlier: Reef) -> Bool {
+  (@sea_level, @year, @supplied) == (earlier.sea_level, earlier.year, earlier.supplied)
+    and @ground.adds_to(earlier.ground, @sea_level, @year)
+}
 
 pub fn Reef.new(bedrock: fn(section.Column) -> Level, sea_level: Level) -> Reef {
   claim result.sea_level == sea_level
@@ -101,7 +109,7 @@ pub fn Reef.lime_in_skeletons(self) -> Int {
 }
 
 pub fn Reef.pass_year(edit self) {
-  claim @year == old @year + 1
+  claim identical(self, Reef { ..old self, year: @year }) and @year == old @year + 1
 
   @year += 1
 }

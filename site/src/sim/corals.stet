@@ -51,6 +51,8 @@ pub fn Corals.settle(
   spot: Spot,
   edit rng: Rng,
 ) -> Bool {
+  claim reef.is_built_on(old reef)
+
   id = reef.settle(kind, footing, spot) else return false
   @sizes.push(0)
   @living.push(Coral { shape: Shape.new(id, kind, spot, lean_at(reef, spot), edit rng) })
@@ -65,7 +67,11 @@ fn lean_at(reef: Reef, spot: Spot) -> F32 {
 }
 
 pub fn Corals.pass_year(edit self, edit reef: Reef, edit rng: Rng) {
+  claim reef.is_built_on(old reef)
+
   for edit coral in @living {
+    invariant reef.is_built_on(old reef)
+
     coral.age += 1
     conditions = reef.conditions_at(coral.shape.crown)
     if coral.fate(conditions, reef.sea_level) is some(fate) {

@@ -33,7 +33,11 @@ pub fn Larvae.pass_year(
   bed: Seabed,
   edit rng: Rng,
 ) {
+  claim reef.is_built_on(old reef)
+
   for edit larva in @adrift {
+    invariant reef.is_built_on(old reef)
+
     larva.swim(reef.sea_level)
     (spot, footing) = larva.move(reef) else continue
     is_free = bed.is_firm_at(spot) and corals.has_room_at(larva.at)

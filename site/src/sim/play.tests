@@ -36,6 +36,11 @@ fn expect_fair_year(before: Reef, after: Reef) {
   }
 }
 
+// The sea begins 35 m above the section's floor.
+fn expect_one_sea(world: World) {
+  expect F64(world.reef.sea_level) == (140.0 + world.sea.meters * 4.0).floor()
+}
+
 fn is_part_of(reef: Reef, spot: Spot, id: Size) -> Bool {
   reef.ground.at(spot) is :skeleton(owner, _, _) and owner == id
 }
@@ -47,11 +52,13 @@ test "however it's played, the world keeps its rules" (seed: u8, game: Game) {
   start = world.reef
   for turn in game {
     if turn.meters is some(meters) { world.move_sea(F64(meters) / 2.0) }
+    expect_one_sea(world)
     world.scatter(vec2(F32(turn.scatter_at.0 % 800), F32(turn.scatter_at.1 % 400)), turn.kind, 20)
     for _ in 0..30 {
       before = world.reef
       world.pass_year(Ocean { trend: turn.trend, lime_per_year: turn.lime })
       expect_fair_year(before, world.reef)
+      expect_one_sea(world)
     }
   }
 

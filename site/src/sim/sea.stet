@@ -33,6 +33,7 @@ pub const cycle_years = 10_200
 
 // `cycle_year` counts only the years that were spent in the ice ages.
 pub type Sea { pub readonly meters: F64 = 0.0, cycle_year: Int = 0 }
+  claim lowest <= @meters <= highest
 
 pub fn Sea.new() -> Sea { Sea {} }
 
@@ -44,12 +45,25 @@ pub fn Sea.level(self) -> Level { to_cells(@meters).to_int_clamped(0, section.he
 
 // Finer than its level, which is in whole cells.
 pub fn Sea.height(self) -> Height {
+  claim never panics
+
   Height(
     (to_cells(@meters) * F64(stands.cell_height)).round().to_int() else panic("the sea has limits")
   )
 }
 
-pub fn Sea.move_to(edit self, meters: F64) { @meters = meters.clamp(lowest, highest) }
+// The gauge shows `meters`, and the surface is drawn at `to_cells(meters)`. The level counts the
+// rows that lie wholly under that, and the height is right to the nearest millimeter.
+pub proof fn measures_agree(sea: Sea) {
+  claim (to_cells(sea.meters) - (35.0 + sea.meters) * 4.0).abs() <= 1e-9
+  claim F64(sea.level()) <= to_cells(sea.meters) < F64(sea.level() + 1)
+  claim (F64(sea.height()) - (35.0 + sea.meters) * 1000.0).abs() <= 0.51
+}
+
+// A NaN would get past `clamp`, and leave the sea nowhere.
+pub fn Sea.move_to(edit self, meters: F64) {
+  if not meters.is_nan() { @meters = meters.clamp(lowest, highest) }
+}
 
 pub fn Sea.pass_year(edit self, trend: Trend) {
   match trend {

@@ -20,3 +20,10 @@ test "a sea that was moved glides back to the ice ages" {
   expect after(100, :ice_ages, from: 30.0) == "22.0"
   expect after(1000, :ice_ages, from: 30.0) == "1.0"
 }
+
+test "the sea stays put if it's sent to a height that isn't a number" {
+  var sea = Sea()
+  sea.move_to(7.0)
+  sea.move_to(F64(-1).sqrt())
+  expect (sea.meters, sea.level(), sea.height()) == (7.0, 168, 42_000)
+}

@@ -55,10 +55,14 @@ pub fn Shape.is_finished(self) -> Bool { @tips.is_empty() and @rim.is_empty() }
 
 // Builds outward by one cell, wherever the reef allows it.
 pub fn Shape.extend(edit self, edit reef: Reef, edit segments: List<Segment>, edit rng: Rng) {
+  claim reef.is_built_on(old reef)
+
   if @is_finished() { return }
   @size += 1
   if @kind == :domed { @add_layer(edit reef) }
   for tip in replace(edit @tips, []) {
+    invariant reef.is_built_on(old reef)
+
     moved = @advance(tip, edit reef) else continue
     reach = F32(moved.length) / F32(moved.full_length)
     segments.push(Segment { colony: u32(@id), from: tip.at, to: moved.at, reach })
@@ -127,10 +131,16 @@ pub fn dome_layer(offset: Vec2, origin: Vec2) -> F32 {
 }
 
 fn Shape.add_layer(edit self, edit reef: Reef) {
+  claim reef.is_built_on(old reef)
+
   var unvisited = replace(edit @rim, [])
   while unvisited.pop() is some(from) {
+    invariant reef.is_built_on(old reef)
+
     var has_room = false
     for to in from.neighbors() {
+      invariant reef.is_built_on(old reef)
+
       is_in_layer = dome_layer(center_of(to) - @origin, @origin) <= F32(@size) + 0.5
       if is_in_layer and @build(edit reef, from, to) { unvisited.push(to) }
       if reef.is_water(to) { has_room = true }

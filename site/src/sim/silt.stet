@@ -49,11 +49,15 @@ pub fn Seabed.is_too_near_edge(self, x: Int, y: Int) -> Bool {
 // A reef that `is_stalling` no longer binds its silt, which then slides with every layer. So the
 // bank keeps pace with the reef's need of new footing.
 pub fn Seabed.pass_year(edit self, edit reef: Reef, is_stalling: Bool) {
+  claim reef.is_built_on(old reef)
+
   if reef.year % years_between_layers != 0 { return }
 
   // The last column gets none, so the bank always ends inside the section.
   rising = List.filled_by(width - 1, x => @gathers_silt(reef, x))
   for x, is_rising in rising {
+    invariant reef.is_built_on(old reef)
+
     if is_rising { @raise(edit reef, x) }
   }
 
@@ -74,6 +78,8 @@ fn Seabed.can_rise(self, reef: Reef, x: Column) -> Bool {
 // beyond any cover. So silt slides down from under the reef's sunlit brink, and coats the whole
 // slope. That brings firm footing out to the face, and ends when the bank has caught up with it.
 fn Seabed.slide(edit self, edit reef: Reef) {
+  claim reef.is_built_on(old reef)
+
   sunlit_fronts = reef.ground.fronts[max(reef.sea_level - lit_depth, 0)..reef.sea_level]
   front = sunlit_fronts.max() else return
   brink = Column.of(front - 1) else return
@@ -81,7 +87,9 @@ fn Seabed.slide(edit self, edit reef: Reef) {
 
   var foot: Int = brink
   while foot + 1 < width - 1 and @level(foot) >= @level(foot + 1) + steepest { foot += 1 }
-  for x in reverse brink + 1..=foot {
+  for x in reverse brink + 1..foot + 1 {
+    invariant reef.is_built_on(old reef)
+
     if @can_rise(reef, x) { @raise(edit reef, x) }
   }
 }

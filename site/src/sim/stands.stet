@@ -10,7 +10,7 @@ pub const cell_height = 1000 / section.cells_per_meter
 const band = 500
 
 // Both lists have an item for each year that has passed, so year 1 is at index 0.
-pub type Stands { heights: List<Height> = [], is_standing: List<Bool> = [] }
+pub type Stands { pub readonly heights: List<Height> = [], is_standing: List<Bool> = [] }
   where heights.size == is_standing.size
   // A year is in a stand just if it is one of 300 in a row whose heights differ by at most half a
   // meter.

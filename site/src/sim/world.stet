@@ -27,6 +27,17 @@ pub type World {
   rng: Rng,
   full_at: Level? = none,
 }
+  // The reef's rules go by the sea that the page shows.
+  claim @reef.sea_level == @sea.level()
+  // Nothing solid ever changes. What's new is under that sea, and bears this year's date.
+  claim every method {
+    @reef.ground.adds_to(old @reef.ground, @sea.level(), @reef.year)
+  }
+  // The sea is measured once a year, and nothing is built between years.
+  claim @stands.heights.size == @reef.year
+  claim every method except [pass_year] {
+    identical(@stands, old @stands) and identical(@reef.ground, old @reef.ground)
+  }
   // A full reef stays full for as long as the sea stays where it is.
   claim every method {
     if old @is_full() and @sea.meters == old @sea.meters { @is_full() }
@@ -47,6 +58,8 @@ pub fn World.new(seed: Int) -> World {
 }
 
 pub fn World.move_sea(edit self, meters: F64) {
+  claim if sea.lowest <= meters <= sea.highest { @sea.meters == meters }
+
   @sea.move_to(meters)
   @reef.move_sea(@sea.level())
   @judge_room()
@@ -74,6 +87,9 @@ fn World.judge_room(edit self) {
 }
 
 pub fn World.pass_year(edit self, ocean: Ocean) {
+  claim @stands.heights == old @stands.heights + [@sea.height()]
+  claim 0 <= @reef.supplied - old @reef.supplied <= ocean.lime_per_year
+
   @reef.pass_year()
   @sea.pass_year(ocean.trend)
   @reef.move_sea(@sea.level())
