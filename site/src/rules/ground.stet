@@ -92,6 +92,19 @@ pub fn Ground.fill(edit self, spot: Spot, cell: Cell) {
   @fronts[spot.y] = max(@fronts[spot.y], spot.x + 1)
 }
 
+// Building never moves a row's front back.
+pub proof fn fronts_only_advance(earlier: Ground, later: Ground, level: Int, year: Int) {
+  require later.adds_to(earlier, level, year)
+
+  claim every y: Row { earlier.fronts[y] <= later.fronts[y] }
+
+  prove every y: Row {
+    if earlier.fronts[y] > 0 { earlier.fronts[y] <= later.fronts[y] }
+  } by {
+    lies_within_outline(later, Spot { x: earlier.fronts[y] - 1, y })
+  }
+}
+
 // The type's first claim, for one spot.
 pub proof fn lies_within_outline(ground: Ground, spot: Spot) {
   claim ground.is_open(spot) or (spot.y < ground.tops[spot.x] and spot.x < ground.fronts[spot.y])

@@ -1,7 +1,8 @@
 // Whether the reef has run out of room at the section's seaward edge, with the sea where it is now.
+import ../rules/ground { Ground }
 import ../rules/kinds { Kind }
 import ../rules/reef { Reef }
-import ../rules/section { Column, Spot, spot_at }
+import ../rules/section { Column, Level, Spot, spot_at }
 import ./silt { Seabed }
 
 // The reef's front is its most seaward point down to this depth, in cells. That leaves out a low
@@ -16,12 +17,17 @@ const colony_span = 24
 const stray_height = 8
 
 pub fn has_run_out(reef: Reef, bed: Seabed, is_alive: Bool) -> Bool {
-  // It never has while its front, in the top 5 m of water, is more than 18 m from the edge.
-  claim not result or any y in max(reef.sea_level - 20, 0)..reef.sea_level {
-    section.width - reef.ground.fronts[y] <= 18 * section.cells_per_meter
-  }
+  claim not result or is_within_18_m(reef.ground, reef.sea_level)
+  claim never panics
 
   is_at_edge(reef, bed) and places_left(reef, bed, is_alive) < colony_span
+}
+
+// Whether the reef's front, in the top 5 m of water, is no more than 18 m from the edge.
+pub spec fn is_within_18_m(ground: Ground, sea_level: Level) -> Bool {
+  any y in max(sea_level - 20, 0)..sea_level {
+    section.width - ground.fronts[y] <= 18 * section.cells_per_meter
+  }
 }
 
 fn is_at_edge(reef: Reef, bed: Seabed) -> Bool {

@@ -1,6 +1,7 @@
 // The whole simulation, which moves a year at a time.
 import random { Rng }
 import shading { Vec2, vec2 }
+import ../rules/ground
 import ../rules/kinds { Kind }
 import ../rules/reef { Reef }
 import ../rules/section { Level }
@@ -38,10 +39,18 @@ pub type World {
   claim every method except [pass_year] {
     identical(@stands, old @stands) and identical(@reef.ground, old @reef.ground)
   }
-  // A full reef stays full for as long as the sea stays where it is.
+  // A full reef stays full for as long as the sea stays in the same row.
   claim every method {
-    if old @is_full() and @sea.meters == old @sea.meters { @is_full() }
+    if old @is_full() and @sea.level() == old @sea.level() { @is_full() }
   }
+  // After any year or move of the sea, it's full just if it has run out of room, or was already
+  // full at this level. Nothing is remembered of any other level.
+  claim every pub method except [scatter] {
+    has_run_out = room.has_run_out(@reef, @bed, @corals.living.size > 0)
+    if has_run_out or old @full_at == @sea.level() { @is_full() } else { @full_at is none }
+  }
+  claim every method except [move_sea, pass_year, judge_room] { @full_at == old @full_at }
+  claim if @full_at is some(level) { room.is_within_18_m(@reef.ground, level) }
 
 pub fn World.new(seed: Int) -> World {
   sea = Sea()
@@ -77,10 +86,22 @@ fn any_kind(edit rng: Rng) -> Kind { Kind.all[rng.below(Kind.all.size)] }
 
 // Whether the reef has grown as far out to sea as the section allows, and has run out of room since
 // the sea came to its present level.
-pub fn World.is_full(self) -> Bool { @full_at == @sea.level() }
+pub fn World.is_full(self) -> Bool {
+  // The edge message never shows while the reef's front is far from the edge.
+  claim not result or room.is_within_18_m(@reef.ground, @sea.level())
+
+  @full_at == @sea.level()
+}
 
 // Ledges come and go on a full reef, so it's judged afresh only when the sea's level changes.
 fn World.judge_room(edit self) {
+  claim identical(self, World { ..old self, full_at: @full_at })
+  claim if old @is_full() or room.has_run_out(@reef, @bed, @corals.living.size > 0) {
+    @is_full()
+  } else {
+    @full_at is none
+  }
+
   if @is_full() { return }
   has_run_out = room.has_run_out(@reef, @bed, not @corals.living.is_empty())
   @full_at = if has_run_out { @sea.level() } else { none }
@@ -99,6 +120,7 @@ pub fn World.pass_year(edit self, ocean: Ocean) {
   @larvae.pass_year(edit @reef, edit @corals, @bed, edit @rng)
   @corals.pass_year(edit @reef, edit @rng)
   @bed.pass_year(edit @reef, @corals.is_stalling())
+  proof ground.fronts_only_advance(old @reef.ground, @reef.ground, @reef.sea_level, @reef.year)
   @judge_room()
 }
 

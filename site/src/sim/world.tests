@@ -174,3 +174,16 @@ test "a flank that's bare, or whose small reef has drowned, isn't full" {
   world.run_for(1)
   expect world.corals.living.is_empty() and not world.is_full()
 }
+
+test "a full reef stays full within a row of cells, and is judged afresh in another" {
+  set_time_limit(3m)
+  var world = World(1)
+  world.move_sea(-10.0)
+  world.run_for(7000)
+  world.move_sea(-9.76)
+  expect world.is_full()
+  world.move_sea(0.0)
+  expect not world.is_full()
+  world.move_sea(-10.0)
+  expect world.is_full()
+}
