@@ -72,6 +72,10 @@ pub fn Ground.is_open(self, spot: Spot) -> Bool {
   @cells[spot.index()] is :open
 }
 
+pub spec fn Ground.is_built_by(self, spot: Spot, colony: Int) -> Bool {
+  @at(spot) is :skeleton(builder, _, _) and builder == colony
+}
+
 // Whether all that differs from `earlier` is open cells that were filled in this year, below this
 // level.
 pub spec fn Ground.adds_to(self, earlier: Ground, level: Int, year: Int) -> Bool {

@@ -2,6 +2,7 @@
 import random { Rng }
 import shading { Vec2 }
 import ../rules/exposure
+import ../rules/ground { Ground }
 import ../rules/kinds { Conditions, Kind }
 import ../rules/reef { Fate, Reef }
 import ../rules/section { Spot }
@@ -24,6 +25,25 @@ pub type Corals {
   pub readonly sizes: List<Int> = [],
   pub readonly living: List<Coral> = [],
   pub readonly segments: List<Segment> = [],
+}
+  // A segment never changes, and is never removed.
+  claim every method { @keeps_segments_of(old self) }
+
+pub spec fn Corals.keeps_segments_of(self, earlier: Corals) -> Bool {
+  @segments.size >= earlier.segments.size
+    and identical(@segments[..earlier.segments.size], earlier.segments[..])
+}
+
+// Whether each segment and each growing tip lies on skeleton that its own colony built.
+pub spec fn Corals.lie_on(self, ground: Ground) -> Bool {
+  (every segment in @segments { segment.lies_on(ground) })
+    and every coral in @living { coral.shape.lies_on(ground) }
+}
+
+pub proof fn building_keeps_them_there(corals: Corals, earlier: Reef, later: Reef) {
+  require corals.lie_on(earlier.ground) and later.is_built_on(earlier)
+
+  claim corals.lie_on(later.ground)
 }
 
 pub fn Corals.new() -> Corals { Corals {} }
@@ -51,7 +71,8 @@ pub fn Corals.settle(
   spot: Spot,
   edit rng: Rng,
 ) -> Bool {
-  claim reef.is_built_on(old reef)
+  proved require @lie_on(reef.ground)
+  claim reef.is_built_on(old reef) and @lie_on(reef.ground)
 
   id = reef.settle(kind, footing, spot) else return false
   @sizes.push(0)
@@ -67,10 +88,11 @@ fn lean_at(reef: Reef, spot: Spot) -> F32 {
 }
 
 pub fn Corals.pass_year(edit self, edit reef: Reef, edit rng: Rng) {
-  claim reef.is_built_on(old reef)
+  proved require @lie_on(reef.ground)
+  claim reef.is_built_on(old reef) and @lie_on(reef.ground)
 
   for edit coral in @living {
-    invariant reef.is_built_on(old reef)
+    invariant reef.is_built_on(old reef) and @lie_on(reef.ground) and @keeps_segments_of(old self)
 
     coral.age += 1
     conditions = reef.conditions_at(coral.shape.crown)

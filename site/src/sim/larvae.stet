@@ -33,10 +33,13 @@ pub fn Larvae.pass_year(
   bed: Seabed,
   edit rng: Rng,
 ) {
-  claim reef.is_built_on(old reef)
+  proved require corals.lie_on(reef.ground)
+  claim reef.is_built_on(old reef) and corals.lie_on(reef.ground)
+  claim corals.keeps_segments_of(old corals)
 
   for edit larva in @adrift {
-    invariant reef.is_built_on(old reef)
+    invariant reef.is_built_on(old reef) and corals.lie_on(reef.ground)
+    invariant corals.keeps_segments_of(old corals)
 
     larva.swim(reef.sea_level)
     (spot, footing) = larva.move(reef) else continue

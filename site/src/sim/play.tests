@@ -5,6 +5,7 @@ import ../rules/kinds { Kind }
 import ../rules/reef { Reef }
 import ../rules/section { Spot }
 import ./sea { Trend }
+import ./shapes { spot_under }
 import ./world { Ocean, World }
 
 data Turn { meters: i8?, trend: Trend, lime: u8, scatter_at: (i16, i16), kind: Kind? }
@@ -36,6 +37,31 @@ fn expect_fair_year(before: Reef, after: Reef) {
   }
 }
 
+// A branch or a plate gets a segment for each cell that it grows into, and keeps its earlier ones.
+fn expect_growth_drawn(before: World, after: World) {
+  (reef, drawn) = (after.reef, before.corals.segments.size)
+  expect after.corals.segments[..drawn] == before.corals.segments
+  grown = reef.history[before.reef.history.size..].filter(
+    spot => reef.ground.at(spot) is :skeleton(id, :branching | :plate, _)
+      and spot != reef.colonies[id].origin
+  )
+  expect after.corals.segments[drawn..].filter_map(segment => spot_under(segment.to)) == grown
+}
+
+// A colony that the simulation had lost track of would never die.
+fn expect_all_tended(world: World) {
+  (reef, corals) = (world.reef, world.corals)
+  expect corals.sizes.size == reef.colonies.size
+  expect corals.living.size == reef.colonies.count(colony => colony.fate is none)
+  for coral in corals.living {
+    colony = reef.colonies[coral.shape.id]
+    expect colony.fate is none and colony.kind == coral.shape.kind
+    expect spot_under(coral.shape.origin) == colony.origin
+    expect is_part_of(reef, coral.shape.crown, coral.shape.id)
+    expect corals.sizes[coral.shape.id] == coral.shape.size
+  }
+}
+
 // The sea begins 35 m above the section's floor.
 fn expect_one_sea(world: World) {
   expect F64(world.reef.sea_level) == (140.0 + world.sea.meters * 4.0).floor()
@@ -55,9 +81,11 @@ test "however it's played, the world keeps its rules" (seed: u8, game: Game) {
     expect_one_sea(world)
     world.scatter(vec2(F32(turn.scatter_at.0 % 800), F32(turn.scatter_at.1 % 400)), turn.kind, 20)
     for _ in 0..30 {
-      before = world.reef
+      before = world
       world.pass_year(Ocean { trend: turn.trend, lime_per_year: turn.lime })
-      expect_fair_year(before, world.reef)
+      expect_fair_year(before.reef, world.reef)
+      expect_growth_drawn(before, world)
+      expect_all_tended(world)
       expect_one_sea(world)
     }
   }

@@ -3,6 +3,7 @@
 import math { pi }
 import random { Rng }
 import shading { Vec2, direction, sin, vec2 }
+import ../rules/ground { Ground }
 import ../rules/kinds { Kind }
 import ../rules/reef { Reef }
 import ../rules/section { Spot }
@@ -13,8 +14,18 @@ const up = F32(pi) / 2
 // the grid, so that it can be drawn smoothly. `reach` is how far along its limb it is, from 0 to 1.
 pub data Segment { colony: u32, from: Vec2, to: Vec2, reach: F32 }
 
+// Whether its ends are in two cells that touch, both of which its own colony built.
+pub spec fn Segment.lies_on(self, ground: Ground) -> Bool {
+  spot_under(@from) is some(start)
+    and spot_under(@to) is some(end)
+    and start.touches(end)
+    and ground.is_built_by(start, @colony)
+    and ground.is_built_by(end, @colony)
+}
+
 // The growing end of a branch or a plate. It has grown `length` of the `full_length` that it may.
-data Tip { spot: Spot, at: Vec2, heading: F32, length: Int = 0, full_length: Int, fork_in: Int }
+type Tip { spot: Spot, at: Vec2, heading: F32, length: Int = 0, full_length: Int, fork_in: Int }
+  claim spot_under(@at) == @spot
 
 // A colony's growing parts. `size` is how far it has spread from its origin. A dome grows from
 // the cells of its `rim`, and the other kinds from their `tips`.
@@ -30,6 +41,11 @@ pub type Shape {
   rim: List<Spot>,
 }
 
+// Whether each of its tips is in a cell that this colony built.
+pub spec fn Shape.lies_on(self, ground: Ground) -> Bool {
+  every tip in @tips { ground.is_built_by(tip.spot, @id) }
+}
+
 pub fn center_of(spot: Spot) -> Vec2 { vec2(F32(spot.x), F32(spot.y)) + 0.5 }
 
 pub fn spot_under(at: Vec2) -> Spot? {
@@ -38,6 +54,9 @@ pub fn spot_under(at: Vec2) -> Spot? {
 
 // `lean` points away from the surface that the larva settled on.
 pub fn Shape.new(id: Size, kind: Kind, spot: Spot, lean: F32, edit rng: Rng) -> Shape {
+  claim result.id == id
+  claim every tip in result.tips { tip.spot == spot }
+
   origin = center_of(spot)
   (full_size, headings): (Int, List<F32>) = match kind {
     :branching => (rng.between(11, 20), [lean - 0.8, lean, lean + 0.8])
@@ -55,17 +74,28 @@ pub fn Shape.is_finished(self) -> Bool { @tips.is_empty() and @rim.is_empty() }
 
 // Builds outward by one cell, wherever the reef allows it.
 pub fn Shape.extend(edit self, edit reef: Reef, edit segments: List<Segment>, edit rng: Rng) {
-  claim reef.is_built_on(old reef)
+  proved require @lies_on(reef.ground)
+  claim reef.is_built_on(old reef) and @lies_on(reef.ground)
+  claim segments.size >= old segments.size
+    and identical(segments[..old segments.size], (old segments)[..])
+  claim every k in old segments.size..segments.size { segments[k].lies_on(reef.ground) }
 
   if @is_finished() { return }
   @size += 1
   if @kind == :domed { @add_layer(edit reef) }
   for tip in replace(edit @tips, []) {
-    invariant reef.is_built_on(old reef)
+    invariant reef.is_built_on(old reef) and @id == old @id and @lies_on(reef.ground)
+    invariant segments.size >= old segments.size
+      and identical(segments[..old segments.size], (old segments)[..])
+    invariant every k in old segments.size..segments.size { segments[k].lies_on(reef.ground) }
 
     moved = @advance(tip, edit reef) else continue
+    prove every k in old segments.size..segments.size { segments[k].lies_on(reef.ground) }
+    prove reef.ground.is_built_by(tip.spot, @id)
+    prove spot_under(tip.at) == tip.spot and spot_under(moved.at) == moved.spot
     reach = F32(moved.length) / F32(moved.full_length)
     segments.push(Segment { colony: u32(@id), from: tip.at, to: moved.at, reach })
+    prove segments[segments.size - 1].lies_on(reef.ground)
     if moved.length >= moved.full_length { continue }
     @tips.append(
       if @kind == :plate {
@@ -87,6 +117,12 @@ fn Shape.build(edit self, edit reef: Reef, from: Spot, to: Spot) -> Bool {
 
 // Moves a tip into the next cell along its heading. Returns none if it can't build there.
 fn Shape.advance(edit self, tip: Tip, edit reef: Reef) -> Tip? {
+  proved require reef.ground.is_built_by(tip.spot, @id)
+  claim reef.is_built_on(old reef) and @id == old @id and identical(@tips, old @tips)
+  claim if result is some(moved) {
+    tip.spot.touches(moved.spot) and reef.ground.is_built_by(moved.spot, @id)
+  }
+
   forward = direction(tip.heading)
   at = tip.at + forward / forward.max_abs_component()
   spot = try spot_under(at)
@@ -96,6 +132,8 @@ fn Shape.advance(edit self, tip: Tip, edit reef: Reef) -> Tip? {
 
 // A branch wanders toward open water and the light, and forks every few cells.
 fn spread_branch(tip: Tip, lean: F32, edit rng: Rng) -> List<Tip> {
+  claim every next in result { next.spot == tip.spot }
+
   heading = shading.mix(tip.heading, (lean + up) / 2, 0.09) + F32(rng.normal()) * 0.08
   if tip.fork_in > 0 { return [Tip { ..tip, heading }] }
   [
@@ -106,6 +144,8 @@ fn spread_branch(tip: Tip, lean: F32, edit rng: Rng) -> List<Tip> {
 
 // A plate flattens out to catch the light, and now and then starts another tier above itself.
 fn spread_plate(tip: Tip, edit rng: Rng) -> List<Tip> {
+  claim every next in result { next.spot == tip.spot }
+
   side = shading.sign(tip.heading - up)
   flattening: F32 = if tip.length < 3 { 0.1 } else { 0.7 }
   heading = shading.mix(tip.heading, up + side * 1.5, flattening) + F32(rng.normal()) * 0.03
@@ -132,6 +172,7 @@ pub fn dome_layer(offset: Vec2, origin: Vec2) -> F32 {
 
 fn Shape.add_layer(edit self, edit reef: Reef) {
   claim reef.is_built_on(old reef)
+  claim @id == old @id and identical(@tips, old @tips)
 
   var unvisited = replace(edit @rim, [])
   while unvisited.pop() is some(from) {

@@ -39,6 +39,9 @@ pub type World {
   claim every method except [pass_year] {
     identical(@stands, old @stands) and identical(@reef.ground, old @reef.ground)
   }
+  // Each segment that's drawn lies on skeleton of its own colony, and never changes.
+  claim @corals.lie_on(@reef.ground)
+  claim every method { @corals.keeps_segments_of(old @corals) }
   // A full reef stays full for as long as the sea stays in the same row.
   claim every method {
     if old @is_full() and @sea.level() == old @sea.level() { @is_full() }
@@ -119,7 +122,9 @@ pub fn World.pass_year(edit self, ocean: Ocean) {
   if ocean.spawning { @spawn() }
   @larvae.pass_year(edit @reef, edit @corals, @bed, edit @rng)
   @corals.pass_year(edit @reef, edit @rng)
+  spec before_silt = @reef
   @bed.pass_year(edit @reef, @corals.is_stalling())
+  proof corals.building_keeps_them_there(@corals, before_silt, @reef)
   proof ground.fronts_only_advance(old @reef.ground, @reef.ground, @reef.sea_level, @reef.year)
   @judge_room()
 }
