@@ -17,11 +17,15 @@ The flank of a volcanic island, cut away and seen from the side. Coral larvae se
 
 Nothing is saved. Corals and fish are drawn larger than life, and larvae drift for centuries, so that they can be seen.
 
-## Terraces
+## Lagoons, drowned reefs and terraces
 
+Each is judged by the top of the ground, which in each column is the highest solid cell within 75 cm to either side. That bridges the gaps between branches, so a lone ledge counts as 1.5 m wider than its cells, and a basin as 1.5 m narrower.
+
+- A **lagoon** is a stretch at least 12.5 m wide, under 2 m of water or more, which less than a quarter of each wave reaches. Its floor may be coral, silt or rock.
+- A **drowned reef** is a stretch at least 7.5 m wide, whose top is dead coral under 18 m of water or more, and which isn't sheltered enough to be a lagoon. It doesn't matter what the coral died of.
 - A **stand** is 300 years or more in which the sea stays within a band half a meter high, however it got there. The sea is measured once a year, so moving it away and back while paused doesn't end one.
-- A **terrace** is a flat of dry reef, at least 4.5 m wide and more than 2 m above the sea, whose top was built during a stand, within 1 m of the surface.
-- Terraces within 1 m of the same height share one label, on the widest.
+- A **terrace** is a flat of dry reef, at least 4.5 m wide and more than 2 m above the sea, whose top was built during a stand, within 1 m of the surface. It's flat for as long as it stays within 25 cm of the height of its landward end.
+- Each label stands in the middle of what it names. Terraces within 1 m of the same height share one label, on the widest.
 
 ## A held sea
 

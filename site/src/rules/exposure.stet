@@ -172,6 +172,24 @@ pub proof fn a_barrier_stops_the_surf(ground: Ground, sea_level: Level, spot: Sp
   sum_bounds(range_list(0, 28), depth => wave_in(ground, sea_level - 1 - depth, spot.x), 0, 0)
 }
 
+// Three quarters of a wave can only be stopped by something that comes within 1.5 m of the surface.
+pub proof fn calm_needs_a_barrier(ground: Ground, sea_level: Level, x: Column) {
+  require 7 <= sea_level and open_sea(ground, sea_level, x) < 25
+
+  claim any y in sea_level - 7..sea_level { ground.fronts[y] > x }
+
+  if every y in sea_level - 7..sea_level { ground.fronts[y] <= x } {
+    range_list_join(0, 7, 28)
+    sum_join(
+      range_list(0, 7),
+      range_list(7, 28),
+      depth => wave_in(ground, sea_level - 1 - depth, x),
+    )
+    sum_bounds(range_list(0, 7), depth => wave_in(ground, sea_level - 1 - depth, x), 44, 44)
+    sum_bounds(range_list(7, 28), depth => wave_in(ground, sea_level - 1 - depth, x), 0, 44)
+  }
+}
+
 // No light gets under a roof that reaches 1 m to each side, if there's a wall to seaward too.
 pub proof fn a_roof_stops_the_light(ground: Ground, sea_level: Level, spot: Spot) {
   require 4 <= spot.x < section.width - 4 and ground.fronts[spot.y] > spot.x + 4

@@ -1,5 +1,6 @@
 // Finds the shapes in the reef that a geologist would name.
 import ../rules/exposure
+import ../rules/ground
 import ../rules/reef { Reef }
 import ../rules/section { Column, Spot, width }
 import ./stands { Stands, cell_height }
@@ -22,15 +23,29 @@ pub fn survey(reef: Reef, stands: Stands) -> List<Sighting> {
     sighting.landform != :terrace or sea_stood_at(stands, sighting.y)
   }
 
+  // Each label is true, and no two terraces' are within 1 m of the same height.
+  claim every sighting in result { sighting.is_true_of(reef, stands) }
+  claim every i, a in result {
+    every b in result[..i] {
+      a.landform != :terrace or b.landform != :terrace or (a.y - b.y).abs() > 4
+    }
+  }
+
   peaks = List.filled_by(width, x => peak_near(reef, x))
   var sightings = List<Sighting>(), flats = List<Flat>(), start = 0
   while start < width {
     invariant every flat in flats { sea_stood_at(stands, flat.terrace.y) }
+    invariant every flat in flats { flat.terrace.is_true_of(reef, stands) }
+    invariant every other in sightings {
+      other.landform != :terrace and other.is_true_of(reef, stands)
+    }
 
     found = landform_at(reef, stands, peaks[start])
     var end = start + 1
     while end < width and landform_at(reef, stands, peaks[end]) == found {
       invariant every x in start..end { landform_at(reef, stands, peaks[x]) == found }
+      invariant found != :terrace
+        or every x in start..end { (peaks[x].y - peaks[start].y).abs() <= 1 }
 
       if found == :terrace and (peaks[end].y - peaks[start].y).abs() > 1 { break }
       end += 1
@@ -39,6 +54,7 @@ pub fn survey(reef: Reef, stands: Stands) -> List<Sighting> {
     if found is some(landform) and end - start >= landform.least_width {
       x = (start + end) / 2
       sighting = Sighting { landform, x, y: peaks[x].y + 1 }
+      prove sighting.is_true_of(reef, stands)
       if landform == :terrace {
         flats.push(Flat { terrace: sighting, columns: end - start })
       } else {
@@ -78,6 +94,11 @@ fn widest_at_each_height(flats: [Flat]) -> List<Sighting> {
 
 // The highest solid cell within a few columns, which bridges the gaps between branches.
 fn peak_near(reef: Reef, x: Column) -> Spot {
+  spec tops = reef.ground.tops
+  claim (result.x - x).abs() <= 3 and result.y + 1 == max(tops[result.x], 1)
+  claim every other: Column { (other - x).abs() > 3 or tops[other] <= tops[result.x] }
+  claim never panics
+
   var highest = x
   for other in max(x - 3, 0)..min(x + 4, width) {
     if reef.ground.tops[other] > reef.ground.tops[highest] { highest = other }
@@ -87,6 +108,10 @@ fn peak_near(reef: Reef, x: Column) -> Spot {
 }
 
 fn landform_at(reef: Reef, stands: Stands, peak: Spot) -> Landform? {
+  claim (result == :lagoon) == is_lagoon_floor(reef, peak)
+  claim (result == :drowned_reef) == is_drowned(reef, peak)
+  claim (result == :terrace) == is_terrace_top(reef, stands, peak)
+
   depth = reef.sea_level - 1 - peak.y
   if depth >= 8 and exposure.open_sea(reef.ground, reef.sea_level, peak.x) < 25 { return :lagoon }
   :skeleton(colony, _, year) = reef.ground.at(peak) else return none
@@ -98,4 +123,75 @@ fn landform_at(reef: Reef, stands: Stands, peak: Spot) -> Landform? {
 fn was_at_a_stand(stands: Stands, spot: Spot, year: Int) -> Bool {
   surface = stands.height_in(year) else return false
   0 <= Int(surface) - (spot.y + 1) * cell_height <= 1000
+}
+
+// ## What each label means
+
+// It lies 2 m or more down, where less than a quarter of each wave arrives.
+spec fn is_lagoon_floor(reef: Reef, peak: Spot) -> Bool {
+  peak.y + 1 <= reef.sea_level - 2 * 4
+    and exposure.open_sea(reef.ground, reef.sea_level, peak.x) < 25
+}
+
+// It's dead coral, 18 m or more down, and not in a lagoon.
+spec fn is_drowned(reef: Reef, peak: Spot) -> Bool {
+  reef.ground.at(peak) is :skeleton(id, _, _)
+    and id < reef.colonies.size
+    and reef.colonies[id].fate is not none
+    and peak.y + 1 <= reef.sea_level - 18 * 4
+    and not is_lagoon_floor(reef, peak)
+}
+
+// It's coral more than 2 m above the sea, built in a year of a stand and within 1 m of the surface.
+spec fn is_terrace_top(reef: Reef, stands: Stands, peak: Spot) -> Bool {
+  reef.ground.at(peak) is :skeleton(_, _, year)
+    and peak.y + 1 > reef.sea_level + 2 * 4
+    and stands.height_in(year) is some(sea)
+    and 0 <= sea - (peak.y + 1) * 250 <= 1000
+}
+
+spec fn Landform.lies_at(self, reef: Reef, stands: Stands, x: Int) -> Bool {
+  0 <= x < width and match self {
+    :lagoon => is_lagoon_floor(reef, peak_near(reef, x))
+    :drowned_reef => is_drowned(reef, peak_near(reef, x))
+    :terrace => is_terrace_top(reef, stands, peak_near(reef, x))
+  }
+}
+
+// A lagoon is at least 12.5 m wide, a drowned reef 7.5 m and a terrace 4.5 m.
+spec fn Landform.half_width(self) -> Int {
+  match self {
+    :lagoon => 25
+    :drowned_reef => 15
+    :terrace => 9
+  }
+}
+
+// The label stands on the ground, in the middle of enough of what it names. All that much of a
+// terrace is within half a meter of its label's height.
+spec fn Sighting.is_true_of(self, reef: Reef, stands: Stands) -> Bool {
+  @y == peak_near(reef, @x).y + 1
+    and every x in @x - @landform.half_width()..@x + @landform.half_width() {
+      @landform.lies_at(reef, stands, x)
+        and (@landform != :terrace or (peak_near(reef, x).y + 1 - @y).abs() <= 2)
+    }
+}
+
+// Open sea is never called a lagoon. Something to seaward comes within 1.5 m of the surface.
+pub proof fn a_lagoon_lies_behind_a_barrier(reef: Reef, stands: Stands, label: Sighting) {
+  require label.landform == :lagoon and label.is_true_of(reef, stands)
+
+  claim any x in label.x + 1..width { reef.ground.tops[x] >= reef.sea_level - 6 }
+
+  peak = peak_near(reef, label.x)
+  prove Landform.lagoon.lies_at(reef, stands, label.x)
+  exposure.calm_needs_a_barrier(reef.ground, reef.sea_level, peak.x)
+  prove every y in reef.sea_level - 7..reef.sea_level {
+    front = reef.ground.fronts[y]
+    if front > peak.x { reef.ground.tops[front - 1] > y }
+  } by {
+    if reef.ground.fronts[y] > 0 {
+      ground.lies_within_outline(reef.ground, Spot { x: reef.ground.fronts[y] - 1, y })
+    }
+  }
 }

@@ -8,13 +8,68 @@ fn landforms_in(edit world: World, year: Int) -> List<Landform> {
 
 test "a bare flank has no landforms, wherever the sea stands" {
   var world = World(1)
-  world.move_sea(each(-15.0, 0.0, 45.0))
+  world.move_sea(F64(each(-60..=180)) / 4.0)
   expect survey(world.reef, world.stands).is_empty()
 }
 
 test "a lagoon is found in the middle of the water behind a barrier" {
   reef = Reef.new(x => if x < 100 or 300 <= x < 350 { 100 } else { 60 }, 100)
   expect survey(reef, Stands()) == [Sighting { landform: :lagoon, x: 200, y: 60 }]
+}
+
+// A basin that's `columns` wide and `depth` cells deep, behind a barrier whose top is `sunk` cells
+// under the surface.
+fn has_lagoon(columns: Int, depth: Int, sunk: Int) -> Bool {
+  reef = Reef.new(
+    x => if x < 100 {
+      100
+    } else if x < 100 + columns {
+      100 - depth
+    } else if x < 400 {
+      100 - sunk
+    } else {
+      1
+    },
+    100,
+  )
+
+  survey(reef, Stands()).any(found => found.landform == :lagoon)
+}
+
+// The three columns at each side of a basin go with its banks.
+test has_lagoon {
+  56, 8, 0  => true
+  55, 8, 0  => false
+  56, 7, 0  => false
+  56, 40, 6 => true
+  56, 40, 7 => false
+}
+
+// A crust of coral, with the sea `depth` cells above its top. Returns its labels.
+fn sunken_crust(columns: Int, depth: Int, is_alive: Bool = false) -> List<Sighting> {
+  var reef = Reef.new(_ => 9, 55)
+  reef.supply(1000)
+  expect reef.settle(:domed, Spot { x: 100, y: 8 }, Spot { x: 100, y: 9 }) == 0
+  for x in 101..100 + columns { expect reef.grow(Spot { x: x - 1, y: 9 }, Spot { x, y: 9 }) }
+  if not is_alive { reef.end_colony(0, :darkened) }
+  reef.move_sea(10 + depth)
+  survey(reef, Stands())
+}
+
+test "a drowned reef is dead, at least 18 m down, and wide enough" {
+  expect sunken_crust(24, 72) == [Sighting { landform: :drowned_reef, x: 112, y: 10 }]
+  expect sunken_crust(23, 72) == [] and sunken_crust(24, 71) == []
+  expect sunken_crust(24, 72, is_alive: true) == []
+}
+
+test "a sea that never moves leaves no lagoon, drowned reef or terrace" {
+  set_time_limit(5m)
+  var world = World(each(1..=3))
+  world.move_sea(each(-15.0, 0.0, 30.0))
+  for _ in 0..40 {
+    run(edit world, 100, :steady)
+    expect survey(world.reef, world.stands) == []
+  }
 }
 
 test "the ice ages make a lagoon, then a drowned reef, and then terraces" {
