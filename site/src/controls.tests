@@ -119,6 +119,14 @@ test "a reef is labeled as drowned after a flood, and as a terrace after a fall"
   expect 230.0 < label.x < 350.0 and 205.0 < label.y + label.height < 230.0
 }
 
+test "the first ice age's slow rise leaves a labeled lagoon" {
+  set_time_limit(5m)
+  tab = open_reef()
+  tab.click("Fast")
+  wait(23s)
+  expect tab.texts(css(".landform")).has("Lagoon")
+}
+
 test "three holds of the sea leave a label at each height" {
   set_time_limit(5m)
   tab = open_reef()

@@ -5,6 +5,8 @@ import ../rules/reef { Reef }
 import ../rules/section { Column, Spot, width }
 import ./stands { Stands, cell_height }
 
+part proofs/landforms
+
 // A landform has to be `least_width` columns wide to be worth naming.
 pub table Landform | label: Str     | least_width: Int {
   lagoon           | "Lagoon"       | 50
@@ -31,6 +33,8 @@ pub fn survey(reef: Reef, stands: Stands) -> List<Sighting> {
     }
   }
 
+  claim misses_none(reef, stands, result)
+
   peaks = List.filled_by(width, x => peak_near(reef, x))
   var sightings = List<Sighting>(), flats = List<Flat>(), start = 0
   while start < width {
@@ -39,6 +43,9 @@ pub fn survey(reef: Reef, stands: Stands) -> List<Sighting> {
     invariant every other in sightings {
       other.landform != :terrace and other.is_true_of(reef, stands)
     }
+
+    invariant has_stretches_before(start, reef, stands, sightings)
+    invariant has_flats_before(start, reef, stands, flats)
 
     found = landform_at(reef, stands, peaks[start])
     var end = start + 1
@@ -49,6 +56,14 @@ pub fn survey(reef: Reef, stands: Stands) -> List<Sighting> {
 
       if found == :terrace and (peaks[end].y - peaks[start].y).abs() > 1 { break }
       end += 1
+    }
+
+    prove every landform: Landform {
+      every first in start..end {
+        if landform.stretches_from(reef, stands, first) {
+          found == landform and end >= first + 2 * landform.half_width()
+        }
+      }
     }
 
     if found is some(landform) and end - start >= landform.least_width {
@@ -65,7 +80,9 @@ pub fn survey(reef: Reef, stands: Stands) -> List<Sighting> {
     start = end
   }
 
-  sightings + widest_at_each_height(flats)
+  terraces = widest_at_each_height(flats)
+  proof sharing_labels_loses_none(reef, stands, sightings, flats, terraces)
+  sightings + terraces
 }
 
 // Whether the sea has been at a stand no more than 1 m above this level.
@@ -82,14 +99,32 @@ fn widest_at_each_height(flats: [Flat]) -> List<Sighting> {
     every j in 0..i { (result[i].y - result[j].y).abs() > 4 }
   }
 
+  // A flat only loses its label to one that's at least as wide.
+  claim every flat in flats { is_covered(flat, flats, result) }
+
+  widest_first = flats.sorted_by(flat => -flat.columns)
   var labeled = List<Sighting>()
-  for flat in flats.sorted_by(flat => -flat.columns) {
+  for at, flat in widest_first {
+    invariant every label in labeled {
+      any done in widest_first[..at] { done.terrace == label }
+    }
+
+    invariant every done in widest_first[..at] { is_covered(done, flats, labeled) }
+
     if labeled.all(wider => (wider.y - flat.terrace.y).abs() > section.cells_per_meter) {
       labeled.push(flat.terrace)
     }
   }
 
   labeled
+}
+
+spec fn is_covered(flat: Flat, flats: [Flat], labeled: [Sighting]) -> Bool {
+  any wider in flats {
+    labeled.has(wider.terrace)
+      and wider.columns >= flat.columns
+      and (wider.terrace.y - flat.terrace.y).abs() <= 4
+  }
 }
 
 // The highest solid cell within a few columns, which bridges the gaps between branches.
@@ -175,6 +210,35 @@ spec fn Sighting.is_true_of(self, reef: Reef, stands: Stands) -> Bool {
       @landform.lies_at(reef, stands, x)
         and (@landform != :terrace or (peak_near(reef, x).y + 1 - @y).abs() <= 2)
     }
+}
+
+// Whatever is wide enough to name has a label.
+spec fn misses_none(reef: Reef, stands: Stands, labels: [Sighting]) -> Bool {
+  every landform: Landform {
+    every first in 0..width {
+      if landform.stretches_from(reef, stands, first) {
+        any label in labels {
+          label.landform == landform and label.names(reef, stands, first)
+        }
+      }
+    }
+  }
+}
+
+// Whether there's enough of it to name, from this column on. For a terrace, this asks for level
+// ground, since the survey may split one that's uneven into parts that are too narrow.
+spec fn Landform.stretches_from(self, reef: Reef, stands: Stands, first: Column) -> Bool {
+  every x in first..first + 2 * @half_width() {
+    @lies_at(reef, stands, x)
+      and (self != :terrace or peak_near(reef, x).y == peak_near(reef, first).y)
+  }
+}
+
+// Whether this label is on the same stretch as a column. A terrace's may be on another, whose
+// height is within 1.5 m.
+spec fn Sighting.names(self, reef: Reef, stands: Stands, column: Column) -> Bool {
+  if @landform == :terrace { return (peak_near(reef, column).y + 1 - @y).abs() <= 6 }
+  every x in min(@x, column)..=max(@x, column) { @landform.lies_at(reef, stands, x) }
 }
 
 // Open sea is never called a lagoon. Something to seaward comes within 1.5 m of the surface.

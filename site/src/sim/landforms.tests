@@ -17,6 +17,12 @@ test "a lagoon is found in the middle of the water behind a barrier" {
   expect survey(reef, Stands()) == [Sighting { landform: :lagoon, x: 200, y: 60 }]
 }
 
+test "two basins get a label each" {
+  reef = Reef.new(x => if x < 100 or 180 <= x < 190 or 300 <= x < 350 { 100 } else { 60 }, 100)
+  expect survey(reef, Stands()).map(found => (found.landform, Int(found.x)))
+    == [(:lagoon, 140), (:lagoon, 245)]
+}
+
 // A basin that's `columns` wide and `depth` cells deep, behind a barrier whose top is `sunk` cells
 // under the surface.
 fn has_lagoon(columns: Int, depth: Int, sunk: Int) -> Bool {
