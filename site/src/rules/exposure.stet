@@ -42,9 +42,7 @@ fn open_sky(ground: Ground, spot: Spot) -> Percent {
 
   slant = if ground.tops[spot.x] > spot.y + 1 { 0 } else { 3 }
   var open = 0
-  for offset in -sky_reach..sky_reach + 1 {
-    invariant open == range_list(-4, offset).sum(done => sky_through(ground, spot, done))
-
+  for offset in -sky_reach..=sky_reach {
     top = ground.tops.get(spot.x + offset) else 0
     if top <= spot.y + 1 + slant * offset.abs() { open += 1 }
   }
@@ -168,8 +166,6 @@ pub proof fn a_barrier_stops_the_surf(ground: Ground, sea_level: Level, spot: Sp
   require every y in sea_level - 28..sea_level { ground.fronts[y] >= spot.x + 44 }
 
   claim conditions_at(ground, sea_level, spot).surf == 0
-
-  sum_bounds(range_list(0, 28), depth => wave_in(ground, sea_level - 1 - depth, spot.x), 0, 0)
 }
 
 // Three quarters of a wave can only be stopped by something that comes within 1.5 m of the surface.
@@ -179,12 +175,6 @@ pub proof fn calm_needs_a_barrier(ground: Ground, sea_level: Level, x: Column) {
   claim any y in sea_level - 7..sea_level { ground.fronts[y] > x }
 
   if every y in sea_level - 7..sea_level { ground.fronts[y] <= x } {
-    range_list_join(0, 7, 28)
-    sum_join(
-      range_list(0, 7),
-      range_list(7, 28),
-      depth => wave_in(ground, sea_level - 1 - depth, x),
-    )
     sum_bounds(range_list(0, 7), depth => wave_in(ground, sea_level - 1 - depth, x), 44, 44)
     sum_bounds(range_list(7, 28), depth => wave_in(ground, sea_level - 1 - depth, x), 0, 44)
   }

@@ -52,8 +52,6 @@ pub fn Ground.new(bedrock: fn(Column) -> Level) -> Ground {
   }
 
   for x in 0..width {
-    invariant ground.lime() == 0
-
     for y in 0..bedrock(x) {
       invariant ground.lime() == 0
 

@@ -1,6 +1,5 @@
 // Finds the shapes in the reef that a geologist would name.
 import ../rules/exposure
-import ../rules/ground
 import ../rules/reef { Reef }
 import ../rules/section { Column, Spot, width }
 import ./stands { Stands, cell_height }
@@ -38,26 +37,25 @@ pub fn survey(reef: Reef, stands: Stands) -> List<Sighting> {
   peaks = List.filled_by(width, x => peak_near(reef, x))
   var sightings = List<Sighting>(), flats = List<Flat>(), start = 0
   while start < width {
-    invariant every flat in flats { sea_stood_at(stands, flat.terrace.y) }
     invariant every flat in flats { flat.terrace.is_true_of(reef, stands) }
     invariant every other in sightings {
       other.landform != :terrace and other.is_true_of(reef, stands)
     }
 
+    // Nothing to landward has been missed.
     invariant has_stretches_before(start, reef, stands, sightings)
-    invariant has_flats_before(start, reef, stands, flats)
+      and has_flats_before(start, reef, stands, flats)
 
     found = landform_at(reef, stands, peaks[start])
     var end = start + 1
     while end < width and landform_at(reef, stands, peaks[end]) == found {
       invariant every x in start..end { landform_at(reef, stands, peaks[x]) == found }
-      invariant found != :terrace
-        or every x in start..end { (peaks[x].y - peaks[start].y).abs() <= 1 }
 
       if found == :terrace and (peaks[end].y - peaks[start].y).abs() > 1 { break }
       end += 1
     }
 
+    // Anything wide enough that begins in this stretch ends in it too.
     prove every landform: Landform {
       every first in start..end {
         if landform.stretches_from(reef, stands, first) {
@@ -248,14 +246,9 @@ pub proof fn a_lagoon_lies_behind_a_barrier(reef: Reef, stands: Stands, label: S
   claim any x in label.x + 1..width { reef.ground.tops[x] >= reef.sea_level - 6 }
 
   peak = peak_near(reef, label.x)
-  prove Landform.lagoon.lies_at(reef, stands, label.x)
   exposure.calm_needs_a_barrier(reef.ground, reef.sea_level, peak.x)
   prove every y in reef.sea_level - 7..reef.sea_level {
     front = reef.ground.fronts[y]
     if front > peak.x { reef.ground.tops[front - 1] > y }
-  } by {
-    if reef.ground.fronts[y] > 0 {
-      ground.lies_within_outline(reef.ground, Spot { x: reef.ground.fronts[y] - 1, y })
-    }
   }
 }

@@ -38,9 +38,6 @@ pub fn Larvae.pass_year(
   claim corals.keeps_segments_of(old corals)
 
   for edit larva in @adrift {
-    invariant reef.is_built_on(old reef) and corals.lie_on(reef.ground)
-    invariant corals.keeps_segments_of(old corals)
-
     larva.swim(reef.sea_level)
     (spot, footing) = larva.move(reef) else continue
     is_free = bed.is_firm_at(spot) and corals.has_room_at(larva.at)

@@ -84,15 +84,10 @@ pub fn Shape.extend(edit self, edit reef: Reef, edit segments: List<Segment>, ed
   @size += 1
   if @kind == :domed { @add_layer(edit reef) }
   for tip in replace(edit @tips, []) {
-    invariant reef.is_built_on(old reef) and @id == old @id and @lies_on(reef.ground)
-    invariant segments.size >= old segments.size
-      and identical(segments[..old segments.size], (old segments)[..])
     invariant every k in old segments.size..segments.size { segments[k].lies_on(reef.ground) }
 
     moved = @advance(tip, edit reef) else continue
-    prove every k in old segments.size..segments.size { segments[k].lies_on(reef.ground) }
     prove reef.ground.is_built_by(tip.spot, @id)
-    prove spot_under(tip.at) == tip.spot and spot_under(moved.at) == moved.spot
     reach = F32(moved.length) / F32(moved.full_length)
     segments.push(Segment { colony: u32(@id), from: tip.at, to: moved.at, reach })
     prove segments[segments.size - 1].lies_on(reef.ground)
@@ -180,8 +175,6 @@ fn Shape.add_layer(edit self, edit reef: Reef) {
 
     var has_room = false
     for to in from.neighbors() {
-      invariant reef.is_built_on(old reef)
-
       is_in_layer = dome_layer(center_of(to) - @origin, @origin) <= F32(@size) + 0.5
       if is_in_layer and @build(edit reef, from, to) { unvisited.push(to) }
       if reef.is_water(to) { has_room = true }

@@ -56,8 +56,6 @@ pub fn Seabed.pass_year(edit self, edit reef: Reef, is_stalling: Bool) {
   // The last column gets none, so the bank always ends inside the section.
   rising = List.filled_by(width - 1, x => @gathers_silt(reef, x))
   for x, is_rising in rising {
-    invariant reef.is_built_on(old reef)
-
     if is_rising { @raise(edit reef, x) }
   }
 
@@ -87,9 +85,7 @@ fn Seabed.slide(edit self, edit reef: Reef) {
 
   var foot: Int = brink
   while foot + 1 < width - 1 and @level(foot) >= @level(foot + 1) + steepest { foot += 1 }
-  for x in reverse brink + 1..foot + 1 {
-    invariant reef.is_built_on(old reef)
-
+  for x in reverse brink + 1..=foot {
     if @can_rise(reef, x) { @raise(edit reef, x) }
   }
 }

@@ -25,8 +25,6 @@ proof fn more_above_is_darker(less: Ground, more: Ground, sea_level: Level, spot
     offset => sky_through(more, spot, offset),
     offset => sky_through(less, spot, offset),
   )
-  prove open_sky(more, spot) <= open_sky(less, spot)
-  prove rows_open_to_sea(more, spot) <= rows_open_to_sea(less, spot)
 }
 
 proof fn more_to_seaward_is_calmer(less: Ground, more: Ground, sea_level: Level, spot: Spot) {
@@ -51,5 +49,4 @@ proof fn more_to_seaward_is_calmer(less: Ground, more: Ground, sea_level: Level,
     depth => wave_in(more, sea_level - 1 - depth, spot.x),
     depth => wave_in(less, sea_level - 1 - depth, spot.x),
   )
-  prove open_sea(more, sea_level, spot.x) <= open_sea(less, sea_level, spot.x)
 }

@@ -38,8 +38,6 @@ proof fn sharing_labels_loses_none(
 
   claim misses_none(reef, stands, others + terraces)
 
-  prove every i in 0..others.size { (others + terraces)[i] == others[i] }
-  prove every i in 0..terraces.size { (others + terraces)[others.size + i] == terraces[i] }
   prove every first in 0..width {
     if Landform.terrace.stretches_from(reef, stands, first) {
       any label in terraces {
