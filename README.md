@@ -4,7 +4,7 @@ The flank of a volcanic island, cut away and seen from the side. Coral larvae se
 
     stet run     # serves it at http://127.0.0.1:8080, for a browser that has WebGPU
     stet prove   # proves the rules
-    stet test    # takes a few minutes, since it draws the page in Chromium
+    stet test    # takes up to ten minutes, since it draws the page in Chromium
 
 ## What you can do
 
@@ -52,28 +52,53 @@ The page says that the reef has run out of room when its front, in the top 5 m o
 
 ## The rules
 
-The world is a grid of cells, and only the methods in site/src/rules/reef.stet can change it. These are **proved** of those methods, whatever the rest of the program asks of them:
+The world is a grid of cells, and only the methods in site/src/rules/reef.stet can change it. Any open cell below sea level counts as water, even if it's walled in. Cells touch along a side or at a corner.
+
+### What's proved
+
+Of the reef, whatever the rest of the program asks of it:
 
 - **Lime supplied equals lime dissolved plus lime in skeletons,** counted cell by cell. Dissolved lime is never negative, and building adds nothing to the supply. The silt between skeletons is volcanic, and holds none.
-- **A larva settles only where its kind tolerates both the light and the surf.** It also needs open water, something solid to touch and enough lime, and given all those, the reef never refuses it. None settles in the air or more than 20 m down.
+- **A larva settles only where its kind tolerates both the light and the surf.** It also needs open water, something solid to touch and enough lime, and given all those, the reef never refuses it. None settles in the air or more than 20 m down. The proof takes the table of tolerances as given.
 - **Coral grows only at a living surface that's under water:** from a cell of a living colony into an open cell that touches it, with both below the sea. Given the lime, that's never refused either. Nothing but settling and growing makes skeleton, and a dead colony stays dead.
 - **Buried skeleton never changes,** and nor does any other solid cell. On the screen, a colony dulls when it dies, and deep water tints it.
+- **A colony's record has the kind, place and year of its settling,** and those never change, alive or dead. Every cell that it builds is of its kind.
+- **The reef's history lists each cell of skeleton or silt just once,** and nothing else, and is only added to. The picture's copy of the cells is kept up from that list.
 
-It's also proved that **a "Terrace" is only ever found within 1 m below a stand,** going by the record of the sea's height in each year. Keeping that record, finding the flats, choosing the widest and placing the labels are only tested.
+Of shade and shelter:
 
-Two things are proved of the edge message: **a reef that has run out of room stays so for as long as the sea is still,** and **it's only ever found to have run out with its front within 18 m of the edge.** That it does get found, that a move of the sea clears it, and that the page shows it are only tested.
+- **Building never adds light or surf** anywhere, and raising the sea never adds light.
+- **Shade comes only from a spot's own row or above. Shelter comes only from its own column or to seaward,** in the top 7 m of water.
+- A spot with nothing in the way gets all the light and surf that there is at its depth. There's no surf 11 m behind a barrier that fills the top 7 m, and no light under a roof that reaches 1 m to each side, with a wall to seaward. How fast each fades with depth is only tested.
 
-Any open cell below sea level counts as water, even if it's walled in.
+Of the whole world, through any year, move of the sea or scattering of larvae:
 
-These are **only tested**:
+- **The sea that the rules go by is the one that the page is given to show,** rounded down to a row of cells. Every new cell is under it, and bears that year's date. The sea keeps between −15 m and +45 m, and its height is recorded once a year, to the millimeter. The waves that are drawn on it don't count.
+- **Each segment of a branch or a plate runs between two cells that its own colony built,** and never changes or goes. That each such cell gets a segment is only tested.
+- No year supplies more lime than the ration.
 
-- How much light and surf reach a spot, and so all shade and shelter. The proof about settling takes those figures, and the table of tolerances, as given.
-- Which cells count as touching.
+Of the labels, as the survey hands them to the page:
+
+- **Every label is true.** It stands on the top of the ground, in the middle of 12.5 m of lagoon, 7.5 m of drowned reef or 4.5 m of terrace. All that much of a terrace is dry, is within half a meter of its label's height, and was built in a year of a stand, within 1 m of that year's sea. No two terraces' labels are within 1 m of the same height.
+- **Every lagoon and drowned reef has a label,** and every level terrace has one within 1.5 m of its height. An uneven flat may be split into parts that are too narrow to name. That a lagoon or a drowned reef has only one label, in the very middle, is only tested.
+- **A lagoon always lies behind something that comes within 1.5 m of the surface.**
+
+Of `World.is_full`, by which the page shows the edge message:
+
+- **It's never true unless the reef's front is within 18 m of the edge.**
+- **It stays true for as long as the sea stays in the same row of cells.** Otherwise, after each year or move of the sea, it's true just if the reef is then judged to have run out of room. Counting the room that's left is only tested, and so is that a reef which dies at the edge is judged full.
+
+No claim says what the page draws or prints, or covers a call that panics. Indexes and sums that the compiler can't prove safe are checked as the program runs.
+
+### What's only tested
+
+- The table of tolerances, at both sides of each limit.
+- That every living colony is tended each year, so that it can grow and die.
 - What the simulation asks of the reef: how larvae drift and give up on crowded or frail ground, the shapes and speeds of colonies, when they die, and where silt gathers.
-- That the ice ages make a lagoon, a drowned reef and terraces, which is tried on ten seeds.
+- That the ice ages make a lagoon, a drowned reef and terraces, which is tried on ten seeds, and that a bare flank or a sea that never moves makes none.
 - That a reef under a held sea lives until it has run out of room, which is tried from −15 m to +45 m, on bare flanks and on reefs with random pasts. Larvae arrive by chance, so the 500 years are what has been seen, and not a certainty.
 - That the card names the coral that's drawn, which is checked against pixels, zoomed out and in.
-- The controls, the text and the picture. Tests read pixels for the sky, sea, rock, silt, each kind of coral, larvae, foam, spray, plants, fish, whales and each view. Finer things, such as textures, shadows, the labels' stems and the rings around new colonies, were only looked at. It has been run only on Chromium's software GPU.
+- The controls, the text and the picture, and so that the sea, the segments, the labels and the edge message show as the world has them. Tests read pixels for the sky, sea, rock, silt, each kind of coral, larvae, foam, spray, plants, fish, whales and each view. Finer things, such as textures, shadows, the labels' stems and the rings around new colonies, were only looked at. It has been run only on Chromium's software GPU.
 
 ## The code
 
@@ -81,6 +106,7 @@ It's all in site/src. Start with rules/reef.stet, and then sim/world.stet.
 
 - rules/ has the grid, the light and surf, and the proved rules, all in whole numbers.
 - sim/ decides what to ask of the rules each year.
+- The proofs/ folder in each of those has lemmas, which never run.
 - draw/ has the shaders, which painter.stet calls from far to near. It only reads the world. The card uses the same shapes to find what's under the pointer.
 - page/ has the controls, and app.stet lays them out.
 
