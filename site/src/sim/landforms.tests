@@ -78,6 +78,15 @@ test "a sea that never moves leaves no lagoon, drowned reef or terrace" {
   }
 }
 
+test "plates that die in the gloom under a still sea aren't a drowned reef" {
+  var world = World(11)
+  world.move_sea(-10.0)
+  for _ in 0..20 {
+    for _ in 0..100 { world.pass_year(Ocean { lime_per_year: 3 }) }
+    expect survey(world.reef, world.stands) == []
+  }
+}
+
 test "the ice ages make a lagoon, then a drowned reef, and then terraces" {
   set_time_limit(3m)
   var world = World(each(1..=10))
