@@ -24,6 +24,11 @@ pub fn survey(reef: Reef, stands: Stands) -> List<Sighting> {
     sighting.landform != :terrace or sea_stood_at(stands, sighting.y)
   }
 
+  // No label calls a reef drowned unless the sea has risen.
+  claim every sighting in result {
+    sighting.landform != :drowned_reef or sea_has_risen(reef, stands)
+  }
+
   // Each label is true, and no two terraces' are within 1 m of the same height.
   claim every sighting in result { sighting.is_true_of(reef, stands) }
   claim every i, a in result {
@@ -88,6 +93,11 @@ spec fn sea_stood_at(stands: Stands, level: Int) -> Bool {
   any year: Int {
     stands.height_in(year) is some(sea) and 0 <= sea - level * 250 <= 1000
   }
+}
+
+// Whether the sea is at least 2 m higher than it was in some earlier year.
+spec fn sea_has_risen(reef: Reef, stands: Stands) -> Bool {
+  any height in stands.heights { reef.sea_level * 250 - height >= 2000 }
 }
 
 // Terraces within 1 m of the same height share a label.
