@@ -22,7 +22,7 @@ Nothing is saved. Corals and fish are drawn larger than life, and larvae drift f
 Each is judged by the top of the ground, which in each column is the highest solid cell within 75 cm to either side. That bridges the gaps between branches, so a lone ledge counts as 1.5 m wider than its cells, and a basin as 1.5 m narrower.
 
 - A **lagoon** is a stretch at least 12.5 m wide, under 2 m of water or more, which less than a quarter of each wave reaches. Its floor may be coral, silt or rock.
-- A **drowned reef** is a stretch at least 7.5 m wide, whose top is dead coral under 18 m of water or more, and which isn't sheltered enough to be a lagoon. It doesn't matter what the coral died of.
+- A **drowned reef** is a stretch at least 7.5 m wide, whose top is dead coral under 18 m of water or more, and which isn't sheltered enough to be a lagoon. The sea must be at least 2 m higher than when that coral, or some under it, was built. It doesn't matter what the coral died of.
 - A **stand** is 300 years or more in which the sea stays within a band half a meter high, however it got there. The sea is measured once a year, so moving it away and back while paused doesn't end one.
 - A **terrace** is a flat of dry reef, at least 4.5 m wide and more than 2 m above the sea, whose top was built during a stand, within 1 m of the surface. It's flat for as long as it stays within 25 cm of the height of its landward end.
 - Each label stands in the middle of what it names. Terraces within 1 m of the same height share one label, on the widest.
@@ -81,6 +81,7 @@ Of the labels, as the survey hands them to the page:
 
 - **Every label is true.** It stands on the top of the ground, in the middle of 12.5 m of lagoon, 7.5 m of drowned reef or 4.5 m of terrace. Across those 4.5 m, a terrace's top is dry coral, is within half a meter of its label's height, and was built in a year of a stand, within 1 m of that year's sea. No two terraces' labels are within 1 m of the same height.
 - **Every lagoon and drowned reef has a label,** and every level terrace has one within 1.5 m of its height. An uneven flat may be split into parts that are too narrow to name. That a lagoon or a drowned reef has only one label, in the very middle, is only tested.
+- **No reef is called drowned unless the sea has risen** by 2 m or more.
 - **A lagoon always lies behind something that comes within 1.5 m of the surface.**
 
 Of `World.is_full`, by which the page shows the edge message:

@@ -152,14 +152,25 @@ fn peak_near(reef: Reef, x: Column) -> Spot {
 
 fn landform_at(reef: Reef, stands: Stands, peak: Spot) -> Landform? {
   claim (result == :lagoon) == is_lagoon_floor(reef, peak)
-  claim (result == :drowned_reef) == is_drowned(reef, peak)
+  claim (result == :drowned_reef) == is_drowned(reef, stands, peak)
   claim (result == :terrace) == is_terrace_top(reef, stands, peak)
 
   depth = reef.sea_level - 1 - peak.y
   if depth >= 8 and exposure.open_sea(reef.ground, reef.sea_level, peak.x) < 25 { return :lagoon }
   :skeleton(colony, _, year) = reef.ground.at(peak) else return none
   if depth < -8 and was_at_a_stand(stands, peak, year) { return :terrace }
-  if depth >= 72 and not reef.is_alive(colony) { :drowned_reef } else { none }
+  is_lost = depth >= 72 and not reef.is_alive(colony)
+  if is_lost and was_flooded(reef, stands, peak) { :drowned_reef } else { none }
+}
+
+// Plates settle as deep as a drowned reef lies, so depth alone doesn't show that the sea rose. Nor
+// does the top cell's year, since they may have settled on an older reef after its flood.
+fn was_flooded(reef: Reef, stands: Stands, peak: Spot) -> Bool {
+  any y in 0..=peak.y {
+    reef.ground.at(Spot { x: peak.x, y }) is :skeleton(_, _, year)
+      and stands.heights.get(year - 1) is some(surface)
+      and reef.sea_level * cell_height - Int(surface) >= 2000
+  }
 }
 
 // Whether the sea was at a stand in this year, with its surface within 1 m of this cell's top.
@@ -176,13 +187,19 @@ spec fn is_lagoon_floor(reef: Reef, peak: Spot) -> Bool {
     and exposure.open_sea(reef.ground, reef.sea_level, peak.x) < 25
 }
 
-// It's dead coral, 18 m or more down, and not in a lagoon.
-spec fn is_drowned(reef: Reef, peak: Spot) -> Bool {
+// It's dead coral, 18 m or more down, and not in a lagoon. The sea is at least 2 m higher than when
+// it, or some coral under it, was built.
+spec fn is_drowned(reef: Reef, stands: Stands, peak: Spot) -> Bool {
   reef.ground.at(peak) is :skeleton(id, _, _)
     and id < reef.colonies.size
     and reef.colonies[id].fate is not none
     and peak.y + 1 <= reef.sea_level - 18 * 4
     and not is_lagoon_floor(reef, peak)
+    and any y in 0..=peak.y {
+      reef.ground.at(Spot { x: peak.x, y }) is :skeleton(_, _, year)
+        and 1 <= year <= stands.heights.size
+        and stands.heights[year - 1] + 2000 <= reef.sea_level * 250
+    }
 }
 
 // It's coral more than 2 m above the sea, built in a year of a stand and within 1 m of the surface.
@@ -196,7 +213,7 @@ spec fn is_terrace_top(reef: Reef, stands: Stands, peak: Spot) -> Bool {
 spec fn Landform.lies_at(self, reef: Reef, stands: Stands, x: Int) -> Bool {
   0 <= x < width and match self {
     :lagoon => is_lagoon_floor(reef, peak_near(reef, x))
-    :drowned_reef => is_drowned(reef, peak_near(reef, x))
+    :drowned_reef => is_drowned(reef, stands, peak_near(reef, x))
     :terrace => is_terrace_top(reef, stands, peak_near(reef, x))
   }
 }

@@ -51,21 +51,29 @@ test has_lagoon {
   56, 40, 7 => false
 }
 
-// A crust of coral, with the sea `depth` cells above its top. Returns its labels.
-fn sunken_crust(columns: Int, depth: Int, is_alive: Bool = false) -> List<Sighting> {
-  var reef = Reef.new(_ => 9, 55)
+// A crust of coral, with the sea `depth` cells above its top, which is `risen` millimeters higher
+// than is recorded for the year that it was built. Returns its labels.
+fn sunken_crust(
+  columns: Int,
+  depth: Int,
+  is_alive: Bool = false,
+  risen: Int = 2000,
+) -> List<Sighting> {
+  var reef = Reef.new(_ => 9, 55), stands = Stands()
+  reef.pass_year()
+  stands.pass_year(u32((10 + depth) * 250 - risen))
   reef.supply(1000)
   expect reef.settle(:domed, Spot { x: 100, y: 8 }, Spot { x: 100, y: 9 }) == 0
   for x in 101..100 + columns { expect reef.grow(Spot { x: x - 1, y: 9 }, Spot { x, y: 9 }) }
   if not is_alive { reef.end_colony(0, :darkened) }
   reef.move_sea(10 + depth)
-  survey(reef, Stands())
+  survey(reef, stands)
 }
 
-test "a drowned reef is dead, at least 18 m down, and wide enough" {
+test "a drowned reef is dead, at least 18 m down, wide enough, and under a sea that has risen" {
   expect sunken_crust(24, 72) == [Sighting { landform: :drowned_reef, x: 112, y: 10 }]
   expect sunken_crust(23, 72) == [] and sunken_crust(24, 71) == []
-  expect sunken_crust(24, 72, is_alive: true) == []
+  expect sunken_crust(24, 72, is_alive: true) == [] and sunken_crust(24, 72, risen: 1999) == []
 }
 
 test "a sea that never moves leaves no lagoon, drowned reef or terrace" {
@@ -85,6 +93,11 @@ test "plates that die in the gloom under a still sea aren't a drowned reef" {
     for _ in 0..100 { world.pass_year(Ocean { lime_per_year: 3 }) }
     expect survey(world.reef, world.stands) == []
   }
+}
+
+test "plates that settle late on a drowned reef don't split its label in two" {
+  var world = World(3)
+  expect landforms_in(edit world, 5200) == [:drowned_reef]
 }
 
 test "the ice ages make a lagoon, then a drowned reef, and then terraces" {
