@@ -152,6 +152,17 @@ test "three long holds leave a terrace each, and three short ones leave none" {
   expect [40.0, 30.0, 20.0].all(meters => terraces_near(world, meters) == each_leaves)
 }
 
+test "a short hold's terrace is labeled, though its top is uneven" {
+  var world = World(6)
+  for meters in [40.0, 30.0, 20.0] {
+    world.move_sea(meters)
+    run(edit world, 350, :steady)
+  }
+
+  world.move_sea(10.0)
+  expect terraces_near(world, 20.0) == 1
+}
+
 // The sea is nudged by some quarters of a meter, or put somewhere new, and then left to a trend.
 type Nudge = Int where -4 <= it <= 4
 type Move = nudge(Nudge) | put(u8)
@@ -254,4 +265,10 @@ test "terraces within 1 m of the same height share a label, on the widest" {
     (Crust { from: 100, columns: 20, level: 104 }, Crust { from: 200, columns: 40, level: 100 })
   expect labels_on([left, widest, Crust { from: 300, columns: 30, level: 96 }]) == [(220, 100)]
   expect labels_on([Crust { ..left, level: 105 }, widest]) == [(220, 100), (110, 105)]
+}
+
+test "a low step at a terrace's landward end doesn't cost it its label" {
+  flat = [Crust { from: 100, columns: 10, level: 100 }, Crust { from: 110, columns: 8, level: 101 }]
+  expect labels_on(flat) == [(109, 101)]
+  expect labels_on([Crust { from: 98, columns: 2, level: 99 }] + flat) == [(109, 101)]
 }
