@@ -250,12 +250,12 @@ spec fn misses_none(reef: Reef, stands: Stands, labels: [Sighting]) -> Bool {
   }
 }
 
-// Whether there's enough of it to name, from this column on. For a terrace, this asks for level
-// ground, since the survey may split one that's uneven into parts that are too narrow.
+// Whether there's enough of it to name, from this column on. A terrace has to stay within 25 cm
+// of the height that it has there.
 spec fn Landform.stretches_from(self, reef: Reef, stands: Stands, first: Column) -> Bool {
   every x in first..first + 2 * @half_width() {
     @lies_at(reef, stands, x)
-      and (self != :terrace or peak_near(reef, x).y == peak_near(reef, first).y)
+      and (self != :terrace or (peak_near(reef, x).y - peak_near(reef, first).y).abs() <= 1)
   }
 }
 

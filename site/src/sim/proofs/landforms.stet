@@ -14,7 +14,7 @@ spec fn has_stretches_before(column: Int, reef: Reef, stands: Stands, labels: [S
   }
 }
 
-// Each level terrace that begins before this column has a flat within half a meter of its height.
+// Each terrace that begins before this column has a flat within half a meter of its height.
 spec fn has_flats_before(column: Int, reef: Reef, stands: Stands, flats: [Flat]) -> Bool {
   every first in 0..min(column, width) {
     if Landform.terrace.stretches_from(reef, stands, first) {
