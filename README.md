@@ -80,7 +80,7 @@ Of the whole world, through any year, move of the sea or scattering of larvae:
 Of the labels, as the survey hands them to the page:
 
 - **Every label is true.** It stands on the top of the ground, in the middle of 12.5 m of lagoon, 7.5 m of drowned reef or 4.5 m of terrace. Across those 4.5 m, a terrace's top is dry coral, is within half a meter of its label's height, and was built in a year of a stand, within 1 m of that year's sea. No two terraces' labels are within 1 m of the same height.
-- **Every lagoon and drowned reef has a label,** and every level terrace has one within 1.5 m of its height. An uneven flat may be split into parts that are too narrow to name. That a lagoon or a drowned reef has only one label, in the very middle, is only tested.
+- **Every lagoon and drowned reef has a label,** and every terrace has one within 1.5 m of its height. That a lagoon or a drowned reef has only one label, in the very middle, is only tested.
 - **No reef is called drowned unless the sea has risen** by 2 m or more.
 - **A lagoon always lies behind something that comes within 1.5 m of the surface.**
 

@@ -60,9 +60,12 @@ pub fn survey(reef: Reef, stands: Stands) -> List<Sighting> {
       end += 1
     }
 
-    // Anything wide enough that begins in this stretch ends in it too.
+    // A flat goes by the height of its landward end, so one that begins in this one may outrun it.
+    next = if found == :terrace { start + 1 } else { end }
+
+    // Anything wide enough that begins before the next start ends in this stretch.
     prove every landform: Landform {
-      every first in start..end {
+      every first in start..next {
         if landform.stretches_from(reef, stands, first) {
           found == landform and end >= first + 2 * landform.half_width()
         }
@@ -80,7 +83,7 @@ pub fn survey(reef: Reef, stands: Stands) -> List<Sighting> {
       }
     }
 
-    start = end
+    start = next
   }
 
   terraces = widest_at_each_height(flats)
