@@ -1,0 +1,15 @@
+// What someone can do with only a keyboard.
+import test_tabs { css }
+import ./helpers { open_reef }
+
+with test_tabs
+
+test "the down arrow on the lime slider rations the lime, and leaves the sea alone" {
+  set_time_limit(5m)
+  tab = open_reef()
+  tab.press_in("Lime supply", "down")
+  expect tab.value("Lime supply") == "29" and tab.texts(css(".handle")) == ["0.0 m"]
+
+  tab.press_in("Sea level", "down")
+  expect tab.value("Lime supply") == "29" and tab.texts(css(".handle")) == ["−0.5 m"]
+}
