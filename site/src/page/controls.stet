@@ -47,6 +47,7 @@ pub view Controls() {
   </Choices>
   <div class="setting">
     <span aria-hidden="true">"Lime"</span>
+    // Its arrows mustn't reach the page, where they'd move the sea.
     <input
       type="range"
       aria-label="Lime supply"
@@ -55,6 +56,8 @@ pub view Controls() {
       max="30"
       value={session.ocean.lime_per_year}
       on.input={session.set_lime_supply(value)}
+      on.keydown.up={event.stop_propagation()}
+      on.keydown.down={event.stop_propagation()}
     />
     <label data-tip="Corals spawn, and larvae drift in from other reefs">
       <input
