@@ -1,20 +1,9 @@
 import test_tabs { BrowserTab, css, wait }
-import ./helpers { drag, open_reef, point, tap }
+import ./helpers { drag, ledger, number, open_bare_reef, open_reef, point, start_over, tap }
 
 with test_tabs
 
-fn number(text: Str) -> Int {
-  text.replace("Year ", "").replace(",", "").to_int() else panic("not a number")
-}
-
 fn year(tab: BrowserTab) -> Int { number(tab.texts(css(".year"))[0]) }
-
-fn ledger(tab: BrowserTab) -> List<Int> { tab.texts(css(".ledger b")).map(text => number(text)) }
-
-fn start_over(tab: BrowserTab) {
-  tab.click("Start over")
-  tab.click("Clear the reef")
-}
 
 test "time pauses, plays and hurries" {
   set_time_limit(5m)
@@ -42,9 +31,7 @@ test "the sea falls when it's told to, and holds once it's dragged" {
 
 test "only larvae that suit the spot turn lime into skeleton, and the ledger adds up" {
   set_time_limit(5m)
-  tab = open_reef()
-  tab.click("Wild larvae")
-  start_over(tab)
+  tab = open_bare_reef()
   tab.click("Branching")
   tap(tab, 430, 270)
   wait(10s)
@@ -82,9 +69,7 @@ test "each hint goes once it has been followed" {
 
 test "the keyboard moves the sea, scatters larvae, pauses and shows the help" {
   set_time_limit(5m)
-  tab = open_reef()
-  tab.click("Wild larvae")
-  start_over(tab)
+  tab = open_bare_reef()
   for key in ["up", "up", "up", "down", "l"] { tab.press(key) }
   wait(8s)
   expect tab.texts(css(".handle")) == ["+1.0 m"] and ledger(tab)[2] > 0
@@ -147,9 +132,7 @@ test "three holds of the sea leave a label at each height" {
 
 test "a held pointer goes on scattering while the keyboard moves the sea" {
   set_time_limit(5m)
-  tab = open_reef()
-  tab.click("Wild larvae")
-  start_over(tab)
+  tab = open_bare_reef()
 
   // The first puff falls where it's too dark for anything to settle.
   point(tab, 620, 340)

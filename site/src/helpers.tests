@@ -44,6 +44,26 @@ pub fn drag(tab: BrowserTab, from: (Int, Int), to: (Int, Int)) {
 
 pub fn tap(tab: BrowserTab, x: Int, y: Int) { drag(tab, (x, y), (x, y)) }
 
+pub fn number(text: Str) -> Int {
+  text.replace("Year ", "").replace(",", "").to_int() else panic("not a number")
+}
+
+// The lime that's been supplied, that's dissolved and that's in skeletons.
+pub fn ledger(tab: BrowserTab) -> List<Int> { tab.texts(css(".ledger b")).map(text => number(text)) }
+
+pub fn start_over(tab: BrowserTab) {
+  tab.click("Start over")
+  tab.click("Clear the reef")
+}
+
+// A bare flank with no wild larvae, so that any skeleton comes of what the test does.
+pub fn open_bare_reef() -> BrowserTab {
+  tab = open_reef()
+  tab.click("Wild larvae")
+  start_over(tab)
+  tab
+}
+
 pub fn is_sky(c: TestColor) -> Bool { c.r > 110 and c.g > 160 and c.b > 200 }
 pub fn is_water(c: TestColor) -> Bool { c.r < 110 and c.b > 100 and c.g > c.r + 40 }
 pub fn is_rock(c: TestColor) -> Bool { 15 < c.r < 100 and c.g < 90 and 25 < c.b < 100 }
