@@ -27,3 +27,27 @@ test "pinching the water scatters no larvae" {
   pinch(tab, 380.0, 250.0, 0ms)
   expect not has_built(tab)
 }
+
+test "a pinch leaves the world alone, wherever it is and though its fingers land apart" {
+  set_time_limit(5m)
+  tab = open_bare_reef()
+
+  // These are in the air, on the sea's surface, in the water and on the ground.
+  for y in [200.0, 230.0, 250.0, 320.0] {
+    for delay in [0ms, 60ms, 150ms] { pinch(tab, 380.0, y, delay) }
+  }
+
+  expect not has_built(tab) and tab.attribute("Ice ages", "aria-pressed") == "true"
+}
+
+test "a finger scatters if it taps or stays down, and not if the touch is interrupted" {
+  set_time_limit(5m)
+  tab = open_bare_reef()
+  tab.finger_down(css("canvas"), 380.0, 250.0)
+  tab.cancel_touch()
+  expect not has_built(tab)
+
+  tab.finger_down(css("canvas"), 380.0, 250.0)
+  if each(true, false) { tab.finger_up() }
+  expect has_built(tab)
+}
