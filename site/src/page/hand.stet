@@ -9,6 +9,9 @@ import ./session
 // A press this many pixels from the sea's surface takes hold of it.
 const sea_grip: F32 = 9
 
+// A finger waits this long before it scatters, in case a second is coming to pinch.
+const pinch_delay = 200ms
+
 pub type Tool = scatter | move_sea | pan
 
 pub var camera = Camera()
@@ -17,6 +20,9 @@ pub var camera = Camera()
 pub var pointer: Vec2? = none
 pub var held: Tool? = none
 var pointers = Pointers.new()
+
+// The place in the section where a press has yet to let go its first puff of larvae.
+var puff_due: Vec2? = none
 
 // The tool that's in use, or else the one that a press would pick up.
 pub live tool = @held else tool_at(@pointer else Vec2.zero())
@@ -40,7 +46,12 @@ pub fn press(event: PointerEvent) {
   @pointers.press(event)
   @pointer = place_of(event)
   @held = if @pointers.count() > 1 or event.shift { :pan } else { tool_at(place_of(event)) }
-  if @held == :scatter { session.scatter(@camera.to_section(place_of(event)), 24) }
+  @puff_due = if @held == :scatter { @camera.to_section(place_of(event)) } else { none }
+  if not event.touch { release_puff() }
+}
+
+fn release_puff() {
+  if @puff_due.take() is some(at) { session.scatter(at, 24) }
 }
 
 pub fn move(event: PointerEvent) {
@@ -51,8 +62,14 @@ pub fn move(event: PointerEvent) {
 }
 
 pub fn lift(event: PointerEvent) {
+  release_puff()
   @pointers.lift(event)
   if @pointers.count() == 0 { @held = none }
+}
+
+pub fn cancel(event: PointerEvent) {
+  @puff_due = none
+  lift(event)
 }
 
 // A finger can't hover, so its last place is kept for the probe.
@@ -76,6 +93,8 @@ pub fn drag_sea_to(y: F32) {
 task keep_scattering {
   run while @held == :scatter
 
+  if @puff_due is not none { await sleep(pinch_delay) }
+  release_puff()
   loop {
     await sleep(40ms)
     if @pointer is some(pixel) { session.scatter(@camera.to_section(pixel), 3) }

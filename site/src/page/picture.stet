@@ -51,7 +51,7 @@ pub view Picture() {
     on.pointerdown={hand.press(event)}
     on.pointermove={hand.move(event)}
     on.pointerup={hand.lift(event)}
-    on.pointercancel={hand.lift(event)}
+    on.pointercancel={hand.cancel(event)}
     on.pointerleave={hand.leave(event)}
     on.wheel.prevent={hand.turn_wheel(event)}
   ></canvas>
