@@ -98,3 +98,18 @@ test "beside the corals, bare silt and open water read as what they are" {
   expect is_silt(color(tab, 75, 230))
   expect card(tab, 75, 230)[0] == "Silt"
 }
+
+fn card_fits(tab: BrowserTab, width: Int, height: Int) -> Bool {
+  box = tab.bounding_box(css(".probe"))
+  0.0 <= box.x <= F64(width) - box.width and 0.0 <= box.y <= F64(height) - box.height
+}
+
+test "on a phone, the card for the middle of the picture isn't cut off" {
+  set_time_limit(5m)
+  tab = open_reef()
+  drag(tab, (500, 230), (500, 108))
+  tab.resize(390, 800)
+  wait(500ms)
+  expect card(tab, 194, 388).last() == "Suits branching and domed larvae"
+  expect card_fits(tab, 390, 800)
+}
