@@ -1,5 +1,5 @@
 // The card has to agree with the picture, so these read a pixel and then point at it.
-import test_tabs { BrowserTab, TestColor, css, wait }
+import test_tabs { BoundingBox, BrowserTab, TestColor, css, wait }
 import ./helpers { color, drag, draw, is_gold, is_pink, is_silt, is_violet, open_reef, point }
 
 with test_tabs
@@ -112,4 +112,33 @@ test "on a phone, the card for the middle of the picture isn't cut off" {
   wait(500ms)
   expect card(tab, 194, 388).last() == "Suits branching and domed larvae"
   expect card_fits(tab, 390, 800)
+}
+
+test "in any window, the card is in full view, and near the pointer without covering it" {
+  set_time_limit(10m)
+  (width, height) = each((320, 568), (800, 360), (1280, 720))
+  tab = open_reef()
+  drag(tab, (620, 230), (620, 5))
+  tab.resize(width, height)
+  wait(500ms)
+
+  // This zooms in on water 8 m deep, which has the longest card, until it spans the picture.
+  stage = tab.bounding_box(css(".stage"))
+  scale = min(stage.width / 640.0, stage.height / 370.0)
+  middle = stage.height - 287.0 * scale
+  tab.point_at(css(".stage"), 400.0 * scale, middle)
+  for _ in 0..5 { tab.press("=") }
+  for across in [0.01, 0.3, 0.49, 0.51, 0.75, 0.99] {
+    for y in [middle - 20.0, middle, middle + 60.0] {
+      x = stage.width * across
+      tab.point_at(css(".stage"), x, y)
+      box = tab.bounding_box(css(".probe"))
+      expect card_fits(tab, width, height)
+      expect box.overlaps(around(x, y, 40.0)) and not box.overlaps(around(x, y, 5.0))
+    }
+  }
+}
+
+fn around(x: F64, y: F64, reach: F64) -> BoundingBox {
+  BoundingBox { x: x - reach, y: y - reach, width: 2.0 * reach, height: 2.0 * reach }
 }
