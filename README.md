@@ -111,4 +111,4 @@ It's all in site/src. Start with rules/reef.stet, and then sim/world.stet.
 - draw/ has the shaders, which painter.stet calls from far to near. It only reads the world. The card uses the same shapes to find what's under the pointer.
 - page/ has the controls, and app.stet lays them out.
 
-The page uses Stet's look, icons, dialog, tooltips, shortcuts and gestures. It leaves extra/zoomable, because a drag here has to scatter larvae or move the sea, and the canvas has to be drawn afresh to stay sharp. It leaves toasts, because a hint has to go when it's been followed.
+The page uses Stet's look, icons, dialog, tooltips, floating panel, shortcuts and gestures. It leaves extra/zoomable, because a drag here has to scatter larvae or move the sea, and the canvas has to be drawn afresh to stay sharp. It leaves toasts, because a hint has to go when it's been followed.

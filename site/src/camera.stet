@@ -35,6 +35,10 @@ pub fn Camera.scale(self) -> F32 { min(@window.x / whole.x, @window.y / whole.y)
 
 fn Camera.size(self) -> Vec2 { @window / @scale() }
 
+pub fn Camera.shows(self, pixel: Vec2) -> Bool {
+  0 <= pixel.x <= @window.x and 0 <= pixel.y <= @window.y
+}
+
 pub fn Camera.to_section(self, pixel: Vec2) -> Vec2 {
   @corner + vec2(pixel.x, @window.y - pixel.y) / @scale()
 }

@@ -49,7 +49,9 @@ pub fn number(text: Str) -> Int {
 }
 
 // The lime that's been supplied, that's dissolved and that's in skeletons.
-pub fn ledger(tab: BrowserTab) -> List<Int> { tab.texts(css(".ledger b")).map(text => number(text)) }
+pub fn ledger(tab: BrowserTab) -> List<Int> {
+  tab.texts(css(".ledger b")).map(text => number(text))
+}
 
 pub fn start_over(tab: BrowserTab) {
   tab.click("Start over")

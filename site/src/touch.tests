@@ -51,3 +51,16 @@ test "a finger scatters if it taps or stays down, and not if the touch is interr
   if each(true, false) { tab.finger_up() }
   expect has_built(tab)
 }
+
+test "the card stays where a finger lifts, unless that's off the picture" {
+  set_time_limit(5m)
+  tab = open_bare_reef()
+  tab.point_at(css(".stage"), 560.0, 260.0)
+  for _ in 0..5 { tab.press("=") }
+  for (y, cards) in [(360.0, 1), (400.0, 0)] {
+    tab.finger_down(css("canvas"), 300.0, 300.0)
+    tab.finger_move(css("canvas"), 300.0, y)
+    tab.finger_up()
+    expect tab.count(css(".probe")) == cards
+  }
+}
