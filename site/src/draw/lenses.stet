@@ -21,7 +21,7 @@ fn ramp(low: Rgb, middle: Rgb, high: Rgb, amount: F32) -> Rgb {
   root * root
 }
 
-// `newness` runs from 0 in the first year to 1 in the latest.
+// `newness` runs from 0 for the oldest colony to 1 for the newest.
 pub fn age_color(newness: F32) -> Rgb {
   ramp(rgb(0.3, 0.2, 1), rgb(1, 0.3, 0.4), rgb(1, 0.98, 0.5), newness)
 }

@@ -47,7 +47,9 @@ fn Look.new(world: World, id: Size) -> Look {
 }
 
 fn Look.colored_by_age(self, world: World) -> Look {
-  color = age_color(F32(world.reef.colonies[@id].settled) / F32(max(world.reef.year, 1)))
+  colonies = world.reef.colonies
+  (first, last) = (colonies[0].settled, colonies[colonies.size - 1].settled)
+  color = age_color(F32(colonies[@id].settled - first) / F32(max(last - first, 1)))
   Look { ..self, color, tip_color: color }
 }
 
