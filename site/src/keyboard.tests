@@ -1,6 +1,6 @@
 // What someone can do with only a keyboard.
-import test_tabs { css }
-import ./helpers { open_reef }
+import test_tabs { BrowserTab, css, role, wait }
+import ./helpers { ledger, open_bare_reef, open_reef, point }
 
 with test_tabs
 
@@ -26,4 +26,37 @@ test "no shortcut takes a key from the lime slider" {
     expect (key, tab.value("Lime supply")) == (key, lime)
     expect tab.attribute("Ice ages", "aria-pressed") == "true"
   }
+}
+
+fn press_times(tab: BrowserTab, key: Str, times: Int) {
+  for _ in 0..times { tab.press(key) }
+}
+
+// The keys' pointer begins in the middle of the picture, at (320, 185), and steps by 10 pixels.
+test "the keys point at a place, read its card and scatter larvae there" {
+  set_time_limit(5m)
+  tab = open_bare_reef()
+  tab.click("Hold")
+  tab.click("Plate")
+  press_times(tab, "shift+right", 11)
+  press_times(tab, "shift+down", 10)
+  expect tab.texts(css(".probe *"))
+    == ["13.8 m deep", "Light 33%, surf 3%", "Suits domed and plate larvae"]
+  tab.press("s")
+  wait(5s)
+  expect ledger(tab)[2] > 0 and tab.texts(css(".handle")) == ["0.0 m"]
+
+  expect tab.is_visible(css(".crosshair"))
+  tab.press("escape")
+  expect tab.count(css(".crosshair")) == 0 and tab.count(css(".probe")) == 0
+}
+
+test "the keys take over the mouse's pointer, and give it back" {
+  set_time_limit(5m)
+  tab = open_reef()
+  point(tab, 560, 300)
+  tab.press("shift+up")
+  expect tab.texts(css(".probe b")) == ["15.0 m deep"] and tab.count(css(".crosshair")) == 1
+  point(tab, 560, 270)
+  expect tab.texts(css(".probe b")) == ["10.0 m deep"] and tab.count(css(".crosshair")) == 0
 }
