@@ -60,3 +60,41 @@ test "the keys take over the mouse's pointer, and give it back" {
   point(tab, 560, 270)
   expect tab.texts(css(".probe b")) == ["10.0 m deep"] and tab.count(css(".crosshair")) == 0
 }
+
+// Zoomed in by half, the sea is 160 pixels down when the view is at the section's floor, and 345
+// when it's at the top.
+test "zoomed in, the keys reach all four sides of the section" {
+  set_time_limit(10m)
+  tab = open_bare_reef()
+  tab.click("Pause")
+  tab.press("=")
+  for (key, sea_y) in [("shift+up", 345.0), ("shift+down", 160.0)] {
+    press_times(tab, key, 56)
+    handle = tab.bounding_box(css(".handle"))
+    expect (handle.y + handle.height / 2.0).round() == sea_y
+  }
+
+  press_times(tab, "shift+up", 10)
+  press_times(tab, "shift+right", 48)
+  expect tab.texts(css(".probe span")).last() == "Nothing can settle this near the edge"
+
+  // Just under the highest sea, there is rock only within a few steps of the left side.
+  press_times(tab, "up", 90)
+  press_times(tab, "shift+up", 46)
+  press_times(tab, "shift+down", 8)
+  press_times(tab, "shift+left", 96)
+  expect tab.count(css(".probe")) == 0
+  press_times(tab, "shift+right", 8)
+  expect tab.count(css(".probe")) == 1
+}
+
+test "each control in the panel shows its tip when Tab comes to it" {
+  set_time_limit(5m)
+  tab = open_reef()
+  tab.focus("Sea level")
+  for _ in 0..tab.count(css(".panel :is(button, input)")) {
+    tab.press("tab")
+    wait(500ms)
+    expect tab.count(role(:tooltip)) == 1
+  }
+}
