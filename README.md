@@ -13,6 +13,7 @@ The flank of a volcanic island, cut away and seen from the side. Coral larvae se
 - **Point** at water to see which larvae it suits, or at a coral to see its kind, how it died and when its nearest part was built. The card goes by what's drawn there, though a coral is drawn thicker than its cells.
 - **Change the view** to see the light, the surf, each kind's habitat or each coral's age.
 - **Scroll or pinch** to zoom, and drag the ground to move around.
+- **With only a keyboard,** Shift and the arrows move a pointer, which shows the card and pushes the view along at its edges. `S` scatters larvae there.
 - Pause or hurry the years, ration the lime, or turn off wild larvae so that only yours can settle. Press `?` for the keys and some things to try.
 
 Nothing is saved. Corals and fish are drawn larger than life, and larvae drift for centuries, so that they can be seen.

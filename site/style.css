@@ -18,6 +18,8 @@ body, main { min-height: 100dvh; margin: 0; background: #131a30; }
 .tool-scatter { cursor: crosshair; }
 .tool-move_sea { cursor: ns-resize; }
 .tool-pan { cursor: grab; }
+.help { width: 36rem; }
+.help h2 { outline: none; }
 .help li + li { margin-top: 0.4rem; }
 .floating-panel.bare { padding: 0; border: none; background: none; box-shadow: none; pointer-events: none; }
 .no-gpu { position: absolute; top: 40%; left: 50%; translate: -50%; }

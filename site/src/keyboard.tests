@@ -98,3 +98,13 @@ test "each control in the panel shows its tip when Tab comes to it" {
     expect tab.count(role(:tooltip)) == 1
   }
 }
+
+test "in a small window, the help opens at its top" {
+  set_time_limit(5m)
+  tab = open_reef()
+  tab.resize(390, 600)
+  tab.press("?")
+  wait(500ms)
+  expect tab.bounding_box(css(".help h2")).y > 0.0
+  expect tab.bounding_box(css(".help")).width <= 390.0
+}

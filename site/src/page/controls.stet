@@ -4,6 +4,9 @@ import ../rules/kinds { Kind }
 import ../sim/sea { Trend }
 import ./session
 
+// The label shows this to a pointer, and the switch shows it to the keyboard's focus.
+const spawning_tip = "Corals spawn, and larvae drift in from other reefs"
+
 pub view Controls() {
   <Choices label="Larvae">
     <Choice
@@ -59,10 +62,11 @@ pub view Controls() {
       on.keydown.up={event.stop_propagation()}
       on.keydown.down={event.stop_propagation()}
     />
-    <label data-tip="Corals spawn, and larvae drift in from other reefs">
+    <label data-tip={spawning_tip}>
       <input
         type="checkbox"
         role="switch"
+        data-tip={spawning_tip}
         checked={session.ocean.spawning}
         on.change={session.set_spawning(checked)}
       />

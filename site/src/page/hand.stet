@@ -9,8 +9,13 @@ import ./session
 // A press this many pixels from the sea's surface takes hold of it.
 const sea_grip: F32 = 9
 
+const puff_size = 24
+
 // A finger waits this long before it scatters, in case a second is coming to pinch.
 const pinch_delay = 200ms
+
+// How many pixels a key moves the pointer.
+const key_step: F32 = 10
 
 pub type Tool = scatter | move_sea | pan
 
@@ -20,6 +25,9 @@ pub var camera = Camera()
 pub var pointer: Vec2? = none
 pub var held: Tool? = none
 var pointers = Pointers.new()
+
+// Whether the keys moved the pointer last. Then there's no cursor to show where it is.
+pub var is_on_keys = false
 
 // The place in the section where a press has yet to let go its first puff of larvae.
 var puff_due: Vec2? = none
@@ -37,6 +45,11 @@ fn tool_at(pixel: Vec2) -> Tool {
 
 fn place_of(event: PointerEvent) -> Vec2 { vec2(F32(event.x), F32(event.y)) }
 
+fn point_at(event: PointerEvent) {
+  @pointer = place_of(event)
+  @is_on_keys = false
+}
+
 pub fn resize(window: Vec2) {
   if window != @camera.window { @camera.resize(window) }
 }
@@ -44,18 +57,18 @@ pub fn resize(window: Vec2) {
 pub fn press(event: PointerEvent) {
   if event.button != 0 { return }
   @pointers.press(event)
-  @pointer = place_of(event)
+  point_at(event)
   @held = if @pointers.count() > 1 or event.shift { :pan } else { tool_at(place_of(event)) }
   @puff_due = if @held == :scatter { @camera.to_section(place_of(event)) } else { none }
   if not event.touch { release_puff() }
 }
 
 fn release_puff() {
-  if @puff_due.take() is some(at) { session.scatter(at, 24) }
+  if @puff_due.take() is some(at) { session.scatter(at, puff_size) }
 }
 
 pub fn move(event: PointerEvent) {
-  @pointer = place_of(event)
+  point_at(event)
   motion = @pointers.move(event) else return
   if @held == :move_sea { drag_sea_to(F32(event.y)) }
   if @held == :pan { follow(motion) }
@@ -84,7 +97,23 @@ fn follow(motion: Motion) {
   @camera.zoom_by(F32(motion.scale), vec2(F32(motion.x), F32(motion.y)))
 }
 
-pub fn zoom_by(factor: F32) { @camera.zoom_by(factor, @pointer else (@camera.window / 2)) }
+// Where the keys act.
+fn aim() -> Vec2 { @pointer else (@camera.window / 2) }
+
+pub fn zoom_by(factor: F32) { @camera.zoom_by(factor, aim()) }
+
+// At the picture's edge, the pointer stays put and the view moves instead.
+pub fn step(direction: Vec2) {
+  wanted = aim() + direction * key_step
+  reached = wanted.min(@camera.window - 1).max(Vec2.zero())
+  @camera.pan_by(reached - wanted)
+  @pointer = reached
+  @is_on_keys = true
+}
+
+pub fn scatter_at_pointer() { session.scatter(@camera.to_section(aim()), puff_size) }
+
+pub fn hide_pointer() { @pointer = none }
 
 pub fn drag_sea_to(y: F32) {
   session.move_sea(sea.to_meters(@camera.to_section(vec2(0, y)).y))

@@ -1,4 +1,14 @@
-.spot { position: absolute; width: 1px; height: 1px; pointer-events: none; }
+#spot { position: absolute; width: 1px; height: 1px; pointer-events: none; }
+
+.crosshair::before {
+  content: "";
+  position: absolute;
+  inset: -0.55rem;
+  border: 2px solid white;
+  border-radius: 50%;
+  background: radial-gradient(white 1.5px, var(--ink) 2px 2.5px, transparent 3px);
+  box-shadow: 0 0 0 1.5px var(--ink), inset 0 0 0 1px var(--ink);
+}
 
 .probe {
   display: grid;

@@ -1,4 +1,4 @@
-// A card beside the pointer that says what's under it.
+// A card beside the pointer that says what's under it, and a mark where the keys have put it.
 import widgets/floating
 import ./hand
 import ./reading { reading_at }
@@ -9,13 +9,16 @@ pub view Probe() {
 
   if not hand.camera.shows(pixel) { return }
 
-  found = reading_at(session.world, hand.camera.to_section(pixel)) else return
-
-  if hand.held is none {
-    <i class="spot" style.left="{F64(pixel.x)}px" style.top="{F64(pixel.y)}px"></i>
+  <i
+    id="spot"
+    class.crosshair={hand.is_on_keys}
+    style.left="{F64(pixel.x)}px"
+    style.top="{F64(pixel.y)}px"
+  ></i>
+  if hand.held is none and reading_at(session.world, hand.camera.to_section(pixel)) is some(found) {
     <floating.Panel
       id="probe"
-      anchor={floating.element_before("probe")}
+      anchor={:element("#spot")}
       placement={floating.Placement { side: :top, align: :center, gap: 22 }}
       popup_class="bare"
     >
