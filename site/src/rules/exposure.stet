@@ -145,13 +145,13 @@ pub proof fn shelter_comes_from_seaward(a: Ground, b: Ground, sea_level: Level, 
   more_to_seaward_is_calmer(b, a, sea_level, spot)
 }
 
-// With nothing above it or to seaward, a spot gets all the light and surf that there is at its
-// depth.
+// A spot gets all the light that there is at its depth if nothing within 1 m to either side is
+// above it, and all the surf if the top 7 m of water are clear from there out to sea.
 pub proof fn open_water_is_exposed(ground: Ground, sea_level: Level, spot: Spot) {
   require 28 <= sea_level and spot.y < sea_level
 
   spec depth = sea_level - 1 - spot.y
-  claim if every x: Column { ground.tops[x] <= spot.y + 1 } {
+  claim if every x: Column { (x - spot.x).abs() > 4 or ground.tops[x] <= spot.y + 1 } {
     conditions_at(ground, sea_level, spot).light == sunlight(depth)
   }
 
@@ -180,7 +180,8 @@ pub proof fn calm_needs_a_barrier(ground: Ground, sea_level: Level, x: Column) {
   }
 }
 
-// No light gets under a roof that reaches 1 m to each side, if there's a wall to seaward too.
+// No light gets under a roof that reaches 1 m to each side, if a wall in the spot's own row reaches
+// 1 m or more to seaward. A wall that ends nearer than that lets light through.
 pub proof fn a_roof_stops_the_light(ground: Ground, sea_level: Level, spot: Spot) {
   require 4 <= spot.x < section.width - 4 and ground.fronts[spot.y] > spot.x + 4
   require every x in spot.x - 4..=spot.x + 4 { ground.tops[x] > spot.y + 1 }
