@@ -12,6 +12,9 @@ pub table Kind | label: Str  | light: (Int, Int) | surf: (Int, Int) | lime: Size
   plate        | "Plate"     | (15, 55)          | (0, 30)          | 1
 }
 
+// The lime would still add up if a kind could build for nothing.
+claim every kind: Kind { kind.lime > 0 }
+
 pub fn Kind.tolerates(self, conditions: Conditions) -> Bool {
   @light.0 <= conditions.light <= @light.1 and @surf.0 <= conditions.surf <= @surf.1
 }
