@@ -6,6 +6,16 @@ The flank of a volcanic island, cut away and seen from the side. Coral larvae se
     stet prove   # proves the rules
     stet test    # takes up to ten minutes, since it draws the page in Chromium
 
+## Questions for the owner
+
+The spec doesn't settle these.
+
+1. **Should coral grow in water that's walled in?** It does, as if the pocket opened to the sea behind the cutaway. That's about 1 cell in 100 in an ice age. Otherwise, growth and settling would need a path to the open sea.
+2. **Should light pass through the outer meter of the reef's face?** It does, as if through a thicket, so a sealed hollow there can get four fifths of the light at its depth. Nor does burial kill a colony by itself, so about 1 living colony in 100 touches no water. It can't grow, but its card says "Still alive", and it dulls later. Otherwise, any wall would block light, and burial would kill. Either would change every reef, and the times below.
+3. **Should the reef outlast a reload?** It doesn't, and the page gives no warning, though a reef may be a lesson's work. Otherwise, the page would save it, or ask before it goes.
+4. **Should a drowned reef have died of drowning?** Any dead reef that the sea has risen far over is called one, even if it was stranded or died of age first. Otherwise, only coral that the flood killed would count.
+5. **Should a terrace be measured by its cells?** Its width includes 75 cm to each side, so about 1 labeled terrace in 400 is really under 4.5 m wide. Otherwise, those would lose their labels.
+
 ## What you can do
 
 - **Touch the water** to scatter larvae, of one kind or all three.
@@ -14,9 +24,9 @@ The flank of a volcanic island, cut away and seen from the side. Coral larvae se
 - **Change the view** to see the light, the surf, each kind's habitat or each coral's age.
 - **Scroll or pinch** to zoom, and drag the ground to move around.
 - **With only a keyboard,** Shift and the arrows move a pointer, which shows the card and pushes the view along at its edges. `S` scatters larvae there.
-- Pause or hurry the years, ration the lime, or turn off wild larvae so that only yours can settle. Press `?` for the keys and some things to try.
+- Pause or hurry the years, ration the lime, or turn off wild larvae so that only yours can settle, once those adrift have gone. Press `?` for the keys and some things to try.
 
-Nothing is saved. Corals and fish are drawn larger than life, and larvae drift for centuries, so that they can be seen.
+Nothing is saved. Corals and fish are drawn larger than life, and larvae drift for centuries, so that they can be seen. The water holds 1,500 larvae, and beyond that a touch adds none.
 
 ## Lagoons, drowned reefs and terraces
 
@@ -59,24 +69,24 @@ The world is a grid of cells, and only the methods in site/src/rules/reef.stet c
 
 Of the reef, whatever the rest of the program asks of it:
 
-- **Lime supplied equals lime dissolved plus lime in skeletons,** counted cell by cell. Dissolved lime is never negative, and building adds nothing to the supply. The silt between skeletons is volcanic, and holds none.
+- **Lime supplied equals lime dissolved plus lime in skeletons,** counted cell by cell. Dissolved lime is never negative, every cell of skeleton costs some, and building adds nothing to the supply. The silt between skeletons is volcanic, and holds none.
 - **A larva settles only where its kind tolerates both the light and the surf.** It also needs open water, something solid to touch and enough lime, and given all those, the reef never refuses it. None settles in the air or more than 20 m down. The proof takes the table of tolerances as given.
 - **Coral grows only at a living surface that's under water:** from a cell of a living colony into an open cell that touches it, with both below the sea. Given the lime, that's never refused either. Nothing but settling and growing makes skeleton, and a dead colony stays dead.
 - **Buried skeleton never changes,** and nor does any other solid cell. On the screen, a colony dulls when it dies, and deep water tints it.
 - **A colony's record has the kind, place and year of its settling,** and those never change, alive or dead. Every cell that it builds is of its kind.
-- **The reef's history lists each cell of skeleton or silt just once,** and nothing else, and is only added to. The picture's copy of the cells is kept up from that list.
+- **The reef's history lists each cell of skeleton or silt just once,** and nothing else, and is only added to. That the picture's copy of the cells keeps up with that list is only tested.
 
 Of shade and shelter:
 
 - **Building never adds light or surf** anywhere, and raising the sea never adds light.
 - **Shade comes only from a spot's own row or above. Shelter comes only from its own column or to seaward,** in the top 7 m of water.
-- A spot with nothing in the way gets all the light and surf that there is at its depth. There's no surf 11 m behind a barrier that fills the top 7 m, and no light under a roof that reaches 1 m to each side, with a wall to seaward. How fast each fades with depth is only tested.
+- A spot gets all the light that there is at its depth if nothing within 1 m to either side is above it, and all the surf if the top 7 m are clear from there out to sea. There's no surf 11 m behind a barrier that fills the top 7 m, and no light under a roof that reaches 1 m to each side, with a wall to seaward that ends 1 m away or more. One that ends nearer lets light through. How fast each fades with depth is only tested.
 
 Of the whole world, through any year, move of the sea or scattering of larvae:
 
 - **The sea that the rules go by is the one that the page is given to show,** rounded down to a row of cells. Every new cell is under it, and bears that year's date. The sea keeps between −15 m and +45 m, and its height is recorded once a year, to the millimeter. The waves that are drawn on it don't count.
 - **Each segment of a branch or a plate runs between two cells that its own colony built,** and never changes or goes. That each such cell gets a segment is only tested.
-- No year supplies more lime than the ration.
+- No year supplies more lime than the ration. That it supplies any is only tested.
 
 Of the labels, as the survey hands them to the page:
 
@@ -96,11 +106,11 @@ No claim says what the page draws or prints, or covers a call that panics. Index
 
 - The table of tolerances, at both sides of each limit.
 - That every living colony is tended each year, so that it can grow and die.
-- What the simulation asks of the reef: how larvae drift and give up on crowded or frail ground, the shapes and speeds of colonies, when they die, and where silt gathers.
+- What the simulation asks of the reef: that a larva settles as its own kind, how larvae drift and give up on crowded or frail ground, the shapes and speeds of colonies, when they die, and where silt gathers.
 - That the ice ages make a lagoon, a drowned reef and terraces, which is tried on ten seeds, and that a bare flank or a sea that never moves makes none.
 - That a reef under a held sea lives until it has run out of room, which is tried from −15 m to +45 m, on bare flanks and on reefs with random pasts. Larvae arrive by chance, so the 500 years are what has been seen, and not a certainty.
 - That the card names the coral that's drawn, which is checked against pixels, zoomed out and in.
-- The controls, the text and the picture, and so that the sea, the segments, the labels and the edge message show as the world has them. Tests read pixels for the sky, sea, rock, silt, each kind of coral, larvae, foam, spray, plants, fish, whales and each view. Finer things, such as textures, shadows, the labels' stems and the rings around new colonies, were only looked at. It has been run only on Chromium's software GPU.
+- The controls, by mouse, finger and keyboard, the text and the picture, and so that the sea, the segments, the labels and the edge message show as the world has them. Tests read pixels for the sky, sea, rock, silt, each kind of coral, larvae, foam, spray, plants, fish, whales and each view. Finer things, such as textures, shadows, the labels' stems and the rings around new colonies, were only looked at. It has been run only on Chromium's software GPU.
 
 ## The code
 
