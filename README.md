@@ -6,16 +6,6 @@ The flank of a volcanic island, cut away and seen from the side. Coral larvae se
     stet prove   # proves the rules
     stet test    # takes up to ten minutes, since it draws the page in Chromium
 
-## Questions for the owner
-
-The spec doesn't settle these.
-
-1. **Should coral grow in water that's walled in?** It does, as if the pocket opened to the sea behind the cutaway. That's about 1 cell in 100 in an ice age. Otherwise, growth and settling would need a path to the open sea.
-2. **Should light pass through the outer meter of the reef's face?** It does, as if through a thicket, so a sealed hollow there can get four fifths of the light at its depth. Nor does burial kill a colony by itself, so about 1 living colony in 100 touches no water. It can't grow, but its card says "Still alive", and it dulls later. Otherwise, any wall would block light, and burial would kill. Either would change every reef, and the times below.
-3. **Should the reef outlast a reload?** It doesn't, and the page gives no warning, though a reef may be a lesson's work. Otherwise, the page would save it, or ask before it goes.
-4. **Should a drowned reef have died of drowning?** Any dead reef that the sea has risen far over is called one, even if it was stranded or died of age first. Otherwise, only coral that the flood killed would count.
-5. **Should a terrace be measured by its cells?** Its width includes 75 cm to each side, so about 1 labeled terrace in 400 is really under 4.5 m wide. Otherwise, those would lose their labels.
-
 ## What you can do
 
 - **Touch the water** to scatter larvae, of one kind or all three.
@@ -30,7 +20,7 @@ Nothing is saved. Corals and fish are drawn larger than life, and larvae drift f
 
 ## Lagoons, drowned reefs and terraces
 
-Each is judged by the top of the ground, which in each column is the highest solid cell within 75 cm to either side. That bridges the gaps between branches, so a lone ledge counts as 1.5 m wider than its cells, and a basin as 1.5 m narrower.
+Each is judged by the top of the ground, which in each column is the highest solid cell within 75 cm to either side. That bridges the gaps between branches, so a lone ledge counts as 1.5 m wider than its cells, and a basin as 1.5 m narrower. So now and then, a labeled terrace's cells span less than 4.5 m.
 
 - A **lagoon** is a stretch at least 12.5 m wide, under 2 m of water or more, which less than a quarter of each wave reaches. Its floor may be coral, silt or rock.
 - A **drowned reef** is a stretch at least 7.5 m wide, whose top is dead coral under 18 m of water or more, and which isn't sheltered enough to be a lagoon. The sea must be at least 2 m higher than when that coral, or some under it, was built. It doesn't matter what the coral died of.
@@ -59,11 +49,15 @@ Nothing settles within 6 m of the cutaway's right edge, or a little farther from
 | Held at +45 m | 44,000 | 25 minutes | 4 minutes |
 | Ice ages | 19,000, at low water | 11 minutes | 2 minutes |
 
-The page says that the reef has run out of room when its front, in the top 5 m of water, has come within a colony's width of that limit, and it has less than a colony's width left to settle on. A lagoon that's still filling counts as room, and so does a face that's only waiting for its bank. A few stragglers may still find a ledge. The page suggests raising the sea, if it can rise, or starting over. The message stays for as long as the sea stays where it is. It's judged afresh when the sea moves to another row of cells, which are 25 cm high, and goes if there's room at that level. In water too near the edge, or beyond it in a wide window, the card says that nothing can settle.
+The page says that the reef has run out of room when its front, in the top 5 m of water, has come within a colony's width of that limit, and it has less than a colony's width left to settle on. A lagoon that's still filling counts as room, and so does a face that's only waiting for its bank. A few stragglers may still find a ledge. The page suggests raising the sea, if it can rise, or starting over. The message stays for as long as the sea stays where it is. It's judged afresh when the sea moves to another row of cells, which are 25 cm high, and goes if there's room at that level, so it may blink under a rising sea. In water too near the edge, or beyond it in a wide window, the card says that nothing can settle.
 
 ## The rules
 
-The world is a grid of cells, and only the methods in site/src/rules/reef.stet can change it. Any open cell below sea level counts as water, even if it's walled in. Cells touch along a side or at a corner.
+The world is a grid of cells, and only the methods in site/src/rules/reef.stet can change it. Cells touch along a side or at a corner.
+
+- **Any open cell below sea level counts as water,** even if it's walled in. Coral may grow and settle there, as if it opened to the sea behind the cutaway.
+- **Light passes through the outer meter of the reef's face,** as if through a thicket. So a sealed hollow there can get four fifths of the light at its depth.
+- **A spot's own column gives it a little shelter** from the surf.
 
 ### What's proved
 
