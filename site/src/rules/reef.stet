@@ -101,6 +101,13 @@ pub fn Reef.is_water(self, spot: Spot) -> Bool {
   spot.y < @sea_level and @ground.is_open(spot)
 }
 
+// Whether any cell of this colony touches water, which may be walled in.
+pub spec fn Reef.touches_water(self, id: Int) -> Bool {
+  any cell: Spot {
+    @ground.is_built_by(cell, id) and any other: Spot { cell.touches(other) and @is_water(other) }
+  }
+}
+
 // This gives the same answer as counting every cell, without the work.
 pub fn Reef.lime_in_skeletons(self) -> Int {
   claim result == @ground.lime()

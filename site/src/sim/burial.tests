@@ -1,6 +1,7 @@
 // Only a reef's surface lives.
 import ../rules/reef { Reef }
 import ../rules/section { Spot }
+import ./sea { Trend }
 import ./world { Ocean, World }
 
 fn cells_of(reef: Reef, id: Size) -> List<Spot> {
@@ -20,4 +21,29 @@ test "no buried colony is alive in year 4,080 of seed 1" {
     .filter(id => is_buried(world.reef, cells_of(world.reef, id)))
   expect not buried.is_empty()
   expect buried.filter(id => world.reef.is_alive(id)) == []
+}
+
+fn is_wet(reef: Reef, cells: [Spot]) -> Bool {
+  cells.any(cell => cell.neighbors().any(other => reef.is_water(other)))
+}
+
+test "under any sea, every year ends with each living colony touching water" {
+  set_time_limit(10m)
+  (trend, years) = each((Trend.ice_ages, 10_200), (Trend.rising, 5000), (Trend.steady, 5000))
+  var world = World(each(1..=10))
+
+  // Each colony's cells, newest first, since those are the likeliest to be wet.
+  var cells = Map<Size, List<Spot>>()
+  for _ in 0..years {
+    filled = world.reef.history.size
+    world.pass_year(Ocean { trend })
+    for spot in world.reef.history[filled..] {
+      :skeleton(id, _, _) = world.reef.ground.at(spot) else continue
+      cells.get_or_insert(id, []).insert(0, spot)
+    }
+
+    for id, own in cells {
+      expect not world.reef.is_alive(id) or is_wet(world.reef, own)
+    }
+  }
 }

@@ -113,6 +113,8 @@ fn World.judge_room(edit self) {
 pub fn World.pass_year(edit self, ocean: Ocean) {
   claim @stands.heights == old @stands.heights + [@sea.height()]
   claim 0 <= @reef.supplied - old @reef.supplied <= ocean.lime_per_year
+  // No year ends with a living colony that touches no water.
+  claim every id, colony in @reef.colonies { colony.fate is not none or @reef.touches_water(id) }
 
   @reef.pass_year()
   @sea.pass_year(ocean.trend)
