@@ -64,10 +64,11 @@ fn water_reading(reef: Reef, bed: Seabed, spot: Spot) -> Reading {
 }
 
 table epitaph(fate: Fate) -> Str {
-  :stranded => "Left dry by a falling sea"
-  :darkened => "Drowned, too far below the light"
-  :battered => "Killed by heavy surf"
-  :becalmed => "Starved in calm water"
-  :crowded  => "Shaded out by its neighbors"
-  :aged     => "Died of old age"
+  :stranded  => "Left dry by a falling sea"
+  :darkened  => "Drowned, too far below the light"
+  :battered  => "Killed by heavy surf"
+  :becalmed  => "Starved in calm water"
+  :crowded   => "Shaded out by its neighbors"
+  :aged      => "Died of old age"
+  :smothered => "Smothered by silt or other coral"
 }

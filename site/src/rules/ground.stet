@@ -70,6 +70,17 @@ pub fn Ground.is_open(self, spot: Spot) -> Bool {
   @cells[spot.index()] is :open
 }
 
+// Whether a solid cell touches an open one that lies under this level.
+pub fn Ground.has_gap_beside(self, cell: Spot, level: Level) -> Bool {
+  claim if not @is_open(cell) {
+    result == any other: Spot { cell.touches(other) and @is_open(other) and other.y < level }
+  }
+
+  any y in max(cell.y - 1, 0)..min(cell.y + 2, level) {
+    any x in max(cell.x - 1, 0)..min(cell.x + 2, width) { @is_open(Spot { x, y }) }
+  }
+}
+
 pub spec fn Ground.is_built_by(self, spot: Spot, colony: Int) -> Bool {
   @at(spot) is :skeleton(builder, _, _) and builder == colony
 }

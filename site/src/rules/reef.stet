@@ -5,18 +5,20 @@ import ./ground { Cell, Ground }
 import ./kinds { Conditions, Kind }
 import ./section { Level, Spot }
 
-pub type Fate = stranded | darkened | battered | becalmed | crowded | aged
+pub type Fate = stranded | darkened | battered | becalmed | crowded | aged | smothered
 
 // All that has grown from one larva since the year it `settled`. It has no fate for as long as it
 // lives.
 pub data Colony { kind: Kind, origin: Spot, settled: Int, fate: Fate? = none }
 
-// `history` lists the cells that have been filled, in order.
+// `history` lists the cells that have been filled, in order, and `bodies` those that each colony
+// has built, by its id.
 pub type Reef {
   pub readonly ground: Ground,
   pub readonly sea_level: Level,
   pub readonly colonies: List<Colony> = [],
   pub readonly history: List<Spot> = [],
+  bodies: List<List<Spot>> = [],
   pub readonly supplied: Int = 0,
   pub readonly dissolved: Int = 0,
   pub readonly year: Int = 0,
@@ -65,8 +67,13 @@ pub type Reef {
       id < @colonies.size and kind == @colonies[id].kind and @colonies[id].settled <= year <= @year
     }
   }
+  // A colony's body has all of its cells, and no others.
+  claim @bodies.size == @colonies.size
+  claim every id, body in @bodies {
+    every spot: Spot { body.has(spot) == @ground.is_built_by(spot, id) }
+  }
   // Only settling adds a record, and all that ever changes in one is its fate.
-  claim every method except [settle, end_colony] { @colonies == old @colonies }
+  claim every method except [settle, end_colony, end_buried_colonies] { @colonies == old @colonies }
   claim every method {
     every id, was in old @colonies {
       @colonies.get(id) is some(now) and now == Colony { ..was, fate: now.fate }
@@ -105,6 +112,14 @@ pub fn Reef.is_water(self, spot: Spot) -> Bool {
 pub spec fn Reef.touches_water(self, id: Int) -> Bool {
   any cell: Spot {
     @ground.is_built_by(cell, id) and any other: Spot { cell.touches(other) and @is_water(other) }
+  }
+}
+
+pub spec fn Reef.touches_air(self, id: Int) -> Bool {
+  any cell: Spot {
+    @ground.is_built_by(cell, id) and any other: Spot {
+      cell.touches(other) and @ground.is_open(other) and other.y >= @sea_level
+    }
   }
 }
 
@@ -164,6 +179,7 @@ pub fn Reef.settle(edit self, kind: Kind, footing: Spot, spot: Spot) -> Size? {
   @ground.fill(spot, :skeleton(id, kind, @year))
   @dissolved -= kind.lime
   @history.push(spot)
+  @bodies.push([spot])
   id
 }
 
@@ -189,6 +205,7 @@ pub fn Reef.grow(edit self, from: Spot, to: Spot) -> Bool {
   @ground.fill(to, :skeleton(id, kind, @year))
   @dissolved -= kind.lime
   @history.push(to)
+  @bodies[id].push(to)
   true
 }
 
@@ -212,6 +229,36 @@ pub fn Reef.end_colony(edit self, id: Size, fate: Fate) {
   claim every other, was in old @colonies { other == id or @colonies[other] == was }
 
   if @is_alive(id) { @colonies[id].fate = fate }
+}
+
+// Only a reef's surface lives, so this ends each colony that has no water left around it.
+pub fn Reef.end_buried_colonies(edit self) {
+  claim identical(self, Reef { ..old self, colonies: @colonies })
+  claim @colonies.size == old @colonies.size
+  claim every id, colony in @colonies { colony.fate == (old self).fate_by_burial(id) }
+
+  for id in 0..@colonies.size {
+    invariant identical(self, Reef { ..old self, colonies: @colonies })
+    invariant every other, colony in @colonies {
+      colony.fate
+        == if other < id { (old self).fate_by_burial(other) } else { (old @colonies)[other].fate }
+    }
+
+    if not @is_alive(id) or @has_gap_below(id, @sea_level) { continue }
+    @end_colony(id, if @has_gap_below(id, section.height) { :stranded } else { :smothered })
+  }
+}
+
+// One that's already dead keeps its cause.
+spec fn Reef.fate_by_burial(self, id: Int) -> Fate? {
+  fate = @colonies[id].fate
+  if fate is not none or @touches_water(id) { return fate }
+  if @touches_air(id) { :stranded } else { :smothered }
+}
+
+// Whether a colony touches an open cell under this level. Its newest cells are the likeliest to.
+fn Reef.has_gap_below(self, id: Size, level: Level) -> Bool {
+  @bodies[id].find_last_where(cell => @ground.has_gap_beside(cell, level)) is not none
 }
 
 // Silt is washed off the island, and has no lime in it.

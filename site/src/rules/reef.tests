@@ -64,3 +64,35 @@ test "a colony keeps its kind, origin and year as it grows and dies, and its fir
   reef.end_colony(0, :aged)
   expect reef.colonies == [Colony { ..record, fate: :battered }]
 }
+
+// A dome of two cells, with silt in all the cells around it except `gap`.
+fn dome_closed_in(gap: Spot?) -> Reef {
+  var reef = flat_reef(46)
+  expect reef.settle(:domed, floor, first) == 0 and reef.grow(first, second)
+  for spot in first.neighbors() + second.neighbors() {
+    if spot != gap { _ = reef.lay_silt(spot) }
+  }
+
+  reef
+}
+
+fn fate_by_gap(gap: Spot?, sea_level: Level) -> Fate? {
+  var reef = dome_closed_in(gap)
+  reef.move_sea(sea_level)
+  reef.end_buried_colonies()
+  reef.colonies[0].fate
+}
+
+test "a colony lives by any water, is left dry with only air, and is smothered with neither" {
+  gap = Spot { x: each(299, 301), y: each(10..=12) }
+  expect fate_by_gap(gap, gap.y + 1) is none
+  expect fate_by_gap(gap, gap.y) == :stranded
+  expect fate_by_gap(none, 56) == :smothered
+}
+
+test "a colony that's already dead keeps its cause when it's buried" {
+  var reef = dome_closed_in(none)
+  reef.end_colony(0, :crowded)
+  reef.end_buried_colonies()
+  expect reef.colonies[0].fate == :crowded
+}

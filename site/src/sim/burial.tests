@@ -46,4 +46,23 @@ test "under any sea, every year ends with each living colony touching water" {
       expect not world.reef.is_alive(id) or is_wet(world.reef, own)
     }
   }
+
+  smothered = cells.filter((id, _) => world.reef.colonies[id].fate == :smothered)
+  expect not smothered.is_empty() and smothered.all((_, own) => is_buried(world.reef, own))
+}
+
+test "every colony that a sudden fall leaves above the sea was left dry" {
+  set_time_limit(3m)
+  var world = World(each(1..=3))
+  world.move_sea(20.0)
+  for _ in 0..1000 { world.pass_year(Ocean {}) }
+  were_alive = world.corals.living.map(coral => coral.shape.id)
+  world.move_sea(-15.0)
+  world.pass_year(Ocean {})
+  expect were_alive.size > 10
+  for id in were_alive {
+    colony = world.reef.colonies[id]
+    expect cells_of(world.reef, id).all(cell => cell.y >= world.reef.sea_level)
+    expect colony.fate == :stranded
+  }
 }

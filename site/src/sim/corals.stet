@@ -113,6 +113,11 @@ pub fn Corals.pass_year(edit self, edit reef: Reef, edit rng: Rng) {
   @living.retain(coral => reef.is_alive(coral.shape.id))
 }
 
+pub fn Corals.end_buried(edit self, edit reef: Reef) {
+  reef.end_buried_colonies()
+  @living.retain(coral => reef.is_alive(coral.shape.id))
+}
+
 // Cells a year. Light feeds the algae in a coral, and surf brings it food, which is why a reef's
 // edge outgrows the lagoon behind it.
 fn pace(kind: Kind, conditions: Conditions) -> F32 {

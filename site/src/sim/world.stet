@@ -113,6 +113,7 @@ fn World.judge_room(edit self) {
 pub fn World.pass_year(edit self, ocean: Ocean) {
   claim @stands.heights == old @stands.heights + [@sea.height()]
   claim 0 <= @reef.supplied - old @reef.supplied <= ocean.lime_per_year
+
   // No year ends with a living colony that touches no water.
   claim every id, colony in @reef.colonies { colony.fate is not none or @reef.touches_water(id) }
 
@@ -127,6 +128,9 @@ pub fn World.pass_year(edit self, ocean: Ocean) {
   spec before_silt = @reef
   @bed.pass_year(edit @reef, @corals.is_stalling())
   proof corals.building_keeps_them_there(@corals, before_silt, @reef)
+
+  // This comes after all the building, since silt or coral may have taken a colony's last water.
+  @corals.end_buried(edit @reef)
   proof ground.fronts_only_advance(old @reef.ground, @reef.ground, @reef.sea_level, @reef.year)
   @judge_room()
 }

@@ -1,4 +1,6 @@
+import ../page/reading { reading_at }
 import ../rules/reef { Fate }
+import ../rules/section { Spot }
 
 const quiet = Ocean { spawning: false }
 
@@ -64,6 +66,69 @@ test "a sudden rise drowns the reef, and a sudden fall strands its top" {
   expect shallow.size > 5 and shallow.all(id => world.reef.colonies[id].fate == fate)
 }
 
+const plate = Spot { x: 300, y: 94 }
+const tip = Spot { x: 301, y: 95 }
+const pocket = Spot { x: 299, y: 93 }
+
+// A plate of two cells that has finished growing, on a floor 11.5 m down. Silt closes it in, and
+// the only open cell that it touches is a pocket in the floor, at its corner.
+fn nearly_buried_plate() -> World {
+  reef = Reef.new(x => if x == pocket.x { pocket.y } else { plate.y }, Sea().level())
+  var world = World { ..World(1), bed: Seabed(reef), reef }
+  world.reef.supply(corals.saturation)
+  world.plant(:plate, plate)
+  around = plate.neighbors() + tip.neighbors()
+  for spot in around {
+    if spot != tip and spot != pocket { _ = world.reef.lay_silt(spot) }
+  }
+
+  world.run_for(80, ocean: quiet)
+  expect world.corals.living[0].shape.is_finished()
+  expect Kind.plate.tolerates(world.reef.conditions_at(tip))
+  expect around.filter(spot => world.reef.ground.is_open(spot)) == [pocket]
+  world
+}
+
+fn World.plant(edit self, kind: Kind, spot: Spot) {
+  expect @corals.settle(edit @reef, kind, Spot { ..spot, y: spot.y - 1 }, spot, edit @rng)
+}
+
+fn plates_card(world: World) -> List<Text>? {
+  reading_at(world, shapes.center_of(plate)).map(card => card.details)
+}
+
+fn World.expect_plate_to_die_as_pocket_fills(edit self) {
+  cells = [plate, tip].map(spot => @reef.ground.at(spot))
+  for _ in 0..200 {
+    if not @reef.ground.is_open(pocket) { break }
+    expect plates_card(self) == ["Built in year 0", "Still alive"]
+    @pass_year(quiet)
+  }
+
+  expect plates_card(self) == ["Built in year 0", "Smothered by silt or other coral"]
+  expect [plate, tip].map(spot => @reef.ground.at(spot)) == cells
+  expect @corals.living.all(coral => coral.shape.id != 0)
+}
+
+test "a colony lives by one walled-in cell at its corner, until the year that silt fills it" {
+  var world = nearly_buried_plate()
+  expect world.reef.lay_silt(Spot { x: pocket.x - 1, y: plate.y })
+  expect pocket.neighbors().all(spot => not world.reef.ground.is_open(spot))
+  world.run_for(100, ocean: quiet)
+
+  // Silt gathers only under this much cover.
+  for y in plate.y + 2..plate.y + 8 { expect world.reef.lay_silt(Spot { x: pocket.x, y }) }
+  world.expect_plate_to_die_as_pocket_fills()
+  expect world.reef.ground.at(pocket) == :silt(world.reef.year)
+}
+
+test "a colony dies in the year that another builds in its last water" {
+  var world = nearly_buried_plate()
+  world.plant(:domed, Spot { x: pocket.x - 1, y: plate.y })
+  world.expect_plate_to_die_as_pocket_fills()
+  expect world.reef.ground.at(pocket) == :skeleton(1, :domed, world.reef.year)
+}
+
 test "larvae that are let go above the section fall in and settle" {
   var world = World(1)
   world.scatter(vec2(430, 368), :plate, 20)
@@ -112,7 +177,7 @@ test "a seed and some actions always build the same reef" {
   world.move_sea(9.0)
   world.scatter(vec2(250, 170), none, 40)
   for trend in Trend.all { world.run_for(400, ocean: Ocean { trend }) }
-  expect fingerprint(world.reef) == 255_287_044
+  expect fingerprint(world.reef) == 777_552_680
 }
 
 // Holds the sea until nothing has lived for 2,000 years. Returns whether the world was full when
