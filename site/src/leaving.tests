@@ -1,6 +1,6 @@
 // Nothing is saved, so the browser has to ask before a reef is lost.
-import test_tabs { wait }
-import ./helpers { ledger, open_reef }
+import test_tabs { BrowserTab, css, wait }
+import ./helpers { drag, ledger, open_bare_reef, open_reef, start_over, tap }
 
 with test_tabs
 
@@ -12,4 +12,78 @@ test "the browser asks before a reef is reloaded" {
   expect ledger(tab)[2] > 0
   tab.reload()
   expect tab.browser_messages() == ["Leave site?"]
+}
+
+type Exit = reload | close | go_elsewhere
+
+fn is_asked(tab: BrowserTab, exit: Exit) -> Bool {
+  match exit {
+    :reload => tab.reload()
+    :close => tab.close()
+    :go_elsewhere => tab.visit("/?elsewhere")
+  }
+
+  tab.browser_messages() == ["Leave site?"]
+}
+
+test "the browser asks however the page is left, from the first cell of skeleton" {
+  set_time_limit(5m)
+  tab = open_bare_reef()
+  tap(tab, 430, 270)
+  while ledger(tab)[2] == 0 { wait(250ms) }
+  expect is_asked(tab, each(Exit.all))
+}
+
+type Story = died | lost_gpu | spared | cleared | regrew | never_settled
+
+test "whatever has happened, the browser asks just if there's skeleton" {
+  set_time_limit(10m)
+  (story, has_skeleton) = each(
+    (Story.died, true),
+    (Story.lost_gpu, true),
+    (Story.spared, true),
+    (Story.regrew, true),
+    (Story.cleared, false),
+    (Story.never_settled, false),
+  )
+  tab = open_bare_reef()
+  tab.click("Hold")
+  start_over(tab)
+  tap(tab, 430, 270)
+  wait(5s)
+  expect ledger(tab)[2] > 0
+  match story {
+    :died => {
+      // At +40 m, it's too dark for any of them.
+      drag(tab, (500, 230), (500, 70))
+      wait(1s)
+      expect tab.texts(css(".handle")) == ["+40.0 m"]
+    }
+    :lost_gpu => {
+      tab.lose_gpu()
+      wait(1s)
+    }
+    :spared => {
+      tab.click("Start over")
+      tab.click("Cancel")
+    }
+    :regrew => {
+      start_over(tab)
+      tap(tab, 430, 270)
+      wait(5s)
+    }
+    :cleared => {
+      tab.click("Pause")
+      start_over(tab)
+    }
+    :never_settled => {
+      start_over(tab)
+      tap(tab, 620, 340)
+      wait(5s)
+    }
+  }
+
+  expect (ledger(tab)[2] > 0) == has_skeleton
+  expect is_asked(tab, :reload) == has_skeleton
+  expect ledger(tab)[2] == 0
 }
