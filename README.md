@@ -6,6 +6,8 @@ The flank of a volcanic island, cut away and seen from the side. Coral larvae se
     stet prove   # proves the rules
     stet test    # takes up to ten minutes, since it draws the page in Chromium
 
+`stet test --scripts` also runs test/real_browser.py, which needs Python 3.11 or later.
+
 ## What you can do
 
 - **Touch the water** to scatter larvae, of one kind or all three.
@@ -16,7 +18,9 @@ The flank of a volcanic island, cut away and seen from the side. Coral larvae se
 - **With only a keyboard,** Shift and the arrows move a pointer, which shows the card and pushes the view along at its edges. `S` scatters larvae there.
 - Pause or hurry the years, ration the lime, or turn off wild larvae so that only yours can settle, once those adrift have gone. Press `?` for the keys and some things to try.
 
-Nothing is saved. Corals and fish are drawn larger than life, and larvae drift for centuries, so that they can be seen. The water holds 1,500 larvae, and beyond that a touch adds none.
+Nothing is saved. So once the flank has any skeleton, living or dead, the browser asks before the page is reloaded, closed or left, and staying loses nothing. Browsers ask only after a click, tap or key on the page, and a phone's may not ask at all.
+
+Corals and fish are drawn larger than life, and larvae drift for centuries, so that they can be seen. The water holds 1,500 larvae, and beyond that a touch adds none.
 
 ## Lagoons, drowned reefs and terraces
 
@@ -106,6 +110,7 @@ No claim says what the page draws or prints, or covers a call that panics. Index
 - That the ice ages make a lagoon, a drowned reef and terraces, which is tried on ten seeds, and that a bare flank or a sea that never moves makes none.
 - That a reef under a held sea lives until it has run out of room, which is tried from −15 m to +45 m, on bare flanks and on reefs with random pasts. Larvae arrive by chance, so the 500 years are what has been seen, and not a certainty.
 - That the card names the coral that's drawn, which is checked against pixels, zoomed out and in.
+- That the browser asks before a reef is left, and not before a bare flank is. The check for skeleton that it goes by is proved. Choosing to stay is tried by test/real_browser.py.
 - The controls, by mouse, finger and keyboard, the text and the picture, and so that the sea, the segments, the labels and the edge message show as the world has them. Tests read pixels for the sky, sea, rock, silt, each kind of coral, larvae, foam, spray, plants, fish, whales and each view. Finer things, such as textures, shadows, the labels' stems and the rings around new colonies, were only looked at. It has been run only on Chromium's software GPU.
 
 ## The code

@@ -1,5 +1,5 @@
 // Nothing is saved, so the browser has to ask before a reef is lost.
-import test_tabs { BrowserTab, css, wait }
+import test_tabs { BrowserTab, css, open_blank_tab, wait }
 import ./helpers { drag, ledger, open_bare_reef, open_reef, start_over, tap }
 
 with test_tabs
@@ -23,7 +23,8 @@ fn is_asked(tab: BrowserTab, exit: Exit) -> Bool {
     :go_elsewhere => tab.visit("/?elsewhere")
   }
 
-  tab.browser_messages() == ["Leave site?"]
+  // A closed tab can't be read, but another in the same browser has its messages.
+  open_blank_tab().browser_messages() == ["Leave site?"]
 }
 
 test "the browser asks however the page is left, from the first cell of skeleton" {

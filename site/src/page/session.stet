@@ -1,4 +1,5 @@
 // The world that the page is showing, and the settings that it runs under.
+import router
 import shading { Vec2 }
 import widgets/dialog
 import ../draw/lenses { Lens }
@@ -78,6 +79,13 @@ pub action start_over() {
     @world = new_world()
     @restarts += 1
   }
+}
+
+// Nothing is saved, so leaving the page loses the reef.
+task guard_reef {
+  run while @world.reef.has_skeleton()
+
+  await router.ask_before_leaving("Leave the page? The reef will be lost.")
 }
 
 pub fn pass_time(seconds: F64) {

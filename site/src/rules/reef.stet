@@ -123,6 +123,13 @@ pub spec fn Reef.touches_air(self, id: Int) -> Bool {
   }
 }
 
+// Living or dead.
+pub fn Reef.has_skeleton(self) -> Bool {
+  claim result == any spot: Spot { @ground.at(spot) is :skeleton(_, _, _) }
+
+  not @colonies.is_empty()
+}
+
 // This gives the same answer as counting every cell, without the work.
 pub fn Reef.lime_in_skeletons(self) -> Int {
   claim result == @ground.lime()

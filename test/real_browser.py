@@ -1,0 +1,154 @@
+#!/usr/bin/env python3
+"""Drives the built page in Chromium, for what a page test's tab can't do.
+
+That tab always agrees to leave a page.
+"""
+import functools
+import http.server
+import json
+import os
+import select
+import shutil
+import subprocess
+import tempfile
+import threading
+import time
+import unittest
+
+# The GPU is drawn in software, beside other tests.
+PATIENCE_SECONDS = 120
+
+
+class QuietHandler(http.server.SimpleHTTPRequestHandler):
+    def log_message(self, *_):
+        pass
+
+
+class Page(unittest.TestCase):
+    """Opens the page in a new browser for each test, and talks to it by the DevTools protocol."""
+
+    def setUp(self):
+        handler = functools.partial(QuietHandler, directory=os.environ["SITE"])
+        server = http.server.ThreadingHTTPServer(("127.0.0.1", 0), handler)
+        threading.Thread(target=server.serve_forever, daemon=True).start()
+        self.addCleanup(server.server_close)
+        self.addCleanup(server.shutdown)
+
+        profile = tempfile.mkdtemp()
+        self.addCleanup(shutil.rmtree, profile, ignore_errors=True)
+        chromium = os.environ.get("CHROME_PATH") or "chromium"
+        flags = [
+            "--headless",
+            "--no-sandbox",
+            "--disable-background-networking",
+            "--remote-debugging-pipe",
+            "--enable-unsafe-webgpu",
+            "--enable-features=Vulkan",
+            "--use-angle=swiftshader",
+            "--use-vulkan=swiftshader",
+            "--use-webgpu-adapter=swiftshader",
+            f"--user-data-dir={profile}",
+        ]
+
+        # Chromium takes commands on descriptor 3, and answers on 4.
+        self.browser = self.enterContext(subprocess.Popen(
+            ["sh", "-c", 'exec "$@" 3<&0 4>&1 >/dev/null 2>&1', "sh", chromium, *flags],
+            stdin=subprocess.PIPE, stdout=subprocess.PIPE, bufsize=0,
+        ))
+        self.addCleanup(self.browser.terminate)
+        self.session, self.last_id, self.unread, self.messages = None, 0, b"", []
+        target = self.call("Target.createTarget", url="about:blank")["targetId"]
+        self.session = self.call("Target.attachToTarget", targetId=target, flatten=True)["sessionId"]
+        self.call("Page.enable")
+        self.call("Emulation.setDeviceMetricsOverride",
+                  width=640, height=1000, deviceScaleFactor=0.25, mobile=False)
+        self.call("Page.navigate", url=f"http://127.0.0.1:{server.server_port}/")
+        self.event("Page.loadEventFired")
+        self.wait_until(lambda: self.texts(".year") not in ([], ["Year 0"]))
+
+    def send(self, method, **params):
+        self.last_id += 1
+        command = {"id": self.last_id, "method": method, "params": params}
+        if self.session:
+            command["sessionId"] = self.session
+        self.browser.stdin.write(json.dumps(command).encode() + b"\0")
+        return self.last_id
+
+    def receive(self, key, value):
+        deadline = time.monotonic() + PATIENCE_SECONDS
+        while True:
+            for message in self.messages:
+                if message.get(key) == value:
+                    self.messages.remove(message)
+                    return message
+            seconds = max(deadline - time.monotonic(), 0)
+            ready, _, _ = select.select([self.browser.stdout], [], [], seconds)
+            chunk = self.browser.stdout.read(65536) if ready else b""
+            self.assertTrue(chunk, f"Chromium never sent {key} {value}")
+            *whole, self.unread = (self.unread + chunk).split(b"\0")
+            self.messages += map(json.loads, whole)
+
+    def call(self, method, **params):
+        reply = self.receive("id", self.send(method, **params))
+        self.assertNotIn("error", reply)
+        return reply["result"]
+
+    def event(self, name):
+        return self.receive("method", name)["params"]
+
+    def evaluate(self, code):
+        reply = self.call("Runtime.evaluate", expression=code, returnByValue=True, awaitPromise=True)
+        self.assertNotIn("exceptionDetails", reply)
+        return reply["result"].get("value")
+
+    def wait_until(self, condition):
+        deadline = time.monotonic() + PATIENCE_SECONDS
+        while not condition():
+            self.assertLess(time.monotonic(), deadline)
+            time.sleep(0.1)
+
+    def pass_frame(self):
+        self.evaluate("new Promise(done => requestAnimationFrame(() => setTimeout(done)))")
+
+    def texts(self, selector):
+        return self.evaluate(f"[...document.querySelectorAll('{selector}')].map(e => e.textContent)")
+
+    def middle_of(self, selector):
+        box = self.evaluate(f"document.querySelector('{selector}').getBoundingClientRect().toJSON()")
+        return box["x"] + box["width"] / 2, box["y"] + box["height"] / 2
+
+    def mouse(self, kind, x, y, **more):
+        self.call("Input.dispatchMouseEvent", type=kind, x=x, y=y, **more)
+
+    def click(self, label):
+        x, y = self.middle_of(f"[aria-label={label}]")
+        for kind in ["mousePressed", "mouseReleased"]:
+            self.mouse(kind, x, y, button="left", clickCount=1)
+        self.pass_frame()
+
+
+class Leaving(Page):
+    def figures(self):
+        return self.texts(".year, .handle, .ledger b")
+
+    def test_staying_loses_nothing(self):
+        self.click("Fast")
+        self.wait_until(lambda: self.texts(".ledger b")[2] != "0")
+        self.click("Pause")
+        before = self.figures()
+        for leave, params in [
+            ("Page.reload", {}),
+            ("Runtime.evaluate", {"expression": "history.back()"}),
+            ("Page.close", {}),
+        ]:
+            self.send(leave, **params)
+            self.assertEqual(self.event("Page.javascriptDialogOpening")["type"], "beforeunload")
+            self.call("Page.handleJavaScriptDialog", accept=False)
+            self.pass_frame()
+            self.assertEqual(self.figures(), before)
+
+        self.click("Play")
+        self.wait_until(lambda: self.figures() != before)
+
+
+unittest.main()
