@@ -1,7 +1,7 @@
 #!/usr/bin/env python3
 """Drives the built page in Chromium, for what a page test's tab can't do.
 
-That tab always agrees to leave a page.
+That tab always agrees to leave a page, and can't hold down any button but the main one.
 """
 import functools
 import http.server
@@ -149,6 +149,29 @@ class Leaving(Page):
 
         self.click("Play")
         self.wait_until(lambda: self.figures() != before)
+
+
+class DraggingTheSea(Page):
+    def setUp(self):
+        super().setUp()
+        self.click("Pause")
+
+    def sea(self):
+        """Its height in meters, and the trend that's chosen."""
+        self.pass_frame()
+        [height] = self.texts(".handle")
+        [trend] = self.texts("[aria-label=Sea] [aria-pressed=true]")
+        return float(height.removesuffix(" m")), trend
+
+    def drag_up(self, x, y, button):
+        self.mouse("mousePressed", x, y, button=button, clickCount=1)
+        self.mouse("mouseMoved", x, y - 50, button=button)
+        self.mouse("mouseReleased", x, y - 50, button=button, clickCount=1)
+
+    def test_right_button_leaves_the_handle_alone(self):
+        height, _ = self.sea()
+        self.drag_up(*self.middle_of(".handle"), "right")
+        self.assertEqual(self.sea(), (height, "Ice ages"))
 
 
 unittest.main()
