@@ -11,7 +11,7 @@ The flank of a volcanic island, cut away and seen from the side. Coral larvae se
 ## What you can do
 
 - **Touch the water** to scatter larvae, of one kind or all three.
-- **Drag the sea** by its surface or its handle. Left alone, it goes through an ice age every six minutes: a slow rise, a sudden flood, and a fall in steps.
+- **Drag the sea** by its surface or its handle, with the main button, a finger or a pen. Left alone, it goes through an ice age every six minutes: a slow rise, a sudden flood, and a fall in steps.
 - **Point** at water to see which larvae it suits, or at a coral to see its kind, how it died and when its nearest part was built. The card goes by what's drawn there, though a coral is drawn thicker than its cells.
 - **Change the view** to see the light, the surf, each kind's habitat or each coral's age.
 - **Scroll or pinch** to zoom, and drag the ground to move around.
@@ -111,7 +111,7 @@ No claim says what the page draws or prints, or covers a call that panics. Index
 - That a reef under a held sea lives until it has run out of room, which is tried from −15 m to +45 m, on bare flanks and on reefs with random pasts. Larvae arrive by chance, so the 500 years are what has been seen, and not a certainty.
 - That the card names the coral that's drawn, which is checked against pixels, zoomed out and in.
 - That the browser asks before a reef is left, and not before a bare flank is. The check for skeleton that it goes by is proved. Choosing to stay is tried by test/real_browser.py.
-- The controls, by mouse, finger and keyboard, the text and the picture, and so that the sea, the segments, the labels and the edge message show as the world has them. Tests read pixels for the sky, sea, rock, silt, each kind of coral, larvae, foam, spray, plants, fish, whales and each view. Finer things, such as textures, shadows, the labels' stems and the rings around new colonies, were only looked at. It has been run only on Chromium's software GPU.
+- The controls, by mouse, finger and keyboard (and the sea's by pen), the text and the picture, and so that the sea, the segments, the labels and the edge message show as the world has them. Tests read pixels for the sky, sea, rock, silt, each kind of coral, larvae, foam, spray, plants, fish, whales and each view. Finer things, such as textures, shadows, the labels' stems and the rings around new colonies, were only looked at. It has been run only on Chromium's software GPU.
 
 ## The code
 

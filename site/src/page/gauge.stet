@@ -35,7 +35,7 @@ pub view Gauge() {
       aria-valuemax={sea.highest}
       aria-valuenow={@meters.round()}
       style.top="{F64(hand.sea_y)}px"
-      on.pointerdown={@grip = hand.sea_y - F32(event.client_y)}
+      on.pointerdown={if event.button == 0 { @grip = hand.sea_y - F32(event.client_y) }}
       on.pointermove={if @grip is some(grip) { hand.drag_sea_to(F32(event.client_y) + grip) }}
       on.pointerup={@grip = none}
       on.pointercancel={@grip = none}
