@@ -142,3 +142,12 @@ test "in any window, the card is in full view, and near the pointer without cove
 fn around(x: F64, y: F64, reach: F64) -> BoundingBox {
   BoundingBox { x: x - reach, y: y - reach, width: 2.0 * reach, height: 2.0 * reach }
 }
+
+test "a buried colony's card says that it was smothered" {
+  set_time_limit(5m)
+  tab = open_reef()
+  tab.click("Fast")
+  wait(23s)
+  tab.click("Pause")
+  expect card(tab, 392, 214).last() == "Smothered by silt or other coral"
+}
