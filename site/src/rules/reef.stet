@@ -245,7 +245,6 @@ pub fn Reef.end_buried_colonies(edit self) {
   claim every id, colony in @colonies { colony.fate == (old self).fate_by_burial(id) }
 
   for id in 0..@colonies.size {
-    invariant identical(self, Reef { ..old self, colonies: @colonies })
     invariant every other, colony in @colonies {
       colony.fate
         == if other < id { (old self).fate_by_burial(other) } else { (old @colonies)[other].fate }
