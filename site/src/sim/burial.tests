@@ -32,7 +32,7 @@ test "under any sea, every year ends with each living colony touching water" {
   (trend, years) = each((Trend.ice_ages, 10_200), (Trend.rising, 5000), (Trend.steady, 5000))
   var world = World(each(1..=10))
 
-  // Each colony's cells, newest first, since those are the likeliest to be wet.
+  // Each living colony's cells, newest first, since those are the likeliest to be wet.
   var cells = Map<Size, List<Spot>>()
   for _ in 0..years {
     filled = world.reef.history.size
@@ -43,12 +43,15 @@ test "under any sea, every year ends with each living colony touching water" {
     }
 
     for id, own in cells {
-      expect not world.reef.is_alive(id) or is_wet(world.reef, own)
+      fate = world.reef.colonies[id].fate
+      expect fate is not none or is_wet(world.reef, own)
+      expect fate != :smothered or is_buried(world.reef, own)
     }
+
+    cells.retain((id, _) => world.reef.is_alive(id))
   }
 
-  smothered = cells.filter((id, _) => world.reef.colonies[id].fate == :smothered)
-  expect not smothered.is_empty() and smothered.all((_, own) => is_buried(world.reef, own))
+  expect world.reef.colonies.any(colony => colony.fate == :smothered)
 }
 
 test "every colony that a sudden fall leaves above the sea was left dry" {
