@@ -12,7 +12,8 @@ The flank of a volcanic island, cut away and seen from the side. Coral larvae se
 
 - **Touch the water** to scatter larvae, of one kind or all three.
 - **Drag the sea** by its surface or its handle, with the main button, a finger or a pen. Left alone, it goes through an ice age every six minutes: a slow rise, a sudden flood, and a fall in steps.
-- **Point** at water to see which larvae it suits, or at a coral to see its kind, how it died and when its nearest part was built. The card goes by what's drawn there, though a coral is drawn thicker than its cells.
+- **Point** at water to see which larvae it suits, or at a coral to see its kind, how and when it died, and when its nearest part was built and under how much water. The card goes by what's drawn there, though a coral is drawn thicker than its cells.
+- **Look back** at any year, by clicking or dragging on the curve of the sea's history.
 - **Change the view** to see the light, the surf, each kind's habitat or each coral's age.
 - **Scroll or pinch** to zoom, and drag the ground to move around.
 - **With only a keyboard,** Shift and the arrows move a pointer, which shows the card and pushes the view along at its edges. `S` scatters larvae there.
@@ -21,6 +22,26 @@ The flank of a volcanic island, cut away and seen from the side. Coral larvae se
 Nothing is saved. So once the flank has any skeleton, living or dead, the browser asks before the page is reloaded, closed or left, and staying loses nothing. Browsers ask only after a click, tap or key on the page, and a phone's may not ask at all.
 
 Corals and fish are drawn larger than life, and larvae drift for centuries, so that they can be seen. The water holds 1,500 larvae, and beyond that a touch adds none.
+
+## The curve, and looking back
+
+The curve charts the sea's height from year 0 to the present, and marks the stands. It always shows the whole history, even a spike of one year. Its title folds it away. It never covers the controls, the gauge or a hint.
+
+Clicking or dragging on it pauses, and shows the reef as that year ended. With the focus on the curve, the left and right arrows move by a year, `[` and `]` by 10, Page Up and Page Down by 100, and those two with Shift by 1,000. Home goes to year 0, and End to the present.
+
+- **An earlier year is shown exactly as it was:** the sea, each coral's shape, the silt, which colonies lived, the labels, the card, the ledger, and the Light, Surf and Habitat views. Larvae, hints and the edge message are hidden. The curve goes on showing the whole history.
+- **A year's sea is the one that it was built under,** before any drag that followed. So a drag reaches the curve only once a year has passed under it. Year 0 is the bare flank, at 0 m.
+- **Play and Fast replay** at their usual speeds, and pause on reaching the present. "Back to now", or the curve's end, goes there at once, paused.
+- **Looking back changes nothing.** Scattering larvae, moving the sea, and the Sea, Lime and Wild larvae controls do nothing, and the page says why. The present, and all that grows afterward, is as if nobody had looked.
+- Start over clears the history too. The browser's question before leaving goes by the present reef.
+- In a history of 50,000 years, any year is ready to draw within a quarter of a second, and Fast keeps its speed.
+
+## Reading the cliff
+
+- A coral's card gives the depth at which that part was built, as the water's card would have given it that year.
+- While the card names coral or silt, the curve marks the year in which it was built or laid down.
+- In the Age view, the curve takes each year's color. The scale runs from the year in which the present reef's first colony settled to that of its latest, so it doesn't shift while looking back.
+- In the Natural view, living coral is plainly brighter than dead, which keeps its colors.
 
 ## Lagoons, drowned reefs and terraces
 
