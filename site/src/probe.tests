@@ -149,5 +149,5 @@ test "a buried colony's card says that it was smothered" {
   tab.click("Fast")
   wait(23s)
   tab.click("Pause")
-  expect card(tab, 392, 214).last() == "Smothered by silt or other coral"
+  expect card(tab, 392, 214).last() == "Smothered by silt or other coral, in year 2,018"
 }

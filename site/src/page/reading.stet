@@ -1,9 +1,10 @@
 // What there is to say about one place in the picture.
 import shading { Vec2 }
 import ../rules/kinds { Kind }
-import ../rules/reef { Fate, Reef }
+import ../rules/reef { Colony, Fate, Reef }
 import ../rules/section { Spot }
 import ../sim/island
+import ../sim/sea { Sea }
 import ../sim/silt { Seabed }
 import ../sim/world { World }
 import ./sight
@@ -15,7 +16,7 @@ const too_near_edge = "Nothing can settle this near the edge"
 // Returns none for air and bare rock.
 pub fn reading_at(world: World, at: Vec2) -> Reading? {
   spot = sight.spot_seen_at(world, at) else return reading_past_edge(world.reef, at)
-  cell_reading(world.reef, world.bed, spot)
+  cell_reading(world.reef, world.bed, world.seas, spot)
 }
 
 // A wide window shows water beyond the section.
@@ -25,7 +26,7 @@ fn reading_past_edge(reef: Reef, at: Vec2) -> Reading? {
   Reading { title: depth_title(depth), details: [too_near_edge] }
 }
 
-fn cell_reading(reef: Reef, bed: Seabed, spot: Spot) -> Reading? {
+fn cell_reading(reef: Reef, bed: Seabed, seas: [Sea], spot: Spot) -> Reading? {
   match reef.ground.at(spot) {
     :open if spot.y < reef.sea_level => water_reading(reef, bed, spot)
     :open | :rock => none
@@ -33,17 +34,19 @@ fn cell_reading(reef: Reef, bed: Seabed, spot: Spot) -> Reading? {
     :skeleton(colony, kind, year) => Reading {
       title: "{kind.label} coral",
       details: [
-        "Built in year {year.with_commas()}",
-        reef.colonies[colony].fate.map(epitaph) else "Still alive",
+        "Built in year {year.with_commas()}, under {in_meters(seas[year].level() - spot.y)} of water",
+        life_story(reef.colonies[colony]),
       ],
     }
   }
 }
 
-fn depth_title(depth: Int) -> Text {
-  meters = F64(depth) / F64(section.cells_per_meter)
-  "{meters.to_fixed(1)} m deep"
+fn in_meters(cells: Int) -> Text {
+  meters = F64(cells) / F64(section.cells_per_meter)
+  "{meters.to_fixed(1)} m"
 }
+
+fn depth_title(depth: Int) -> Text { "{in_meters(depth)} deep" }
 
 fn water_reading(reef: Reef, bed: Seabed, spot: Spot) -> Reading {
   here = reef.conditions_at(spot)
@@ -61,6 +64,11 @@ fn water_reading(reef: Reef, bed: Seabed, spot: Spot) -> Reading {
       },
     ],
   }
+}
+
+fn life_story(colony: Colony) -> Text {
+  (some(fate), some(year)) = (colony.fate, colony.died) else return "Still alive"
+  "{epitaph(fate)}, in year {year.with_commas()}"
 }
 
 table epitaph(fate: Fate) -> Str {

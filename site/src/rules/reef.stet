@@ -7,9 +7,9 @@ import ./section { Level, Spot }
 
 pub type Fate = stranded | darkened | battered | becalmed | crowded | aged | smothered
 
-// All that has grown from one larva since the year it `settled`. It has no fate for as long as it
-// lives.
-pub data Colony { kind: Kind, origin: Spot, settled: Int, fate: Fate? = none }
+// All that has grown from one larva since the year it `settled`. It has no fate, and no year in
+// which it `died`, for as long as it lives.
+pub data Colony { kind: Kind, origin: Spot, settled: Int, fate: Fate? = none, died: Int? = none }
 
 // `history` lists the cells that have been filled, in order, and `bodies` those that each colony
 // has built, by its id.
@@ -72,11 +72,24 @@ pub type Reef {
   claim every id, body in @bodies {
     every spot: Spot { body.has(spot) == @ground.is_built_by(spot, id) }
   }
-  // Only settling adds a record, and all that ever changes in one is its fate.
+  // Only settling adds a record, and all that ever changes in one is how and when it died.
   claim every method except [settle, end_colony, end_buried_colonies] { @colonies == old @colonies }
   claim every method {
     every id, was in old @colonies {
-      @colonies.get(id) is some(now) and now == Colony { ..was, fate: now.fate }
+      @colonies.get(id) is some(now) and now == Colony { ..was, fate: now.fate, died: now.died }
+    }
+  }
+  // Each death bears the date of the year in which it happens.
+  claim every colony in @colonies {
+    if colony.died is some(year) {
+      colony.fate is not none and colony.settled <= year <= @year
+    } else {
+      colony.fate is none
+    }
+  }
+  claim every method {
+    every id, colony in @colonies {
+      colony.died is none or colony.died == @year or (old @colonies).get(id) == colony
     }
   }
   // The dead stay dead.
@@ -235,7 +248,9 @@ pub fn Reef.end_colony(edit self, id: Size, fate: Fate) {
   claim @colonies.size == old @colonies.size
   claim every other, was in old @colonies { other == id or @colonies[other] == was }
 
-  if @is_alive(id) { @colonies[id].fate = fate }
+  if @is_alive(id) {
+    @colonies[id] = Colony { ..@colonies[id], fate, died: @year }
+  }
 }
 
 // Only a reef's surface lives, so this ends each colony that has no water left around it.

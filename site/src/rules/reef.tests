@@ -61,8 +61,9 @@ test "a colony keeps its kind, origin and year as it grows and dies, and its fir
   reef.pass_year()
   expect reef.grow(first, second) and reef.colonies == [record]
   reef.end_colony(0, :battered)
+  reef.pass_year()
   reef.end_colony(0, :aged)
-  expect reef.colonies == [Colony { ..record, fate: :battered }]
+  expect reef.colonies == [Colony { ..record, fate: :battered, died: 4 }]
 }
 
 // A dome of two cells, with silt in all the cells around it except `gap`.

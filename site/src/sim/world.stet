@@ -18,9 +18,11 @@ import ./stands { Stands }
 // someone scatters.
 pub data Ocean { trend: Trend = :steady, lime_per_year: Size = 30, spawning: Bool = true }
 
+// `seas` has the sea that each year was built under, from year 0 to this one.
 pub type World {
   pub readonly reef: Reef,
   pub readonly sea: Sea,
+  pub readonly seas: List<Sea>,
   pub readonly stands: Stands,
   pub readonly bed: Seabed,
   pub readonly corals: Corals,
@@ -35,7 +37,8 @@ pub type World {
     @reef.ground.adds_to(old @reef.ground, @sea.level(), @reef.year)
   }
   // The sea is measured once a year, and nothing is built between years.
-  claim @stands.heights.size == @reef.year
+  claim @stands.heights.size == @reef.year and @seas.size == @reef.year + 1
+  claim every method except [pass_year] { identical(@seas, old @seas) }
   claim every method except [pass_year] {
     identical(@stands, old @stands) and identical(@reef.ground, old @reef.ground)
   }
@@ -61,6 +64,7 @@ pub fn World.new(seed: Int) -> World {
   World {
     bed: Seabed(reef),
     reef,
+    seas: [sea],
     sea,
     stands: Stands(),
     corals: Corals(),
@@ -112,6 +116,7 @@ fn World.judge_room(edit self) {
 
 pub fn World.pass_year(edit self, ocean: Ocean) {
   claim @stands.heights == old @stands.heights + [@sea.height()]
+  claim identical(@seas, old @seas + [@sea])
   claim 0 <= @reef.supplied - old @reef.supplied <= ocean.lime_per_year
 
   // No year ends with a living colony that touches no water.
@@ -120,6 +125,7 @@ pub fn World.pass_year(edit self, ocean: Ocean) {
   @reef.pass_year()
   @sea.pass_year(ocean.trend)
   @reef.move_sea(@sea.level())
+  @seas.push(@sea)
   @stands.pass_year(@sea.height())
   @reef.supply((corals.saturation - @reef.dissolved).clamp(0, ocean.lime_per_year))
   if ocean.spawning { @spawn() }

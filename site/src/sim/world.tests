@@ -98,14 +98,15 @@ fn plates_card(world: World) -> List<Text>? {
 }
 
 fn World.expect_plate_to_die_as_pocket_fills(edit self) {
+  built = "Built in year 0, under 11.5 m of water"
   cells = [plate, tip].map(spot => @reef.ground.at(spot))
   for _ in 0..200 {
     if not @reef.ground.is_open(pocket) { break }
-    expect plates_card(self) == ["Built in year 0", "Still alive"]
+    expect plates_card(self) == [built, "Still alive"]
     @pass_year(quiet)
   }
 
-  expect plates_card(self) == ["Built in year 0", "Smothered by silt or other coral"]
+  expect plates_card(self) == [built, "Smothered by silt or other coral, in year {@reef.year}"]
   expect [plate, tip].map(spot => @reef.ground.at(spot)) == cells
   expect @corals.living.all(coral => coral.shape.id != 0)
 }
