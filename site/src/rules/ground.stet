@@ -17,6 +17,16 @@ pub spec fn Cell.year(self) -> Int? {
   }
 }
 
+// What it held when this year ended.
+pub fn Cell.as_of(self, year: Int) -> Cell {
+  claim result == if @year() is some(filled) and filled > year { Cell.open } else { self }
+
+  match self {
+    :silt(filled) | :skeleton(_, _, filled) if filled > year => :open
+    else => self
+  }
+}
+
 // Sunlight meets the ground at `tops`, and waves meet it at `fronts`.
 pub type Ground {
   pub readonly cells: List<Cell>,
@@ -96,6 +106,36 @@ pub spec fn Ground.adds_to(self, earlier: Ground, level: Int, year: Int) -> Bool
 
 // The lime in all the skeletons, counted cell by cell.
 pub fn Ground.lime(self) -> Int { @cells.sum(cell => cell.lime()) }
+
+// The lime in the skeletons that had been built by the end of this year.
+pub spec fn Ground.lime_by(self, year: Int) -> Int { @cells.sum(cell => cell.as_of(year).lime()) }
+
+// The ground as this year ended.
+pub fn Ground.as_of(self, year: Int) -> Ground {
+  claim every spot: Spot { result.at(spot) == @at(spot).as_of(year) }
+  claim result.lime() == @lime_by(year)
+
+  cells = @cells.map(cell => cell.as_of(year))
+  tops = List.filled_by(width, x => top_below(cells, x, @tops[x]))
+  fronts = List.filled_by(height, y => front_within(cells, y, @fronts[y]))
+  Ground { cells, tops, fronts }
+}
+
+fn top_below(cells: [Cell], x: Column, limit: Level) -> Level {
+  for y in reverse 0..limit {
+    if cells[y * width + x] is not :open { return y + 1 }
+  }
+
+  0
+}
+
+fn front_within(cells: [Cell], y: Row, limit: Front) -> Front {
+  for x in reverse 0..limit {
+    if cells[y * width + x] is not :open { return x + 1 }
+  }
+
+  0
+}
 
 // Does nothing if the spot is already filled.
 pub fn Ground.fill(edit self, spot: Spot, cell: Cell) {

@@ -11,8 +11,16 @@ pub type Fate = stranded | darkened | battered | becalmed | crowded | aged | smo
 // which it `died`, for as long as it lives.
 pub data Colony { kind: Kind, origin: Spot, settled: Int, fate: Fate? = none, died: Int? = none }
 
+// A colony that had settled by the end of this year, as it was then.
+pub fn Colony.as_of(self, year: Int) -> Colony {
+  if @died is some(died) and died > year { Colony { ..self, fate: none, died: none } } else { self }
+}
+
+// The lime as a year ended, and how many cells had been filled and colonies had settled by then.
+data Closing { supplied: Int, dissolved: Int, filled: Size, settled: Size }
+
 // `history` lists the cells that have been filled, in order, and `bodies` those that each colony
-// has built, by its id.
+// has built, by its id. `closings` has an item for each year before this one, from year 0.
 pub type Reef {
   pub readonly ground: Ground,
   pub readonly sea_level: Level,
@@ -22,6 +30,7 @@ pub type Reef {
   pub readonly supplied: Int = 0,
   pub readonly dissolved: Int = 0,
   pub readonly year: Int = 0,
+  closings: List<Closing> = [],
 }
   // Lime supplied equals lime dissolved plus lime in skeletons, and none is ever spent on credit.
   claim @supplied == @dissolved + @ground.lime()
@@ -150,8 +159,35 @@ pub fn Reef.lime_in_skeletons(self) -> Int {
   @supplied - @dissolved
 }
 
+// The reef as an earlier year ended, when the sea stood at `sea_level`.
+pub fn Reef.as_of(self, year: Size, sea_level: Level) -> Reef {
+  require year < @year
+
+  closing = @closings[year]
+  ground = @ground.as_of(year)
+  Reef {
+    sea_level,
+    colonies: @colonies[..closing.settled].map(colony => colony.as_of(year)),
+    history: @history[..closing.filled],
+    bodies: @bodies[..closing.settled].map(body => body.filter(spot => not ground.is_open(spot))),
+    ground,
+    supplied: closing.supplied,
+    dissolved: closing.dissolved,
+    year,
+    closings: @closings[..year],
+  }
+}
+
 pub fn Reef.pass_year(edit self) {
-  claim identical(self, Reef { ..old self, year: @year }) and @year == old @year + 1
+  claim identical(self, Reef { ..old self, year: @year, closings: @closings })
+  claim @year == old @year + 1
+
+  @closings.push(Closing {
+    supplied: @supplied,
+    dissolved: @dissolved,
+    filled: @history.size,
+    settled: @colonies.size,
+  })
 
   @year += 1
 }

@@ -97,3 +97,22 @@ test "a colony that's already dead keeps its cause when it's buried" {
   reef.end_buried_colonies()
   expect reef.colonies[0].fate == :crowded
 }
+
+test "looking back gives the very reef that each year ended with" {
+  var reef = flat_reef(46), noted = List<Reef>()
+  for year in 0..6 {
+    match year {
+      1 => expect reef.settle(:domed, floor, first) == 0
+      2 => expect reef.grow(first, second)
+      3 => expect reef.lay_silt(Spot { x: 301, y: 10 })
+      4 => reef.end_colony(0, :aged)
+      else => reef.move_sea(56 + year)
+    }
+
+    reef.supply(year)
+    noted.push(reef)
+    reef.pass_year()
+  }
+
+  for year, was in noted { expect reef.as_of(year, was.sea_level) == was }
+}

@@ -10,12 +10,13 @@ pub const cell_height = 1000 / section.cells_per_meter
 const band = 500
 
 // Both lists have an item for each year that has passed, so year 1 is at index 0.
-pub type Stands { pub readonly heights: List<Height> = [], is_standing: List<Bool> = [] }
-  where heights.size == is_standing.size
-  // A year is in a stand just if it is one of 300 in a row whose heights differ by at most half a
-  // meter.
-  claim every k in 0..@heights.size { @is_standing[k] == is_in_stand(@heights, k) }
+pub type Stands { pub readonly heights: List<Height> = [], has_stood: List<Bool> = [] }
+  where heights.size == has_stood.size
+  // `has_stood` says whether a year was the last of 300 still ones, which no later year can change.
+  claim every k in 0..@heights.size { @has_stood[k] == begins_stand(@heights, k - 299) }
 
+// A year is in a stand just if it is one of 300 in a row whose heights differ by at most half a
+// meter.
 spec fn is_in_stand(heights: [Height], k: Int) -> Bool {
   any first in k - 299..=k { begins_stand(heights, first) }
 }
@@ -28,17 +29,24 @@ spec fn begins_stand(heights: [Height], first: Int) -> Bool {
 
 pub fn Stands.new() -> Stands { Stands {} }
 
-// A stand's first years count too, once it has lasted long enough.
 pub fn Stands.pass_year(edit self, height: Height) {
   claim @heights == old @heights + [height]
 
   @heights.push(height)
-  @is_standing.push(false)
   first = @heights.size - least_years
-  if first >= 0 and is_within_band(@heights[first..]) { @is_standing[first..].fill(true) }
+  @has_stood.push(first >= 0 and is_within_band(@heights[first..]))
 
   // The only stand that this year can add is the one that ends with it.
   prove begins_stand(@heights, first) == (first >= 0 and is_within_band(@heights[first..]))
+}
+
+// What was known when this year ended. A stand that was under 300 years old wasn't one yet.
+pub fn Stands.as_of(self, year: Size) -> Stands {
+  require year <= @heights.size
+
+  claim result.heights == @heights[..year]
+
+  Stands { heights: @heights[..year], has_stood: @has_stood[..year] }
 }
 
 fn is_within_band(heights: [Height]) -> Bool {
@@ -46,9 +54,12 @@ fn is_within_band(heights: [Height]) -> Bool {
   heights.all(height => height - lowest <= band)
 }
 
-// Where the sea was in this year, or none if it wasn't at a stand.
+// Where the sea was in this year, or none if it wasn't at a stand. A stand's first years count
+// too, once it has lasted long enough.
 pub fn Stands.height_in(self, year: Int) -> Height? {
   claim result == if is_in_stand(@heights, year - 1) { some(@heights[year - 1]) } else { none }
 
-  if 1 <= year <= @heights.size and @is_standing[year - 1] { @heights[year - 1] } else { none }
+  if not 1 <= year <= @heights.size { return none }
+  is_standing = any k in year - 1..min(year - 1 + least_years, @heights.size) { @has_stood[k] }
+  if is_standing { @heights[year - 1] } else { none }
 }

@@ -23,3 +23,9 @@ test "the sea may wander by half a meter during a stand, and no more" {
 test "one year elsewhere breaks a stand" {
   expect after([(200, 100), (1, 700), (200, 100)]).height_in(each(200, 202)) is none
 }
+
+test "looking back, a stand isn't one until its 300th year" {
+  stands = after([(10, 9000), (400, 100)])
+  expect stands.as_of(309) == after([(10, 9000), (299, 100)])
+  expect stands.as_of(309).height_in(200) is none and stands.as_of(310).height_in(200) == 100
+}
