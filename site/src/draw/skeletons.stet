@@ -39,7 +39,7 @@ fn Look.new(world: World, id: Size) -> Look {
     id: i32(id),
     kind: colony.kind,
     origin: shapes.center_of(colony.origin),
-    size: F32(world.corals.sizes[id]),
+    size: F32(world.corals.sizes[id].count()),
     life: life_of(world, id),
     color,
     tip_color: color.mix(srgb(0xfff8e8), 0.62),
@@ -67,7 +67,7 @@ pub fn Skeletons.new() -> Skeletons { Skeletons {} }
 pub fn Skeletons.update(edit self, world: World, seconds: F32) {
   easing = min(seconds * 3, 1)
   for id, edit look in @looks {
-    look.size = mix(look.size, F32(world.corals.sizes[id]), easing)
+    look.size = mix(look.size, F32(world.corals.sizes[id].count()), easing)
     look.life = mix(look.life, life_of(world, id), easing / 2)
   }
 
@@ -116,7 +116,10 @@ pub fn colony_at(world: World, at: Vec2) -> Size? {
 
   for id, colony in world.reef.colonies {
     distance = (at - shapes.center_of(colony.origin)).length()
-    if colony.kind != :domed or distance > domes.radius(F32(world.corals.sizes[id])) { continue }
+    if colony.kind != :domed or distance > domes.radius(F32(world.corals.sizes[id].count())) {
+      continue
+    }
+
     if domes.covers(world.reef, Look(world, id), at) { return id }
   }
 

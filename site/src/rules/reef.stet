@@ -278,6 +278,11 @@ pub fn Reef.is_alive(self, id: Size) -> Bool {
   @colonies.get(id) is some(colony) and colony.fate is none
 }
 
+// The first of a colony's highest cells.
+pub fn Reef.crown_of(self, id: Size) -> Spot {
+  @bodies[id].max_by(cell => cell.y) else panic("a colony has its first cell")
+}
+
 // Its skeleton stays where it is.
 pub fn Reef.end_colony(edit self, id: Size, fate: Fate) {
   claim if old @is_alive(id) { @colonies[id].fate == fate }

@@ -7,6 +7,7 @@ import ../rules/kinds { Conditions, Kind }
 import ../rules/reef { Fate, Reef }
 import ../rules/section { Spot }
 import ./shapes { Segment, Shape }
+import ./tally { Tally }
 
 // The water takes up no more lime than this. The less it holds, the slower corals build.
 pub const saturation = 3000
@@ -22,7 +23,7 @@ pub data Coral { shape: Shape, age: Int = 0, effort: F32 = 0 }
 // `segments` has every branch and plate that has ever grown, oldest first. `sizes` says how far
 // each colony spread, living or dead, by its id.
 pub type Corals {
-  pub readonly sizes: List<Int> = [],
+  pub readonly sizes: List<Tally> = [],
   pub readonly living: List<Coral> = [],
   pub readonly segments: List<Segment> = [],
 }
@@ -47,6 +48,20 @@ pub proof fn building_keeps_them_there(corals: Corals, earlier: Reef, later: Ree
 }
 
 pub fn Corals.new() -> Corals { Corals {} }
+
+// The corals of `earlier`, which is this reef as some past year ended.
+pub fn Corals.as_of(self, earlier: Reef) -> Corals {
+  year = earlier.year
+  sizes = @sizes[..earlier.colonies.size].map(size => size.as_of(year))
+  var living = List<Coral>()
+  for id, size in sizes {
+    if earlier.is_alive(id) {
+      living.push(Coral { shape: Shape.at_rest(earlier, id, size.count()) })
+    }
+  }
+
+  Corals { sizes, living, segments: @segments.filter(segment => segment.year <= year) }
+}
 
 // A growing colony stings any larva that lands too close to it.
 pub fn Corals.has_room_at(self, at: Vec2) -> Bool {
@@ -75,7 +90,7 @@ pub fn Corals.settle(
   claim reef.is_built_on(old reef) and @lie_on(reef.ground)
 
   id = reef.settle(kind, footing, spot) else return false
-  @sizes.push(0)
+  @sizes.push(Tally())
   @living.push(Coral { shape: Shape.new(id, kind, spot, lean_at(reef, spot), edit rng) })
   true
 }
@@ -106,7 +121,7 @@ pub fn Corals.pass_year(edit self, edit reef: Reef, edit rng: Rng) {
     if coral.effort >= 1 {
       coral.effort = 0
       coral.shape.extend(edit reef, edit @segments, edit rng)
-      @sizes[coral.shape.id] = coral.shape.size
+      @sizes[coral.shape.id].add_one(reef.year)
     }
   }
 

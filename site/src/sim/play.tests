@@ -58,7 +58,7 @@ fn expect_all_tended(world: World) {
     expect colony.fate is none and colony.kind == coral.shape.kind
     expect spot_under(coral.shape.origin) == colony.origin
     expect is_part_of(reef, coral.shape.crown, coral.shape.id)
-    expect corals.sizes[coral.shape.id] == coral.shape.size
+    expect corals.sizes[coral.shape.id].count() == coral.shape.size
   }
 }
 

@@ -12,15 +12,17 @@ const up = F32(pi) / 2
 
 // One cell's worth of a branch or a plate. It remembers the exact path that the coral took through
 // the grid, so that it can be drawn smoothly. `reach` is how far along its limb it is, from 0 to 1.
-pub data Segment { colony: u32, from: Vec2, to: Vec2, reach: F32 }
+pub data Segment { colony: u32, from: Vec2, to: Vec2, reach: F32, year: u32 }
 
-// Whether its ends are in two cells that touch, both of which its own colony built.
+// Whether its ends are in two cells that touch, both of which its own colony had built by its year.
 pub spec fn Segment.lies_on(self, ground: Ground) -> Bool {
   spot_under(@from) is some(start)
     and spot_under(@to) is some(end)
     and start.touches(end)
     and ground.is_built_by(start, @colony)
     and ground.is_built_by(end, @colony)
+    and ground.at(start).as_of(@year) == ground.at(start)
+    and ground.at(end).as_of(@year) == ground.at(end)
 }
 
 // The growing end of a branch or a plate. It has grown `length` of the `full_length` that it may.
@@ -70,6 +72,24 @@ pub fn Shape.new(id: Size, kind: Kind, spot: Spot, lean: F32, edit rng: Rng) -> 
   Shape { id, kind, origin, lean, full_size, crown: spot, tips, rim }
 }
 
+// How a colony looked in the past. It has nothing to grow from.
+pub fn Shape.at_rest(reef: Reef, id: Size, size: Int) -> Shape {
+  claim result.tips.is_empty()
+
+  (kind, origin) = (reef.colonies[id].kind, center_of(reef.colonies[id].origin))
+  Shape {
+    id,
+    kind,
+    origin,
+    lean: up,
+    size,
+    full_size: size,
+    crown: reef.crown_of(id),
+    tips: [],
+    rim: [],
+  }
+}
+
 pub fn Shape.is_finished(self) -> Bool { @tips.is_empty() and @rim.is_empty() }
 
 // Builds outward by one cell, wherever the reef allows it.
@@ -89,7 +109,14 @@ pub fn Shape.extend(edit self, edit reef: Reef, edit segments: List<Segment>, ed
     moved = @advance(tip, edit reef) else continue
     prove reef.ground.is_built_by(tip.spot, @id)
     reach = F32(moved.length) / F32(moved.full_length)
-    segments.push(Segment { colony: u32(@id), from: tip.at, to: moved.at, reach })
+    segments.push(Segment {
+      colony: u32(@id),
+      from: tip.at,
+      to: moved.at,
+      reach,
+      year: u32(reef.year),
+    })
+
     prove segments[segments.size - 1].lies_on(reef.ground)
     if moved.length >= moved.full_length { continue }
     @tips.append(

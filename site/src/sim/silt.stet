@@ -3,6 +3,7 @@
 import ../rules/exposure
 import ../rules/reef { Reef }
 import ../rules/section { Column, Level, Spot, width }
+import ./tally { Tally }
 
 // The top of the reef is swept clean to this depth, in cells.
 const swept_depth = 7
@@ -24,9 +25,20 @@ const years_between_layers = 7
 const years_between_slides = years_between_layers * 5
 const years_between_lagoon_layers = years_between_layers * 32
 
-pub type Seabed { pub readonly levels: List<Level> } where levels.size == width
+// `rises` counts the rows that each column has risen by.
+pub type Seabed { pub readonly levels: List<Level>, rises: List<Tally> }
+  where levels.size == width and rises.size == width
 
-pub fn Seabed.new(reef: Reef) -> Seabed { Seabed { levels: reef.ground.tops } }
+pub fn Seabed.new(reef: Reef) -> Seabed {
+  Seabed { levels: reef.ground.tops, rises: List.filled(width, Tally()) }
+}
+
+// The bed as this year ended.
+pub fn Seabed.as_of(self, year: Int) -> Seabed {
+  rises = @rises.map(tally => tally.as_of(year))
+  levels = List.filled_by(width, x => Level(@levels[x] - @rises[x].count() + rises[x].count()))
+  Seabed { levels, rises }
+}
 
 // Past either side of the section, this is the nearest column's level.
 pub fn Seabed.level(self, x: Int) -> Level { @levels[x.clamp(0, width - 1)] }
@@ -66,6 +78,7 @@ fn Seabed.raise(edit self, edit reef: Reef, x: Column) {
   // The cell may already hold skeleton, and then the bed just rises past it.
   _ = reef.lay_silt(Spot { x, y: @levels[x] })
   @levels[x] += 1
+  @rises[x].add_one(reef.year)
 }
 
 fn Seabed.can_rise(self, reef: Reef, x: Column) -> Bool {

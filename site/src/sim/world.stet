@@ -73,6 +73,24 @@ pub fn World.new(seed: Int) -> World {
   }
 }
 
+// The world as an earlier year ended, to be shown and not run. It has no larvae, and isn't full.
+pub fn World.as_of(self, year: Size) -> World {
+  require year < @reef.year
+
+  sea = @seas[year]
+  reef = @reef.as_of(year, sea.level())
+  World {
+    corals: @corals.as_of(reef),
+    reef,
+    sea,
+    seas: @seas[..year + 1],
+    stands: @stands.as_of(year),
+    bed: @bed.as_of(year),
+    larvae: Larvae(),
+    rng: @rng,
+  }
+}
+
 pub fn World.move_sea(edit self, meters: F64) {
   claim if sea.lowest <= meters <= sea.highest { @sea.meters == meters }
 
