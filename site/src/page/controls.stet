@@ -29,7 +29,7 @@ pub view Controls() {
   <Choices label="Sea">
     for trend in Trend.all {
       <Choice
-        is_chosen={session.ocean.trend == trend}
+        is_chosen={session.timeline.ocean.trend == trend}
         tip={trend.description}
         on.choose={session.set_trend(trend)}
       >
@@ -57,7 +57,7 @@ pub view Controls() {
       data-tip="How fast the currents bring dissolved lime"
       min="0"
       max="30"
-      value={session.ocean.lime_per_year}
+      value={session.timeline.ocean.lime_per_year}
       on.input={session.set_lime_supply(value)}
       on.keydown.up={event.stop_propagation()}
       on.keydown.down={event.stop_propagation()}
@@ -67,7 +67,7 @@ pub view Controls() {
         type="checkbox"
         role="switch"
         data-tip={spawning_tip}
-        checked={session.ocean.spawning}
+        checked={session.timeline.ocean.spawning}
         on.change={session.set_spawning(checked)}
       />
       "Wild larvae"
@@ -95,10 +95,10 @@ view Choice(is_chosen: Bool, tip: Str, children: view(), on.choose) {
 // Where all the lime has gone.
 pub view Ledger() {
   <p class="ledger">
-    <span><b>{session.world.reef.supplied.with_commas()}</b>" lime supplied"</span>
+    <span><b>{session.timeline.shown().reef.supplied.with_commas()}</b>" lime supplied"</span>
     "="
-    <span><b>{session.world.reef.dissolved.with_commas()}</b>" dissolved"</span>
+    <span><b>{session.timeline.shown().reef.dissolved.with_commas()}</b>" dissolved"</span>
     "+"
-    <span><b>{session.world.reef.lime_in_skeletons().with_commas()}</b>" in skeletons"</span>
+    <span><b>{session.timeline.shown().reef.lime_in_skeletons().with_commas()}</b>" in skeletons"</span>
   </p>
 }

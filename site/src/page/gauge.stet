@@ -18,7 +18,7 @@ pub view Gauge() {
   // While the handle is held, this is how far the sea's surface is from the pointer.
   var grip: F32? = none
 
-  live meters = session.world.sea.meters
+  live meters = session.timeline.shown().sea.meters
 
   <div class="gauge">
     for mark in -10..=40 by 10 {

@@ -35,11 +35,11 @@ var puff_due: Vec2? = none
 // The tool that's in use, or else the one that a press would pick up.
 pub live tool = @held else tool_at(@pointer else Vec2.zero())
 
-pub live sea_y = @camera.to_window(vec2(0, F32(sea.to_cells(session.world.sea.meters)))).y
+pub live sea_y = @camera.to_window(vec2(0, F32(sea.to_cells(session.timeline.shown().sea.meters)))).y
 
 fn tool_at(pixel: Vec2) -> Tool {
   under = shapes.spot_under(@camera.to_section(pixel))
-  if under is some(spot) and spot.y < session.world.bed.levels[spot.x] { return :pan }
+  if under is some(spot) and spot.y < session.timeline.shown().bed.levels[spot.x] { return :pan }
   if (pixel.y - @sea_y).abs() < sea_grip { :move_sea } else { :scatter }
 }
 

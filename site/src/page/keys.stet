@@ -41,8 +41,8 @@ pub fn show_help() { @shows_help = true }
 pub fn press(event: KeyEvent) {
   chosen = @listener.press(event, commands) else return
   match chosen {
-    :raise_sea => session.move_sea(session.world.sea.meters + 0.5)
-    :lower_sea => session.move_sea(session.world.sea.meters - 0.5)
+    :raise_sea => session.move_sea(session.timeline.shown().sea.meters + 0.5)
+    :lower_sea => session.move_sea(session.timeline.shown().sea.meters - 0.5)
     :step(across, down) => hand.step(vec2(across, down))
     :hide_pointer => hand.hide_pointer()
     :scatter_at_pointer => hand.scatter_at_pointer()

@@ -11,7 +11,7 @@ task resurvey {
   restart on session.restarts
 
   loop {
-    @sightings = landforms.survey(session.world.reef, session.world.stands)
+    @sightings = landforms.survey(session.timeline.shown().reef, session.timeline.shown().stands)
     await sleep(1s)
   }
 }

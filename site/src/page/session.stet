@@ -6,7 +6,8 @@ import ../draw/lenses { Lens }
 import ../rules/kinds { Kind }
 import ../rules/section
 import ../sim/sea { Trend }
-import ../sim/world { Ocean, World }
+import ../sim/timeline { Timeline }
+import ../sim/world { Ocean }
 
 pub table Speed | label: Str | years_a_second: F64 {
   paused        | "Pause"    | 0.0
@@ -14,8 +15,7 @@ pub table Speed | label: Str | years_a_second: F64 {
   fast          | "Fast"     | 180.0
 }
 
-pub var world = new_world()
-pub var ocean = Ocean { trend: :ice_ages }
+pub var timeline = new_timeline(Ocean { trend: :ice_ages })
 pub var speed = Speed.normal
 pub var lens = Lens.natural
 
@@ -31,10 +31,10 @@ pub var year_fraction = 0.0
 var has_scattered = false
 var has_moved_sea = false
 
-pub live hint = if @world.is_full() {
-  some(edge_hint(@world.sea.meters))
+pub live hint = if @timeline.present.is_full() {
+  some(edge_hint(@timeline.present.sea.meters))
 } else {
-  hint_for(@world.reef.year, @has_scattered, @has_moved_sea)
+  hint_for(@timeline.present.reef.year, @has_scattered, @has_moved_sea)
 }
 
 fn edge_hint(sea_meters: F64) -> Text {
@@ -57,14 +57,16 @@ table hint_for(year: Int, scattered: Bool, moved_sea: Bool) -> Text? {
   _        | _     | _     => none
 }
 
-fn new_world() -> World { World(Random.below(1_000_000)) }
+fn new_timeline(ocean: Ocean) -> Timeline { Timeline(Random.below(1_000_000), ocean) }
 
 pub fn set_speed(chosen: Speed) { @speed = chosen }
 pub fn set_lens(chosen: Lens) { @lens = chosen }
 pub fn set_larva_kind(kind: Kind?) { @larva_kind = kind }
-pub fn set_trend(trend: Trend) { @ocean.trend = trend }
-pub fn set_lime_supply(lime: Size) { @ocean.lime_per_year = lime }
-pub fn set_spawning(is_on: Bool) { @ocean.spawning = is_on }
+pub fn set_trend(trend: Trend) { set_ocean(Ocean { ..@timeline.ocean, trend }) }
+pub fn set_lime_supply(lime: Size) { set_ocean(Ocean { ..@timeline.ocean, lime_per_year: lime }) }
+pub fn set_spawning(is_on: Bool) { set_ocean(Ocean { ..@timeline.ocean, spawning: is_on }) }
+
+fn set_ocean(ocean: Ocean) { @timeline.set_ocean(ocean) }
 
 pub action start_over() {
   skip if running
@@ -76,42 +78,41 @@ pub action start_over() {
     accept: "Clear the reef",
     is_destructive: true,
   ) {
-    @world = new_world()
+    @timeline = new_timeline(@timeline.ocean)
     @restarts += 1
   }
 }
 
 // Nothing is saved, so leaving the page loses the reef.
 task guard_reef {
-  run while @world.reef.has_skeleton()
+  run while @timeline.present.reef.has_skeleton()
 
   await router.ask_before_leaving("Leave the page? The reef will be lost.")
 }
 
 pub fn pass_time(seconds: F64) {
   @year_fraction += seconds * @speed.years_a_second
-  while @year_fraction >= 1.0 {
-    @world.pass_year(@ocean)
-    @year_fraction -= 1.0
-  }
+  years = @year_fraction.to_int() else panic("a frame is short")
+  if years <= 0 { return }
+  @year_fraction -= F64(years)
+  @timeline.pass_years(years)
 }
 
-// The sea stays where it's put.
 pub fn move_sea(meters: F64) {
   @has_moved_sea = true
-  @ocean.trend = :steady
-  @world.move_sea(meters)
+  @timeline.move_sea(meters)
 }
 
 pub fn scatter(at: Vec2, count: Int) {
   @has_scattered = true
-  @world.scatter(at, @larva_kind, count)
+  @timeline.scatter(at, @larva_kind, count)
 }
 
 pub fn scatter_everywhere() {
   for x in 0..section.width by 8 {
-    if @world.reef.ground.tops[x] < @world.reef.sea_level {
-      scatter(shading.vec2(F32(x), F32(@world.reef.sea_level)), 3)
+    sea_level = @timeline.present.reef.sea_level
+    if @timeline.present.reef.ground.tops[x] < sea_level {
+      scatter(shading.vec2(F32(x), F32(sea_level)), 3)
     }
   }
 }

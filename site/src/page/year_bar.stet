@@ -7,7 +7,7 @@ pub view YearBar() {
   <header>
     <hgroup>
       <h1>"Reef Under a Rising Sea"</h1>
-      <p class="year">"Year {session.world.reef.year.with_commas()}"</p>
+      <p class="year">"Year {session.timeline.shown().reef.year.with_commas()}"</p>
     </hgroup>
     <div class="segmented" role="group" aria-label="Speed">
       for speed in Speed.all {

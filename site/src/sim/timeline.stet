@@ -1,0 +1,54 @@
+// The world, and the year of it that's being shown. The page reaches the world only through this.
+import shading { Vec2 }
+import ../rules/kinds { Kind }
+import ./world { Ocean, World }
+
+pub type Timeline { pub readonly present: World, pub readonly ocean: Ocean, past: World? = none }
+  // While the past shows, nothing changes the present, or what it runs under.
+  claim every method {
+    if old @is_looking_back() { identical(@present, old @present) and @ocean == old @ocean }
+  }
+
+pub fn Timeline.new(seed: Int, ocean: Ocean) -> Timeline {
+  Timeline { present: World(seed), ocean }
+}
+
+pub fn Timeline.is_looking_back(self) -> Bool { @past is not none }
+
+pub fn Timeline.shown(self) -> read World {
+  if @past is some(world) { world } else { @present }
+}
+
+// This year, or any later one, shows the present.
+pub fn Timeline.look_at(edit self, year: Size) {
+  claim identical(@present, old @present) and @ocean == old @ocean
+  claim @shown().reef.year == min(year, @present.reef.year)
+  claim @is_looking_back() == (year < @present.reef.year)
+
+  @past = if year < @present.reef.year { @present.as_of(year) } else { none }
+}
+
+// In the past, this replays them, and stops at the present.
+pub fn Timeline.pass_years(edit self, years: Size) {
+  if @is_looking_back() {
+    if years > 0 { @look_at(@shown().reef.year + years) }
+    return
+  }
+
+  for _ in 0..years { @present.pass_year(@ocean) }
+}
+
+// The sea stays where it's put.
+pub fn Timeline.move_sea(edit self, meters: F64) {
+  if @is_looking_back() { return }
+  @ocean.trend = :steady
+  @present.move_sea(meters)
+}
+
+pub fn Timeline.scatter(edit self, at: Vec2, kind: Kind?, count: Int) {
+  if not @is_looking_back() { @present.scatter(at, kind, count) }
+}
+
+pub fn Timeline.set_ocean(edit self, ocean: Ocean) {
+  if not @is_looking_back() { @ocean = ocean }
+}
