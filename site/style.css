@@ -36,16 +36,17 @@ body, main { min-height: 100dvh; margin: 0; background: #131a30; }
   pointer-events: none;
 }
 
+/* It stops short of the gauge, and the picture can be reached through its gaps. */
+.dock { position: absolute; inset: auto 7rem 0.9rem 0.9rem; display: flex; align-items: end; gap: 0.6rem; pointer-events: none; }
+.panel, .curve { border-radius: 0.9rem; background: var(--glass); pointer-events: auto; }
+.curve.unfolded { flex: 0 1 33rem; }
+
 .panel {
-  position: absolute;
-  inset: auto auto 0.9rem 0.9rem;
   display: grid;
   grid-template-columns: minmax(0, 1fr);
   gap: 0.5rem;
   width: 26rem;
   padding: 0.8rem 0.9rem;
-  border-radius: 0.9rem;
-  background: var(--glass);
 }
 .panel .segmented { background: rgb(255 255 255 / 0.07); }
 .panel button { color: #dbe4f5; }
@@ -60,10 +61,13 @@ body, main { min-height: 100dvh; margin: 0; background: #131a30; }
 @media (max-width: 1099px), (max-height: 599px) {
   :root { font-size: 100%; }
   .stage { height: clamp(18rem, 100vw * 370 / 640, 85dvh); }
-  .panel { position: static; width: auto; max-width: 32rem; margin: auto; background: none; }
+  /* The curve goes beside the controls, or else next to the picture that it changes. */
+  .dock { position: static; flex-wrap: wrap-reverse; justify-content: center; gap: 0; }
+  .panel, .curve, .curve.unfolded { flex: 1 1 24rem; min-width: 0; max-width: 32rem; background: none; }
 }
 
 /* A phone's picture takes all the height that's left, for room to zoom into. */
 @media (max-width: 599px) {
-  .stage { height: max(18rem, 100dvh - 17rem); }
+  .stage { height: max(18rem, 100dvh - 19.2rem); }
+  main:has(.unfolded) .stage { height: max(18rem, 100dvh - 25.5rem); }
 }

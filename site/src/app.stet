@@ -2,6 +2,7 @@
 import widgets/dialog
 import widgets/tooltips
 import ./page/controls { Controls, Ledger }
+import ./page/curve { Curve }
 import ./page/gauge { Gauge }
 import ./page/keys { Help }
 import ./page/labels { Labels }
@@ -19,11 +20,14 @@ view Page() {
       <Probe/>
       if session.hint is some(hint) { <p class="hint">{hint}</p> }
     </div>
-    <section class="panel">
-      <YearBar/>
-      <Controls/>
-      <Ledger/>
-    </section>
+    <div class="dock">
+      <section class="panel">
+        <YearBar/>
+        <Controls/>
+        <Ledger/>
+      </section>
+      <Curve/>
+    </div>
     <Help/>
     <tooltips.Tooltips/>
     <dialog.ConfirmDialog/>

@@ -110,7 +110,10 @@ test "on a phone, the card for the middle of the picture isn't cut off" {
   drag(tab, (500, 230), (500, 108))
   tab.resize(390, 800)
   wait(500ms)
-  expect card(tab, 194, 388).last() == "Suits branching and domed larvae"
+
+  // The section stands on the bottom of the picture.
+  y = tab.bounding_box(css(".stage")).height.to_int_clamped(0, 800) - 140
+  expect card(tab, 194, y).last() == "Suits branching and domed larvae"
   expect card_fits(tab, 390, 800)
 }
 

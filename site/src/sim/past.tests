@@ -97,6 +97,11 @@ test "after one ice age, seed 1's lagoon and drowned reef can still be seen" {
   expect summary(world.as_of(4200)) == ("18.0", [40_213, 2901, 37_312], 62, [:lagoon])
   expect summary(world.as_of(5200)) == ("44.0", [48_053, 2996, 45_057], 13, [:drowned_reef])
   expect summary(world) == ("0.0", [62_336, 2998, 59_338], 4, [:terrace, :terrace, :terrace])
+
+  spans = world.stands.spans()
+  years = [500, 2450, 4200, 4550, 5200, 7000, 8000, 9500, 10_100]
+  expect years.filter(year => spans.any(span => span.first <= year <= span.last))
+    == [500, 4200, 5200, 7000, 8000, 9500]
 }
 
 test "a colony that a fall left dry is alive in the year before, under that year's sea" {

@@ -63,3 +63,23 @@ pub fn Stands.height_in(self, year: Int) -> Height? {
   is_standing = any k in year - 1..min(year - 1 + least_years, @heights.size) { @has_stood[k] }
   if is_standing { @heights[year - 1] } else { none }
 }
+
+// The first and last years of a stand.
+pub data Span { first: Int, last: Int }
+
+// Stands that overlap are joined, as they do under a sea that creeps.
+pub fn Stands.spans(self) -> List<Span> {
+  var spans = List<Span>()
+  for k, has_stood in @has_stood {
+    if not has_stood { continue }
+    last = k + 1
+    first = last - least_years + 1
+    if edit spans.last() is some(span) and span.last >= first {
+      span.last = last
+    } else {
+      spans.push(Span { first, last })
+    }
+  }
+
+  spans
+}

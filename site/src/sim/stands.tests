@@ -29,3 +29,12 @@ test "looking back, a stand isn't one until its 300th year" {
   expect stands.as_of(309) == after([(10, 9000), (299, 100)])
   expect stands.as_of(309).height_in(200) is none and stands.as_of(310).height_in(200) == 100
 }
+
+test "the spans cover just the years that are in a stand" {
+  stands = after([(10, 9000), (300, 100), (400, 2000), (200, 2400), (200, 2800), (299, 100)])
+  expect stands.spans() == [Span { first: 11, last: 310 }, Span { first: 311, last: 1110 }]
+  for year in 0..1500 {
+    is_marked = stands.spans().any(span => span.first <= year <= span.last)
+    expect is_marked == (stands.height_in(year) is not none)
+  }
+}

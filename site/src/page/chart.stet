@@ -1,0 +1,46 @@
+// Where things go on the chart of the sea's history.
+import ../sim/sea { Sea }
+
+// The history is cut into at most this many stretches, each about as wide as the curve's line.
+const most_stretches = 300
+
+// The years that the curve passes through, in order. However long the history is, they include the
+// highest and the lowest sea of each stretch, so no spike is lost.
+pub fn turning_years(seas: [Sea]) -> List<Int> {
+  stretch = seas.size / most_stretches + 1
+  var years = List<Int>()
+  for first in 0..seas.size by stretch {
+    last = min(first + stretch, seas.size) - 1
+    (low, high) = extremes(seas, first, last)
+    for year in [first, min(low, high), max(low, high), last] {
+      if years.last() != year { years.push(year) }
+    }
+  }
+
+  years
+}
+
+// The years of the lowest and the highest sea.
+fn extremes(seas: [Sea], first: Int, last: Int) -> (Int, Int) {
+  var low = first, high = first
+  for year in first..=last {
+    if seas[year].meters < seas[low].meters { low = year }
+    if seas[year].meters > seas[high].meters { high = year }
+  }
+
+  (low, high)
+}
+
+// The round years that the scale names. There are at most six.
+pub fn round_years(present: Size) -> List<Int> {
+  var power = 1
+  while present >= 30 * power { power *= 10 }
+  step = power * if present < 6 * power { 1 } else if present < 12 * power { 2 } else { 5 }
+  List.filled_by(present / step + 1, k => k * step)
+}
+
+// How far across the chart a year is, in percent.
+pub fn across(year: Int, present: Size) -> F64 { 100.0 * F64(year) / F64(max(present, 1)) }
+
+// How far down the chart a height is, in percent.
+pub fn down(meters: F64) -> F64 { 100.0 * (sea.highest - meters) / (sea.highest - sea.lowest) }

@@ -1,0 +1,53 @@
+// The chart of the sea's history.
+import icons { Icon }
+import ../sim/sea { Sea }
+import ./chart { across, down }
+import ./gauge { signed }
+import ./session
+
+live present = Size(session.timeline.present.reef.year)
+
+pub view Curve() {
+  var is_open = true
+
+  <section class="curve" class.unfolded={@is_open}>
+    <header>
+      <button class="plain" aria-expanded={@is_open} on.click={@is_open = not @is_open}>
+        <Icon name={if @is_open { icons.chevron_down } else { icons.chevron_right }}/>
+        "The sea's history"
+      </button>
+      if @is_open { <span class="legend"><i></i>"Stand: 300+ still years"</span> }
+    </header>
+    if @is_open { <Plot/> }
+  </section>
+}
+
+view Plot() {
+  <div class="plot">
+    for stand in session.timeline.present.stands.spans() key stand.first {
+      <i
+        class="stand"
+        style.left="{across(stand.first, @present)}%"
+        style.width="{across(stand.last - stand.first, @present)}%"
+      ></i>
+    }
+    for meters in -15..=45 by 15 {
+      <span class="height" style.top="{down(F64(meters))}%">{signed(F64(meters), 0)}</span>
+    }
+    for i, year in chart.round_years(@present) key i {
+      <span class="date" style.left="{across(year, @present)}%">
+        if year == 0 { "Year 0" } else { {year.with_commas()} }
+      </span>
+    }
+    <svg viewBox="0 0 100 100" preserveAspectRatio="none" aria-hidden="true">
+      if @present > 0 { <polyline points={points(session.timeline.present.seas)}/> }
+    </svg>
+  </div>
+}
+
+fn points(seas: [Sea]) -> Text {
+  chart
+    .turning_years(seas)
+    .map(year => "{across(year, seas.size - 1).to_fixed(2)},{down(seas[year].meters).to_fixed(2)}")
+    .join(" ")
+}
