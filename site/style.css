@@ -8,6 +8,7 @@
   --spacing: 0.25rem;
   --ink: #0b2440;
   --faint: #aab8d0;
+  --past: #ffd27a;
   --glass: rgb(9 17 38 / 0.8);
 }
 

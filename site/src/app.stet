@@ -6,6 +6,7 @@ import ./page/curve { Curve }
 import ./page/gauge { Gauge }
 import ./page/keys { Help }
 import ./page/labels { Labels }
+import ./page/past { PastFrame }
 import ./page/picture { Picture }
 import ./page/probe { Probe }
 import ./page/session
@@ -16,6 +17,7 @@ view Page() {
     <div class="stage">
       <Picture/>
       <Labels/>
+      <PastFrame/>
       <Gauge/>
       <Probe/>
       if session.hint is some(hint) { <p class="hint">{hint}</p> }

@@ -1,6 +1,6 @@
 // The chart of the sea's history.
 import test_tabs { BrowserTab, css, wait }
-import ./helpers { drag, open_reef, start_over }
+import ./helpers { drag, heading, look_at, open_reef, start_over }
 
 with test_tabs
 

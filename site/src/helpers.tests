@@ -53,6 +53,18 @@ pub fn ledger(tab: BrowserTab) -> List<Int> {
   tab.texts(css(".ledger b")).map(text => number(text))
 }
 
+pub fn heading(tab: BrowserTab) -> Text { tab.texts(css(".year"))[0] }
+
+// Goes to a year by the curve's keys.
+pub fn look_at(tab: BrowserTab, year: Int) {
+  tab.press_in("Year shown", "home")
+  var left = year
+  for (key, years) in [("shift+pageup", 1000), ("pageup", 100), ("]", 10), ("right", 1)] {
+    for _ in 0..left / years { tab.press(key) }
+    left %= years
+  }
+}
+
 pub fn start_over(tab: BrowserTab) {
   tab.click("Start over")
   tab.click("Clear the reef")

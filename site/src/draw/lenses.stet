@@ -59,6 +59,9 @@ pub type TintMap { grid: Grid<u32>, lens: Lens = :natural, next_row: Size = 0 }
 
 pub fn TintMap.new() -> TintMap { TintMap { grid: Grid.filled(columns, rows, u32(0)) } }
 
+// The next update then does every row.
+pub fn TintMap.forget(edit self) { @lens = :natural }
+
 pub fn TintMap.update(edit self, reef: Reef, lens: Lens, seconds: F32) {
   due = if lens == @lens {
     (seconds * F32(sweeps_a_second * rows)).to_int_clamped(1, rows)

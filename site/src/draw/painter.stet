@@ -40,6 +40,15 @@ pub fn Painter.new(world: World) -> Painter {
   }
 }
 
+// Has to come before `update` whenever the world has skipped to another year, so that nothing of
+// the last one lingers.
+pub fn Painter.jump_to(edit self, world: World) {
+  @skeletons.jump_to(world)
+  @tints.forget()
+  @plants = Plants(world)
+  @shoal = Shoal()
+}
+
 // Catches up with the world, after `seconds` have passed on the viewer's clock.
 pub fn Painter.update(edit self, world: World, lens: Lens, seconds: F32) {
   @time += seconds

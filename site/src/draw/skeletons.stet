@@ -64,6 +64,13 @@ pub type Skeletons { looks: List<Look> = [], batches: List<gpu.Buffer<Segment>> 
 
 pub fn Skeletons.new() -> Skeletons { Skeletons {} }
 
+// The next update then starts each colony afresh, with no fading from how it looked in another
+// year.
+pub fn Skeletons.jump_to(edit self, world: World) {
+  @looks.clear()
+  @batches.truncate(world.corals.segments.size / batch_size)
+}
+
 pub fn Skeletons.update(edit self, world: World, seconds: F32) {
   easing = min(seconds * 3, 1)
   for id, edit look in @looks {

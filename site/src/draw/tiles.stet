@@ -8,17 +8,25 @@ import ../rules/section { Spot, width }
 // `year` is when the cell was filled. Each field is negative where it doesn't apply.
 pub data Tile { colony: i32 = -1, year: F32 = -1 }
 
-// `copied` counts the cells of the reef's history that the grid already has.
-pub type Tiles { grid: Grid<Tile>, copied: Size = 0 }
+// `copied` counts the cells of the reef's history that the grid already has. After going back in
+// time it has some from later than `year`, which are read as empty.
+pub type Tiles { grid: Grid<Tile>, copied: Size = 0, year: F32 = 0 }
 
 pub fn Tiles.new() -> Tiles { Tiles { grid: Grid.filled(width, section.height, Tile {}) } }
 
 pub fn Tiles.update(edit self, reef: Reef) {
+  @year = F32(reef.year)
+  if reef.history.size <= @copied { return }
   for y in Set.of(reef.history[@copied..].map(spot => spot.y)) {
     @grid.cells.write(y * width, reef.ground.cells[y * width..(y + 1) * width].map(tile_for))
   }
 
   @copied = reef.history.size
+}
+
+fn Tiles.at(self, x: Int, y: Int) -> Tile {
+  tile = @grid.at(x, y)
+  if tile.year > @year { Tile {} } else { tile }
 }
 
 fn tile_for(cell: Cell) -> Tile {
@@ -48,7 +56,7 @@ fn spline(offset: F32) -> F32 {
 
 // How much of the ground around this place a colony built, from 0 to 1.
 pub fn Tiles.share_of(self, colony: i32, at: Vec2) -> F32 {
-  blur(at, (x, y) => @grid.at(x, y).share_of(colony)).x
+  blur(at, (x, y) => @at(x, y).share_of(colony)).x
 }
 
 // The same figure, for code that isn't a shader.
@@ -62,7 +70,7 @@ fn Tile.share_of(self, colony: i32) -> Vec2 {
 
 pub fn Tiles.year_at(self, at: Vec2) -> F32 {
   sum = blur(at, (x, y) => {
-    tile = @grid.at(x, y)
+    tile = @at(x, y)
 
     // Silt outweighs the older skeletons in it, so that its layers run straight past them.
     weight: F32 = if tile.year < 0 { 0 } else if tile.colony < 0 { 1 } else { 0.01 }

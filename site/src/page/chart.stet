@@ -4,6 +4,8 @@ import ../sim/sea { Sea }
 // The history is cut into at most this many stretches, each about as wide as the curve's line.
 const most_stretches = 300
 
+const end_pixels = 2.0
+
 // The years that the curve passes through, in order. However long the history is, they include the
 // highest and the lowest sea of each stretch, so no spike is lost.
 pub fn turning_years(seas: [Sea]) -> List<Int> {
@@ -41,6 +43,14 @@ pub fn round_years(present: Size) -> List<Int> {
 
 // How far across the chart a year is, in percent.
 pub fn across(year: Int, present: Size) -> F64 { 100.0 * F64(year) / F64(max(present, 1)) }
+
+// The year at `x` pixels across a chart of this width. One pixel can be a century, so the last few
+// all count as the present, and the first few as year 0.
+pub fn year_at(x: F64, width: F64, present: Size) -> Int {
+  if x >= width - end_pixels { return present }
+  if x <= end_pixels { return 0 }
+  (x / width * F64(present)).round().to_int_clamped(0, present)
+}
 
 // How far down the chart a height is, in percent.
 pub fn down(meters: F64) -> F64 { 100.0 * (sea.highest - meters) / (sea.highest - sea.lowest) }

@@ -33,3 +33,9 @@ test round_years {
   10_200 => [0, 2000, 4000, 6000, 8000, 10_000]
   50_000 => [0, 10_000, 20_000, 30_000, 40_000, 50_000]
 }
+
+test "a place on the chart gives its year, and either end can be hit" {
+  expect [-9.0, 1.0, 3.0, 100.0, 397.0, 399.0, 500.0].map(x => year_at(x, 400.0, 50_000))
+    == [0, 0, 375, 12_500, 49_625, 50_000, 50_000]
+  expect year_at(100.0, 400.0, 0) == 0
+}

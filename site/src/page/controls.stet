@@ -99,6 +99,8 @@ pub view Ledger() {
     "="
     <span><b>{session.timeline.shown().reef.dissolved.with_commas()}</b>" dissolved"</span>
     "+"
-    <span><b>{session.timeline.shown().reef.lime_in_skeletons().with_commas()}</b>" in skeletons"</span>
+    <span>
+      <b>{session.timeline.shown().reef.lime_in_skeletons().with_commas()}</b>" in skeletons"
+    </span>
   </p>
 }

@@ -5,7 +5,9 @@ button { display: flex; align-items: center; gap: 0.2rem; width: auto; min-heigh
 .legend i { width: 0.9rem; height: 0.7rem; }
 .legend i, .stand { background: var(--stand); }
 
-.plot { position: relative; height: 4.6rem; margin: 0.5rem 0.7rem 1.2rem 2.5rem; }
+.plot { position: relative; height: 4.6rem; margin: 0.5rem 0.7rem 1.2rem 2.5rem; cursor: ew-resize; touch-action: none; }
+/* A press just outside it counts too. */
+.plot::before { content: ""; position: absolute; inset: -0.3rem -1.2rem -1.2rem; }
 .plot > * { position: absolute; pointer-events: none; }
 .stand { top: 0; bottom: 0; }
 .height, .date { font-size: 0.68rem; line-height: 0; font-variant-numeric: tabular-nums; white-space: nowrap; }
@@ -16,3 +18,7 @@ button { display: flex; align-items: center; gap: 0.2rem; width: auto; min-heigh
 
 .plot svg { inset: 0; width: 100%; height: 100%; overflow: visible; }
 polyline { fill: none; stroke: white; stroke-width: 2.5px; stroke-linejoin: round; stroke-linecap: round; vector-effect: non-scaling-stroke; }
+
+.cursor { top: -0.2rem; bottom: 0; width: 2px; translate: -50%; color: white; background: currentColor; }
+.cursor::after { content: ""; position: absolute; bottom: 0; left: 50%; width: 0.7rem; height: 0.7rem; border-radius: 50%; background: inherit; translate: -50% 40%; }
+.cursor.past { color: var(--past); }

@@ -1,11 +1,14 @@
-// The chart of the sea's history.
+// The chart of the sea's history, which is also the way to look back at any year.
 import icons { Icon }
 import ../sim/sea { Sea }
 import ./chart { across, down }
 import ./gauge { signed }
+import ./keys
 import ./session
+import ./year_bar
 
 live present = Size(session.timeline.present.reef.year)
+live shown = session.timeline.shown().reef.year
 
 pub view Curve() {
   var is_open = true
@@ -23,7 +26,33 @@ pub view Curve() {
 }
 
 view Plot() {
-  <div class="plot">
+  var is_held = false
+
+  fn follow(event: PointerEvent) {
+    if @is_held {
+      session.look_at(chart.year_at(event.x, event.width, @present))
+    }
+  }
+
+  <div
+    class="plot"
+    role="slider"
+    tabindex="0"
+    aria-label="Year shown"
+    aria-valuemin="0"
+    aria-valuemax={@present}
+    aria-valuenow={@shown}
+    aria-valuetext={year_bar.heading}
+    data-tip="Click, drag or press ← to look back"
+    on.pointerdown={
+      @is_held = event.button == 0
+      follow(event)
+    }
+    on.pointermove={follow(event)}
+    on.pointerup={@is_held = false}
+    on.pointercancel={@is_held = false}
+    on.keydown={keys.press_on_curve(event)}
+  >
     for stand in session.timeline.present.stands.spans() key stand.first {
       <i
         class="stand"
@@ -42,12 +71,16 @@ view Plot() {
     <svg viewBox="0 0 100 100" preserveAspectRatio="none" aria-hidden="true">
       if @present > 0 { <polyline points={points(session.timeline.present.seas)}/> }
     </svg>
+    <i
+      class="cursor"
+      class.past={session.is_looking_back}
+      style.left="{across(@shown, @present)}%"
+    ></i>
   </div>
 }
 
 fn points(seas: [Sea]) -> Text {
-  chart
-    .turning_years(seas)
+  chart.turning_years(seas)
     .map(year => "{across(year, seas.size - 1).to_fixed(2)},{down(seas[year].meters).to_fixed(2)}")
     .join(" ")
 }

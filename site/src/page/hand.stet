@@ -35,7 +35,8 @@ var puff_due: Vec2? = none
 // The tool that's in use, or else the one that a press would pick up.
 pub live tool = @held else tool_at(@pointer else Vec2.zero())
 
-pub live sea_y = @camera.to_window(vec2(0, F32(sea.to_cells(session.timeline.shown().sea.meters)))).y
+pub live sea_y =
+  @camera.to_window(vec2(0, F32(sea.to_cells(session.timeline.shown().sea.meters)))).y
 
 fn tool_at(pixel: Vec2) -> Tool {
   under = shapes.spot_under(@camera.to_section(pixel))

@@ -33,7 +33,24 @@ const commands: List<Command<Action>> = [
   Command { id: :help, label: "Show this help", keys: "?" },
 ]
 
+type Skip = years(Int) | to_start | to_now
+
+// These work while the curve has the focus.
+const curve_commands: List<Command<Skip>> = [
+  Command { id: :years(-1), label: "Back a year", keys: "left" },
+  Command { id: :years(1), label: "Forward a year", keys: "right" },
+  Command { id: :years(-10), label: "Back 10 years", keys: "[" },
+  Command { id: :years(10), label: "Forward 10 years", keys: "]" },
+  Command { id: :years(-100), label: "Back 100 years", keys: "pagedown" },
+  Command { id: :years(100), label: "Forward 100 years", keys: "pageup" },
+  Command { id: :years(-1000), label: "Back 1,000 years", keys: "shift+pagedown" },
+  Command { id: :years(1000), label: "Forward 1,000 years", keys: "shift+pageup" },
+  Command { id: :to_start, label: "Go to year 0", keys: "home" },
+  Command { id: :to_now, label: "Come back to now", keys: "end" },
+]
+
 var listener = shortcuts.Listener()
+var curve_listener = shortcuts.Listener()
 var shows_help = false
 
 pub fn show_help() { @shows_help = true }
@@ -54,6 +71,15 @@ pub fn press(event: KeyEvent) {
   }
 }
 
+pub fn press_on_curve(event: KeyEvent) {
+  chosen = @curve_listener.press(event, curve_commands) else return
+  match chosen {
+    :years(years) => session.look_at(session.timeline.shown().reef.year + years)
+    :to_start => session.look_at(0)
+    :to_now => session.back_to_now()
+  }
+}
+
 pub view Help() {
   if @shows_help {
     <Dialog aria-label="Help" class="help" on.close={@shows_help = false}>
@@ -70,11 +96,17 @@ pub view Help() {
           "Hold the sea high for a thousand years, drop it by 10 m, and do that again."
         </li>
         <li>
+          <b>"Look back. "</b>
+          "Click or drag on the curve of the sea's history to see the reef as any year ended. Play and Fast replay from there, and the past can't be changed."
+        </li>
+        <li>
           <b>"Look closer. "</b>
           "Scroll or pinch to zoom, and drag the ground to move around. With the keys, push the pointer against an edge."
         </li>
       </ul>
       <shortcuts.Sheet commands={commands}/>
+      <h3>"With the focus on the curve"</h3>
+      <shortcuts.Sheet commands={curve_commands}/>
       <footer><button class="primary" on.click={@shows_help = false}>"Close"</button></footer>
     </Dialog>
   }

@@ -6,9 +6,15 @@ import ./session
 
 var sightings: List<Sighting> = []
 
-// Labels that moved on every frame would be hard to read.
+live past_year: Int? = if session.is_looking_back {
+  session.timeline.shown().reef.year
+} else {
+  none
+}
+
+// Labels that moved on every frame would be hard to read. But a past year has to have its own.
 task resurvey {
-  restart on session.restarts
+  restart on session.restarts, @past_year
 
   loop {
     @sightings = landforms.survey(session.timeline.shown().reef, session.timeline.shown().stands)

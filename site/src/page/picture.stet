@@ -27,7 +27,8 @@ task play {
   run while @has_gpu == true and @screen is some(canvas)
   restart on session.restarts
 
-  var painter = Painter(session.timeline.shown()), last_frame = await Window.next_frame()
+  var painter = Painter(session.timeline.shown()), jumps_drawn = session.jumps
+  var last_frame = await Window.next_frame()
   loop {
     // A hidden tab gets no frames, so the gap is limited.
     now = await Window.next_frame()
@@ -37,6 +38,8 @@ task play {
 
     graphics.resize_to_display(canvas, most_pixels: 3_000_000)
     hand.resize(vec2(F32(canvas.client_width), F32(canvas.client_height)))
+    if jumps_drawn != session.jumps { painter.jump_to(session.timeline.shown()) }
+    jumps_drawn = session.jumps
     painter.update(session.timeline.shown(), session.lens, F32(seconds))
     painter.draw(canvas, session.timeline.shown(), session.lens, hand.camera)
   }

@@ -15,7 +15,8 @@ pub view Probe() {
     style.left="{F64(pixel.x)}px"
     style.top="{F64(pixel.y)}px"
   ></i>
-  if hand.held is none and reading_at(session.timeline.shown(), hand.camera.to_section(pixel)) is some(found) {
+  if hand.held is none
+      and reading_at(session.timeline.shown(), hand.camera.to_section(pixel)) is some(found) {
     <floating.Panel
       id="probe"
       anchor={:element("#spot")}

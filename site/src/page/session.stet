@@ -25,13 +25,20 @@ pub var larva_kind: Kind? = none
 // How many times the world has been replaced by a new one.
 pub var restarts = 0
 
+// How many times someone has skipped to another year.
+pub var jumps = 0
+
+pub live is_looking_back = @timeline.is_looking_back()
+
 // The part of a year that has passed since the world last moved.
 pub var year_fraction = 0.0
 
 var has_scattered = false
 var has_moved_sea = false
 
-pub live hint = if @timeline.present.is_full() {
+pub live hint: Text? = if @is_looking_back {
+  none
+} else if @timeline.present.is_full() {
   some(edge_hint(@timeline.present.sea.meters))
 } else {
   hint_for(@timeline.present.reef.year, @has_scattered, @has_moved_sea)
@@ -95,8 +102,21 @@ pub fn pass_time(seconds: F64) {
   years = @year_fraction.to_int() else panic("a frame is short")
   if years <= 0 { return }
   @year_fraction -= F64(years)
+  is_replay = @timeline.is_looking_back()
   @timeline.pass_years(years)
+  if is_replay and not @timeline.is_looking_back() { @speed = :paused }
 }
+
+// A year past either end of the history goes to that end.
+pub fn look_at(year: Int) {
+  @speed = :paused
+  reached = year.clamp(0, @timeline.present.reef.year)
+  if reached == @timeline.shown().reef.year { return }
+  @timeline.look_at(reached)
+  @jumps += 1
+}
+
+pub fn back_to_now() { look_at(@timeline.present.reef.year) }
 
 pub fn move_sea(meters: F64) {
   @has_moved_sea = true

@@ -1,13 +1,22 @@
 // The title, the year and how fast the years pass.
 import icons { Icon }
+import ../sim/world { World }
 import ./keys
 import ./session { Speed }
+
+pub live heading = if session.is_looking_back {
+  "Year {year_of(session.timeline.shown())} of {year_of(session.timeline.present)}"
+} else {
+  "Year {year_of(session.timeline.present)}"
+}
+
+fn year_of(world: World) -> Text { world.reef.year.with_commas() }
 
 pub view YearBar() {
   <header>
     <hgroup>
       <h1>"Reef Under a Rising Sea"</h1>
-      <p class="year">"Year {session.timeline.shown().reef.year.with_commas()}"</p>
+      <p class="year" class.past={session.is_looking_back}>{@heading}</p>
     </hgroup>
     <div class="segmented" role="group" aria-label="Speed">
       for speed in Speed.all {

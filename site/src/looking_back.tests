@@ -1,0 +1,174 @@
+// Looking back at earlier years, on the page.
+import test_tabs { BrowserTab, TestColor, css, wait }
+import ./helpers {
+  color, colors, drag, draw, heading, is_gold, is_pink, is_violet, ledger, look_at, open_reef,
+  point, start_over,
+}
+
+with test_tabs
+
+// Passes a quarter of a second for each 45 years.
+fn hurry(tab: BrowserTab, years: Int) {
+  tab.click("Fast")
+  wait(250ms * (years / 45))
+  tab.click("Pause")
+}
+
+// All that the page says of the year, with a card from the reef and one from the water.
+fn all_said(tab: BrowserTab) -> List<Text> {
+  var said = tab.texts(css(".handle, .ledger b, .landform"))
+  for (x, y) in [(350, 238), (380, 215), (420, 200), (440, 240)] {
+    point(tab, x, y)
+    said += tab.texts(css(".probe *"))
+  }
+
+  said
+}
+
+test "an earlier year has the sea, the ledger, the labels and the cards that it had" {
+  set_time_limit(10m)
+  tab = open_reef()
+  var noted = List<(Int, List<Text>)>()
+  for years in [990, 3195, 1035] {
+    hurry(tab, years)
+    wait(1s)
+    noted.push((helpers.number(heading(tab)), all_said(tab)))
+  }
+
+  expect noted[1].1.has("Lagoon") and noted[2].1.has("Drowned reef")
+  hurry(tab, 2700)
+  wait(1s)
+  now = all_said(tab)
+  for k in [1, 0, 2] {
+    (year, said) = noted[k]
+    look_at(tab, year)
+    expect heading(tab) == "Year {year.with_commas()} of 7,935" and all_said(tab) == said
+  }
+
+  tab.click("Back to now")
+  expect heading(tab) == "Year 7,935" and all_said(tab) == now
+}
+
+fn cursor_share(tab: BrowserTab) -> Text {
+  (plot, cursor) = (tab.bounding_box(css(".plot")), tab.bounding_box(css(".cursor")))
+  ((cursor.x + cursor.width / 2.0 - plot.x) / plot.width).to_fixed(2)
+}
+
+test "a mouse or a finger on the curve pauses and shows that year, and its end is the present" {
+  set_time_limit(5m)
+  tab = open_reef()
+  wait(2500ms)
+  expect heading(tab) == "Year 90" and tab.count(css(".hint")) == 1
+  width = tab.bounding_box(css(".plot")).width
+  tab.point_at(css(".plot"), width / 3.0, 30.0)
+  expect heading(tab) == "Year 90" and tab.count(css(".banner, .frame")) == 0
+
+  is_finger = each(false, true)
+  if is_finger { tab.finger_down(css(".plot"), width / 3.0, 30.0) } else { tab.pointer_down() }
+  wait(1s)
+  expect heading(tab) == "Year 30 of 90" and cursor_share(tab) == "0.33"
+  expect tab.count(css(".banner, .frame")) == 2 and tab.count(css(".hint")) == 0
+  for (x, said) in [
+    (-30.0, "Year 0 of 90"),
+    (width - 1.0, "Year 90"),
+    (width / 2.0, "Year 45 of 90"),
+  ] {
+    if is_finger {
+      tab.finger_move(css(".plot"), x, 60.0)
+    } else {
+      tab.point_at(css(".plot"), x, 60.0)
+    }
+
+    wait(1s)
+    expect heading(tab) == said and tab.attribute("Pause", "aria-pressed") == "true"
+  }
+
+  if is_finger { tab.finger_up() } else { tab.pointer_up() }
+  tab.point_at(css(".plot"), 20.0, 30.0)
+  expect heading(tab) == "Year 45 of 90"
+}
+
+test "Play and Fast replay at their usual speeds, and pause at the present" {
+  set_time_limit(5m)
+  tab = open_reef()
+  hurry(tab, 990)
+  look_at(tab, 100)
+  for (button, said) in [("Play", "Year 160 of 1,005"), ("Fast", "Year 520 of 1,005")] {
+    tab.click(button)
+    wait(2s)
+    expect heading(tab) == said
+  }
+
+  wait(5s)
+  expect heading(tab) == "Year 1,005" and tab.attribute("Pause", "aria-pressed") == "true"
+
+  look_at(tab, 0)
+  tab.click("Play")
+  tab.click("Back to now")
+  wait(1s)
+  expect heading(tab) == "Year 1,005"
+}
+
+test "each of the curve's keys skips as far as the help says, and stops at either end" {
+  set_time_limit(5m)
+  tab = open_reef()
+  hurry(tab, 1980)
+  for (key, year) in [
+    ("left", "1,994"), ("[", "1,984"), ("pagedown", "1,884"), ("shift+pagedown", "884"),
+    ("shift+pagedown", "0"), ("shift+pageup", "1,000"), ("pageup", "1,100"), ("]", "1,110"),
+    ("right", "1,111"), ("home", "0"),
+  ] {
+    tab.press_in("Year shown", key)
+    expect heading(tab) == "Year {year} of 1,995"
+  }
+
+  tab.press("end")
+  tab.press("right")
+  expect heading(tab) == "Year 1,995"
+  tab.press("?")
+  expect tab.is_visible("Look back.") and tab.is_visible("Back 1,000 years")
+}
+
+test "in year 0 the browser still asks before leaving, and starting over clears the history" {
+  set_time_limit(5m)
+  tab = open_reef()
+  hurry(tab, 450)
+  look_at(tab, 0)
+  expect ledger(tab) == [0, 0, 0]
+  if each(true, false) {
+    tab.reload()
+    expect tab.browser_messages() == ["Leave site?"]
+    return
+  }
+
+  start_over(tab)
+  expect heading(tab) == "Year 0" and tab.count(css("polyline, .stand, .banner")) == 0
+  drag(tab, (500, 230), (500, 190))
+  expect tab.texts(css(".handle")) == ["+10.0 m"]
+}
+
+fn is_coral(c: TestColor) -> Bool { is_pink(c) or is_gold(c) or is_violet(c) }
+
+// The sea is out of the way in that year, so that nothing moves in the cliff.
+test "the picture of an earlier year is the one that it had, with nothing later in it" {
+  set_time_limit(20m)
+  tab = open_reef()
+  hurry(tab, 900)
+  drag(tab, (620, 226), (620, 360))
+  hurry(tab, 45)
+  tab.click("Light")
+  wait(12s)
+  draw(tab)
+  cliff = colors(tab, (320, 238), (360, 250), 2)
+  tab.set_gpu_drawing(false)
+
+  drag(tab, (620, 290), (620, 210))
+  hurry(tab, 1800)
+  draw(tab)
+  expect colors(tab, (260, 208), (360, 220), 3).count(is_pink) > 20 and color(tab, 600, 300).r < 150
+  tab.set_gpu_drawing(false)
+  look_at(tab, 960)
+  draw(tab)
+  expect colors(tab, (320, 238), (360, 250), 2) == cliff and cliff.count(is_coral) > 10
+  expect not colors(tab, (260, 208), (360, 220), 3).any(is_pink) and is_gold(color(tab, 600, 305))
+}

@@ -1,0 +1,14 @@
+// The frame and the banner that say that the picture is of the past.
+import icons { Icon }
+import ./session
+
+pub view PastFrame() {
+  if not session.is_looking_back { return }
+
+  <div class="frame"></div>
+  <div class="banner">
+    <Icon name={icons.history}/>
+    <span role="status">"Looking back"</span>
+    <button class="small" on.click={session.back_to_now()}>"Back to now"</button>
+  </div>
+}
