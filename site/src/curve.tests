@@ -1,6 +1,6 @@
 // The chart of the sea's history.
 import test_tabs { BrowserTab, css, wait }
-import ./helpers { drag, heading, look_at, open_reef, start_over }
+import ./helpers { drag, heading, look_at, number, open_reef, start_over }
 
 with test_tabs
 
@@ -63,4 +63,66 @@ test "in any window, the curve covers no control, gauge or hint, and can be fold
   expect tab.count(css(".plot")) == 0 and tab.bounding_box(css(".curve")).height < 40.0
   tab.click("The sea's history")
   expect tab.is_visible(css(".plot"))
+}
+
+// Runs to this very year, and pauses. A frame takes 45 years at Fast, and at Play it's made to
+// take 1.
+fn run_to(tab: BrowserTab, year: Int) {
+  tab.click("Fast")
+  wait(250ms * ((year - number(heading(tab))) / 45))
+  tab.click("Play")
+  tab.set_frame_rate(40)
+  while number(heading(tab)) < year { wait(25ms) }
+  tab.click("Pause")
+  tab.set_frame_rate(4)
+  expect number(heading(tab)) == year
+}
+
+test "a spike of one year in 50,000 shows on a phone, and keys reach it and its neighbors" {
+  set_time_limit(20m)
+  tab = open_reef()
+  tab.click("Pause")
+  tab.click("Hold")
+  start_over(tab)
+  run_to(tab, 5000)
+  drag(tab, (620, 230), (620, 110))
+  run_to(tab, 5001)
+  expect corners(tab).last() == (100.0, 25.0)
+  drag(tab, (620, 110), (620, 230))
+  run_to(tab, 50_000)
+
+  tab.resize(390, 800)
+  wait(500ms)
+  expect corners(tab).filter(corner => corner.1 != 75.0) == [(10.0, 25.0)]
+  (plot, line) = (tab.bounding_box(css(".plot")), tab.bounding_box(css("polyline")))
+  expect (line.y - plot.y - plot.height / 4.0).abs() < 3.0
+  expect tab.has_text(css(".hint"), "run out of room")
+  for (year, sea) in [(5000, "0.0 m"), (5001, "+30.0 m"), (5002, "0.0 m")] {
+    look_at(tab, year)
+    expect heading(tab) == "Year {year.with_commas()} of 50,000"
+    expect tab.texts(css(".handle, .hint")) == [sea]
+  }
+
+  tab.press("end")
+  expect tab.has_text(css(".hint"), "run out of room")
+}
+
+test "a drag reaches the curve only once a year has passed under it" {
+  set_time_limit(5m)
+  tab = open_reef()
+  tab.click("Pause")
+  tab.click("Hold")
+  start_over(tab)
+  run_to(tab, 2000)
+  drag(tab, (620, 230), (620, 130))
+  drag(tab, (620, 130), (620, 190))
+  tab.press_in("Year shown", "left")
+  expect tab.texts(css(".handle, .year")) == ["0.0 m", "Year 1,999 of 2,000"]
+  tab.click("Back to now")
+  expect tab.texts(css(".handle")) == ["+10.0 m"] and corners(tab).all(corner => corner.1 == 75.0)
+
+  run_to(tab, 2001)
+  expect corners(tab).filter(corner => corner.1 != 75.0) == [(100.0, 58.33)]
+  tab.press_in("Year shown", "left")
+  expect tab.texts(css(".handle, .year")) == ["0.0 m", "Year 2,000 of 2,001"]
 }

@@ -1,6 +1,7 @@
 // The chart of the sea's history, which is also the way to look back at any year.
 import icons { Icon }
 import ../sim/sea { Sea }
+import ../sim/stands { Span }
 import ./chart { across, down }
 import ./gauge { signed }
 import ./keys
@@ -9,6 +10,13 @@ import ./year_bar
 
 live present = Size(session.timeline.present.reef.year)
 live shown = session.timeline.shown().reef.year
+
+// Charting reads every year, so while they pass, it waits until there are a thousandth more.
+live charted_year = if session.speed == :paused or session.is_looking_back {
+  @present
+} else {
+  @present - @present % (@present / 1000 + 1)
+}
 
 pub view Curve() {
   var is_open = true
@@ -27,6 +35,15 @@ pub view Curve() {
 
 view Plot() {
   var is_held = false
+  var line = ""
+  var stands = List<Span>()
+
+  task rechart {
+    restart on session.restarts, @charted_year
+
+    @line = points(session.timeline.present.seas)
+    @stands = session.timeline.present.stands.spans()
+  }
 
   fn follow(event: PointerEvent) {
     if @is_held {
@@ -53,7 +70,7 @@ view Plot() {
     on.pointercancel={@is_held = false}
     on.keydown={keys.press_on_curve(event)}
   >
-    for stand in session.timeline.present.stands.spans() key stand.first {
+    for stand in @stands key stand.first {
       <i
         class="stand"
         style.left="{across(stand.first, @present)}%"
@@ -69,7 +86,7 @@ view Plot() {
       </span>
     }
     <svg viewBox="0 0 100 100" preserveAspectRatio="none" aria-hidden="true">
-      if @present > 0 { <polyline points={points(session.timeline.present.seas)}/> }
+      if @present > 0 { <polyline points={@line}/> }
     </svg>
     <i
       class="cursor"
