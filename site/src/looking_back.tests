@@ -2,7 +2,7 @@
 import test_tabs { BrowserTab, TestColor, css, wait }
 import ./helpers {
   color, colors, drag, draw, heading, is_gold, is_pink, is_violet, ledger, look_at, open_reef,
-  point, start_over,
+  point, start_over, tap,
 }
 
 with test_tabs
@@ -171,4 +171,104 @@ test "the picture of an earlier year is the one that it had, with nothing later 
   draw(tab)
   expect colors(tab, (320, 238), (360, 250), 2) == cliff and cliff.count(is_coral) > 10
   expect not colors(tab, (260, 208), (360, 220), 3).any(is_pink) and is_gold(color(tab, 600, 305))
+}
+
+fn press_on(tab: BrowserTab, target: Str) {
+  tab.point_at(target, 10.0, 8.0)
+  tab.pointer_down()
+  tab.pointer_up()
+}
+
+type Attempt =
+  | touch
+  | finger
+  | s_key
+  | l_key
+  | up_key
+  | surface
+  | handle
+  | fall
+  | lime
+  | lime_key
+  | wild
+  | wild_key
+
+fn make(tab: BrowserTab, attempt: Attempt) {
+  match attempt {
+    :touch => tap(tab, 400, 255)
+    :finger => {
+      tab.finger_down(css("canvas"), 400.0, 255.0)
+      tab.finger_up()
+    }
+    :s_key => tab.press("s")
+    :l_key => tab.press("l")
+    :up_key => tab.press("up")
+    :surface => drag(tab, (500, 226), (500, 150))
+    :handle => drag(tab, (620, 226), (620, 150))
+    :fall => press_on(tab, "Fall")
+    :lime => press_on(tab, "Lime supply")
+    :lime_key => tab.press("left")
+    :wild => press_on(tab, "Wild larvae")
+    :wild_key => tab.press("space")
+  }
+}
+
+fn settings_and_figures(tab: BrowserTab) -> List<Text> {
+  tab.texts(css(".banner span, .hint, .handle, .year, .setting [aria-pressed=true], .ledger b"))
+}
+
+test "nothing changes the past, the page says why, and the reef grows on as if nobody had looked" {
+  set_time_limit(10m)
+  tab = open_reef()
+  hurry(tab, 1350)
+  present = settings_and_figures(tab)
+  has_looked = each(false, true)
+  if has_looked {
+    look_at(tab, 1000)
+    past = settings_and_figures(tab)
+    for attempt in Attempt.all {
+      make(tab, attempt)
+      expect (attempt, tab.texts(css(".banner span"))) == (attempt, ["The past can't be changed."])
+      expect tab.value("Lime supply") == "30" and tab.is_checked("Wild larvae")
+      wait(5500ms)
+      expect settings_and_figures(tab) == past
+    }
+
+    tab.click("Fast")
+    wait(4s)
+    expect settings_and_figures(tab) == present
+  }
+
+  hurry(tab, 900)
+  expect heading(tab) == "Year 2,265" and ledger(tab) == [20_403, 3000, 17_403]
+}
+
+test "a press that began in the past does nothing when a replay reaches the present" {
+  set_time_limit(5m)
+  tab = open_reef()
+  look_at(tab, 0)
+  tab.click("Play")
+  point(tab, each(500, 620), 230)
+  tab.pointer_down()
+  wait(1s)
+  point(tab, 500, 150)
+  tab.pointer_up()
+  expect tab.texts(css(".handle, .year")) == ["0.0 m", "Year 15"]
+}
+
+test "in the past, a pinch zooms and the ground pans, with no complaint" {
+  set_time_limit(5m)
+  tab = open_reef()
+  look_at(tab, 0)
+  tab.finger_down(css("canvas"), 500.0, 250.0)
+  wait(100ms)
+  tab.finger_down(css("canvas"), 540.0, 250.0, finger: 2)
+  tab.finger_move(css("canvas"), 580.0, 250.0, finger: 2)
+  tab.finger_up(finger: 2)
+  tab.finger_up()
+  marks = tab.bounding_boxes(css(".mark"))
+  expect (marks[0].y - marks[1].y).round() == 80.0
+  drag(tab, (20, 300), (20, 330))
+  expect (tab.bounding_boxes(css(".mark"))[0].y - marks[0].y).round() == 30.0
+  expect tab.texts(css(".banner span")) == ["Looking back"]
 }

@@ -4,6 +4,7 @@
 .segmented { display: flex; flex-wrap: nowrap; }
 button { flex: auto; gap: 0.3rem; padding-inline: 0.3rem; font-size: inherit; white-space: nowrap; }
 label { margin-left: 0.6rem; font-size: inherit; white-space: nowrap; }
+[aria-disabled="true"] { opacity: 0.5; cursor: not-allowed; }
 
 .ledger { display: flex; margin: 0; text-align: center; color: var(--faint); }
 .ledger span { flex: 1; font-size: 0.75rem; line-height: 1.25; }

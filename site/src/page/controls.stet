@@ -30,6 +30,7 @@ pub view Controls() {
     for trend in Trend.all {
       <Choice
         is_chosen={session.timeline.ocean.trend == trend}
+        is_locked={session.is_looking_back}
         tip={trend.description}
         on.choose={session.set_trend(trend)}
       >
@@ -55,6 +56,7 @@ pub view Controls() {
       type="range"
       aria-label="Lime supply"
       data-tip="How fast the currents bring dissolved lime"
+      aria-disabled={session.is_looking_back}
       min="0"
       max="30"
       value={session.timeline.ocean.lime_per_year}
@@ -66,6 +68,7 @@ pub view Controls() {
       <input
         type="checkbox"
         role="switch"
+        aria-disabled={session.is_looking_back}
         data-tip={spawning_tip}
         checked={session.timeline.ocean.spawning}
         on.change={session.set_spawning(checked)}
@@ -86,8 +89,15 @@ view Choices(label: Str, children: view()) {
   </div>
 }
 
-view Choice(is_chosen: Bool, tip: Str, children: view(), on.choose) {
-  <button class="small" aria-pressed={is_chosen} data-tip={tip} on.click={on.choose()}>
+// One that's locked can still be pressed, so that the page can say why nothing happens.
+view Choice(is_chosen: Bool, tip: Str, children: view(), on.choose, is_locked: Bool = false) {
+  <button
+    class="small"
+    aria-pressed={is_chosen}
+    aria-disabled={is_locked}
+    data-tip={tip}
+    on.click={on.choose()}
+  >
     children()
   </button>
 }

@@ -31,11 +31,16 @@ pub view Gauge() {
       tabindex="0"
       aria-label="Sea level"
       aria-orientation="vertical"
+      aria-disabled={session.is_looking_back}
       aria-valuemin={sea.lowest}
       aria-valuemax={sea.highest}
       aria-valuenow={@meters.round()}
       style.top="{F64(hand.sea_y)}px"
-      on.pointerdown={if event.button == 0 { @grip = hand.sea_y - F32(event.client_y) }}
+      on.pointerdown={
+        if event.button == 0 and session.ask_to_change() {
+          @grip = hand.sea_y - F32(event.client_y)
+        }
+      }
       on.pointermove={if @grip is some(grip) { hand.drag_sea_to(F32(event.client_y) + grip) }}
       on.pointerup={@grip = none}
       on.pointercancel={@grip = none}

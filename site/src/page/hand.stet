@@ -17,7 +17,8 @@ const pinch_delay = 200ms
 // How many pixels a key moves the pointer.
 const key_step: F32 = 10
 
-pub type Tool = scatter | move_sea | pan
+// A press in the past is `refused` until it's lifted, even if a replay reaches the present first.
+pub type Tool = scatter | move_sea | pan | refused
 
 pub var camera = Camera()
 
@@ -41,6 +42,7 @@ pub live sea_y =
 fn tool_at(pixel: Vec2) -> Tool {
   under = shapes.spot_under(@camera.to_section(pixel))
   if under is some(spot) and spot.y < session.timeline.shown().bed.levels[spot.x] { return :pan }
+  if session.is_looking_back { return :refused }
   if (pixel.y - @sea_y).abs() < sea_grip { :move_sea } else { :scatter }
 }
 
@@ -76,6 +78,7 @@ pub fn move(event: PointerEvent) {
 }
 
 pub fn lift(event: PointerEvent) {
+  if @held == :refused { session.explain_refusal() }
   release_puff()
   @pointers.lift(event)
   if @pointers.count() == 0 { @held = none }
@@ -118,6 +121,14 @@ pub fn hide_pointer() { @pointer = none }
 
 pub fn drag_sea_to(y: F32) {
   session.move_sea(sea.to_meters(@camera.to_section(vec2(0, y)).y))
+}
+
+// It waits in case a second finger is coming to pinch.
+task refuse {
+  run while @held == :refused
+
+  await sleep(pinch_delay)
+  session.explain_refusal()
 }
 
 task keep_scattering {

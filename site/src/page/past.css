@@ -17,4 +17,5 @@
   background: var(--past);
   box-shadow: 0 2px 10px rgb(0 20 50 / 0.35);
 }
+.refusing { background: white; box-shadow: 0 0 0 0.25rem var(--past), 0 2px 14px rgb(0 20 50 / 0.5); }
 button { flex: none; border: none; border-radius: 2rem; color: white; background: var(--ink); }

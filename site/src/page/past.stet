@@ -6,9 +6,11 @@ pub view PastFrame() {
   if not session.is_looking_back { return }
 
   <div class="frame"></div>
-  <div class="banner">
+  <div class="banner" class.refusing={session.explain_refusal.running}>
     <Icon name={icons.history}/>
-    <span role="status">"Looking back"</span>
+    <span role="status">
+      if session.explain_refusal.running { "The past can't be changed." } else { "Looking back" }
+    </span>
     <button class="small" on.click={session.back_to_now()}>"Back to now"</button>
   </div>
 }

@@ -73,7 +73,22 @@ pub fn set_trend(trend: Trend) { set_ocean(Ocean { ..@timeline.ocean, trend }) }
 pub fn set_lime_supply(lime: Size) { set_ocean(Ocean { ..@timeline.ocean, lime_per_year: lime }) }
 pub fn set_spawning(is_on: Bool) { set_ocean(Ocean { ..@timeline.ocean, spawning: is_on }) }
 
-fn set_ocean(ocean: Ocean) { @timeline.set_ocean(ocean) }
+fn set_ocean(ocean: Ocean) {
+  if ask_to_change() { @timeline.set_ocean(ocean) }
+}
+
+// In the past this returns false, and has the page say why.
+pub fn ask_to_change() -> Bool {
+  if @is_looking_back { explain_refusal() }
+  not @is_looking_back
+}
+
+// The page gives its reason for as long as this runs.
+pub action explain_refusal() {
+  restart if running
+
+  await sleep(5s)
+}
 
 pub action start_over() {
   skip if running
@@ -119,11 +134,13 @@ pub fn look_at(year: Int) {
 pub fn back_to_now() { look_at(@timeline.present.reef.year) }
 
 pub fn move_sea(meters: F64) {
+  if not ask_to_change() { return }
   @has_moved_sea = true
   @timeline.move_sea(meters)
 }
 
 pub fn scatter(at: Vec2, count: Int) {
+  if not ask_to_change() { return }
   @has_scattered = true
   @timeline.scatter(at, @larva_kind, count)
 }
