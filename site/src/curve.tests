@@ -1,8 +1,10 @@
 // The chart of the sea's history.
 import test_tabs { BrowserTab, css, wait }
-import ./helpers { drag, heading, look_at, number, open_reef, start_over }
+import ./helpers { color, drag, draw, heading, look_at, number, open_reef, point, start_over }
 
 with test_tabs
+
+fn figure(text: Str?) -> F64 { text?.to_float() else panic("not a number") }
 
 // The curve's corners, as percentages across and down the chart. +45 m is at its top, and −15 m at
 // its bottom.
@@ -10,7 +12,7 @@ fn corners(tab: BrowserTab) -> List<(F64, F64)> {
   points = tab.attribute(css("polyline"), "points") else panic("a line has points")
   points.split(' ').list().map(point => {
     (x, y) = point.cut(',')
-    (x.to_float() else panic("not a number"), y?.to_float() else panic("not a number"))
+    (figure(x), figure(y))
   })
 }
 
@@ -125,4 +127,55 @@ test "a drag reaches the curve only once a year has passed under it" {
   expect corners(tab).filter(corner => corner.1 != 75.0) == [(100.0, 58.33)]
   tab.press_in("Year shown", "left")
   expect tab.texts(css(".handle, .year")) == ["0.0 m", "Year 2,000 of 2,001"]
+}
+
+// Points at a place, and expects the curve to mark the year on its card, which it returns.
+fn marked_year(tab: BrowserTab, x: Int, y: Int, title: Str, present: Int) -> Int {
+  point(tab, x, y)
+  card = tab.texts(css(".probe *"))
+  year =
+    number(card[1].words().list().first_where(word => word[0].is_digit()) else panic("no year"))
+  (plot, mark) = (tab.bounding_box(css(".plot")), tab.bounding_box(css(".built")))
+  expect card[0].ends_with(title) and tab.texts(css(".built")) == [year.with_commas()]
+  expect (mark.x + mark.width / 2.0 - plot.x - plot.width * F64(year) / F64(present)).abs() < 1.0
+  year
+}
+
+// The red, green and blue of the curve's gradient, at this share of the way across the chart.
+fn curve_color(tab: BrowserTab, share: F64) -> List<F64> {
+  from = figure(tab.attribute(css("#ages"), "x1"))
+  to = figure(tab.attribute(css("#ages"), "x2"))
+  nearest = (10.0 * (100.0 * share - from) / (to - from)).round().to_int_clamped(0, 10)
+  stop = tab.attribute(css("stop:nth-of-type({nearest + 1})"), "stop-color") else panic("no color")
+  stop[4..stop.size - 1].split(' ').list().map(part => figure(part))
+}
+
+test "the curve marks the year on the card, and in the Age view has that coral's color there" {
+  set_time_limit(20m)
+  tab = open_reef()
+  run_to(tab, 10_200)
+  _ = marked_year(tab, 520, 300, "Silt", 10_200)
+  point(tab, 600, 280)
+  expect tab.count(css(".probe")) == 1 and tab.count(css(".built, .aged")) == 0
+
+  tab.click("Age")
+  wait(5s)
+  year = marked_year(tab, 430, 185, "coral", 10_200)
+  expect (year - 2900).abs() < 300 and tab.count(css(".aged")) == 1
+  scale = curve_color(tab, F64(year) / 10_200.0)
+  draw(tab)
+  now = color(tab, 430, 185)
+  tab.set_gpu_drawing(false)
+
+  // The coral is shaded, so this compares the proportions.
+  expect (F64(now.r) / F64(now.b) - scale[0] / scale[2]).abs() < 0.12
+  expect (F64(now.g) / F64(now.b) - scale[1] / scale[2]).abs() < 0.12
+
+  // It's under water in year 4,200, which tints it a little.
+  look_at(tab, 4200)
+  expect marked_year(tab, 430, 185, "coral", 10_200) == year
+  expect curve_color(tab, F64(year) / 10_200.0) == scale
+  draw(tab)
+  then = color(tab, 430, 185)
+  expect max((then.r - now.r).abs(), max((then.g - now.g).abs(), (then.b - now.b).abs())) < 8
 }

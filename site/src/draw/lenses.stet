@@ -21,6 +21,21 @@ fn ramp(low: Rgb, middle: Rgb, high: Rgb, amount: F32) -> Rgb {
   root * root
 }
 
+// The Age view's colors run from the year in which the oldest colony settled to that of the newest.
+pub data AgeScale { first: Int, last: Int }
+
+// Give it the present reef, so that the colors don't shift while looking back.
+pub fn AgeScale.new(reef: Reef) -> AgeScale {
+  (some(oldest), some(newest)) = (reef.colonies.first(), reef.colonies.last())
+    else return AgeScale { first: 0, last: reef.year }
+
+  AgeScale { first: oldest.settled, last: max(newest.settled, oldest.settled + 1) }
+}
+
+pub fn AgeScale.color_of(self, year: Int) -> Rgb {
+  age_color(F32(year - @first) / F32(max(@last - @first, 1)))
+}
+
 // `newness` runs from 0 for the oldest colony to 1 for the newest.
 pub fn age_color(newness: F32) -> Rgb {
   ramp(rgb(0.3, 0.2, 1), rgb(1, 0.3, 0.4), rgb(1, 0.98, 0.5), newness)

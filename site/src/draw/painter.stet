@@ -8,7 +8,7 @@ import ../sim/sea
 import ../sim/world { World }
 import ./backdrop { Backdrop }
 import ./fish { Shoal }
-import ./lenses { Lens, TintMap }
+import ./lenses { AgeScale, Lens, TintMap }
 import ./plants { Plants }
 import ./scene { Scene }
 import ./skeletons { Skeletons }
@@ -60,7 +60,14 @@ pub fn Painter.update(edit self, world: World, lens: Lens, seconds: F32) {
   @shoal.update(world, seconds)
 }
 
-pub fn Painter.draw(self, canvas: HTMLCanvasElement, world: World, lens: Lens, camera: Camera) {
+pub fn Painter.draw(
+  self,
+  canvas: HTMLCanvasElement,
+  world: World,
+  lens: Lens,
+  ages: AgeScale,
+  camera: Camera,
+) {
   frame = Frame.new(canvas)
   shown = camera.for_drawing()
   scene = Scene {
@@ -76,7 +83,7 @@ pub fn Painter.draw(self, canvas: HTMLCanvasElement, world: World, lens: Lens, c
     @shoal.draw(edit pass, scene, @backdrop)
     if lens.tints_water() { @tint_water(edit pass, scene) }
     @plants.draw(edit pass, scene, @backdrop)
-    @skeletons.draw(edit pass, world, lens, scene, @tiles)
+    @skeletons.draw(edit pass, world, lens, ages, scene, @tiles)
     specks.draw(edit pass, scene, world.larvae.adrift)
     specks.draw_arrivals(edit pass, world.reef)
     @spray.draw(edit pass, scene, @backdrop)

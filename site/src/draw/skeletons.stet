@@ -6,7 +6,7 @@ import ../rules/kinds { Kind }
 import ../sim/shapes { Segment }
 import ../sim/world { World }
 import ./domes
-import ./lenses { Lens, age_color }
+import ./lenses { AgeScale, Lens }
 import ./limbs
 import ./scene { Scene }
 import ./tiles { Tiles }
@@ -46,10 +46,8 @@ fn Look.new(world: World, id: Size) -> Look {
   }
 }
 
-fn Look.colored_by_age(self, world: World) -> Look {
-  colonies = world.reef.colonies
-  (first, last) = (colonies[0].settled, colonies[colonies.size - 1].settled)
-  color = age_color(F32(colonies[@id].settled - first) / F32(max(last - first, 1)))
+fn Look.colored_by_age(self, world: World, ages: AgeScale) -> Look {
+  color = ages.color_of(world.reef.colonies[@id].settled)
   Look { ..self, color, tip_color: color }
 }
 
@@ -89,10 +87,11 @@ pub fn Skeletons.draw(
   edit pass: RenderPass,
   world: World,
   lens: Lens,
+  ages: AgeScale,
   scene: Scene,
   tiles: Tiles,
 ) {
-  shown = if lens == :age { @looks.map(look => look.colored_by_age(world)) } else { @looks }
+  shown = if lens == :age { @looks.map(look => look.colored_by_age(world, ages)) } else { @looks }
 
   // Older domes go on top, so that each keeps the outline that its neighbors grew around.
   pass.draw_quads(

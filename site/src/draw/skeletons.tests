@@ -12,7 +12,8 @@ fn reef_after(bare: Int, growing: Int, idle: Int) -> World {
 
 // Each colony's color in the Age view, oldest first.
 fn colors_by_age(world: World) -> List<Rgb> {
-  List.filled_by(world.reef.colonies.size, id => Look(world, id).colored_by_age(world).color)
+  ages = AgeScale(world.reef)
+  List.filled_by(world.reef.colonies.size, id => Look(world, id).colored_by_age(world, ages).color)
 }
 
 fn is_blue(color: Rgb) -> Bool { color.b > 0.8 and color.r < 0.2 and color.g < 0.2 }

@@ -18,7 +18,12 @@ button { display: flex; align-items: center; gap: 0.2rem; width: auto; min-heigh
 
 .plot svg { inset: 0; width: 100%; height: 100%; overflow: visible; }
 polyline { fill: none; stroke: white; stroke-width: 2.5px; stroke-linejoin: round; stroke-linecap: round; vector-effect: non-scaling-stroke; }
+polyline.aged { stroke: url(#ages); stroke-width: 5px; }
 
 .cursor { top: -0.2rem; bottom: 0; width: 2px; translate: -50%; color: white; background: currentColor; }
 .cursor::after { content: ""; position: absolute; bottom: 0; left: 50%; width: 0.7rem; height: 0.7rem; border-radius: 50%; background: inherit; translate: -50% 40%; }
 .cursor.past { color: var(--past); }
+
+/* The year in which the card's coral or silt was built. */
+.built { top: -0.2rem; bottom: 0; border-left: 2px dotted white; translate: -50%; }
+.built b { position: absolute; bottom: 100%; padding: 0 0.35rem; border-radius: 1rem; font-style: normal; line-height: 1.3; color: var(--ink); background: white; translate: -50%; }

@@ -1,10 +1,12 @@
 // The chart of the sea's history, which is also the way to look back at any year.
 import icons { Icon }
+import ../draw/lenses
 import ../sim/sea { Sea }
 import ../sim/stands { Span }
 import ./chart { across, down }
 import ./gauge { signed }
 import ./keys
+import ./probe
 import ./session
 import ./year_bar
 
@@ -86,14 +88,35 @@ view Plot() {
       </span>
     }
     <svg viewBox="0 0 100 100" preserveAspectRatio="none" aria-hidden="true">
-      if @present > 0 { <polyline points={@line}/> }
+      if session.lens == :age { <AgeColors/> }
+      if @present > 0 {
+        <polyline points={@line} class.aged={session.lens == :age}/>
+      }
     </svg>
+    if probe.card?.year is some(year) {
+      <i class="built" style.left="{across(year, @present)}%"><b>{year.with_commas()}</b></i>
+    }
     <i
       class="cursor"
       class.past={session.is_looking_back}
       style.left="{across(@shown, @present)}%"
     ></i>
   </div>
+}
+
+// The Age view's colors don't blend as a gradient's do, so it takes a good many stops.
+view AgeColors() {
+  <linearGradient
+    id="ages"
+    gradientUnits="userSpaceOnUse"
+    x1={across(session.ages.first, @present)}
+    x2={across(session.ages.last, @present)}
+  >
+    for percent in 0..=100 by 10 {
+      color = lenses.age_color(F32(percent) / 100).to_srgb() * 255
+      <stop offset="{percent}%" stop-color="rgb({F64(color.r)} {F64(color.g)} {F64(color.b)})"/>
+    }
+  </linearGradient>
 }
 
 fn points(seas: [Sea]) -> Text {

@@ -28,7 +28,7 @@
   cursor: ns-resize;
   touch-action: none;
 }
-.handle[aria-disabled="true"] { background: var(--past); cursor: not-allowed; }
+.handle[aria-disabled="true"] { opacity: 1; background: var(--past); cursor: not-allowed; }
 
 @media (max-width: 599px) {
   .mark { font-size: 0.6rem; }

@@ -41,7 +41,7 @@ task play {
     if jumps_drawn != session.jumps { painter.jump_to(session.timeline.shown()) }
     jumps_drawn = session.jumps
     painter.update(session.timeline.shown(), session.lens, F32(seconds))
-    painter.draw(canvas, session.timeline.shown(), session.lens, hand.camera)
+    painter.draw(canvas, session.timeline.shown(), session.lens, session.ages, hand.camera)
   }
 }
 

@@ -1,8 +1,16 @@
 // A card beside the pointer that says what's under it, and a mark where the keys have put it.
 import widgets/floating
 import ./hand
-import ./reading { reading_at }
+import ./reading { Reading, reading_at }
 import ./session
+
+pub live card: Reading? = if hand.pointer is some(pixel)
+    and hand.camera.shows(pixel)
+    and hand.held is none {
+  reading_at(session.timeline.shown(), hand.camera.to_section(pixel))
+} else {
+  none
+}
 
 pub view Probe() {
   pixel = hand.pointer else return
@@ -15,8 +23,7 @@ pub view Probe() {
     style.left="{F64(pixel.x)}px"
     style.top="{F64(pixel.y)}px"
   ></i>
-  if hand.held is none
-      and reading_at(session.timeline.shown(), hand.camera.to_section(pixel)) is some(found) {
+  if @card is some(found) {
     <floating.Panel
       id="probe"
       anchor={:element("#spot")}

@@ -9,7 +9,8 @@ import ../sim/silt { Seabed }
 import ../sim/world { World }
 import ./sight
 
-pub data Reading { title: Text, details: List<Text> }
+// Coral and silt have the `year` in which they were built or laid down.
+pub data Reading { title: Text, details: List<Text>, year: Int? = none }
 
 const too_near_edge = "Nothing can settle this near the edge"
 
@@ -30,13 +31,18 @@ fn cell_reading(reef: Reef, bed: Seabed, seas: [Sea], spot: Spot) -> Reading? {
   match reef.ground.at(spot) {
     :open if spot.y < reef.sea_level => water_reading(reef, bed, spot)
     :open | :rock => none
-    :silt(year) => Reading { title: "Silt", details: ["Laid down in year {year.with_commas()}"] }
+    :silt(year) => Reading {
+      title: "Silt",
+      details: ["Laid down in year {year.with_commas()}"],
+      year,
+    }
     :skeleton(colony, kind, year) => Reading {
       title: "{kind.label} coral",
       details: [
         "Built in year {year.with_commas()}, under {in_meters(seas[year].level() - spot.y)} of water",
         life_story(reef.colonies[colony]),
       ],
+      year,
     }
   }
 }

@@ -2,7 +2,7 @@
 import router
 import shading { Vec2 }
 import widgets/dialog
-import ../draw/lenses { Lens }
+import ../draw/lenses { AgeScale, Lens }
 import ../rules/kinds { Kind }
 import ../rules/section
 import ../sim/sea { Trend }
@@ -29,6 +29,7 @@ pub var restarts = 0
 pub var jumps = 0
 
 pub live is_looking_back = @timeline.is_looking_back()
+pub live ages = AgeScale(@timeline.present.reef)
 
 // The part of a year that has passed since the world last moved.
 pub var year_fraction = 0.0
