@@ -1,4 +1,4 @@
-import test_tabs { BrowserTab, css, open_tab, wait }
+import test_tabs { BrowserTab, TestColor, css, open_tab, wait }
 import ./helpers {
   color, colors, drag, draw, is_gold, is_pink, is_rock, is_silt, is_sky, is_violet, is_water,
   open_reef, tap,
@@ -138,4 +138,26 @@ test "on a phone, everything fits, and two fingers zoom" {
 fn mark_spacing(tab: BrowserTab) -> F64 {
   marks = tab.bounding_boxes(css(".mark"))
   marks[0].y - marks[1].y
+}
+
+fn brightness(c: TestColor) -> Int { (3 * c.r + 6 * c.g + c.b) / 10 }
+
+fn mean_brightness(found: [TestColor]) -> Int { found.sum(brightness) / found.size }
+
+test "zoomed out, a living reef is plainly brighter than a drowned one, which keeps its colors" {
+  set_time_limit(20m)
+  tab = open_reef()
+  tab.click("Fast")
+  wait(28750ms)
+  tab.click("Pause")
+  wait(5s)
+  draw(tab)
+  living = colors(tab, (30, 60), (95, 85), 2).filter(c => is_pink(c) and c.r > 245)
+  domes = colors(tab, (220, 200), (400, 215), 5).filter(c => c.g > c.b + 25)
+  branches = colors(tab, (400, 195), (490, 245), 4).filter(c => c.r > c.g + 55 and c.b > c.g)
+  plates = colors(tab, (400, 255), (490, 300), 3).filter(c => c.b > 140 and c.b > c.r + 50)
+  expect living.size > 20 and domes.size > 40 and branches.size > 40 and plates.size > 40
+  for drowned in [domes, branches, plates] {
+    expect mean_brightness(living) > mean_brightness(drowned) * 3 / 2
+  }
 }

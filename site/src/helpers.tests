@@ -83,9 +83,9 @@ pub fn is_water(c: TestColor) -> Bool { c.r < 110 and c.b > 100 and c.g > c.r + 
 pub fn is_rock(c: TestColor) -> Bool { 15 < c.r < 100 and c.g < 90 and 25 < c.b < 100 }
 
 pub fn is_pink(c: TestColor) -> Bool {
-  c.r > 170 and c.r > c.g + 60 and c.b > c.g - 25 and c.r > c.b + 30
+  c.r > 140 and c.r > c.g + 60 and c.b > c.g - 25 and c.r > c.b + 30
 }
 
-pub fn is_gold(c: TestColor) -> Bool { c.r > 160 and c.g > c.b + 70 and c.r > c.g }
-pub fn is_violet(c: TestColor) -> Bool { c.b > 170 and c.b > c.g + 70 and c.r > c.g - 20 }
+pub fn is_gold(c: TestColor) -> Bool { c.r > 135 and c.g > c.b + 70 and c.r > c.g }
+pub fn is_violet(c: TestColor) -> Bool { c.b > 140 and c.b > c.g + 70 and c.r > c.g - 20 }
 pub fn is_silt(c: TestColor) -> Bool { 50 < c.r < 130 and c.g + 15 < c.b < 110 and c.r < c.b + 40 }

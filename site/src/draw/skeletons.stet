@@ -51,6 +51,17 @@ fn Look.colored_by_age(self, world: World, ages: AgeScale) -> Look {
   Look { ..self, color, tip_color: color }
 }
 
+// Zoomed out, only brightness can tell the living from the dead. The dead take a deeper shade of
+// their own hue, so that the cliff keeps its colors.
+fn Look.lit_by_life(self) -> Look {
+  deep = @color.mix(@color * @color, 0.4) * 0.72
+  Look {
+    ..self,
+    color: deep.mix(@color * 1.4, @life),
+    tip_color: deep.mix(@tip_color * 1.4, mix(0.2, 1, @life)),
+  }
+}
+
 fn life_of(world: World, id: Size) -> F32 {
   if world.reef.is_alive(id) { 1 } else { 0 }
 }
@@ -91,7 +102,11 @@ pub fn Skeletons.draw(
   scene: Scene,
   tiles: Tiles,
 ) {
-  shown = if lens == :age { @looks.map(look => look.colored_by_age(world, ages)) } else { @looks }
+  shown = match lens {
+    :natural => @looks.map(look => look.lit_by_life())
+    :age => @looks.map(look => look.colored_by_age(world, ages))
+    :light | :surf | :habitat => @looks
+  }
 
   // Older domes go on top, so that each keeps the outline that its neighbors grew around.
   pass.draw_quads(
