@@ -9,6 +9,19 @@ const end_pixels = 2.0
 // The years that the curve passes through, in order. However long the history is, they include the
 // highest and the lowest sea of each stretch, so no spike is lost.
 pub fn turning_years(seas: [Sea]) -> List<Int> {
+  spec reach = seas.size / 300
+  claim every year, sea in seas {
+    any near in result {
+      0 <= near < seas.size and (near - year).abs() <= reach and seas[near].meters >= sea.meters
+    }
+  }
+
+  claim every year, sea in seas {
+    any near in result {
+      0 <= near < seas.size and (near - year).abs() <= reach and seas[near].meters <= sea.meters
+    }
+  }
+
   stretch = seas.size / most_stretches + 1
   var years = List<Int>()
   for first in 0..seas.size by stretch {
@@ -24,6 +37,13 @@ pub fn turning_years(seas: [Sea]) -> List<Int> {
 
 // The years of the lowest and the highest sea.
 fn extremes(seas: [Sea], first: Int, last: Int) -> (Int, Int) {
+  require 0 <= first <= last < seas.size
+
+  claim first <= result.0 <= last and first <= result.1 <= last
+  claim every year in first..=last {
+    seas[result.0].meters <= seas[year].meters <= seas[result.1].meters
+  }
+
   var low = first, high = first
   for year in first..=last {
     if seas[year].meters < seas[low].meters { low = year }

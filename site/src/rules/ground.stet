@@ -114,6 +114,7 @@ pub spec fn Ground.lime_by(self, year: Int) -> Int { @cells.sum(cell => cell.as_
 pub fn Ground.as_of(self, year: Int) -> Ground {
   claim every spot: Spot { result.at(spot) == @at(spot).as_of(year) }
   claim result.lime() == @lime_by(year)
+  claim every earlier in 0..year { result.lime_by(earlier) == @lime_by(earlier) }
 
   cells = @cells.map(cell => cell.as_of(year))
   tops = List.filled_by(width, x => top_below(cells, x, @tops[x]))
@@ -122,6 +123,11 @@ pub fn Ground.as_of(self, year: Int) -> Ground {
 }
 
 fn top_below(cells: [Cell], x: Column, limit: Level) -> Level {
+  require cells.size == width * height
+
+  claim result == 0 or cells[(result - 1) * width + x] is not :open
+  claim every y in result..limit { cells[y * width + x] is :open }
+
   for y in reverse 0..limit {
     if cells[y * width + x] is not :open { return y + 1 }
   }
@@ -130,6 +136,11 @@ fn top_below(cells: [Cell], x: Column, limit: Level) -> Level {
 }
 
 fn front_within(cells: [Cell], y: Row, limit: Front) -> Front {
+  require cells.size == width * height
+
+  claim result == 0 or cells[y * width + result - 1] is not :open
+  claim every x in result..limit { cells[y * width + x] is :open }
+
   for x in reverse 0..limit {
     if cells[y * width + x] is not :open { return x + 1 }
   }
@@ -139,6 +150,10 @@ fn front_within(cells: [Cell], y: Row, limit: Front) -> Front {
 
 // Does nothing if the spot is already filled.
 pub fn Ground.fill(edit self, spot: Spot, cell: Cell) {
+  claim every year: Int {
+    if cell.as_of(year) is :open { @lime_by(year) == old @lime_by(year) }
+  }
+
   if cell is :open or not @is_open(spot) { return }
   @cells[spot.index()] = cell
   @tops[spot.x] = max(@tops[spot.x], spot.y + 1)

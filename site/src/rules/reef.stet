@@ -105,12 +105,64 @@ pub type Reef {
   claim every method {
     every id, colony in old @colonies { colony.fate is none or @colonies.get(id) == colony }
   }
+  // The lime adds up in every past year too.
+  claim @closings.size == @year
+  claim every year, closing in @closings {
+    closing.supplied == closing.dissolved + @ground.lime_by(year) and closing.dissolved >= 0
+  }
+  // What had been filled and had settled by then comes first in its list.
+  claim every year, closing in @closings {
+    closing.filled <= @history.size and every k, spot in @history {
+      (k < closing.filled) == (@ground.at(spot).as_of(year) is not :open)
+    }
+  }
+  claim every year, closing in @closings {
+    closing.settled <= @colonies.size
+      and every id, colony in @colonies { (id < closing.settled) == (colony.settled <= year) }
+  }
+  claim every later, closing in @closings {
+    every earlier in 0..later {
+      @closings[earlier].filled <= closing.filled and @closings[earlier].settled <= closing.settled
+    }
+  }
+  // Nothing bears a date that's still to come.
+  claim every cell in @ground.cells { cell.as_of(@year) == cell }
+  // Nothing changes how a past year is remembered.
+  claim every method {
+    every earlier: Reef {
+      if (old self).remembers(earlier) { @remembers(earlier) }
+    }
+  }
+
+// Whether `earlier` has the cells, the colonies and the lime that this reef's records give for its
+// year. Each reef is remembered as its year ends, and `as_of` gives one that's remembered too.
+pub spec fn Reef.remembers(self, earlier: Reef) -> Bool {
+  year = earlier.year
+  0 <= year < @closings.size
+    and earlier.supplied == @closings[year].supplied
+    and earlier.dissolved == @closings[year].dissolved
+    and earlier.colonies.size == @closings[year].settled
+    and (every id, colony in earlier.colonies { colony == @colonies[id].as_of(year) })
+    and every spot: Spot { earlier.ground.at(spot) == @ground.at(spot).as_of(year) }
+}
+
+// So looking back shows every cell, every life and death, and the ledger, exactly as they were.
+pub proof fn a_year_is_remembered_one_way(present: Reef, was: Reef, shown: Reef) {
+  require present.remembers(was) and present.remembers(shown) and was.year == shown.year
+
+  claim every spot: Spot { shown.ground.at(spot) == was.ground.at(spot) }
+  claim shown.colonies == was.colonies
+  claim shown.supplied == was.supplied and shown.dissolved == was.dissolved
+}
 
 // Whether this is `earlier` with nothing done to it but building, under the same sea and in the
 // same year. The simulation's parts claim this, and the world's claims follow from it.
 pub spec fn Reef.is_built_on(self, earlier: Reef) -> Bool {
   (@sea_level, @year, @supplied) == (earlier.sea_level, earlier.year, earlier.supplied)
     and @ground.adds_to(earlier.ground, @sea_level, @year)
+    and every past: Reef {
+      if earlier.remembers(past) { @remembers(past) }
+    }
 }
 
 pub fn Reef.new(bedrock: fn(section.Column) -> Level, sea_level: Level) -> Reef {
@@ -163,13 +215,33 @@ pub fn Reef.lime_in_skeletons(self) -> Int {
 pub fn Reef.as_of(self, year: Size, sea_level: Level) -> Reef {
   require year < @year
 
+  claim @remembers(result) and result.year == year and result.sea_level == sea_level
+
   closing = @closings[year]
   ground = @ground.as_of(year)
+  colonies = @colonies[..closing.settled].map(colony => colony.as_of(year))
+  history = @history[..closing.filled]
+  bodies = @bodies[..closing.settled].map(body => body.filter(spot => not ground.is_open(spot)))
+  prove every spot: Spot { history.has(spot) == (ground.at(spot) is not :open | :rock) }
+  prove every id, body in bodies {
+    every spot: Spot { body.has(spot) == ground.is_built_by(spot, id) }
+  }
+
+  prove every id, colony in colonies {
+    ground.at(colony.origin) == :skeleton(id, colony.kind, colony.settled)
+  }
+
+  prove every spot: Spot {
+    if ground.at(spot) is :skeleton(id, kind, built) {
+      id < colonies.size and kind == colonies[id].kind and colonies[id].settled <= built <= year
+    }
+  }
+
   Reef {
     sea_level,
-    colonies: @colonies[..closing.settled].map(colony => colony.as_of(year)),
-    history: @history[..closing.filled],
-    bodies: @bodies[..closing.settled].map(body => body.filter(spot => not ground.is_open(spot))),
+    colonies,
+    history,
+    bodies,
     ground,
     supplied: closing.supplied,
     dissolved: closing.dissolved,
@@ -180,7 +252,7 @@ pub fn Reef.as_of(self, year: Size, sea_level: Level) -> Reef {
 
 pub fn Reef.pass_year(edit self) {
   claim identical(self, Reef { ..old self, year: @year, closings: @closings })
-  claim @year == old @year + 1
+  claim @year == old @year + 1 and @remembers(old self)
 
   @closings.push(Closing {
     supplied: @supplied,

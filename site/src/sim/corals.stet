@@ -51,6 +51,14 @@ pub fn Corals.new() -> Corals { Corals {} }
 
 // The corals of `earlier`, which is this reef as some past year ended.
 pub fn Corals.as_of(self, earlier: Reef) -> Corals {
+  claim every ground: Ground {
+    is_cut_back = every spot: Spot {
+      earlier.ground.at(spot) == ground.at(spot).as_of(earlier.year)
+    }
+
+    if @lie_on(ground) and is_cut_back { result.lie_on(earlier.ground) }
+  }
+
   year = earlier.year
   sizes = @sizes[..earlier.colonies.size].map(size => size.as_of(year))
   var living = List<Coral>()

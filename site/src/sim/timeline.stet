@@ -4,6 +4,8 @@ import ../rules/kinds { Kind }
 import ./world { Ocean, World }
 
 pub type Timeline { pub readonly present: World, pub readonly ocean: Ocean, past: World? = none }
+  // The past that shows is this world's own.
+  claim if @past is some(world) { @present.remembers(world) }
   // While the past shows, nothing changes the present, or what it runs under.
   claim every method {
     if old @is_looking_back() { identical(@present, old @present) and @ocean == old @ocean }
@@ -30,6 +32,10 @@ pub fn Timeline.look_at(edit self, year: Size) {
 
 // In the past, this replays them, and stops at the present.
 pub fn Timeline.pass_years(edit self, years: Size) {
+  spec reached = old @shown().reef.year + years
+  claim @shown().reef.year
+    == if old @is_looking_back() { min(reached, @present.reef.year) } else { reached }
+
   if @is_looking_back() {
     if years > 0 { @look_at(@shown().reef.year + years) }
     return

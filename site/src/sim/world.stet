@@ -39,6 +39,11 @@ pub type World {
   // The sea is measured once a year, and nothing is built between years.
   claim @stands.heights.size == @reef.year and @seas.size == @reef.year + 1
   claim every method except [pass_year] { identical(@seas, old @seas) }
+  // Nor does anything die between years, or any lime come or go.
+  claim every method except [pass_year] {
+    @reef.colonies == old @reef.colonies
+      and (@reef.supplied, @reef.dissolved) == (old @reef.supplied, old @reef.dissolved)
+  }
   claim every method except [pass_year] {
     identical(@stands, old @stands) and identical(@reef.ground, old @reef.ground)
   }
@@ -58,7 +63,19 @@ pub type World {
   claim every method except [move_sea, pass_year, judge_room] { @full_at == old @full_at }
   claim if @full_at is some(level) { room.is_within_18_m(@reef.ground, level) }
 
+// Whether `earlier` has the reef and the sea that this world's records give for its year, and knows
+// of no later sea.
+pub spec fn World.remembers(self, earlier: World) -> Bool {
+  year = earlier.reef.year
+  @reef.remembers(earlier.reef)
+    and identical(earlier.sea, @seas[year])
+    and identical(earlier.seas[..], @seas[..year + 1])
+    and earlier.stands.heights == @stands.heights[..year]
+}
+
 pub fn World.new(seed: Int) -> World {
+  claim result.seas[0].meters == 0.0
+
   sea = Sea()
   reef = Reef.new(island.bedrock, sea.level())
   World {
@@ -76,6 +93,9 @@ pub fn World.new(seed: Int) -> World {
 // The world as an earlier year ended, to be shown and not run. It has no larvae, and isn't full.
 pub fn World.as_of(self, year: Size) -> World {
   require year < @reef.year
+
+  claim @remembers(result) and result.reef.year == year
+  claim result.larvae.adrift.is_empty() and not result.is_full()
 
   sea = @seas[year]
   reef = @reef.as_of(year, sea.level())
@@ -135,6 +155,7 @@ fn World.judge_room(edit self) {
 pub fn World.pass_year(edit self, ocean: Ocean) {
   claim @stands.heights == old @stands.heights + [@sea.height()]
   claim identical(@seas, old @seas + [@sea])
+  claim @reef.remembers(old @reef)
   claim 0 <= @reef.supplied - old @reef.supplied <= ocean.lime_per_year
 
   // No year ends with a living colony that touches no water.
