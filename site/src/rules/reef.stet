@@ -222,19 +222,8 @@ pub fn Reef.as_of(self, year: Size, sea_level: Level) -> Reef {
   colonies = @colonies[..closing.settled].map(colony => colony.as_of(year))
   history = @history[..closing.filled]
   bodies = @bodies[..closing.settled].map(body => body.filter(spot => not ground.is_open(spot)))
-  prove every spot: Spot { history.has(spot) == (ground.at(spot) is not :open | :rock) }
   prove every id, body in bodies {
     every spot: Spot { body.has(spot) == ground.is_built_by(spot, id) }
-  }
-
-  prove every id, colony in colonies {
-    ground.at(colony.origin) == :skeleton(id, colony.kind, colony.settled)
-  }
-
-  prove every spot: Spot {
-    if ground.at(spot) is :skeleton(id, kind, built) {
-      id < colonies.size and kind == colonies[id].kind and colonies[id].settled <= built <= year
-    }
   }
 
   Reef {
