@@ -64,7 +64,7 @@ body, main { min-height: 100dvh; margin: 0; background: #131a30; }
   :root { font-size: 100%; }
   .stage { height: clamp(18rem, 100vw * 370 / 640, 85dvh); }
   /* The curve goes beside the controls, or else next to the picture that it changes. */
-  .dock { position: static; flex-wrap: wrap-reverse; justify-content: center; gap: 0; }
+  .dock { position: static; flex-wrap: wrap-reverse; align-items: start; justify-content: center; gap: 0; }
   .panel, .curve, .curve.unfolded { flex: 1 1 24rem; min-width: 0; max-width: 32rem; background: none; }
 }
 

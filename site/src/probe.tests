@@ -125,7 +125,7 @@ test "in any window, the card is in full view, and near the pointer without cove
   tab.resize(width, height)
   wait(500ms)
 
-  // This zooms in on water 8 m deep, which has the longest card, until it spans the picture.
+  // This zooms in on water 8 m deep, which has a long card, until it spans the picture.
   stage = tab.bounding_box(css(".stage"))
   scale = min(stage.width / 640.0, stage.height / 370.0)
   middle = stage.height - 287.0 * scale
@@ -153,4 +153,12 @@ test "a buried colony's card says that it was smothered" {
   wait(23s)
   tab.click("Pause")
   expect card(tab, 392, 214).last() == "Smothered by silt or other coral, in year 2,018"
+
+  // That's the longest card, and a small phone has to wrap it.
+  tab.resize(300, 568)
+  wait(500ms)
+  scale = 300.0 / 640.0
+  y = tab.bounding_box(css(".stage")).height - 155.5 * scale
+  tab.point_at(css(".stage"), 392.0 * scale, y)
+  expect tab.has_text(css(".probe"), "Smothered") and card_fits(tab, 300, 568)
 }

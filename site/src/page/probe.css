@@ -16,7 +16,8 @@
   border-radius: 0.5rem;
   font-size: 0.8rem;
   line-height: 1.35;
-  white-space: nowrap;
+  width: max-content;
+  max-width: calc(100vw - 1.5rem);
   color: #d5e0f2;
   background: var(--glass);
 }

@@ -3,5 +3,5 @@ hgroup { flex: 1; display: block; }
 h1 { margin: 0; font: italic 1.05rem/1.2 Georgia, serif; color: #9fe3e6; }
 .year { margin: 0; font-size: 1.45rem; line-height: 1.25; font-weight: 600; font-variant-numeric: tabular-nums; color: white; }
 
-/* It's smaller, to fit, on a line of the same height. */
-.year.past { font-size: 0.98rem; line-height: 1.8125rem; white-space: nowrap; color: var(--past); }
+/* It's smaller, to fit in the same room. */
+.year.past { min-height: 1.8125rem; align-content: center; font-size: 0.98rem; line-height: 1.1; color: var(--past); }
