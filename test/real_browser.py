@@ -27,6 +27,9 @@ class QuietHandler(http.server.SimpleHTTPRequestHandler):
 class Page(unittest.TestCase):
     """Opens the page in a new browser for each test, and talks to it by the DevTools protocol."""
 
+    # JavaScript to run before the page's own.
+    prelude = ""
+
     def setUp(self):
         handler = functools.partial(QuietHandler, directory=os.environ["SITE"])
         server = http.server.ThreadingHTTPServer(("127.0.0.1", 0), handler)
@@ -60,10 +63,14 @@ class Page(unittest.TestCase):
         target = self.call("Target.createTarget", url="about:blank")["targetId"]
         self.session = self.call("Target.attachToTarget", targetId=target, flatten=True)["sessionId"]
         self.call("Page.enable")
+        self.call("Page.addScriptToEvaluateOnNewDocument", source=self.prelude)
         self.call("Emulation.setDeviceMetricsOverride",
                   width=640, height=1000, deviceScaleFactor=0.25, mobile=False)
         self.call("Page.navigate", url=f"http://127.0.0.1:{server.server_port}/")
         self.event("Page.loadEventFired")
+        self.await_first_year()
+
+    def await_first_year(self):
         self.wait_until(lambda: self.texts(".year") not in ([], ["Year 0"]))
 
     def send(self, method, **params):
@@ -116,6 +123,12 @@ class Page(unittest.TestCase):
     def mouse(self, kind, x, y, **more):
         self.call("Input.dispatchMouseEvent", type=kind, x=x, y=y, **more)
 
+    def press_on_curve(self, key):
+        self.evaluate("document.querySelector('.plot').focus()")
+        for kind in ["keyDown", "keyUp"]:
+            self.call("Input.dispatchKeyEvent", type=kind, key=key)
+        self.pass_frame()
+
     def click(self, name):
         box = self.evaluate(f"""[...document.querySelectorAll('button')]
             .find(button => (button.ariaLabel ?? button.textContent) == '{name}')
@@ -148,6 +161,19 @@ class Leaving(Page):
 
         self.click("Play")
         self.wait_until(lambda: self.figures() != before)
+
+    def test_it_asks_while_year_0_shows(self):
+        self.click("Fast")
+        self.wait_until(lambda: self.texts(".ledger b")[2] != "0")
+        self.press_on_curve("Home")
+        self.assertEqual(self.texts(".ledger b"), ["0", "0", "0"])
+        self.send("Page.reload")
+        self.assertEqual(self.event("Page.javascriptDialogOpening")["type"], "beforeunload")
+        self.call("Page.handleJavaScriptDialog", accept=False)
+        self.assertRegex(self.texts(".year")[0], "^Year 0 of ")
+        self.click("Start over")
+        self.click("Clear the reef")
+        self.assertEqual(self.texts(".year, polyline"), ["Year 0"])
 
 
 class DraggingTheSea(Page):
@@ -200,4 +226,5 @@ class DraggingTheSea(Page):
         self.assertEqual(self.sea(), (12.5, "Hold") if takes_hold else (0.0, "Ice ages"))
 
 
-unittest.main()
+if __name__ == "__main__":
+    unittest.main()
