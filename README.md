@@ -4,9 +4,13 @@ The flank of a volcanic island, cut away and seen from the side. Coral larvae se
 
     stet run     # serves it at http://127.0.0.1:8080, for a browser that has WebGPU
     stet prove   # proves the rules
-    stet test    # takes up to ten minutes, since it draws the page in Chromium
+    stet test    # takes up to twenty minutes, since it draws the page in Chromium
 
-`stet test --scripts` also runs test/real_browser.py, which needs Python 3.11 or later.
+`stet test --scripts` also runs test/real_browser.py and test/long_history.py, which need Python 3.11 or later.
+
+## A question for the owner
+
+**Should the Age view color each part of a coral by the year in which that part was built?** It still gives a whole colony one color, that of the year in which it settled. The card and the curve's mark go by the part, which can be up to 700 years later. After an ice age, the coral and the curve at the mark are then all but the same color. On a reef of a few centuries they can differ plainly.
 
 ## What you can do
 
@@ -27,14 +31,14 @@ Corals and fish are drawn larger than life, and larvae drift for centuries, so t
 
 The curve charts the sea's height from year 0 to the present, and marks the stands. It always shows the whole history, even a spike of one year. Its title folds it away. It never covers the controls, the gauge or a hint.
 
-Clicking or dragging on it pauses, and shows the reef as that year ended. With the focus on the curve, the left and right arrows move by a year, `[` and `]` by 10, Page Up and Page Down by 100, and those two with Shift by 1,000. Home goes to year 0, and End to the present.
+Clicking or dragging on it pauses, and shows the reef as that year ended, in an amber frame. With the focus on the curve, the left and right arrows move by a year, `[` and `]` by 10, Page Up and Page Down by 100, and those two with Shift by 1,000. Home goes to year 0, and End to the present.
 
 - **An earlier year is shown exactly as it was:** the sea, each coral's shape, the silt, which colonies lived, the labels, the card, the ledger, and the Light, Surf and Habitat views. Larvae, hints and the edge message are hidden. The curve goes on showing the whole history.
 - **A year's sea is the one that it was built under,** before any drag that followed. So a drag reaches the curve only once a year has passed under it. Year 0 is the bare flank, at 0 m.
 - **Play and Fast replay** at their usual speeds, and pause on reaching the present. "Back to now", or the curve's end, goes there at once, paused.
-- **Looking back changes nothing.** Scattering larvae, moving the sea, and the Sea, Lime and Wild larvae controls do nothing, and the page says why. The present, and all that grows afterward, is as if nobody had looked.
+- **Looking back changes nothing.** Scattering larvae, moving the sea, and the Sea, Lime and Wild larvae controls do nothing, and the page says why. A press that began in the past does nothing even if a replay reaches the present first. The present, and all that grows afterward, is as if nobody had looked.
 - Start over clears the history too. The browser's question before leaving goes by the present reef.
-- In a history of 50,000 years, any year is ready to draw within a quarter of a second, and Fast keeps its speed.
+- In a history of 50,000 years, any year is ready to draw within a quarter of a second, and Fast keeps its speed. On the machine that tests it, the latest years take about 70 ms, or twice that the first time.
 
 ## Reading the cliff
 
@@ -92,8 +96,8 @@ Of the reef, whatever the rest of the program asks of it:
 - **Lime supplied equals lime dissolved plus lime in skeletons,** counted cell by cell. Dissolved lime is never negative, every cell of skeleton costs some, and building adds nothing to the supply. The silt between skeletons is volcanic, and holds none.
 - **A larva settles only where its kind tolerates both the light and the surf.** It also needs open water, something solid to touch and enough lime, and given all those, the reef never refuses it. None settles in the air or more than 20 m down. The proof takes the table of tolerances as given.
 - **Coral grows only at a living surface that's under water:** from a cell of a living colony into an open cell that touches it, with both below the sea. Given the lime, that's never refused either. Nothing but settling and growing makes skeleton, and a dead colony stays dead.
-- **Buried skeleton never changes,** and nor does any other solid cell. On the screen, a colony dulls when it dies, and deep water tints it.
-- **A colony's record has the kind, place and year of its settling,** and those never change, alive or dead. Every cell that it builds is of its kind.
+- **Buried skeleton never changes,** and nor does any other solid cell. On the screen, a colony darkens when it dies, and deep water tints it.
+- **A colony's record has the kind, place and year of its settling,** and those never change, alive or dead. Its death bears the date of the year in which it happened. Every cell that it builds is of its kind.
 - **The reef's history lists each cell of skeleton or silt just once,** and nothing else, and is only added to. That the picture's copy of the cells keeps up with that list is only tested.
 
 Of shade and shelter:
@@ -108,6 +112,14 @@ Of the whole world, through any year, move of the sea or scattering of larvae:
 - **The sea that the rules go by is the one that the page is given to show,** rounded down to a row of cells. Every new cell is under it, and bears that year's date. The sea keeps between −15 m and +45 m, and its height is recorded once a year, to the millimeter. The waves that are drawn on it don't count.
 - **Each segment of a branch or a plate runs between two cells that its own colony built,** and never changes or goes. That each such cell gets a segment is only tested.
 - No year supplies more lime than the ration. That it supplies any is only tested.
+
+Of looking back, as the timeline hands a year to the page:
+
+- **An earlier year has exactly the cells, the colonies, living and dead, and the ledger that it ended with,** whatever has happened since. Its sea is the one that it was built under, and its stands go by the years up to then alone. Year 0's sea is at 0 m. It has no larvae, and is never called full. Its labels come from the same survey as the present's. That they come out as they did, and that the corals' shapes, the bed of silt and the cards do, is only tested.
+- **Lime supplied equals lime dissolved plus lime in skeletons in every past year,** counted cell by cell.
+- **Looking back changes nothing.** Going to a year leaves the present exactly as it was, down to its larvae and its random numbers. While the past shows, nothing changes the present or the Sea, Lime and Wild larvae settings, short of starting over.
+- The year that's shown is the one that was asked for, and a replay goes on by as many years as pass, up to the present. That it then pauses is only tested.
+- **The curve loses no spike.** For every year, the years that are picked for the curve include one at least as high and one at least as low, within a 300th of the history. Drawing the line through them, and marking the stands, are only tested.
 
 Of the labels, as the survey hands them to the page:
 
@@ -132,6 +144,9 @@ No claim says what the page draws or prints, or covers a call that panics. Index
 - That a reef under a held sea lives until it has run out of room, which is tried from −15 m to +45 m, on bare flanks and on reefs with random pasts. Larvae arrive by chance, so the 500 years are what has been seen, and not a certainty.
 - That the card names the coral that's drawn, which is checked against pixels, zoomed out and in.
 - That the browser asks before a reef is left, and not before a bare flank is. The check for skeleton that it goes by is proved. Choosing to stay is tried by test/real_browser.py.
+- That a coral's card gives the depth that the water's card gave in the year that it was built.
+- That the picture of an earlier year is the one that it had, that living coral is brighter than dead, and that the curve has the Age view's colors, which are checked against pixels.
+- That a history of 50,000 years is quick enough, which test/long_history.py times, leaving out the GPU's own work.
 - The controls, by mouse, finger and keyboard (and the sea's by pen), the text and the picture, and so that the sea, the segments, the labels and the edge message show as the world has them. Tests read pixels for the sky, sea, rock, silt, each kind of coral, larvae, foam, spray, plants, fish, whales and each view. Finer things, such as textures, shadows, the labels' stems and the rings around new colonies, were only looked at. It has been run only on Chromium's software GPU.
 
 ## The code
@@ -139,9 +154,9 @@ No claim says what the page draws or prints, or covers a call that panics. Index
 It's all in site/src. Start with rules/reef.stet, and then sim/world.stet.
 
 - rules/ has the grid, the light and surf, and the proved rules, all in whole numbers.
-- sim/ decides what to ask of the rules each year.
+- sim/ decides what to ask of the rules each year. Nothing is run again to look back: each part dates what it adds, and its `as_of` leaves out what came later. timeline.stet holds the present and the year that's shown.
 - The proofs/ folder in each of those has lemmas, which never run.
 - draw/ has the shaders, which painter.stet calls from far to near. It only reads the world. The card uses the same shapes to find what's under the pointer.
 - page/ has the controls, and app.stet lays them out.
 
-The page uses Stet's look, icons, dialog, tooltips, floating panel, shortcuts and gestures. It leaves extra/zoomable, because a drag here has to scatter larvae or move the sea, and the canvas has to be drawn afresh to stay sharp. It leaves toasts, because a hint has to go when it's been followed.
+The page uses Stet's look, icons, dialog, tooltips, floating panel, shortcuts and gestures. It leaves extra/zoomable, because a drag here has to scatter larvae or move the sea, and the canvas has to be drawn afresh to stay sharp. It leaves toasts, because a hint has to go when it's been followed, and the reason that the past can't be changed belongs beside "Back to now". It leaves extra/undo, which would keep a whole world for each year, and widgets/range_slider, since the curve picks one year and not a range.
