@@ -4,7 +4,7 @@ The flank of a volcanic island, cut away and seen from the side. Coral larvae se
 
     stet run     # serves it at http://127.0.0.1:8080, for a browser that has WebGPU
     stet prove   # proves the rules
-    stet test    # takes up to twenty minutes, since it draws the page in Chromium
+    stet test    # takes up to 25 minutes, since it draws the page in Chromium
 
 `stet test --scripts` also runs test/real_browser.py and test/long_history.py, which need Python 3.11 or later.
 

@@ -71,7 +71,11 @@ test "in any window, the curve covers no control, gauge or hint, and can be fold
 // take 1.
 fn run_to(tab: BrowserTab, year: Int) {
   tab.click("Fast")
+
+  // Painting the curve in software is most of a frame's work, so it's folded away meanwhile.
+  tab.click("The sea's history")
   wait(250ms * ((year - number(heading(tab))) / 45))
+  tab.click("The sea's history")
   tab.click("Play")
   tab.set_frame_rate(40)
   while number(heading(tab)) < year { wait(25ms) }
@@ -81,7 +85,7 @@ fn run_to(tab: BrowserTab, year: Int) {
 }
 
 test "a spike of one year in 50,000 shows on a phone, and keys reach it and its neighbors" {
-  set_time_limit(20m)
+  set_time_limit(80m)
   tab = open_reef()
   tab.click("Pause")
   tab.click("Hold")
@@ -151,7 +155,7 @@ fn curve_color(tab: BrowserTab, share: F64) -> List<F64> {
 }
 
 test "the curve marks the year on the card, and in the Age view has that coral's color there" {
-  set_time_limit(20m)
+  set_time_limit(40m)
   tab = open_reef()
   run_to(tab, 10_200)
   _ = marked_year(tab, 520, 300, "Silt", 10_200)

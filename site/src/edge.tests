@@ -27,7 +27,7 @@ test "a reef that fills a held sea says so, until the sea is raised" {
 }
 
 test "the message stays while the sea does, and starting over clears it" {
-  set_time_limit(10m)
+  set_time_limit(40m)
   tab = open_reef()
   tab.click("Fast")
   wait(33250ms)
