@@ -10,22 +10,35 @@ The flank of a volcanic island, cut away and seen from the side. Coral larvae se
 
 ## A question for the owner
 
-**Should the Age view color each part of a coral by the year in which that part was built?** It still gives a whole colony one color, that of the year in which it settled. The card and the curve's mark go by the part, which can be up to 700 years later. After an ice age, the coral and the curve at the mark are then all but the same color. On a reef of a few centuries they can differ plainly.
+**Should planting be refused on frail skeleton, far from the reef's bank of silt?** Drifting larvae give up there, which is why a reef has no long shelf over open water. The ticket plants "on whatever is solid", so it's allowed, and someone who plants on the tip of one coral after another can build such a shelf.
 
 ## What you can do
 
 - **Touch the water** to scatter larvae, of one kind or all three.
+- **Turn on Plant** to set down just one coral at each touch, where you point.
 - **Drag the sea** by its surface or its handle, with the main button, a finger or a pen. Left alone, it goes through an ice age every six minutes: a slow rise, a sudden flood, and a fall in steps.
 - **Point** at water to see which larvae it suits, or at a coral to see its kind, how and when it died, and when its nearest part was built and under how much water. The card goes by what's drawn there, though a coral is drawn thicker than its cells.
 - **Look back** at any year, by clicking or dragging on the curve of the sea's history.
 - **Change the view** to see the light, the surf, each kind's habitat or each coral's age.
 - **Scroll or pinch** to zoom, and drag the ground to move around.
-- **With only a keyboard,** Shift and the arrows move a pointer, which shows the card and pushes the view along at its edges. `S` scatters larvae there.
+- **With only a keyboard,** Shift and the arrows move a pointer, which shows the card and pushes the view along at its edges. `S` scatters larvae there, or plants.
 - Pause or hurry the years, ration the lime, or turn off wild larvae so that only yours can settle, once those adrift have gone. Press `?` for the keys and some things to try.
 
 Nothing is saved. So once the flank has any skeleton, living or dead, the browser asks before the page is reloaded, closed or left, and staying loses nothing. Browsers ask only after a click, tap or key on the page, and a phone's may not ask at all.
 
 Corals and fish are drawn larger than life, and larvae drift for centuries, so that they can be seen. The water holds 1,500 larvae, and beyond that a touch adds none.
+
+## Planting
+
+The Plant switch is off at first. Turning it on while Mixed is chosen chooses Branching, and choosing Mixed turns it off.
+
+- **A click, a tap or `S` plants one colony** of the chosen kind, in the last open cell straight below the pointer, on whatever is solid there. That works from the air too, and it lets go no larvae.
+- **Holding or moving the press plants no more,** and nor does holding `S`. A finger plants when it lifts, or after half a second, in case a second is coming to pinch.
+- Dragging the sea or the ground, pinching and `L` plant nothing. A press on the sea's surface plants if it's lifted without a drag.
+- **Planting takes one year,** even while paused, and a paused world stays paused. So the colony has a year of its own to look back at, under the sea that it was planted in. No wild larvae arrive in that year, though those already adrift may settle.
+- It can go right beside a growing colony, or on skeleton that's too frail for a drifting larva. It shows at once, as a bud in a ring, and then grows, spawns and dies like any other.
+- **The reef's rules still hold.** The place has to be under water, with light and surf that the kind tolerates, and there has to be lime for one cell, all in the year of the planting. Nothing is planted where the card says that nothing can settle this near the edge.
+- Nor does a press plant in a solid cell, beyond the cutaway's sides or in the past. **Whenever nothing is planted, the page says why** for five seconds, and nothing changes, not even the year.
 
 ## The curve, and looking back
 
@@ -36,7 +49,7 @@ Clicking or dragging on it pauses, and shows the reef as that year ended, in an 
 - **An earlier year is shown exactly as it was:** the sea, each coral's shape, the silt, which colonies lived, the labels, the card, the ledger, and the Light, Surf and Habitat views. Larvae, hints and the edge message are hidden. The curve goes on showing the whole history.
 - **A year's sea is the one that it was built under,** before any drag that followed. So a drag reaches the curve only once a year has passed under it. Year 0 is the bare flank, at 0 m.
 - **Play and Fast replay** at their usual speeds, and pause on reaching the present. "Back to now", or the curve's end, goes there at once, paused.
-- **Looking back changes nothing.** Scattering larvae, moving the sea, and the Sea, Lime and Wild larvae controls do nothing, and the page says why. A press that began in the past does nothing even if a replay reaches the present first. The present, and all that grows afterward, is as if nobody had looked.
+- **Looking back changes nothing.** Scattering larvae, planting, moving the sea, and the Sea, Lime and Wild larvae controls do nothing, and the page says why. A press that began in the past does nothing even if a replay reaches the present first. The present, and all that grows afterward, is as if nobody had looked.
 - Start over clears the history too. The browser's question before leaving goes by the present reef.
 - In a history of 50,000 years, any year is ready to draw within a quarter of a second, and Fast keeps its speed. On the machine that tests it, the latest years take about 70 ms, or twice that the first time.
 
@@ -61,7 +74,7 @@ Each is judged by the top of the ground, which in each column is the highest sol
 
 With wild larvae on and lime at 30, a reef under a held sea keeps living colonies and keeps building seaward until it runs out of room, at any level. It never goes 500 years with nothing alive, unless the edge message shows.
 
-Larvae settle only near the reef's bank of silt, so there's never a long shelf over open water. Silt slides down that bank from under the sunlit face, and does so faster when building stalls. Above a tall cliff, the front gains about 1 or 2 m in a thousand years. Wild larvae also wash into any shallows that are open to the sea.
+Drifting larvae settle only near the reef's bank of silt, so they never build a long shelf over open water. Silt slides down that bank from under the sunlit face, and does so faster when building stalls. Above a tall cliff, the front gains about 1 or 2 m in a thousand years. Wild larvae also wash into any shallows that are open to the sea.
 
 ## Running out of room
 
