@@ -57,6 +57,7 @@ Clicking or dragging on it pauses, and shows the reef as that year ended, in an 
 
 - A coral's card gives the depth at which that part was built, as the water's card would have given it that year.
 - While the card names coral or silt, the curve marks the year in which it was built or laid down.
+- The Age view gives each colony one color, that of the year in which it settled. The card and the curve's mark go by the part, which can be up to 700 years later.
 - In the Age view, the curve takes each year's color. The scale runs from the year in which the present reef's first colony settled to that of its latest, so it doesn't shift while looking back.
 - In the Natural view, living coral is plainly brighter than dead, which keeps its colors.
 

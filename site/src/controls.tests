@@ -1,4 +1,4 @@
-import test_tabs { BrowserTab, css, wait }
+import test_tabs { BrowserTab, css, role, wait }
 import ./helpers { drag, ledger, number, open_bare_reef, open_reef, point, start_over, tap }
 
 with test_tabs
@@ -145,4 +145,12 @@ test "a held pointer goes on scattering while the keyboard moves the sea" {
 
   [supplied, dissolved, built] = ledger(tab) else panic("the ledger has three figures")
   expect built > 0 and supplied == dissolved + built and tab.texts(css(".handle")) == ["+2.0 m"]
+}
+
+test "the Age view's tip says that a colony has the color of the year it settled" {
+  set_time_limit(5m)
+  tab = open_reef()
+  tab.hover("Age")
+  wait(1s)
+  expect tab.has_text(role(:tooltip), "One color for each colony, by the year it settled")
 }

@@ -11,7 +11,7 @@ pub table Lens | label: Str | description: Str {
   light        | "Light"    | "Yellow water is sunlit, and black water is deep or shaded"
   surf         | "Surf"     | "White water is rough, and dark blue water is calm"
   habitat      | "Habitat"  | "The water takes the colors of the larvae that could live in it"
-  age          | "Age"      | "The oldest corals are blue, and the newest are pale yellow"
+  age          | "Age"      | "One color for each colony, by the year it settled: blue is oldest, and pale yellow newest"
 }
 
 // Goes through three colors as `amount` goes from 0 to 1. They're given as square roots, which the
