@@ -6,6 +6,7 @@ import ../rules/ground { Ground }
 import ../rules/kinds { Conditions, Kind }
 import ../rules/reef { Fate, Reef }
 import ../rules/section { Spot }
+import ./planting { Seedling }
 import ./shapes { Segment, Shape }
 import ./tally { Tally }
 
@@ -21,11 +22,12 @@ const hardiness = 18
 pub data Coral { shape: Shape, age: Int = 0, effort: F32 = 0 }
 
 // `segments` has every branch and plate that has ever grown, oldest first. `sizes` says how far
-// each colony spread, living or dead, by its id.
+// each colony spread, living or dead, by its id. `planted` has the ids of those that someone planted.
 pub type Corals {
   pub readonly sizes: List<Tally> = [],
   pub readonly living: List<Coral> = [],
   pub readonly segments: List<Segment> = [],
+  pub readonly planted: List<Size> = [],
 }
   // A segment never changes, and is never removed.
   claim every method { @keeps_segments_of(old self) }
@@ -68,7 +70,12 @@ pub fn Corals.as_of(self, earlier: Reef) -> Corals {
     }
   }
 
-  Corals { sizes, living, segments: @segments.filter(segment => segment.year <= year) }
+  Corals {
+    sizes,
+    living,
+    segments: @segments.filter(segment => segment.year <= year),
+    planted: @planted.filter(id => id < sizes.size),
+  }
 }
 
 // A growing colony stings any larva that lands too close to it.
@@ -101,6 +108,16 @@ pub fn Corals.settle(
   @sizes.push(Tally())
   @living.push(Coral { shape: Shape.new(id, kind, spot, lean_at(reef, spot), edit rng) })
   true
+}
+
+pub fn Corals.plant(edit self, edit reef: Reef, seedling: Seedling, edit rng: Rng) {
+  proved require @lie_on(reef.ground)
+  claim reef.is_built_on(old reef) and @lie_on(reef.ground)
+
+  id = reef.colonies.size
+  if @settle(edit reef, seedling.kind, seedling.footing(), seedling.spot, edit rng) {
+    @planted.push(id)
+  }
 }
 
 // The angle that points away from the reef's slope.

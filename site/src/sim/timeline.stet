@@ -1,6 +1,7 @@
 // The world, and the year of it that's being shown. The page reaches the world only through this.
 import shading { Vec2 }
 import ../rules/kinds { Kind }
+import ./planting { Seedling }
 import ./world { Ocean, World }
 
 pub type Timeline { pub readonly present: World, pub readonly ocean: Ocean, past: World? = none }
@@ -53,6 +54,15 @@ pub fn Timeline.move_sea(edit self, meters: F64) {
 
 pub fn Timeline.scatter(edit self, at: Vec2, kind: Kind?, count: Int) {
   if not @is_looking_back() { @present.scatter(at, kind, count) }
+}
+
+// Plants one colony below the cell at (x, y), or fails with a Refusal. It takes a year, since the
+// one that's showing has ended, perhaps under another sea.
+pub fn Timeline.plant(edit self, kind: Kind, x: Int, y: Int) {
+  if @is_looking_back() { return }
+  spot = planting.landing(@present.reef.ground, x, y)
+  @present.prospect(@ocean).check(kind, spot, @present.reef.ground, @present.bed)
+  @present.pass_year(@ocean, seedling: Seedling { kind, spot })
 }
 
 pub fn Timeline.set_ocean(edit self, ocean: Ocean) {

@@ -8,6 +8,7 @@ import ../rules/section { Level }
 import ./corals { Corals }
 import ./island
 import ./larvae { Larvae }
+import ./planting { Prospect, Seedling }
 import ./room
 import ./sea { Sea, Trend }
 import ./shapes
@@ -152,7 +153,19 @@ fn World.judge_room(edit self) {
   @full_at = if has_run_out { @sea.level() } else { none }
 }
 
-pub fn World.pass_year(edit self, ocean: Ocean) {
+// The sea and the lime that the next year will begin with.
+pub fn World.prospect(self, ocean: Ocean) -> Prospect {
+  var next = @sea
+  next.pass_year(ocean.trend)
+  Prospect { sea_level: next.level(), dissolved: @reef.dissolved + @lime_due(ocean) }
+}
+
+fn World.lime_due(self, ocean: Ocean) -> Size {
+  (corals.saturation - @reef.dissolved).clamp(0, ocean.lime_per_year)
+}
+
+// A seedling is planted before anything else is built, and no wild larvae come in its year.
+pub fn World.pass_year(edit self, ocean: Ocean, seedling: Seedling? = none) {
   claim @stands.heights == old @stands.heights + [@sea.height()]
   claim identical(@seas, old @seas + [@sea])
   claim @reef.remembers(old @reef)
@@ -161,13 +174,19 @@ pub fn World.pass_year(edit self, ocean: Ocean) {
   // No year ends with a living colony that touches no water.
   claim every id, colony in @reef.colonies { colony.fate is not none or @reef.touches_water(id) }
 
+  lime = @lime_due(ocean)
   @reef.pass_year()
   @sea.pass_year(ocean.trend)
   @reef.move_sea(@sea.level())
   @seas.push(@sea)
   @stands.pass_year(@sea.height())
-  @reef.supply((corals.saturation - @reef.dissolved).clamp(0, ocean.lime_per_year))
-  if ocean.spawning { @spawn() }
+  @reef.supply(lime)
+  if seedling is some(chosen) {
+    @corals.plant(edit @reef, chosen, edit @rng)
+  } else if ocean.spawning {
+    @spawn()
+  }
+
   @larvae.pass_year(edit @reef, edit @corals, @bed, edit @rng)
   @corals.pass_year(edit @reef, edit @rng)
   spec before_silt = @reef
