@@ -85,7 +85,7 @@ pub fn Painter.draw(
     @plants.draw(edit pass, scene, @backdrop)
     @skeletons.draw(edit pass, world, lens, ages, scene, @tiles)
     specks.draw(edit pass, scene, world.larvae.adrift)
-    specks.draw_arrivals(edit pass, world.reef)
+    specks.draw_arrivals(edit pass, world.reef, world.corals.planted)
     @spray.draw(edit pass, scene, @backdrop)
   })
 }

@@ -5,6 +5,7 @@ import shading { Rgb, Vec2, mix, random, srgb }
 import ../rules/kinds { Kind }
 import ../sim/shapes { Segment }
 import ../sim/world { World }
+import ./buds
 import ./domes
 import ./lenses { AgeScale, Lens }
 import ./limbs
@@ -123,11 +124,15 @@ pub fn Skeletons.draw(
     for batch in @batches { limbs.draw(edit pass, scene, looks, batch, coat) }
     limbs.draw(edit pass, scene, looks, newest, coat)
   }
+
+  buds.draw(edit pass, scene, world, shown)
 }
 
 // The colony that the picture shows at a place. This tries the shapes that `draw` lays down, from
 // the last to the first.
 pub fn colony_at(world: World, at: Vec2) -> Size? {
+  if buds.colony_at(world, at) is some(id) { return id }
+
   // A segment is less than two cells long.
   near = world.corals.segments.filter(segment => (at - segment.to).length() < limbs.thickest + 2)
   for coat in reverse limbs.Coat.all {

@@ -38,17 +38,24 @@ pub fn draw(edit pass: RenderPass, scene: Scene, adrift: [Larva]) {
 
 const ring_years = 36
 
-// `spread` runs from 0 to 1 as the ring widens and fades.
-data Ring { at: Vec2, color: Rgb, spread: F32 }
+// `spread` runs from 0 to 1 as the ring widens, and `fade` as it fades.
+data Ring { at: Vec2, color: Rgb, spread: F32, fade: F32 }
 
-// A new colony is too small to notice, so a ring spreads from each larva that has just settled.
-pub fn draw_arrivals(edit pass: RenderPass, reef: Reef) {
+// A new colony is too small to notice, so a ring spreads from each larva that has just settled. A
+// planted one's is wide from the start, since the world may be paused.
+pub fn draw_arrivals(edit pass: RenderPass, reef: Reef, planted: [Size]) {
   first = reef.colonies.partition_point(colony => colony.settled <= reef.year - ring_years)
-  rings = reef.colonies[first..].map(colony => Ring {
-    at: shapes.center_of(colony.origin),
-    color: skeletons.color_of(colony.kind).mix(shading.white, 0.3),
-    spread: F32(reef.year - colony.settled) / F32(ring_years),
-  })
+  var rings = List<Ring>()
+  for id in first..reef.colonies.size {
+    colony = reef.colonies[id]
+    fade = F32(reef.year - colony.settled) / F32(ring_years)
+    rings.push(Ring {
+      at: shapes.center_of(colony.origin),
+      color: skeletons.color_of(colony.kind).mix(shading.white, 0.3),
+      spread: if planted.has(id) { 1 } else { fade },
+      fade,
+    })
+  }
 
   pass.draw_quads(
     gpu.Buffer.of(rings),
@@ -56,7 +63,7 @@ pub fn draw_arrivals(edit pass: RenderPass, reef: Reef) {
     ring => Quad.square(ring.at, 1 + ring.spread.sqrt() * 7),
     (pixel, ring) => {
       off_ring = ((pixel.uv - 0.5).length() - 0.42).abs()
-      ring.color.with_alpha(smoothstep(0.06, 0, off_ring) * (1 - ring.spread))
+      ring.color.with_alpha(smoothstep(0.06, 0, off_ring) * (1 - ring.fade))
     },
   )
 }

@@ -1,5 +1,7 @@
 // Planting, as the page asks it of the timeline.
 import random
+import shading { vec2 }
+import ../page/reading { reading_at }
 import ../rules/reef { Colony }
 import ./sea { Trend }
 import ./timeline { Timeline }
@@ -32,6 +34,21 @@ test "one colony is planted on the rock below the pointer, and grows alone" {
   expect colonies(timeline).map(colony => colony.fate) == [none] and lime(timeline) > 20
 }
 
+test "the card names a planted colony at once, and in every year that it grows" {
+  (kind, x, depth) =
+    each((Kind.branching, 300, "3.0"), (Kind.domed, 360, "9.8"), (Kind.plate, 380, "12.5"))
+  var timeline = bare_flank()
+  timeline.plant(kind, x, air)
+  at = shapes.center_of(colonies(timeline)[0].origin)
+  beside = reading_at(timeline.present, at + vec2(1, 1.5)) else panic("there's no card")
+  expect beside.title == "{kind.label} coral"
+  for _ in 0..150 {
+    expect reading_at(timeline.present, at)?.details
+      == ["Built in year 101, under {depth} m of water", "Still alive"]
+    timeline.pass_years(1)
+  }
+}
+
 test "a colony can be planted right beside a growing one" {
   var timeline = bare_flank()
   timeline.plant(:domed, 360, air)
@@ -50,6 +67,7 @@ test "a colony is planted on top of a dead one, and each shows only from its own
   expect first.fate == :aged and second.fate is none and second.origin.x == 400
   expect timeline.present.reef.ground.at(below) is :skeleton(0, _, _)
   expect lime(timeline) == before + 3
+  expect reading_at(timeline.present, shapes.center_of(second.origin))?.year == 1102
 
   for (year, count) in [(99, 0), (100, 0), (101, 1), (500, 1)] {
     timeline.look_at(year)
