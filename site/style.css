@@ -16,7 +16,7 @@ body, main { min-height: 100dvh; margin: 0; background: #131a30; }
 
 .stage { position: relative; height: 100dvh; overflow: clip; user-select: none; }
 .stage canvas { display: block; width: 100%; height: 100%; touch-action: none; }
-.tool-scatter { cursor: crosshair; }
+.tool-scatter, .tool-plant { cursor: crosshair; }
 .tool-move_sea { cursor: ns-resize; }
 .tool-refused { cursor: default; }
 .tool-pan { cursor: grab; }
@@ -37,6 +37,12 @@ body, main { min-height: 100dvh; margin: 0; background: #131a30; }
   background: var(--glass);
   pointer-events: none;
 }
+
+/* Why nothing was planted goes under the hint, and a press reaches the picture through it. */
+.toasts { --toasts-inset: 3.2rem 0.8rem auto; margin-inline: auto; }
+.toasts, .toast { pointer-events: none; }
+.toast button { pointer-events: auto; }
+.toast [aria-label="Dismiss"] { display: none; }
 
 /* It stops short of the gauge, and the picture can be reached through its gaps. */
 .dock { position: absolute; inset: auto 7rem 0.9rem 0.9rem; display: flex; align-items: end; gap: 0.6rem; pointer-events: none; }
@@ -70,6 +76,7 @@ body, main { min-height: 100dvh; margin: 0; background: #131a30; }
 
 /* A phone's picture takes all the height that's left, for room to zoom into. */
 @media (max-width: 599px) {
-  .stage { height: max(18rem, 100dvh - 19.2rem); }
-  main:has(.unfolded) .stage { height: max(18rem, 100dvh - 25.5rem); }
+  .stage { height: max(18rem, 100dvh - 21rem); }
+  main:has(.unfolded) .stage { height: max(18rem, 100dvh - 27.3rem); }
+  .toasts { --toasts-inset: 5.4rem 0.8rem auto; }
 }

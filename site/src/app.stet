@@ -1,5 +1,6 @@
 // The page: a picture of the reef, with its controls laid over the island's rock.
 import widgets/dialog
+import widgets/toasts
 import widgets/tooltips
 import ./page/controls { Controls, Ledger }
 import ./page/curve { Curve }
@@ -31,6 +32,7 @@ view Page() {
       <Curve/>
     </div>
     <Help/>
+    <toasts.ToastList/>
     <tooltips.Tooltips/>
     <dialog.ConfirmDialog/>
   </main>

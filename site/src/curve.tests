@@ -1,6 +1,6 @@
 // The chart of the sea's history.
 import test_tabs { BrowserTab, css, wait }
-import ./helpers { color, drag, draw, heading, look_at, number, open_reef, point, start_over }
+import ./helpers { color, drag, draw, heading, look_at, number, open_reef, point, run_to, start_over }
 
 with test_tabs
 
@@ -65,23 +65,6 @@ test "in any window, the curve covers no control, gauge or hint, and can be fold
   expect tab.count(css(".plot")) == 0 and tab.bounding_box(css(".curve")).height < 40.0
   tab.click("The sea's history")
   expect tab.is_visible(css(".plot"))
-}
-
-// Runs to this very year, and pauses. A frame takes 45 years at Fast, and at Play it's made to
-// take 1.
-fn run_to(tab: BrowserTab, year: Int) {
-  tab.click("Fast")
-
-  // Painting the curve in software is most of a frame's work, so it's folded away meanwhile.
-  tab.click("The sea's history")
-  wait(250ms * ((year - number(heading(tab))) / 45))
-  tab.click("The sea's history")
-  tab.click("Play")
-  tab.set_frame_rate(40)
-  while number(heading(tab)) < year { wait(25ms) }
-  tab.click("Pause")
-  tab.set_frame_rate(4)
-  expect number(heading(tab)) == year
 }
 
 test "a spike of one year in 50,000 shows on a phone, and keys reach it and its neighbors" {

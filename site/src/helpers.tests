@@ -44,6 +44,17 @@ pub fn drag(tab: BrowserTab, from: (Int, Int), to: (Int, Int)) {
 
 pub fn tap(tab: BrowserTab, x: Int, y: Int) { drag(tab, (x, y), (x, y)) }
 
+// Spreads two fingers and closes them again. The second comes down `delay` after the first.
+pub fn pinch(tab: BrowserTab, x: F64, y: F64, delay: Duration) {
+  tab.finger_down(css("canvas"), x, y)
+  wait(delay)
+  tab.finger_down(css("canvas"), x + 40.0, y, finger: 2)
+  tab.finger_move(css("canvas"), x + 80.0, y, finger: 2)
+  tab.finger_move(css("canvas"), x + 40.0, y, finger: 2)
+  tab.finger_up(finger: 2)
+  tab.finger_up()
+}
+
 pub fn number(text: Str) -> Int {
   text.replace("Year ", "").replace(",", "").to_int() else panic("not a number")
 }
@@ -63,6 +74,23 @@ pub fn look_at(tab: BrowserTab, year: Int) {
     for _ in 0..left / years { tab.press(key) }
     left %= years
   }
+}
+
+// Runs to this very year, and pauses. A frame takes 45 years at Fast, and at Play it's made to
+// take 1.
+pub fn run_to(tab: BrowserTab, year: Int) {
+  tab.click("Fast")
+
+  // Painting the curve in software is most of a frame's work, so it's folded away meanwhile.
+  tab.click("The sea's history")
+  wait(250ms * ((year - number(heading(tab))) / 45))
+  tab.click("The sea's history")
+  tab.click("Play")
+  tab.set_frame_rate(40)
+  while number(heading(tab)) < year { wait(25ms) }
+  tab.click("Pause")
+  tab.set_frame_rate(4)
+  expect number(heading(tab)) == year
 }
 
 pub fn start_over(tab: BrowserTab) {

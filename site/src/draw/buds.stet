@@ -36,7 +36,6 @@ pub fn draw(edit pass: RenderPass, scene: Scene, world: World, looks: [Look]) {
 
 // The colony whose bud is drawn on top at a place.
 pub fn colony_at(world: World, at: Vec2) -> Size? {
-  budding(world).last_where(
-    id => (at - shapes.center_of(world.reef.colonies[id].origin)).length() < radius
-  )
+  budding(world)
+    .last_where(id => (at - shapes.center_of(world.reef.colonies[id].origin)).length() < radius)
 }

@@ -4,6 +4,8 @@
 .segmented { display: flex; flex-wrap: nowrap; }
 button { flex: auto; gap: 0.3rem; padding-inline: 0.3rem; font-size: inherit; white-space: nowrap; }
 label { margin-left: 0.6rem; font-size: inherit; white-space: nowrap; }
+.planting label { margin-left: 3.4rem; }
+.planting small { margin: 0; font-size: inherit; color: var(--faint); white-space: nowrap; }
 [aria-disabled="true"] { opacity: 0.5; cursor: not-allowed; }
 
 .ledger { display: flex; margin: 0; text-align: center; color: var(--faint); }

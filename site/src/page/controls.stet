@@ -4,7 +4,8 @@ import ../rules/kinds { Kind }
 import ../sim/sea { Trend }
 import ./session
 
-// The label shows this to a pointer, and the switch shows it to the keyboard's focus.
+// A label shows its tip to a pointer, and its switch shows it to the keyboard's focus.
+const planting_tip = "A touch plants one colony straight below it, and scatters no larvae"
 const spawning_tip = "Corals spawn, and larvae drift in from other reefs"
 
 pub view Controls() {
@@ -26,6 +27,19 @@ pub view Controls() {
       </Choice>
     }
   </Choices>
+  <div class="setting planting">
+    <label data-tip={planting_tip}>
+      <input
+        type="checkbox"
+        role="switch"
+        data-tip={planting_tip}
+        checked={session.is_planting}
+        on.change={session.set_planting(checked)}
+      />
+      "Plant"
+    </label>
+    <small>"one coral where you point"</small>
+  </div>
   <Choices label="Sea">
     for trend in Trend.all {
       <Choice

@@ -14,11 +14,14 @@ const puff_size = 24
 // A finger waits this long before it scatters, in case a second is coming to pinch.
 const pinch_delay = 200ms
 
+// A planted coral can't be taken back, so a finger waits longer for that.
+const planting_delay = 500ms
+
 // How many pixels a key moves the pointer.
 const key_step: F32 = 10
 
 // A press in the past is `refused` until it's lifted, even if a replay reaches the present first.
-pub type Tool = scatter | move_sea | pan | refused
+pub type Tool = scatter | plant | move_sea | pan | refused
 
 pub var camera = Camera()
 
@@ -30,8 +33,8 @@ var pointers = Pointers.new()
 // Whether the keys moved the pointer last. Then there's no cursor to show where it is.
 pub var is_on_keys = false
 
-// The place in the section where a press has yet to let go its first puff of larvae.
-var puff_due: Vec2? = none
+// The place in the section where a press has yet to plant, or to let go its first puff of larvae.
+var due: Vec2? = none
 
 // The tool that's in use, or else the one that a press would pick up.
 pub live tool = @held else tool_at(@pointer else Vec2.zero())
@@ -43,7 +46,8 @@ fn tool_at(pixel: Vec2) -> Tool {
   under = shapes.spot_under(@camera.to_section(pixel))
   if under is some(spot) and spot.y < session.timeline.shown().bed.levels[spot.x] { return :pan }
   if session.is_looking_back { return :refused }
-  if (pixel.y - @sea_y).abs() < sea_grip { :move_sea } else { :scatter }
+  if (pixel.y - @sea_y).abs() < sea_grip { return :move_sea }
+  if session.is_planting { :plant } else { :scatter }
 }
 
 fn place_of(event: PointerEvent) -> Vec2 { vec2(F32(event.x), F32(event.y)) }
@@ -61,31 +65,41 @@ pub fn press(event: PointerEvent) {
   if event.button != 0 { return }
   @pointers.press(event)
   point_at(event)
-  @held = if @pointers.count() > 1 or event.shift { :pan } else { tool_at(place_of(event)) }
-  @puff_due = if @held == :scatter { @camera.to_section(place_of(event)) } else { none }
-  if not event.touch { release_puff() }
+  is_plain = @pointers.count() == 1 and not event.shift
+  @held = if is_plain { tool_at(place_of(event)) } else { :pan }
+
+  // A press on the sea's surface or the ground tries to plant too, if it's lifted without a drag.
+  may_plant = session.is_planting and is_plain and @held != :refused
+  @due = if may_plant or @held == :scatter { @camera.to_section(place_of(event)) } else { none }
+  if not event.touch and @held is :scatter | :plant { act() }
 }
 
-fn release_puff() {
-  if @puff_due.take() is some(at) { session.scatter(at, puff_size) }
+fn act() {
+  at = @due.take() else return
+  if session.is_planting {
+    session.plant(at)
+  } else if @held == :scatter {
+    session.scatter(at, puff_size)
+  }
 }
 
 pub fn move(event: PointerEvent) {
   point_at(event)
   motion = @pointers.move(event) else return
+  if @held is :move_sea | :pan { @due = none }
   if @held == :move_sea { drag_sea_to(F32(event.y)) }
   if @held == :pan { follow(motion) }
 }
 
 pub fn lift(event: PointerEvent) {
   if @held == :refused { session.explain_refusal() }
-  release_puff()
+  act()
   @pointers.lift(event)
   if @pointers.count() == 0 { @held = none }
 }
 
 pub fn cancel(event: PointerEvent) {
-  @puff_due = none
+  @due = none
   lift(event)
 }
 
@@ -115,7 +129,15 @@ pub fn step(direction: Vec2) {
   @is_on_keys = true
 }
 
-pub fn scatter_at_pointer() { session.scatter(@camera.to_section(aim()), puff_size) }
+// A key that's held down goes on scattering, but plants only once.
+pub fn act_at_pointer(is_repeat: Bool) {
+  at = @camera.to_section(aim())
+  if not session.is_planting {
+    session.scatter(at, puff_size)
+  } else if not is_repeat {
+    session.plant(at)
+  }
+}
 
 pub fn hide_pointer() { @pointer = none }
 
@@ -131,11 +153,18 @@ task refuse {
   session.explain_refusal()
 }
 
-task keep_scattering {
-  run while @held == :scatter
+task plant_under_finger {
+  run while @held == :plant
 
-  if @puff_due is not none { await sleep(pinch_delay) }
-  release_puff()
+  await sleep(planting_delay)
+  act()
+}
+
+task keep_scattering {
+  run while @held == :scatter and not session.is_planting
+
+  if @due is not none { await sleep(pinch_delay) }
+  act()
   loop {
     await sleep(40ms)
     if @pointer is some(pixel) { session.scatter(@camera.to_section(pixel), 3) }

@@ -10,7 +10,7 @@ type Action =
   | lower_sea
   | step(across: F32, down: F32)
   | hide_pointer
-  | scatter_at_pointer
+  | act_at_pointer
   | scatter
   | pause
   | zoom_in
@@ -25,7 +25,11 @@ const commands: List<Command<Action>> = [
   Command { id: :step(0, -1), label: "Move the pointer up", keys: "shift+up" },
   Command { id: :step(0, 1), label: "Move the pointer down", keys: "shift+down" },
   Command { id: :hide_pointer, label: "Hide the pointer and its card", keys: "escape" },
-  Command { id: :scatter_at_pointer, label: "Scatter larvae at the pointer", keys: "s" },
+  Command {
+    id: :act_at_pointer,
+    label: "Scatter larvae at the pointer, or plant below it",
+    keys: "s",
+  },
   Command { id: :scatter, label: "Scatter larvae everywhere", keys: "l" },
   Command { id: :pause, label: "Pause or play", keys: "p" },
   Command { id: :zoom_in, label: "Zoom in", keys: "=" },
@@ -62,7 +66,7 @@ pub fn press(event: KeyEvent) {
     :lower_sea => session.move_sea(session.timeline.shown().sea.meters - 0.5)
     :step(across, down) => hand.step(vec2(across, down))
     :hide_pointer => hand.hide_pointer()
-    :scatter_at_pointer => hand.scatter_at_pointer()
+    :act_at_pointer => hand.act_at_pointer(event.repeat)
     :scatter => session.scatter_everywhere()
     :pause => session.set_speed(if session.speed == :paused { :normal } else { :paused })
     :zoom_in => hand.zoom_by(1.5)
@@ -94,6 +98,10 @@ pub view Help() {
         <li>
           <b>"Leave terraces. "</b>
           "Hold the sea high for a thousand years, drop it by 10 m, and do that again."
+        </li>
+        <li>
+          <b>"Race three corals. "</b>
+          "Pause, turn on Plant, and click above the slope with each kind chosen. Each click plants one colony straight below the pointer, if the light and surf there suit it. Which will grow fastest?"
         </li>
         <li>
           <b>"Look back. "</b>

@@ -8,6 +8,7 @@ import ../rules/section
 import ../sim/sea { Trend }
 import ../sim/timeline { Timeline }
 import ../sim/world { Ocean }
+import ./refusals
 
 pub table Speed | label: Str | years_a_second: F64 {
   paused        | "Pause"    | 0.0
@@ -21,6 +22,9 @@ pub var lens = Lens.natural
 
 // The kind of larva that a touch scatters, or none for all three.
 pub var larva_kind: Kind? = none
+
+// Whether a touch plants one colony of that kind instead.
+pub var is_planting = false
 
 // How many times the world has been replaced by a new one.
 pub var restarts = 0
@@ -42,7 +46,7 @@ pub live hint: Text? = if @is_looking_back {
 } else if @timeline.present.is_full() {
   some(edge_hint(@timeline.present.sea.meters))
 } else {
-  hint_for(@timeline.present.reef.year, @has_scattered, @has_moved_sea)
+  hint_for(@timeline.present.reef.year, @has_scattered, @has_moved_sea, @is_planting)
 }
 
 fn edge_hint(sea_meters: F64) -> Text {
@@ -59,20 +63,30 @@ expect edge_hint(44.5).ends_with("cutaway. Raise the sea, or start over.")
 expect edge_hint(45.0).ends_with("cutaway. Start over for a new one.")
 
 // Someone who would rather just watch is soon left in peace.
-table hint_for(year: Int, scattered: Bool, moved_sea: Bool) -> Text? {
-  0..=1500 | false | _     => "Touch the water above the slope to scatter coral larvae."
-  0..=3000 | true  | false => "Now drag the sea's surface up or down."
-  _        | _     | _     => none
+table hint_for(year: Int, scattered: Bool, moved_sea: Bool, planting: Bool) -> Text? {
+  0..=1500 | false | _     | false => "Touch the water above the slope to scatter coral larvae."
+  0..=1500 | false | _     | true  => "Touch the water above the slope to plant one coral."
+  0..=3000 | true  | false | _     => "Now drag the sea's surface up or down."
+  _        | _     | _     | _     => none
 }
 
 fn new_timeline(ocean: Ocean) -> Timeline { Timeline(Random.below(1_000_000), ocean) }
 
 pub fn set_speed(chosen: Speed) { @speed = chosen }
 pub fn set_lens(chosen: Lens) { @lens = chosen }
-pub fn set_larva_kind(kind: Kind?) { @larva_kind = kind }
 pub fn set_trend(trend: Trend) { set_ocean(Ocean { ..@timeline.ocean, trend }) }
 pub fn set_lime_supply(lime: Size) { set_ocean(Ocean { ..@timeline.ocean, lime_per_year: lime }) }
 pub fn set_spawning(is_on: Bool) { set_ocean(Ocean { ..@timeline.ocean, spawning: is_on }) }
+
+pub fn set_larva_kind(kind: Kind?) {
+  @larva_kind = kind
+  if kind is none { @is_planting = false }
+}
+
+pub fn set_planting(is_on: Bool) {
+  @is_planting = is_on
+  if is_on and @larva_kind is none { @larva_kind = :branching }
+}
 
 fn set_ocean(ocean: Ocean) {
   if ask_to_change() { @timeline.set_ocean(ocean) }
@@ -144,6 +158,22 @@ pub fn scatter(at: Vec2, count: Int) {
   if not ask_to_change() { return }
   @has_scattered = true
   @timeline.scatter(at, @larva_kind, count)
+}
+
+pub fn plant(at: Vec2) {
+  if not ask_to_change() { return }
+  kind = @larva_kind else panic("Plant is on only while one kind is chosen")
+  @timeline.plant(kind, cell_of(at.x), cell_of(at.y)) catch refusal {
+    refusals.explain(kind, refusal)
+    return
+  }
+
+  refusals.explain.stop()
+  @has_scattered = true
+}
+
+fn cell_of(place: F32) -> Int {
+  place.floor().to_int() else panic("the pointer is in the window")
 }
 
 pub fn scatter_everywhere() {

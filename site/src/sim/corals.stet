@@ -22,7 +22,8 @@ const hardiness = 18
 pub data Coral { shape: Shape, age: Int = 0, effort: F32 = 0 }
 
 // `segments` has every branch and plate that has ever grown, oldest first. `sizes` says how far
-// each colony spread, living or dead, by its id. `planted` has the ids of those that someone planted.
+// each colony spread, living or dead, by its id. `planted` has the ids of those that someone
+// planted.
 pub type Corals {
   pub readonly sizes: List<Tally> = [],
   pub readonly living: List<Coral> = [],
