@@ -1,6 +1,8 @@
 // The chart of the sea's history.
 import test_tabs { BrowserTab, css, wait }
-import ./helpers { color, drag, draw, heading, look_at, number, open_reef, point, run_to, start_over }
+import ./helpers {
+  color, drag, draw, heading, look_at, number, open_reef, point, run_to, start_over,
+}
 
 with test_tabs
 

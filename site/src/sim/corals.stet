@@ -113,12 +113,16 @@ pub fn Corals.settle(
 
 pub fn Corals.plant(edit self, edit reef: Reef, seedling: Seedling, edit rng: Rng) {
   proved require @lie_on(reef.ground)
+  proved require seedling.stands_on(reef.ground) and seedling.spot.y < reef.sea_level
+  proved require seedling.kind.tolerates(reef.conditions_at(seedling.spot))
+    and reef.dissolved >= seedling.kind.lime
   claim reef.is_built_on(old reef) and @lie_on(reef.ground)
+  claim reef.ground.at(seedling.spot) == :skeleton(old reef.colonies.size, seedling.kind, reef.year)
+  claim reef.colonies.size == old reef.colonies.size + 1
 
-  id = reef.colonies.size
-  if @settle(edit reef, seedling.kind, seedling.footing(), seedling.spot, edit rng) {
-    @planted.push(id)
-  }
+  @planted.push(reef.colonies.size)
+  has_settled = @settle(edit reef, seedling.kind, seedling.footing(), seedling.spot, edit rng)
+  prove has_settled
 }
 
 // The angle that points away from the reef's slope.

@@ -37,7 +37,14 @@ pub fn Larvae.pass_year(
   claim reef.is_built_on(old reef) and corals.lie_on(reef.ground)
   claim corals.keeps_segments_of(old corals)
 
-  for edit larva in @adrift {
+  // Each new colony uses up a larva.
+  claim @adrift.size <= old @adrift.size
+  claim reef.colonies.size + @adrift.size <= old reef.colonies.size + old @adrift.size
+
+  for k, edit larva in @adrift {
+    invariant reef.colonies.size + @adrift[..k].count(other => other.age < lifetime)
+      <= old reef.colonies.size + k
+
     larva.swim(reef.sea_level)
     (spot, footing) = larva.move(reef) else continue
     is_free = bed.is_firm_at(spot) and corals.has_room_at(larva.at)

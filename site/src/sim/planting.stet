@@ -21,6 +21,10 @@ pub data Seedling { kind: Kind, spot: Spot } where spot.y > 0
 
 pub fn Seedling.footing(self) -> Spot { Spot { x: @spot.x, y: @spot.y - 1 } }
 
+pub spec fn Seedling.stands_on(self, ground: Ground) -> Bool {
+  ground.is_open(@spot) and not ground.is_open(@footing())
+}
+
 // Whether a spot is the last open cell straight below a pointer, which may be above the section.
 pub spec fn is_landing(ground: Ground, x: Int, y: Int, spot: Spot) -> Bool {
   spot.x == x

@@ -1,6 +1,7 @@
 // The world, and the year of it that's being shown. The page reaches the world only through this.
 import shading { Vec2 }
 import ../rules/kinds { Kind }
+import ../rules/section { Spot }
 import ./planting { Seedling }
 import ./world { Ocean, World }
 
@@ -59,6 +60,27 @@ pub fn Timeline.scatter(edit self, at: Vec2, kind: Kind?, count: Int) {
 // Plants one colony below the cell at (x, y), or fails with a Refusal. It takes a year, since the
 // one that's showing has ended, perhaps under another sea.
 pub fn Timeline.plant(edit self, kind: Kind, x: Int, y: Int) {
+  spec was = old @present
+  spec has_place = any spot: Spot {
+    planting.is_landing(was.reef.ground, x, y, spot)
+      and was.prospect(old @ocean).suits(kind, spot, was.reef.ground, was.bed)
+  }
+
+  claim fails == (not old @is_looking_back() and not has_place)
+  claim if fails { identical(self, old self) }
+  claim @ocean == old @ocean
+  claim if succeeds and not old @is_looking_back() {
+    @present.reef.year == was.reef.year + 1 and any spot: Spot {
+      planting.is_landing(was.reef.ground, x, y, spot)
+        and @present.reef.ground.at(spot)
+          == :skeleton(was.reef.colonies.size, kind, @present.reef.year)
+    }
+  }
+
+  // A press lets go no larvae, and any second colony comes of one that was already adrift.
+  claim @present.larvae.adrift.size <= was.larvae.adrift.size
+  claim @present.colonies_and_larvae() <= was.colonies_and_larvae() + 1
+
   if @is_looking_back() { return }
   spot = planting.landing(@present.reef.ground, x, y)
   @present.prospect(@ocean).check(kind, spot, @present.reef.ground, @present.bed)

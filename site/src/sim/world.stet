@@ -164,8 +164,21 @@ fn World.lime_due(self, ocean: Ocean) -> Size {
   (corals.saturation - @reef.dissolved).clamp(0, ocean.lime_per_year)
 }
 
+pub spec fn World.colonies_and_larvae(self) -> Int { @reef.colonies.size + @larvae.adrift.size }
+
 // A seedling is planted before anything else is built, and no wild larvae come in its year.
 pub fn World.pass_year(edit self, ocean: Ocean, seedling: Seedling? = none) {
+  proved require if seedling is some(chosen) {
+    chosen.stands_on(@reef.ground)
+      and @prospect(ocean).suits(chosen.kind, chosen.spot, @reef.ground, @bed)
+  }
+
+  claim if seedling is some(chosen) {
+    @reef.ground.at(chosen.spot) == :skeleton(old @reef.colonies.size, chosen.kind, @reef.year)
+      and @larvae.adrift.size <= old @larvae.adrift.size
+      and @colonies_and_larvae() <= old @colonies_and_larvae() + 1
+  }
+
   claim @stands.heights == old @stands.heights + [@sea.height()]
   claim identical(@seas, old @seas + [@sea])
   claim @reef.remembers(old @reef)
