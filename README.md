@@ -4,7 +4,7 @@ The flank of a volcanic island, cut away and seen from the side. Coral larvae se
 
     stet run     # serves it at http://127.0.0.1:8080, for a browser that has WebGPU
     stet prove   # proves the rules
-    stet test    # takes up to 25 minutes, since it draws the page in Chromium
+    stet test    # takes up to 30 minutes, since it draws the page in Chromium
 
 `stet test --scripts` also runs test/real_browser.py and test/long_history.py, which need Python 3.11 or later.
 
@@ -135,6 +135,13 @@ Of looking back, as the timeline hands a year to the page:
 - The year that's shown is the one that was asked for, and a replay goes on by as many years as pass, up to the present. That it then pauses is only tested.
 - **The curve loses no spike.** For every year, the years that are picked for the curve include one at least as high and one at least as low, within a 300th of the history. Drawing the line through them, and marking the stands, are only tested.
 
+Of planting, as the page asks it of the timeline:
+
+- **A planting makes one new colony, of the kind that was asked for, in the last open cell straight below the given one.** It takes one year, and leaves no more larvae adrift than there were. Colonies and drifting larvae together go up by one at most.
+- **It's refused just when there's no such cell, or that cell doesn't suit:** it's out of the water, has the wrong light or surf, is too near the edge, or there's too little lime. All that's proved of the reef and the world holds for planted colonies too.
+- **A refusal changes nothing,** down to the year and the random numbers, and nor does planting in the past.
+- That each press asks just once, for the cell under the pointer and the chosen kind, is only tested. So is the reason that the page gives, and where "too near the edge" begins.
+
 Of the labels, as the survey hands them to the page:
 
 - **Every label is true.** It stands on the top of the ground, in the middle of 12.5 m of lagoon, 7.5 m of drowned reef or 4.5 m of terrace. Across those 4.5 m, a terrace's top is dry coral, is within half a meter of its label's height, and was built in a year of a stand, within 1 m of that year's sea. No two terraces' labels are within 1 m of the same height.
@@ -156,12 +163,13 @@ No claim says what the page draws or prints, or covers a call that panics. Index
 - What the simulation asks of the reef: that a larva settles as its own kind, how larvae drift and give up on crowded or frail ground, the shapes and speeds of colonies, when they die of anything but burial, and where silt gathers.
 - That the ice ages make a lagoon, a drowned reef and terraces, which is tried on ten seeds, and that a bare flank or a sea that never moves makes none.
 - That a reef under a held sea lives until it has run out of room, which is tried from −15 m to +45 m, on bare flanks and on reefs with random pasts. Larvae arrive by chance, so the 500 years are what has been seen, and not a certainty.
+- That a seed builds the same reef as it did before there was planting, so long as nothing is planted.
 - That the card names the coral that's drawn, which is checked against pixels, zoomed out and in.
 - That the browser asks before a reef is left, and not before a bare flank is. The check for skeleton that it goes by is proved. Choosing to stay is tried by test/real_browser.py.
 - That a coral's card gives the depth that the water's card gave in the year that it was built.
 - That the picture of an earlier year is the one that it had, that living coral is brighter than dead, and that the curve has the Age view's colors, which are checked against pixels.
 - That a history of 50,000 years is quick enough, which test/long_history.py times, leaving out the GPU's own work.
-- The controls, by mouse, finger and keyboard (and the sea's by pen), the text and the picture, and so that the sea, the segments, the labels and the edge message show as the world has them. Tests read pixels for the sky, sea, rock, silt, each kind of coral, larvae, foam, spray, plants, fish, whales and each view. Finer things, such as textures, shadows, the labels' stems and the rings around new colonies, were only looked at. It has been run only on Chromium's software GPU.
+- The controls, by mouse, finger and keyboard (and the sea's by pen), the text and the picture, and so that the sea, the segments, the labels and the edge message show as the world has them. Tests read pixels for the sky, sea, rock, silt, each kind of coral, a planted one's bud and ring, larvae, foam, spray, plants, fish, whales and each view. Finer things, such as textures, shadows, the labels' stems and the rings around new colonies, were only looked at. It has been run only on Chromium's software GPU.
 
 ## The code
 
@@ -173,4 +181,4 @@ It's all in site/src. Start with rules/reef.stet, and then sim/world.stet.
 - draw/ has the shaders, which painter.stet calls from far to near. It only reads the world. The card uses the same shapes to find what's under the pointer.
 - page/ has the controls, and app.stet lays them out.
 
-The page uses Stet's look, icons, dialog, tooltips, floating panel, shortcuts and gestures. It leaves extra/zoomable, because a drag here has to scatter larvae or move the sea, and the canvas has to be drawn afresh to stay sharp. It leaves toasts, because a hint has to go when it's been followed, and the reason that the past can't be changed belongs beside "Back to now". It leaves extra/undo, which would keep a whole world for each year, and widgets/range_slider, since the curve picks one year and not a range.
+The page uses Stet's look, icons, dialog, tooltips, toasts, floating panel, shortcuts and gestures. It leaves extra/zoomable, because a drag here has to scatter larvae or move the sea, and the canvas has to be drawn afresh to stay sharp. A toast says why nothing was planted. Hints aren't toasts, because one has to stay until it's been followed, and the reason that the past can't be changed belongs beside "Back to now". It leaves extra/undo, which would keep a whole world for each year, and widgets/range_slider, since the curve picks one year and not a range.
