@@ -52,6 +52,24 @@ class LongHistory(Page):
         self.assertLess(seconds, 0.25)
         self.assertEqual(self.texts(".year"), [year_after])
 
+    def press_in_the_air(self, x):
+        for kind in ["mousePressed", "mouseReleased"]:
+            self.mouse(kind, x, 5, button="left", clickCount=1)
+        self.pass_frame()
+
+    def check_planting(self):
+        """The seed is random, so each press may plant or say why not, within a second."""
+        self.evaluate("document.querySelector('.planting input').click()")
+        for _ in range(66):
+            self.press_on_curve("ArrowUp")
+        for x in range(100, 640, 60):
+            year = self.texts(".year")
+            seconds = self.seconds_of_work(lambda: self.press_in_the_air(x))
+            refusals = self.texts(".toast")
+            print(f"Planting at {x}: {seconds * 1000:.0f} ms {refusals}")
+            self.assertLess(seconds, 1)
+            self.assertEqual(len(refusals), 1 if self.texts(".year") == year else 0)
+
     def test_any_of_50_000_years_is_ready_in_a_quarter_of_a_second(self):
         self.call("Performance.enable")
         self.click("Fast")
@@ -71,6 +89,8 @@ class LongHistory(Page):
         # The latest years take the most work. One time alone is too noisy to judge by.
         self.assertLess(statistics.median(times), 0.25)
         self.check_fast("Year 50,380 of 50,400")
+        self.click("Back to now")
+        self.check_planting()
 
 
 unittest.main()
