@@ -59,6 +59,7 @@ class LongHistory(Page):
 
     def check_planting(self):
         """The seed is random, so each press may plant or say why not, within a second."""
+        self.click("Domed")
         self.evaluate("document.querySelector('.planting input').click()")
         for _ in range(66):
             self.press_on_curve("ArrowUp")
@@ -69,6 +70,9 @@ class LongHistory(Page):
             print(f"Planting at {x}: {seconds * 1000:.0f} ms {refusals}")
             self.assertLess(seconds, 1)
             self.assertEqual(len(refusals), 1 if self.texts(".year") == year else 0)
+
+        # The highest sea covers a wide, calm flat, which suits domes.
+        self.assertNotEqual(self.texts(".year"), ["Year 50,400"])
 
     def test_any_of_50_000_years_is_ready_in_a_quarter_of_a_second(self):
         self.call("Performance.enable")
