@@ -108,8 +108,8 @@ The world is a grid of cells, and only the methods in site/src/rules/reef.stet c
 Of the reef, whatever the rest of the program asks of it:
 
 - **Lime supplied equals lime dissolved plus lime in skeletons,** counted cell by cell. Dissolved lime is never negative, every cell of skeleton costs some, and building adds nothing to the supply. The silt between skeletons is volcanic, and holds none.
-- **A larva settles only where its kind tolerates both the light and the surf.** It also needs open water, something solid to touch and enough lime, and given all those, the reef never refuses it. None settles in the air or more than 20 m down. The proof takes the table of tolerances as given.
-- **Coral grows only at a living surface that's under water:** from a cell of a living colony into an open cell that touches it, with both below the sea. Given the lime, that's never refused either. Nothing but settling and growing makes skeleton, and a dead colony stays dead.
+- **A larva settles only where its kind tolerates both the light and the surf.** It also needs open water, something solid to touch and enough lime. None settles in the air or more than 20 m down. The reef takes any larva that has all those, but a drifting one may give up first, on crowded or frail ground or near the edge. Where it gives up is only tested, and so is the table of tolerances.
+- **Coral grows only at a living surface that's under water:** from a cell of a living colony into an open cell that touches it, with both below the sea. The reef allows any such growth that there's lime for. Nothing but settling and growing makes skeleton, and a dead colony stays dead.
 - **Buried skeleton never changes,** and nor does any other solid cell. On the screen, a colony darkens when it dies, and deep water tints it.
 - **A colony's record has the kind, place and year of its settling,** and those never change, alive or dead. Its death bears the date of the year in which it happened. Every cell that it builds is of its kind.
 - **The reef's history lists each cell of skeleton or silt just once,** and nothing else, and is only added to. That the picture's copy of the cells keeps up with that list is only tested.
@@ -118,7 +118,7 @@ Of shade and shelter:
 
 - **Building never adds light or surf** anywhere, and raising the sea never adds light.
 - **Shade comes only from a spot's own row or above. Shelter comes only from its own column or to seaward,** in the top 7 m of water.
-- A spot gets all the light that there is at its depth if nothing within 1 m to either side is above it, and all the surf if the top 7 m are clear from there out to sea. There's no surf 11 m behind a barrier that fills the top 7 m, and no light under a roof that reaches 1 m to each side, with a wall to seaward that ends 1 m away or more. One that ends nearer lets light through. How fast each fades with depth is only tested.
+- A spot gets all the light that there is at its depth if nothing within 1 m to either side is above it, and all the surf if the top 7 m are clear from there out to sea. There's no surf 11 m behind a barrier that fills the top 7 m, and no light under a roof that reaches 1 m to each side, with a wall to seaward that ends 1 m away or more. How fast light and surf fade with depth is only tested.
 
 Of the whole world, through any year, move of the sea or scattering of larvae:
 
@@ -127,32 +127,34 @@ Of the whole world, through any year, move of the sea or scattering of larvae:
 - **Each segment of a branch or a plate runs between two cells that its own colony built,** and never changes or goes. That each such cell gets a segment is only tested.
 - No year supplies more lime than the ration. That it supplies any is only tested.
 
-Of looking back, as the timeline hands a year to the page:
+Of looking back:
 
-- **An earlier year has exactly the cells, the colonies, living and dead, and the ledger that it ended with,** whatever has happened since. Its sea is the one that it was built under, and its stands go by the years up to then alone. Year 0's sea is at 0 m. It has no larvae, and is never called full. Its labels come from the same survey as the present's. That they come out as they did, and that the corals' shapes, the bed of silt and the cards do, is only tested.
+- **An earlier year has exactly the cells, the colonies, living and dead, and the ledger that it ended with,** whatever has happened since. Its sea is the one that it was built under, and its stands go by the years up to then alone. Year 0's sea is at 0 m. It has no larvae, and is never called full. That its labels, the corals' shapes, the bed of silt and the cards come out as they did is only tested.
 - **Lime supplied equals lime dissolved plus lime in skeletons in every past year,** counted cell by cell.
-- **Looking back changes nothing.** Going to a year leaves the present exactly as it was, down to its larvae and its random numbers. While the past shows, nothing changes the present or the Sea, Lime and Wild larvae settings, short of starting over.
-- The year that's shown is the one that was asked for, and a replay goes on by as many years as pass, up to the present. That it then pauses is only tested.
+- **Looking back changes nothing.** Going to a year leaves the present exactly as it was, down to its larvae and its random numbers. While the past shows, nothing changes the present or the Sea, Lime and Wild larvae settings, short of starting over. That doesn't cover a press that's still held when a replay reaches the present.
+- The year that's shown is the one that was asked for, and a replay goes on by as many years as pass, up to the present. That it then pauses is only tested, and so is which year a click or a key asks for.
 - **The curve loses no spike.** For every year, the years that are picked for the curve include one at least as high and one at least as low, within a 300th of the history. Drawing the line through them, and marking the stands, are only tested.
 
-Of planting, as the page asks it of the timeline:
+Of planting:
 
-- **A planting makes one new colony, of the kind that was asked for, in the last open cell straight below the given one.** It takes one year, and leaves no more larvae adrift than there were. Colonies and drifting larvae together go up by one at most.
-- **It's refused just when there's no such cell, or that cell doesn't suit:** it's out of the water, has the wrong light or surf, is too near the edge, or there's too little lime. All that's proved of the reef and the world holds for planted colonies too.
+- **A planting starts a colony of the kind that was asked for, in the last open cell straight below the given one,** and takes one year. That the colony then lives and grows is only tested.
+- **It starts no other colony, and lets go no larvae.** That's proved outright when no larvae are adrift. When some are, they may settle in that year, so what's proved is that their number doesn't rise, and that it falls by at least one for each other new colony.
+- **Nothing is planted in a cell that doesn't suit:** one that's out of the water, has the wrong light or surf or is too near the edge, or when there's too little lime. All that's proved of the reef and the world holds for planted colonies too.
+- **A cell that suits is never refused,** going by a forecast of that year's sea and lime. That the forecast is right is only tested, and so is where "too near the edge" begins.
 - **A refusal changes nothing,** down to the year and the random numbers, and nor does planting in the past.
-- That each press asks just once, for the cell under the pointer and the chosen kind, is only tested. So is the reason that the page gives, and where "too near the edge" begins.
+- That each press asks just once, for the cell under the pointer and the chosen kind, is only tested. So is the reason that the page gives for a refusal.
 
-Of the labels, as the survey hands them to the page:
+Of the labels, at the moment that they're worked out, which in the present is once a second:
 
 - **Every label is true.** It stands on the top of the ground, in the middle of 12.5 m of lagoon, 7.5 m of drowned reef or 4.5 m of terrace. Across those 4.5 m, a terrace's top is dry coral, is within half a meter of its label's height, and was built in a year of a stand, within 1 m of that year's sea. No two terraces' labels are within 1 m of the same height.
 - **Every lagoon and drowned reef has a label,** and every terrace has one within 1.5 m of its height. That a lagoon or a drowned reef has only one label, in the very middle, is only tested.
 - **No reef is called drowned unless the sea has risen** by 2 m or more.
 - **A lagoon always lies behind something that comes within 1.5 m of the surface.**
 
-Of `World.is_full`, by which the page shows the edge message:
+Of when the reef counts as full, which is when the page says that it has run out of room:
 
-- **It's never true unless the reef's front is within 18 m of the edge.**
-- **It stays true for as long as the sea stays in the same row of cells.** Otherwise, after each year or move of the sea, it's true just if the reef is then judged to have run out of room. Counting the room that's left is only tested, and so is that a reef which dies at the edge is judged full.
+- **It's never full unless its front is within 18 m of the edge.**
+- **Once full, it stays so for as long as the sea stays in the same row of cells.** Otherwise it's judged afresh after each year or move of the sea. Counting the room that's left is only tested, and so is that a reef which dies at the edge is judged full.
 
 No claim says what the page draws or prints, or covers a call that panics. Indexes and sums that the compiler can't prove safe are checked as the program runs.
 
