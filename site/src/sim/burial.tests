@@ -1,7 +1,9 @@
 // Only a reef's surface lives.
+import ../page/reading { reading_at }
 import ../rules/reef { Reef }
 import ../rules/section { Spot }
 import ./sea { Trend }
+import ./shapes
 import ./world { Ocean, World }
 
 fn cells_of(reef: Reef, id: Size) -> List<Spot> {
@@ -68,4 +70,43 @@ test "every colony that a sudden fall leaves above the sea was left dry" {
     expect cells_of(world.reef, id).all(cell => cell.y >= world.reef.sea_level)
     expect colony.fate == :stranded
   }
+}
+
+fn grown(seed: Int, trend: Trend, years: Int) -> World {
+  var world = World(seed)
+  for _ in 0..years { world.pass_year(Ocean { trend }) }
+  world
+}
+
+// How many colonies have died, and how many of those were left dry and smothered.
+fn toll(reef: Reef) -> [Int; 3] {
+  [
+    reef.colonies.count(colony => colony.fate is not none),
+    reef.colonies.count(colony => colony.fate == :stranded),
+    reef.colonies.count(colony => colony.fate == :smothered),
+  ]
+}
+
+fn ledger(reef: Reef) -> [Int; 3] { [reef.supplied, reef.dissolved, reef.lime_in_skeletons()] }
+
+test "a held or a rising sea leaves no colony dry" {
+  set_time_limit(5m)
+  [dead, dry, _] = toll(grown(each(1..=10), each(Trend.steady, Trend.rising), 5000).reef)
+  expect dead > 100 and dry == 0
+}
+
+test "under a held sea, a colony that's walled in but touches air was smothered" {
+  set_time_limit(3m)
+  world = grown(1, :steady, 5000)
+  expect toll(world.reef) == [218, 0, 31] and ledger(world.reef) == [17_558, 3000, 14_558]
+  colony = world.reef.colonies.first_where(colony => colony.died == 987) else panic("none died")
+  at = shapes.center_of(colony.origin)
+  expect reading_at(world, at)?.details[1] == "Smothered by silt or other coral, in year 987"
+  expect reading_at(world.as_of(986), at)?.details[1] == "Still alive"
+}
+
+test "an ice age leaves colonies dry only as the sea falls" {
+  set_time_limit(3m)
+  reef = grown(1, :ice_ages, 10_200).reef
+  expect toll(reef) == [705, 57, 56] and ledger(reef) == [62_336, 2998, 59_338]
 }
