@@ -1,4 +1,5 @@
 // Only a reef's surface lives.
+import random
 import ../page/reading { reading_at }
 import ../rules/reef { Reef }
 import ../rules/section { Spot }
@@ -109,4 +110,29 @@ test "an ice age leaves colonies dry only as the sea falls" {
   set_time_limit(3m)
   reef = grown(1, :ice_ages, 10_200).reef
   expect toll(reef) == [705, 57, 56] and ledger(reef) == [62_336, 2998, 59_338]
+}
+
+test "however the sea is dragged, losing its water leaves a colony dry just as the sea falls" {
+  set_time_limit(5m)
+  seed = each(1..=6)
+  var world = grown(seed, :steady, 1000), rng = random.new(seed), level = world.reef.sea_level
+  for year in 1001..=4000 {
+    // Some drags stay within a row, and some are taken back before the year begins.
+    meters = world.sea.meters
+    if rng.chance(0.02) { world.move_sea(meters - 5.0) }
+    world.move_sea(if rng.chance(0.05) { meters + rng.float() * 0.6 - 0.3 } else { meters })
+    were_alive = world.corals.living.map(coral => coral.shape.id)
+    world.pass_year(Ocean { trend: Trend.all[1 + year / 200 % 3] })
+    has_fallen = world.reef.sea_level < level
+    level = world.reef.sea_level
+    for id in were_alive {
+      fate = world.reef.colonies[id].fate
+      if fate is not some(:stranded | :smothered) { continue }
+      touches_air = not is_buried(world.reef, cells_of(world.reef, id))
+      expect if has_fallen { fate == :stranded or not touches_air } else { fate == :smothered }
+    }
+  }
+
+  [_, dry, smothered] = toll(world.reef)
+  expect dry > 10 and smothered > 5
 }

@@ -48,6 +48,12 @@ pub type World {
   claim every method except [pass_year] {
     identical(@stands, old @stands) and identical(@reef.ground, old @reef.ground)
   }
+  // No colony is called left dry unless the sea fell in the year that it died.
+  claim every colony in @reef.colonies {
+    if colony.fate == :stranded {
+      colony.died is some(year) and year > 0 and @seas[year].level() < @seas[year - 1].level()
+    }
+  }
   // Each segment that's drawn lies on skeleton of its own colony, and never changes.
   claim @corals.lie_on(@reef.ground)
   claim every method { @corals.keeps_segments_of(old @corals) }
