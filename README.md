@@ -99,7 +99,7 @@ The page says that the reef has run out of room when its front, in the top 5 m o
 The world is a grid of cells, and only the methods in site/src/rules/reef.stet can change it. Cells touch along a side or at a corner.
 
 - **Any open cell below sea level counts as water,** even if it's walled in. Coral may grow and settle there, as if it opened to the sea behind the cutaway.
-- **Burial kills.** A colony that touches no water at the end of a year dies in that year, whether coral or silt took the last of it. Its card says "Left dry by a falling sea" if it still touches air, and otherwise "Smothered by silt or other coral". One that has already died of something else keeps that cause.
+- **Burial kills.** A colony that touches no water at the end of a year dies in that year, whether coral or silt took the last of it. Its card says "Left dry by a falling sea" if it still touches air and the sea stands in a lower row of cells than it did the year before. Otherwise it says "Smothered by silt or other coral". One that has already died of something else keeps that cause.
 - **Light passes through the outer meter of the reef's face,** as if through a thicket. So a sealed hollow there can get four fifths of the light at its depth.
 - **A spot's own column gives it a little shelter** from the surf.
 
@@ -122,7 +122,8 @@ Of shade and shelter:
 
 Of the whole world, through any year, move of the sea or scattering of larvae:
 
-- **No year ends with a living colony that touches no water.** The check for burial ends just those colonies, as left dry if they touch air and as smothered if they don't, and leaves the dead their causes. That no other death is called smothering is only tested.
+- **No year ends with a living colony that touches no water.** The check for burial ends just those colonies, as left dry if they touch air and it's told that the sea has fallen, and otherwise as smothered, and leaves the dead their causes. That it's told of every fall is only tested, and so is that no other death is called smothering.
+- **No colony is called left dry unless the sea fell in the year that it died,** to a lower row of cells than the year before was built under.
 - **The sea that the rules go by is the one that the page is given to show,** rounded down to a row of cells. Every new cell is under it, and bears that year's date. The sea keeps between −15 m and +45 m, and its height is recorded once a year, to the millimeter. The waves that are drawn on it don't count.
 - **Each segment of a branch or a plate runs between two cells that its own colony built,** and never changes or goes. That each such cell gets a segment is only tested.
 - No year supplies more lime than the ration. That it supplies any is only tested.

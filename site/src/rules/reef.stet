@@ -155,6 +155,14 @@ pub proof fn a_year_is_remembered_one_way(present: Reef, was: Reef, shown: Reef)
   claim shown.supplied == was.supplied and shown.dissolved == was.dissolved
 }
 
+pub proof fn past_deaths_stand(present: Reef, was: Reef) {
+  require present.remembers(was)
+
+  claim every id, colony in present.colonies {
+    if colony.died is some(year) and year <= was.year { was.colonies.get(id) == colony }
+  }
+}
+
 // Whether this is `earlier` with nothing done to it but building, under the same sea and in the
 // same year. The simulation's parts claim this, and the world's claims follow from it.
 pub spec fn Reef.is_built_on(self, earlier: Reef) -> Bool {
@@ -163,6 +171,13 @@ pub spec fn Reef.is_built_on(self, earlier: Reef) -> Bool {
     and every past: Reef {
       if earlier.remembers(past) { @remembers(past) }
     }
+}
+
+// Whether each colony that was left dry is one of `earlier`'s, and had been left dry by then.
+pub spec fn Reef.strands_none_since(self, earlier: Reef) -> Bool {
+  every id, colony in @colonies {
+    colony.fate != :stranded or earlier.colonies.get(id) == colony
+  }
 }
 
 pub fn Reef.new(bedrock: fn(section.Column) -> Level, sea_level: Level) -> Reef {
@@ -355,28 +370,36 @@ pub fn Reef.end_colony(edit self, id: Size, fate: Fate) {
   }
 }
 
-// Only a reef's surface lives, so this ends each colony that has no water left around it.
-pub fn Reef.end_buried_colonies(edit self) {
+// Only a reef's surface lives, so this ends each colony that has no water left around it. One can
+// be walled in and still touch air, so it was left dry only if the sea has fallen since last year.
+pub fn Reef.end_buried_colonies(edit self, has_sea_fallen: Bool) {
   claim identical(self, Reef { ..old self, colonies: @colonies })
   claim @colonies.size == old @colonies.size
-  claim every id, colony in @colonies { colony.fate == (old self).fate_by_burial(id) }
+  claim every id, colony in @colonies {
+    colony.fate == (old self).fate_by_burial(id, has_sea_fallen)
+  }
 
   for id in 0..@colonies.size {
     invariant every other, colony in @colonies {
       colony.fate
-        == if other < id { (old self).fate_by_burial(other) } else { (old @colonies)[other].fate }
+        == if other < id {
+          (old self).fate_by_burial(other, has_sea_fallen)
+        } else {
+          (old @colonies)[other].fate
+        }
     }
 
     if not @is_alive(id) or @has_gap_below(id, @sea_level) { continue }
-    @end_colony(id, if @has_gap_below(id, section.height) { :stranded } else { :smothered })
+    is_left_dry = has_sea_fallen and @has_gap_below(id, section.height)
+    @end_colony(id, if is_left_dry { :stranded } else { :smothered })
   }
 }
 
 // One that's already dead keeps its cause.
-spec fn Reef.fate_by_burial(self, id: Int) -> Fate? {
+spec fn Reef.fate_by_burial(self, id: Int, has_sea_fallen: Bool) -> Fate? {
   fate = @colonies[id].fate
   if fate is not none or @touches_water(id) { return fate }
-  if @touches_air(id) { :stranded } else { :smothered }
+  if has_sea_fallen and @touches_air(id) { :stranded } else { :smothered }
 }
 
 // Whether a colony touches an open cell under this level. Its newest cells are the likeliest to.

@@ -77,24 +77,24 @@ fn dome_closed_in(gap: Spot?) -> Reef {
   reef
 }
 
-fn fate_by_gap(gap: Spot?, sea_level: Level) -> Fate? {
+fn fate_by_gap(gap: Spot?, sea_level: Level, has_sea_fallen: Bool) -> Fate? {
   var reef = dome_closed_in(gap)
   reef.move_sea(sea_level)
-  reef.end_buried_colonies()
+  reef.end_buried_colonies(has_sea_fallen)
   reef.colonies[0].fate
 }
 
-test "a colony lives by any water, is left dry with only air, and is smothered with neither" {
-  gap = Spot { x: each(299, 301), y: each(10..=12) }
-  expect fate_by_gap(gap, gap.y + 1) is none
-  expect fate_by_gap(gap, gap.y) == :stranded
-  expect fate_by_gap(none, 56) == :smothered
+test "a colony lives by any water, is left dry with only air after a fall, or else is smothered" {
+  (gap, has_fallen) = (Spot { x: each(299, 301), y: each(10..=12) }, each(true, false))
+  expect fate_by_gap(gap, gap.y + 1, has_fallen) is none
+  expect fate_by_gap(gap, gap.y, has_fallen) == if has_fallen { :stranded } else { :smothered }
+  expect fate_by_gap(none, 56, has_fallen) == :smothered
 }
 
 test "a colony that's already dead keeps its cause when it's buried" {
   var reef = dome_closed_in(none)
   reef.end_colony(0, :crowded)
-  reef.end_buried_colonies()
+  reef.end_buried_colonies(each(true, false))
   expect reef.colonies[0].fate == :crowded
 }
 

@@ -38,8 +38,9 @@ test "under any sea, every year ends with each living colony touching water" {
   // Each living colony's cells, newest first, since those are the likeliest to be wet.
   var cells = Map<Size, List<Spot>>()
   for _ in 0..years {
-    filled = world.reef.history.size
+    (filled, level) = (world.reef.history.size, world.reef.sea_level)
     world.pass_year(Ocean { trend })
+    has_fallen = world.reef.sea_level < level
     for spot in world.reef.history[filled..] {
       :skeleton(id, _, _) = world.reef.ground.at(spot) else continue
       cells.get_or_insert(id, []).insert(0, spot)
@@ -48,7 +49,8 @@ test "under any sea, every year ends with each living colony touching water" {
     for id, own in cells {
       fate = world.reef.colonies[id].fate
       expect fate is not none or is_wet(world.reef, own)
-      expect fate != :smothered or is_buried(world.reef, own)
+      expect fate != :smothered
+        or if has_fallen { is_buried(world.reef, own) } else { not is_wet(world.reef, own) }
     }
 
     cells.retain((id, _) => world.reef.is_alive(id))
@@ -100,7 +102,8 @@ test "under a held sea, a colony that's walled in but touches air was smothered"
   set_time_limit(3m)
   world = grown(1, :steady, 5000)
   expect toll(world.reef) == [218, 0, 31] and ledger(world.reef) == [17_558, 3000, 14_558]
-  colony = world.reef.colonies.first_where(colony => colony.died == 987) else panic("none died")
+  colony = world.reef.colonies.first_where(colony => colony.died == 987 and colony.fate != :crowded)
+    else panic("two died in that year, of which one was shaded out")
   at = shapes.center_of(colony.origin)
   expect reading_at(world, at)?.details[1] == "Smothered by silt or other coral, in year 987"
   expect reading_at(world.as_of(986), at)?.details[1] == "Still alive"

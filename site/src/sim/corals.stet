@@ -44,6 +44,11 @@ pub spec fn Corals.lie_on(self, ground: Ground) -> Bool {
     and every coral in @living { coral.shape.lies_on(ground) }
 }
 
+// Whether the crown of each living colony is under a sea at this level.
+pub spec fn Corals.are_under(self, level: Int) -> Bool {
+  every coral in @living { coral.shape.crown.y < level }
+}
+
 pub proof fn building_keeps_them_there(corals: Corals, earlier: Reef, later: Reef) {
   require corals.lie_on(earlier.ground) and later.is_built_on(earlier)
 
@@ -103,7 +108,8 @@ pub fn Corals.settle(
   edit rng: Rng,
 ) -> Bool {
   proved require @lie_on(reef.ground)
-  claim reef.is_built_on(old reef) and @lie_on(reef.ground)
+  claim reef.is_built_on(old reef) and @lie_on(reef.ground) and reef.strands_none_since(old reef)
+  claim if old @are_under(reef.sea_level) { @are_under(reef.sea_level) }
 
   id = reef.settle(kind, footing, spot) else return false
   @sizes.push(Tally())
@@ -136,8 +142,15 @@ pub fn Corals.pass_year(edit self, edit reef: Reef, edit rng: Rng) {
   proved require @lie_on(reef.ground)
   claim reef.is_built_on(old reef) and @lie_on(reef.ground)
 
-  for edit coral in @living {
+  // No living crown is left above the sea, so it takes a lower sea to leave another one dry.
+  claim @are_under(reef.sea_level)
+  claim if old @are_under(reef.sea_level) { reef.strands_none_since(old reef) }
+
+  for k, edit coral in @living {
     invariant reef.is_built_on(old reef) and @lie_on(reef.ground) and @keeps_segments_of(old self)
+    invariant every tended in @living[..k] {
+      tended.shape.crown.y < reef.sea_level or not reef.is_alive(tended.shape.id)
+    }
 
     coral.age += 1
     conditions = reef.conditions_at(coral.shape.crown)
@@ -158,8 +171,14 @@ pub fn Corals.pass_year(edit self, edit reef: Reef, edit rng: Rng) {
   @living.retain(coral => reef.is_alive(coral.shape.id))
 }
 
-pub fn Corals.end_buried(edit self, edit reef: Reef) {
-  reef.end_buried_colonies()
+pub fn Corals.end_buried(edit self, edit reef: Reef, has_sea_fallen: Bool) {
+  proved require @lie_on(reef.ground)
+  claim @lie_on(reef.ground)
+  claim every id, colony in reef.colonies { colony.fate is not none or reef.touches_water(id) }
+  claim has_sea_fallen or reef.strands_none_since(old reef)
+  claim if old @are_under(reef.sea_level) { @are_under(reef.sea_level) }
+
+  reef.end_buried_colonies(has_sea_fallen)
   @living.retain(coral => reef.is_alive(coral.shape.id))
 }
 

@@ -35,7 +35,8 @@ pub fn Larvae.pass_year(
 ) {
   proved require corals.lie_on(reef.ground)
   claim reef.is_built_on(old reef) and corals.lie_on(reef.ground)
-  claim corals.keeps_segments_of(old corals)
+  claim corals.keeps_segments_of(old corals) and reef.strands_none_since(old reef)
+  claim if (old corals).are_under(reef.sea_level) { corals.are_under(reef.sea_level) }
 
   // Each new colony uses up a larva.
   claim @adrift.size <= old @adrift.size

@@ -56,7 +56,7 @@ pub fn spot_under(at: Vec2) -> Spot? {
 
 // `lean` points away from the surface that the larva settled on.
 pub fn Shape.new(id: Size, kind: Kind, spot: Spot, lean: F32, edit rng: Rng) -> Shape {
-  claim result.id == id
+  claim result.id == id and result.crown == spot
   claim every tip in result.tips { tip.spot == spot }
 
   origin = center_of(spot)
@@ -99,6 +99,7 @@ pub fn Shape.extend(edit self, edit reef: Reef, edit segments: List<Segment>, ed
   claim segments.size >= old segments.size
     and identical(segments[..old segments.size], (old segments)[..])
   claim every k in old segments.size..segments.size { segments[k].lies_on(reef.ground) }
+  claim reef.colonies == old reef.colonies and (@crown == old @crown or @crown.y < reef.sea_level)
 
   if @is_finished() { return }
   @size += 1
@@ -141,6 +142,7 @@ fn Shape.build(edit self, edit reef: Reef, from: Spot, to: Spot) -> Bool {
 fn Shape.advance(edit self, tip: Tip, edit reef: Reef) -> Tip? {
   proved require reef.ground.is_built_by(tip.spot, @id)
   claim reef.is_built_on(old reef) and @id == old @id and identical(@tips, old @tips)
+  claim reef.colonies == old reef.colonies and (@crown == old @crown or @crown.y < reef.sea_level)
   claim if result is some(moved) {
     tip.spot.touches(moved.spot) and reef.ground.is_built_by(moved.spot, @id)
   }
@@ -195,6 +197,7 @@ pub fn dome_layer(offset: Vec2, origin: Vec2) -> F32 {
 fn Shape.add_layer(edit self, edit reef: Reef) {
   claim reef.is_built_on(old reef)
   claim @id == old @id and identical(@tips, old @tips)
+  claim reef.colonies == old reef.colonies and (@crown == old @crown or @crown.y < reef.sea_level)
 
   var unvisited = replace(edit @rim, [])
   while unvisited.pop() is some(from) {

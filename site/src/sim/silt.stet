@@ -61,7 +61,7 @@ pub fn Seabed.is_too_near_edge(self, x: Int, y: Int) -> Bool {
 // A reef that `is_stalling` no longer binds its silt, which then slides with every layer. So the
 // bank keeps pace with the reef's need of new footing.
 pub fn Seabed.pass_year(edit self, edit reef: Reef, is_stalling: Bool) {
-  claim reef.is_built_on(old reef)
+  claim reef.is_built_on(old reef) and reef.colonies == old reef.colonies
 
   if reef.year % years_between_layers != 0 { return }
 
@@ -89,7 +89,7 @@ fn Seabed.can_rise(self, reef: Reef, x: Column) -> Bool {
 // beyond any cover. So silt slides down from under the reef's sunlit brink, and coats the whole
 // slope. That brings firm footing out to the face, and ends when the bank has caught up with it.
 fn Seabed.slide(edit self, edit reef: Reef) {
-  claim reef.is_built_on(old reef)
+  claim reef.is_built_on(old reef) and reef.colonies == old reef.colonies
 
   sunlit_fronts = reef.ground.fronts[max(reef.sea_level - lit_depth, 0)..reef.sea_level]
   front = sunlit_fronts.max() else return

@@ -6,6 +6,8 @@ import ./planting { Seedling }
 import ./world { Ocean, World }
 
 pub type Timeline { pub readonly present: World, pub readonly ocean: Ocean, past: World? = none }
+  // The present can be run on, which isn't claimed of the past.
+  claim @present.had_no_dry_crown()
   // The past that shows is this world's own.
   claim if @past is some(world) { @present.remembers(world) }
   // While the past shows, nothing changes the present, or what it runs under.

@@ -81,7 +81,7 @@ pub spec fn World.remembers(self, earlier: World) -> Bool {
 }
 
 pub fn World.new(seed: Int) -> World {
-  claim result.seas[0].meters == 0.0
+  claim result.seas[0].meters == 0.0 and result.had_no_dry_crown()
 
   sea = Sea()
   reef = Reef.new(island.bedrock, sea.level())
@@ -170,10 +170,14 @@ fn World.lime_due(self, ocean: Ocean) -> Size {
   (corals.saturation - @reef.dissolved).clamp(0, ocean.lime_per_year)
 }
 
+// Whether each living crown is under the sea that the latest year was built under.
+pub spec fn World.had_no_dry_crown(self) -> Bool { @corals.are_under(@seas[@reef.year].level()) }
+
 pub spec fn World.colonies_and_larvae(self) -> Int { @reef.colonies.size + @larvae.adrift.size }
 
 // A seedling is planted before anything else is built, and no wild larvae come in its year.
 pub fn World.pass_year(edit self, ocean: Ocean, seedling: Seedling? = none) {
+  proved require @had_no_dry_crown()
   proved require if seedling is some(chosen) {
     chosen.stands_on(@reef.ground)
       and @prospect(ocean).suits(chosen.kind, chosen.spot, @reef.ground, @bed)
@@ -187,7 +191,7 @@ pub fn World.pass_year(edit self, ocean: Ocean, seedling: Seedling? = none) {
 
   claim @stands.heights == old @stands.heights + [@sea.height()]
   claim identical(@seas, old @seas + [@sea])
-  claim @reef.remembers(old @reef)
+  claim @reef.remembers(old @reef) and @had_no_dry_crown()
   claim 0 <= @reef.supplied - old @reef.supplied <= ocean.lime_per_year
 
   // No year ends with a living colony that touches no water.
@@ -197,9 +201,13 @@ pub fn World.pass_year(edit self, ocean: Ocean, seedling: Seedling? = none) {
   @reef.pass_year()
   @sea.pass_year(ocean.trend)
   @reef.move_sea(@sea.level())
+
+  // The sea may have been dragged since last year, so this goes by the record.
+  has_sea_fallen = @sea.level() < @seas[@reef.year - 1].level()
   @seas.push(@sea)
   @stands.pass_year(@sea.height())
   @reef.supply(lime)
+  prove has_sea_fallen or @corals.are_under(@reef.sea_level)
   if seedling is some(chosen) {
     @corals.plant(edit @reef, chosen, edit @rng)
   } else if ocean.spawning {
@@ -207,13 +215,18 @@ pub fn World.pass_year(edit self, ocean: Ocean, seedling: Seedling? = none) {
   }
 
   @larvae.pass_year(edit @reef, edit @corals, @bed, edit @rng)
+  prove has_sea_fallen or @corals.are_under(@reef.sea_level)
+  prove @reef.strands_none_since(old @reef)
   @corals.pass_year(edit @reef, edit @rng)
+  prove has_sea_fallen or @reef.strands_none_since(old @reef)
   spec before_silt = @reef
   @bed.pass_year(edit @reef, @corals.is_stalling())
   proof corals.building_keeps_them_there(@corals, before_silt, @reef)
 
   // This comes after all the building, since silt or coral may have taken a colony's last water.
-  @corals.end_buried(edit @reef)
+  @corals.end_buried(edit @reef, has_sea_fallen)
+  prove has_sea_fallen or @reef.strands_none_since(old @reef)
+  proof reef.past_deaths_stand(@reef, old @reef)
   proof ground.fronts_only_advance(old @reef.ground, @reef.ground, @reef.sea_level, @reef.year)
   @judge_room()
 }

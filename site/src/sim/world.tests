@@ -178,7 +178,7 @@ test "a seed and some actions always build the same reef" {
   world.move_sea(9.0)
   world.scatter(vec2(250, 170), none, 40)
   for trend in Trend.all { world.run_for(400, ocean: Ocean { trend }) }
-  expect fingerprint(world.reef) == 777_552_680
+  expect fingerprint(world.reef) == 149_453_099
 }
 
 // Holds the sea until nothing has lived for 2,000 years. Returns whether the world was full when
