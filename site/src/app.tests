@@ -1,6 +1,6 @@
 import test_tabs { BrowserTab, TestColor, css, open_tab, wait }
 import ./helpers {
-  color, colors, drag, draw, is_gold, is_pink, is_rock, is_silt, is_sky, is_violet, is_water,
+  brightness, color, colors, drag, draw, is_gold, is_pink, is_rock, is_silt, is_sky, is_violet, is_water,
   open_reef, tap,
 }
 
@@ -139,8 +139,6 @@ fn mark_spacing(tab: BrowserTab) -> F64 {
   marks = tab.bounding_boxes(css(".mark"))
   marks[0].y - marks[1].y
 }
-
-fn brightness(c: TestColor) -> Int { (3 * c.r + 6 * c.g + c.b) / 10 }
 
 fn mean_brightness(found: [TestColor]) -> Int { found.sum(brightness) / found.size }
 

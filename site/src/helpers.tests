@@ -35,6 +35,11 @@ pub fn colors(tab: BrowserTab, from: (Int, Int), to: (Int, Int), step: Int) -> L
 
 pub fn point(tab: BrowserTab, x: Int, y: Int) { tab.point_at(css(".stage"), F64(x), F64(y)) }
 
+pub fn card_at(tab: BrowserTab, x: Int, y: Int) -> List<Text> {
+  point(tab, x, y)
+  tab.texts(css(".probe *"))
+}
+
 pub fn drag(tab: BrowserTab, from: (Int, Int), to: (Int, Int)) {
   point(tab, from.0, from.1)
   tab.pointer_down()
@@ -105,6 +110,8 @@ pub fn open_bare_reef() -> BrowserTab {
   start_over(tab)
   tab
 }
+
+pub fn brightness(c: TestColor) -> Int { (3 * c.r + 6 * c.g + c.b) / 10 }
 
 pub fn is_sky(c: TestColor) -> Bool { c.r > 110 and c.g > 160 and c.b > 200 }
 pub fn is_water(c: TestColor) -> Bool { c.r < 110 and c.b > 100 and c.g > c.r + 40 }

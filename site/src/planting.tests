@@ -1,7 +1,7 @@
 // Planting one coral, on the page.
 import test_tabs { BrowserTab, css, wait }
 import ./helpers {
-  color, colors, drag, draw, heading, is_pink, ledger, look_at, open_reef, pinch, point, run_to,
+  card_at, color, colors, drag, draw, heading, is_pink, ledger, look_at, open_reef, pinch, point, run_to,
   start_over, tap,
 }
 
@@ -19,11 +19,6 @@ fn open_for_planting() -> BrowserTab {
 }
 
 fn lime(tab: BrowserTab) -> Int { ledger(tab)[2] }
-
-fn card_at(tab: BrowserTab, x: Int, y: Int) -> List<Text> {
-  point(tab, x, y)
-  tab.texts(css(".probe *"))
-}
 
 fn living(kind: Str, year: Int, depth: Str) -> List<Text> {
   ["{kind} coral", "Built in year {year.with_commas()}, under {depth} m of water", "Still alive"]
