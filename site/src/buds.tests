@@ -1,8 +1,9 @@
 // Colonies that have settled and not grown, on the page.
 import test_tabs { BrowserTab, TestColor, css, wait }
+import ./draw/lenses { Lens }
 import ./helpers {
   brightness, card_at, color, drag, draw, is_pink, ledger, look_at, open_reef, point, run_to,
-  start_over,
+  start_over, tap,
 }
 import ./sim/island
 
@@ -85,4 +86,25 @@ test "a plate colony that hasn't grown shows and has a card" {
 
   // Plates run from violet to cyan, and the water at their depth is far darker.
   expect colors_at(tab, places).all(c => c.b > 200)
+}
+
+// This bud is alive in year 101, and dead in year 102.
+test "in every view, a bud darkens when it dies, and is bright again when looking back" {
+  set_time_limit(20m)
+  tab = open_reef()
+  for control in ["Pause", "Hold", "Wild larvae", "Plant"] { tab.click(control) }
+  start_over(tab)
+  run_to(tab, 100)
+  tap(tab, 300, 150)
+  drag(tab, (620, 230), (620, 360))
+  run_to(tab, 102)
+  for lens in Lens.all {
+    tab.click(lens.label)
+    tab.press_in("Year shown", "left")
+    living = colors_at(tab, [(300, 241)])[0]
+    tab.press("end")
+    dead = colors_at(tab, [(300, 241)])[0]
+    expect (lens, brightness(dead) < brightness(living) * 5 / 6) == (lens, true)
+    expect if lens == :age { dead.b > dead.r + 60 } else { dead.r > dead.g + 40 }
+  }
 }

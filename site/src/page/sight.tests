@@ -1,4 +1,5 @@
 import random
+import ../sim/sea { Trend }
 import ../sim/world { Ocean }
 
 fn grown(seed: Int) -> World {
@@ -47,4 +48,33 @@ test "a plate's underside is coral, though it hangs two cells below what the pla
 
 test "there's no cell to see outside the section" {
   expect spot_seen_at(World(1), each(vec2(-1, 100), vec2(640.5, 100), vec2(300, 365))) is none
+}
+
+// Its first cell has to be covered by coral, though that may be another colony's.
+fn expect_to_show(world: World, id: Size) {
+  at = center_of(world.reef.colonies[id].origin)
+  top = skeletons.colony_at(world, at)
+  seen = spot_seen_at(world, at) else panic("it's inside the section")
+  expect top is not none and builder_of(world.reef.ground.at(seen)) == top
+}
+
+test "every colony shows from the year that it settles, however little it grows" {
+  set_time_limit(10m)
+  ocean = Ocean { trend: each(Trend.ice_ages, Trend.falling), lime_per_year: each(1, 4, 30) }
+  var world = World(each(1..=2))
+  for year in 1..=2500 {
+    known = world.reef.colonies.size
+    world.pass_year(ocean)
+    if world.reef.colonies.size > known {
+      newest = Size(world.reef.colonies.size - 1)
+      expect skeletons.colony_at(world, center_of(world.reef.colonies[newest].origin)) == newest
+    }
+
+    if year % 500 != 0 { continue }
+    for shown in [world, world.as_of(year - 250)] {
+      for id in 0..shown.reef.colonies.size { expect_to_show(shown, id) }
+    }
+  }
+
+  expect world.reef.colonies.count(colony => colony.fate is not none) > 20
 }
