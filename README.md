@@ -60,6 +60,7 @@ Clicking or dragging on it pauses, and shows the reef as that year ended, in an 
 - The Age view gives each colony one color, that of the year in which it settled. The card and the curve's mark go by the part, which can be up to 700 years later.
 - In the Age view, the curve takes each year's color. The scale runs from the year in which the present reef's first colony settled to that of its latest, so it doesn't shift while looking back.
 - In the Natural view, living coral is plainly brighter than dead, which keeps its colors.
+- Every colony shows from the year that it settles, as a round bud a meter wide, until it has outgrown that. About one in four never does, and stays a bud, living or dead. Buds are drawn over grown coral, and newer buds over older.
 
 ## Lagoons, drowned reefs and terraces
 
@@ -168,11 +169,12 @@ No claim says what the page draws or prints, or covers a call that panics. Index
 - That a reef under a held sea lives until it has run out of room, which is tried from −15 m to +45 m, on bare flanks and on reefs with random pasts. Larvae arrive by chance, so the 500 years are what has been seen, and not a certainty.
 - That a seed builds the same reef as it did before there was planting, so long as nothing is planted.
 - That the card names the coral that's drawn, which is checked against pixels, zoomed out and in.
+- That every colony shows from the year that it settles, unless another coral is drawn over it, and that a bud darkens in every view when it dies.
 - That the browser asks before a reef is left, and not before a bare flank is. The check for skeleton that it goes by is proved. Choosing to stay is tried by test/real_browser.py.
 - That a coral's card gives the depth that the water's card gave in the year that it was built.
 - That the picture of an earlier year is the one that it had, that living coral is brighter than dead, and that the curve has the Age view's colors, which are checked against pixels.
 - That a history of 50,000 years is quick enough, which test/long_history.py times, leaving out the GPU's own work.
-- The controls, by mouse, finger and keyboard (and the sea's by pen), the text and the picture, and so that the sea, the segments, the labels and the edge message show as the world has them. Tests read pixels for the sky, sea, rock, silt, each kind of coral, a planted one's bud and ring, larvae, foam, spray, plants, fish, whales and each view. Finer things, such as textures, shadows, the labels' stems and the rings around new colonies, were only looked at. It has been run only on Chromium's software GPU.
+- The controls, by mouse, finger and keyboard (and the sea's by pen), the text and the picture, and so that the sea, the segments, the labels and the edge message show as the world has them. Tests read pixels for the sky, sea, rock, silt, each kind of coral, buds, a planted one's ring, larvae, foam, spray, plants, fish, whales and each view. Finer things, such as textures, shadows, the labels' stems and the rings around new colonies, were only looked at. It has been run only on Chromium's software GPU.
 
 ## The code
 

@@ -1,5 +1,5 @@
-// A colony begins as one cell, which is too small to see. So one that someone has planted is drawn
-// as a bud, until it has outgrown that.
+// A colony begins as one cell, which is too small to see. So it's drawn as a bud, until it has
+// outgrown that. Many never do, in a crevice or for lack of lime.
 import gpu
 import graphics { RenderPass }
 import shading { Quad, Vec2, saturate, smoothstep, vec2 }
@@ -15,7 +15,12 @@ const outgrown_size = 3
 
 // Oldest first.
 fn budding(world: World) -> List<Size> {
-  world.corals.planted.filter(id => world.corals.sizes[id].count() < outgrown_size)
+  var ids = List<Size>()
+  for id, size in world.corals.sizes {
+    if size.count() < outgrown_size { ids.push(id) }
+  }
+
+  ids
 }
 
 pub fn draw(edit pass: RenderPass, scene: Scene, world: World, looks: [Look]) {
@@ -28,8 +33,10 @@ pub fn draw(edit pass: RenderPass, scene: Scene, world: World, looks: [Look]) {
       offset = (at - look.origin) / radius
       sunward = saturate(0.4 + offset.dot(vec2(0.3, 0.6)))
       rim = smoothstep(0.75, 1, offset.length())
-      color = look.color.mix(look.tip_color, sunward * 0.4) * (0.7 + sunward * 0.4 - rim * 0.4)
-      scene.submerge(color, at).with_alpha(scene.coverage((offset.length() - 1) * radius))
+      skeleton = look.color * (0.4 + sunward * 0.42) * (1 - rim * 0.85)
+      alive = look.color.mix(look.tip_color, sunward * 0.4) * (0.7 + sunward * 0.4 - rim * 0.4)
+      scene.submerge(skeleton.mix(alive, look.life), at)
+        .with_alpha(scene.coverage((offset.length() - 1) * radius))
     },
   )
 }
