@@ -49,7 +49,8 @@ Clicking or dragging on it pauses, and shows the reef as that year ended, in an 
 - **An earlier year is shown exactly as it was:** the sea, each coral's shape, the silt, which colonies lived, the labels, the card, the ledger, and the Light, Surf and Habitat views. Larvae, hints and the edge message are hidden. The curve goes on showing the whole history.
 - **A year's sea is the one that it was built under,** before any drag that followed. So a drag reaches the curve only once a year has passed under it. Year 0 is the bare flank, at 0 m.
 - **Play and Fast replay** at their usual speeds, and pause on reaching the present. "Back to now", or the curve's end, goes there at once, paused.
-- **Looking back changes nothing.** Scattering larvae, planting, moving the sea, and the Sea, Lime and Wild larvae controls do nothing, and the page says why. A press that began in the past does nothing even if a replay reaches the present first. The present, and all that grows afterward, is as if nobody had looked.
+- **Looking back changes nothing.** Scattering larvae, planting, moving the sea, and the Sea, Lime and Wild larvae controls do nothing, and the page says why. The present, and all that grows afterward, is as if nobody had looked.
+- **Whatever is refused in the past stays refused until that key, button or finger is let go,** even if the page is back in the present first. A fresh press works at once. Nor does a press on Play, Fast or `P` that outlasts its replay set the present running.
 - Start over clears the history too. The browser's question before leaving goes by the present reef.
 - In a history of 50,000 years, any year is ready to draw within a quarter of a second, and Fast keeps its speed. On the machine that tests it, the latest years take about 70 ms, or twice that the first time.
 
@@ -133,7 +134,7 @@ Of looking back:
 
 - **An earlier year has exactly the cells, the colonies, living and dead, and the ledger that it ended with,** whatever has happened since. Its sea is the one that it was built under, and its stands go by the years up to then alone. Year 0's sea is at 0 m. It has no larvae, and is never called full. That its labels, the corals' shapes, the bed of silt and the cards come out as they did is only tested.
 - **Lime supplied equals lime dissolved plus lime in skeletons in every past year,** counted cell by cell.
-- **Looking back changes nothing.** Going to a year leaves the present exactly as it was, down to its larvae and its random numbers. While the past shows, nothing changes the present or the Sea, Lime and Wild larvae settings, short of starting over. That doesn't cover a press that's still held when a replay reaches the present.
+- **Looking back changes nothing.** Going to a year leaves the present exactly as it was, down to its larvae and its random numbers. While the past shows, nothing changes the present or the Sea, Lime and Wild larvae settings, short of starting over. That a press which is still held afterward changes nothing either is only tested, by mouse, finger and keys, on each setting and on the picture.
 - The year that's shown is the one that was asked for, and a replay goes on by as many years as pass, up to the present. That it then pauses is only tested, and so is which year a click or a key asks for.
 - **The curve loses no spike.** For every year, the years that are picked for the curve include one at least as high and one at least as low, within a 300th of the history. Drawing the line through them, and marking the stands, are only tested.
 
@@ -184,6 +185,6 @@ It's all in site/src. Start with rules/reef.stet, and then sim/world.stet.
 - sim/ decides what to ask of the rules each year. Nothing is run again to look back: each part dates what it adds, and its `as_of` leaves out what came later. timeline.stet holds the present and the year that's shown.
 - The proofs/ folder in each of those has lemmas, which never run.
 - draw/ has the shaders, which painter.stet calls from far to near. It only reads the world. The card uses the same shapes to find what's under the pointer.
-- page/ has the controls, and app.stet lays them out.
+- page/ has the controls, and app.stet lays them out. Each change to the present goes through session.stet, and has to name the press that asked for it.
 
 The page uses Stet's look, icons, dialog, tooltips, toasts, floating panel, shortcuts and gestures. It leaves extra/zoomable, because a drag here has to scatter larvae or move the sea, and the canvas has to be drawn afresh to stay sharp. A toast says why nothing was planted. Hints aren't toasts, because one has to stay until it's been followed, and the reason that the past can't be changed belongs beside "Back to now". It leaves extra/undo, which would keep a whole world for each year, and widgets/range_slider, since the curve picks one year and not a range.

@@ -9,6 +9,7 @@ import ./page/keys { Help }
 import ./page/labels { Labels }
 import ./page/past { PastFrame }
 import ./page/picture { Picture }
+import ./page/presses
 import ./page/probe { Probe }
 import ./page/session
 import ./page/year_bar { YearBar }
@@ -24,7 +25,14 @@ view Page() {
       if session.hint is some(hint) { <p class="hint">{hint}</p> }
     </div>
     <div class="dock">
-      <section class="panel">
+      <section
+        class="panel"
+        on.keydown={presses.key_down(event)}
+        on.keyup={presses.key_up(event)}
+        on.pointerdown={presses.pointer_down(event)}
+        on.pointerup={presses.pointer_up(event)}
+        on.pointercancel={presses.pointer_up(event)}
+      >
         <YearBar/>
         <Controls/>
         <Ledger/>

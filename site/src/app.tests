@@ -1,7 +1,7 @@
 import test_tabs { BrowserTab, TestColor, css, open_tab, wait }
 import ./helpers {
-  brightness, color, colors, drag, draw, is_gold, is_pink, is_rock, is_silt, is_sky, is_violet, is_water,
-  open_reef, tap,
+  brightness, color, colors, drag, draw, is_gold, is_pink, is_rock, is_silt, is_sky, is_violet,
+  is_water, open_reef, tap,
 }
 
 with test_tabs

@@ -102,13 +102,36 @@ test "a press on Rise, Wild larvae or Lime that outlasts a replay does nothing, 
     expect (hold, present(tab)) == (hold, before)
     hold.end(tab)
     expect (hold, present(tab)) == (hold, before)
+
+    hold.begin(tab)
+    hold.go_on(tab, across, 0.0)
+    hold.end(tab)
+    expect (hold, present(tab) != before) == (hold, true)
+    tab.click("Ice ages")
+    tab.press_in("Lime supply", "end")
+    if not tab.is_checked("Wild larvae") { tab.click("Wild larvae") }
   }
 
   expect before[2] == "Ice ages" and before[6..] == ["30", "true"]
-  tab.click("Rise")
-  tab.click("Wild larvae")
-  tab.press_in("Lime supply", "left")
-  expect present(tab)[2] == "Rise" and present(tab)[6..] == ["29", "false"]
+}
+
+test "a press that asked for a replay doesn't set the present running" {
+  set_time_limit(5m)
+  tab = open_reef()
+  (play, fast) = (role(:button, "Play"), role(:button, "Fast"))
+  for hold in [Hold.key(play, "p"), Hold.key(play, "enter"), Hold.mouse(fast, 10.0, 8.0)] {
+    start_replay(tab, if hold is :key(_, _) { "Pause" } else { "Play" })
+    hold.begin(tab)
+    wait(2s)
+    hold.go_on(tab, 0.0, 0.0)
+    hold.end(tab)
+    wait(1s)
+    expect (hold, heading(tab)) == (hold, "Year 15")
+  }
+
+  tab.press("p")
+  wait(1s)
+  expect heading(tab) == "Year 45"
 }
 
 // The hint moves on once any larva has been scattered, and a toast follows a refused planting.

@@ -1,8 +1,8 @@
 // Planting one coral, on the page.
 import test_tabs { BrowserTab, css, wait }
 import ./helpers {
-  card_at, color, colors, drag, draw, heading, is_pink, ledger, look_at, open_reef, pinch, point, run_to,
-  start_over, tap,
+  card_at, color, colors, drag, draw, heading, is_pink, ledger, look_at, open_reef, pinch, point,
+  run_to, start_over, tap,
 }
 
 with test_tabs

@@ -2,6 +2,7 @@
 import ../draw/lenses { Lens }
 import ../rules/kinds { Kind }
 import ../sim/sea { Trend }
+import ./presses
 import ./session
 
 // A label shows its tip to a pointer, and its switch shows it to the keyboard's focus.
@@ -46,7 +47,7 @@ pub view Controls() {
         is_chosen={session.timeline.ocean.trend == trend}
         is_locked={session.is_looking_back}
         tip={trend.description}
-        on.choose={session.set_trend(trend)}
+        on.choose={session.set_trend(trend, presses.on_panel())}
       >
         {trend.label}
       </Choice>
@@ -65,7 +66,6 @@ pub view Controls() {
   </Choices>
   <div class="setting">
     <span aria-hidden="true">"Lime"</span>
-    // Its arrows mustn't reach the page, where they'd move the sea.
     <input
       type="range"
       aria-label="Lime supply"
@@ -74,9 +74,10 @@ pub view Controls() {
       min="0"
       max="30"
       value={session.timeline.ocean.lime_per_year}
-      on.input={session.set_lime_supply(value)}
-      on.keydown.up={event.stop_propagation()}
-      on.keydown.down={event.stop_propagation()}
+      on.input={session.set_lime_supply(value, presses.on_panel())}
+      on.pointermove={presses.pointer_move(event)}
+      on.keydown.up={keep_on_slider(event)}
+      on.keydown.down={keep_on_slider(event)}
     />
     <label data-tip={spawning_tip}>
       <input
@@ -85,11 +86,17 @@ pub view Controls() {
         aria-disabled={session.is_looking_back}
         data-tip={spawning_tip}
         checked={session.timeline.ocean.spawning}
-        on.change={session.set_spawning(checked)}
+        on.change={session.set_spawning(checked, presses.on_panel())}
       />
       "Wild larvae"
     </label>
   </div>
+}
+
+// The slider's arrows mustn't reach the page, where they'd move the sea.
+fn keep_on_slider(event: KeyEvent) {
+  presses.key_down(event)
+  event.stop_propagation()
 }
 
 fn needs(kind: Kind) -> Text {

@@ -3,7 +3,7 @@ import icons { Icon }
 import shading { vec2 }
 import ../sim/sea
 import ./hand
-import ./session
+import ./session { Press }
 
 // A height with its sign, as in "+2.5 m".
 pub fn signed(meters: F64, digits: Int) -> Text {
@@ -14,9 +14,11 @@ pub fn signed(meters: F64, digits: Int) -> Text {
 
 expect signed(2.46, 1) == "+2.5 m" and signed(-10.0, 0) == "−10 m" and signed(-0.01, 1) == "0.0 m"
 
+// The `pointer` that holds the handle, by its id, and how far the sea's surface is from it.
+data Grip { pointer: Int, offset: F32, press: Press }
+
 pub view Gauge() {
-  // While the handle is held, this is how far the sea's surface is from the pointer.
-  var grip: F32? = none
+  var grip: Grip? = none
 
   live meters = session.timeline.shown().sea.meters
 
@@ -37,11 +39,16 @@ pub view Gauge() {
       aria-valuenow={@meters.round()}
       style.top="{F64(hand.sea_y)}px"
       on.pointerdown={
-        if event.button == 0 and session.ask_to_change() {
-          @grip = hand.sea_y - F32(event.client_y)
+        press = session.begin_press()
+        if event.button == 0 and session.ask_to_change(press) {
+          @grip = Grip { pointer: event.id, offset: hand.sea_y - F32(event.client_y), press }
         }
       }
-      on.pointermove={if @grip is some(grip) { hand.drag_sea_to(F32(event.client_y) + grip) }}
+      on.pointermove={
+        if @grip is some(grip) and grip.pointer == event.id {
+          hand.drag_sea_to(F32(event.client_y) + grip.offset, grip.press)
+        }
+      }
       on.pointerup={@grip = none}
       on.pointercancel={@grip = none}
     >

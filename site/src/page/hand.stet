@@ -4,7 +4,7 @@ import extra/gestures { Motion, Pointers }
 import ../camera { Camera }
 import ../sim/sea
 import ../sim/shapes
-import ./session
+import ./session { Press }
 
 // A press this many pixels from the sea's surface takes hold of it.
 const sea_grip: F32 = 9
@@ -20,7 +20,7 @@ const planting_delay = 500ms
 // How many pixels a key moves the pointer.
 const key_step: F32 = 10
 
-// A press in the past is `refused` until it's lifted, even if a replay reaches the present first.
+// A press in the past is `refused`, unless it pans.
 pub type Tool = scatter | plant | move_sea | pan | refused
 
 pub var camera = Camera()
@@ -29,6 +29,9 @@ pub var camera = Camera()
 pub var pointer: Vec2? = none
 pub var held: Tool? = none
 var pointers = Pointers.new()
+
+// The press that picked up that tool.
+var holder = session.spent_press
 
 // Whether the keys moved the pointer last. Then there's no cursor to show where it is.
 pub var is_on_keys = false
@@ -65,6 +68,7 @@ pub fn press(event: PointerEvent) {
   if event.button != 0 { return }
   @pointers.press(event)
   point_at(event)
+  @holder = session.begin_press()
   is_plain = @pointers.count() == 1 and not event.shift
   @held = if is_plain { tool_at(place_of(event)) } else { :pan }
 
@@ -77,9 +81,9 @@ pub fn press(event: PointerEvent) {
 fn act() {
   at = @due.take() else return
   if session.is_planting {
-    session.plant(at)
+    session.plant(at, @holder)
   } else if @held == :scatter {
-    session.scatter(at, puff_size)
+    session.scatter(at, puff_size, @holder)
   }
 }
 
@@ -87,7 +91,7 @@ pub fn move(event: PointerEvent) {
   point_at(event)
   motion = @pointers.move(event) else return
   if @held is :move_sea | :pan { @due = none }
-  if @held == :move_sea { drag_sea_to(F32(event.y)) }
+  if @held == :move_sea { drag_sea_to(F32(event.y), @holder) }
   if @held == :pan { follow(motion) }
 }
 
@@ -130,19 +134,19 @@ pub fn step(direction: Vec2) {
 }
 
 // A key that's held down goes on scattering, but plants only once.
-pub fn act_at_pointer(is_repeat: Bool) {
+pub fn act_at_pointer(stroke: Press, is_repeat: Bool) {
   at = @camera.to_section(aim())
   if not session.is_planting {
-    session.scatter(at, puff_size)
+    session.scatter(at, puff_size, stroke)
   } else if not is_repeat {
-    session.plant(at)
+    session.plant(at, stroke)
   }
 }
 
 pub fn hide_pointer() { @pointer = none }
 
-pub fn drag_sea_to(y: F32) {
-  session.move_sea(sea.to_meters(@camera.to_section(vec2(0, y)).y))
+pub fn drag_sea_to(y: F32, drag: Press) {
+  session.move_sea(sea.to_meters(@camera.to_section(vec2(0, y)).y), drag)
 }
 
 // It waits in case a second finger is coming to pinch.
@@ -167,6 +171,6 @@ task keep_scattering {
   act()
   loop {
     await sleep(40ms)
-    if @pointer is some(pixel) { session.scatter(@camera.to_section(pixel), 3) }
+    if @pointer is some(pixel) { session.scatter(@camera.to_section(pixel), 3, @holder) }
   }
 }

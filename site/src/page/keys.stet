@@ -3,6 +3,7 @@ import shading { vec2 }
 import widgets/dialog { Dialog }
 import widgets/shortcuts { Command }
 import ./hand
+import ./presses
 import ./session
 
 type Action =
@@ -60,15 +61,16 @@ var shows_help = false
 pub fn show_help() { @shows_help = true }
 
 pub fn press(event: KeyEvent) {
+  stroke = presses.of_key_down(event)
   chosen = @listener.press(event, commands) else return
   match chosen {
-    :raise_sea => session.move_sea(session.timeline.shown().sea.meters + 0.5)
-    :lower_sea => session.move_sea(session.timeline.shown().sea.meters - 0.5)
+    :raise_sea => session.move_sea(session.timeline.shown().sea.meters + 0.5, stroke)
+    :lower_sea => session.move_sea(session.timeline.shown().sea.meters - 0.5, stroke)
     :step(across, down) => hand.step(vec2(across, down))
     :hide_pointer => hand.hide_pointer()
-    :act_at_pointer => hand.act_at_pointer(event.repeat)
-    :scatter => session.scatter_everywhere()
-    :pause => session.set_speed(if session.speed == :paused { :normal } else { :paused })
+    :act_at_pointer => hand.act_at_pointer(stroke, event.repeat)
+    :scatter => session.scatter_everywhere(stroke)
+    :pause => session.set_speed(if session.speed == :paused { :normal } else { :paused }, stroke)
     :zoom_in => hand.zoom_by(1.5)
     :zoom_out => hand.zoom_by(1 / 1.5)
     :help => show_help()

@@ -72,11 +72,24 @@ table hint_for(year: Int, scattered: Bool, moved_sea: Bool, planting: Bool) -> T
 
 fn new_timeline(ocean: Ocean) -> Timeline { Timeline(Random.below(1_000_000), ocean) }
 
-pub fn set_speed(chosen: Speed) { @speed = chosen }
+// A press that asked for a replay doesn't set the present running.
+pub fn set_speed(chosen: Speed, press: Press) {
+  if chosen == :paused or @is_looking_back or ask_to_change(press) { @speed = chosen }
+}
+
 pub fn set_lens(chosen: Lens) { @lens = chosen }
-pub fn set_trend(trend: Trend) { set_ocean(Ocean { ..@timeline.ocean, trend }) }
-pub fn set_lime_supply(lime: Size) { set_ocean(Ocean { ..@timeline.ocean, lime_per_year: lime }) }
-pub fn set_spawning(is_on: Bool) { set_ocean(Ocean { ..@timeline.ocean, spawning: is_on }) }
+
+pub fn set_trend(trend: Trend, press: Press) {
+  set_ocean(Ocean { ..@timeline.ocean, trend }, press)
+}
+
+pub fn set_lime_supply(lime: Size, press: Press) {
+  set_ocean(Ocean { ..@timeline.ocean, lime_per_year: lime }, press)
+}
+
+pub fn set_spawning(is_on: Bool, press: Press) {
+  set_ocean(Ocean { ..@timeline.ocean, spawning: is_on }, press)
+}
 
 pub fn set_larva_kind(kind: Kind?) {
   @larva_kind = kind
@@ -88,14 +101,26 @@ pub fn set_planting(is_on: Bool) {
   if is_on and @larva_kind is none { @larva_kind = :branching }
 }
 
-fn set_ocean(ocean: Ocean) {
-  if ask_to_change() { @timeline.set_ocean(ocean) }
+fn set_ocean(ocean: Ocean, press: Press) {
+  if ask_to_change(press) { @timeline.set_ocean(ocean) }
 }
 
-// In the past this returns false, and has the page say why.
-pub fn ask_to_change() -> Bool {
+// A key, a button or a finger, from when it goes down until it's let go. It has the number of
+// `jumps` that there had been when it began, or none if it began in the past.
+pub type Press { jumps: Int? }
+
+// One that can change nothing.
+pub const spent_press = Press { jumps: none }
+
+pub fn begin_press() -> Press {
+  if @is_looking_back { spent_press } else { Press { jumps: @jumps } }
+}
+
+// Whether a press has been in the present all along, since only a jump leads to the past. While the
+// past shows, this has the page say why not.
+pub fn ask_to_change(press: Press) -> Bool {
   if @is_looking_back { explain_refusal() }
-  not @is_looking_back
+  press.jumps == @jumps
 }
 
 // The page gives its reason for as long as this runs.
@@ -148,20 +173,20 @@ pub fn look_at(year: Int) {
 
 pub fn back_to_now() { look_at(@timeline.present.reef.year) }
 
-pub fn move_sea(meters: F64) {
-  if not ask_to_change() { return }
+pub fn move_sea(meters: F64, press: Press) {
+  if not ask_to_change(press) { return }
   @has_moved_sea = true
   @timeline.move_sea(meters)
 }
 
-pub fn scatter(at: Vec2, count: Int) {
-  if not ask_to_change() { return }
+pub fn scatter(at: Vec2, count: Int, press: Press) {
+  if not ask_to_change(press) { return }
   @has_scattered = true
   @timeline.scatter(at, @larva_kind, count)
 }
 
-pub fn plant(at: Vec2) {
-  if not ask_to_change() { return }
+pub fn plant(at: Vec2, press: Press) {
+  if not ask_to_change(press) { return }
   kind = @larva_kind else panic("Plant is on only while one kind is chosen")
   @timeline.plant(kind, cell_of(at.x), cell_of(at.y)) catch refusal {
     refusals.explain(kind, refusal)
@@ -176,11 +201,11 @@ fn cell_of(place: F32) -> Int {
   place.floor().to_int() else panic("the pointer is in the window")
 }
 
-pub fn scatter_everywhere() {
+pub fn scatter_everywhere(press: Press) {
   for x in 0..section.width by 8 {
     sea_level = @timeline.present.reef.sea_level
     if @timeline.present.reef.ground.tops[x] < sea_level {
-      scatter(shading.vec2(F32(x), F32(sea_level)), 3)
+      scatter(shading.vec2(F32(x), F32(sea_level)), 3, press)
     }
   }
 }

@@ -2,6 +2,7 @@
 import icons { Icon }
 import ../sim/world { World }
 import ./keys
+import ./presses
 import ./session { Speed }
 
 pub live heading = if session.is_looking_back {
@@ -25,7 +26,7 @@ pub view YearBar() {
           aria-label={speed.label}
           data-tip={speed.label}
           aria-pressed={session.speed == speed}
-          on.click={session.set_speed(speed)}
+          on.click={session.set_speed(speed, presses.on_panel())}
         >
           match speed {
             :paused => <Icon name={icons.pause}/>
