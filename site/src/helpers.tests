@@ -3,9 +3,10 @@
 import test_tabs { BrowserTab, TestColor, css, open_blank_tab, wait }
 
 // Drawing in software is slow, so nothing is drawn until a test calls `draw`.
-pub fn open_reef() -> BrowserTab {
+pub fn open_reef(has_touch_screen: Bool = false) -> BrowserTab {
   tab = open_blank_tab()
   tab.add_gpu()
+  if has_touch_screen { tab.add_touch_screen() }
   tab.resize(640, 1000)
   tab.set_frame_rate(4)
   tab.set_gpu_drawing(false)

@@ -1,0 +1,34 @@
+// A phone with a touch screen gets larger buttons than a small window does.
+import test_tabs { BrowserTab, css, wait }
+import ./helpers { heading, open_reef, run_to, start_over }
+
+with test_tabs
+
+fn expect_all_on_screen(tab: BrowserTab) {
+  expect tab.bounding_box(css("html")).height == 800.0
+  expect not tab.overflows_horizontally(css("html"))
+  for box in tab.bounding_boxes(css(".stage, .curve, .dock :is(button, input, label), .ledger *")) {
+    expect 0.0 <= box.x <= 390.0 - box.width and 0.0 <= box.y <= 800.0 - box.height
+  }
+}
+
+test "a touch phone shows the curve, every control and the whole ledger, and doesn't scroll" {
+  set_time_limit(15m)
+  tab = open_reef(has_touch_screen: true)
+  tab.resize(390, 800)
+  wait(500ms)
+  tab.click("Pause")
+  start_over(tab)
+  expect heading(tab) == "Year 0"
+  expect_all_on_screen(tab)
+  run_to(tab, 10_428)
+  expect_all_on_screen(tab)
+  tab.press_in("Year shown", "pagedown")
+  expect heading(tab) == "Year 10,328 of 10,428"
+  expect_all_on_screen(tab)
+
+  // The buttons aren't made smaller to fit.
+  expect tab.bounding_boxes(css(".panel .icon"))
+    .all(box => box.width >= 44.0 and box.height >= 38.0)
+  expect tab.bounding_boxes(css(".setting button")).all(box => box.height >= 32.0)
+}
