@@ -139,6 +139,33 @@ class Page(unittest.TestCase):
         self.pass_frame()
 
 
+class SteppedPage(Page):
+    """Frames come only when they're asked for, and the GPU is given nothing to draw."""
+
+    prelude = """
+        let waiting = [], frameTime = 0;
+        window.requestAnimationFrame = callback => waiting.push(callback);
+        GPURenderPassEncoder.prototype.draw = GPURenderPassEncoder.prototype.drawIndexed = () => {};
+        window.passFrames = async (count, milliseconds) => {
+            for (let k = 0; k < count; k++) {
+                while (!waiting.length) await new Promise(done => setTimeout(done, 10));
+                frameTime += milliseconds;
+                waiting.splice(0).forEach(callback => callback(frameTime));
+                await scheduler.postTask(() => {});
+            }
+        };
+    """
+
+    def await_first_year(self):
+        self.pass_frames(2, 0)
+
+    def pass_frame(self):
+        self.pass_frames(1, 0)
+
+    def pass_frames(self, count, milliseconds):
+        self.evaluate(f"passFrames({count}, {milliseconds})")
+
+
 class Leaving(Page):
     def figures(self):
         return self.texts(".year, .handle, .ledger b")
