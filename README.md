@@ -6,7 +6,7 @@ The flank of a volcanic island, cut away and seen from the side. Coral larvae se
     stet prove   # proves the rules
     stet test    # takes up to 30 minutes, since it draws the page in Chromium
 
-`stet test --scripts` also runs test/real_browser.py and test/long_history.py, which need Python 3.11 or later.
+`stet test --scripts` also runs the scripts in test/, which need Python 3.11 or later.
 
 ## A question for the owner
 
@@ -23,6 +23,8 @@ The flank of a volcanic island, cut away and seen from the side. Coral larvae se
 - **Scroll or pinch** to zoom, and drag the ground to move around.
 - **With only a keyboard,** Shift and the arrows move a pointer, which shows the card and pushes the view along at its edges. `S` scatters larvae there, or plants.
 - Pause or hurry the years, ration the lime, or turn off wild larvae so that only yours can settle, once those adrift have gone. Press `?` for the keys and some things to try.
+
+On a phone, the picture takes the height that the controls leave. At 390 by 800, the curve, every control and the whole ledger show without scrolling, in any year up to 100,000.
 
 Nothing is saved. So once the flank has any skeleton, living or dead, the browser asks before the page is reloaded, closed or left, and staying loses nothing. Browsers ask only after a click, tap or key on the page, and a phone's may not ask at all.
 
@@ -175,6 +177,7 @@ No claim says what the page draws or prints, or covers a call that panics. Index
 - That a coral's card gives the depth that the water's card gave in the year that it was built.
 - That the picture of an earlier year is the one that it had, that living coral is brighter than dead, and that the curve has the Age view's colors, which are checked against pixels.
 - That a history of 50,000 years is quick enough, which test/long_history.py times, leaving out the GPU's own work.
+- That the page fits a phone, with touch only emulated, which test/touch_phone.py tries for 100,000 years.
 - The controls, by mouse, finger and keyboard (and the sea's by pen), the text and the picture, and so that the sea, the segments, the labels and the edge message show as the world has them. Tests read pixels for the sky, sea, rock, silt, each kind of coral, buds, a planted one's ring, larvae, foam, spray, plants, fish, whales and each view. Finer things, such as textures, shadows, the labels' stems and the rings around new colonies, were only looked at. It has been run only on Chromium's software GPU.
 
 ## The code

@@ -76,7 +76,8 @@ body, main { min-height: 100dvh; margin: 0; background: #131a30; }
 
 /* A phone's picture takes all the height that's left, for room to zoom into. */
 @media (max-width: 599px) {
-  .stage { height: max(18rem, 100dvh - 21rem); }
-  main:has(.unfolded) .stage { height: max(18rem, 100dvh - 27.3rem); }
+  main { display: flex; flex-direction: column; }
+  .stage { flex: 1 0 18rem; height: auto; }
+  .stage canvas { position: absolute; }
   .toasts { --toasts-inset: 5.4rem 0.8rem auto; }
 }

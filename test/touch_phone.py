@@ -27,8 +27,8 @@ class TouchPhone(SteppedPage):
         self.assertTrue(self.evaluate("matchMedia('(pointer: coarse)').matches"))
         layout = self.check_phone()
 
-        # The heading gains a digit in each of these stretches.
-        for frames in [1, 2, 20, 200, 2000]:
+        # A frame takes 45 years, so this stops at every length of heading.
+        for frames in [1, 2, 20] + [200] * 11:
             self.click("Fast")
             self.pass_frames(frames, 250)
             for key in ["End", "ArrowLeft", "Home", "End"]:

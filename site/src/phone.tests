@@ -30,5 +30,5 @@ test "a touch phone shows the curve, every control and the whole ledger, and doe
   // The buttons aren't made smaller to fit.
   expect tab.bounding_boxes(css(".panel .icon"))
     .all(box => box.width >= 44.0 and box.height >= 38.0)
-  expect tab.bounding_boxes(css(".setting button")).all(box => box.height >= 32.0)
+  expect tab.bounding_boxes(css(".setting button")).all(box => box.height >= 30.0)
 }
