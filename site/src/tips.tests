@@ -38,3 +38,41 @@ test "one click turns on Plant, though the tip of Mixed or Branching was showing
     tab.click("Plant")
   }
 }
+
+// The buttons with words are read from the page, so that any new one is tried too.
+fn controls(tab: BrowserTab) -> List<Text> {
+  icons: List<Text> = ["Pause", "Play", "Fast", "Start over", "Help"]
+  buttons = icons + tab.texts(css(".setting button"))
+  found = buttons.map(name => role(:button, name))
+    + ["Plant", "Wild larvae"].map(name => role(:switch, name))
+    + [css("[type=range]"), css(".plot")]
+  expect found.size == tab.count(css(":not(label)[data-tip]"))
+  found
+}
+
+test "whichever tip is showing, a click reaches each control that lies under it" {
+  set_time_limit(20m)
+  (width, height) = each((1280, 720), (640, 1000))
+  tab = open_paused(width, height)
+  places = controls(tab).map(control => (control, tab.bounding_box(control)))
+  var clicks = 0
+  for (owner, _) in places {
+    show_tip(tab, owner)
+    tip = tab.bounding_box(role(:tooltip))
+    for (control, box) in places {
+      (left, right) = (max(box.x, tip.x), min(box.x + box.width, tip.x + tip.width))
+      (top, bottom) = (max(box.y, tip.y), min(box.y + box.height, tip.y + tip.height))
+      if right - left < 6.0 or bottom - top < 6.0 { continue }
+      show_tip(tab, owner)
+      click_at(tab, (left + right) / 2.0, (top + bottom) / 2.0)
+      expect (owner, control, tab.is_focused(control)) == (owner, control, true)
+      expect tab.attribute(control, "aria-pressed") != "false"
+      clicks += 1
+
+      // A click on the curve looks back, which would lock some of the others.
+      tab.press_in("Year shown", "end")
+    }
+  }
+
+  expect clicks > 20
+}
