@@ -24,6 +24,8 @@ The flank of a volcanic island, cut away and seen from the side. Coral larvae se
 - **With only a keyboard,** Shift and the arrows move a pointer, which shows the card and pushes the view along at its edges. `S` scatters larvae there, or plants.
 - Pause or hurry the years, ration the lime, or turn off wild larvae so that only yours can settle, once those adrift have gone. Press `?` for the keys and some things to try.
 
+Resting the mouse on a control shows its tip, and a click goes through a tip to whatever is under it.
+
 On a phone, the picture takes the height that the controls leave. At 390 by 800, the curve, every control and the whole ledger show without scrolling, in any year up to 100,000.
 
 Nothing is saved. So once the flank has any skeleton, living or dead, the browser asks before the page is reloaded, closed or left, and staying loses nothing. Browsers ask only after a click, tap or key on the page, and a phone's may not ask at all.

@@ -24,6 +24,8 @@ body, main { min-height: 100dvh; margin: 0; background: #131a30; }
 .help h2 { outline: none; }
 .help li + li { margin-top: 0.4rem; }
 .floating-panel.bare { padding: 0; border: none; background: none; box-shadow: none; pointer-events: none; }
+/* A tip covers other controls, so a press goes through it. */
+.floating-panel.tip { pointer-events: none; }
 .no-gpu { position: absolute; top: 40%; left: 50%; translate: -50%; }
 
 .hint {

@@ -41,7 +41,7 @@ view Page() {
     </div>
     <Help/>
     <toasts.ToastList/>
-    <tooltips.Tooltips/>
+    <tooltips.Tooltips popup_class="tip"/>
     <dialog.ConfirmDialog/>
   </main>
 }
