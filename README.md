@@ -8,10 +8,6 @@ The flank of a volcanic island, cut away and seen from the side. Coral larvae se
 
 `stet test --scripts` also runs the scripts in test/, which need Python 3.11 or later.
 
-## A question for the owner
-
-**Should planting be refused on frail skeleton, far from the reef's bank of silt?** Drifting larvae give up there, which is why a reef has no long shelf over open water. The ticket plants "on whatever is solid", so it's allowed, and someone who plants on the tip of one coral after another can build such a shelf.
-
 ## What you can do
 
 - **Touch the water** to scatter larvae, of one kind or all three.
@@ -40,7 +36,7 @@ The Plant switch is off at first. Turning it on while Mixed is chosen chooses Br
 - **Holding or moving the press plants no more,** and nor does holding `S`. A finger plants when it lifts, or after half a second, in case a second is coming to pinch.
 - Dragging the sea or the ground, pinching and `L` plant nothing. A press on the sea's surface plants if it's lifted without a drag.
 - **Planting takes one year,** even while paused, and a paused world stays paused. So the colony has a year of its own to look back at, under the sea that it was planted in. No wild larvae arrive in that year, though those already adrift may settle.
-- It can go right beside a growing colony, or on skeleton that's too frail for a drifting larva. It shows at once, as a bud in a ring, and then grows, spawns and dies like any other.
+- It can go right beside a growing colony, or on skeleton that's too frail for a drifting larva, so a shelf can be built over open water by hand. It shows at once, as a bud in a ring, and then grows, spawns and dies like any other.
 - **The reef's rules still hold.** The place has to be under water, with light and surf that the kind tolerates, and there has to be lime for one cell, all in the year of the planting. Nothing is planted where the card says that nothing can settle this near the edge.
 - Nor does a press plant in a solid cell, beyond the cutaway's sides or in the past. **Whenever nothing is planted, the page says why** for five seconds, and nothing changes, not even the year.
 
