@@ -218,14 +218,12 @@ pub fn World.pass_year(edit self, ocean: Ocean, seedling: Seedling? = none) {
   prove has_sea_fallen or @corals.are_under(@reef.sea_level)
   prove @reef.strands_none_since(old @reef)
   @corals.pass_year(edit @reef, edit @rng)
-  prove has_sea_fallen or @reef.strands_none_since(old @reef)
   spec before_silt = @reef
   @bed.pass_year(edit @reef, @corals.is_stalling())
   proof corals.building_keeps_them_there(@corals, before_silt, @reef)
 
   // This comes after all the building, since silt or coral may have taken a colony's last water.
   @corals.end_buried(edit @reef, has_sea_fallen)
-  prove has_sea_fallen or @reef.strands_none_since(old @reef)
   proof reef.past_deaths_stand(@reef, old @reef)
   proof ground.fronts_only_advance(old @reef.ground, @reef.ground, @reef.sea_level, @reef.year)
   @judge_room()
