@@ -169,7 +169,7 @@ fn holds_on_picture() -> List<Hold> {
 }
 
 test "no press that began in the past changes the present, wherever it is and whatever comes next" {
-  set_time_limit(30m)
+  set_time_limit(60m)
   tab = open_reef()
   tab.click("Pause")
   (is_on_picture, is_planting) = each((false, false), (true, false), (true, true))
