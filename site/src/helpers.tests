@@ -112,6 +112,15 @@ pub fn open_bare_reef() -> BrowserTab {
   tab
 }
 
+// A bare flank under a held sea, paused in year 0.
+pub fn open_fresh_flank(has_wild_larvae: Bool = false) -> BrowserTab {
+  tab = open_reef()
+  for control in ["Pause", "Hold"] { tab.click(control) }
+  if not has_wild_larvae { tab.click("Wild larvae") }
+  start_over(tab)
+  tab
+}
+
 pub fn brightness(c: TestColor) -> Int { (3 * c.r + 6 * c.g + c.b) / 10 }
 
 pub fn is_sky(c: TestColor) -> Bool { c.r > 110 and c.g > 160 and c.b > 200 }

@@ -272,3 +272,23 @@ test "in the past, a pinch zooms and the ground pans, with no complaint" {
   expect (tab.bounding_boxes(css(".mark"))[0].y - marks[0].y).round() == 30.0
   expect tab.texts(css(".banner span")) == ["Looking back"]
 }
+
+test "a press on the past is explained once it can't be a pinch, and again when it's let go" {
+  set_time_limit(5m)
+  tab = open_reef()
+  look_at(tab, 0)
+  point(tab, 500, each(150, 230))
+  tab.pointer_down()
+  for (time, said) in [
+    (150ms, "Looking back"),
+    (100ms, "The past can't be changed."),
+    (5s, "Looking back"),
+  ] {
+    point(tab, 520, 200)
+    wait(time)
+    expect tab.texts(css(".banner span")) == [said]
+  }
+
+  tab.pointer_up()
+  expect tab.texts(css(".banner span")) == ["The past can't be changed."]
+}

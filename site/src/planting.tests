@@ -1,8 +1,8 @@
 // Planting one coral, on the page.
 import test_tabs { BrowserTab, css, wait }
 import ./helpers {
-  card_at, color, colors, drag, draw, heading, is_pink, ledger, look_at, open_reef, pinch, point,
-  run_to, start_over, tap,
+  card_at, color, colors, drag, draw, heading, is_pink, ledger, look_at, open_fresh_flank,
+  open_reef, pinch, point, run_to, start_over, tap,
 }
 
 with test_tabs
@@ -184,6 +184,53 @@ test "dragging, pinching and an interrupted touch plant nothing, and L and Mixed
   expect lime(tab) == 0
   run_to(tab, 300)
   expect lime(tab) > 0
+}
+
+test "with the mouse off the picture, S plants below its middle, unless Shift is down" {
+  set_time_limit(5m)
+  tab = open_fresh_flank()
+  tab.click("Plant")
+  tab.hover("Branching")
+  tab.press("shift+s")
+  expect heading(tab) == "Year 0" and tab.count(css(".toast")) == 0
+  tab.press("s")
+  expect heading(tab) == "Year 1" and ledger(tab) == [30, 28, 2]
+  expect card_at(tab, 320, 251) == living("Branching", 1, "5.5")
+}
+
+test "a pinch plants only if its second finger comes more than half a second late" {
+  set_time_limit(5m)
+  (delay, year, figures) = each((450ms, "Year 0", [0, 0, 0]), (550ms, "Year 1", [30, 28, 2]))
+  tab = open_fresh_flank()
+  tab.click("Plant")
+  pinch(tab, 300.0, 150.0, delay)
+  expect heading(tab) == year and ledger(tab) == figures
+}
+
+test "if Plant goes off under a waiting finger, it neither plants nor scatters" {
+  set_time_limit(5m)
+  tab = open_fresh_flank()
+  tab.click("Plant")
+  tab.finger_down(css("canvas"), 300.0, 150.0)
+  wait(200ms)
+  tab.press_in("Plant", "space")
+  wait(1s)
+  tab.finger_up()
+  expect heading(tab) == "Year 0" and not tab.is_checked("Plant")
+  run_to(tab, 300)
+  expect lime(tab) == 0
+}
+
+test "if Plant goes on under a waiting finger, it plants when it lifts" {
+  set_time_limit(5m)
+  tab = open_fresh_flank()
+  tab.finger_down(css("canvas"), 300.0, 150.0)
+  wait(100ms)
+  tab.press_in("Plant", "space")
+  wait(1s)
+  expect heading(tab) == "Year 0"
+  tab.finger_up()
+  expect heading(tab) == "Year 1" and ledger(tab) == [30, 28, 2]
 }
 
 test "a click on the sea's surface plants, and leaves the sea alone" {

@@ -115,6 +115,13 @@ test "an ice age leaves colonies dry only as the sea falls" {
   expect toll(reef) == [705, 57, 56] and ledger(reef) == [62_336, 2998, 59_338]
 }
 
+test "by year 50,000, the ice ages have killed every colony of seed 2" {
+  set_time_limit(5m)
+  reef = grown(2, :ice_ages, 50_000).reef
+  expect ledger(reef) == [115_794, 3000, 112_794] and reef.history.size == 108_510
+  expect reef.colonies.size == 1604 and toll(reef) == [1604, 231, 103]
+}
+
 test "however the sea is dragged, losing its water leaves a colony dry just as the sea falls" {
   set_time_limit(5m)
   seed = each(1..=6)

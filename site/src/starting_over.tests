@@ -1,0 +1,25 @@
+// What Start over clears, and what it keeps.
+import test_tabs { css }
+import ./helpers { drag, heading, ledger, open_fresh_flank, start_over, tap }
+
+with test_tabs
+
+test "starting over keeps the settings and the zoom, and doesn't repeat a hint that was followed" {
+  set_time_limit(5m)
+  tab = open_fresh_flank()
+  tab.click("Plant")
+  tap(tab, 300, 150)
+  drag(tab, (500, 230), (500, 190))
+  expect tab.texts(css(".handle, .year")) == ["+10.0 m", "Year 1"]
+  for control in ["Rise", "Plate", "Age"] { tab.click(control) }
+  tab.type("Lime supply", "12")
+  tab.press("=")
+  marks = tab.bounding_boxes(css(".mark"))
+
+  start_over(tab)
+  expect heading(tab) == "Year 0" and tab.attribute("Pause", "aria-pressed") == "true"
+  expect tab.texts(css(".handle, .hint")) == ["0.0 m"] and ledger(tab) == [0, 0, 0]
+  expect tab.texts(css(".setting [aria-pressed=true]")) == ["Plate", "Rise", "Age"]
+  expect tab.is_checked("Plant") and not tab.is_checked("Wild larvae")
+  expect tab.value("Lime supply") == "12" and tab.bounding_boxes(css(".mark")) == marks
+}
