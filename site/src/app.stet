@@ -15,7 +15,7 @@ import ./page/session
 import ./page/year_bar { YearBar }
 
 view Page() {
-  <main class="dark" on.keydown={keys.press(event)}>
+  <main class="dark" on.keydown={keys.key_down(event)}>
     <div class="stage">
       <Picture/>
       <Labels/>
@@ -25,18 +25,11 @@ view Page() {
       if session.hint is some(hint) { <p class="hint">{hint}</p> }
     </div>
     <div class="dock">
-      <section
-        class="panel"
-        on.keydown={presses.key_down(event)}
-        on.keyup={presses.key_up(event)}
-        on.pointerdown={presses.pointer_down(event)}
-        on.pointerup={presses.pointer_up(event)}
-        on.pointercancel={presses.pointer_up(event)}
-      >
+      <presses.Panel>
         <YearBar/>
         <Controls/>
         <Ledger/>
-      </section>
+      </presses.Panel>
       <Curve/>
     </div>
     <Help/>

@@ -66,8 +66,8 @@ pub view Controls() {
   </Choices>
   <div class="setting">
     <span aria-hidden="true">"Lime"</span>
-    <input
-      type="range"
+    // Its arrows mustn't reach the page, where they'd move the sea.
+    <presses.Slider
       aria-label="Lime supply"
       data-tip="How fast the currents bring dissolved lime"
       aria-disabled={session.is_looking_back}
@@ -75,9 +75,8 @@ pub view Controls() {
       max="30"
       value={session.timeline.ocean.lime_per_year}
       on.input={session.set_lime_supply(value, presses.on_panel())}
-      on.pointermove={presses.pointer_move(event)}
-      on.keydown.up={keep_on_slider(event)}
-      on.keydown.down={keep_on_slider(event)}
+      on.keydown.up={event.stop_propagation()}
+      on.keydown.down={event.stop_propagation()}
     />
     <label data-tip={spawning_tip}>
       <input
@@ -91,12 +90,6 @@ pub view Controls() {
       "Wild larvae"
     </label>
   </div>
-}
-
-// The slider's arrows mustn't reach the page, where they'd move the sea.
-fn keep_on_slider(event: KeyEvent) {
-  presses.key_down(event)
-  event.stop_propagation()
 }
 
 fn needs(kind: Kind) -> Text {

@@ -70,7 +70,7 @@ view Plot() {
     on.pointermove={follow(event)}
     on.pointerup={@is_held = false}
     on.pointercancel={@is_held = false}
-    on.keydown={keys.press_on_curve(event)}
+    on.keydown={keys.key_down_on_curve(event)}
   >
     for stand in @stands key stand.first {
       <i

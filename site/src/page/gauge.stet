@@ -3,7 +3,8 @@ import icons { Icon }
 import shading { vec2 }
 import ../sim/sea
 import ./hand
-import ./session { Press }
+import ./presses { Press }
+import ./session
 
 // A height with its sign, as in "+2.5 m".
 pub fn signed(meters: F64, digits: Int) -> Text {
@@ -39,8 +40,8 @@ pub view Gauge() {
       aria-valuenow={@meters.round()}
       style.top="{F64(hand.sea_y)}px"
       on.pointerdown={
-        press = session.begin_press()
-        if event.button == 0 and session.ask_to_change(press) {
+        press = presses.begin()
+        if event.button == 0 and presses.admit_or_explain(press) {
           @grip = Grip { pointer: event.id, offset: hand.sea_y - F32(event.client_y), press }
         }
       }

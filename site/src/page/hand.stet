@@ -4,7 +4,8 @@ import extra/gestures { Motion, Pointers }
 import ../camera { Camera }
 import ../sim/sea
 import ../sim/shapes
-import ./session { Press }
+import ./presses { Press }
+import ./session
 
 // A press this many pixels from the sea's surface takes hold of it.
 const sea_grip: F32 = 9
@@ -31,7 +32,7 @@ pub var held: Tool? = none
 var pointers = Pointers.new()
 
 // The press that picked up that tool.
-var holder = session.spent_press
+var press = presses.begin()
 
 // Whether the keys moved the pointer last. Then there's no cursor to show where it is.
 pub var is_on_keys = false
@@ -64,11 +65,11 @@ pub fn resize(window: Vec2) {
   if window != @camera.window { @camera.resize(window) }
 }
 
-pub fn press(event: PointerEvent) {
+pub fn pointer_down(event: PointerEvent) {
   if event.button != 0 { return }
   @pointers.press(event)
   point_at(event)
-  @holder = session.begin_press()
+  @press = presses.begin()
   is_plain = @pointers.count() == 1 and not event.shift
   @held = if is_plain { tool_at(place_of(event)) } else { :pan }
 
@@ -81,30 +82,30 @@ pub fn press(event: PointerEvent) {
 fn act() {
   at = @due.take() else return
   if session.is_planting {
-    session.plant(at, @holder)
+    session.plant(at, @press)
   } else if @held == :scatter {
-    session.scatter(at, puff_size, @holder)
+    session.scatter(at, puff_size, @press)
   }
 }
 
-pub fn move(event: PointerEvent) {
+pub fn pointer_move(event: PointerEvent) {
   point_at(event)
   motion = @pointers.move(event) else return
   if @held is :move_sea | :pan { @due = none }
-  if @held == :move_sea { drag_sea_to(F32(event.y), @holder) }
+  if @held == :move_sea { drag_sea_to(F32(event.y), @press) }
   if @held == :pan { follow(motion) }
 }
 
-pub fn lift(event: PointerEvent) {
-  if @held == :refused { session.explain_refusal() }
+pub fn pointer_up(event: PointerEvent) {
+  if @held == :refused { presses.explain_past() }
   act()
   @pointers.lift(event)
   if @pointers.count() == 0 { @held = none }
 }
 
-pub fn cancel(event: PointerEvent) {
+pub fn pointer_cancel(event: PointerEvent) {
   @due = none
-  lift(event)
+  pointer_up(event)
 }
 
 // A finger can't hover, so its last place is kept for the probe.
@@ -134,19 +135,19 @@ pub fn step(direction: Vec2) {
 }
 
 // A key that's held down goes on scattering, but plants only once.
-pub fn act_at_pointer(stroke: Press, is_repeat: Bool) {
+pub fn act_at_pointer(press: Press, is_repeat: Bool) {
   at = @camera.to_section(aim())
   if not session.is_planting {
-    session.scatter(at, puff_size, stroke)
+    session.scatter(at, puff_size, press)
   } else if not is_repeat {
-    session.plant(at, stroke)
+    session.plant(at, press)
   }
 }
 
 pub fn hide_pointer() { @pointer = none }
 
-pub fn drag_sea_to(y: F32, drag: Press) {
-  session.move_sea(sea.to_meters(@camera.to_section(vec2(0, y)).y), drag)
+pub fn drag_sea_to(y: F32, press: Press) {
+  session.move_sea(sea.to_meters(@camera.to_section(vec2(0, y)).y), press)
 }
 
 // It waits in case a second finger is coming to pinch.
@@ -154,7 +155,7 @@ task refuse {
   run while @held == :refused
 
   await sleep(pinch_delay)
-  session.explain_refusal()
+  presses.explain_past()
 }
 
 task plant_under_finger {
@@ -171,6 +172,6 @@ task keep_scattering {
   act()
   loop {
     await sleep(40ms)
-    if @pointer is some(pixel) { session.scatter(@camera.to_section(pixel), 3, @holder) }
+    if @pointer is some(pixel) { session.scatter(@camera.to_section(pixel), 3, @press) }
   }
 }

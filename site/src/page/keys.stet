@@ -60,24 +60,24 @@ var shows_help = false
 
 pub fn show_help() { @shows_help = true }
 
-pub fn press(event: KeyEvent) {
-  stroke = presses.of_key_down(event)
+pub fn key_down(event: KeyEvent) {
+  press = presses.of_key_down(event)
   chosen = @listener.press(event, commands) else return
   match chosen {
-    :raise_sea => session.move_sea(session.timeline.shown().sea.meters + 0.5, stroke)
-    :lower_sea => session.move_sea(session.timeline.shown().sea.meters - 0.5, stroke)
+    :raise_sea => session.move_sea(session.timeline.shown().sea.meters + 0.5, press)
+    :lower_sea => session.move_sea(session.timeline.shown().sea.meters - 0.5, press)
     :step(across, down) => hand.step(vec2(across, down))
     :hide_pointer => hand.hide_pointer()
-    :act_at_pointer => hand.act_at_pointer(stroke, event.repeat)
-    :scatter => session.scatter_everywhere(stroke)
-    :pause => session.set_speed(if session.speed == :paused { :normal } else { :paused }, stroke)
+    :act_at_pointer => hand.act_at_pointer(press, event.repeat)
+    :scatter => session.scatter_everywhere(press)
+    :pause => session.set_speed(if session.speed == :paused { :normal } else { :paused }, press)
     :zoom_in => hand.zoom_by(1.5)
     :zoom_out => hand.zoom_by(1 / 1.5)
     :help => show_help()
   }
 }
 
-pub fn press_on_curve(event: KeyEvent) {
+pub fn key_down_on_curve(event: KeyEvent) {
   chosen = @curve_listener.press(event, curve_commands) else return
   match chosen {
     :years(years) => session.look_at(session.timeline.shown().reef.year + years)

@@ -51,10 +51,10 @@ pub view Picture() {
     role="img"
     aria-label="A cutaway of an island's flank and the reef that grows on it."
     on.mount={@screen = element}
-    on.pointerdown={hand.press(event)}
-    on.pointermove={hand.move(event)}
-    on.pointerup={hand.lift(event)}
-    on.pointercancel={hand.cancel(event)}
+    on.pointerdown={hand.pointer_down(event)}
+    on.pointermove={hand.pointer_move(event)}
+    on.pointerup={hand.pointer_up(event)}
+    on.pointercancel={hand.pointer_cancel(event)}
     on.pointerleave={hand.leave(event)}
     on.wheel.prevent={hand.turn_wheel(event)}
   ></canvas>

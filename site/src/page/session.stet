@@ -8,6 +8,7 @@ import ../rules/section
 import ../sim/sea { Trend }
 import ../sim/timeline { Timeline }
 import ../sim/world { Ocean }
+import ./presses { Press }
 import ./refusals
 
 pub table Speed | label: Str | years_a_second: F64 {
@@ -29,7 +30,7 @@ pub var is_planting = false
 // How many times the world has been replaced by a new one.
 pub var restarts = 0
 
-// How many times someone has skipped to another year.
+// How many times someone has skipped to another year, which the picture has to draw afresh.
 pub var jumps = 0
 
 pub live is_looking_back = @timeline.is_looking_back()
@@ -74,7 +75,7 @@ fn new_timeline(ocean: Ocean) -> Timeline { Timeline(Random.below(1_000_000), oc
 
 // A press that asked for a replay doesn't set the present running.
 pub fn set_speed(chosen: Speed, press: Press) {
-  if chosen == :paused or @is_looking_back or ask_to_change(press) { @speed = chosen }
+  if chosen == :paused or @is_looking_back or presses.admit_or_explain(press) { @speed = chosen }
 }
 
 pub fn set_lens(chosen: Lens) { @lens = chosen }
@@ -102,32 +103,7 @@ pub fn set_planting(is_on: Bool) {
 }
 
 fn set_ocean(ocean: Ocean, press: Press) {
-  if ask_to_change(press) { @timeline.set_ocean(ocean) }
-}
-
-// A key, a button or a finger, from when it goes down until it's let go. It has the number of
-// `jumps` that there had been when it began, or none if it began in the past.
-pub type Press { jumps: Int? }
-
-// One that can change nothing.
-pub const spent_press = Press { jumps: none }
-
-pub fn begin_press() -> Press {
-  if @is_looking_back { spent_press } else { Press { jumps: @jumps } }
-}
-
-// Whether a press has been in the present all along, since only a jump leads to the past. While the
-// past shows, this has the page say why not.
-pub fn ask_to_change(press: Press) -> Bool {
-  if @is_looking_back { explain_refusal() }
-  press.jumps == @jumps
-}
-
-// The page gives its reason for as long as this runs.
-pub action explain_refusal() {
-  restart if running
-
-  await sleep(5s)
+  if presses.admit_or_explain(press) { @timeline.set_ocean(ocean) }
 }
 
 pub action start_over() {
@@ -167,6 +143,7 @@ pub fn look_at(year: Int) {
   @speed = :paused
   reached = year.clamp(0, @timeline.present.reef.year)
   if reached == @timeline.shown().reef.year { return }
+  if not @is_looking_back { presses.spend_all() }
   @timeline.look_at(reached)
   @jumps += 1
 }
@@ -174,19 +151,19 @@ pub fn look_at(year: Int) {
 pub fn back_to_now() { look_at(@timeline.present.reef.year) }
 
 pub fn move_sea(meters: F64, press: Press) {
-  if not ask_to_change(press) { return }
+  if not presses.admit_or_explain(press) { return }
   @has_moved_sea = true
   @timeline.move_sea(meters)
 }
 
 pub fn scatter(at: Vec2, count: Int, press: Press) {
-  if not ask_to_change(press) { return }
+  if not presses.admit_or_explain(press) { return }
   @has_scattered = true
   @timeline.scatter(at, @larva_kind, count)
 }
 
 pub fn plant(at: Vec2, press: Press) {
-  if not ask_to_change(press) { return }
+  if not presses.admit_or_explain(press) { return }
   kind = @larva_kind else panic("Plant is on only while one kind is chosen")
   @timeline.plant(kind, cell_of(at.x), cell_of(at.y)) catch refusal {
     refusals.explain(kind, refusal)
