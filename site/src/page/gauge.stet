@@ -1,10 +1,9 @@
 // The scale of heights down the picture's right side, with a handle on the sea's surface.
 import icons { Icon }
-import shading { vec2 }
 import ../sim/sea
-import ./hand
 import ./presses { Press }
 import ./session
+import ./viewport
 
 // A height with its sign, as in "+2.5 m".
 pub fn signed(meters: F64, digits: Int) -> Text {
@@ -25,7 +24,7 @@ pub view Gauge() {
 
   <div class="gauge">
     for mark in -10..=40 by 10 {
-      y = hand.camera.to_window(vec2(0, F32(sea.to_cells(F64(mark))))).y
+      y = viewport.y_of(F64(mark))
       <span class="mark" aria-hidden="true" style.top="{F64(y)}px">{signed(F64(mark), 0)}</span>
     }
     <div
@@ -38,16 +37,16 @@ pub view Gauge() {
       aria-valuemin={sea.lowest}
       aria-valuemax={sea.highest}
       aria-valuenow={@meters.round()}
-      style.top="{F64(hand.sea_y)}px"
+      style.top="{F64(viewport.sea_y)}px"
       on.pointerdown={
         press = presses.begin()
         if event.button == 0 and presses.admit_or_explain(press) {
-          @grip = Grip { pointer: event.id, offset: hand.sea_y - F32(event.client_y), press }
+          @grip = Grip { pointer: event.id, offset: viewport.sea_y - F32(event.client_y), press }
         }
       }
       on.pointermove={
         if @grip is some(grip) and grip.pointer == event.id {
-          hand.drag_sea_to(F32(event.client_y) + grip.offset, grip.press)
+          session.move_sea(viewport.meters_at(F32(event.client_y) + grip.offset), grip.press)
         }
       }
       on.pointerup={@grip = none}

@@ -3,8 +3,10 @@ import shading { vec2 }
 import widgets/dialog { Dialog }
 import widgets/shortcuts { Command }
 import ./hand
+import ./pointer
 import ./presses
 import ./session
+import ./viewport
 
 type Action =
   | raise_sea
@@ -66,13 +68,13 @@ pub fn key_down(event: KeyEvent) {
   match chosen {
     :raise_sea => session.move_sea(session.timeline.shown().sea.meters + 0.5, press)
     :lower_sea => session.move_sea(session.timeline.shown().sea.meters - 0.5, press)
-    :step(across, down) => hand.step(vec2(across, down))
-    :hide_pointer => hand.hide_pointer()
+    :step(across, down) => pointer.step(vec2(across, down))
+    :hide_pointer => pointer.hide()
     :act_at_pointer => hand.act_at_pointer(press, event.repeat)
     :scatter => session.scatter_everywhere(press)
     :pause => session.set_speed(if session.speed == :paused { :normal } else { :paused }, press)
-    :zoom_in => hand.zoom_by(1.5)
-    :zoom_out => hand.zoom_by(1 / 1.5)
+    :zoom_in => viewport.zoom_by(1.5, pointer.aim())
+    :zoom_out => viewport.zoom_by(1 / 1.5, pointer.aim())
     :help => show_help()
   }
 }

@@ -1,8 +1,8 @@
 // The names of the landforms, pinned to the picture.
 import shading { vec2 }
 import ../sim/landforms { Sighting }
-import ./hand
 import ./session
+import ./viewport
 
 var sightings: List<Sighting> = []
 
@@ -24,7 +24,7 @@ task resurvey {
 
 pub view Labels() {
   for i, sighting in @sightings key i {
-    pixel = hand.camera.to_window(vec2(F32(sighting.x), F32(sighting.y)))
+    pixel = viewport.camera.to_window(vec2(F32(sighting.x), F32(sighting.y)))
     <span class="landform" style.left="{F64(pixel.x)}px" style.top="{F64(pixel.y)}px">
       {sighting.landform.label}
     </span>

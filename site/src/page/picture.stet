@@ -5,7 +5,9 @@ import graphics
 import shading { vec2 }
 import ../draw/painter { Painter }
 import ./hand
+import ./pointer
 import ./session
+import ./viewport
 
 var screen: HTMLCanvasElement? = none
 var has_gpu: Bool? = none
@@ -37,11 +39,11 @@ task play {
     session.pass_time(seconds)
 
     graphics.resize_to_display(canvas, most_pixels: 3_000_000)
-    hand.resize(vec2(F32(canvas.client_width), F32(canvas.client_height)))
+    viewport.resize(vec2(F32(canvas.client_width), F32(canvas.client_height)))
     if jumps_drawn != session.jumps { painter.jump_to(session.timeline.shown()) }
     jumps_drawn = session.jumps
     painter.update(session.timeline.shown(), session.lens, F32(seconds))
-    painter.draw(canvas, session.timeline.shown(), session.lens, session.ages, hand.camera)
+    painter.draw(canvas, session.timeline.shown(), session.lens, session.ages, viewport.camera)
   }
 }
 
@@ -55,8 +57,8 @@ pub view Picture() {
     on.pointermove={hand.pointer_move(event)}
     on.pointerup={hand.pointer_up(event)}
     on.pointercancel={hand.pointer_cancel(event)}
-    on.pointerleave={hand.leave(event)}
-    on.wheel.prevent={hand.turn_wheel(event)}
+    on.pointerleave={pointer.leave(event)}
+    on.wheel.prevent={viewport.turn_wheel(event)}
   ></canvas>
   if @has_gpu == false { <p class="alert no-gpu">"This page needs WebGPU."</p> }
 }

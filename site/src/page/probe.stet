@@ -1,25 +1,27 @@
 // A card beside the pointer that says what's under it, and a mark where the keys have put it.
 import widgets/floating
 import ./hand
+import ./pointer
 import ./reading { Reading, reading_at }
 import ./session
+import ./viewport
 
-pub live card: Reading? = if hand.pointer is some(pixel)
-    and hand.camera.shows(pixel)
+pub live card: Reading? = if pointer.pixel is some(pixel)
+    and viewport.camera.shows(pixel)
     and hand.held is none {
-  reading_at(session.timeline.shown(), hand.camera.to_section(pixel))
+  reading_at(session.timeline.shown(), viewport.camera.to_section(pixel))
 } else {
   none
 }
 
 pub view Probe() {
-  pixel = hand.pointer else return
+  pixel = pointer.pixel else return
 
-  if not hand.camera.shows(pixel) { return }
+  if not viewport.camera.shows(pixel) { return }
 
   <i
     id="spot"
-    class.crosshair={hand.is_on_keys}
+    class.crosshair={pointer.is_on_keys}
     style.left="{F64(pixel.x)}px"
     style.top="{F64(pixel.y)}px"
   ></i>
