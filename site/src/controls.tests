@@ -154,3 +154,12 @@ test "the Age view's tip says that a colony has the color of the year it settled
   wait(1s)
   expect tab.has_text(role(:tooltip), "One color for each colony, by the year it settled")
 }
+
+test "the Lime slider takes just the width that Wild larvae leaves" {
+  set_time_limit(5m)
+  tab = open_reef()
+  sea = tab.bounding_box(css("[aria-label=Sea]"))
+  (slider, switch) = (tab.bounding_box("Lime supply"), tab.bounding_box(css(".lime + label")))
+  expect (slider.x - sea.x).abs() < 3.0 and slider.x + slider.width < switch.x
+  expect (switch.x + switch.width - sea.x - sea.width).abs() < 1.0 and switch.height < 30.0
+}

@@ -1,6 +1,6 @@
 .setting { display: flex; align-items: center; gap: 0.5rem; font-size: 0.82rem; }
 .setting > span { flex: none; width: 2.9rem; color: var(--faint); }
-.segmented, [type="range"] { flex: 1; min-width: 0; }
+.segmented, .lime { flex: 1; min-width: 0; }
 .segmented { display: flex; flex-wrap: nowrap; }
 button { flex: auto; gap: 0.3rem; padding-inline: 0.3rem; font-size: inherit; white-space: nowrap; }
 label { margin-left: 0.6rem; font-size: inherit; white-space: nowrap; }

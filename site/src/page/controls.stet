@@ -68,6 +68,7 @@ pub view Controls() {
     <span aria-hidden="true">"Lime"</span>
     // Its arrows mustn't reach the page, where they'd move the sea.
     <presses.Slider
+      class="lime"
       aria-label="Lime supply"
       data-tip="How fast the currents bring dissolved lime"
       aria-disabled={session.is_looking_back}
