@@ -16,9 +16,8 @@ body, main { min-height: 100dvh; margin: 0; background: #131a30; }
 
 .stage { position: relative; height: 100dvh; overflow: clip; user-select: none; }
 .stage canvas { display: block; width: 100%; height: 100%; touch-action: none; }
-.tool-scatter, .tool-plant { cursor: crosshair; }
+.tool-sow { cursor: crosshair; }
 .tool-move_sea { cursor: ns-resize; }
-.tool-refused { cursor: default; }
 .tool-pan { cursor: grab; }
 .help { width: 36rem; }
 .help h2 { outline: none; }

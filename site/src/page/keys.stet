@@ -2,10 +2,10 @@
 import shading { vec2 }
 import widgets/dialog { Dialog }
 import widgets/shortcuts { Command }
-import ./hand
 import ./pointer
 import ./presses
 import ./session
+import ./sowing
 import ./viewport
 
 type Action =
@@ -13,7 +13,7 @@ type Action =
   | lower_sea
   | step(across: F32, down: F32)
   | hide_pointer
-  | act_at_pointer
+  | sow
   | scatter
   | pause
   | zoom_in
@@ -28,11 +28,7 @@ const commands: List<Command<Action>> = [
   Command { id: :step(0, -1), label: "Move the pointer up", keys: "shift+up" },
   Command { id: :step(0, 1), label: "Move the pointer down", keys: "shift+down" },
   Command { id: :hide_pointer, label: "Hide the pointer and its card", keys: "escape" },
-  Command {
-    id: :act_at_pointer,
-    label: "Scatter larvae at the pointer, or plant below it",
-    keys: "s",
-  },
+  Command { id: :sow, label: "Scatter larvae at the pointer, or plant below it", keys: "s" },
   Command { id: :scatter, label: "Scatter larvae everywhere", keys: "l" },
   Command { id: :pause, label: "Pause or play", keys: "p" },
   Command { id: :zoom_in, label: "Zoom in", keys: "=" },
@@ -70,7 +66,8 @@ pub fn key_down(event: KeyEvent) {
     :lower_sea => session.move_sea(session.timeline.shown().sea.meters - 0.5, press)
     :step(across, down) => pointer.step(vec2(across, down))
     :hide_pointer => pointer.hide()
-    :act_at_pointer => hand.act_at_pointer(press, event.repeat)
+    :sow =>
+      sowing.sow(viewport.camera.to_section(pointer.aim()), press, may_plant: not event.repeat)
     :scatter => session.scatter_everywhere(press)
     :pause => session.set_speed(if session.speed == :paused { :normal } else { :paused }, press)
     :zoom_in => viewport.zoom_by(1.5, pointer.aim())

@@ -49,7 +49,7 @@ task play {
 
 pub view Picture() {
   <canvas
-    class="tool-{hand.tool.name}"
+    class={if hand.tool is some(tool) { "tool-{tool.name}" } else { "" }}
     role="img"
     aria-label="A cutaway of an island's flank and the reef that grows on it."
     on.mount={@screen = element}

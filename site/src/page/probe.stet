@@ -8,7 +8,7 @@ import ./viewport
 
 pub live card: Reading? = if pointer.pixel is some(pixel)
     and viewport.camera.shows(pixel)
-    and hand.held is none {
+    and hand.hold is none {
   reading_at(session.timeline.shown(), viewport.camera.to_section(pixel))
 } else {
   none
