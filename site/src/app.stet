@@ -5,13 +5,13 @@ import widgets/tooltips
 import ./page/controls { Controls, Ledger }
 import ./page/curve { Curve }
 import ./page/gauge { Gauge }
+import ./page/hints
 import ./page/keys { Help }
 import ./page/labels { Labels }
 import ./page/past { PastFrame }
 import ./page/picture { Picture }
 import ./page/presses
 import ./page/probe { Probe }
-import ./page/session
 import ./page/year_bar { YearBar }
 
 view Page() {
@@ -22,7 +22,7 @@ view Page() {
       <PastFrame/>
       <Gauge/>
       <Probe/>
-      if session.hint is some(hint) { <p class="hint">{hint}</p> }
+      if hints.hint is some(hint) { <p class="hint">{hint}</p> }
     </div>
     <div class="dock">
       <presses.Panel>

@@ -4,6 +4,7 @@ import ../rules/kinds { Kind }
 import ../sim/sea { Trend }
 import ./presses
 import ./session
+import ./sowing
 
 // A label shows its tip to a pointer, and its switch shows it to the keyboard's focus.
 const planting_tip = "A touch plants one colony straight below it, and scatters no larvae"
@@ -12,17 +13,17 @@ const spawning_tip = "Corals spawn, and larvae drift in from other reefs"
 pub view Controls() {
   <Choices label="Larvae">
     <Choice
-      is_chosen={session.larva_kind is none}
+      is_chosen={sowing.larva_kind is none}
       tip="Scatter all three kinds"
-      on.choose={session.set_larva_kind(none)}
+      on.choose={sowing.set_larva_kind(none)}
     >
       "Mixed"
     </Choice>
     for kind in Kind.all {
       <Choice
-        is_chosen={session.larva_kind == kind}
+        is_chosen={sowing.larva_kind == kind}
         tip={needs(kind)}
-        on.choose={session.set_larva_kind(kind)}
+        on.choose={sowing.set_larva_kind(kind)}
       >
         <i class="dot kind-{kind.name}"></i>{kind.label}
       </Choice>
@@ -34,8 +35,8 @@ pub view Controls() {
         type="checkbox"
         role="switch"
         data-tip={planting_tip}
-        checked={session.is_planting}
-        on.change={session.set_planting(checked)}
+        checked={sowing.is_planting}
+        on.change={sowing.set_planting(checked)}
       />
       "Plant"
     </label>

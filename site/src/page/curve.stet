@@ -4,6 +4,7 @@ import ../draw/lenses
 import ../sim/sea { Sea }
 import ../sim/stands { Span }
 import ./chart { across, down }
+import ./clock
 import ./gauge { signed }
 import ./keys
 import ./probe
@@ -14,7 +15,7 @@ live present = Size(session.timeline.present.reef.year)
 live shown = session.timeline.shown().reef.year
 
 // Charting reads every year, so while they pass, it waits until there are a thousandth more.
-live charted_year = if session.speed == :paused or session.is_looking_back {
+live charted_year = if clock.speed == :paused or session.is_looking_back {
   @present
 } else {
   @present - @present % (@present / 1000 + 1)
@@ -49,7 +50,7 @@ view Plot() {
 
   fn follow(event: PointerEvent) {
     if @is_held {
-      session.look_at(chart.year_at(event.x, event.width, @present))
+      clock.pause_at(chart.year_at(event.x, event.width, @present))
     }
   }
 

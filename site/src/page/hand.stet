@@ -48,7 +48,7 @@ table wait_to_land(tool: Tool?, was_planting: Bool, is_planting: Bool) -> Durati
 }
 
 live wait: Duration? = if @hold is some(hold) {
-  wait_to_land(hold.tool, hold.was_planting, session.is_planting)
+  wait_to_land(hold.tool, hold.was_planting, sowing.is_planting)
 } else {
   none
 }
@@ -74,7 +74,7 @@ fn land() {
 task keep_scattering {
   run while @hold is some(Hold { press, tool: :sow, was_planting: false })
     and @due is none
-    and not session.is_planting
+    and not sowing.is_planting
 
   loop {
     await sleep(40ms)
@@ -91,9 +91,9 @@ pub fn pointer_down(event: PointerEvent) {
   picked: Tool? = if is_plain { tool_for(press, pixel) } else { :pan }
 
   // A press on the sea's surface or the ground tries to plant too, if it's lifted without a drag.
-  will_sow = picked == :sow or (is_plain and session.is_planting)
+  will_sow = picked == :sow or (is_plain and sowing.is_planting)
   @due = if will_sow { viewport.camera.to_section(pixel) } else { none }
-  @hold = Hold { press, tool: picked, was_planting: session.is_planting }
+  @hold = Hold { press, tool: picked, was_planting: sowing.is_planting }
   if picked == :sow and not event.touch { land() }
 }
 

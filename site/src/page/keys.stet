@@ -2,6 +2,7 @@
 import shading { vec2 }
 import widgets/dialog { Dialog }
 import widgets/shortcuts { Command }
+import ./clock
 import ./pointer
 import ./presses
 import ./session
@@ -68,8 +69,8 @@ pub fn key_down(event: KeyEvent) {
     :hide_pointer => pointer.hide()
     :sow =>
       sowing.sow(viewport.camera.to_section(pointer.aim()), press, may_plant: not event.repeat)
-    :scatter => session.scatter_everywhere(press)
-    :pause => session.set_speed(if session.speed == :paused { :normal } else { :paused }, press)
+    :scatter => sowing.scatter_everywhere(press)
+    :pause => clock.set_speed(if clock.speed == :paused { :normal } else { :paused }, press)
     :zoom_in => viewport.zoom_by(1.5, pointer.aim())
     :zoom_out => viewport.zoom_by(1 / 1.5, pointer.aim())
     :help => show_help()
@@ -79,9 +80,9 @@ pub fn key_down(event: KeyEvent) {
 pub fn key_down_on_curve(event: KeyEvent) {
   chosen = @curve_listener.press(event, curve_commands) else return
   match chosen {
-    :years(years) => session.look_at(session.timeline.shown().reef.year + years)
-    :to_start => session.look_at(0)
-    :to_now => session.back_to_now()
+    :years(years) => clock.pause_at(session.timeline.shown().reef.year + years)
+    :to_start => clock.pause_at(0)
+    :to_now => clock.back_to_now()
   }
 }
 

@@ -1,5 +1,6 @@
 // The frame and the banner that say that the picture is of the past.
 import icons { Icon }
+import ./clock
 import ./presses
 import ./session
 
@@ -12,6 +13,6 @@ pub view PastFrame() {
     <span role="status">
       if presses.explain_past.running { "The past can't be changed." } else { "Looking back" }
     </span>
-    <button class="small" on.click={session.back_to_now()}>"Back to now"</button>
+    <button class="small" on.click={clock.back_to_now()}>"Back to now"</button>
   </div>
 }

@@ -4,6 +4,7 @@ import gpu
 import graphics
 import shading { vec2 }
 import ../draw/painter { Painter }
+import ./clock
 import ./hand
 import ./pointer
 import ./session
@@ -36,7 +37,7 @@ task play {
     now = await Window.next_frame()
     seconds = min((now - last_frame) / 1000.0, 0.25)
     last_frame = now
-    session.pass_time(seconds)
+    clock.pass_time(seconds)
 
     graphics.resize_to_display(canvas, most_pixels: 3_000_000)
     viewport.resize(vec2(F32(canvas.client_width), F32(canvas.client_height)))

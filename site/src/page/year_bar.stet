@@ -1,9 +1,11 @@
 // The title, the year and how fast the years pass.
 import icons { Icon }
 import ../sim/world { World }
+import ./clock { Speed }
 import ./keys
 import ./presses
-import ./session { Speed }
+import ./safeguards
+import ./session
 
 pub live heading = if session.is_looking_back {
   "Year {year_of(session.timeline.shown())} of {year_of(session.timeline.present)}"
@@ -25,8 +27,8 @@ pub view YearBar() {
           class="icon"
           aria-label={speed.label}
           data-tip={speed.label}
-          aria-pressed={session.speed == speed}
-          on.click={session.set_speed(speed, presses.on_panel())}
+          aria-pressed={clock.speed == speed}
+          on.click={clock.set_speed(speed, presses.on_panel())}
         >
           match speed {
             :paused => <Icon name={icons.pause}/>
@@ -40,7 +42,7 @@ pub view YearBar() {
       class="icon ghost"
       aria-label="Start over"
       data-tip="Start over"
-      on.click={session.start_over()}
+      on.click={safeguards.ask_to_start_over()}
     >
       <Icon name={icons.rotate_ccw}/>
     </button>
