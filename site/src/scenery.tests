@@ -6,7 +6,7 @@ with test_tabs
 fn is_white(c: TestColor) -> Bool { c.r > 200 and c.g > 200 and c.b > 200 }
 fn is_leaf(c: TestColor) -> Bool { c.g > c.b + 50 and c.g > c.r }
 
-test "plants stand on dry land, and go when it's flooded" {
+test "palms and shrubs stand on dry land, and go when it's flooded" {
   set_time_limit(20m)
   tab = open_reef()
   draw(tab)

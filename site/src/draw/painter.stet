@@ -8,8 +8,8 @@ import ../sim/sea
 import ../sim/world { World }
 import ./backdrop { Backdrop }
 import ./fish { Shoal }
+import ./greenery { Greenery }
 import ./lenses { AgeScale, Lens, TintMap }
-import ./plants { Plants }
 import ./scene { Scene }
 import ./skeletons { Skeletons }
 import ./specks
@@ -22,7 +22,7 @@ pub type Painter {
   tiles: Tiles,
   skeletons: Skeletons,
   tints: TintMap,
-  plants: Plants,
+  greenery: Greenery,
   shoal: Shoal,
   spray: Spray,
   time: F64 = 0.0,
@@ -34,7 +34,7 @@ pub fn Painter.new(world: World) -> Painter {
     tiles: Tiles(),
     skeletons: Skeletons(),
     tints: TintMap(),
-    plants: Plants(world),
+    greenery: Greenery(world),
     shoal: Shoal(),
     spray: Spray(),
   }
@@ -45,7 +45,7 @@ pub fn Painter.new(world: World) -> Painter {
 pub fn Painter.jump_to(edit self, world: World) {
   @skeletons.jump_to(world)
   @tints.forget()
-  @plants = Plants(world)
+  @greenery = Greenery(world)
   @shoal = Shoal()
 }
 
@@ -56,7 +56,7 @@ pub fn Painter.update(edit self, world: World, lens: Lens, seconds: F32) {
   @tiles.update(world.reef)
   @tints.update(world.reef, lens, seconds)
   @skeletons.update(world, seconds)
-  @plants.update(world, seconds)
+  @greenery.update(world, seconds)
   @shoal.update(world, seconds)
 }
 
@@ -82,7 +82,7 @@ pub fn Painter.draw(
     whale.draw(edit pass, scene, @backdrop)
     @shoal.draw(edit pass, scene, @backdrop)
     if lens.tints_water() { @tint_water(edit pass, scene) }
-    @plants.draw(edit pass, scene, @backdrop)
+    @greenery.draw(edit pass, scene, @backdrop)
     @skeletons.draw(edit pass, world, lens, ages, scene, @tiles)
     specks.draw(edit pass, scene, world.larvae.adrift)
     specks.draw_arrivals(edit pass, world.reef, world.corals.planted)

@@ -76,7 +76,7 @@ fn nearly_buried_plate() -> World {
   reef = Reef.new(x => if x == pocket.x { pocket.y } else { plate.y }, Sea().level())
   var world = World { ..World(1), bed: Seabed(reef), reef }
   world.reef.supply(corals.saturation)
-  world.plant(:plate, plate)
+  world.settle_at(:plate, plate)
   around = plate.neighbors() + tip.neighbors()
   for spot in around {
     if spot != tip and spot != pocket { _ = world.reef.lay_silt(spot) }
@@ -89,7 +89,7 @@ fn nearly_buried_plate() -> World {
   world
 }
 
-fn World.plant(edit self, kind: Kind, spot: Spot) {
+fn World.settle_at(edit self, kind: Kind, spot: Spot) {
   expect @corals.settle(edit @reef, kind, Spot { ..spot, y: spot.y - 1 }, spot, edit @rng)
 }
 
@@ -125,7 +125,7 @@ test "a colony lives by one walled-in cell at its corner, until the year that si
 
 test "a colony dies in the year that another builds in its last water" {
   var world = nearly_buried_plate()
-  world.plant(:domed, Spot { x: pocket.x - 1, y: plate.y })
+  world.settle_at(:domed, Spot { x: pocket.x - 1, y: plate.y })
   world.expect_plate_to_die_as_pocket_fills()
   expect world.reef.ground.at(pocket) == :skeleton(1, :domed, world.reef.year)
 }

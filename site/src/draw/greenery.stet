@@ -9,20 +9,21 @@ import ./scene { Scene }
 
 const spacing = 5
 
-// `growth` runs from 0 to 1, and `whim` is a number from 0 to 1 that makes each one different.
-data Plant { root: Vec2, is_palm: Bool, whim: F32, growth: F32 }
+// One palm or shrub. `growth` runs from 0 to 1, and `whim` is a number from 0 to 1 that makes each
+// one different.
+data Sprout { root: Vec2, is_palm: Bool, whim: F32, growth: F32 }
 
-pub type Plants { all: List<Plant> }
+pub type Greenery { all: List<Sprout> }
 
-pub fn Plants.new(world: World) -> Plants {
-  all = List.filled_by(section.width / spacing, k => Plant {
+pub fn Greenery.new(world: World) -> Greenery {
+  all = List.filled_by(section.width / spacing, k => Sprout {
     root: root_at(world, k * spacing),
     is_palm: k % 2 == 0 and random(k + 900) < 0.55,
     whim: random(k),
     growth: if is_dry_land(world, k * spacing) { 1 } else { 0 },
   })
 
-  Plants { all }
+  Greenery { all }
 }
 
 fn root_at(world: World, x: Column) -> Vec2 { vec2(F32(x), F32(world.bed.levels[x] - 1)) }
@@ -32,44 +33,46 @@ fn is_dry_land(world: World, x: Column) -> Bool {
   world.bed.levels[x] > world.reef.sea_level + 5 and not is_cliff
 }
 
-pub fn Plants.update(edit self, world: World, seconds: F32) {
-  for k, edit plant in @all {
-    rate: F32 = if is_dry_land(world, k * spacing) { 0.1 + plant.whim * 0.15 } else { -3 }
-    plant.growth = saturate(plant.growth + rate * seconds)
-    plant.root = root_at(world, k * spacing)
+pub fn Greenery.update(edit self, world: World, seconds: F32) {
+  for k, edit sprout in @all {
+    rate: F32 = if is_dry_land(world, k * spacing) { 0.1 + sprout.whim * 0.15 } else { -3 }
+    sprout.growth = saturate(sprout.growth + rate * seconds)
+    sprout.root = root_at(world, k * spacing)
   }
 }
 
-pub fn Plants.draw(self, edit pass: RenderPass, scene: Scene, backdrop: Backdrop) {
+pub fn Greenery.draw(self, edit pass: RenderPass, scene: Scene, backdrop: Backdrop) {
   pass.draw_quads(
-    gpu.Buffer.of(@all.filter(plant => plant.growth > 0.02).sorted_by(plant => not plant.is_palm)),
+    gpu.Buffer.of(
+      @all.filter(sprout => sprout.growth > 0.02).sorted_by(sprout => not sprout.is_palm)
+    ),
     :alpha,
-    plant => plant.quad(),
-    (pixel, plant) => {
+    sprout => sprout.quad(),
+    (pixel, sprout) => {
       at = pixel.position_2d()
-      place = (at - plant.root) / plant.size()
-      (color, outside) = if plant.is_palm {
-        plant.palm(place, scene.time)
+      place = (at - sprout.root) / sprout.size()
+      (color, outside) = if sprout.is_palm {
+        sprout.palm(place, scene.time)
       } else {
-        plant.shrub(place)
+        sprout.shrub(place)
       }
 
-      color.with_alpha(scene.coverage(max(outside * plant.size(), backdrop.under_bed(at) - 0.6)))
+      color.with_alpha(scene.coverage(max(outside * sprout.size(), backdrop.under_bed(at) - 0.6)))
     },
   )
 }
 
-// Each plant is shaped in units of its own size, from its root.
-fn Plant.size(self) -> F32 {
+// Each sprout is shaped in units of its own size, from its root.
+fn Sprout.size(self) -> F32 {
   @growth.sqrt() * (if @is_palm { 17 + @whim * 11 } else { 4.5 + @whim * 5 })
 }
 
-fn Plant.quad(self) -> Quad {
+fn Sprout.quad(self) -> Quad {
   Quad.rectangle(@root + vec2(0, 0.3) * @size(), vec2(2.4, 2.6) * @size(), 0)
 }
 
-// These two return a color, and the distance outside the plant.
-fn Plant.shrub(self, place: Vec2) -> (Rgb, F32) {
+// These two return a color, and the distance outside the sprout.
+fn Sprout.shrub(self, place: Vec2) -> (Rgb, F32) {
   leaves = noise(place * 7 + @whim * 50)
   green = rgb(0.1, 0.36, 0.04).mix(rgb(0.3, 0.48, 0.05), shading.fract(@whim * 17))
   color =
@@ -77,7 +80,7 @@ fn Plant.shrub(self, place: Vec2) -> (Rgb, F32) {
   (color, place.length() - 0.78 - leaves * 0.3)
 }
 
-fn Plant.palm(self, place: Vec2, time: F32) -> (Rgb, F32) {
+fn Sprout.palm(self, place: Vec2, time: F32) -> (Rgb, F32) {
   sway = sin(time * 0.9 + @whim * 30) * 0.025
   lean = shading.fract(@whim * 13) * 0.45 - 0.08 + sway
   trunk = max(abs(place.x - lean * place.y * place.y) - mix(0.034, 0.018, place.y), place.y - 1)
