@@ -44,7 +44,8 @@ pub spec fn Corals.lie_on(self, ground: Ground) -> Bool {
     and every coral in @living { coral.shape.lies_on(ground) }
 }
 
-// Whether the crown of each living colony is under a sea at this level.
+// Whether the crown of each living colony is under a sea at this level. The claims that name this
+// or `strands_none_since` are steps of the argument above `World.pass_year`.
 pub spec fn Corals.are_under(self, level: Int) -> Bool {
   every coral in @living { coral.shape.crown.y < level }
 }

@@ -35,7 +35,10 @@ pub fn Larvae.pass_year(
 ) {
   proved require corals.lie_on(reef.ground)
   claim reef.is_built_on(old reef) and corals.lie_on(reef.ground)
-  claim corals.keeps_segments_of(old corals) and reef.strands_none_since(old reef)
+  claim corals.keeps_segments_of(old corals)
+
+  // Settling leaves no colony dry, and no crown above the sea, as `World.pass_year` needs.
+  claim reef.strands_none_since(old reef)
   claim if (old corals).are_under(reef.sea_level) { corals.are_under(reef.sea_level) }
 
   // Each new colony uses up a larva.

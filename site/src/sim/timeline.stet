@@ -6,7 +6,7 @@ import ./planting { Seedling }
 import ./world { Ocean, World }
 
 pub type Timeline { pub readonly present: World, pub readonly ocean: Ocean, past: World? = none }
-  // The present can be run on, which isn't claimed of the past.
+  // `World.pass_year` needs this of the present, and says why. The past is never run on.
   claim @present.had_no_dry_crown()
   // The past that shows is this world's own.
   claim if @past is some(world) { @present.remembers(world) }

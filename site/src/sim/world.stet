@@ -15,6 +15,16 @@ import ./shapes
 import ./silt { Seabed }
 import ./stands { Stands }
 
+// A colony is grown enough to spawn once it has spread by this many cells, which is a meter.
+const spawning_size = 4
+
+// Its chance of letting go a larva in any year, which comes to about one in 60 years.
+const spawning_chance = 0.016
+
+// Strays arrive less than this many cells down. Larvae sink, and none settles below 20 m, or 80
+// cells, so there's no use in starting one much deeper.
+const stray_depth = 85
+
 // What comes in from outside the section. Without `spawning`, the only larvae are those that
 // someone scatters.
 pub data Ocean { trend: Trend = :steady, lime_per_year: Size = 30, spawning: Bool = true }
@@ -48,7 +58,7 @@ pub type World {
   claim every method except [pass_year] {
     identical(@stands, old @stands) and identical(@reef.ground, old @reef.ground)
   }
-  // No colony is called left dry unless the sea fell in the year that it died.
+  // No colony is called left dry unless the sea fell in the year that it died. See `pass_year`.
   claim every colony in @reef.colonies {
     if colony.fate == :stranded {
       colony.died is some(year) and year > 0 and @seas[year].level() < @seas[year - 1].level()
@@ -176,6 +186,15 @@ pub spec fn World.had_no_dry_crown(self) -> Bool { @corals.are_under(@seas[@reef
 pub spec fn World.colonies_and_larvae(self) -> Int { @reef.colonies.size + @larvae.adrift.size }
 
 // A seedling is planted before anything else is built, and no wild larvae come in its year.
+//
+// This is why a colony is left dry only in a year when the sea falls, as World claims:
+// 1. Last year ended with every living crown under its sea, which is `had_no_dry_crown`. A drag
+//    doesn't change that record, so Timeline can keep it true from one year to the next.
+// 2. So unless the sea has fallen, the crowns `are_under` this year's sea too. Larvae and seedlings
+//    keep them so, since they settle only in water.
+// 3. Just two steps can leave a colony dry. `Corals.pass_year` needs a crown above the sea, and
+//    `end_buried` has to be told of a fall. Otherwise every step `strands_none_since` it began.
+// 4. `Corals.pass_year` ends each colony whose crown is dry, which gives next year its step 1.
 pub fn World.pass_year(edit self, ocean: Ocean, seedling: Seedling? = none) {
   proved require @had_no_dry_crown()
   proved require if seedling is some(chosen) {
@@ -197,17 +216,18 @@ pub fn World.pass_year(edit self, ocean: Ocean, seedling: Seedling? = none) {
   // No year ends with a living colony that touches no water.
   claim every id, colony in @reef.colonies { colony.fate is not none or @reef.touches_water(id) }
 
+  // The sea moves, and lime comes in. The sea may have been dragged since last year, so whether it
+  // has fallen goes by the record.
   lime = @lime_due(ocean)
   @reef.pass_year()
   @sea.pass_year(ocean.trend)
   @reef.move_sea(@sea.level())
-
-  // The sea may have been dragged since last year, so this goes by the record.
   has_sea_fallen = @sea.level() < @seas[@reef.year - 1].level()
   @seas.push(@sea)
   @stands.pass_year(@sea.height())
   @reef.supply(lime)
-  prove has_sea_fallen or @corals.are_under(@reef.sea_level)
+
+  // New colonies settle.
   if seedling is some(chosen) {
     @corals.plant(edit @reef, chosen, edit @rng)
   } else if ocean.spawning {
@@ -215,16 +235,21 @@ pub fn World.pass_year(edit self, ocean: Ocean, seedling: Seedling? = none) {
   }
 
   @larvae.pass_year(edit @reef, edit @corals, @bed, edit @rng)
-  prove has_sea_fallen or @corals.are_under(@reef.sea_level)
-  prove @reef.strands_none_since(old @reef)
+
+  // Living colonies grow or die, and then silt gathers.
   @corals.pass_year(edit @reef, edit @rng)
   spec before_silt = @reef
   @bed.pass_year(edit @reef, @corals.is_stalling())
   proof corals.building_keeps_them_there(@corals, before_silt, @reef)
 
-  // This comes after all the building, since silt or coral may have taken a colony's last water.
+  // Burial comes after all the building, since silt or coral may have taken a colony's last water.
   @corals.end_buried(edit @reef, has_sea_fallen)
+
+  // This is where the argument above ends, and the deaths of earlier years stand as they were.
+  prove has_sea_fallen or @reef.strands_none_since(old @reef)
   proof reef.past_deaths_stand(@reef, old @reef)
+
+  // Last, the reef is judged for room.
   proof ground.fronts_only_advance(old @reef.ground, @reef.ground, @reef.sea_level, @reef.year)
   @judge_room()
 }
@@ -232,7 +257,7 @@ pub fn World.pass_year(edit self, ocean: Ocean, seedling: Seedling? = none) {
 // Grown colonies release larvae of their own kind, and a few strays arrive from other reefs.
 fn World.spawn(edit self) {
   for coral in @corals.living {
-    if coral.shape.size < 4 or not @rng.chance(0.016) { continue }
+    if coral.shape.size < spawning_size or not @rng.chance(spawning_chance) { continue }
     @larvae.release(
       coral.shape.kind,
       shapes.center_of(coral.shape.crown) + vec2(0, 1),
@@ -242,7 +267,7 @@ fn World.spawn(edit self) {
   }
 
   at = @place_for_stray()
-  if F32(@reef.sea_level - 85) < at.y < F32(@reef.sea_level) {
+  if F32(@reef.sea_level - stray_depth) < at.y < F32(@reef.sea_level) {
     @larvae.release(any_kind(edit @rng), at, 0.2, edit @rng)
   }
 }
