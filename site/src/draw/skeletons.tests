@@ -1,10 +1,11 @@
+import ../sim/helpers { run_for }
 import ../sim/world { Ocean }
 
 // A reef that lies bare, then grows, and then gets no more larvae, each for so many years.
 fn reef_after(bare: Int, growing: Int, idle: Int) -> World {
   var world = World(1)
   for (years, spawning) in [(bare, false), (growing, true), (idle, false)] {
-    for _ in 0..years { world.pass_year(Ocean { spawning }) }
+    run_for(edit world, years, ocean: Ocean { spawning })
   }
 
   world

@@ -1,3 +1,4 @@
+import ../sim/helpers { run_for }
 import ../sim/shapes
 import ../sim/world { Ocean }
 
@@ -52,10 +53,10 @@ test "after a fall, coral tells the depth that it was built at, and the year tha
   set_time_limit(3m)
   var world = World(1)
   world.move_sea(20.0)
-  for _ in 0..1000 { world.pass_year(Ocean {}) }
+  run_for(edit world, 1000)
   origins = world.corals.living.filter_map(coral => shapes.spot_under(coral.shape.origin))
   world.move_sea(-15.0)
-  for _ in 0..10 { world.pass_year(Ocean {}) }
+  run_for(edit world, 10)
 
   // Row 206 lies between +16.5 and +16.75 m.
   row = world.reef.history.filter(spot => spot.y == 206 and world.reef.ground.at(spot).lime() > 0)

@@ -1,18 +1,13 @@
 import random
+import ../sim/helpers { grown, ice_ages }
 import ../sim/sea { Trend }
 import ../sim/world { Ocean }
-
-fn grown(seed: Int) -> World {
-  var world = World(seed)
-  for _ in 0..1450 { world.pass_year(Ocean { trend: :ice_ages }) }
-  world
-}
 
 fn distance(spot: Spot, at: Vec2) -> F32 { (center_of(spot) - at).length() }
 
 test "a coral reads as its nearest cell, and bare silt and water as the cell that's there" {
   set_time_limit(5m)
-  world = grown(each(1..=3))
+  world = grown(each(1..=3), 1450, ocean: ice_ages)
   ground = world.reef.ground
   skeleton = world.reef.history.filter(spot => ground.at(spot) is :skeleton(_, _, _))
   var rng = random.new(1)
@@ -35,7 +30,7 @@ test "a coral reads as its nearest cell, and bare silt and water as the cell tha
 
 test "a plate's underside is coral, though it hangs two cells below what the plate built" {
   set_time_limit(5m)
-  world = grown(1)
+  world = grown(1, 1450, ocean: ice_ages)
   stalks = world.corals.segments.filter(
     segment => world.reef.colonies[segment.colony].kind == :plate and segment.reach < 0.3
   )

@@ -3,6 +3,7 @@ import random
 import ../page/reading { reading_at }
 import ../rules/reef { Reef }
 import ../rules/section { Spot }
+import ./helpers { grown, ice_ages, run_for }
 import ./sea { Trend }
 import ./shapes
 import ./world { Ocean, World }
@@ -17,8 +18,7 @@ fn is_buried(reef: Reef, cells: [Spot]) -> Bool {
 
 test "no buried colony is alive in year 4,080 of seed 1" {
   set_time_limit(3m)
-  var world = World(1)
-  for _ in 0..4080 { world.pass_year(Ocean { trend: :ice_ages }) }
+  world = grown(1, 4080, ocean: ice_ages)
   buried = List
     .filled_by(world.reef.colonies.size, id => id)
     .filter(id => is_buried(world.reef, cells_of(world.reef, id)))
@@ -63,7 +63,7 @@ test "every colony that a sudden fall leaves above the sea was left dry" {
   set_time_limit(3m)
   var world = World(each(1..=3))
   world.move_sea(20.0)
-  for _ in 0..1000 { world.pass_year(Ocean {}) }
+  run_for(edit world, 1000)
   were_alive = world.corals.living.map(coral => coral.shape.id)
   world.move_sea(-15.0)
   world.pass_year(Ocean {})
@@ -73,12 +73,6 @@ test "every colony that a sudden fall leaves above the sea was left dry" {
     expect cells_of(world.reef, id).all(cell => cell.y >= world.reef.sea_level)
     expect colony.fate == :stranded
   }
-}
-
-fn grown(seed: Int, trend: Trend, years: Int) -> World {
-  var world = World(seed)
-  for _ in 0..years { world.pass_year(Ocean { trend }) }
-  world
 }
 
 // How many colonies have died, and how many of those were left dry and smothered.
@@ -94,13 +88,14 @@ fn ledger(reef: Reef) -> [Int; 3] { [reef.supplied, reef.dissolved, reef.lime_in
 
 test "a held or a rising sea leaves no colony dry" {
   set_time_limit(5m)
-  [dead, dry, _] = toll(grown(each(1..=10), each(Trend.steady, Trend.rising), 5000).reef)
+  ocean = Ocean { trend: each(Trend.steady, Trend.rising) }
+  [dead, dry, _] = toll(grown(each(1..=10), 5000, ocean: ocean).reef)
   expect dead > 100 and dry == 0
 }
 
 test "under a held sea, a colony that's walled in but touches air was smothered" {
   set_time_limit(3m)
-  world = grown(1, :steady, 5000)
+  world = grown(1, 5000)
   expect toll(world.reef) == [218, 0, 31] and ledger(world.reef) == [17_558, 3000, 14_558]
   colony = world.reef.colonies.first_where(colony => colony.died == 987 and colony.fate != :crowded)
     else panic("two died in that year, of which one was shaded out")
@@ -111,13 +106,13 @@ test "under a held sea, a colony that's walled in but touches air was smothered"
 
 test "an ice age leaves colonies dry only as the sea falls" {
   set_time_limit(3m)
-  reef = grown(1, :ice_ages, 10_200).reef
+  reef = grown(1, 10_200, ocean: ice_ages).reef
   expect toll(reef) == [705, 57, 56] and ledger(reef) == [62_336, 2998, 59_338]
 }
 
 test "by year 50,000, the ice ages have killed every colony of seed 2" {
   set_time_limit(5m)
-  reef = grown(2, :ice_ages, 50_000).reef
+  reef = grown(2, 50_000, ocean: ice_ages).reef
   expect ledger(reef) == [115_794, 3000, 112_794] and reef.history.size == 108_510
   expect reef.colonies.size == 1604 and toll(reef) == [1604, 231, 103]
 }
@@ -125,7 +120,7 @@ test "by year 50,000, the ice ages have killed every colony of seed 2" {
 test "however the sea is dragged, losing its water leaves a colony dry just as the sea falls" {
   set_time_limit(5m)
   seed = each(1..=6)
-  var world = grown(seed, :steady, 1000), rng = random.new(seed), level = world.reef.sea_level
+  var world = grown(seed, 1000), rng = random.new(seed), level = world.reef.sea_level
   for year in 1001..=4000 {
     // Some drags stay within a row, and some are taken back before the year begins.
     meters = world.sea.meters

@@ -1,14 +1,8 @@
 // What becomes of a reef when the sea is held, with wild larvae and the usual lime.
 import ../rules/section { cells_per_meter }
+import ./helpers { grown, ice_ages, quiet, run_for }
 import ./sea { Trend }
 import ./world { Ocean, World }
-
-fn held_at(meters: F64, ice_age_years: Int, seed: Int) -> World {
-  var world = World(seed)
-  for _ in 0..ice_age_years { world.pass_year(Ocean { trend: :ice_ages }) }
-  world.move_sea(meters)
-  world
-}
 
 // The reef's most seaward point in the top 5 m of water, in cells.
 fn front(world: World) -> Int {
@@ -47,20 +41,23 @@ fn expect_to_stay_full(edit world: World) {
 
 test "an old reef under a high sea lives, and keeps building seaward" {
   set_time_limit(20m)
-  var world = held_at(each(30.0, 20.0, 40.0, 45.0), each(10_200, 6000), each(1..=10))
+  var world = grown(each(1..=10), each(10_200, 6000), ocean: ice_ages)
+  world.move_sea(each(30.0, 20.0, 40.0, 45.0))
   expect_to_thrive(edit world, 12_000)
 }
 
 test "a new reef under a high sea lives until it reaches the edge" {
   set_time_limit(10m)
-  var world = held_at(20.0, 0, each(1..=10))
+  var world = World(each(1..=10))
+  world.move_sea(20.0)
   expect_to_thrive(edit world, 50_000)
   expect_to_stay_full(edit world)
 }
 
 test "a reef above a tall cliff stands on its own bank, with no long shelf" {
   set_time_limit(10m)
-  var world = held_at(45.0, 0, each(1..=10))
+  var world = World(each(1..=10))
+  world.move_sea(45.0)
   for _ in 0..20_000 {
     world.pass_year(Ocean {})
     bank = world.bed.level(front(world) - 8 * cells_per_meter)
@@ -70,9 +67,10 @@ test "a reef above a tall cliff stands on its own bank, with no long shelf" {
 
 test "without larvae, a high sea has no coral and is never full" {
   set_time_limit(3m)
-  var world = held_at(30.0, 0, each(1..=10))
+  var world = World(each(1..=10))
+  world.move_sea(30.0)
   for _ in 0..5000 {
-    world.pass_year(Ocean { spawning: false })
+    world.pass_year(quiet)
     expect not world.is_full()
   }
 
@@ -103,7 +101,7 @@ test "whatever its past, a reef under a held sea lives until it reaches the edge
   var world = World(seed)
   for era in past {
     apply(edit world, era.move)
-    for _ in 0..100 * era.centuries { world.pass_year(Ocean { trend: era.trend }) }
+    run_for(edit world, 100 * era.centuries, ocean: Ocean { trend: era.trend })
   }
 
   apply(edit world, last_move)
@@ -113,7 +111,8 @@ test "whatever its past, a reef under a held sea lives until it reaches the edge
 
 // Holds the sea until the reef is full and its last colony has died.
 fn dead_at_edge(meters: F64, seed: Int) -> World {
-  var world = held_at(meters, 0, seed)
+  var world = World(seed)
+  world.move_sea(meters)
   while not world.is_full() or not world.corals.living.is_empty() { world.pass_year(Ocean {}) }
   world
 }
@@ -139,7 +138,8 @@ test "at any level, a dead reef is either full or comes back, after any small mo
 
 test "a full reef stays full until the sea is raised" {
   set_time_limit(10m)
-  var world = held_at(each(10.0, 30.0), 6000, each(1..=10))
+  var world = grown(each(1..=10), 6000, ocean: ice_ages)
+  world.move_sea(each(10.0, 30.0))
   expect_to_thrive(edit world, 50_000)
   expect_to_stay_full(edit world)
 

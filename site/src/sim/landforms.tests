@@ -1,8 +1,9 @@
+import ./helpers { grown, ice_ages, run_for }
 import ./sea { Trend }
 import ./world { Ocean, World }
 
 fn landforms_in(edit world: World, year: Int) -> List<Landform> {
-  while world.reef.year < year { world.pass_year(Ocean { trend: :ice_ages }) }
+  run_for(edit world, year - world.reef.year, ocean: ice_ages)
   survey(world.reef, world.stands).map(sighting => sighting.landform)
 }
 
@@ -81,7 +82,7 @@ test "a sea that never moves leaves no lagoon, drowned reef or terrace" {
   var world = World(each(1..=3))
   world.move_sea(each(-15.0, 0.0, 30.0))
   for _ in 0..40 {
-    run(edit world, 100, :steady)
+    run_for(edit world, 100)
     expect survey(world.reef, world.stands) == []
   }
 }
@@ -90,7 +91,7 @@ test "plates that die in the gloom under a still sea aren't a drowned reef" {
   var world = World(11)
   world.move_sea(-10.0)
   for _ in 0..20 {
-    for _ in 0..100 { world.pass_year(Ocean { lime_per_year: 3 }) }
+    run_for(edit world, 100, ocean: Ocean { lime_per_year: 3 })
     expect survey(world.reef, world.stands) == []
   }
 }
@@ -109,10 +110,6 @@ test "the ice ages make a lagoon, then a drowned reef, and then terraces" {
   expect landforms_in(edit world, 9500).count(landform => landform == :terrace) >= 2
 }
 
-fn run(edit world: World, years: Int, trend: Trend) {
-  for _ in 0..years { world.pass_year(Ocean { trend }) }
-}
-
 fn terraces(world: World) -> List<Sighting> {
   survey(world.reef, world.stands).filter(sighting => sighting.landform == :terrace)
 }
@@ -123,15 +120,13 @@ fn terraces_near(world: World, meters: F64) -> Int {
 
 test "a sea that falls without a pause leaves no terrace" {
   set_time_limit(3m)
-  var world = World(each(1..=3))
-  run(edit world, 2400, :falling)
+  world = grown(each(1..=3), 2400, ocean: Ocean { trend: :falling })
   expect terraces(world) == []
 }
 
 test "an ice age leaves terraces where the sea paused, and none on the old lagoon's floor" {
   set_time_limit(5m)
-  var world = World(each(1..=10))
-  run(edit world, 10_200, :ice_ages)
+  world = grown(each(1..=10), 10_200, ocean: ice_ages)
   lower = [24.0, 18.0, 12.0].map(meters => terraces_near(world, meters))
   expect terraces_near(world, 44.0) == 1 and terraces_near(world, 35.0) == 1
   expect lower.all(count => count <= 1)
@@ -144,7 +139,7 @@ test "three long holds leave a terrace each, and three short ones leave none" {
   var world = World(each(1..=3))
   for meters in [40.0, 30.0, 20.0] {
     world.move_sea(meters)
-    run(edit world, years, :steady)
+    run_for(edit world, years)
   }
 
   world.move_sea(10.0)
@@ -156,7 +151,7 @@ test "a short hold's terrace is labeled, though its top is uneven" {
   var world = World(6)
   for meters in [40.0, 30.0, 20.0] {
     world.move_sea(meters)
-    run(edit world, 350, :steady)
+    run_for(edit world, 350)
   }
 
   world.move_sea(10.0)

@@ -3,6 +3,7 @@
 import random
 import shading { vec2 }
 import ../page/reading { reading_at }
+import ./helpers { grown, ice_ages, run_for }
 import ./landforms { Landform, survey }
 import ./sea { Trend }
 import ./shapes
@@ -73,7 +74,7 @@ test "a year whose sea was on the very edge of a row keeps its rows of water" {
 test "year 0 is the bare flank at 0 m, though the sea was dragged in it" {
   var world = World(1)
   world.move_sea(20.0)
-  for _ in 0..100 { world.pass_year(Ocean {}) }
+  run_for(edit world, 100)
   expect_as_it_was(world, World(1))
 }
 
@@ -90,8 +91,7 @@ fn summary(world: World) -> (Text, [Int; 3], Int, List<Landform>) {
 
 test "after one ice age, seed 1's lagoon and drowned reef can still be seen" {
   set_time_limit(3m)
-  var world = World(1)
-  for _ in 0..10_200 { world.pass_year(Ocean { trend: :ice_ages }) }
+  world = grown(1, 10_200, ocean: ice_ages)
   expect summary(world.as_of(0)) == ("0.0", [0, 0, 0], 0, [])
   expect summary(world.as_of(2450)) == ("9.5", [20_877, 3000, 17_877], 42, [:lagoon])
   expect summary(world.as_of(4200)) == ("18.0", [40_213, 2901, 37_312], 62, [:lagoon])
@@ -108,10 +108,10 @@ test "a colony that a fall left dry is alive in the year before, under that year
   set_time_limit(3m)
   var world = World(1)
   world.move_sea(20.0)
-  for _ in 0..1000 { world.pass_year(Ocean {}) }
+  run_for(edit world, 1000)
   at = world.corals.living[0].shape.origin
   world.move_sea(-15.0)
-  for _ in 0..10 { world.pass_year(Ocean {}) }
+  run_for(edit world, 10)
   for (year, meters, fate) in [
     (1000, 20.0, "Still alive"),
     (1001, -15.0, "Left dry by a falling sea, in year 1,001"),

@@ -3,6 +3,7 @@ import random
 import shading { vec2 }
 import ../page/reading { reading_at }
 import ../rules/reef { Colony }
+import ./helpers { ice_ages, is_same, quiet }
 import ./sea { Trend }
 import ./timeline { Timeline }
 import ./world { Ocean }
@@ -13,7 +14,7 @@ const air = 365
 
 // Year 100, under a held sea with no wild larvae.
 fn bare_flank(seed: Int = 1) -> Timeline {
-  var timeline = Timeline(seed, Ocean { spawning: false })
+  var timeline = Timeline(seed, quiet)
   timeline.pass_years(100)
   timeline
 }
@@ -123,11 +124,6 @@ fn refusal_of(edit timeline: Timeline, kind: Kind, x: Int, y: Int) -> Refusal? {
   none
 }
 
-fn expect_same(a: Timeline, b: Timeline) {
-  expect a.present.reef == b.present.reef and a.present.sea == b.present.sea
-  expect a.present.corals == b.present.corals and a.present.larvae == b.present.larvae
-}
-
 test "each refusal has its reason, and changes nothing" {
   var timeline = bare_flank()
   for (kind, x, y, reason) in [
@@ -145,7 +141,7 @@ test "each refusal has its reason, and changes nothing" {
     expect (x, refusal_of(edit timeline, kind, x, y)) == (x, some(reason))
   }
 
-  expect_same(timeline, bare_flank())
+  expect is_same(timeline.present, bare_flank().present)
 }
 
 test "planting needs lime for one cell, counting what its own year brings" {
@@ -167,12 +163,12 @@ test "nothing is planted in the past" {
   var timeline = bare_flank()
   timeline.look_at(50)
   timeline.plant(:branching, 300, air)
-  expect_same(timeline, bare_flank())
+  expect is_same(timeline.present, bare_flank().present)
 }
 
 test "refusals along the way leave seed 1's ice age as it always was" {
   set_time_limit(3m)
-  var timeline = Timeline(1, Ocean { trend: :ice_ages })
+  var timeline = Timeline(1, ice_ages)
   for _ in 0..102 {
     for (x, y) in [(700, air), (300, 50), (5, air), (630, air)] {
       expect refusal_of(edit timeline, :domed, x, y) is not none

@@ -4,6 +4,7 @@ import shading { vec2 }
 import ../rules/kinds { Kind }
 import ../rules/reef { Reef }
 import ../rules/section { Spot }
+import ./helpers { grown }
 import ./sea { Trend }
 import ./shapes { spot_under }
 import ./world { Ocean, World }
@@ -73,8 +74,7 @@ fn is_part_of(reef: Reef, spot: Spot, id: Size) -> Bool {
 
 test "however it's played, the world keeps its rules" (seed: u8, game: Game) {
   set_time_limit(20m)
-  var world = World(seed)
-  for _ in 0..200 { world.pass_year(Ocean {}) }
+  var world = grown(seed, 200)
   start = world.reef
   for turn in game {
     if turn.meters is some(meters) { world.move_sea(F64(meters) / 2.0) }

@@ -1,18 +1,12 @@
 import shading { vec2 }
-
-const ice_ages = Ocean { trend: :ice_ages }
+import ./helpers { grown, ice_ages, is_same, run_for }
 
 fn Timeline.year_and_sea(self) -> (Int, F64) { (@shown().reef.year, @shown().sea.meters) }
 
-fn is_same(a: World, b: World) -> Bool {
-  a.reef == b.reef and a.sea == b.sea and a.corals == b.corals and a.larvae == b.larvae
-}
-
 test "whatever is tried in the past, the present and its future are as if nobody had looked" {
   set_time_limit(3m)
-  var looked = Timeline(1, ice_ages), unseen = World(1)
+  var looked = Timeline(1, ice_ages), unseen = grown(1, 3000, ocean: ice_ages)
   looked.pass_years(3000)
-  for _ in 0..3000 { unseen.pass_year(ice_ages) }
   expect not unseen.larvae.adrift.is_empty()
 
   looked.look_at(1000)
@@ -24,7 +18,7 @@ test "whatever is tried in the past, the present and its future are as if nobody
   expect is_same(looked.present, unseen) and looked.ocean == ice_ages
 
   looked.pass_years(7200)
-  for _ in 0..7200 { unseen.pass_year(ice_ages) }
+  run_for(edit unseen, 7200, ocean: ice_ages)
   expect is_same(looked.present, unseen) and unseen.reef.supplied == 62_336
 }
 

@@ -1,12 +1,7 @@
 import ../page/reading { reading_at }
 import ../rules/reef { Fate }
 import ../rules/section { Spot }
-
-const quiet = Ocean { spawning: false }
-
-fn World.run_for(edit self, years: Int, ocean: Ocean = Ocean {}) {
-  for _ in 0..years { @pass_year(ocean) }
-}
+import ./helpers { grown, ice_ages, quiet, run_for }
 
 fn deepest(world: World, kind: Kind) -> Int {
   colonies = world.reef.colonies.filter(colony => colony.kind == kind)
@@ -14,16 +9,14 @@ fn deepest(world: World, kind: Kind) -> Int {
 }
 
 test "without larvae, the flank stays bare" {
-  var world = World(1)
-  world.run_for(300, ocean: quiet)
+  world = grown(1, 300, ocean: quiet)
   expect world.reef.colonies.is_empty() and world.reef.dissolved == corals.saturation
 }
 
 test "scattered larvae sort themselves by depth" {
-  var world = World(1)
-  world.run_for(100, ocean: quiet)
+  var world = grown(1, 100, ocean: quiet)
   for x in 200..500 by 10 { world.scatter(vec2(F32(x), 170), none, 12) }
-  world.run_for(300, ocean: quiet)
+  run_for(edit world, 300, ocean: quiet)
   expect deepest(world, :branching) < deepest(world, :domed) < deepest(world, :plate)
   expect world.larvae.adrift.is_empty()
 }
@@ -38,31 +31,28 @@ test "larvae that find no place they can tolerate leave nothing behind" {
   )
   var world = World(1)
   world.scatter(at, kind, 50)
-  world.run_for(300, ocean: quiet)
+  run_for(edit world, 300, ocean: quiet)
   expect world.reef.colonies.is_empty() and world.larvae.adrift.is_empty()
 }
 
 test "with no lime, nothing settles" {
-  var world = World(1)
-  world.run_for(300, ocean: Ocean { lime_per_year: 0 })
+  world = grown(1, 300, ocean: Ocean { lime_per_year: 0 })
   expect world.reef.colonies.is_empty() and not world.larvae.adrift.is_empty()
 }
 
 test "corals build on their ancestors" {
-  var world = World(1)
-  world.run_for(1500)
+  world = grown(1, 1500)
   expect world.reef.colonies.count(colony => colony.origin.y > island.bedrock(colony.origin.x) + 10)
     > 20
 }
 
 test "a sudden rise drowns the reef, and a sudden fall strands its top" {
   (meters, fate) = each((40.0, Fate.darkened), (-15.0, Fate.stranded))
-  var world = World(1)
-  world.run_for(600)
+  var world = grown(1, 600)
   shallow =
     world.corals.living.filter(coral => coral.shape.crown.y > 100).map(coral => coral.shape.id)
   world.move_sea(meters)
-  world.run_for(1)
+  run_for(edit world, 1)
   expect shallow.size > 5 and shallow.all(id => world.reef.colonies[id].fate == fate)
 }
 
@@ -82,7 +72,7 @@ fn nearly_buried_plate() -> World {
     if spot != tip and spot != pocket { _ = world.reef.lay_silt(spot) }
   }
 
-  world.run_for(80, ocean: quiet)
+  run_for(edit world, 80, ocean: quiet)
   expect world.corals.living[0].shape.is_finished()
   expect Kind.plate.tolerates(world.reef.conditions_at(tip))
   expect around.filter(spot => world.reef.ground.is_open(spot)) == [pocket]
@@ -115,7 +105,7 @@ test "a colony lives by one walled-in cell at its corner, until the year that si
   var world = nearly_buried_plate()
   expect world.reef.lay_silt(Spot { x: pocket.x - 1, y: plate.y })
   expect pocket.neighbors().all(spot => not world.reef.ground.is_open(spot))
-  world.run_for(100, ocean: quiet)
+  run_for(edit world, 100, ocean: quiet)
 
   // Silt gathers only under this much cover.
   for y in plate.y + 2..plate.y + 8 { expect world.reef.lay_silt(Spot { x: pocket.x, y }) }
@@ -133,7 +123,7 @@ test "a colony dies in the year that another builds in its last water" {
 test "larvae that are let go above the section fall in and settle" {
   var world = World(1)
   world.scatter(vec2(430, 368), :plate, 20)
-  world.run_for(300, ocean: quiet)
+  run_for(edit world, 300, ocean: quiet)
   expect not world.reef.colonies.is_empty()
 }
 
@@ -141,11 +131,11 @@ test "the section fills up only after several ice ages" {
   set_time_limit(3m)
   var world = World(each(1..=10))
   for _ in 0..sea.cycle_years {
-    world.pass_year(Ocean { trend: :ice_ages })
+    world.pass_year(ice_ages)
     expect not world.is_full()
   }
 
-  world.run_for(4 * sea.cycle_years, ocean: Ocean { trend: :ice_ages })
+  run_for(edit world, 4 * sea.cycle_years, ocean: ice_ages)
   expect world.is_full()
 }
 
@@ -173,11 +163,10 @@ fn fingerprint(reef: Reef) -> Int {
 
 test "a seed and some actions always build the same reef" {
   set_time_limit(3m)
-  var world = World(7)
-  world.run_for(1200, ocean: Ocean { trend: :ice_ages })
+  var world = grown(7, 1200, ocean: ice_ages)
   world.move_sea(9.0)
   world.scatter(vec2(250, 170), none, 40)
-  for trend in Trend.all { world.run_for(400, ocean: Ocean { trend }) }
+  for trend in Trend.all { run_for(edit world, 400, ocean: Ocean { trend }) }
   expect fingerprint(world.reef) == 149_453_099
 }
 
@@ -186,7 +175,7 @@ test "a seed and some actions always build the same reef" {
 fn World.hold_until_dead(edit self) -> Bool {
   var was_full = false, dead_years = 0
   while dead_years < 2000 {
-    @run_for(1)
+    run_for(edit self, 1)
     dead_years = if @corals.living.is_empty() { dead_years + 1 } else { 0 }
     if dead_years == 1 { was_full = @is_full() }
   }
@@ -209,35 +198,33 @@ test "at any level, a reef is full by the time it dies at the edge, and a higher
     (27_000, -5.0),
     (27_000, 20.0),
   )
-  var world = World(each(1..=3))
-  world.run_for(ice_age_years, ocean: Ocean { trend: :ice_ages })
+  var world = grown(each(1..=3), ice_age_years, ocean: ice_ages)
   world.move_sea(meters)
   expect world.hold_until_dead() and world.is_full()
   world.move_sea(sea.highest)
   expect not world.is_full()
-  world.run_for(500)
+  run_for(edit world, 500)
   expect not world.corals.living.is_empty()
 }
 
 test "even a small rise makes room on a full reef's flat, until that's used up too" {
   set_time_limit(10m)
-  var world = World(each(1..=3))
-  world.run_for(8000)
+  var world = grown(each(1..=3), 8000)
   expect world.is_full()
   world.move_sea(each(0.5, 1.0, 3.0))
   expect not world.is_full()
-  world.run_for(200)
+  run_for(edit world, 200)
   expect not world.is_full() and world.hold_until_dead()
 }
 
 test "a flank that's bare, or whose small reef has drowned, isn't full" {
   var world = World(1)
   world.move_sea(each(-15.0, -10.0, 0.0))
-  world.run_for(3000, ocean: quiet)
+  run_for(edit world, 3000, ocean: quiet)
   expect not world.is_full()
-  world.run_for(600)
+  run_for(edit world, 600)
   world.move_sea(world.sea.meters + 40.0)
-  world.run_for(1)
+  run_for(edit world, 1)
   expect world.corals.living.is_empty() and not world.is_full()
 }
 
@@ -245,7 +232,7 @@ test "a full reef stays full within a row of cells, and is judged afresh in anot
   set_time_limit(3m)
   var world = World(1)
   world.move_sea(-10.0)
-  world.run_for(7000)
+  run_for(edit world, 7000)
   world.move_sea(-9.76)
   expect world.is_full()
   world.move_sea(0.0)
