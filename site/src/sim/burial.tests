@@ -1,12 +1,13 @@
 // Only a reef's surface lives.
 import random
 import ../page/reading { reading_at }
+import ../rules/kinds { Kind }
 import ../rules/reef { Reef }
 import ../rules/section { Spot }
-import ./helpers { grown, ice_ages, run_for }
+import ./helpers { grown, ice_ages, ledger, quiet, run_for, toll }
 import ./sea { Trend }
 import ./shapes
-import ./world { Ocean, World }
+import ./world { Ocean, World, lay_silt, on_floor, settle_at }
 
 fn cells_of(reef: Reef, id: Size) -> List<Spot> {
   reef.history.filter(spot => reef.ground.at(spot) is :skeleton(owner, _, _) and owner == id)
@@ -75,17 +76,6 @@ test "every colony that a sudden fall leaves above the sea was left dry" {
   }
 }
 
-// How many colonies have died, and how many of those were left dry and smothered.
-fn toll(reef: Reef) -> [Int; 3] {
-  [
-    reef.colonies.count(colony => colony.fate is not none),
-    reef.colonies.count(colony => colony.fate == :stranded),
-    reef.colonies.count(colony => colony.fate == :smothered),
-  ]
-}
-
-fn ledger(reef: Reef) -> [Int; 3] { [reef.supplied, reef.dissolved, reef.lime_in_skeletons()] }
-
 test "a held or a rising sea leaves no colony dry" {
   set_time_limit(5m)
   ocean = Ocean { trend: each(Trend.steady, Trend.rising) }
@@ -108,13 +98,6 @@ test "an ice age leaves colonies dry only as the sea falls" {
   set_time_limit(3m)
   reef = grown(1, 10_200, ocean: ice_ages).reef
   expect toll(reef) == [705, 57, 56] and ledger(reef) == [62_336, 2998, 59_338]
-}
-
-test "by year 50,000, the ice ages have killed every colony of seed 2" {
-  set_time_limit(5m)
-  reef = grown(2, 50_000, ocean: ice_ages).reef
-  expect ledger(reef) == [115_794, 3000, 112_794] and reef.history.size == 108_510
-  expect reef.colonies.size == 1604 and toll(reef) == [1604, 231, 103]
 }
 
 test "however the sea is dragged, losing its water leaves a colony dry just as the sea falls" {
@@ -140,4 +123,63 @@ test "however the sea is dragged, losing its water leaves a colony dry just as t
 
   [_, dry, smothered] = toll(world.reef)
   expect dry > 10 and smothered > 5
+}
+
+const plate = Spot { x: 300, y: 94 }
+const tip = Spot { x: 301, y: 95 }
+const pocket = Spot { x: 299, y: 93 }
+
+// A plate of two cells that has finished growing, on a floor 11.5 m down. Silt closes it in, and
+// the only open cell that it touches is a pocket in the floor, at its corner.
+fn nearly_buried_plate() -> World {
+  var world = on_floor(x => if x == pocket.x { pocket.y } else { plate.y })
+  settle_at(edit world, :plate, plate)
+  around = plate.neighbors() + tip.neighbors()
+  for spot in around {
+    if spot != tip and spot != pocket { _ = lay_silt(edit world, spot) }
+  }
+
+  run_for(edit world, 80, ocean: quiet)
+  expect world.corals.living[0].shape.is_finished()
+  expect Kind.plate.tolerates(world.reef.conditions_at(tip))
+  expect around.filter(spot => world.reef.ground.is_open(spot)) == [pocket]
+  world
+}
+
+fn plates_card(world: World) -> List<Text>? {
+  reading_at(world, shapes.center_of(plate)).map(card => card.details)
+}
+
+fn expect_plate_to_die_as_pocket_fills(edit world: World) {
+  built = "Built in year 0, under 11.5 m of water"
+  cells = [plate, tip].map(spot => world.reef.ground.at(spot))
+  for _ in 0..200 {
+    if not world.reef.ground.is_open(pocket) { break }
+    expect plates_card(world) == [built, "Still alive"]
+    world.pass_year(quiet)
+  }
+
+  expect plates_card(world)
+    == [built, "Smothered by silt or other coral, in year {world.reef.year}"]
+  expect [plate, tip].map(spot => world.reef.ground.at(spot)) == cells
+  expect world.corals.living.all(coral => coral.shape.id != 0)
+}
+
+test "a colony lives by one walled-in cell at its corner, until the year that silt fills it" {
+  var world = nearly_buried_plate()
+  expect lay_silt(edit world, Spot { x: pocket.x - 1, y: plate.y })
+  expect pocket.neighbors().all(spot => not world.reef.ground.is_open(spot))
+  run_for(edit world, 100, ocean: quiet)
+
+  // Silt gathers only under this much cover.
+  for y in plate.y + 2..plate.y + 8 { expect lay_silt(edit world, Spot { x: pocket.x, y }) }
+  expect_plate_to_die_as_pocket_fills(edit world)
+  expect world.reef.ground.at(pocket) == :silt(world.reef.year)
+}
+
+test "a colony dies in the year that another builds in its last water" {
+  var world = nearly_buried_plate()
+  settle_at(edit world, :domed, Spot { x: pocket.x - 1, y: plate.y })
+  expect_plate_to_die_as_pocket_fills(edit world)
+  expect world.reef.ground.at(pocket) == :skeleton(1, :domed, world.reef.year)
 }

@@ -3,7 +3,7 @@
 import random
 import shading { vec2 }
 import ../page/reading { reading_at }
-import ./helpers { grown, ice_ages, run_for }
+import ./helpers { grown, ice_ages, ledger, run_for }
 import ./landforms { Landform, survey }
 import ./sea { Trend }
 import ./shapes
@@ -83,7 +83,7 @@ fn summary(world: World) -> (Text, [Int; 3], Int, List<Landform>) {
   reef = world.reef
   (
     world.sea.meters.to_fixed(1),
-    [reef.supplied, reef.dissolved, reef.lime_in_skeletons()],
+    ledger(reef),
     reef.colonies.count(colony => colony.fate is none),
     survey(reef, world.stands).map(sighting => sighting.landform),
   )

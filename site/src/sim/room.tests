@@ -1,4 +1,4 @@
-// What becomes of a reef when the sea is held, with wild larvae and the usual lime.
+// A reef under a held sea lives until it runs out of room, and is then full until the sea moves.
 import ../rules/section { cells_per_meter }
 import ./helpers { grown, ice_ages, quiet, run_for }
 import ./sea { Trend }
@@ -151,4 +151,87 @@ test "a full reef stays full until the sea is raised" {
   }
 
   expect world.reef.colonies.size > colonies + 10
+}
+
+test "the section fills up only after several ice ages" {
+  set_time_limit(3m)
+  var world = World(each(1..=10))
+  for _ in 0..sea.cycle_years {
+    world.pass_year(ice_ages)
+    expect not world.is_full()
+  }
+
+  run_for(edit world, 4 * sea.cycle_years, ocean: ice_ages)
+  expect world.is_full()
+}
+
+// Holds the sea until nothing has lived for 2,000 years. Returns whether the world was full when
+// its last colony died.
+fn hold_until_dead(edit world: World) -> Bool {
+  var was_full = false, dead_years = 0
+  while dead_years < 2000 {
+    run_for(edit world, 1)
+    dead_years = if world.corals.living.is_empty() { dead_years + 1 } else { 0 }
+    if dead_years == 1 { was_full = world.is_full() }
+  }
+
+  was_full
+}
+
+// A high sea needs the ice ages to build a base for its reef first.
+test "at any level, a reef is full by the time it dies at the edge, and a higher sea makes room" {
+  set_time_limit(10m)
+  (ice_age_years, meters) = each(
+    (0, -15.0),
+    (0, -10.0),
+    (0, -4.3),
+    (0, 0.0),
+    (0, 10.0),
+    (10_200, 5.0),
+    (19_000, 30.0),
+    (19_000, 40.0),
+    (27_000, -5.0),
+    (27_000, 20.0),
+  )
+  var world = grown(each(1..=3), ice_age_years, ocean: ice_ages)
+  world.move_sea(meters)
+  expect hold_until_dead(edit world) and world.is_full()
+  world.move_sea(sea.highest)
+  expect not world.is_full()
+  run_for(edit world, 500)
+  expect not world.corals.living.is_empty()
+}
+
+test "even a small rise makes room on a full reef's flat, until that's used up too" {
+  set_time_limit(10m)
+  var world = grown(each(1..=3), 8000)
+  expect world.is_full()
+  world.move_sea(each(0.5, 1.0, 3.0))
+  expect not world.is_full()
+  run_for(edit world, 200)
+  expect not world.is_full() and hold_until_dead(edit world)
+}
+
+test "a flank that's bare, or whose small reef has drowned, isn't full" {
+  var world = World(1)
+  world.move_sea(each(-15.0, -10.0, 0.0))
+  run_for(edit world, 3000, ocean: quiet)
+  expect not world.is_full()
+  run_for(edit world, 600)
+  world.move_sea(world.sea.meters + 40.0)
+  run_for(edit world, 1)
+  expect world.corals.living.is_empty() and not world.is_full()
+}
+
+test "a full reef stays full within a row of cells, and is judged afresh in another" {
+  set_time_limit(3m)
+  var world = World(1)
+  world.move_sea(-10.0)
+  run_for(edit world, 7000)
+  world.move_sea(-9.76)
+  expect world.is_full()
+  world.move_sea(0.0)
+  expect not world.is_full()
+  world.move_sea(-10.0)
+  expect world.is_full()
 }
