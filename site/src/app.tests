@@ -1,7 +1,7 @@
 import test_tabs { BrowserTab, TestColor, css, open_tab, wait }
 import ./helpers {
-  brightness, color, colors, drag, draw, is_gold, is_pink, is_rock, is_silt, is_sky, is_violet,
-  is_water, open_reef, tap,
+  brightness, color, colors, drag, drag_handle_to, drag_surface_to, draw, is_gold, is_pink, is_rock,
+  is_silt, is_sky, is_violet, is_water, open_reef, run_to, tap,
 }
 
 with test_tabs
@@ -13,7 +13,7 @@ test "the first screen shows sky, sea and bare rock, and the sea follows a drag"
   expect is_sky(color(tab, 500, 222)) and is_water(color(tab, 500, 238))
   expect is_water(color(tab, 400, 268)) and is_rock(color(tab, 400, 290))
 
-  drag(tab, (500, 230), (500, 150))
+  drag_surface_to(tab, 20.0)
   draw(tab)
   expect is_sky(color(tab, 500, 142)) and is_water(color(tab, 500, 158))
   expect tab.texts(css(".handle")) == ["+20.0 m"]
@@ -22,9 +22,11 @@ test "the first screen shows sky, sea and bare rock, and the sea follows a drag"
 test "the gauge's handle drags the sea, as far as its limit" {
   set_time_limit(20m)
   tab = open_reef()
+
+  // The first drag takes hold below the handle's middle, and the second goes past the limit.
   drag(tab, (620, 235), (620, 275))
   expect tab.texts(css(".handle")) == ["−10.0 m"]
-  drag(tab, (620, 270), (620, 5))
+  drag_handle_to(tab, 56.0)
   expect tab.texts(css(".handle")) == ["+45.0 m"]
 }
 
@@ -106,7 +108,7 @@ test "a stranded reef dulls, and keeps its skeletons and silt, even if the GPU i
   draw(tab)
   expect shows_living_branches(tab)
   tab.set_gpu_drawing(false)
-  drag(tab, (620, 226), (620, 360))
+  drag_handle_to(tab, -15.0)
   wait(1s)
   tab.click("Pause")
   wait(12s)
@@ -145,9 +147,7 @@ fn mean_brightness(found: [TestColor]) -> Int { found.sum(brightness) / found.si
 test "zoomed out, a living reef is plainly brighter than a drowned one, which keeps its colors" {
   set_time_limit(20m)
   tab = open_reef()
-  tab.click("Fast")
-  wait(28750ms)
-  tab.click("Pause")
+  run_to(tab, 5190)
   wait(5s)
   draw(tab)
   living = colors(tab, (30, 60), (95, 85), 2).filter(c => is_pink(c) and c.r > 245)

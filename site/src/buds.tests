@@ -2,8 +2,8 @@
 import test_tabs { BrowserTab, TestColor, css, wait }
 import ./draw/lenses { Lens }
 import ./helpers {
-  brightness, card_at, color, drag, draw, is_pink, ledger, look_at, open_reef, point, run_to,
-  start_over, tap,
+  brightness, card_at, color, drag_handle_to, draw, is_pink, lime_in_skeletons, look_at,
+  open_fresh_flank, point, run_to, tap,
 }
 import ./sim/island
 
@@ -11,10 +11,9 @@ with test_tabs
 
 // Paused in year 315. There's been lime enough to settle with, and not to grow.
 fn open_starved_reef(kind: Str) -> BrowserTab {
-  tab = open_reef()
+  tab = open_fresh_flank()
   tab.type("Lime supply", "1")
-  for control in ["Pause", "Wild larvae", "Hold", kind] { tab.click(control) }
-  start_over(tab)
+  tab.click(kind)
   run_to(tab, 45)
   tab.press("l")
   run_to(tab, 315)
@@ -50,7 +49,7 @@ test "a branching colony that hasn't grown shows and has a card, alive or dead, 
   set_time_limit(20m)
   tab = open_starved_reef("Branching")
   places = find_colonies(tab, "Branching coral")
-  expect places.size >= 3 and places.size * 2 == ledger(tab)[2]
+  expect places.size >= 3 and places.size * 2 == lime_in_skeletons(tab)
   for (x, y) in places { expect card_at(tab, x, y).last() == "Still alive" }
   living = colors_at(tab, places)
   expect living.all(is_pink)
@@ -68,7 +67,7 @@ test "a branching colony that hasn't grown shows and has a card, alive or dead, 
   for (x, y) in places { expect card_at(tab, x, y)[0].ends_with("m deep") }
 
   tab.click("Back to now")
-  drag(tab, (620, 230), (620, 360))
+  drag_handle_to(tab, -15.0)
   run_to(tab, 316)
   wait(5s)
   for k, dead in colors_at(tab, places) {
@@ -82,7 +81,7 @@ test "a plate colony that hasn't grown shows and has a card" {
   set_time_limit(20m)
   tab = open_starved_reef("Plate")
   places = find_colonies(tab, "Plate coral")
-  expect places.size >= 3 and places.size == ledger(tab)[2]
+  expect places.size >= 3 and places.size == lime_in_skeletons(tab)
 
   // Plates run from violet to cyan, and the water at their depth is far darker.
   expect colors_at(tab, places).all(c => c.b > 200)
@@ -91,12 +90,11 @@ test "a plate colony that hasn't grown shows and has a card" {
 // This bud is alive in year 101, and dead in year 102.
 test "in every view, a bud darkens when it dies, and is bright again when looking back" {
   set_time_limit(20m)
-  tab = open_reef()
-  for control in ["Pause", "Hold", "Wild larvae", "Plant"] { tab.click(control) }
-  start_over(tab)
+  tab = open_fresh_flank()
+  tab.click("Plant")
   run_to(tab, 100)
   tap(tab, 300, 150)
-  drag(tab, (620, 230), (620, 360))
+  drag_handle_to(tab, -15.0)
   run_to(tab, 102)
   for lens in Lens.all {
     tab.click(lens.label)

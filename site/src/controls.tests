@@ -1,18 +1,19 @@
 import test_tabs { BrowserTab, css, role, wait }
-import ./helpers { drag, ledger, number, open_bare_reef, open_reef, point, start_over, tap }
+import ./helpers {
+  card_at, drag_handle_to, drag_surface_to, ledger, lime_in_skeletons, open_bare_reef, open_reef,
+  point, sea_y, start_over, tap, year_now,
+}
 
 with test_tabs
-
-fn year(tab: BrowserTab) -> Int { number(tab.texts(css(".year"))[0]) }
 
 test "time pauses, plays and hurries" {
   set_time_limit(5m)
   tab = open_reef()
   for (button, years) in [("Pause", 0), ("Play", 60), ("Fast", 360)] {
     tab.click(button)
-    before = year(tab)
+    before = year_now(tab)
     wait(2s)
-    expect year(tab) - before == years
+    expect year_now(tab) - before == years
   }
 }
 
@@ -23,7 +24,7 @@ test "the sea falls when it's told to, and holds once it's dragged" {
   start_over(tab)
   wait(10s)
   expect tab.texts(css(".handle")) == ["−1.8 m"]
-  drag(tab, (500, 237), (500, 190))
+  drag_surface_to(tab, 10.0)
   wait(10s)
   expect tab.texts(css(".handle")) == ["+10.0 m"]
     and tab.attribute("Hold", "aria-pressed") == "true"
@@ -52,9 +53,9 @@ test "starting over asks first" {
   tab.click("Pause")
   tab.click("Start over")
   tab.click("Cancel")
-  expect year(tab) >= 150
+  expect year_now(tab) >= 150
   start_over(tab)
-  expect year(tab) == 0 and ledger(tab) == [0, 0, 0]
+  expect year_now(tab) == 0 and ledger(tab) == [0, 0, 0]
 }
 
 test "each hint goes once it has been followed" {
@@ -63,7 +64,7 @@ test "each hint goes once it has been followed" {
   expect tab.texts(css(".hint")) == ["Touch the water above the slope to scatter coral larvae."]
   tap(tab, 400, 255)
   expect tab.texts(css(".hint")) == ["Now drag the sea's surface up or down."]
-  drag(tab, (500, 230), (500, 200))
+  drag_surface_to(tab, 7.5)
   expect tab.count(css(".hint")) == 0
 }
 
@@ -72,7 +73,7 @@ test "the keyboard moves the sea, scatters larvae, pauses and shows the help" {
   tab = open_bare_reef()
   for key in ["up", "up", "up", "down", "l"] { tab.press(key) }
   wait(8s)
-  expect tab.texts(css(".handle")) == ["+1.0 m"] and ledger(tab)[2] > 0
+  expect tab.texts(css(".handle")) == ["+1.0 m"] and lime_in_skeletons(tab) > 0
   tab.press("p")
   expect tab.attribute("Pause", "aria-pressed") == "true"
   tab.press("?")
@@ -82,8 +83,7 @@ test "the keyboard moves the sea, scatters larvae, pauses and shows the help" {
 test "the probe reads the water under the pointer" {
   set_time_limit(5m)
   tab = open_reef()
-  point(tab, 560, 290)
-  expect tab.texts(css(".probe *")) == ["15.0 m deep", "Light 29%, surf 0%", "Suits plate larvae"]
+  expect card_at(tab, 560, 290) == ["15.0 m deep", "Light 29%, surf 0%", "Suits plate larvae"]
   point(tab, 560, 100)
   expect tab.count(css(".probe")) == 0
 }
@@ -94,10 +94,10 @@ test "a reef is labeled as drowned after a flood, and as a terrace after a fall"
   tab.click("Hold")
   wait(30s)
   expect tab.count(css(".landform")) == 0
-  drag(tab, (500, 230), (500, 100))
+  drag_surface_to(tab, 32.5)
   wait(2s)
   expect tab.texts(css(".landform")) == ["Drowned reef"]
-  drag(tab, (500, 100), (500, 260))
+  drag_surface_to(tab, -7.5)
   wait(2s)
   expect tab.texts(css(".landform")) == ["Terrace"]
   label = tab.bounding_box(css(".landform"))
@@ -116,18 +116,18 @@ test "three holds of the sea leave a label at each height" {
   set_time_limit(5m)
   tab = open_reef()
   tab.click("Fast")
-  for (from, to) in [(230, 70), (70, 110), (110, 150)] {
-    drag(tab, (620, from), (620, to))
+  for meters in [40.0, 30.0, 20.0] {
+    drag_handle_to(tab, meters)
     wait(5500ms)
   }
 
-  drag(tab, (620, 150), (620, 190))
+  drag_handle_to(tab, 10.0)
   wait(2s)
   expect tab.texts(css(".landform")) == ["Terrace", "Terrace", "Terrace"]
 
   // Each stands on a stem of about 15 pixels.
   feet = tab.bounding_boxes(css(".landform")).map(label => label.y + label.height + 15.0).sorted()
-  expect 69.0 < feet[0] < 74.0 and 109.0 < feet[1] < 114.0 and 149.0 < feet[2] < 154.0
+  for k, meters in [40.0, 30.0, 20.0] { expect -1.0 < feet[k] - sea_y(meters) < 4.0 }
 }
 
 test "a held pointer goes on scattering while the keyboard moves the sea" {

@@ -1,7 +1,8 @@
 // The chart of the sea's history.
 import test_tabs { BrowserTab, css, wait }
 import ./helpers {
-  color, drag, draw, heading, look_at, number, open_reef, point, run_to, start_over,
+  card_at, color, drag_handle_to, drag_surface_to, draw, heading, look_at, number, open_fresh_flank,
+  open_reef, point, run_to, start_over,
 }
 
 with test_tabs
@@ -29,9 +30,9 @@ test "the curve grows with the years, has scales, and marks a stand once it's 30
   expect tab.count(css(".stand")) == 0 and corners(tab).all(corner => corner.1 == 75.0)
 
   wait(6s)
-  drag(tab, (500, 230), (500, 110))
+  drag_surface_to(tab, 30.0)
   wait(5s)
-  expect tab.texts(css(".year")) == ["Year 600"]
+  expect heading(tab) == "Year 600"
   expect corners(tab).all(((x, y)) => y == if x <= 75.0 { 75.0 } else { 25.0 })
   expect corners(tab)[0].0 == 0.0 and corners(tab).last() == (100.0, 25.0)
   (plot, stand) = (tab.bounding_box(css(".plot")), tab.bounding_box(css(".stand")))
@@ -48,7 +49,7 @@ test "in any window, the curve covers no control, gauge or hint, and can be fold
   tab.click("Pause")
 
   // This is as low as the handle goes.
-  drag(tab, (620, 230), (620, 360))
+  drag_handle_to(tab, -15.0)
   for (width, height) in [
     (1366, 768), (1100, 600), (1280, 580), (800, 360), (320, 568), (390, 800),
   ] {
@@ -71,15 +72,12 @@ test "in any window, the curve covers no control, gauge or hint, and can be fold
 
 test "a spike of one year in 50,000 shows on a phone, and keys reach it and its neighbors" {
   set_time_limit(80m)
-  tab = open_reef()
-  tab.click("Pause")
-  tab.click("Hold")
-  start_over(tab)
+  tab = open_fresh_flank(has_wild_larvae: true)
   run_to(tab, 5000)
-  drag(tab, (620, 230), (620, 110))
+  drag_handle_to(tab, 30.0)
   run_to(tab, 5001)
   expect corners(tab).last() == (100.0, 25.0)
-  drag(tab, (620, 110), (620, 230))
+  drag_handle_to(tab, 0.0)
   run_to(tab, 50_000)
 
   tab.resize(390, 800)
@@ -100,13 +98,10 @@ test "a spike of one year in 50,000 shows on a phone, and keys reach it and its 
 
 test "a drag reaches the curve only once a year has passed under it" {
   set_time_limit(5m)
-  tab = open_reef()
-  tab.click("Pause")
-  tab.click("Hold")
-  start_over(tab)
+  tab = open_fresh_flank(has_wild_larvae: true)
   run_to(tab, 2000)
-  drag(tab, (620, 230), (620, 130))
-  drag(tab, (620, 130), (620, 190))
+  drag_handle_to(tab, 25.0)
+  drag_handle_to(tab, 10.0)
   tab.press_in("Year shown", "left")
   expect tab.texts(css(".handle, .year")) == ["0.0 m", "Year 1,999 of 2,000"]
   tab.click("Back to now")
@@ -120,8 +115,7 @@ test "a drag reaches the curve only once a year has passed under it" {
 
 // Points at a place, and expects the curve to mark the year on its card, which it returns.
 fn marked_year(tab: BrowserTab, x: Int, y: Int, title: Str, present: Int) -> Int {
-  point(tab, x, y)
-  card = tab.texts(css(".probe *"))
+  card = card_at(tab, x, y)
   year =
     number(card[1].words().list().first_where(word => word[0].is_digit()) else panic("no year"))
   (plot, mark) = (tab.bounding_box(css(".plot")), tab.bounding_box(css(".built")))

@@ -1,26 +1,26 @@
 import test_tabs { BrowserTab, css, wait }
-import ./helpers { drag, open_reef, point }
+import ./helpers {
+  card_at, drag_handle_to, heading, lime_in_skeletons, open_reef, point, start_over,
+}
 
 with test_tabs
 
 const raise_or_start_over =
   "The reef has run out of room at the edge of the cutaway. Raise the sea, or start over."
 
-fn lime_in_skeletons(tab: BrowserTab) -> Text { tab.texts(css(".ledger b"))[2] }
-
 test "a reef that fills a held sea says so, until the sea is raised" {
   set_time_limit(10m)
   tab = open_reef()
-  drag(tab, (620, 230), (620, 270))
+  drag_handle_to(tab, -10.0)
   tab.click("Fast")
   wait(39s)
-  expect tab.texts(css(".handle")) == ["−10.0 m"] and tab.texts(css(".year")) == ["Year 7,035"]
+  expect tab.texts(css(".handle")) == ["−10.0 m"] and heading(tab) == "Year 7,035"
   expect tab.texts(css(".hint")) == [raise_or_start_over]
   point(tab, 637, 290)
   expect tab.texts(css(".probe span")).last() == "Nothing can settle this near the edge"
 
   before = lime_in_skeletons(tab)
-  drag(tab, (620, 270), (620, 190))
+  drag_handle_to(tab, 10.0)
   expect tab.count(css(".hint")) == 0
   wait(2s)
   expect tab.count(css(".hint")) == 0 and lime_in_skeletons(tab) != before
@@ -31,8 +31,8 @@ test "the message stays while the sea does, and starting over clears it" {
   tab = open_reef()
   tab.click("Fast")
   wait(33250ms)
-  expect tab.texts(css(".year")) == ["Year 6,000"]
-  drag(tab, (620, 54), (620, 190))
+  expect heading(tab) == "Year 6,000"
+  drag_handle_to(tab, 10.0)
   expect tab.texts(css(".handle")) == ["+10.0 m"]
   for _ in 0..80 {
     if tab.count(css(".hint")) == 0 { wait(1s) }
@@ -44,17 +44,14 @@ test "the message stays while the sea does, and starting over clears it" {
     wait(250ms)
   }
 
-  tab.click("Start over")
-  tab.click("Clear the reef")
+  start_over(tab)
   expect tab.texts(css(".hint")) == ["Touch the water above the slope to scatter coral larvae."]
 }
 
 test "the card says that nothing can settle in water beside the edge" {
   set_time_limit(5m)
   tab = open_reef()
-  point(tab, 615, 290)
-  expect tab.texts(css(".probe *")) == ["15.0 m deep", "Light 29%, surf 0%", "Suits plate larvae"]
-  point(tab, 616, 290)
-  expect tab.texts(css(".probe *"))
+  expect card_at(tab, 615, 290) == ["15.0 m deep", "Light 29%, surf 0%", "Suits plate larvae"]
+  expect card_at(tab, 616, 290)
     == ["15.0 m deep", "Light 29%, surf 0%", "Nothing can settle this near the edge"]
 }

@@ -1,6 +1,6 @@
 // Presses that are still held when the page comes back from the past.
 import test_tabs { BrowserTab, css, role, wait }
-import ./helpers { heading, ledger, open_bare_reef, open_reef, point, run_to }
+import ./helpers { heading, lime_in_skeletons, open_bare_reef, open_reef, point, run_to }
 
 with test_tabs
 
@@ -74,7 +74,7 @@ test "a key that's held through a replay scatters nothing and leaves the sea, un
   tab.press("up")
   expect present(tab)[..3] == ["+0.6 m", "Year 135", "Hold"]
   run_to(tab, 450)
-  expect ledger(tab)[2] == 0
+  expect lime_in_skeletons(tab) == 0
 }
 
 test "a press on Rise, Wild larvae or Lime that outlasts a replay does nothing, and the next works" {

@@ -1,5 +1,5 @@
 // Steps that the page's tests share. Their window gives the picture one pixel for each cell, so a
-// cell at (x, y) is drawn at (x, 370 - y). The sea begins 230 pixels down.
+// cell at (x, y) is drawn at (x, 370 - y).
 import test_tabs { BrowserTab, TestColor, css, open_blank_tab, wait }
 
 // Drawing in software is slow, so nothing is drawn until a test calls `draw`.
@@ -50,6 +50,21 @@ pub fn drag(tab: BrowserTab, from: (Int, Int), to: (Int, Int)) {
 
 pub fn tap(tab: BrowserTab, x: Int, y: Int) { drag(tab, (x, y), (x, y)) }
 
+// How far down the picture the sea stands at this height, until the view is zoomed.
+pub fn sea_y(meters: F64) -> F64 { 230.0 - 4.0 * meters }
+
+// Drags the sea to this height by its surface, `x` pixels across.
+pub fn drag_surface_to(tab: BrowserTab, meters: F64, x: F64 = 500.0) {
+  shown = tab.texts(css(".handle"))[0].replace("−", "-").replace(" m", "").to_float()
+  tab.point_at(css(".stage"), x, sea_y(shown else panic("the handle gives a height")))
+  tab.pointer_down()
+  tab.point_at(css(".stage"), x, sea_y(meters))
+  tab.pointer_up()
+}
+
+// The handle lies over the surface there.
+pub fn drag_handle_to(tab: BrowserTab, meters: F64) { drag_surface_to(tab, meters, x: 620.0) }
+
 // Spreads two fingers and closes them again. The second comes down `delay` after the first.
 pub fn pinch(tab: BrowserTab, x: F64, y: F64, delay: Duration) {
   tab.finger_down(css("canvas"), x, y)
@@ -70,7 +85,12 @@ pub fn ledger(tab: BrowserTab) -> List<Int> {
   tab.texts(css(".ledger b")).map(text => number(text))
 }
 
+pub fn lime_in_skeletons(tab: BrowserTab) -> Int { ledger(tab)[2] }
+
 pub fn heading(tab: BrowserTab) -> Text { tab.texts(css(".year"))[0] }
+
+// Only for the present, since the past's heading has two years.
+pub fn year_now(tab: BrowserTab) -> Int { number(heading(tab)) }
 
 // Goes to a year by the curve's keys.
 pub fn look_at(tab: BrowserTab, year: Int) {
@@ -89,14 +109,14 @@ pub fn run_to(tab: BrowserTab, year: Int) {
 
   // Painting the curve in software is most of a frame's work, so it's folded away meanwhile.
   tab.click("The sea's history")
-  wait(250ms * ((year - number(heading(tab))) / 45))
+  wait(250ms * ((year - year_now(tab)) / 45))
   tab.click("The sea's history")
   tab.click("Play")
   tab.set_frame_rate(40)
-  while number(heading(tab)) < year { wait(25ms) }
+  while year_now(tab) < year { wait(25ms) }
   tab.click("Pause")
   tab.set_frame_rate(4)
-  expect number(heading(tab)) == year
+  expect year_now(tab) == year
 }
 
 pub fn start_over(tab: BrowserTab) {

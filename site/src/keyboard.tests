@@ -1,6 +1,6 @@
 // What someone can do with only a keyboard.
 import test_tabs { BrowserTab, css, role, wait }
-import ./helpers { ledger, open_bare_reef, open_reef, point }
+import ./helpers { lime_in_skeletons, open_bare_reef, open_reef, point }
 
 with test_tabs
 
@@ -44,7 +44,7 @@ test "the keys point at a place, read its card and scatter larvae there" {
     == ["13.8 m deep", "Light 33%, surf 3%", "Suits domed and plate larvae"]
   tab.press("s")
   wait(5s)
-  expect ledger(tab)[2] > 0 and tab.texts(css(".handle")) == ["0.0 m"]
+  expect lime_in_skeletons(tab) > 0 and tab.texts(css(".handle")) == ["0.0 m"]
 
   expect tab.is_visible(css(".crosshair"))
   tab.press("escape")

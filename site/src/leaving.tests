@@ -1,6 +1,6 @@
 // Nothing is saved, so the browser has to ask before a reef is lost.
 import test_tabs { BrowserTab, css, open_blank_tab, wait }
-import ./helpers { drag, ledger, open_bare_reef, open_reef, start_over, tap }
+import ./helpers { drag_surface_to, lime_in_skeletons, open_bare_reef, open_reef, start_over, tap }
 
 with test_tabs
 
@@ -9,7 +9,7 @@ test "the browser asks before a reef is reloaded" {
   tab = open_reef()
   wait(10s)
   tab.click("Pause")
-  expect ledger(tab)[2] > 0
+  expect lime_in_skeletons(tab) > 0
   tab.reload()
   expect tab.browser_messages() == ["Leave site?"]
 }
@@ -31,7 +31,7 @@ test "the browser asks however the page is left, from the first cell of skeleton
   set_time_limit(5m)
   tab = open_bare_reef()
   tap(tab, 430, 270)
-  while ledger(tab)[2] == 0 { wait(250ms) }
+  while lime_in_skeletons(tab) == 0 { wait(250ms) }
   expect is_asked(tab, each(Exit.all))
 }
 
@@ -52,11 +52,11 @@ test "whatever has happened, the browser asks just if there's skeleton" {
   start_over(tab)
   tap(tab, 430, 270)
   wait(5s)
-  expect ledger(tab)[2] > 0
+  expect lime_in_skeletons(tab) > 0
   match story {
     :died => {
       // At +40 m, it's too dark for any of them.
-      drag(tab, (500, 230), (500, 70))
+      drag_surface_to(tab, 40.0)
       wait(1s)
       expect tab.texts(css(".handle")) == ["+40.0 m"]
     }
@@ -84,7 +84,7 @@ test "whatever has happened, the browser asks just if there's skeleton" {
     }
   }
 
-  expect (ledger(tab)[2] > 0) == has_skeleton
+  expect (lime_in_skeletons(tab) > 0) == has_skeleton
   expect is_asked(tab, :reload) == has_skeleton
-  expect ledger(tab)[2] == 0
+  expect lime_in_skeletons(tab) == 0
 }

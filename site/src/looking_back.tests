@@ -1,26 +1,16 @@
 // Looking back at earlier years, on the page.
 import test_tabs { BrowserTab, TestColor, css, wait }
 import ./helpers {
-  color, colors, drag, draw, heading, is_gold, is_pink, is_violet, ledger, look_at, open_reef,
-  point, start_over, tap,
+  card_at, color, colors, drag, drag_handle_to, drag_surface_to, draw, heading, is_gold, is_pink,
+  is_violet, ledger, look_at, open_reef, point, run_to, start_over, tap,
 }
 
 with test_tabs
 
-// Passes a quarter of a second for each 45 years.
-fn hurry(tab: BrowserTab, years: Int) {
-  tab.click("Fast")
-  wait(250ms * (years / 45))
-  tab.click("Pause")
-}
-
 // All that the page says of the year, with a card from the reef and one from the water.
 fn all_said(tab: BrowserTab) -> List<Text> {
   var said = tab.texts(css(".handle, .ledger b, .landform"))
-  for (x, y) in [(350, 238), (380, 215), (420, 200), (440, 240)] {
-    point(tab, x, y)
-    said += tab.texts(css(".probe *"))
-  }
+  for (x, y) in [(350, 238), (380, 215), (420, 200), (440, 240)] { said += card_at(tab, x, y) }
 
   said
 }
@@ -29,14 +19,14 @@ test "an earlier year has the sea, the ledger, the labels and the cards that it 
   set_time_limit(10m)
   tab = open_reef()
   var noted = List<(Int, List<Text>)>()
-  for years in [990, 3195, 1035] {
-    hurry(tab, years)
+  for year in [1005, 4200, 5235] {
+    run_to(tab, year)
     wait(1s)
-    noted.push((helpers.number(heading(tab)), all_said(tab)))
+    noted.push((year, all_said(tab)))
   }
 
   expect noted[1].1.has("Lagoon") and noted[2].1.has("Drowned reef")
-  hurry(tab, 2700)
+  run_to(tab, 7935)
   wait(1s)
   now = all_said(tab)
   for k in [1, 0, 2] {
@@ -91,7 +81,7 @@ test "a mouse or a finger on the curve pauses and shows that year, and its end i
 test "Play and Fast replay at their usual speeds, and pause at the present" {
   set_time_limit(5m)
   tab = open_reef()
-  hurry(tab, 990)
+  run_to(tab, 1005)
   look_at(tab, 100)
   for (button, said) in [("Play", "Year 160 of 1,005"), ("Fast", "Year 520 of 1,005")] {
     tab.click(button)
@@ -112,7 +102,7 @@ test "Play and Fast replay at their usual speeds, and pause at the present" {
 test "each of the curve's keys skips as far as the help says, and stops at either end" {
   set_time_limit(5m)
   tab = open_reef()
-  hurry(tab, 1980)
+  run_to(tab, 1995)
   for (key, year) in [
     ("left", "1,994"), ("[", "1,984"), ("pagedown", "1,884"), ("shift+pagedown", "884"),
     ("shift+pagedown", "0"), ("shift+pageup", "1,000"), ("pageup", "1,100"), ("]", "1,110"),
@@ -132,7 +122,7 @@ test "each of the curve's keys skips as far as the help says, and stops at eithe
 test "in year 0 the browser still asks before leaving, and starting over clears the history" {
   set_time_limit(5m)
   tab = open_reef()
-  hurry(tab, 450)
+  run_to(tab, 465)
   look_at(tab, 0)
   expect ledger(tab) == [0, 0, 0]
   if each(true, false) {
@@ -143,7 +133,7 @@ test "in year 0 the browser still asks before leaving, and starting over clears 
 
   start_over(tab)
   expect heading(tab) == "Year 0" and tab.count(css("polyline, .stand, .banner")) == 0
-  drag(tab, (500, 230), (500, 190))
+  drag_surface_to(tab, 10.0)
   expect tab.texts(css(".handle")) == ["+10.0 m"]
 }
 
@@ -153,17 +143,17 @@ fn is_coral(c: TestColor) -> Bool { is_pink(c) or is_gold(c) or is_violet(c) }
 test "the picture of an earlier year is the one that it had, with nothing later in it" {
   set_time_limit(20m)
   tab = open_reef()
-  hurry(tab, 900)
-  drag(tab, (620, 226), (620, 360))
-  hurry(tab, 45)
+  run_to(tab, 915)
+  drag_handle_to(tab, -15.0)
+  run_to(tab, 960)
   tab.click("Light")
   wait(12s)
   draw(tab)
   cliff = colors(tab, (320, 238), (360, 250), 2)
   tab.set_gpu_drawing(false)
 
-  drag(tab, (620, 290), (620, 210))
-  hurry(tab, 1800)
+  drag_handle_to(tab, 5.0)
+  run_to(tab, 2760)
   draw(tab)
   expect colors(tab, (260, 208), (360, 220), 3).count(is_pink) > 20 and color(tab, 600, 300).r < 150
   tab.set_gpu_drawing(false)
@@ -203,8 +193,8 @@ fn make(tab: BrowserTab, attempt: Attempt) {
     :s_key => tab.press("s")
     :l_key => tab.press("l")
     :up_key => tab.press("up")
-    :surface => drag(tab, (500, 226), (500, 150))
-    :handle => drag(tab, (620, 226), (620, 150))
+    :surface => drag_surface_to(tab, 20.0)
+    :handle => drag_handle_to(tab, 20.0)
     :fall => press_on(tab, "Fall")
     :lime => press_on(tab, "Lime supply")
     :lime_key => tab.press("left")
@@ -220,7 +210,7 @@ fn settings_and_figures(tab: BrowserTab) -> List<Text> {
 test "nothing changes the past, the page says why, and the reef grows on as if nobody had looked" {
   set_time_limit(10m)
   tab = open_reef()
-  hurry(tab, 1350)
+  run_to(tab, 1365)
   present = settings_and_figures(tab)
   has_looked = each(false, true)
   if has_looked {
@@ -239,7 +229,7 @@ test "nothing changes the past, the page says why, and the reef grows on as if n
     expect settings_and_figures(tab) == present
   }
 
-  hurry(tab, 900)
+  run_to(tab, 2265)
   expect heading(tab) == "Year 2,265" and ledger(tab) == [20_403, 3000, 17_403]
 }
 

@@ -1,24 +1,20 @@
 // Planting one coral, on the page.
 import test_tabs { BrowserTab, css, wait }
 import ./helpers {
-  card_at, color, colors, drag, draw, heading, is_pink, ledger, look_at, open_fresh_flank,
-  open_reef, pinch, point, run_to, start_over, tap,
+  card_at, color, colors, drag, drag_surface_to, draw, heading, is_pink, ledger, lime_in_skeletons,
+  look_at, open_fresh_flank, open_reef, pinch, point, run_to, start_over, tap,
 }
 
 with test_tabs
 
-// A bare flank with no wild larvae, under a held sea, paused in year 100, with Plant on.
+// A fresh flank, paused in year 100, with Plant on.
 fn open_for_planting() -> BrowserTab {
-  tab = open_reef()
-  for control in ["Pause", "Hold", "Wild larvae"] { tab.click(control) }
-  start_over(tab)
+  tab = open_fresh_flank()
   run_to(tab, 100)
   expect ledger(tab) == [3000, 3000, 0] and not tab.is_checked("Plant")
   tab.click("Plant")
   tab
 }
-
-fn lime(tab: BrowserTab) -> Int { ledger(tab)[2] }
 
 fn living(kind: Str, year: Int, depth: Str) -> List<Text> {
   ["{kind} coral", "Built in year {year.with_commas()}, under {depth} m of water", "Still alive"]
@@ -62,11 +58,11 @@ test "a click in the air plants one colony, which shows while the world stays pa
   expect is_pink(color(tab, 300, 241)) and color(tab, 307, 241).r > 200
   expect not colors(tab, (290, 140), (310, 160), 2).any(is_pink)
   tab.set_gpu_drawing(false)
-  expect lime(tab) == 2 and card_at(tab, 300, 241) == living("Branching", 101, "3.0")
+  expect lime_in_skeletons(tab) == 2 and card_at(tab, 300, 241) == living("Branching", 101, "3.0")
   expect heading(tab) == "Year 101" and tab.attribute("Pause", "aria-pressed") == "true"
 
   run_to(tab, 401)
-  expect lime(tab) > 20 and card_at(tab, 300, 241).last() == "Still alive"
+  expect lime_in_skeletons(tab) > 20 and card_at(tab, 300, 241).last() == "Still alive"
 }
 
 test "a mouse, a finger and the keys each plant one colony" {
@@ -83,7 +79,7 @@ test "a mouse, a finger and the keys each plant one colony" {
   for _ in 0..3 { tab.key_repeat("s") }
   tab.key_up("s")
   wait(1s)
-  expect lime(tab) == 6 and tab.count(css(".toast")) == 0
+  expect lime_in_skeletons(tab) == 6 and tab.count(css(".toast")) == 0
   expect card_at(tab, 300, 241) == living("Branching", 101, "3.0")
   expect card_at(tab, 360, 268) == living("Domed", 102, "9.8")
   expect card_at(tab, 380, 279) == living("Plate", 103, "12.5")
@@ -94,7 +90,7 @@ test "two colonies can be planted a meter apart" {
   tab = open_for_planting()
   tab.click("Domed")
   for x in [360, 364] { tap(tab, x, 150) }
-  expect lime(tab) == 6 and card_at(tab, 360, 268) == living("Domed", 101, "9.8")
+  expect lime_in_skeletons(tab) == 6 and card_at(tab, 360, 268) == living("Domed", 101, "9.8")
   expect card_at(tab, 364, 270) == living("Domed", 102, "10.3")
 }
 
@@ -104,14 +100,14 @@ test "a colony is planted on a dead one, and looking back shows each from its ow
   tab.click("Domed")
   tap(tab, 400, 150)
   run_to(tab, 1101)
-  before = lime(tab)
+  before = lime_in_skeletons(tab)
   tap(tab, 400, 150)
-  expect lime(tab) == before + 3
+  expect lime_in_skeletons(tab) == before + 3
   expect card_at(tab, 400, 274) == living("Domed", 1102, "11.0")
   expect card_at(tab, 400, 278).last() == "Died of old age, in year 801"
 
   look_at(tab, 99)
-  expect lime(tab) == 0 and card_at(tab, 400, 283)[0] == "13.3 m deep"
+  expect lime_in_skeletons(tab) == 0 and card_at(tab, 400, 283)[0] == "13.3 m deep"
   look_at(tab, 500)
   expect card_at(tab, 400, 283).last() == "Still alive"
   expect card_at(tab, 400, 274)[0] == "11.0 m deep"
@@ -142,7 +138,7 @@ test "a press that's held and moved builds just what a click does" {
     }
 
     wait(375ms)
-    if x == 370 { expect lime(tab) == 3 }
+    if x == 370 { expect lime_in_skeletons(tab) == 3 }
   }
 
   if press == :held_mouse { tab.pointer_up() }
@@ -150,7 +146,7 @@ test "a press that's held and moved builds just what a click does" {
 
   // By now the dome has stopped growing, and any larva would have settled.
   run_to(tab, 800)
-  expect lime(tab) == 447 and card_at(tab, 360, 266)[0] == "Domed coral"
+  expect lime_in_skeletons(tab) == 447 and card_at(tab, 360, 266)[0] == "Domed coral"
 }
 
 test "dragging, pinching and an interrupted touch plant nothing, and L and Mixed still scatter" {
@@ -169,10 +165,10 @@ test "dragging, pinching and an interrupted touch plant nothing, and L and Mixed
   drag(tab, (20, 300), (20, 320))
   expect (tab.bounding_box(css(".handle")).y - before).round() == 20.0
   tab.press("-")
-  drag(tab, (300, 230), (300, 210))
+  drag_surface_to(tab, 5.0, x: 300.0)
   wait(1s)
   expect tab.texts(css(".handle, .year")) == ["+5.0 m", "Year 100"]
-  expect lime(tab) == 0 and tab.count(css(".toast")) == 0
+  expect lime_in_skeletons(tab) == 0 and tab.count(css(".toast")) == 0
 
   if each(true, false) {
     tab.press("l")
@@ -181,9 +177,9 @@ test "dragging, pinching and an interrupted touch plant nothing, and L and Mixed
     tap(tab, 340, 235)
   }
 
-  expect lime(tab) == 0
+  expect lime_in_skeletons(tab) == 0
   run_to(tab, 300)
-  expect lime(tab) > 0
+  expect lime_in_skeletons(tab) > 0
 }
 
 test "with the mouse off the picture, S plants below its middle, unless Shift is down" {
@@ -218,7 +214,7 @@ test "if Plant goes off under a waiting finger, it neither plants nor scatters" 
   tab.finger_up()
   expect heading(tab) == "Year 0" and not tab.is_checked("Plant")
   run_to(tab, 300)
-  expect lime(tab) == 0
+  expect lime_in_skeletons(tab) == 0
 }
 
 test "if Plant goes on under a waiting finger, it plants when it lifts" {
@@ -314,7 +310,7 @@ test "nothing is planted in the past, and the page says why" {
   tab.pointer_down()
   wait(1s)
   tab.pointer_up()
-  expect heading(tab) == "Year 100" and lime(tab) == 0
+  expect heading(tab) == "Year 100" and lime_in_skeletons(tab) == 0
 }
 
 // looking_back.tests has the same ledger, from a page whose Plant was never touched.

@@ -1,6 +1,9 @@
 // The card has to agree with the picture, so these read a pixel and then point at it.
 import test_tabs { BoundingBox, BrowserTab, TestColor, css, wait }
-import ./helpers { color, drag, draw, is_gold, is_pink, is_silt, is_violet, open_reef, point }
+import ./helpers {
+  card_at, color, drag_handle_to, drag_surface_to, draw, is_gold, is_pink, is_silt, is_violet,
+  open_reef, point, run_to,
+}
 
 with test_tabs
 
@@ -12,19 +15,14 @@ fn reef_of_year_1455() -> BrowserTab {
   tab
 }
 
-fn card(tab: BrowserTab, x: Int, y: Int) -> List<Text> {
-  point(tab, x, y)
-  tab.texts(css(".probe *"))
-}
-
 test "a branch and a plate that are drawn over silt read as coral" {
   set_time_limit(20m)
   tab = reef_of_year_1455()
   draw(tab)
   expect is_pink(color(tab, 353, 238)) and is_violet(color(tab, 406, 278))
   tab.set_gpu_drawing(false)
-  expect card(tab, 353, 238)[0] == "Branching coral"
-  expect card(tab, 406, 278)[0] == "Plate coral"
+  expect card_at(tab, 353, 238)[0] == "Branching coral"
+  expect card_at(tab, 406, 278)[0] == "Plate coral"
 }
 
 fn zoom_in_fully(tab: BrowserTab, x: Int, y: Int) {
@@ -82,7 +80,7 @@ test "at full zoom, the card names the coral that's drawn under the pointer" {
 test "the card names a dry branch that's drawn against the sky" {
   set_time_limit(20m)
   tab = reef_of_year_1455()
-  drag(tab, (620, 215), (620, 360))
+  drag_handle_to(tab, -15.0)
   expect tab.texts(css(".handle")) == ["−15.0 m"]
   zoom_in_fully(tab, 400, 215)
   expect sweep(tab, (459, 220), (505, 290), 7).size > 15
@@ -91,12 +89,12 @@ test "the card names a dry branch that's drawn against the sky" {
 test "beside the corals, bare silt and open water read as what they are" {
   set_time_limit(20m)
   tab = reef_of_year_1455()
-  expect card(tab, 500, 250)
+  expect card_at(tab, 500, 250)
     == ["8.5 m deep", "Light 55%, surf 41%", "Suits branching and domed larvae"]
   zoom_in_fully(tab, 400, 255)
   draw(tab)
   expect is_silt(color(tab, 75, 230))
-  expect card(tab, 75, 230)[0] == "Silt"
+  expect card_at(tab, 75, 230)[0] == "Silt"
 }
 
 fn card_fits(tab: BrowserTab, width: Int, height: Int) -> Bool {
@@ -107,13 +105,13 @@ fn card_fits(tab: BrowserTab, width: Int, height: Int) -> Bool {
 test "on a phone, the card for the middle of the picture isn't cut off" {
   set_time_limit(5m)
   tab = open_reef()
-  drag(tab, (500, 230), (500, 108))
+  drag_surface_to(tab, 30.5)
   tab.resize(390, 800)
   wait(500ms)
 
   // The section stands on the bottom of the picture.
   y = tab.bounding_box(css(".stage")).height.to_int_clamped(0, 800) - 140
-  expect card(tab, 194, y).last() == "Suits branching and domed larvae"
+  expect card_at(tab, 194, y).last() == "Suits branching and domed larvae"
   expect card_fits(tab, 390, 800)
 }
 
@@ -121,7 +119,7 @@ test "in any window, the card is in full view, and near the pointer without cove
   set_time_limit(10m)
   (width, height) = each((320, 568), (800, 360), (1280, 720))
   tab = open_reef()
-  drag(tab, (620, 230), (620, 5))
+  drag_handle_to(tab, 45.0)
   tab.resize(width, height)
   wait(500ms)
 
@@ -149,10 +147,8 @@ fn around(x: F64, y: F64, reach: F64) -> BoundingBox {
 test "a buried colony's card says that it was smothered" {
   set_time_limit(5m)
   tab = open_reef()
-  tab.click("Fast")
-  wait(23s)
-  tab.click("Pause")
-  expect card(tab, 392, 214).last() == "Smothered by silt or other coral, in year 2,018"
+  run_to(tab, 4155)
+  expect card_at(tab, 392, 214).last() == "Smothered by silt or other coral, in year 2,018"
 
   // That's the longest card, and a small phone has to wrap it.
   tab.resize(300, 568)

@@ -1,5 +1,5 @@
 import test_tabs { TestColor, wait }
-import ./helpers { color, colors, drag, draw, is_water, open_reef }
+import ./helpers { color, colors, drag_surface_to, draw, is_water, open_reef }
 
 with test_tabs
 
@@ -11,7 +11,7 @@ test "palms and shrubs stand on dry land, and go when it's flooded" {
   tab = open_reef()
   draw(tab)
   expect colors(tab, (200, 185), (240, 220), 4).count(is_leaf) > 5
-  drag(tab, (500, 230), (500, 100))
+  drag_surface_to(tab, 32.5)
   wait(500ms)
   expect colors(tab, (200, 185), (240, 220), 4).count(is_leaf) == 0
 }

@@ -1,6 +1,6 @@
 // What Start over clears, and what it keeps.
 import test_tabs { css }
-import ./helpers { drag, heading, ledger, open_fresh_flank, start_over, tap }
+import ./helpers { drag_surface_to, heading, ledger, open_fresh_flank, start_over, tap }
 
 with test_tabs
 
@@ -9,7 +9,7 @@ test "starting over keeps the settings and the zoom, and doesn't repeat a hint t
   tab = open_fresh_flank()
   tab.click("Plant")
   tap(tab, 300, 150)
-  drag(tab, (500, 230), (500, 190))
+  drag_surface_to(tab, 10.0)
   expect tab.texts(css(".handle, .year")) == ["+10.0 m", "Year 1"]
   for control in ["Rise", "Plate", "Age"] { tab.click(control) }
   tab.type("Lime supply", "12")

@@ -1,13 +1,13 @@
 // What fingers do to the picture.
 import test_tabs { BrowserTab, css, wait }
-import ./helpers { ledger, open_bare_reef, pinch }
+import ./helpers { lime_in_skeletons, open_bare_reef, pinch }
 
 with test_tabs
 
 // Gives any larvae time to settle.
 fn has_built(tab: BrowserTab) -> Bool {
   wait(5s)
-  ledger(tab)[2] > 0
+  lime_in_skeletons(tab) > 0
 }
 
 test "pinching the water scatters no larvae" {

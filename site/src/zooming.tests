@@ -1,6 +1,6 @@
 // Zooming the picture, and moving around in it.
 import test_tabs { css }
-import ./helpers { drag, ledger, open_fresh_flank, run_to }
+import ./helpers { drag, lime_in_skeletons, open_fresh_flank, run_to }
 
 with test_tabs
 
@@ -17,5 +17,5 @@ test "with Shift down, a drag pans from the water or the sea's surface, and does
   expect (tab.bounding_box(css(".handle")).y - before).round() == 30.0
   expect tab.texts(css(".handle")) == ["0.0 m"]
   run_to(tab, 300)
-  expect ledger(tab)[2] == 0
+  expect lime_in_skeletons(tab) == 0
 }
