@@ -1,45 +1,10 @@
 // Presses that are still held when the page comes back from the past.
 import test_tabs { BrowserTab, css, role, wait }
-import ./helpers { heading, lime_in_skeletons, open_bare_reef, open_reef, point, run_to }
+import ./helpers {
+  Press, heading, lime_in_skeletons, open_bare_reef, open_reef, point, run_to, sea_y,
+}
 
 with test_tabs
-
-// A key is pressed with the focus on its target. A pointer is so many pixels into its own.
-type Hold =
-  | key(target: Text, key: Text)
-  | mouse(target: Text, x: F64, y: F64)
-  | finger(target: Text, x: F64, y: F64)
-
-fn Hold.begin(self, tab: BrowserTab) {
-  match self {
-    :key(target, key) => {
-      tab.focus(target)
-      tab.key_down(key)
-    }
-    :mouse(target, x, y) => {
-      tab.point_at(target, x, y)
-      tab.pointer_down()
-    }
-    :finger(target, x, y) => tab.finger_down(target, x, y)
-  }
-}
-
-// A key repeats, and a pointer moves by this much from where it began.
-fn Hold.go_on(self, tab: BrowserTab, across: F64, down: F64) {
-  match self {
-    :key(_, key) => tab.key_repeat(key)
-    :mouse(target, x, y) => tab.point_at(target, x + across, y + down)
-    :finger(target, x, y) => tab.finger_move(target, x + across, y + down)
-  }
-}
-
-fn Hold.end(self, tab: BrowserTab) {
-  match self {
-    :key(_, key) => tab.key_up(key)
-    :mouse(_, _, _) => tab.pointer_up()
-    :finger(_, _, _) => tab.finger_up()
-  }
-}
 
 // The year, the sea, the ledger and the three settings that the present runs under.
 fn present(tab: BrowserTab) -> List<Text> {
@@ -83,30 +48,30 @@ test "a press on Rise, Wild larvae or Lime that outlasts a replay does nothing, 
   tab.click("Pause")
   before = present(tab)
   thumb = tab.bounding_box("Lime supply").width - 8.0
-  for (hold, across) in [
-    (Hold.mouse("Rise", 10.0, 8.0), 0.0),
-    (Hold.finger("Rise", 10.0, 8.0), 0.0),
-    (Hold.key("Rise", "space"), 0.0),
-    (Hold.mouse("Wild larvae", 10.0, 8.0), 0.0),
-    (Hold.finger("Wild larvae", 10.0, 8.0), 0.0),
-    (Hold.key("Wild larvae", "space"), 0.0),
-    (Hold.mouse("Lime supply", thumb, 8.0), -thumb),
-    (Hold.finger("Lime supply", thumb, 8.0), -thumb),
-    (Hold.key("Lime supply", "left"), 0.0),
+  for (press, across) in [
+    (Press.mouse("Rise", 10.0, 8.0), 0.0),
+    (Press.finger("Rise", 10.0, 8.0), 0.0),
+    (Press.key("Rise", "space"), 0.0),
+    (Press.mouse("Wild larvae", 10.0, 8.0), 0.0),
+    (Press.finger("Wild larvae", 10.0, 8.0), 0.0),
+    (Press.key("Wild larvae", "space"), 0.0),
+    (Press.mouse("Lime supply", thumb, 8.0), -thumb),
+    (Press.finger("Lime supply", thumb, 8.0), -thumb),
+    (Press.key("Lime supply", "left"), 0.0),
   ] {
     start_replay(tab, "Play")
-    hold.begin(tab)
+    press.begin(tab)
     wait(2s)
     expect heading(tab) == "Year 15"
-    hold.go_on(tab, across, 0.0)
-    expect (hold, present(tab)) == (hold, before)
-    hold.end(tab)
-    expect (hold, present(tab)) == (hold, before)
+    press.go_on(tab, across, 0.0)
+    expect (press, present(tab)) == (press, before)
+    press.end(tab)
+    expect (press, present(tab)) == (press, before)
 
-    hold.begin(tab)
-    hold.go_on(tab, across, 0.0)
-    hold.end(tab)
-    expect (hold, present(tab) != before) == (hold, true)
+    press.begin(tab)
+    press.go_on(tab, across, 0.0)
+    press.end(tab)
+    expect (press, present(tab) != before) == (press, true)
     tab.click("Ice ages")
     tab.press_in("Lime supply", "end")
     if not tab.is_checked("Wild larvae") { tab.click("Wild larvae") }
@@ -119,14 +84,14 @@ test "a press that asked for a replay doesn't set the present running" {
   set_time_limit(5m)
   tab = open_reef()
   (play, fast) = (role(:button, "Play"), role(:button, "Fast"))
-  for hold in [Hold.key(play, "p"), Hold.key(play, "enter"), Hold.mouse(fast, 10.0, 8.0)] {
-    start_replay(tab, if hold is :key(_, _) { "Pause" } else { "Play" })
-    hold.begin(tab)
+  for press in [Press.key(play, "p"), Press.key(play, "enter"), Press.mouse(fast, 10.0, 8.0)] {
+    start_replay(tab, if press is :key(_, _) { "Pause" } else { "Play" })
+    press.begin(tab)
     wait(2s)
-    hold.go_on(tab, 0.0, 0.0)
-    hold.end(tab)
+    press.go_on(tab, 0.0, 0.0)
+    press.end(tab)
     wait(1s)
-    expect (hold, heading(tab)) == (hold, "Year 15")
+    expect (press, heading(tab)) == (press, "Year 15")
   }
 
   tab.press("p")
@@ -140,32 +105,34 @@ fn all_that_could_change(tab: BrowserTab) -> List<Text> {
 }
 
 // The controls are read from the page, so that any new one is tried too.
-fn holds_on_controls(tab: BrowserTab) -> List<Hold> {
+fn presses_on_controls(tab: BrowserTab) -> List<Press> {
   controls = css(".setting :is(button, input)")
   panel = tab.bounding_box(css(".panel"))
-  var holds = List<Hold>()
+  var presses = List<Press>()
   for box in tab.bounding_boxes(controls) + tab.bounding_boxes(css(".setting label")) {
     (x, y) = (box.x - panel.x + box.width * 0.7, box.y - panel.y + box.height / 2.0)
-    holds += [Hold.mouse(css(".panel"), x, y), Hold.finger(css(".panel"), x, y)]
+    presses += [Press.mouse(css(".panel"), x, y), Press.finger(css(".panel"), x, y)]
   }
 
   for name in tab.texts(css(".setting button")) + ["Plant", "Wild larvae"] {
-    holds += [Hold.key(name, "space"), Hold.key(name, "enter")]
+    presses += [Press.key(name, "space"), Press.key(name, "enter")]
   }
 
-  for key in ["left", "down", "pagedown", "home"] { holds.push(:key("Lime supply", key)) }
-  holds
+  for key in ["left", "down", "pagedown", "home"] { presses.push(:key("Lime supply", key)) }
+  presses
 }
 
 // These are in the air, on the sea's surface, in the water, on the ground and on the sea's handle.
-fn holds_on_picture() -> List<Hold> {
-  var holds = List<Hold>()
-  for (x, y) in [(300.0, 150.0), (300.0, 230.0), (340.0, 245.0), (300.0, 300.0), (620.0, 230.0)] {
-    holds += [Hold.mouse(css(".stage"), x, y), Hold.finger(css(".stage"), x, y)]
+fn presses_on_picture() -> List<Press> {
+  var presses = List<Press>()
+  for (x, y) in [
+    (300.0, 150.0), (300.0, sea_y(0.0)), (340.0, 245.0), (300.0, 300.0), (620.0, sea_y(0.0)),
+  ] {
+    presses += [Press.mouse(css(".stage"), x, y), Press.finger(css(".stage"), x, y)]
   }
 
-  for key in ["s", "l", "up", "down"] { holds.push(:key("Sea level", key)) }
-  holds
+  for key in ["s", "l", "up", "down"] { presses.push(:key("Sea level", key)) }
+  presses
 }
 
 test "no press that began in the past changes the present, wherever it is and whatever comes next" {
@@ -176,21 +143,21 @@ test "no press that began in the past changes the present, wherever it is and wh
   if is_planting { tab.click("Plant") }
   is_dragged = each(false, true)
   before = all_that_could_change(tab)
-  for hold in if is_on_picture { holds_on_picture() } else { holds_on_controls(tab) } {
+  for press in if is_on_picture { presses_on_picture() } else { presses_on_controls(tab) } {
     start_replay(tab, "Fast")
-    hold.begin(tab)
+    press.begin(tab)
     wait(250ms)
     expect heading(tab) == "Year 15"
     if is_dragged {
       // Another press, which is fresh, mustn't lend this one its right to act.
       tab.press("x")
-      hold.go_on(tab, -8.0, -5.0)
+      press.go_on(tab, -8.0, -5.0)
       wait(750ms)
-      hold.go_on(tab, -12.0, 0.0)
+      press.go_on(tab, -12.0, 0.0)
     }
 
-    hold.end(tab)
-    expect (hold, all_that_could_change(tab)) == (hold, before)
+    press.end(tab)
+    expect (press, all_that_could_change(tab)) == (press, before)
   }
 }
 
@@ -199,21 +166,21 @@ test "a press that began in the present and was refused in the past stays refuse
   tab = open_reef()
   tab.click("Pause")
   thumb = tab.bounding_box("Lime supply").width - 8.0
-  for hold in [
-    Hold.mouse(css(".stage"), 300.0, 230.0),
-    Hold.finger(css(".stage"), 620.0, 230.0),
-    Hold.mouse("Lime supply", thumb, 8.0),
-    Hold.key("Year shown", "up"),
+  for press in [
+    Press.mouse(css(".stage"), 300.0, sea_y(0.0)),
+    Press.finger(css(".stage"), 620.0, sea_y(0.0)),
+    Press.mouse("Lime supply", thumb, 8.0),
+    Press.key("Year shown", "up"),
   ] {
-    hold.begin(tab)
+    press.begin(tab)
     before = all_that_could_change(tab)
     tab.press_in("Year shown", "home")
-    hold.go_on(tab, -20.0, -20.0)
+    press.go_on(tab, -20.0, -20.0)
     expect tab.texts(css(".banner span")) == ["The past can't be changed."]
     tab.press("end")
-    hold.go_on(tab, -40.0, -40.0)
-    hold.end(tab)
-    expect (hold, all_that_could_change(tab)) == (hold, before)
+    press.go_on(tab, -40.0, -40.0)
+    press.end(tab)
+    expect (press, all_that_could_change(tab)) == (press, before)
     wait(5500ms)
   }
 }

@@ -65,6 +65,50 @@ pub fn drag_surface_to(tab: BrowserTab, meters: F64, x: F64 = 500.0) {
 // The handle lies over the surface there.
 pub fn drag_handle_to(tab: BrowserTab, meters: F64) { drag_surface_to(tab, meters, x: 620.0) }
 
+// A key is pressed with the focus on its target. A pointer is so many pixels into its own.
+pub type Press =
+  | key(target: Text, key: Text)
+  | mouse(target: Text, x: F64, y: F64)
+  | finger(target: Text, x: F64, y: F64)
+
+pub fn Press.begin(self, tab: BrowserTab) {
+  match self {
+    :key(target, key) => {
+      tab.focus(target)
+      tab.key_down(key)
+    }
+    :mouse(target, x, y) => {
+      tab.point_at(target, x, y)
+      tab.pointer_down()
+    }
+    :finger(target, x, y) => tab.finger_down(target, x, y)
+  }
+}
+
+// A key repeats, and a pointer moves by this much from where it began.
+pub fn Press.go_on(self, tab: BrowserTab, across: F64, down: F64) {
+  match self {
+    :key(_, key) => tab.key_repeat(key)
+    :mouse(target, x, y) => tab.point_at(target, x + across, y + down)
+    :finger(target, x, y) => tab.finger_move(target, x + across, y + down)
+  }
+}
+
+pub fn Press.end(self, tab: BrowserTab) {
+  match self {
+    :key(_, key) => tab.key_up(key)
+    :mouse(_, _, _) => tab.pointer_up()
+    :finger(_, _, _) => tab.finger_up()
+  }
+}
+
+// The whole press at once, with a drag if it's given one.
+pub fn Press.make(self, tab: BrowserTab, across: F64 = 0.0, down: F64 = 0.0) {
+  @begin(tab)
+  if (across, down) != (0.0, 0.0) { @go_on(tab, across, down) }
+  @end(tab)
+}
+
 // Spreads two fingers and closes them again. The second comes down `delay` after the first.
 pub fn pinch(tab: BrowserTab, x: F64, y: F64, delay: Duration) {
   tab.finger_down(css("canvas"), x, y)

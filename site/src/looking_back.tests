@@ -1,8 +1,8 @@
 // Looking back at earlier years, on the page.
 import test_tabs { BrowserTab, TestColor, css, wait }
 import ./helpers {
-  card_at, color, colors, drag, drag_handle_to, drag_surface_to, draw, heading, is_gold, is_pink,
-  is_violet, ledger, look_at, open_reef, point, run_to, start_over, tap,
+  Press, card_at, color, colors, drag, drag_handle_to, drag_surface_to, draw, heading, is_gold,
+  is_pink, is_violet, ledger, look_at, open_reef, point, run_to, sea_y, start_over,
 }
 
 with test_tabs
@@ -53,8 +53,11 @@ test "a mouse or a finger on the curve pauses and shows that year, and its end i
   tab.point_at(css(".plot"), width / 3.0, 30.0)
   expect heading(tab) == "Year 90" and tab.count(css(".banner, .frame")) == 0
 
-  is_finger = each(false, true)
-  if is_finger { tab.finger_down(css(".plot"), width / 3.0, 30.0) } else { tab.pointer_down() }
+  press = each(
+    Press.mouse(css(".plot"), width / 3.0, 30.0),
+    Press.finger(css(".plot"), width / 3.0, 30.0),
+  )
+  press.begin(tab)
   wait(1s)
   expect heading(tab) == "Year 30 of 90" and cursor_share(tab) == "0.33"
   expect tab.count(css(".banner, .frame")) == 2 and tab.count(css(".hint")) == 0
@@ -63,17 +66,12 @@ test "a mouse or a finger on the curve pauses and shows that year, and its end i
     (width - 1.0, "Year 90"),
     (width / 2.0, "Year 45 of 90"),
   ] {
-    if is_finger {
-      tab.finger_move(css(".plot"), x, 60.0)
-    } else {
-      tab.point_at(css(".plot"), x, 60.0)
-    }
-
+    press.go_on(tab, x - width / 3.0, 30.0)
     wait(1s)
     expect heading(tab) == said and tab.attribute("Pause", "aria-pressed") == "true"
   }
 
-  if is_finger { tab.finger_up() } else { tab.pointer_up() }
+  press.end(tab)
   tab.point_at(css(".plot"), 20.0, 30.0)
   expect heading(tab) == "Year 45 of 90"
 }
@@ -163,44 +161,23 @@ test "the picture of an earlier year is the one that it had, with nothing later 
   expect not colors(tab, (260, 208), (360, 220), 3).any(is_pink) and is_gold(color(tab, 600, 305))
 }
 
-fn press_on(tab: BrowserTab, target: Str) {
-  tab.point_at(target, 10.0, 8.0)
-  tab.pointer_down()
-  tab.pointer_up()
-}
-
-type Attempt =
-  | touch
-  | finger
-  | s_key
-  | l_key
-  | up_key
-  | surface
-  | handle
-  | fall
-  | lime
-  | lime_key
-  | wild
-  | wild_key
-
-fn make(tab: BrowserTab, attempt: Attempt) {
-  match attempt {
-    :touch => tap(tab, 400, 255)
-    :finger => {
-      tab.finger_down(css("canvas"), 400.0, 255.0)
-      tab.finger_up()
-    }
-    :s_key => tab.press("s")
-    :l_key => tab.press("l")
-    :up_key => tab.press("up")
-    :surface => drag_surface_to(tab, 20.0)
-    :handle => drag_handle_to(tab, 20.0)
-    :fall => press_on(tab, "Fall")
-    :lime => press_on(tab, "Lime supply")
-    :lime_key => tab.press("left")
-    :wild => press_on(tab, "Wild larvae")
-    :wild_key => tab.press("space")
-  }
+// Each way of changing the present, with how far down it drags, under a sea at +1 m.
+fn attempts() -> List<(Press, F64)> {
+  (stage, rise) = (css(".stage"), sea_y(20.0) - sea_y(1.0))
+  [
+    (Press.mouse(stage, 400.0, 255.0), 0.0),
+    (Press.finger(stage, 400.0, 255.0), 0.0),
+    (Press.key("Sea level", "s"), 0.0),
+    (Press.key("Sea level", "l"), 0.0),
+    (Press.key("Sea level", "up"), 0.0),
+    (Press.mouse(stage, 500.0, sea_y(1.0)), rise),
+    (Press.mouse(stage, 620.0, sea_y(1.0)), rise),
+    (Press.mouse("Fall", 10.0, 8.0), 0.0),
+    (Press.mouse("Lime supply", 10.0, 8.0), 0.0),
+    (Press.key("Lime supply", "left"), 0.0),
+    (Press.mouse("Wild larvae", 10.0, 8.0), 0.0),
+    (Press.key("Wild larvae", "space"), 0.0),
+  ]
 }
 
 fn settings_and_figures(tab: BrowserTab) -> List<Text> {
@@ -216,9 +193,9 @@ test "nothing changes the past, the page says why, and the reef grows on as if n
   if has_looked {
     look_at(tab, 1000)
     past = settings_and_figures(tab)
-    for attempt in Attempt.all {
-      make(tab, attempt)
-      expect (attempt, tab.texts(css(".banner span"))) == (attempt, ["The past can't be changed."])
+    for (press, down) in attempts() {
+      press.make(tab, down: down)
+      expect (press, tab.texts(css(".banner span"))) == (press, ["The past can't be changed."])
       expect tab.value("Lime supply") == "30" and tab.is_checked("Wild larvae")
       wait(5500ms)
       expect settings_and_figures(tab) == past
@@ -238,10 +215,10 @@ test "a press that began in the past does nothing when a replay reaches the pres
   tab = open_reef()
   look_at(tab, 0)
   tab.click("Play")
-  point(tab, each(500, 620), 230)
+  tab.point_at(css(".stage"), each(500.0, 620.0), sea_y(0.0))
   tab.pointer_down()
   wait(1s)
-  point(tab, 500, 150)
+  tab.point_at(css(".stage"), 500.0, sea_y(20.0))
   tab.pointer_up()
   expect tab.texts(css(".handle, .year")) == ["0.0 m", "Year 15"]
 }
@@ -267,7 +244,7 @@ test "a press on the past is explained once it can't be a pinch, and again when 
   set_time_limit(5m)
   tab = open_reef()
   look_at(tab, 0)
-  point(tab, 500, each(150, 230))
+  tab.point_at(css(".stage"), 500.0, each(150.0, sea_y(0.0)))
   tab.pointer_down()
   for (time, said) in [
     (150ms, "Looking back"),

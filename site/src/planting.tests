@@ -1,8 +1,9 @@
 // Planting one coral, on the page.
 import test_tabs { BrowserTab, css, wait }
 import ./helpers {
-  card_at, color, colors, drag, drag_surface_to, draw, heading, is_pink, ledger, lime_in_skeletons,
-  look_at, open_fresh_flank, open_reef, pinch, point, run_to, start_over, tap,
+  Press, card_at, color, colors, drag, drag_surface_to, draw, heading, is_pink, ledger,
+  lime_in_skeletons, look_at, open_fresh_flank, open_reef, pinch, point, run_to, sea_y, start_over,
+  tap,
 }
 
 with test_tabs
@@ -113,36 +114,22 @@ test "a colony is planted on a dead one, and looking back shows each from its ow
   expect card_at(tab, 400, 274)[0] == "11.0 m deep"
 }
 
-type Press = click | held_mouse | held_finger
-
 test "a press that's held and moved builds just what a click does" {
   set_time_limit(5m)
   tab = open_for_planting()
   tab.click("Domed")
   tab.click("Play")
-  press = each(Press.click, Press.held_mouse, Press.held_finger)
-  match press {
-    :click => tap(tab, 360, 249)
-    :held_mouse => {
-      point(tab, 360, 249)
-      tab.pointer_down()
-    }
-    :held_finger => tab.finger_down(css("canvas"), 360.0, 249.0)
-  }
-
-  for x in 365..=400 by 5 {
-    if press == :held_finger {
-      tab.finger_move(css("canvas"), F64(x), 249.0)
-    } else {
-      point(tab, x, 249)
-    }
-
+  (mouse, finger) =
+    (Press.mouse(css(".stage"), 360.0, 249.0), Press.finger(css(".stage"), 360.0, 249.0))
+  (press, is_held) = each((mouse, false), (mouse, true), (finger, true))
+  if is_held { press.begin(tab) } else { press.make(tab) }
+  for across in 5..=40 by 5 {
+    press.go_on(tab, F64(across), 0.0)
     wait(375ms)
-    if x == 370 { expect lime_in_skeletons(tab) == 3 }
+    if across == 10 { expect lime_in_skeletons(tab) == 3 }
   }
 
-  if press == :held_mouse { tab.pointer_up() }
-  if press == :held_finger { tab.finger_up() }
+  if is_held { press.end(tab) }
 
   // By now the dome has stopped growing, and any larva would have settled.
   run_to(tab, 800)
@@ -154,7 +141,7 @@ test "dragging, pinching and an interrupted touch plant nothing, and L and Mixed
   tab = open_for_planting()
 
   // These are in the air, on the sea's surface, in the water and on the ground.
-  for y in [200.0, 230.0, 241.0, 320.0] {
+  for y in [200.0, sea_y(0.0), 241.0, 320.0] {
     for delay in [0ms, 400ms] { pinch(tab, 330.0, y, delay) }
     tab.finger_down(css("canvas"), 330.0, y)
     tab.cancel_touch()

@@ -1,6 +1,6 @@
 // A tip may cover other controls, but mustn't take their clicks.
 import test_tabs { BrowserTab, css, role, wait }
-import ./helpers { open_reef }
+import ./helpers { Press, open_reef }
 
 with test_tabs
 
@@ -20,11 +20,7 @@ fn show_tip(tab: BrowserTab, control: Str) {
 }
 
 // The mouse goes there in one step, whatever is in the way.
-fn click_at(tab: BrowserTab, x: F64, y: F64) {
-  tab.point_at(css("html"), x, y)
-  tab.pointer_down()
-  tab.pointer_up()
-}
+fn click_at(tab: BrowserTab, x: F64, y: F64) { Press.mouse(css("html"), x, y).make(tab) }
 
 test "one click turns on Plant, though the tip of Mixed or Branching was showing" {
   set_time_limit(5m)

@@ -1,6 +1,6 @@
 // What fingers do to the picture.
 import test_tabs { BrowserTab, css, wait }
-import ./helpers { lime_in_skeletons, open_bare_reef, pinch }
+import ./helpers { lime_in_skeletons, open_bare_reef, pinch, sea_y }
 
 with test_tabs
 
@@ -22,7 +22,7 @@ test "a pinch leaves the world alone, wherever it is and though its fingers land
   tab = open_bare_reef()
 
   // These are in the air, on the sea's surface, in the water and on the ground.
-  for y in [200.0, 230.0, 250.0, 320.0] {
+  for y in [200.0, sea_y(0.0), 250.0, 320.0] {
     for delay in [0ms, 60ms, 150ms] { pinch(tab, 380.0, y, delay) }
   }
 
