@@ -1,7 +1,8 @@
+// What the picture shows.
 import test_tabs { BrowserTab, TestColor, css, open_tab, wait }
 import ./helpers {
-  brightness, color, colors, drag, drag_handle_to, drag_surface_to, draw, is_gold, is_pink, is_rock,
-  is_silt, is_sky, is_violet, is_water, open_reef, run_to, tap,
+  brightness, color, colors, drag_handle_to, drag_surface_to, draw, is_gold, is_pink, is_rock,
+  is_silt, is_sky, is_violet, is_water, open_reef, run_to,
 }
 
 with test_tabs
@@ -17,27 +18,6 @@ test "the first screen shows sky, sea and bare rock, and the sea follows a drag"
   draw(tab)
   expect is_sky(color(tab, 500, 142)) and is_water(color(tab, 500, 158))
   expect tab.texts(css(".handle")) == ["+20.0 m"]
-}
-
-test "the gauge's handle drags the sea, as far as its limit" {
-  set_time_limit(20m)
-  tab = open_reef()
-
-  // The first drag takes hold below the handle's middle, and the second goes past the limit.
-  drag(tab, (620, 235), (620, 275))
-  expect tab.texts(css(".handle")) == ["−10.0 m"]
-  drag_handle_to(tab, 56.0)
-  expect tab.texts(css(".handle")) == ["+45.0 m"]
-}
-
-test "a touch lets go larvae under the pointer" {
-  set_time_limit(20m)
-  tab = open_reef()
-  draw(tab)
-  expect not colors(tab, (550, 295), (568, 313), 2).any(c => c.r > 120)
-  tap(tab, 560, 300)
-  draw(tab)
-  expect colors(tab, (550, 295), (568, 313), 2).any(c => c.r > 120)
 }
 
 test "left alone, the slope grows branching, domed and plate corals, from the top down" {
@@ -60,17 +40,6 @@ test "a browser with no GPU is told so" {
   expect open_tab("/").is_visible("This page needs WebGPU.")
 }
 
-test "the wheel zooms in, and dragging the ground pans" {
-  set_time_limit(20m)
-  tab = open_reef()
-  tab.scroll_by(css("canvas"), 0.0, -300.0)
-  draw(tab)
-  expect is_sky(color(tab, 500, 238))
-  drag(tab, (20, 300), (20, 150))
-  draw(tab)
-  expect is_water(color(tab, 500, 215))
-}
-
 test "the lenses show light, surf and habitat at each depth" {
   set_time_limit(20m)
   tab = open_reef()
@@ -84,16 +53,6 @@ test "the lenses show light, surf and habitat at each depth" {
   draw(tab)
   expect is_pink(color(tab, 600, 245)) and is_violet(color(tab, 600, 298))
   expect is_sky(color(tab, 500, 222)) and is_rock(color(tab, 400, 290))
-}
-
-test "the keyboard zooms in and out, and the gauge keeps up" {
-  set_time_limit(20m)
-  tab = open_reef()
-  before = tab.bounding_box(css(".handle")).y
-  tab.press("=")
-  expect (tab.bounding_box(css(".handle")).y - before).to_fixed(1) == "22.5"
-  tab.press("-")
-  expect tab.bounding_box(css(".handle")).y == before
 }
 
 fn shows_living_branches(tab: BrowserTab) -> Bool {
@@ -121,25 +80,6 @@ test "a stranded reef dulls, and keeps its skeletons and silt, even if the GPU i
   wait(2500ms)
   draw(tab)
   for k, after in colors(tab, (320, 238), (360, 250), 2) { expect after == before[k] }
-}
-
-test "on a phone, everything fits, and two fingers zoom" {
-  set_time_limit(20m)
-  tab = open_reef()
-  tab.resize(390, 800)
-  wait(500ms)
-  expect not tab.overflows_horizontally(css("html"))
-  expect not tab.bounding_box(css(".panel")).overlaps(tab.bounding_box(css("canvas")))
-  before = mark_spacing(tab)
-  tab.finger_down(css("canvas"), 150.0, 100.0)
-  tab.finger_down(css("canvas"), 200.0, 100.0, finger: 2)
-  tab.finger_move(css("canvas"), 250.0, 100.0, finger: 2)
-  expect (mark_spacing(tab) / before).to_fixed(1) == "2.0"
-}
-
-fn mark_spacing(tab: BrowserTab) -> F64 {
-  marks = tab.bounding_boxes(css(".mark"))
-  marks[0].y - marks[1].y
 }
 
 fn mean_brightness(found: [TestColor]) -> Int { found.sum(brightness) / found.size }

@@ -1,5 +1,5 @@
 // Colonies that have settled and not grown, on the page.
-import test_tabs { BrowserTab, TestColor, css, wait }
+import test_tabs { BrowserTab, TestColor, wait }
 import ./draw/lenses { Lens }
 import ./helpers {
   brightness, card_at, color, drag_handle_to, draw, is_pink, lime_in_skeletons, look_at,

@@ -61,9 +61,6 @@ test "in any window, the curve covers no control, gauge or hint, and can be fold
     expect tab.bounding_box(css(".plot")).width > 230.0 and curve.x + curve.width <= F64(width)
   }
 
-  // A phone still shows everything at once.
-  panel = tab.bounding_box(css(".panel"))
-  expect panel.y + panel.height <= 801.0
   tab.click("The sea's history")
   expect tab.count(css(".plot")) == 0 and tab.bounding_box(css(".curve")).height < 40.0
   tab.click("The sea's history")

@@ -1,4 +1,5 @@
-import test_tabs { BrowserTab, css, wait }
+// What the page says when the reef runs out of room.
+import test_tabs { css, wait }
 import ./helpers {
   card_at, drag_handle_to, heading, lime_in_skeletons, open_reef, point, start_over,
 }

@@ -1,7 +1,7 @@
 // Presses that are still held when the page comes back from the past.
 import test_tabs { BrowserTab, css, role, wait }
 import ./helpers {
-  Press, heading, lime_in_skeletons, open_bare_reef, open_reef, point, run_to, sea_y,
+  Press, heading, lime_in_skeletons, look_at, open_bare_reef, open_reef, point, run_to, sea_y,
 }
 
 with test_tabs
@@ -223,4 +223,17 @@ test "while a refused press is held, a fresh one works, and so does what worked 
   wait(1s)
   tab.type("Lime supply", "12")
   expect tab.value("Lime supply") == "12"
+}
+
+test "a press that began in the past does nothing when a replay reaches the present" {
+  set_time_limit(5m)
+  tab = open_reef()
+  look_at(tab, 0)
+  tab.click("Play")
+  tab.point_at(css(".stage"), each(500.0, 620.0), sea_y(0.0))
+  tab.pointer_down()
+  wait(1s)
+  tab.point_at(css(".stage"), 500.0, sea_y(20.0))
+  tab.pointer_up()
+  expect tab.texts(css(".handle, .year")) == ["0.0 m", "Year 15"]
 }

@@ -185,6 +185,20 @@ pub fn open_fresh_flank(has_wild_larvae: Bool = false) -> BrowserTab {
   tab
 }
 
+// A fresh flank, paused in year 100, with Plant on.
+pub fn open_for_planting() -> BrowserTab {
+  tab = open_fresh_flank()
+  run_to(tab, 100)
+  expect ledger(tab) == [3000, 3000, 0] and not tab.is_checked("Plant")
+  tab.click("Plant")
+  tab
+}
+
+pub fn expect_refusal(tab: BrowserTab, reason: Str) {
+  expect tab.count(css(".toast")) == 1
+  expect tab.has_text(css(".toast"), "Nothing was planted. {reason}")
+}
+
 pub fn brightness(c: TestColor) -> Int { (3 * c.r + 6 * c.g + c.b) / 10 }
 
 pub fn is_sky(c: TestColor) -> Bool { c.r > 110 and c.g > 160 and c.b > 200 }

@@ -1,5 +1,5 @@
 // What someone can do with only a keyboard.
-import test_tabs { BrowserTab, css, role, wait }
+import test_tabs { BrowserTab, css, wait }
 import ./helpers { lime_in_skeletons, open_bare_reef, open_reef, point }
 
 with test_tabs
@@ -88,17 +88,6 @@ test "zoomed in, the keys reach all four sides of the section" {
   expect tab.count(css(".probe")) == 1
 }
 
-test "each control in the panel shows its tip when Tab comes to it" {
-  set_time_limit(5m)
-  tab = open_reef()
-  tab.focus("Sea level")
-  for _ in 0..tab.count(css(".panel :is(button, input)")) {
-    tab.press("tab")
-    wait(500ms)
-    expect tab.count(role(:tooltip)) == 1
-  }
-}
-
 test "in a small window, the help opens at its top" {
   set_time_limit(5m)
   tab = open_reef()
@@ -107,4 +96,16 @@ test "in a small window, the help opens at its top" {
   wait(500ms)
   expect tab.bounding_box(css(".help h2")).y > 0.0
   expect tab.bounding_box(css(".help")).width <= 390.0
+}
+
+test "the keyboard moves the sea, scatters larvae, pauses and shows the help" {
+  set_time_limit(5m)
+  tab = open_bare_reef()
+  for key in ["up", "up", "up", "down", "l"] { tab.press(key) }
+  wait(8s)
+  expect tab.texts(css(".handle")) == ["+1.0 m"] and lime_in_skeletons(tab) > 0
+  tab.press("p")
+  expect tab.attribute("Pause", "aria-pressed") == "true"
+  tab.press("?")
+  expect tab.is_visible("Things to try")
 }

@@ -1,6 +1,9 @@
 // Nothing is saved, so the browser has to ask before a reef is lost.
 import test_tabs { BrowserTab, css, open_blank_tab, wait }
-import ./helpers { drag_surface_to, lime_in_skeletons, open_bare_reef, open_reef, start_over, tap }
+import ./helpers {
+  drag_surface_to, ledger, lime_in_skeletons, look_at, open_bare_reef, open_reef, run_to,
+  start_over, tap,
+}
 
 with test_tabs
 
@@ -87,4 +90,12 @@ test "whatever has happened, the browser asks just if there's skeleton" {
   expect (lime_in_skeletons(tab) > 0) == has_skeleton
   expect is_asked(tab, :reload) == has_skeleton
   expect lime_in_skeletons(tab) == 0
+}
+
+test "the browser still asks while year 0 shows" {
+  set_time_limit(5m)
+  tab = open_reef()
+  run_to(tab, 465)
+  look_at(tab, 0)
+  expect ledger(tab) == [0, 0, 0] and is_asked(tab, :reload)
 }

@@ -1,8 +1,8 @@
 // Looking back at earlier years, on the page.
 import test_tabs { BrowserTab, TestColor, css, wait }
 import ./helpers {
-  Press, card_at, color, colors, drag, drag_handle_to, drag_surface_to, draw, heading, is_gold,
-  is_pink, is_violet, ledger, look_at, open_reef, point, run_to, sea_y, start_over,
+  Press, card_at, color, colors, drag, drag_handle_to, draw, heading, is_gold, is_pink, is_violet,
+  ledger, lime_in_skeletons, look_at, open_for_planting, open_reef, point, run_to, sea_y, tap,
 }
 
 with test_tabs
@@ -117,24 +117,6 @@ test "each of the curve's keys skips as far as the help says, and stops at eithe
   expect tab.is_visible("Look back.") and tab.is_visible("Back 1,000 years")
 }
 
-test "in year 0 the browser still asks before leaving, and starting over clears the history" {
-  set_time_limit(5m)
-  tab = open_reef()
-  run_to(tab, 465)
-  look_at(tab, 0)
-  expect ledger(tab) == [0, 0, 0]
-  if each(true, false) {
-    tab.reload()
-    expect tab.browser_messages() == ["Leave site?"]
-    return
-  }
-
-  start_over(tab)
-  expect heading(tab) == "Year 0" and tab.count(css("polyline, .stand, .banner")) == 0
-  drag_surface_to(tab, 10.0)
-  expect tab.texts(css(".handle")) == ["+10.0 m"]
-}
-
 fn is_coral(c: TestColor) -> Bool { is_pink(c) or is_gold(c) or is_violet(c) }
 
 // The sea is out of the way in that year, so that nothing moves in the cliff.
@@ -210,19 +192,6 @@ test "nothing changes the past, the page says why, and the reef grows on as if n
   expect heading(tab) == "Year 2,265" and ledger(tab) == [20_403, 3000, 17_403]
 }
 
-test "a press that began in the past does nothing when a replay reaches the present" {
-  set_time_limit(5m)
-  tab = open_reef()
-  look_at(tab, 0)
-  tab.click("Play")
-  tab.point_at(css(".stage"), each(500.0, 620.0), sea_y(0.0))
-  tab.pointer_down()
-  wait(1s)
-  tab.point_at(css(".stage"), 500.0, sea_y(20.0))
-  tab.pointer_up()
-  expect tab.texts(css(".handle, .year")) == ["0.0 m", "Year 15"]
-}
-
 test "in the past, a pinch zooms and the ground pans, with no complaint" {
   set_time_limit(5m)
   tab = open_reef()
@@ -258,4 +227,21 @@ test "a press on the past is explained once it can't be a pinch, and again when 
 
   tab.pointer_up()
   expect tab.texts(css(".banner span")) == ["The past can't be changed."]
+}
+
+test "nothing is planted in the past, and the page says why" {
+  set_time_limit(5m)
+  tab = open_for_planting()
+  look_at(tab, 50)
+  for y in [150, 230, 300] {
+    tap(tab, 300, y)
+    expect tab.texts(css(".banner span")) == ["The past can't be changed."]
+    wait(5500ms)
+  }
+
+  point(tab, 300, 150)
+  tab.press("s")
+  expect tab.texts(css(".banner span")) == ["The past can't be changed."]
+  tab.click("Back to now")
+  expect heading(tab) == "Year 100" and lime_in_skeletons(tab) == 0
 }

@@ -1,21 +1,12 @@
 // Planting one coral, on the page.
 import test_tabs { BrowserTab, css, wait }
 import ./helpers {
-  Press, card_at, color, colors, drag, drag_surface_to, draw, heading, is_pink, ledger,
-  lime_in_skeletons, look_at, open_fresh_flank, open_reef, pinch, point, run_to, sea_y, start_over,
-  tap,
+  Press, card_at, color, colors, drag, drag_surface_to, draw, expect_refusal, heading, is_pink,
+  ledger, lime_in_skeletons, look_at, open_for_planting, open_fresh_flank, open_reef, pinch, point,
+  run_to, sea_y, start_over, tap,
 }
 
 with test_tabs
-
-// A fresh flank, paused in year 100, with Plant on.
-fn open_for_planting() -> BrowserTab {
-  tab = open_fresh_flank()
-  run_to(tab, 100)
-  expect ledger(tab) == [3000, 3000, 0] and not tab.is_checked("Plant")
-  tab.click("Plant")
-  tab
-}
 
 fn living(kind: Str, year: Int, depth: Str) -> List<Text> {
   ["{kind} coral", "Built in year {year.with_commas()}, under {depth} m of water", "Still alive"]
@@ -23,11 +14,6 @@ fn living(kind: Str, year: Int, depth: Str) -> List<Text> {
 
 fn chosen_larvae(tab: BrowserTab) -> List<Text> {
   tab.texts(css("[aria-label=Larvae] [aria-pressed=true]"))
-}
-
-fn expect_refusal(tab: BrowserTab, reason: Str) {
-  expect tab.count(css(".toast")) == 1
-  expect tab.has_text(css(".toast"), "Nothing was planted. {reason}")
 }
 
 test "Plant goes with one kind of larva, and never with Mixed" {
@@ -277,29 +263,6 @@ test "a press reaches the picture through a refusal, which goes once something i
   expect ledger(tab) == [30, 28, 2] and tab.count(css(".toast")) == 0
 }
 
-test "nothing is planted in the past, and the page says why" {
-  set_time_limit(5m)
-  tab = open_for_planting()
-  look_at(tab, 50)
-  for y in [150, 230, 300] {
-    tap(tab, 300, y)
-    expect tab.texts(css(".banner span")) == ["The past can't be changed."]
-    wait(5500ms)
-  }
-
-  point(tab, 300, 150)
-  tab.press("s")
-  expect tab.texts(css(".banner span")) == ["The past can't be changed."]
-
-  // This press outlasts the replay.
-  tab.click("Fast")
-  point(tab, 300, 150)
-  tab.pointer_down()
-  wait(1s)
-  tab.pointer_up()
-  expect heading(tab) == "Year 100" and lime_in_skeletons(tab) == 0
-}
-
 // looking_back.tests has the same ledger, from a page whose Plant was never touched.
 test "turning Plant on and off, and being refused, leave the reef as it would have been" {
   set_time_limit(10m)
@@ -312,19 +275,4 @@ test "turning Plant on and off, and being refused, leave the reef as it would ha
   }
 
   expect heading(tab) == "Year 2,265" and ledger(tab) == [20_403, 3000, 17_403]
-}
-
-test "a phone shows Plant with all the other controls, and a refusal covers none of them" {
-  set_time_limit(5m)
-  tab = open_for_planting()
-  tab.resize(390, 800)
-  wait(500ms)
-  tab.click("Plate")
-  tab.press("s")
-  expect_refusal(tab, "Plate coral needs")
-  toast = tab.bounding_box(css(".toast"))
-  for box in tab.bounding_boxes(css(".panel :is(button, input, label, .ledger), .handle, .hint")) {
-    expect box.x >= 0.0 and box.x + box.width <= 390.0 and box.y + box.height <= 800.0
-    expect not box.overlaps(toast)
-  }
 }

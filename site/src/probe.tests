@@ -1,8 +1,9 @@
-// The card has to agree with the picture, so these read a pixel and then point at it.
+// The card beside the pointer. It has to agree with the picture, so most of these read a pixel and
+// then point at it.
 import test_tabs { BoundingBox, BrowserTab, TestColor, css, wait }
 import ./helpers {
   card_at, color, drag_handle_to, drag_surface_to, draw, is_gold, is_pink, is_silt, is_violet,
-  open_reef, point, run_to,
+  open_bare_reef, open_reef, point, run_to,
 }
 
 with test_tabs
@@ -157,4 +158,25 @@ test "a buried colony's card says that it was smothered" {
   y = tab.bounding_box(css(".stage")).height - 155.5 * scale
   tab.point_at(css(".stage"), 392.0 * scale, y)
   expect tab.has_text(css(".probe"), "Smothered") and card_fits(tab, 300, 568)
+}
+
+test "the probe reads the water under the pointer" {
+  set_time_limit(5m)
+  tab = open_reef()
+  expect card_at(tab, 560, 290) == ["15.0 m deep", "Light 29%, surf 0%", "Suits plate larvae"]
+  point(tab, 560, 100)
+  expect tab.count(css(".probe")) == 0
+}
+
+test "the card stays where a finger lifts, unless that's off the picture" {
+  set_time_limit(5m)
+  tab = open_bare_reef()
+  tab.point_at(css(".stage"), 560.0, 260.0)
+  for _ in 0..5 { tab.press("=") }
+  for (y, cards) in [(360.0, 1), (400.0, 0)] {
+    tab.finger_down(css("canvas"), 300.0, 300.0)
+    tab.finger_move(css("canvas"), 300.0, y)
+    tab.finger_up()
+    expect tab.count(css(".probe")) == cards
+  }
 }

@@ -1,4 +1,4 @@
-// A tip may cover other controls, but mustn't take their clicks.
+// The controls' tips. One may cover other controls, but mustn't take their clicks.
 import test_tabs { BrowserTab, css, role, wait }
 import ./helpers { Press, open_reef }
 
@@ -71,4 +71,23 @@ test "whichever tip is showing, a click reaches each control that lies under it"
   }
 
   expect clicks > 20
+}
+
+test "the Age view's tip says that a colony has the color of the year it settled" {
+  set_time_limit(5m)
+  tab = open_reef()
+  tab.hover("Age")
+  wait(1s)
+  expect tab.has_text(role(:tooltip), "One color for each colony, by the year it settled")
+}
+
+test "each control in the panel shows its tip when Tab comes to it" {
+  set_time_limit(5m)
+  tab = open_reef()
+  tab.focus("Sea level")
+  for _ in 0..tab.count(css(".panel :is(button, input)")) {
+    tab.press("tab")
+    wait(500ms)
+    expect tab.count(role(:tooltip)) == 1
+  }
 }
