@@ -5,7 +5,7 @@ import sys
 import unittest
 
 sys.dont_write_bytecode = True
-from real_browser import SteppedPage
+from driver import SteppedPage
 
 
 class LongHistory(SteppedPage):
