@@ -15,7 +15,7 @@ This page is for an earth science teacher and a class. It shows the flank of a v
 Each reef grows from a random seed, so no two are alike, but an ice age leaves the same three landforms on them. Open the page, and leave the picture and the settings alone, so that the sea follows the ice ages.
 
 1. Press **Fast**, and watch the sea rise slowly, flood, and then fall in steps. After about a minute, once the year has passed 10,200, press **Pause**.
-2. Click on the curve called "The sea's history", and press Home. This is the bare flank of year 0.
+2. Click on the curve, which is the chart under the words "The sea's history", and press Home. This is the bare flank of year 0.
 3. Press Shift+Page Up four times, and Page Up twice, to reach **year 4,200**. A label says **Lagoon**. The reef's edge, fed by the surf, has kept up with the slow rise, and the sheltered coral behind it hasn't.
 4. Press Shift+Page Up once, to reach **year 5,200**. A label says **Drowned reef**. The flood has raised the sea to +44 m, and left the old reef in the dark.
 5. Press Shift+Page Up five times, to reach **year 10,200**. The sea is back at 0 m, and two or more labels say **Terrace**. Each marks a height at which the sea stood still for a while.
@@ -51,7 +51,7 @@ These are proved of planting:
 
 - A planting takes one year, and starts a colony of the kind that was asked for, in the last open cell straight below the given one. All that's proved of other colonies holds for it too.
 - With no larvae adrift, it starts no other colony and lets go no larvae. Any that are adrift may settle in that year, but their number doesn't rise, and it falls by at least one for each other new colony.
-- Nothing is planted in a cell that's out of the water, has the wrong light or surf or is too near the edge, or when there's too little lime for one cell. No other cell is refused. This goes by a forecast of that year's sea and lime.
+- Nothing is planted in a cell that's out of the water, has the wrong light or surf or is too near the edge, or when there's too little lime for one cell. A cell that suits is never refused. Both go by a forecast of that year's sea and lime.
 - A refusal changes nothing, down to the year and the random numbers.
 
 These are proved of looking back:
@@ -84,7 +84,7 @@ No claim says what the page draws or prints, or covers a call that panics. Index
 - **Landforms.** Tests check that the ice ages make all three on ten seeds, and that a bare flank or a sea that never moves makes none. A lagoon or a drowned reef has to have just one label, in its very middle.
 - **Room.** Tests check the count of the room that's left, and that a reef which dies at the edge is judged to be out of room. A held sea is tried from −15 m to +45 m, on bare flanks and on reefs with random pasts. Larvae arrive by chance, so the 500 years below are what has been seen, and not a certainty.
 - **The page.** Tests work the controls by mouse, finger and keyboard, and the sea's by pen, and read back the sea, the labels and the messages. They check a coral's depth against the water's card, and that the browser asks before a reef is left and not before a bare flank is, though the check for skeleton behind that is proved. Scripts choose to stay on the page, time a history of 50,000 years without the GPU's own work, and check a phone's layout for 100,000 years, with touch only emulated.
-- **The picture.** Tests read pixels for the sky, sea, rock, silt, each kind of coral, buds, a planted one's ring, larvae, foam, spray, palms and shrubs, fish, whales and each view. They check that the picture keeps up with the reef's cells, that living coral is brighter than dead, that the curve has the Age view's colors, and that the card names the coral that's drawn, zoomed out and in. Finer things, such as textures, shadows, the labels' stems and the rings around new colonies, were only looked at. The page has been run only on Chromium's software GPU.
+- **The picture.** Tests read pixels for the sky, sea, rock, silt, each kind of coral, buds, a planted one's ring, larvae, foam, spray, palms and shrubs, fish, whales and each view. They check that the picture keeps up with the reef's cells, that every colony shows unless another is drawn over it, that living coral and buds are brighter than dead, that the curve has the Age view's colors, and that the card names the coral that's drawn, zoomed out and in. Finer things, such as textures, shadows, the labels' stems and the rings around new colonies, were only looked at. The page has been run only on Chromium's software GPU.
 
 ## The rules in detail
 
