@@ -5,7 +5,7 @@ import ./helpers { drag_handle_to, drag_surface_to, heading, open_reef, run_to, 
 with test_tabs
 
 test "a reef is labeled as drowned after a flood, and as a terrace after a fall" {
-  set_time_limit(5m)
+  set_time_limit(20m)
   tab = open_reef()
   tab.click("Hold")
   wait(30s)

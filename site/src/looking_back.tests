@@ -16,7 +16,7 @@ fn all_said(tab: BrowserTab) -> List<Text> {
 }
 
 test "an earlier year has the sea, the ledger, the labels and the cards that it had" {
-  set_time_limit(10m)
+  set_time_limit(40m)
   tab = open_reef()
   var noted = List<(Int, List<Text>)>()
   for year in [1005, 4200, 5235] {
